@@ -1,0 +1,80 @@
+// Who is calling, and which rows they may change. Everyone works for one operator, so anyone who is
+// signed in may read about the fuel. A statement takes each table from one of these functions, and
+// the ones that allow a write ask for a caller with the right role.
+
+import error
+import json { Json }
+import keys
+import sql { Row }
+import server/auth
+import server/http { SignedIn, Staff }
+import server/row_ids { Id }
+import server/tables
+import server/verbs { NoDatabase }
+
+// ## Callers
+
+// The library knows a role by its number, so the operator, who may do everything, comes last.
+pub type Role = crew | terminal | scheduler | operator
+pub Role is Json
+pub Role is Row
+
+fn require_role(caller: SignedIn<Text>, role: Role) {
+  if caller.role != Int(role) and caller.role != Int(Role.operator) {
+    fail error.forbidden("this needs the role {role}")
+  }
+}
+
+pub check Terminal {}
+
+pub Terminal is verbs.Caller<Text> {
+  checks = ["terminal"]
+  fn admit(take by: SignedIn<Text>, _given: (), edit _tx: NoDatabase) -> Terminal {
+    require_role(by, :terminal)
+    Terminal {}
+  }
+}
+
+// The first migration adds this account, which is an operator.
+const admin_id: Str = "1"
+
+data TokenOwner is Row { id: Int, role: Role }
+
+// The admin's token is a setting. Every other is stored, as its hash.
+pub fn sign_in(request: http.SignInRequest, admin_token: keys.Key) -> auth.SignIn<Text> {
+  proof = auth.verify_key("ADMIN_TOKEN", request.bearer(), admin_token) catch e {
+    return auth.key_unavailable(e)
+  }
+
+  if proof is not none {
+    return auth.by_proof_lookup(proof, _ => :found(copy admin_id, Int(Role.operator)))
+  }
+
+  auth.by_hash(request.bearer(), hash => {
+    owner = Accounts.whole().find_by_token<TokenOwner>("token_hash", hash) else return :unknown
+    :found("{owner.id}", Int(owner.role))
+  })
+}
+
+// ## Tables
+
+pub type Accounts {}
+
+Accounts is tables.OfMember {
+  name = "account"
+  member_column = "id"
+}
+
+pub fn accounts_for_operator(operator: Staff<Text>) -> sql.Writable<Accounts, sql.Everyone> {
+  Accounts.whole().for_staff(operator)
+}
+
+pub type Batches {}
+Batches is tables.Shared { name = "batch" }
+
+pub Batches is row_ids.Table {
+  Key = Int
+  fn column() -> row_ids.Column { Batches.whole().ids_in("id") }
+}
+
+pub fn batches_to_write(_: Terminal) -> sql.Writable<Batches, sql.Everyone> { Batches.rows() }

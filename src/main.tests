@@ -1,0 +1,56 @@
+// These tests run the real server beside an empty database, on a simulated network and clock.
+import json
+import keys { FakeKeys }
+import server/db { Schema }
+import server/scenarios { Reply, TestClient, anonymous, as_user }
+import server/test_db
+
+with scenarios
+
+const admin_token: Str = "the admin's token for tests"
+
+// The test database accepts any client, so its password is empty.
+with Keys, KeyChecks =
+  FakeKeys.with_keys([("DATABASE_URL", "".bytes), ("ADMIN_TOKEN", admin_token.bytes)])
+
+fn with_server(scene: fn()) { test_db.run(main, database.Migrations.steps, scene) }
+
+fn with_token(name: Str, token: Str) -> TestClient {
+  as_user(name).with_header("authorization", "Bearer {token}")
+}
+
+fn admin() -> TestClient { with_token("admin", admin_token) }
+
+fn hire(role: Str) -> TestClient {
+  body = json.object().put("name", role).put("role", role).finish()
+  id = admin().post("/accounts", body).int_at("id")
+  with_token(role, admin().post("/accounts/{id}/token", "").text_at("token"))
+}
+
+fn is_refused(reply: Reply, code: Str) -> Bool {
+  reply.status() == 409 and reply.text_at("code") == code
+}
+
+// ## Accounts
+
+test "only the operator hands out tokens, and a new token ends the last one" {
+  with_server(() => {
+    crew = hire("crew")
+    expect crew.post("/accounts/2/token", "").status() == 403
+    expect admin().post("/accounts/2/token", "").status() == 201
+    expect crew.post("/accounts/2/token", "").status() == 401
+  })
+}
+
+// ## Batches
+
+test "terminal staff enter a batch once" {
+  with_server(() => {
+    (terminal, body) = (hire("terminal"), `{"name":"MGO 1","sulfur_ppm":900}`)
+    expect anonymous().post("/batches", body).status() == 401
+    expect hire("scheduler").post("/batches", body).status() == 403
+    expect terminal.post("/batches", body).int_at("sulfur_ppm") == 900
+    expect is_refused(terminal.post("/batches", body), "name_taken")
+    expect terminal.post("/batches", `{"name":"MGO 2","sulfur_ppm":-1}`).status() == 400
+  })
+}
