@@ -1,0 +1,94 @@
+// What's in a compartment, and what mixing does to it. Sulfur is kept as a mass, since 1 ppm is
+// 1 mg in each kg. Mixing is then exact, however many steps a load takes.
+import sql { Row }
+
+pub const max_kg = 100_000_000
+pub const max_ppm = 1_000_000
+
+pub type Kg = Int where 0 <= it <= max_kg
+pub type PositiveKg = Int where 1 <= it <= max_kg
+pub type Ppm = Int where 0 <= it <= max_ppm
+pub type Milligrams = Int where 0 <= it <= max_kg * max_ppm
+pub type BatchId = Int
+
+pub data Batch { id: BatchId, sulfur_ppm: Ppm }
+pub Batch is Row
+
+// Two batches that are incompatible.
+pub data Mark { batch_id: BatchId, other_id: BatchId }
+pub Mark is Row
+
+// The default is a clean, empty compartment.
+pub data Fuel {
+  kg: Kg = 0,
+  sulfur_mg: Milligrams = 0,
+  batch_id: BatchId? = none,     // The batch that this fuel is delivered as.
+  traces: Set<BatchId> = Set(),  // Every batch that's in it, however little is left.
+} where sulfur_mg <= kg * max_ppm
+
+pub Fuel is Row
+
+pub fn Fuel.of(batch: Batch, kg: Kg) -> Fuel {
+  var traces = Set<BatchId>()
+  traces.add(batch.id)
+  Fuel { kg, sulfur_mg: kg * batch.sulfur_ppm, batch_id: batch.id, traces }
+}
+
+// The mix goes by the batch of `added`.
+pub fn Fuel.mixed_with(self, added: Fuel) -> Fuel {
+  require @kg + added.kg <= max_kg
+  claim result.kg == @kg + added.kg and result.sulfur_mg == @sulfur_mg + added.sulfur_mg
+  claim every id: BatchId {
+    result.traces.has(id) == (@traces.has(id) or added.traces.has(id))
+  }
+
+  Fuel {
+    kg: @kg + added.kg,
+    sulfur_mg: @sulfur_mg + added.sulfur_mg,
+    batch_id: added.batch_id,
+    traces: @traces.union(added.traces),
+  }
+}
+
+// Returns `kg` of this mix. Its sulfur is rounded up to a milligram, so it's never understated.
+pub fn Fuel.portion(self, kg: Kg) -> Fuel {
+  require kg <= @kg
+  claim result.kg == kg and result.traces == @traces and result.batch_id == @batch_id
+  claim result.sulfur_mg * @kg >= @sulfur_mg * kg
+  claim if @kg > 0 { (result.sulfur_mg - 1) * @kg < @sulfur_mg * kg }
+
+  if kg == 0 { return Fuel { ..self, kg, sulfur_mg: 0 } }
+
+  // Whole ppm are scaled apart from the rest, since `@sulfur_mg * kg` may not fit in an Int.
+  (whole_ppm, rest_mg) = (@sulfur_mg / @kg, @sulfur_mg % @kg)
+  Fuel { ..self, kg, sulfur_mg: whole_ppm * kg + (rest_mg * kg).ceil_div(@kg) }
+}
+
+// Rounded up, so a mix that's shown at a limit is never over it.
+pub fn Fuel.sulfur_ppm(self) -> Ppm {
+  claim result * @kg >= @sulfur_mg
+  claim if @kg > 0 { (result - 1) * @kg < @sulfur_mg }
+
+  if @kg == 0 { 0 } else { @sulfur_mg.ceil_div(@kg) }
+}
+
+pub fn Fuel.meets(self, limit: Ppm) -> Bool { @sulfur_mg <= limit * @kg }
+
+// Returns the fewest kilograms of `batch` that bring this fuel within `limit`, if any amount does.
+pub fn Fuel.dilution_kg(self, batch: Batch, limit: Ppm) -> Int? {
+  claim if result is some(kg) {
+    kg >= 0
+      and @sulfur_mg + kg * batch.sulfur_ppm <= limit * (@kg + kg)
+      and (kg == 0 or @sulfur_mg + (kg - 1) * batch.sulfur_ppm > limit * (@kg + kg - 1))
+  }
+
+  claim (result is none) == (@sulfur_mg > limit * @kg and batch.sulfur_ppm >= limit)
+
+  if @meets(limit) { return 0 }
+  if batch.sulfur_ppm >= limit { return none }
+  (@sulfur_mg - limit * @kg).ceil_div(limit - batch.sulfur_ppm)
+}
+
+pub fn Fuel.has_clash(self, marks: [Mark]) -> Bool {
+  marks.any(mark => @traces.has(mark.batch_id) and @traces.has(mark.other_id))
+}
