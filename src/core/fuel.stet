@@ -53,15 +53,15 @@ pub fn Fuel.mixed_with(self, added: Fuel) -> Fuel {
 // Returns `kg` of this mix. Its sulfur is rounded up to a milligram, so it's never understated.
 pub fn Fuel.portion(self, kg: Kg) -> Fuel {
   require kg <= @kg
-  claim result.kg == kg and result.traces == @traces and result.batch_id == @batch_id
+  claim result.kg == kg and identical(result.traces, @traces) and result.batch_id == @batch_id
   claim result.sulfur_mg * @kg >= @sulfur_mg * kg
   claim if @kg > 0 { (result.sulfur_mg - 1) * @kg < @sulfur_mg * kg }
 
-  if kg == 0 { return Fuel { ..self, kg, sulfur_mg: 0 } }
+  if kg == 0 { return Fuel { ..copy self, kg, sulfur_mg: 0 } }
 
   // Whole ppm are scaled apart from the rest, since `@sulfur_mg * kg` may not fit in an Int.
   (whole_ppm, rest_mg) = (@sulfur_mg / @kg, @sulfur_mg % @kg)
-  Fuel { ..self, kg, sulfur_mg: whole_ppm * kg + (rest_mg * kg).ceil_div(@kg) }
+  Fuel { ..copy self, kg, sulfur_mg: whole_ppm * kg + (rest_mg * kg).ceil_div(@kg) }
 }
 
 // Rounded up, so a mix that's shown at a limit is never over it.

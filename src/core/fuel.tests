@@ -1,5 +1,4 @@
-const heavy = Batch { id: 1, sulfur_ppm: 30_000 }
-const light = Batch { id: 2, sulfur_ppm: 900 }
+import ./helpers { heavy, light }
 
 test "a leftover raises the sulfur of the next load" {
   mix = Fuel.of(heavy, 500).mixed_with(Fuel.of(light, 99_500))

@@ -1,0 +1,141 @@
+// A barge's compartments, and the rules for pumping fuel in and out of them.
+import json { Json }
+import sql { Row }
+import ./fuel { BatchId, Fuel, Kg, Mark, PositiveKg }
+
+pub table Side | sign: Int {
+  port         | -1
+  center       | 0
+  starboard    | 1
+}
+
+pub Side is Json
+pub Side is Row
+
+// Why some pumping isn't allowed.
+pub table Hazard | explanation: Literal {
+  quarantined    | "the compartment holds incompatible batches, and has to be cleaned"
+  incompatible   | "incompatible batches would share the compartment"
+  over_capacity  | "the compartment can't hold that much"
+  below_reach    | "the pump can't reach that much fuel"
+  out_of_balance | "the sides would differ by more than the balance limit"
+}
+
+pub Hazard is Json
+
+pub data Compartment {
+  side: Side,
+  capacity_kg: PositiveKg,
+  unpumpable_kg: Kg,  // What stays below the pump's reach.
+  fuel: Fuel = Fuel {},
+} where fuel.kg <= capacity_kg
+
+pub Compartment is Row
+
+pub fn Compartment.pumpable_kg(self) -> Kg { max(@fuel.kg - @unpumpable_kg, 0) }
+
+pub fn Compartment.room_kg(self) -> Kg { @capacity_kg - @fuel.kg }
+
+pub fn Compartment.fill(edit self, added: Fuel, marks: [Mark]) {
+  claim if succeeds {
+    identical(self, Compartment { ..old self, fuel: (old @fuel).mixed_with(added) })
+  }
+
+  claim if succeeds { not @fuel.has_clash(marks) }
+
+  if @fuel.has_clash(marks) { fail Hazard.quarantined }
+  if added.kg > @room_kg() { fail Hazard.over_capacity }
+  mix = @fuel.mixed_with(added)
+  if mix.has_clash(marks) { fail Hazard.incompatible }
+  @fuel = mix
+}
+
+// Returns the fuel that was pumped out.
+pub fn Compartment.draw(edit self, kg: PositiveKg, marks: [Mark]) -> Fuel {
+  claim succeeds == (old @fuel.kg - kg >= @unpumpable_kg and not (old @fuel).has_clash(marks))
+
+  if @fuel.has_clash(marks) { fail Hazard.quarantined }
+  if kg > @pumpable_kg() { fail Hazard.below_reach }
+  drawn = @fuel.portion(kg)
+  @fuel = @fuel.portion(@fuel.kg - kg)
+  drawn
+}
+
+pub data Barge { balance_limit_kg: PositiveKg, compartments: List<Compartment> }
+
+// How much heavier the starboard side is. It's negative if the port side is heavier.
+pub fn Barge.imbalance_kg(self) -> Int {
+  claim result == @kg_on(:starboard) - @kg_on(:port)
+
+  @compartments.sum(compartment => compartment.side.sign * compartment.fuel.kg)
+}
+
+pub spec fn Barge.kg_on(self, side: Side) -> Int {
+  @compartments.sum(compartment => if compartment.side == side { compartment.fuel.kg } else { 0 })
+}
+
+pub fn Barge.is_balanced(self) -> Bool { @imbalance_kg().abs() <= @balance_limit_kg }
+
+pub fn Barge.total_kg(self) -> Int { @compartments.sum(compartment => compartment.fuel.kg) }
+
+// Returns the barge after a transfer between two positions in `compartments`. A barge that's
+// already out of balance may be brought nearer to level, so that the crew can always start to mend
+// it.
+pub fn Barge.after_transfer(self, from: Size, to: Size, kg: PositiveKg, marks: [Mark]) -> Barge {
+  require from < @compartments.size, to < @compartments.size, from != to
+  spec source = @compartments[from]
+  spec target = @compartments[to]
+  claim if succeeds { result.total_kg() == @total_kg() }
+
+  // Just those kilograms move, and only from within the pump's reach.
+  claim if succeeds {
+    result.compartments.size == @compartments.size
+      and result.compartments[from].fuel.kg == source.fuel.kg - kg >= source.unpumpable_kg
+      and result.compartments[to].fuel.kg == target.fuel.kg + kg <= target.capacity_kg
+      and every at in 0..@compartments.size {
+        at == from or at == to or identical(result.compartments[at], @compartments[at])
+      }
+  }
+
+  claim if succeeds {
+    result.imbalance_kg().abs() <= max(@balance_limit_kg, @imbalance_kg().abs())
+  }
+
+  // No sulfur and no trace goes missing, and nothing incompatible meets.
+  claim if succeeds {
+    result.compartments[from].fuel.sulfur_mg + result.compartments[to].fuel.sulfur_mg
+      >= source.fuel.sulfur_mg + target.fuel.sulfur_mg
+  }
+
+  claim if succeeds {
+    every id: BatchId {
+      result.compartments[from].fuel.traces.has(id) == source.fuel.traces.has(id)
+        and result.compartments[to].fuel.traces.has(id) == is_in_either(id, source, target)
+    }
+  }
+
+  claim if succeeds {
+    every mark in marks {
+      not (is_in_either(mark.batch_id, source, target)
+        and is_in_either(mark.other_id, source, target))
+    }
+  }
+
+  var after = self
+  var moved = after.compartments[from].draw(kg, marks)
+
+  // A little fuel doesn't change what a larger cargo is delivered as.
+  if kg < @compartments[to].pumpable_kg() { moved.batch_id = @compartments[to].fuel.batch_id }
+  after.compartments[to].fill(moved, marks)
+
+  (before_kg, after_kg) = (@imbalance_kg(), after.imbalance_kg())
+  if after_kg < min(before_kg, -@balance_limit_kg) or after_kg > max(before_kg, @balance_limit_kg) {
+    fail Hazard.out_of_balance
+  }
+
+  after
+}
+
+spec fn is_in_either(id: BatchId, first: Compartment, second: Compartment) -> Bool {
+  first.fuel.traces.has(id) or second.fuel.traces.has(id)
+}
