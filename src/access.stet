@@ -77,4 +77,13 @@ pub Batches is row_ids.Table {
   fn column() -> row_ids.Column { Batches.whole().ids_in("id") }
 }
 
+pub fn batches() -> sql.Rows<Batches> { Batches.rows().read_only() }
+
 pub fn batches_to_write(_: Terminal) -> sql.Writable<Batches, sql.Everyone> { Batches.rows() }
+
+pub type Marks {}
+Marks is tables.Shared { name = "mark" }
+
+pub fn marks() -> sql.Rows<Marks> { Marks.rows().read_only() }
+
+pub fn marks_to_write(_: Terminal) -> sql.Writable<Marks, sql.Everyone> { Marks.rows() }

@@ -32,5 +32,16 @@ pub Migrations is db.Schema {
           sulfur_ppm bigint not null check (sulfur_ppm between 0 and 1000000))
         """,
     ),
+    db.step(
+      "create_mark",
+      """
+        create table mark (
+          batch_id bigint not null references batch,
+          other_id bigint not null references batch,
+          primary key (batch_id, other_id),
+          check (batch_id < other_id));
+        create index mark_by_other on mark (other_id)
+        """,
+    ),
   ]
 }

@@ -54,3 +54,27 @@ test "terminal staff enter a batch once" {
     expect terminal.post("/batches", `{"name":"MGO 2","sulfur_ppm":-1}`).status() == 400
   })
 }
+
+fn add_batch(name: Str, sulfur_ppm: Int) -> Int {
+  body = json.object().put("name", name).put("sulfur_ppm", sulfur_ppm).finish()
+  admin().post("/batches", body).int_at("id")
+}
+
+fn mark(id: Int, other: Int) -> Int {
+  admin().put("/batches/{id}/incompatible/{other}", "").status()
+}
+
+test "a mark goes both ways, until it's taken back" {
+  with_server(() => {
+    (heavy, blend) = (add_batch("heavy", 30_000), add_batch("blend", 4_500))
+    expect admin().get("/batches").int_at("items.size") == 2
+    expect mark(blend, heavy) == 204 and mark(heavy, blend) == 204
+    expect mark(heavy, heavy) == 400 and mark(heavy, 99) == 404
+    expect admin().get("/batches/{heavy}").json_at("incompatible_with") == "[{blend}]"
+    expect admin().get("/batches/{blend}").json_at("incompatible_with") == "[{heavy}]"
+
+    expect hire("crew").delete("/batches/{blend}/incompatible/{heavy}").status() == 403
+    expect hire("terminal").delete("/batches/{blend}/incompatible/{heavy}").status() == 204
+    expect admin().get("/batches/{heavy}").json_at("incompatible_with") == "[]"
+  })
+}
