@@ -87,3 +87,24 @@ Marks is tables.Shared { name = "mark" }
 pub fn marks() -> sql.Rows<Marks> { Marks.rows().read_only() }
 
 pub fn marks_to_write(_: Terminal) -> sql.Writable<Marks, sql.Everyone> { Marks.rows() }
+
+pub type Barges {}
+Barges is tables.Shared { name = "barge" }
+
+pub Barges is row_ids.Table {
+  Key = Int
+  fn column() -> row_ids.Column { Barges.whole().ids_in("id") }
+}
+
+pub fn barges() -> sql.Rows<Barges> { Barges.rows().read_only() }
+
+pub fn barges_for_operator(_: Staff<Text>) -> sql.Writable<Barges, sql.Everyone> { Barges.rows() }
+
+pub type Compartments {}
+Compartments is tables.Shared { name = "compartment" }
+
+pub fn compartments() -> sql.Rows<Compartments> { Compartments.rows().read_only() }
+
+pub fn compartments_for_operator(_: Staff<Text>) -> sql.Writable<Compartments, sql.Everyone> {
+  Compartments.rows()
+}

@@ -43,5 +43,27 @@ pub Migrations is db.Schema {
         create index mark_by_other on mark (other_id)
         """,
     ),
+    db.step(
+      "create_barge",
+      """
+        create table barge (
+          id bigserial primary key,
+          name text not null unique,
+          balance_limit_kg bigint not null check (balance_limit_kg > 0));
+        create table compartment (
+          barge_id bigint not null references barge,
+          number bigint not null,
+          side text not null,
+          capacity_kg bigint not null,
+          unpumpable_kg bigint not null check (unpumpable_kg >= 0 and unpumpable_kg < capacity_kg),
+          kg bigint not null default 0 check (kg between 0 and capacity_kg),
+          sulfur_mg bigint not null default 0 check (sulfur_mg between 0 and kg * 1000000),
+          batch_id bigint references batch,
+          traces bigint[] not null default array[]::bigint[],
+          primary key (barge_id, number),
+          check (kg = 0 or batch_id is not null),
+          check (batch_id is null or batch_id = any(traces)))
+        """,
+    ),
   ]
 }

@@ -78,3 +78,43 @@ test "a mark goes both ways, until it's taken back" {
     expect admin().get("/batches/{heavy}").json_at("incompatible_with") == "[]"
   })
 }
+
+// ## Barges
+
+// Each compartment holds 100 t, of which 500 kg is below the pump's reach.
+fn barge_body(sides: [Str], name: Str = "Petrel") -> Text {
+  compartments =
+    sides.map(side => `{"side":"` + side + `","capacity_kg":100000,"unpumpable_kg":500}`)
+  `{"name":"` + name + `","balance_limit_kg":20000,"compartments":[` + compartments.join(",") + "]}"
+}
+
+// Returns the barge's path.
+fn add_barge(sides: [Str], name: Str = "Petrel") -> Text {
+  "/barges/{admin().post("/barges", barge_body(sides, name)).int_at("id")}"
+}
+
+test "the operator adds a barge, which starts clean and empty, and changes its limit" {
+  with_server(() => {
+    petrel = add_barge(["port", "starboard"])
+    shown = admin().get(petrel)
+    expect shown.int_at("total_kg") == 0 and shown.json_at("compartments.1.traces") == "[]"
+    expect shown.int_at("compartments.1.number") == 2
+    expect shown.text_at("compartments.1.side") == "starboard"
+    expect admin().get("/barges").text_at("items.0.name") == "Petrel"
+
+    limit = `{"balance_limit_kg":5000}`
+    expect hire("scheduler").put("{petrel}/balance-limit", limit).status() == 403
+    expect admin().put("{petrel}/balance-limit", limit).int_at("balance_limit_kg") == 5_000
+    expect admin().put("/barges/9/balance-limit", limit).status() == 404
+  })
+}
+
+test "a barge needs a name of its own, and compartments that a pump can draw from" {
+  with_server(() => {
+    expect admin().post("/barges", barge_body([])).status() == 400
+    expect admin().post("/barges", barge_body(["aft"])).status() == 400
+    expect admin().post("/barges", barge_body(["port"]).replace(":500", ":100000")).status() == 400
+    _ = add_barge(["center"])
+    expect is_refused(admin().post("/barges", barge_body(["port"])), "name_taken")
+  })
+}
