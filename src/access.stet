@@ -35,6 +35,16 @@ pub Terminal is verbs.Caller<Text> {
   }
 }
 
+pub check Crew { pub account_id: Int }
+
+pub Crew is verbs.Caller<Text> {
+  checks = ["crew"]
+  fn admit(take by: SignedIn<Text>, _given: (), edit _tx: NoDatabase) -> Crew {
+    require_role(by, :crew)
+    Crew { account_id: by.id.to_int() else panic("sign_in only gives the ids of accounts") }
+  }
+}
+
 // The first migration adds this account, which is an operator.
 const admin_id: Str = "1"
 
@@ -108,3 +118,14 @@ pub fn compartments() -> sql.Rows<Compartments> { Compartments.rows().read_only(
 pub fn compartments_for_operator(_: Staff<Text>) -> sql.Writable<Compartments, sql.Everyone> {
   Compartments.rows()
 }
+
+pub fn compartments_for_crew(_: Crew) -> sql.Writable<Compartments, sql.Everyone> {
+  Compartments.rows()
+}
+
+pub type Logbook {}
+Logbook is tables.Shared { name = "logbook" }
+
+pub fn logbook() -> sql.Rows<Logbook> { Logbook.rows().read_only() }
+
+pub fn logbook_for_crew(_: Crew) -> sql.Writable<Logbook, sql.Everyone> { Logbook.rows() }

@@ -18,7 +18,7 @@ pub fn add_routes(edit router: http.Router<Text>) {
   router.change("PUT /barges/:id/balance-limit", set_balance_limit)
 }
 
-data CompartmentView {
+pub data CompartmentView {
   number: Int,
   side: Side,
   capacity_kg: PositiveKg,

@@ -65,5 +65,21 @@ pub Migrations is db.Schema {
           check (batch_id is null or batch_id = any(traces)))
         """,
     ),
+    db.step(
+      "create_logbook",
+      """
+        create table logbook (
+          id bigserial primary key,
+          barge_id bigint not null,
+          compartment bigint not null,
+          event text not null,
+          kg bigint not null,
+          sulfur_ppm bigint not null,
+          account_id bigint not null references account,
+          recorded_at timestamptz not null default now(),
+          foreign key (barge_id, compartment) references compartment);
+        create index logbook_by_barge on logbook (barge_id, id)
+        """,
+    ),
   ]
 }

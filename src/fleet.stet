@@ -1,12 +1,12 @@
-// Reads barges from the database as the values that src/core works on.
+// Reads barges from the database as the values that src/core works on, and saves their fuel.
 import error
 import json { Json }
 import sql { Row }
 import server/db { Tx }
 import server/row_ids { Id }
-import ./access { Barges }
+import ./access { Barges, Crew }
 import ./core/barge { Barge, Compartment }
-import ./core/fuel { BatchId, Mark, PositiveKg }
+import ./core/fuel { Batch, BatchId, Fuel, Mark, PositiveKg }
 
 pub data BargeRow { id: Id<Barges>, name: Text, balance_limit_kg: PositiveKg }
 pub BargeRow is Json
@@ -33,4 +33,29 @@ pub fn marks_for(edit tx: Tx, barge: Barge, incoming: [BatchId] = []) -> List<Ma
   tx.all<Mark>(
     "select * from {access.marks()} where batch_id = any({ids}) and other_id = any({ids})"
   )
+}
+
+pub fn find_batches(edit tx: Tx, ids: Set<BatchId>) -> List<Batch> {
+  found = tx.all<Batch>("select * from {access.batches()} where id = any({ids})")
+  if found.size != ids.size { fail error.not_found("there's no such batch") }
+  found
+}
+
+pub type Event = measured | cleaned
+pub Event is Json
+pub Event is Row
+
+// Saves what's now in the compartment at position `at`, with a line in the logbook.
+pub fn save_fuel(edit tx: Tx, crew: Crew, barge_id: Int, at: Size, fuel: Fuel, event: Event) {
+  tx.must_change("""
+    update {access.compartments_for_crew(crew)}
+    set kg = {fuel.kg}, sulfur_mg = {fuel.sulfur_mg}, batch_id = {fuel.batch_id},
+      traces = {fuel.traces}::int8[]
+    where barge_id = {barge_id} and number = {at + 1}
+    """)
+  tx.execute("""
+    insert into {access.logbook_for_crew(crew)}
+      (barge_id, compartment, event, kg, sulfur_ppm, account_id)
+    values ({barge_id}, {at + 1}, {event}, {fuel.kg}, {fuel.sulfur_ppm()}, {crew.account_id})
+    """)
 }

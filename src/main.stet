@@ -12,12 +12,14 @@ import ./access { Role }
 import ./accounts
 import ./batches
 import ./database
+import ./crew
 import ./barges
 
 fn add_routes(edit router: http.Router<Text>) {
   accounts.add_routes(edit router)
   batches.add_routes(edit router)
   barges.add_routes(edit router)
+  crew.add_routes(edit router)
   router.health("/healthz", () => true)
 }
 

@@ -118,3 +118,47 @@ test "a barge needs a name of its own, and compartments that a pump can draw fro
     expect is_refused(admin().post("/barges", barge_body(["port"])), "name_taken")
   })
 }
+
+// ## Measurements
+
+fn measure(barge_path: Str, number: Int, kg: Int, batch_id: Int? = none) -> Reply {
+  body = json.object().put("kg", kg).put("batch_id", batch_id).finish()
+  admin().post("{barge_path}/compartments/{number}/measurements", body)
+}
+
+test "crews measure and clean, and the logbook says who did" {
+  with_server(() => {
+    (crew, petrel) = (hire("crew"), add_barge(["port", "starboard"]))
+    heavy = add_batch("heavy", 30_000)
+    expect is_refused(measure(petrel, 1, 700), "needs_batch")
+    expect is_refused(measure(petrel, 1, 100_001, heavy), "over_capacity")
+    expect measure(petrel, 3, 700, heavy).status() == 404
+    expect measure(petrel, 1, 700, 99).status() == 404
+
+    measured = measure(petrel, 1, 30_000, heavy)
+    expect measured.int_at("compartments.0.pumpable_kg") == 29_500
+    expect measured.int_at("compartments.0.sulfur_ppm") == 30_000
+    expect measured.int_at("imbalance_kg") == -30_000 and measured.json_at("is_balanced") == "false"
+    expect measure(petrel, 1, 0).json_at("compartments.0.traces") == "[{heavy}]"
+
+    expect hire("terminal").post("{petrel}/compartments/1/cleanings", "").status() == 403
+    cleaned = crew.post("{petrel}/compartments/1/cleanings", "")
+    expect cleaned.json_at("compartments.0.traces") == "[]"
+
+    logbook = crew.get("{petrel}/logbook")
+    expect logbook.int_at("items.size") == 3 and logbook.int_at("items.2.kg") == 30_000
+    expect logbook.text_at("items.0.event") == "cleaned"
+      and logbook.int_at("items.0.account_id") == 2
+  })
+}
+
+test "a mark on batches that have already met quarantines their compartment" {
+  with_server(() => {
+    petrel = add_barge(["center"])
+    (heavy, blend) = (add_batch("heavy", 30_000), add_batch("blend", 4_500))
+    _ = measure(petrel, 1, 500, heavy)
+    expect measure(petrel, 1, 900, blend).json_at("compartments.0.is_quarantined") == "false"
+    expect mark(heavy, blend) == 204
+    expect admin().get(petrel).json_at("compartments.0.is_quarantined") == "true"
+  })
+}

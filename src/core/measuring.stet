@@ -1,0 +1,58 @@
+// What a crew's measurement says about the fuel in a compartment.
+import json { Json }
+import ./fuel { Batch, BatchId, Fuel, Kg, Ppm }
+
+pub data Measurement {
+  kg: Kg,
+  batch_id: BatchId?,  // What the fuel is, if that isn't what was last put in.
+  sulfur_ppm: Ppm?,    // The result of a sample.
+}
+
+pub Measurement is Json
+
+// Returns none if there's fuel, and nothing says which batch it is. `batches` has the one that's
+// named, and every one that `known` has a trace of.
+pub fn after_measuring(known: Fuel, found: Measurement, batches: [Batch]) -> Fuel? {
+  claim (result is none) == (found.kg > 0 and found.batch_id is none and known.batch_id is none)
+  claim if result is some(now) { now.kg == found.kg }
+
+  // A measurement never loses a trace, and only a sample can lower the sulfur content.
+  claim if result is some(now) {
+    every id: BatchId {
+      now.traces.has(id) == (known.traces.has(id) or found.batch_id == id)
+    }
+  }
+
+  claim if result is some(now) and found.sulfur_ppm is none {
+    now.sulfur_mg * known.kg >= known.sulfur_mg * now.kg
+  }
+
+  batch_id = found.batch_id else known.batch_id
+  if batch_id is none and found.kg > 0 { return none }
+
+  var traces = known.traces
+  if found.batch_id is some(id) { traces.add(id) }
+
+  sulfur_mg = if found.sulfur_ppm is some(sampled) {
+    found.kg * sampled
+  } else if found.kg <= known.kg and batch_id == known.batch_id {
+    known.portion(found.kg).sulfur_mg
+  } else {
+    found.kg * worst_ppm(known, batch_id, batches)
+  }
+
+  Fuel { kg: found.kg, sulfur_mg, batch_id, traces }
+}
+
+// The sulfur to assume of fuel that the books don't explain. It may be the mix that was there, or
+// the batch that it goes by. If the books had no mix, it may be any batch that has been there.
+fn worst_ppm(known: Fuel, batch_id: BatchId?, batches: [Batch]) -> Ppm {
+  claim result >= known.sulfur_ppm()
+
+  var worst = known.sulfur_ppm()
+  for batch in batches {
+    if batch.id == batch_id or known.kg == 0 { worst = max(worst, batch.sulfur_ppm) }
+  }
+
+  worst
+}

@@ -1,0 +1,27 @@
+import ./helpers { blend, heavy, light }
+
+// It's at 3,810 ppm, and goes by the light batch.
+fn mix() -> Fuel { Fuel.of(heavy, 1_000).mixed_with(Fuel.of(light, 9_000)) }
+
+fn measure(known: Fuel, kg: Kg, batch_id: BatchId? = none, sulfur_ppm: Ppm? = none) -> Fuel {
+  batches =
+    [heavy, light, blend].filter(batch => known.traces.has(batch.id) or batch.id == batch_id)
+  after_measuring(known, Measurement { kg, batch_id, sulfur_ppm }, batches) else panic("no batch")
+}
+
+test "more or less of the same mix keeps its sulfur content" {
+  expect measure(mix(), each(1, 9_999, 10_000, 10_001)).sulfur_ppm() == 3_810
+}
+
+test "fuel that the books don't explain is taken at its worst" {
+  expect measure(mix(), 400, blend.id).sulfur_ppm() == blend.sulfur_ppm
+  expect measure(measure(mix(), 0), 400).sulfur_ppm() == heavy.sulfur_ppm
+
+  mostly_heavy = Fuel.of(light, 500).mixed_with(Fuel.of(heavy, 500))
+  expect measure(mostly_heavy, 50_000).sulfur_ppm() == heavy.sulfur_ppm
+}
+
+test "a sample settles the sulfur content, and leaves the traces" {
+  sampled = measure(mix(), 400, sulfur_ppm: 1_200)
+  expect sampled.sulfur_ppm() == 1_200 and sampled.traces == mix().traces
+}

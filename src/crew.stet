@@ -1,0 +1,68 @@
+// Crews record what they measure and clean.
+import error
+import json { Json }
+import sql { Row }
+import server/db { Page, Tx }
+import server/http { SignedIn }
+import server/owned
+import server/verbs { Verbs }
+import ./access { Crew }
+import ./barges { BargeView }
+import ./core/barge { Barge }
+import ./core/fuel { Fuel, Kg, Ppm }
+import ./core/measuring { Measurement }
+import ./fleet { Event }
+
+pub fn add_routes(edit router: http.Router<Text>) {
+  router.change("POST /barges/:id/compartments/:number/measurements", measure)
+  router.change("POST /barges/:id/compartments/:number/cleanings", clean)
+  router.query("GET /barges/:id/logbook", list_logbook)
+}
+
+fn position(barge: Barge, number: Int) -> Size {
+  if not (1 <= number <= barge.compartments.size) {
+    fail error.not_found("the barge has no compartment {number}")
+  }
+
+  number - 1
+}
+
+// A measurement reports a fact, so it's accepted even if it leaves the barge out of balance.
+fn measure(crew: Crew, edit tx: Tx, id: Int, number: Int, found: Measurement) -> BargeView {
+  before = fleet.find(edit tx, id)
+  at = position(before, number)
+  known = before.compartments[at]
+  if found.kg > known.capacity_kg {
+    fail error.conflict("the compartment only holds {known.capacity_kg} kg", code: "over_capacity")
+  }
+
+  var batch_ids = copy known.fuel.traces
+  if found.batch_id is some(named) { batch_ids.add(named) }
+  now = measuring.after_measuring(known.fuel, found, fleet.find_batches(edit tx, batch_ids))
+    else fail error.conflict("the compartment was clean, so give a batch_id", code: "needs_batch")
+
+  fleet.save_fuel(edit tx, crew, id, at, now, :measured)
+  barges.view(edit tx, id)
+}
+
+fn clean(crew: Crew, edit tx: Tx, id: Int, number: Int) -> BargeView {
+  at = position(fleet.find(edit tx, id), number)
+  fleet.save_fuel(edit tx, crew, id, at, Fuel {}, :cleaned)
+  barges.view(edit tx, id)
+}
+
+// The kilograms and the sulfur are what the event left in the compartment.
+data Entry is Json, Row {
+  id: Int,
+  compartment: Int,
+  event: Event,
+  kg: Kg,
+  sulfur_ppm: Ppm,
+  account_id: Int,
+  recorded_at: Moment,
+}
+
+fn list_logbook(_: SignedIn<Text>, edit tx: Tx, id: Int, paging: owned.Wanted<100>) -> Page<Entry> {
+  _ = fleet.find_row(edit tx, id)
+  tx.page<Entry>(access.logbook().where("barge_id = {id}"), "id desc", paging.page())
+}
