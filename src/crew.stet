@@ -1,4 +1,4 @@
-// Crews record what they measure and clean.
+// Crews record what they measure and clean, and move fuel between compartments.
 import error
 import json { Json }
 import sql { Row }
@@ -8,14 +8,15 @@ import server/owned
 import server/verbs { Verbs }
 import ./access { Crew }
 import ./barges { BargeView }
-import ./core/barge { Barge }
-import ./core/fuel { Fuel, Kg, Ppm }
+import ./core/barge { Barge, Hazard }
+import ./core/fuel { Fuel, Kg, PositiveKg, Ppm }
 import ./core/measuring { Measurement }
 import ./fleet { Event }
 
 pub fn add_routes(edit router: http.Router<Text>) {
   router.change("POST /barges/:id/compartments/:number/measurements", measure)
   router.change("POST /barges/:id/compartments/:number/cleanings", clean)
+  router.change("POST /barges/:id/transfers", transfer)
   router.query("GET /barges/:id/logbook", list_logbook)
 }
 
@@ -48,6 +49,25 @@ fn measure(crew: Crew, edit tx: Tx, id: Int, number: Int, found: Measurement) ->
 fn clean(crew: Crew, edit tx: Tx, id: Int, number: Int) -> BargeView {
   at = position(fleet.find(edit tx, id), number)
   fleet.save_fuel(edit tx, crew, id, at, Fuel {}, :cleaned)
+  barges.view(edit tx, id)
+}
+
+data Transfer is Json { from: Int, to: Int, kg: PositiveKg }
+
+fn transfer(crew: Crew, edit tx: Tx, id: Int, wanted: Transfer) -> BargeView {
+  before = fleet.find(edit tx, id)
+  (from, to) = (position(before, wanted.from), position(before, wanted.to))
+  if from == to {
+    fail error.bad_request("a transfer needs two different compartments")
+  }
+
+  marks = fleet.marks_for(edit tx, before)
+  after = before.after_transfer(from, to, wanted.kg, marks) catch hazard {
+    fail error.conflict("{hazard.explanation}", code: "{hazard}")
+  }
+
+  fleet.save_fuel(edit tx, crew, id, from, after.compartments[from].fuel, :transferred_out)
+  fleet.save_fuel(edit tx, crew, id, to, after.compartments[to].fuel, :transferred_in)
   barges.view(edit tx, id)
 }
 

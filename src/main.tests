@@ -1,6 +1,7 @@
 // These tests run the real server beside an empty database, on a simulated network and clock.
 import json
 import keys { FakeKeys }
+import tasks
 import server/db { Schema }
 import server/scenarios { Reply, TestClient, anonymous, as_user }
 import server/test_db
@@ -160,5 +161,59 @@ test "a mark on batches that have already met quarantines their compartment" {
     expect measure(petrel, 1, 900, blend).json_at("compartments.0.is_quarantined") == "false"
     expect mark(heavy, blend) == 204
     expect admin().get(petrel).json_at("compartments.0.is_quarantined") == "true"
+  })
+}
+
+// ## Transfers
+
+fn transfer(client: TestClient, barge_path: Str, from: Int, to: Int, kg: Int) -> Reply {
+  body = json.object().put("from", from).put("to", to).put("kg", kg).finish()
+  client.post("{barge_path}/transfers", body)
+}
+
+test "a transfer keeps the total, and one that's refused changes nothing" {
+  with_server(() => {
+    (crew, petrel) = (hire("crew"), add_barge(["center", "port", "starboard"]))
+    (heavy, blend) = (add_batch("heavy", 30_000), add_batch("blend", 4_500))
+    _ = (mark(heavy, blend), measure(petrel, 1, 50_000, heavy), measure(petrel, 3, 0, blend))
+
+    before = crew.get(petrel).body
+    expect is_refused(transfer(crew, petrel, 1, 3, 1_000), "incompatible")
+    expect is_refused(transfer(crew, petrel, 1, 2, 49_501), "below_reach")
+    expect is_refused(transfer(crew, petrel, 1, 2, 20_001), "out_of_balance")
+    expect transfer(crew, petrel, 1, 1, 1_000).status() == 400
+    expect transfer(crew, petrel, 1, 2, 0).status() == 400
+    expect transfer(crew, petrel, 0, 2, 1_000).status() == 404
+    expect transfer(hire("scheduler"), petrel, 1, 2, 1_000).status() == 403
+    expect crew.get(petrel).body == before
+
+    after = transfer(crew, petrel, 1, 2, 20_000)
+    expect after.int_at("total_kg") == 50_000 and after.int_at("compartments.1.kg") == 20_000
+    expect after.int_at("compartments.1.sulfur_ppm") == 30_000
+  })
+}
+
+test "of two transfers at once that would mix incompatible batches, one is refused" {
+  with_server(() => {
+    petrel = add_barge(["center", "center", "center"])
+    (heavy, blend) = (add_batch("heavy", 30_000), add_batch("blend", 4_500))
+    _ = (mark(heavy, blend), measure(petrel, 1, 9_000, heavy), measure(petrel, 2, 9_000, blend))
+
+    statuses = tasks.map_index(2, i => transfer(admin(), petrel, i + 1, 3, 4_000).status())
+    expect statuses.sorted() == [200, 409]
+    shown = admin().get(petrel)
+    expect shown.int_at("total_kg") == 18_000 and shown.int_at("compartments.2.traces.size") == 1
+  })
+}
+
+test "a retry doesn't transfer twice, even if a reply is lost" {
+  with_server(() => {
+    petrel = add_barge(["center", "center"])
+    _ = measure(petrel, 1, 9_000, add_batch("light", 900))
+    client = admin().with_header("idempotency-key", "k")
+    _ = simulate(only: [:lost_reply], () => transfer(client, petrel, 1, 2, 1_000))
+    expect transfer(client, petrel, 1, 2, 1_000).status() == 200
+    shown = admin().get(petrel)
+    expect shown.int_at("compartments.0.kg") == 8_000 and shown.int_at("total_kg") == 9_000
   })
 }
