@@ -123,6 +123,10 @@ pub fn compartments_for_crew(_: Crew) -> sql.Writable<Compartments, sql.Everyone
   Compartments.rows()
 }
 
+pub fn compartments_for_terminal(_: Terminal) -> sql.Writable<Compartments, sql.Everyone> {
+  Compartments.rows()
+}
+
 pub type Logbook {}
 Logbook is tables.Shared { name = "logbook" }
 

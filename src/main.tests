@@ -164,6 +164,23 @@ test "a mark on batches that have already met quarantines their compartment" {
   })
 }
 
+test "a batch that turns out to have more sulfur raises the compartments that hold it" {
+  with_server(() => {
+    petrel = add_barge(["port", "starboard"])
+    (light, blend) = (add_batch("light", 900), add_batch("blend", 4_500))
+    _ = (measure(petrel, 1, 700, light), measure(petrel, 2, 700, blend))
+
+    for sulfur_ppm in [1_200, 1_000] {
+      body = json.object().put("sulfur_ppm", sulfur_ppm).finish()
+      expect admin().put("/batches/{light}/sulfur", body).status() == 200
+      expect admin().get("/batches/{light}").int_at("sulfur_ppm") == sulfur_ppm
+      shown = admin().get(petrel)
+      expect shown.int_at("compartments.0.sulfur_ppm") == 1_200
+      expect shown.int_at("compartments.1.sulfur_ppm") == 4_500
+    }
+  })
+}
+
 // ## Transfers
 
 fn transfer(client: TestClient, barge_path: Str, from: Int, to: Int, kg: Int) -> Reply {
