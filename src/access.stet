@@ -45,6 +45,16 @@ pub Crew is verbs.Caller<Text> {
   }
 }
 
+pub check Scheduler {}
+
+pub Scheduler is verbs.Caller<Text> {
+  checks = ["scheduler"]
+  fn admit(take by: SignedIn<Text>, _given: (), edit _tx: NoDatabase) -> Scheduler {
+    require_role(by, :scheduler)
+    Scheduler {}
+  }
+}
+
 // The first migration adds this account, which is an operator.
 const admin_id: Str = "1"
 
@@ -133,3 +143,15 @@ Logbook is tables.Shared { name = "logbook" }
 pub fn logbook() -> sql.Rows<Logbook> { Logbook.rows().read_only() }
 
 pub fn logbook_for_crew(_: Crew) -> sql.Writable<Logbook, sql.Everyone> { Logbook.rows() }
+
+pub type Orders {}
+Orders is tables.Shared { name = "ship_order" }
+
+pub Orders is row_ids.Table {
+  Key = Int
+  fn column() -> row_ids.Column { Orders.whole().ids_in("id") }
+}
+
+pub fn orders() -> sql.Rows<Orders> { Orders.rows().read_only() }
+
+pub fn orders_for_scheduler(_: Scheduler) -> sql.Writable<Orders, sql.Everyone> { Orders.rows() }

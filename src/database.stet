@@ -81,5 +81,20 @@ pub Migrations is db.Schema {
         create index logbook_by_barge on logbook (barge_id, id)
         """,
     ),
+    db.step(
+      "create_order",
+      """
+        create table ship_order (
+          id bigserial primary key,
+          ship text not null,
+          batch_id bigint not null references batch,
+          kg bigint not null check (kg > 0),
+          max_sulfur_ppm bigint not null check (max_sulfur_ppm between 0 and 1000000),
+          delivered_kg bigint not null default 0 check (delivered_kg between 0 and kg),
+          status text not null default 'open',
+          check ((status = 'delivered') = (delivered_kg = kg)));
+        create index order_by_status on ship_order (status, id)
+        """,
+    ),
   ]
 }

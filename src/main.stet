@@ -12,6 +12,7 @@ import ./access { Role }
 import ./accounts
 import ./batches
 import ./database
+import ./orders
 import ./crew
 import ./barges
 
@@ -20,6 +21,7 @@ fn add_routes(edit router: http.Router<Text>) {
   batches.add_routes(edit router)
   barges.add_routes(edit router)
   crew.add_routes(edit router)
+  orders.add_routes(edit router)
   router.health("/healthz", () => true)
 }
 

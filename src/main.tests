@@ -234,3 +234,36 @@ test "a retry doesn't transfer twice, even if a reply is lost" {
     expect shown.int_at("compartments.0.kg") == 8_000 and shown.int_at("total_kg") == 9_000
   })
 }
+
+// ## Orders
+
+fn order_body(batch_id: Int, kg: Int, max_sulfur_ppm: Int) -> Text {
+  json.object()
+    .put("ship", "MV Tern")
+    .put("batch_id", batch_id)
+    .put("kg", kg)
+    .put("max_sulfur_ppm", max_sulfur_ppm)
+    .finish()
+}
+
+fn add_order(batch_id: Int, kg: Int, max_sulfur_ppm: Int) -> Int {
+  admin().post("/orders", order_body(batch_id, kg, max_sulfur_ppm)).int_at("id")
+}
+
+test "schedulers enter orders, and cancel the open ones" {
+  with_server(() => {
+    (scheduler, light) = (hire("scheduler"), add_batch("light", 900))
+    expect hire("crew").post("/orders", order_body(light, 40_000, 1_000)).status() == 403
+    expect scheduler.post("/orders", order_body(99, 40_000, 1_000)).status() == 404
+    expect scheduler.post("/orders", order_body(light, 0, 1_000)).status() == 400
+
+    id = scheduler.post("/orders", order_body(light, 40_000, 1_000)).int_at("id")
+    kept = add_order(light, 5_000, 1_000)
+    expect scheduler.post("/orders/{id}/cancel", "").text_at("status") == "canceled"
+    expect is_refused(scheduler.post("/orders/{id}/cancel", ""), "order_not_open")
+    expect scheduler.get("/orders/{id}").text_at("status") == "canceled"
+
+    still_open = scheduler.get("/orders?status=open")
+    expect still_open.int_at("items.size") == 1 and still_open.int_at("items.0.id") == kept
+  })
+}

@@ -1,0 +1,69 @@
+// Schedulers enter the ships' orders.
+import error
+import json { Json }
+import sql { Row }
+import server/db { Page, Tx }
+import server/http { Created, SignedIn }
+import server/owned
+import server/row
+import server/row_ids { Id }
+import server/verbs { Verbs }
+import ./access { Orders, Scheduler }
+import ./core/fuel { BatchId, Kg, PositiveKg, Ppm }
+import ./fleet
+
+pub fn add_routes(edit router: http.Router<Text>) {
+  router.change("POST /orders", add_order)
+  router.read("GET /orders", list_orders)
+  router.read("GET /orders/:id", show_order)
+  router.change("POST /orders/:id/cancel", cancel)
+}
+
+type Status = open | planned | delivered | canceled
+Status is Json
+Status is Row
+
+data OrderRow is Json, Row {
+  id: Id<Orders>,
+  ship: Text,
+  batch_id: BatchId,
+  kg: PositiveKg,
+  max_sulfur_ppm: Ppm,
+  delivered_kg: Kg,
+  status: Status,
+}
+
+type Name = Text where 1 <= it.char_count() <= 100
+
+data NewOrder is Json { ship: Name, batch_id: BatchId, kg: PositiveKg, max_sulfur_ppm: Ppm }
+
+fn add_order(scheduler: Scheduler, edit tx: Tx, new: NewOrder) -> Created<OrderRow> {
+  _ = fleet.find_batches(edit tx, Set.of([new.batch_id]))
+  Created(row.required(tx.execute_one<OrderRow>("""
+    insert into {access.orders_for_scheduler(scheduler)} (ship, batch_id, kg, max_sulfur_ppm)
+    values ({new.ship}, {new.batch_id}, {new.kg}, {new.max_sulfur_ppm}) returning *
+    """)))
+}
+
+data Filter is http.Query { status: Status? = none }
+
+fn list_orders(_: SignedIn<Text>, filter: Filter, paging: owned.Wanted<100>) -> Page<OrderRow> {
+  var rows = access.orders()
+  if filter.status is some(status) { rows = rows.where("status = {status}") }
+  db.page<OrderRow>(rows, "id", paging.page())
+}
+
+fn show_order(_: SignedIn<Text>, id: Int) -> OrderRow {
+  error.found(db.find<OrderRow>(access.orders(), id))
+}
+
+fn cancel(scheduler: Scheduler, edit tx: Tx, id: Int) -> OrderRow {
+  before = error.found(tx.find<OrderRow>(access.orders(), id))
+  if before.status != :open {
+    fail error.conflict("order {id} is {before.status}", code: "order_not_open")
+  }
+
+  after = OrderRow { ..copy before, status: :canceled }
+  tx.save(access.orders_for_scheduler(scheduler), before, after)
+  after
+}
