@@ -13,12 +13,15 @@ pub Side is Json
 pub Side is Row
 
 // Why some pumping isn't allowed.
-pub table Hazard | explanation: Literal {
-  quarantined    | "the compartment holds incompatible batches, and has to be cleaned"
-  incompatible   | "incompatible batches would share the compartment"
-  over_capacity  | "the compartment can't hold that much"
-  below_reach    | "the pump can't reach that much fuel"
-  out_of_balance | "the sides would differ by more than the balance limit"
+pub table Hazard    | explanation: Literal {
+  quarantined       | "the compartment holds incompatible batches, and has to be cleaned"
+  incompatible      | "incompatible batches would share the compartment"
+  over_capacity     | "the compartment can't hold that much"
+  below_reach       | "the pump can't reach that much fuel"
+  out_of_balance    | "the sides would differ by more than the balance limit"
+  over_sulfur_limit | "a delivery would be over its order's sulfur limit"
+  wrong_batch       | "a ship would get another batch than it ordered"
+  wrong_amount      | "a ship would get another amount than it's owed"
 }
 
 pub Hazard is Json
