@@ -12,6 +12,7 @@ import ./access { Role }
 import ./accounts
 import ./batches
 import ./database
+import ./outlook
 import ./orders
 import ./crew
 import ./barges
@@ -22,6 +23,7 @@ fn add_routes(edit router: http.Router<Text>) {
   barges.add_routes(edit router)
   crew.add_routes(edit router)
   orders.add_routes(edit router)
+  outlook.add_routes(edit router)
   router.health("/healthz", () => true)
 }
 

@@ -267,3 +267,21 @@ test "schedulers enter orders, and cancel the open ones" {
     expect still_open.int_at("items.size") == 1 and still_open.int_at("items.0.id") == kept
   })
 }
+
+// ## Outlook
+
+test "the outlook says what each leftover would do to a load" {
+  with_server(() => {
+    petrel = add_barge(["port", "starboard", "center"])
+    (heavy, light) = (add_batch("heavy", 30_000), add_batch("light", 900))
+    blend = add_batch("blend", 4_500)
+    _ = (mark(light, blend), measure(petrel, 1, 500, heavy), measure(petrel, 2, 500, blend))
+
+    shown = admin().get("{petrel}/outlook?batch_id={light}&max_sulfur_ppm=2355")
+    expect shown.int_at("compartments.0.sulfur_ppm_when_full") == 1_046
+    expect shown.int_at("compartments.0.least_load_kg") == 9_500
+    expect shown.text_at("compartments.1.obstacle") == "incompatible"
+    expect shown.int_at("compartments.2.sulfur_ppm_when_full") == 900
+    expect admin().get("{petrel}/outlook?batch_id=99").status() == 404
+  })
+}
