@@ -1,0 +1,118 @@
+// A choice of compartments for a trip's orders, which may still break the rules. It measures how
+// badly, so that a search can mend it. Orders and compartments go by their positions in the trip.
+import ./barge { Compartment }
+import ./fit { Fit }
+import ./fuel { Batch }
+import ./trip { Trip }
+
+// `fits[at][order]` is none if that compartment can't serve that order.
+pub data Problem { trip: Trip, fits: List<List<Fit?>> }
+
+pub fn Problem.new(take trip: Trip, may_load: Bool) -> Problem {
+  fits = trip.barge.compartments.map(compartment => trip.orders.map(order => {
+    some(fit.find(compartment, order.batch, order.max_sulfur_ppm, trip.marks, may_load)) catch _ {
+      none
+    }
+  }))
+
+  Problem { trip, fits }
+}
+
+// One compartment's part in a draft.
+pub data Share {
+  kg_by_order: List<Int>,
+  batch: Batch? = none,  // It's none if the compartment isn't used.
+  load_kg: Int = 0,
+  misplaced_kg: Int = 0,  // About how much has to move before the compartment keeps the rules.
+  waste_kg: Int = 0,      // What the share costs, to choose among drafts that keep them.
+}
+
+// Drawing on one more compartment for a ship is worth it if it saves this much fuel.
+const hookup_kg = 1_000
+
+// A kilogram of imbalance at a stop costs this many times less than a kilogram of waste.
+const waste_weight = 10
+
+pub fn Problem.share(self, at: Size, take kg_by_order: List<Int>) -> Share {
+  compartment = @trip.barge.compartments[at]
+  largest = kg_by_order.find_max_by(kg => kg) else panic("a trip has orders")
+  if kg_by_order[largest] == 0 { return Share { kg_by_order } }
+  batch = @trip.orders[largest].batch
+  drawn_kg = kg_by_order.sum()
+
+  // The load covers what's drawn, and may also dilute the leftover. But it's never more than what's
+  // drawn and the fill up to the pump's reach, since that would be fuel that nobody ordered.
+  needed_kg = drawn_kg + compartment.unpumpable_kg - compartment.fuel.kg
+  allowed_kg = max(needed_kg, drawn_kg)
+
+  var load_kg = max(needed_kg, 0), misplaced_kg = 0, overflow_kg = 0, hookups = 0
+  for order, kg in kg_by_order {
+    if kg == 0 { continue }
+    hookups += 1
+    if @trip.orders[order].batch.id == batch.id and @fits[at][order] is some(loads) {
+      load_kg = max(load_kg, min(loads.least_load_kg, allowed_kg))
+      misplaced_kg += min(kg, max(loads.least_load_kg - allowed_kg, 0))
+      overflow_kg = max(overflow_kg, needed_kg - loads.most_load_kg)
+    } else {
+      misplaced_kg += kg
+    }
+  }
+
+  // Another batch's leftover counts twice, which outweighs the fuel that it saves loading.
+  foreign_kg = if compartment.fuel.batch_id == batch.id { 0 } else { compartment.fuel.kg }
+  waste_kg = load_kg + 2 * foreign_kg + hookups * hookup_kg
+  Share { kg_by_order, batch, load_kg, misplaced_kg: misplaced_kg + overflow_kg, waste_kg }
+}
+
+// It keeps totals of its shares, so that replacing one costs no more than that share does.
+pub type Draft {
+  pub readonly shares: List<Share>,
+  sailing_imbalance_kg: Int,
+  imbalance_by_order: List<Int>,  // What each order's fuel adds to the imbalance while it's aboard.
+  balance_limit_kg: Int,
+  misplaced_kg: Int = 0,
+  waste_kg: Int = 0,
+}
+
+// Returns a draft in which nothing is drawn yet.
+pub fn Draft.new(trip: Trip) -> Draft {
+  nothing = List.filled(trip.orders.size, 0)
+  Draft {
+    shares: trip.barge.compartments.map(_ => Share { kg_by_order: nothing }),
+    sailing_imbalance_kg: trip.barge.imbalance_kg(),
+    imbalance_by_order: nothing,
+    balance_limit_kg: trip.barge.balance_limit_kg,
+  }
+}
+
+// Returns the share that was there.
+pub fn Draft.put(edit self, problem: Problem, at: Size, take share: Share) -> Share {
+  sign = problem.trip.barge.compartments[at].side.sign
+  previous = @shares[at]
+  for order, kg in share.kg_by_order {
+    @imbalance_by_order[order] += sign * (kg - previous.kg_by_order[order])
+  }
+
+  @sailing_imbalance_kg += sign * (share.load_kg - previous.load_kg)
+  @misplaced_kg += share.misplaced_kg - previous.misplaced_kg
+  @waste_kg += share.waste_kg - previous.waste_kg
+  replace(edit @shares[at], share)
+}
+
+// It's 0 for a draft that keeps the rules.
+pub fn Draft.fault_kg(self) -> Int { @misplaced_kg + @imbalance_beyond(@balance_limit_kg) }
+
+// It's lower for a draft that loads less, mixes less, has fewer hookups and stays nearer to level.
+pub fn Draft.cost(self) -> Int { waste_weight * @waste_kg + @imbalance_beyond(0) }
+
+// Adds up how far the imbalance passes `limit_kg`, on sailing and after each ship.
+fn Draft.imbalance_beyond(self, limit_kg: Int) -> Int {
+  var imbalance_kg = @sailing_imbalance_kg
+  var total = max(imbalance_kg.abs() - limit_kg, 0)
+  for kg in @imbalance_by_order {
+    imbalance_kg -= kg
+    total += max(imbalance_kg.abs() - limit_kg, 0)
+  }
+
+  total
+}
