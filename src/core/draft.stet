@@ -1,8 +1,7 @@
 // A choice of compartments for a trip's orders, which may still break the rules. It measures how
 // badly, so that a search can mend it. Orders and compartments go by their positions in the trip.
-import ./barge { Compartment }
 import ./fit { Fit }
-import ./fuel { Batch }
+import ./fuel { Batch, BatchId }
 import ./trip { Trip }
 
 // `fits[at][order]` is none if that compartment can't serve that order.
@@ -16,6 +15,33 @@ pub fn Problem.new(take trip: Trip, may_load: Bool) -> Problem {
   }))
 
   Problem { trip, fits }
+}
+
+// Returns the compartments that can serve an order.
+pub fn Problem.choices(self, order: Size) -> List<Size> {
+  var found = List<Size>()
+  for at, fits in @fits {
+    if fits[order] is not none { found.push(at) }
+  }
+
+  found
+}
+
+// Returns the most of a batch that could be delivered, if it had the barge to itself.
+pub fn Problem.most_kg(self, batch_id: BatchId) -> Int {
+  var total = 0
+  for at, compartment in @trip.barge.compartments {
+    var most_kg = 0
+    for order, each_fit in @fits[at] {
+      if @trip.orders[order].batch.id == batch_id and each_fit is some(loads) {
+        most_kg = max(most_kg, compartment.fuel.kg + loads.most_load_kg - compartment.unpumpable_kg)
+      }
+    }
+
+    total += most_kg
+  }
+
+  total
 }
 
 // One compartment's part in a draft.

@@ -1,4 +1,4 @@
-import ./barge { Barge }
+import ./barge { Barge, Compartment }
 import ./helpers { blend, heavy, holding, light, tank }
 import ./trip { Order }
 

@@ -1,0 +1,60 @@
+// Plans a trip. The search proposes compartments, the pump puts them in sequence, and Trip.check
+// decides.
+import ./draft { Draft, Problem }
+import ./fuel { BatchId, Kg }
+import ./pumping { Pump }
+import ./search
+import ./trip { Delivery, Load, Sequence, Trip }
+
+pub const max_steps = 2_000
+
+pub type NoPlan =
+  | out_of_balance
+  | no_compartment(order_id: Int)
+  | too_little_room(batch_id: BatchId, most_kg: Int)
+  | not_found
+  | too_many_steps
+
+// With `may_load` false, it plans only with the fuel that's aboard.
+pub fn plan(trip: Trip, may_load: Bool) -> Sequence {
+  require not trip.orders.is_empty()
+
+  if not trip.barge.is_balanced() { fail NoPlan.out_of_balance }
+  problem = Problem(trip, may_load)
+  refuse_if_hopeless(problem)
+  found = search.find(problem) else fail NoPlan.not_found
+  sequence = put_in_sequence(trip, found) else fail NoPlan.too_many_steps
+  checked = trip.check(sequence) catch _ { panic("the planner broke a rule") }
+  checked.sequence
+}
+
+// Spares the search where there's a simple reason, which also tells the scheduler more.
+fn refuse_if_hopeless(problem: Problem) {
+  orders = problem.trip.orders
+  for position, order in orders {
+    if problem.choices(position).is_empty() { fail NoPlan.no_compartment(order.id) }
+  }
+
+  for order in orders {
+    ordered_kg = orders.sum(other => if other.batch.id == order.batch.id { other.kg } else { 0 })
+    most_kg = problem.most_kg(order.batch.id)
+    if ordered_kg > most_kg { fail NoPlan.too_little_room(order.batch.id, most_kg) }
+  }
+}
+
+fn put_in_sequence(trip: Trip, found: Draft) -> Sequence? {
+  var pump = Pump(trip.barge, max_steps), sequence = Sequence {}
+  for stroke in try pump.run(:inward, found.shares.map(share => Kg(share.load_kg))) {
+    batch = found.shares[stroke.at].batch else panic("a share with a load has a batch")
+    sequence.loads.push(Load { at: stroke.at, batch, kg: stroke.kg })
+  }
+
+  for position, order in trip.orders {
+    amounts = found.shares.map(share => Kg(share.kg_by_order[position]))
+    for stroke in try pump.run(:outward, amounts) {
+      sequence.deliveries.push(Delivery { at: stroke.at, order, kg: stroke.kg })
+    }
+  }
+
+  sequence
+}

@@ -1,0 +1,74 @@
+import ./barge { Barge, Compartment }
+import ./fuel { Batch, PositiveKg, Ppm }
+import ./helpers { blend, heavy, heavy_and_blend, holding, light, tank }
+import ./trip { Order }
+
+fn trip_of(
+  compartments: List<Compartment>,
+  wanted: [(Batch, PositiveKg, Ppm)],
+  balance_limit_kg: PositiveKg = 10_000,
+) -> Trip {
+  orders = List.filled_by(wanted.size, at => Order {
+    id: at + 1,
+    batch: wanted[at].0,
+    kg: wanted[at].1,
+    max_sulfur_ppm: wanted[at].2,
+  })
+
+  Trip { barge: Barge { balance_limit_kg, compartments }, marks: heavy_and_blend, orders }
+}
+
+// Returns how much the plan loads into each compartment.
+fn loads(trip: Trip, may_load: Bool = true) -> List<Int> {
+  var totals = List.filled(trip.barge.compartments.size, 0)
+  for load in plan(trip, may_load).loads { totals[load.at] += load.kg }
+  totals
+}
+
+test "a large order is split evenly between the sides" {
+  expect loads(trip_of([tank(:port), tank(:starboard)], [(light, 80_000, 1_000)]))
+    == [40_500, 40_500]
+}
+
+test "the strict order gets the clean compartment" {
+  trip = trip_of(
+    [holding(:center, heavy, 500), tank(:center)],
+    [(light, 99_500, 1_000), (light, 20_000, 5_000)],
+  )
+  expect loads(trip) == [20_000, 100_000]
+}
+
+test "a batch stays out of a compartment with an incompatible trace" {
+  trip =
+    trip_of([holding(:center, heavy, 0), holding(:center, light, 500)], [(blend, 9_000, 5_000)])
+  expect loads(trip) == [0, 9_000]
+}
+
+test "fuel that's aboard is used first, but not what's below the pump's reach" {
+  compartments: List<Compartment> = [tank(:center), holding(:center, light, 30_000)]
+  expect loads(trip_of(compartments, [(light, 29_500, 900)]), may_load: false) == [0, 0]
+  expect loads(trip_of(compartments, [(light, 29_501, 900)])) == [0, 1]
+  expect plan(trip_of(compartments, [(light, 29_501, 900)]), false) fails :too_little_room(
+    2,
+    29_500,
+  )
+}
+
+test "a barge can be filled to the brim with three batches" {
+  compartments = List.filled_by(8, at => tank(if at < 4 { :port } else { :starboard }))
+  trip = trip_of(compartments, [
+    (light, 150_000, 1_000),
+    (heavy, 199_000, 35_000),
+    (blend, 199_000, 5_000),
+    (light, 248_000, 1_000),
+  ])
+  expect loads(trip) == List.filled(8, 100_000)
+}
+
+test "a refusal gives its reason" {
+  order = [(light, PositiveKg(50_000), Ppm(1_000))]
+  expect plan(trip_of([holding(:port, light, 10_001)], order), true) fails :out_of_balance
+  expect plan(trip_of([holding(:port, heavy, 500)], order), true) fails :no_compartment(1)
+  expect plan(trip_of([tank(:port), holding(:starboard, heavy, 500)], order), true) fails :not_found
+  expect plan(trip_of([tank(:port), tank(:starboard)], order, 10), true) fails :too_many_steps
+}

@@ -1,0 +1,153 @@
+// Looks for a draft that keeps the rules, by simulated annealing. The problem is a kind of bin
+// packing, so the search is bounded, and may miss a draft that exists. Its seed is fixed, so the
+// same problem always gets the same answer.
+import random { Rng }
+import ./draft { Draft, Problem }
+
+type Goal = mend | polish
+
+type Search {
+  problem: Problem,
+  choices: List<List<Size>>,  // The compartments that can serve each order.
+  rng: Rng,
+}
+
+// A small trip is best served by many fresh starts, and a large one by a long attempt. So after the
+// short attempts, each is twice as long as the last.
+const short_attempts = 65
+const long_attempts = 7
+const polishing_moves = 60_000
+
+// Every order needs a compartment that can serve it.
+pub fn find(take problem: Problem) -> Draft? {
+  claim if result is some(found) { found.fault_kg() == 0 }
+
+  choices = List.filled_by(problem.trip.orders.size, order => problem.choices(order))
+  mean_kg = problem.trip.orders.sum(order => order.kg).ceil_div(choices.size)
+  var search = Search { problem, choices, rng: random.new(1) }
+
+  short_moves = 3_000 + 8 * search.problem.fits.size * search.choices.size
+  for attempt in 1..=short_attempts + long_attempts {
+    // Heat frees a small trip from a dead end, and keeps a large one from settling.
+    heat = F64(mean_kg) / if attempt % 2 == 0 { 80.0 } else { 8.0 }
+    var found = search.scatter()
+    search.anneal(edit found, :mend, short_moves << max(attempt - short_attempts, 0), heat)
+    if found.fault_kg() == 0 {
+      search.anneal(edit found, :polish, polishing_moves, F64(mean_kg))
+      return found
+    }
+  }
+
+  none
+}
+
+// Puts each order whole into some compartment.
+fn Search.scatter(edit self) -> Draft {
+  var scattered = Draft(@problem.trip)
+  for order in 0..@choices.size {
+    at = @choose(order)
+    var amounts = scattered.shares[at].kg_by_order
+    amounts[order] = @problem.trip.orders[order].kg
+    _ = scattered.put(@problem, at, @problem.share(at, amounts))
+  }
+
+  scattered
+}
+
+fn Search.choose(edit self, order: Size) -> Size {
+  @choices[order][@rng.below(@choices[order].size)]
+}
+
+// Makes random moves, and undoes those that make the draft worse by more than a tolerance. That
+// falls from about `heat` to nothing. Polishing also undoes any move that breaks a rule.
+fn Search.anneal(edit self, edit draft: Draft, goal: Goal, moves: Int, heat: F64) {
+  var score = goal.score(draft)
+  for done in 0..moves {
+    if goal == :mend and score == 0 { return }
+    move = @propose(draft) else continue
+    from_before = draft.put(@problem, move.from, @problem.share(move.from, take move.from_amounts))
+    to_before = draft.put(@problem, move.to, @problem.share(move.to, take move.to_amounts))
+
+    tolerance = heat * (1.0 - F64(done) / F64(moves)).powi(4) * -(1.0 - @rng.float()).ln()
+    new_score = goal.score(draft)
+    if F64(new_score - score) <= tolerance and (goal == :mend or draft.fault_kg() == 0) {
+      score = new_score
+    } else {
+      _ = draft.put(@problem, move.from, from_before)
+      _ = draft.put(@problem, move.to, to_before)
+    }
+  }
+}
+
+fn Goal.score(self, draft: Draft) -> Int {
+  match self {
+    :mend => draft.fault_kg()
+    :polish => draft.cost()
+  }
+}
+
+// New amounts for two compartments. Each order's total stays as it was.
+type Move { from: Size, to: Size, from_amounts: List<Int>, to_amounts: List<Int> }
+
+fn Move.shift(edit self, order: Size, kg: Int) {
+  @from_amounts[order] -= kg
+  @to_amounts[order] += kg
+}
+
+fn Search.propose(edit self, draft: Draft) -> Move? {
+  order = @rng.below(@choices.size)
+  from = @pick(draft.shares.size, at => draft.shares[at].kg_by_order[order] > 0)
+    else panic("every order is somewhere")
+  to = @choose(order)
+  if from == to { return none }
+
+  var move = Move {
+    from,
+    to,
+    from_amounts: draft.shares[from].kg_by_order,
+    to_amounts: draft.shares[to].kg_by_order,
+  }
+
+  kind = @rng.below(10)
+  if kind == 0 {
+    // The compartments trade everything.
+    swap(edit move.from_amounts, edit move.to_amounts)
+  } else if kind == 1 {
+    // One is emptied into the other.
+    for each_order in 0..@choices.size { move.shift(each_order, move.from_amounts[each_order]) }
+  } else {
+    // Some of one order moves, and at times as much of another moves back.
+    kg = @portion(move.from_amounts[order])
+    if kind < 5
+        and @pick(@choices.size, other => other != order and move.to_amounts[other] > 0)
+          is some(other) {
+      move.shift(other, -min(kg, move.to_amounts[other]))
+    }
+
+    move.shift(order, kg)
+  }
+
+  move
+}
+
+// Returns a position below `count` that passes the test, looking from a random place.
+fn Search.pick(edit self, count: Size, is_wanted: fn(Size) -> Bool) -> Size? {
+  start = @rng.below(count)
+  for offset in 0..count {
+    at = (start + offset) % count
+    if is_wanted(at) { return at }
+  }
+
+  none
+}
+
+// All of `kg`, half of it, or a part of any magnitude, so that a search can close in on an exact
+// fit.
+fn Search.portion(edit self, kg: Int) -> Int {
+  match @rng.below(6) {
+    0 | 1 => kg
+    2 => kg.ceil_div(2)
+    3 => @rng.between(1, kg)
+    else => F64(kg).pow(@rng.float()).to_int_clamped(1, kg)
+  }
+}
