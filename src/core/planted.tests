@@ -1,0 +1,108 @@
+// Makes trips that are known to have a plan, by making up the plan first and the limits to suit it.
+import random { Rng }
+import ./barge { Barge, Compartment, Side }
+import ./fuel { Batch, Fuel, Mark }
+import ./planner
+import ./trip { Order, Trip }
+
+// `slack` is the percentage by which the capacities and the limits exceed what the plan needs.
+pub data Shape { compartments: Size, batches: Size, orders: Size, slack: Int }
+
+fn made_up_batch(id: Int) -> Batch { Batch { id, sulfur_ppm: [900, 4_500, 30_000, 10][id % 4] } }
+
+pub fn planted_trip(seed: Int, shape: Shape) -> Trip {
+  var rng = random.new(seed)
+  sides = List.filled_by(shape.compartments, at => if at % 7 == 6 {
+    Side.center
+  } else if at % 2 == 0 {
+    Side.port
+  } else {
+    Side.starboard
+  })
+
+  cargoes = List.filled_by(shape.compartments, _ => made_up_batch(rng.below(shape.batches)))
+  leftovers = List.filled_by(
+    shape.compartments,
+    _ => Fuel.of(made_up_batch(rng.below(shape.batches + 2)), rng.between(300, 900)),
+  )
+
+  // Each order comes from one compartment, and maybe from others with the same cargo.
+  var draws = List<List<Int>>()
+  for _ in 0..shape.orders {
+    first = rng.below(shape.compartments)
+    draws.push(List.filled_by(shape.compartments, at => {
+      is_drawn = at == first or (cargoes[at] == cargoes[first] and rng.chance(0.5))
+      if is_drawn { rng.between(2_000, 60_000) } else { 0 }
+    }))
+  }
+
+  mixes = List.filled_by(shape.compartments, at => {
+    drawn_kg = draws.sum(draw => draw[at])
+    if drawn_kg == 0 { return leftovers[at] }
+    leftovers[at].mixed_with(Fuel.of(cargoes[at], drawn_kg + 500 - leftovers[at].kg))
+  })
+
+  var imbalance_kg = 0, start_kg = 0
+  for at, side in sides {
+    imbalance_kg += side.sign * mixes[at].kg
+    start_kg += side.sign * leftovers[at].kg
+  }
+
+  var orders = List<Order>(), worst_kg = max(5_000, max(start_kg.abs(), imbalance_kg.abs()))
+  for id, draw in draws {
+    var worst_ppm = 0, batch = cargoes[0]
+    for at, kg in draw {
+      if kg == 0 { continue }
+      imbalance_kg -= sides[at].sign * kg
+      worst_ppm = max(worst_ppm, mixes[at].sulfur_ppm())
+      batch = cargoes[at]
+    }
+
+    worst_kg = max(worst_kg, imbalance_kg.abs())
+    orders.push(Order { id, batch, kg: draw.sum(), max_sulfur_ppm: shape.loosen(worst_ppm) })
+  }
+
+  // Half of the pairs that the plan keeps apart are incompatible.
+  var marks = List<Mark>()
+  for batch_id in 0..shape.batches + 2 {
+    for other_id in 0..batch_id {
+      mark = Mark { batch_id, other_id }
+      if not mixes.any(mix => mix.has_clash([mark])) and rng.chance(0.5) { marks.push(mark) }
+    }
+  }
+
+  compartments = List.filled_by(shape.compartments, at => Compartment {
+    side: sides[at],
+    capacity_kg: shape.loosen(max(mixes[at].kg, 5_000)),
+    unpumpable_kg: 500,
+    fuel: leftovers[at],
+  })
+
+  Trip { barge: Barge { balance_limit_kg: shape.loosen(worst_kg), compartments }, marks, orders }
+}
+
+fn Shape.loosen(self, needed: Int) -> Int { needed + needed * @slack / 100 }
+
+// Plans the trip, and then plans it again once it's loaded, when there's no fuel to spare.
+fn plan_twice(take planned: Trip) {
+  for load in planner.plan(planned, true).loads {
+    trip.pump_in(edit planned.barge, load, planned.marks)
+  }
+
+  expect planner.plan(planned, false).loads.is_empty()
+}
+
+test "a small barge is planned even when every limit is exact" {
+  set_time_limit(120s)
+  plan_twice(planted_trip(each(0..20), Shape { compartments: 4, batches: 2, orders: 3, slack: 0 }))
+}
+
+test "a harbor barge is planned when its limits have a tenth to spare" {
+  set_time_limit(120s)
+  plan_twice(planted_trip(each(0..12), Shape {
+    compartments: 12,
+    batches: 4,
+    orders: 10,
+    slack: 10,
+  }))
+}
