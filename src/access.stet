@@ -155,3 +155,17 @@ pub Orders is row_ids.Table {
 pub fn orders() -> sql.Rows<Orders> { Orders.rows().read_only() }
 
 pub fn orders_for_scheduler(_: Scheduler) -> sql.Writable<Orders, sql.Everyone> { Orders.rows() }
+
+pub type Plans {}
+Plans is tables.Shared { name = "plan" }
+
+pub fn plans() -> sql.Rows<Plans> { Plans.rows().read_only() }
+
+pub fn plans_for_scheduler(_: Scheduler) -> sql.Writable<Plans, sql.Everyone> { Plans.rows() }
+
+pub type Steps {}
+Steps is tables.Shared { name = "plan_step" }
+
+pub fn steps() -> sql.Rows<Steps> { Steps.rows().read_only() }
+
+pub fn steps_for_scheduler(_: Scheduler) -> sql.Writable<Steps, sql.Everyone> { Steps.rows() }

@@ -96,5 +96,25 @@ pub Migrations is db.Schema {
         create index order_by_status on ship_order (status, id)
         """,
     ),
+    db.step(
+      "create_plan",
+      """
+        create table plan (
+          id bigserial primary key,
+          barge_id bigint not null references barge,
+          status text not null default 'open');
+        create index plan_by_barge on plan (barge_id, id);
+        create unique index one_open_plan on plan (barge_id) where status = 'open';
+        create table plan_step (
+          plan_id bigint not null references plan,
+          number bigint not null,
+          compartment bigint not null,
+          batch_id bigint not null references batch,
+          order_id bigint references ship_order,
+          kg bigint not null check (kg > 0),
+          is_done boolean not null default false,
+          primary key (plan_id, number))
+        """,
+    ),
   ]
 }

@@ -12,6 +12,7 @@ import ./access { Role }
 import ./accounts
 import ./batches
 import ./database
+import ./plans
 import ./outlook
 import ./orders
 import ./crew
@@ -24,6 +25,7 @@ fn add_routes(edit router: http.Router<Text>) {
   crew.add_routes(edit router)
   orders.add_routes(edit router)
   outlook.add_routes(edit router)
+  plans.add_routes(edit router)
   router.health("/healthz", () => true)
 }
 

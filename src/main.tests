@@ -285,3 +285,68 @@ test "the outlook says what each leftover would do to a load" {
     expect admin().get("{petrel}/outlook?batch_id=99").status() == 404
   })
 }
+
+// ## Plans
+
+fn ask_plan(barge_path: Str, order_ids: List<Int>, may_load: Bool = true) -> Reply {
+  body = json.object().put("order_ids", order_ids).put("may_load", may_load).finish()
+  admin().post("{barge_path}/plans", body)
+}
+
+data Harbor { petrel: Text, heavy: Int, light: Int, order: Int }
+
+// The barge has 500 kg of heavy fuel left on each side, and a ship wants 60 t of light fuel.
+fn set_up_harbor() -> Harbor {
+  petrel = add_barge(["port", "starboard"])
+  (heavy, light) = (add_batch("heavy", 30_000), add_batch("light", 900))
+  for number in [1, 2] { _ = measure(petrel, number, 500, heavy) }
+  Harbor { petrel, heavy, light, order: add_order(light, 60_000, 1_500) }
+}
+
+test "a plan has the loads, the deliveries and the steps, and moves no fuel" {
+  with_server(() => {
+    harbor = set_up_harbor()
+    plan = ask_plan(harbor.petrel, [harbor.order])
+    expect plan.status() == 201 and plan.text_at("status") == "open"
+    expect plan.json_at("loads.1")
+      == `{"compartment":2,"batch_id":2,"kg":30000,"leftover_kg":500,"sulfur_ppm":1378}`
+    expect plan.json_at("deliveries.0")
+      == `{"order_id":1,"compartment":1,"kg":30000,"sulfur_ppm":1378}`
+    expect plan.int_at("steps.size") == 6
+    expect List.filled_by(6, at => plan.int_at("steps.{at}.imbalance_kg"))
+      == [-20_000, 10_000, 0, 20_000, -10_000, 0]
+
+    expect admin().get("/plans/{plan.int_at("id")}").body == plan.body
+    expect admin().get("{harbor.petrel}/plans").int_at("items.0.id") == plan.int_at("id")
+    expect admin().get(harbor.petrel).int_at("total_kg") == 1_000
+    expect admin().get("/orders/{harbor.order}").text_at("status") == "planned"
+    expect is_refused(admin().post("/orders/{harbor.order}/cancel", ""), "order_not_open")
+  })
+}
+
+test "a request for a plan is refused with its reason" {
+  with_server(() => {
+    Harbor { petrel, heavy, light, order } = set_up_harbor()
+    expect hire("crew").post("{petrel}/plans", `{"order_ids":[1]}`).status() == 403
+    expect ask_plan(petrel, []).status() == 400 and ask_plan(petrel, [order, order]).status() == 400
+    expect ask_plan(petrel, [99]).status() == 404 and ask_plan("/barges/9", [order]).status() == 404
+    expect is_refused(ask_plan(petrel, [add_order(light, 200_000, 1_500)]), "too_little_room")
+    expect is_refused(ask_plan(petrel, [add_order(light, 60_000, 1_100)]), "no_plan_found")
+    expect is_refused(ask_plan(petrel, [order], may_load: false), "no_compartment")
+    _ = mark(heavy, light)
+    expect is_refused(ask_plan(petrel, [order]), "no_compartment")
+    expect admin().get("{petrel}/plans").int_at("items.size") == 0
+  })
+}
+
+test "plans that are asked for at once share neither a barge nor an order" {
+  with_server(() => {
+    Harbor { petrel, light, order, .. } = set_up_harbor()
+    rival =
+      each((copy petrel, add_order(light, 9_000, 5_000)), (add_barge(["center"], "Skua"), order))
+    wishes = [(petrel, order), rival]
+    replies = tasks.map_index(2, i => ask_plan(wishes[i].0, [wishes[i].1]))
+    expect replies.map(reply => reply.status()).sorted() == [201, 409]
+    expect admin().get("/orders?status=planned").int_at("items.size") == 1
+  })
+}

@@ -57,13 +57,22 @@ fn show_order(_: SignedIn<Text>, id: Int) -> OrderRow {
   error.found(db.find<OrderRow>(access.orders(), id))
 }
 
-fn cancel(scheduler: Scheduler, edit tx: Tx, id: Int) -> OrderRow {
-  before = error.found(tx.find<OrderRow>(access.orders(), id))
-  if before.status != :open {
-    fail error.conflict("order {id} is {before.status}", code: "order_not_open")
+pub fn require_open(edit tx: Tx, ids: [Int]) {
+  found = tx.all<OrderRow>("select * from {access.orders()} where id = any({ids})")
+  for id in ids {
+    order = found.first_where(each => each.id.value == id)
+      else fail error.not_found("there's no order {id}")
+    if order.status != :open {
+      fail error.conflict("order {id} is {order.status}", code: "order_not_open")
+    }
   }
+}
 
-  after = OrderRow { ..copy before, status: :canceled }
-  tx.save(access.orders_for_scheduler(scheduler), before, after)
-  after
+fn cancel(scheduler: Scheduler, edit tx: Tx, id: Int) -> OrderRow {
+  require_open(edit tx, [id])
+  row.required(
+    tx.execute_one<OrderRow>(
+      "update {access.orders_for_scheduler(scheduler)} set status = 'canceled' where id = {id} returning *"
+    )
+  )
 }

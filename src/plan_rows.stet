@@ -1,0 +1,109 @@
+// Saves a plan's steps, and reads back what's left of it as a trip on the barge as it is now.
+import error
+import json { Json }
+import sql { Row }
+import server/db { Tx }
+import ./access { Scheduler }
+import ./core/fuel { Batch, BatchId, Kg, PositiveKg, Ppm }
+import ./core/trip { Checked, Delivery, Load, Order, Sequence, Trip }
+import ./fleet
+
+pub type Status = open | done | canceled
+pub Status is Json
+pub Status is Row
+
+pub data PlanRow { id: Int, barge_id: Int, status: Status }
+pub PlanRow is Json
+pub PlanRow is Row
+
+// A step with no order is a load.
+pub data StepRow {
+  plan_id: Int,
+  number: Int,
+  compartment: Int,
+  batch_id: BatchId,
+  order_id: Int?,
+  kg: PositiveKg,
+}
+
+pub StepRow is Row
+
+pub fn find(edit tx: Tx, id: Int) -> PlanRow { error.found(tx.find<PlanRow>(access.plans(), id)) }
+
+data Owed is Row {
+  id: Int,
+  batch_id: BatchId,
+  sulfur_ppm: Ppm,
+  kg: PositiveKg,
+  max_sulfur_ppm: Ppm,
+}
+
+// None of the orders may have been delivered in full.
+pub fn find_trip(edit tx: Tx, barge_id: Int, order_ids: [Int]) -> Trip {
+  rows = tx.all<Owed>("""
+    select ship_order.id, batch_id, sulfur_ppm, kg - delivered_kg as kg, max_sulfur_ppm
+    from {access.orders()} join {access.batches()} on batch.id = batch_id
+    where ship_order.id = any({order_ids})
+    """)
+  orders = order_ids.map(id => {
+    row = rows.first_where(each => each.id == id) else panic("orders are never deleted")
+    batch = Batch { id: row.batch_id, sulfur_ppm: row.sulfur_ppm }
+    Order { id, batch, kg: row.kg, max_sulfur_ppm: row.max_sulfur_ppm }
+  })
+
+  barge = fleet.find(edit tx, barge_id)
+  marks = fleet.marks_for(edit tx, barge, orders.map(order => order.batch.id))
+  Trip { barge, marks, orders }
+}
+
+pub fn insert_steps(edit tx: Tx, scheduler: Scheduler, plan_id: Int, checked: Checked) {
+  var rows = List<StepRow>()
+  for load in checked.sequence.loads {
+    rows.push(StepRow {
+      plan_id,
+      number: rows.size + 1,
+      compartment: load.at + 1,
+      batch_id: load.batch.id,
+      order_id: none,
+      kg: load.kg,
+    })
+  }
+
+  for delivery in checked.sequence.deliveries {
+    rows.push(StepRow {
+      plan_id,
+      number: rows.size + 1,
+      compartment: delivery.at + 1,
+      batch_id: delivery.order.batch.id,
+      order_id: delivery.order.id,
+      kg: delivery.kg,
+    })
+  }
+
+  _ = tx.insert_all(access.steps_for_scheduler(scheduler), rows)
+}
+
+// The steps of an open plan that aren't done, as they're stored and as src/core sees them.
+pub data Remainder { steps: List<StepRow>, trip: Trip, sequence: Sequence }
+
+pub fn find_remainder(edit tx: Tx, plan: PlanRow) -> Remainder {
+  steps = tx.all<StepRow>(
+    "select * from {access.steps()} where plan_id = {plan.id} and not is_done order by number"
+  )
+  trip = find_trip(edit tx, plan.barge_id, Set.of(steps.filter_map(step => step.order_id)).keys())
+
+  var sequence = Sequence {}
+  for step in steps {
+    at = step.compartment - 1
+    if step.order_id is some(id) {
+      order = trip.orders.first_where(each => each.id == id) else panic("it was just read")
+      sequence.deliveries.push(Delivery { at, order, kg: step.kg })
+    } else {
+      order = trip.orders.first_where(each => each.batch.id == step.batch_id)
+        else panic("a load is for an order that's still to be delivered")
+      sequence.loads.push(Load { at, batch: order.batch, kg: step.kg })
+    }
+  }
+
+  Remainder { steps, trip, sequence }
+}

@@ -1,0 +1,146 @@
+// Shows a plan. What's left of it is checked and worked out afresh each time, from the fuel that's
+// aboard now.
+import json { Json }
+import server/db { Tx }
+import ./core/barge { Barge, Hazard }
+import ./core/fuel { BatchId, Kg, Ppm }
+import ./plan_rows { Remainder, StepRow }
+import ./core/trip
+
+// A stale plan is an open one whose remaining steps would now break a rule.
+pub type Standing = open | stale | done | canceled
+pub type Action = load | deliver
+
+pub data StepView {
+  number: Int,
+  action: Action,
+  compartment: Int,
+  batch_id: BatchId,
+  order_id: Int?,
+  kg: Kg,
+  sulfur_ppm: Ppm,     // Of the mix that a load makes, or that a ship gets.
+  compartment_kg: Kg,  // After the step.
+  imbalance_kg: Int,   // After the step.
+  is_done: Bool,
+}
+
+pub data LoadView {
+  compartment: Int,
+  batch_id: BatchId,
+  kg: Int,
+  leftover_kg: Int,
+  sulfur_ppm: Ppm,
+}
+
+pub data DeliveryView { order_id: Int, compartment: Int, kg: Int, sulfur_ppm: Ppm }
+
+pub data PlanView {
+  id: Int,
+  barge_id: Int,
+  status: Standing,
+  hazard: Hazard?,
+  loads: List<LoadView>,
+  deliveries: List<DeliveryView>,
+  steps: List<StepView>,
+}
+
+pub PlanView is Json
+
+// A plan that's stale or canceled promises nothing, so it only shows the steps that were done.
+pub fn view(edit tx: Tx, id: Int) -> PlanView {
+  plan = plan_rows.find(edit tx, id)
+  var steps = List<StepView>(), hazard: Hazard? = none
+  if plan.status == :open {
+    remainder = plan_rows.find_remainder(edit tx, plan)
+    steps += forecast(remainder) catch found {
+      hazard = found
+      []
+    }
+  }
+
+  status: Standing = match plan.status {
+    :open => if hazard is none { :open } else { :stale }
+    :done => :done
+    :canceled => :canceled
+  }
+
+  PlanView {
+    id,
+    barge_id: plan.barge_id,
+    status,
+    hazard,
+    loads: sum_loads(steps),
+    deliveries: sum_deliveries(steps),
+    steps,
+  }
+}
+
+fn forecast(remainder: Remainder) -> List<StepView> {
+  _ = remainder.trip.check(remainder.sequence)
+  var barge = copy remainder.trip.barge
+  List.filled_by(remainder.steps.size, index => perform(edit barge, remainder, index))
+}
+
+// Carries out the remaining step at `index` on `barge`, which has had the ones before it.
+pub fn perform(edit barge: Barge, remainder: Remainder, index: Size) -> StepView {
+  (step, loads, marks) = (remainder.steps[index], remainder.sequence.loads, remainder.trip.marks)
+  at = step.compartment - 1
+  sulfur_ppm = if index < loads.size {
+    trip.pump_in(edit barge, loads[index], marks)
+    barge.compartments[at].fuel.sulfur_ppm()
+  } else {
+    trip.pump_out(edit barge, remainder.sequence.deliveries[index - loads.size], marks).sulfur_ppm()
+  }
+
+  StepView {
+    number: step.number,
+    action: if step.order_id is none { :load } else { :deliver },
+    compartment: step.compartment,
+    batch_id: step.batch_id,
+    order_id: step.order_id,
+    kg: step.kg,
+    sulfur_ppm,
+    compartment_kg: barge.compartments[at].fuel.kg,
+    imbalance_kg: barge.imbalance_kg(),
+    is_done: false,
+  }
+}
+
+// The loading plan has a line for each compartment.
+fn sum_loads(steps: [StepView]) -> List<LoadView> {
+  var lines = Map<Int, LoadView>()
+  for step in steps {
+    if step.action != :load { continue }
+    edit line = lines.get_or_insert(step.compartment, LoadView {
+      compartment: step.compartment,
+      batch_id: step.batch_id,
+      kg: 0,
+      leftover_kg: step.compartment_kg - step.kg,
+      sulfur_ppm: 0,
+    })
+
+    line.kg += step.kg
+    line.sulfur_ppm = step.sulfur_ppm
+  }
+
+  lines.values().sorted_by(line => line.compartment)
+}
+
+// There's a line for each compartment that serves each order.
+fn sum_deliveries(steps: [StepView]) -> List<DeliveryView> {
+  var lines = Map<(Int, Int), DeliveryView>()
+  for step in steps {
+    order_id = step.order_id else continue
+    edit line = lines.get_or_insert((order_id, step.compartment), DeliveryView {
+      order_id,
+      compartment: step.compartment,
+      kg: 0,
+      sulfur_ppm: 0,
+    })
+
+    line.kg += step.kg
+    line.sulfur_ppm = max(line.sulfur_ppm, step.sulfur_ppm)
+  }
+
+  lines.values()
+}
