@@ -156,6 +156,8 @@ pub fn orders() -> sql.Rows<Orders> { Orders.rows().read_only() }
 
 pub fn orders_for_scheduler(_: Scheduler) -> sql.Writable<Orders, sql.Everyone> { Orders.rows() }
 
+pub fn orders_for_crew(_: Crew) -> sql.Writable<Orders, sql.Everyone> { Orders.rows() }
+
 pub type Plans {}
 Plans is tables.Shared { name = "plan" }
 
@@ -163,9 +165,13 @@ pub fn plans() -> sql.Rows<Plans> { Plans.rows().read_only() }
 
 pub fn plans_for_scheduler(_: Scheduler) -> sql.Writable<Plans, sql.Everyone> { Plans.rows() }
 
+pub fn plans_for_crew(_: Crew) -> sql.Writable<Plans, sql.Everyone> { Plans.rows() }
+
 pub type Steps {}
 Steps is tables.Shared { name = "plan_step" }
 
 pub fn steps() -> sql.Rows<Steps> { Steps.rows().read_only() }
 
 pub fn steps_for_scheduler(_: Scheduler) -> sql.Writable<Steps, sql.Everyone> { Steps.rows() }
+
+pub fn steps_for_crew(_: Crew) -> sql.Writable<Steps, sql.Everyone> { Steps.rows() }

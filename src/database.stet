@@ -116,5 +116,15 @@ pub Migrations is db.Schema {
           primary key (plan_id, number))
         """,
     ),
+    db.step(
+      "record_done_steps",
+      """
+        alter table plan_step
+          add column sulfur_ppm bigint,
+          add column compartment_kg bigint,
+          add column imbalance_kg bigint,
+          add check (num_nonnulls(sulfur_ppm, compartment_kg, imbalance_kg) = 3 * is_done::int)
+        """,
+    ),
   ]
 }

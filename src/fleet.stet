@@ -41,7 +41,7 @@ pub fn find_batches(edit tx: Tx, ids: Set<BatchId>) -> List<Batch> {
   found
 }
 
-pub type Event = measured | cleaned | transferred_out | transferred_in
+pub type Event = measured | cleaned | transferred_out | transferred_in | loaded | delivered
 pub Event is Json
 pub Event is Row
 

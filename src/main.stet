@@ -12,6 +12,7 @@ import ./access { Role }
 import ./accounts
 import ./batches
 import ./database
+import ./progress
 import ./plans
 import ./outlook
 import ./orders
@@ -26,6 +27,7 @@ fn add_routes(edit router: http.Router<Text>) {
   orders.add_routes(edit router)
   outlook.add_routes(edit router)
   plans.add_routes(edit router)
+  progress.add_routes(edit router)
   router.health("/healthz", () => true)
 }
 

@@ -3,7 +3,7 @@ import json
 import keys { FakeKeys }
 import tasks
 import server/db { Schema }
-import server/scenarios { Reply, TestClient, anonymous, as_user }
+import server/scenarios { Reply, TestClient, anonymous, as_user, becomes_true }
 import server/test_db
 
 with scenarios
@@ -348,5 +348,80 @@ test "plans that are asked for at once share neither a barge nor an order" {
     replies = tasks.map_index(2, i => ask_plan(wishes[i].0, [wishes[i].1]))
     expect replies.map(reply => reply.status()).sorted() == [201, 409]
     expect admin().get("/orders?status=planned").int_at("items.size") == 1
+  })
+}
+
+// ## Following a plan
+
+fn finish(plan_id: Int, number: Int) -> Reply {
+  admin().post("/plans/{plan_id}/steps/{number}/done", "")
+}
+
+test "a crew follows a plan to its end, and the next trip starts from what's left" {
+  with_server(() => {
+    Harbor { petrel, heavy, light, order } = set_up_harbor()
+    plan = ask_plan(petrel, [order])
+    id = plan.int_at("id")
+    expect hire("scheduler").post("/plans/{id}/steps/1/done", "").status() == 403
+    expect is_refused(finish(id, 2), "not_next_step")
+
+    for at in 0..6 {
+      expect finish(id, at + 1).json_at("steps.{at}")
+        == plan.json_at("steps.{at}").replace("false", "true")
+      expect admin().get(petrel).int_at("imbalance_kg") == plan.int_at("steps.{at}.imbalance_kg")
+    }
+
+    expect admin().get("/plans/{id}").text_at("status") == "done"
+    expect is_refused(finish(id, 6), "plan_not_open")
+    delivered = admin().get("/orders/{order}")
+    expect delivered.text_at("status") == "delivered" and delivered.int_at("delivered_kg") == 60_000
+
+    left = admin().get(petrel)
+    expect left.int_at("compartments.0.kg") == 500
+      and left.int_at("compartments.0.sulfur_ppm") == 1_378
+    expect left.json_at("compartments.0.traces") == "[{heavy},{light}]"
+    expect is_refused(ask_plan(petrel, [order]), "order_not_open")
+    expect ask_plan(petrel, [add_order(light, 60_000, 1_000)]).int_at("loads.0.sulfur_ppm") == 908
+  })
+}
+
+test "a plan that would now break a rule promises nothing, and can't be followed" {
+  with_server(() => {
+    Harbor { petrel, heavy, light, order } = set_up_harbor()
+    id = ask_plan(petrel, [order]).int_at("id")
+    hazard = each("incompatible", "over_sulfur_limit", "below_reach", "out_of_balance")
+    match hazard {
+      "incompatible" => _ = mark(heavy, light)
+      "over_sulfur_limit" => _ = admin().put("/batches/{light}/sulfur", `{"sulfur_ppm":1100}`)
+      "below_reach" => for number in [1, 2] { _ = measure(petrel, number, 499) }
+      else => _ = admin().put("{petrel}/balance-limit", `{"balance_limit_kg":19999}`)
+    }
+
+    shown = admin().get("/plans/{id}")
+    expect shown.text_at("status") == "stale" and shown.text_at("hazard") == hazard
+    expect shown.json_at("steps") == "[]" and shown.json_at("deliveries") == "[]"
+    expect is_refused(finish(id, 1), "plan_stale")
+  })
+}
+
+test "a step that two crews report at once is done once" {
+  with_server(() => {
+    Harbor { petrel, order, .. } = set_up_harbor()
+    id = ask_plan(petrel, [order]).int_at("id")
+    expect tasks.map_index(2, _ => finish(id, 1).status()).sorted() == [200, 409]
+    expect admin().get(petrel).int_at("total_kg") == 21_000
+  })
+}
+
+test "whatever fails, a delivery leaves the barge and reaches the order together" {
+  set_time_limit(5m)
+  with_server(() => {
+    Harbor { petrel, order, .. } = set_up_harbor()
+    id = ask_plan(petrel, [order]).int_at("id")
+    for number in 1..=3 { _ = finish(id, number) }
+    _ = simulate(() => finish(id, 4))
+    expect becomes_true(5m, () => finish(id, 4).end is :status(409))
+    expect admin().get(petrel).int_at("total_kg") == 41_000
+    expect admin().get("/orders/{order}").int_at("delivered_kg") == 20_000
   })
 }

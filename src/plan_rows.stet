@@ -30,6 +30,15 @@ pub StepRow is Row
 
 pub fn find(edit tx: Tx, id: Int) -> PlanRow { error.found(tx.find<PlanRow>(access.plans(), id)) }
 
+pub fn find_open(edit tx: Tx, id: Int) -> PlanRow {
+  plan = find(edit tx, id)
+  if plan.status != :open {
+    fail error.conflict("plan {id} is {plan.status}", code: "plan_not_open")
+  }
+
+  plan
+}
+
 data Owed is Row {
   id: Int,
   batch_id: BatchId,

@@ -1,7 +1,9 @@
 // Shows a plan. What's left of it is checked and worked out afresh each time, from the fuel that's
 // aboard now.
 import json { Json }
+import sql { Row }
 import server/db { Tx }
+import ./access
 import ./core/barge { Barge, Hazard }
 import ./core/fuel { BatchId, Kg, Ppm }
 import ./plan_rows { Remainder, StepRow }
@@ -10,6 +12,7 @@ import ./core/trip
 // A stale plan is an open one whose remaining steps would now break a rule.
 pub type Standing = open | stale | done | canceled
 pub type Action = load | deliver
+pub Action is Row
 
 pub data StepView {
   number: Int,
@@ -23,6 +26,8 @@ pub data StepView {
   imbalance_kg: Int,   // After the step.
   is_done: Bool,
 }
+
+pub StepView is Row
 
 pub data LoadView {
   compartment: Int,
@@ -49,7 +54,13 @@ pub PlanView is Json
 // A plan that's stale or canceled promises nothing, so it only shows the steps that were done.
 pub fn view(edit tx: Tx, id: Int) -> PlanView {
   plan = plan_rows.find(edit tx, id)
-  var steps = List<StepView>(), hazard: Hazard? = none
+  var steps = tx.all<StepView>("""
+    select number, case when order_id is null then 'load' else 'deliver' end as action, compartment,
+      batch_id, order_id, kg, sulfur_ppm, compartment_kg, imbalance_kg, is_done
+    from {access.steps()} where plan_id = {id} and is_done order by number
+    """)
+
+  var hazard: Hazard? = none
   if plan.status == :open {
     remainder = plan_rows.find_remainder(edit tx, plan)
     steps += forecast(remainder) catch found {
