@@ -425,3 +425,69 @@ test "whatever fails, a delivery leaves the barge and reaches the order together
     expect admin().get("/orders/{order}").int_at("delivered_kg") == 20_000
   })
 }
+
+test "a trip that's cut short is planned again for what's still owed, from the fuel aboard" {
+  with_server(() => {
+    Harbor { petrel, order, .. } = set_up_harbor()
+    first = ask_plan(petrel, [order]).int_at("id")
+    for number in 1..=4 { _ = finish(first, number) }
+    expect hire("crew").post("/plans/{first}/cancel", "").status() == 403
+    canceled = admin().post("/plans/{first}/cancel", "")
+    expect canceled.text_at("status") == "canceled" and canceled.int_at("steps.size") == 4
+    expect is_refused(finish(first, 5), "plan_not_open")
+
+    second = ask_plan(petrel, [order], may_load: false)
+    expect second.json_at("loads") == "[]"
+    expect second.int_at("deliveries.0.kg") + second.int_at("deliveries.1.kg") == 40_000
+    expect is_refused(admin().post("/plans/{first}/cancel", ""), "plan_not_open")
+    for number in 1..=second.int_at("steps.size") { _ = finish(second.int_at("id"), number) }
+    expect admin().get("/orders/{order}").int_at("delivered_kg") == 60_000
+    expect admin().get(petrel).int_at("total_kg") == 1_000
+  })
+}
+
+test "canceling a plan leaves its finished orders delivered" {
+  with_server(() => {
+    (petrel, light) = (add_barge(["center"]), add_batch("light", 900))
+    (first, second) = (add_order(light, 5_000, 900), add_order(light, 7_000, 900))
+    id = ask_plan(petrel, [second, first]).int_at("id")
+    _ = (finish(id, 1), finish(id, 2), admin().post("/plans/{id}/cancel", ""))
+    expect admin().get("/orders/{second}").text_at("status") == "delivered"
+    expect admin().get("/orders/{first}").text_at("status") == "open"
+  })
+}
+
+// ## Roles
+
+const writers: List<(Text, Text, Text)> = [
+  ("operator", "POST", "/accounts"),
+  ("operator", "POST", "/accounts/9/token"),
+  ("operator", "POST", "/barges"),
+  ("operator", "PUT", "/barges/9/balance-limit"),
+  ("terminal", "POST", "/batches"),
+  ("terminal", "PUT", "/batches/9/sulfur"),
+  ("terminal", "PUT", "/batches/8/incompatible/9"),
+  ("terminal", "DELETE", "/batches/8/incompatible/9"),
+  ("crew", "POST", "/barges/9/compartments/1/measurements"),
+  ("crew", "POST", "/barges/9/compartments/1/cleanings"),
+  ("crew", "POST", "/barges/9/transfers"),
+  ("crew", "POST", "/plans/9/steps/1/done"),
+  ("scheduler", "POST", "/orders"),
+  ("scheduler", "POST", "/orders/9/cancel"),
+  ("scheduler", "POST", "/barges/9/plans"),
+  ("scheduler", "POST", "/plans/9/cancel"),
+]
+
+test "each write is open to its own role and the operator, and to nobody else" {
+  with_server(() => {
+    for role in ["crew", "terminal", "scheduler", "operator"] {
+      client = hire(role)
+      for (writer, method, path) in writers {
+        is_forbidden = client.call(method, path, "").status() == 403
+        expect (role, path, is_forbidden) == (role, path, role != writer and role != "operator")
+      }
+    }
+
+    for (_, method, path) in writers { expect anonymous().call(method, path, "").status() == 401 }
+  })
+}

@@ -16,6 +16,7 @@ import ./fleet
 
 pub fn add_routes(edit router: http.Router<Text>) {
   router.query("GET /barges/:id/plans", list_plans)
+  router.change("POST /plans/:id/cancel", cancel)
 
   // Each of these goes through every remaining step, and the first also searches.
   router.with(http.Options { cpu: 20s }, group => {
@@ -107,6 +108,22 @@ fn explain(reason: NoPlan) -> error.Error {
       code: "too_many_steps",
     )
   }
+}
+
+// What was pumped stays pumped, and the orders that are still owed something are open again.
+fn cancel(scheduler: Scheduler, edit tx: Tx, id: Int) -> PlanView {
+  _ = plan_rows.find_open(edit tx, id)
+  order_ids = tx.all<Int?>(
+    "select distinct order_id from {access.steps()} where plan_id = {id} and not is_done"
+  ).filter_map(order_id => order_id)
+
+  tx.execute(
+    "update {access.orders_for_scheduler(scheduler)} set status = 'open' where id = any({order_ids})"
+  )
+  tx.must_change(
+    "update {access.plans_for_scheduler(scheduler)} set status = 'canceled' where id = {id}"
+  )
+  plan_view.view(edit tx, id)
 }
 
 fn show_plan(_: SignedIn<Text>, edit tx: Tx, id: Int) -> PlanView { plan_view.view(edit tx, id) }
