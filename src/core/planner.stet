@@ -3,6 +3,7 @@
 import ./draft { Draft, Problem }
 import ./fuel { BatchId, Kg }
 import ./pumping { Pump }
+import ./safety
 import ./search
 import ./trip { Delivery, Load, Sequence, Trip }
 
@@ -18,6 +19,7 @@ pub type NoPlan =
 // With `may_load` false, it plans only with the fuel that's aboard.
 pub fn plan(trip: Trip, may_load: Bool) -> Sequence {
   require not trip.orders.is_empty()
+  claim if succeeds { safety.is_safe(trip, result) }
 
   if not trip.barge.is_balanced() { fail NoPlan.out_of_balance }
   problem = Problem(trip, may_load)

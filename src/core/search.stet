@@ -20,7 +20,7 @@ const polishing_moves = 60_000
 
 // Every order needs a compartment that can serve it.
 pub fn find(take problem: Problem) -> Draft? {
-  claim if result is some(found) { found.fault_kg() == 0 }
+  tested claim if result is some(found) { found.fault_kg() == 0 }
 
   choices = List.filled_by(problem.trip.orders.size, order => problem.choices(order))
   mean_kg = problem.trip.orders.sum(order => order.kg).ceil_div(choices.size)

@@ -1,6 +1,8 @@
 // A trip's orders and pumping sequence, and the check that every sequence has to pass.
 import ./barge { Barge, Hazard }
 import ./fuel { Batch, BatchId, Fuel, Mark, PositiveKg, Ppm }
+import ./safety
+import ./trip_proof { agrees }
 
 // `kg` is what the ship is still owed.
 pub data Order { id: Int, batch: Batch, kg: PositiveKg, max_sulfur_ppm: Ppm }
@@ -17,6 +19,7 @@ pub data Sequence { loads: List<Load> = [], deliveries: List<Delivery> = [] }
 
 pub fn pump_in(edit barge: Barge, load: Load, marks: [Mark]) {
   require load.at < barge.compartments.size
+  claim if succeeds { trip_proof.is_pumped_in(old barge, barge, load, marks) }
 
   barge.compartments[load.at].fill(Fuel.of(load.batch, load.kg), marks)
   if not barge.is_balanced() { fail Hazard.out_of_balance }
@@ -25,6 +28,7 @@ pub fn pump_in(edit barge: Barge, load: Load, marks: [Mark]) {
 // Returns the fuel that the ship gets.
 pub fn pump_out(edit barge: Barge, delivery: Delivery, marks: [Mark]) -> Fuel {
   require delivery.at < barge.compartments.size
+  claim if succeeds { trip_proof.is_pumped_out(old barge, barge, delivery, marks) }
 
   drawn = barge.compartments[delivery.at].draw(delivery.kg, marks)
   if drawn.batch_id != delivery.order.batch.id { fail Hazard.wrong_batch }
@@ -36,15 +40,58 @@ pub fn pump_out(edit barge: Barge, delivery: Delivery, marks: [Mark]) -> Fuel {
 // Only a sequence that has passed `check` can be saved as a plan, or followed.
 pub check Checked { pub sequence: Sequence }
 
-pub fn Trip.check(self, take sequence: Sequence) -> Checked {
+pub fn Trip.check(self, sequence: Sequence) -> Checked {
+  claim if succeeds {
+    result.sequence == sequence and safety.is_safe(self, sequence)
+  }
+
   var barge = copy @barge
-  for load in sequence.loads { pump_in(edit barge, load, @marks) }
-  for delivery in sequence.deliveries { _ = pump_out(edit barge, delivery, @marks) }
+  @load_all(edit barge, sequence.loads)
+  @deliver_all(edit barge, sequence.loads, sequence.deliveries)
 
   is_ordered = sequence.deliveries.all(delivery => @orders.has(delivery.order))
   is_complete = @orders.all(order => delivered_kg(sequence.deliveries, order) == order.kg)
   if not (is_ordered and is_complete) { fail Hazard.wrong_amount }
   Checked { sequence }
+}
+
+fn Trip.load_all(self, edit barge: Barge, loads: [Load]) {
+  proved require agrees(barge, @barge, [], [])
+  claim if succeeds { agrees(barge, @barge, loads, []) }
+  claim if succeeds {
+    every step in 0..loads.size { safety.is_safe_load(self, loads[..step + 1], loads[step]) }
+  }
+
+  for done, load in loads {
+    invariant agrees(barge, @barge, loads[..done], [])
+    invariant every step in 0..done { safety.is_safe_load(self, loads[..step + 1], loads[step]) }
+
+    spec before = barge
+    pump_in(edit barge, load, @marks)
+    proof trip_proof.after_load(self, before, barge, loads[..done], load)
+    prove loads[..done + 1] == loads[..done] + [load]
+  }
+}
+
+fn Trip.deliver_all(self, edit barge: Barge, loads: [Load], deliveries: [Delivery]) {
+  proved require agrees(barge, @barge, loads, [])
+  claim if succeeds {
+    every step in 0..deliveries.size {
+      safety.is_safe_delivery(self, loads, deliveries[..step + 1], deliveries[step])
+    }
+  }
+
+  for done, delivery in deliveries {
+    invariant agrees(barge, @barge, loads, deliveries[..done])
+    invariant every step in 0..done {
+      safety.is_safe_delivery(self, loads, deliveries[..step + 1], deliveries[step])
+    }
+
+    spec before = barge
+    _ = pump_out(edit barge, delivery, @marks)
+    proof trip_proof.after_delivery(self, before, barge, loads, deliveries[..done], delivery)
+    prove deliveries[..done + 1] == deliveries[..done] + [delivery]
+  }
 }
 
 fn delivered_kg(deliveries: [Delivery], order: Order) -> Int {

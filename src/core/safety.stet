@@ -1,0 +1,89 @@
+// What it means for a pumping sequence to be safe, for Trip.check's claim. It's worked out from the
+// fuel at the start and sums over the steps, and shares no code with the rules that it judges.
+import ./barge { Barge }
+import ./fuel { BatchId, Mark }
+import ./trip { Delivery, Load, Sequence, Trip }
+
+pub spec fn is_safe(trip: Trip, sequence: Sequence) -> Bool {
+  (loads, deliveries) = (sequence.loads, sequence.deliveries)
+  (every step in 0..loads.size { is_safe_load(trip, loads[..step + 1], loads[step]) })
+    and (every step in 0..deliveries.size {
+      is_safe_delivery(trip, loads, deliveries[..step + 1], deliveries[step])
+    })
+    and (every delivery in deliveries { trip.orders.has(delivery.order) })
+    and every order in trip.orders {
+      deliveries.sum(delivery => if delivery.order == order { delivery.kg } else { 0 }) == order.kg
+    }
+}
+
+// `loads` are the steps so far, up to and including `load`.
+pub spec fn is_safe_load(trip: Trip, loads: [Load], load: Load) -> Bool {
+  start = trip.barge
+  load.at < start.compartments.size
+    and loaded_kg(start, loads, load.at) <= start.compartments[load.at].capacity_kg
+    and keeps_apart(trip.marks, start, loads, load.at)
+    and imbalance_kg(start, loads, []).abs() <= start.balance_limit_kg
+}
+
+// `deliveries` are the steps so far, up to and including `delivery`.
+pub spec fn is_safe_delivery(
+  trip: Trip,
+  loads: [Load],
+  deliveries: [Delivery],
+  delivery: Delivery,
+) -> Bool {
+  (start, at) = (trip.barge, delivery.at)
+  at < start.compartments.size
+    and loaded_kg(start, loads, at) - drawn_kg(deliveries, at)
+      >= start.compartments[at].unpumpable_kg
+    and loaded_sulfur_mg(start, loads, at)
+      <= delivery.order.max_sulfur_ppm * loaded_kg(start, loads, at)
+    and keeps_apart(trip.marks, start, loads, at)
+    and imbalance_kg(start, loads, deliveries).abs() <= start.balance_limit_kg
+}
+
+// ## The compartment at position `at`, with its leftover and its loads
+
+pub spec fn loaded_kg(start: Barge, loads: [Load], at: Int) -> Int {
+  compartment = start.compartments.get(at) else return 0
+  compartment.fuel.kg + loads.sum(load => if load.at == at { load.kg } else { 0 })
+}
+
+pub spec fn loaded_sulfur_mg(start: Barge, loads: [Load], at: Int) -> Int {
+  compartment = start.compartments.get(at) else return 0
+  compartment.fuel.sulfur_mg
+    + loads.sum(load => if load.at == at { load.kg * load.batch.sulfur_ppm } else { 0 })
+}
+
+pub spec fn drawn_kg(deliveries: [Delivery], at: Int) -> Int {
+  deliveries.sum(delivery => if delivery.at == at { delivery.kg } else { 0 })
+}
+
+pub spec fn has_held(start: Barge, loads: [Load], at: Int, id: BatchId) -> Bool {
+  compartment = start.compartments.get(at) else return false
+  compartment.fuel.traces.has(id) or loads.any(load => load.at == at and load.batch.id == id)
+}
+
+pub spec fn keeps_apart(marks: [Mark], start: Barge, loads: [Load], at: Int) -> Bool {
+  every mark in marks {
+    not (has_held(start, loads, at, mark.batch_id) and has_held(start, loads, at, mark.other_id))
+  }
+}
+
+// ## Balance
+
+pub spec fn imbalance_kg(start: Barge, loads: [Load], deliveries: [Delivery]) -> Int {
+  start.kg_on(:starboard)
+    - start.kg_on(:port)
+    + loads.sum(load => to_starboard(start, load.at, load.kg))
+    - deliveries.sum(delivery => to_starboard(start, delivery.at, delivery.kg))
+}
+
+pub spec fn to_starboard(barge: Barge, at: Int, kg: Int) -> Int {
+  compartment = barge.compartments.get(at) else return 0
+  match compartment.side {
+    :starboard => kg
+    :center => 0
+    :port => -kg
+  }
+}
