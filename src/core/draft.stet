@@ -27,21 +27,21 @@ pub fn Problem.choices(self, order: Size) -> List<Size> {
   found
 }
 
-// Returns the most of a batch that could be delivered, if it had the barge to itself.
-pub fn Problem.most_kg(self, batch_id: BatchId) -> Int {
-  var total = 0
-  for at, compartment in @trip.barge.compartments {
-    var most_kg = 0
-    for order, each_fit in @fits[at] {
-      if @trip.orders[order].batch.id == batch_id and each_fit is some(loads) {
-        most_kg = max(most_kg, compartment.fuel.kg + loads.most_load_kg - compartment.unpumpable_kg)
-      }
-    }
+pub fn Problem.ordered_kg(self, batch_id: BatchId) -> Int {
+  @trip.orders.sum(order => if order.batch.id == batch_id { order.kg } else { 0 })
+}
 
-    total += most_kg
+// Returns the most of a batch that one compartment could deliver.
+pub fn Problem.most_kg(self, at: Size, batch_id: BatchId) -> Int {
+  compartment = @trip.barge.compartments[at]
+  var most_kg = 0
+  for order, each_fit in @fits[at] {
+    if @trip.orders[order].batch.id == batch_id and each_fit is some(loads) {
+      most_kg = max(most_kg, compartment.fuel.kg + loads.most_load_kg - compartment.unpumpable_kg)
+    }
   }
 
-  total
+  most_kg
 }
 
 // One compartment's part in a draft.

@@ -38,9 +38,9 @@ fn refuse_if_hopeless(problem: Problem) {
   }
 
   for order in orders {
-    ordered_kg = orders.sum(other => if other.batch.id == order.batch.id { other.kg } else { 0 })
-    most_kg = problem.most_kg(order.batch.id)
-    if ordered_kg > most_kg { fail NoPlan.too_little_room(order.batch.id, most_kg) }
+    batch_id = order.batch.id
+    most_kg = List.filled_by(problem.fits.size, at => problem.most_kg(at, batch_id)).sum()
+    if problem.ordered_kg(batch_id) > most_kg { fail NoPlan.too_little_room(batch_id, most_kg) }
   }
 }
 

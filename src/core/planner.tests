@@ -1,5 +1,5 @@
 import ./barge { Barge, Compartment }
-import ./fuel { Batch, PositiveKg, Ppm }
+import ./fuel { Batch, Fuel, PositiveKg, Ppm }
 import ./helpers { blend, heavy, heavy_and_blend, holding, light, tank }
 import ./trip { Order }
 
@@ -71,4 +71,22 @@ test "a refusal gives its reason" {
   expect plan(trip_of([holding(:port, heavy, 500)], order), true) fails :no_compartment(1)
   expect plan(trip_of([tank(:port), holding(:starboard, heavy, 500)], order), true) fails :not_found
   expect plan(trip_of([tank(:port), tank(:starboard)], order, 10), true) fails :too_many_steps
+}
+
+test "five batches that fill most of a large barge each get enough of it" {
+  batches = [10, 900, 4_000, 4_800, 30_000].map(ppm => Batch { id: ppm, sulfur_ppm: ppm })
+  compartments = List.filled_by(
+    40,
+    at => tank(
+      if at % 2 == 0 { :port } else { :starboard },
+      Fuel.of(batches[at % 5], 500),
+      200_000 + 5_000 * (at / 2),
+    ),
+  )
+
+  wanted = List.filled_by(
+    50,
+    n => (batches[n % 5], PositiveKg(90_000 + 2_711 * n), Ppm(batches[n % 5].sulfur_ppm + 150)),
+  )
+  expect loads(trip_of(compartments, wanted, 60_000)).sum() == wanted.sum(order => order.1)
 }

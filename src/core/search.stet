@@ -2,13 +2,15 @@
 // packing, so the search is bounded, and may miss a draft that exists. Its seed is fixed, so the
 // same problem always gets the same answer.
 import random { Rng }
+import ./barge { Side }
 import ./draft { Draft, Problem }
+import ./fuel { BatchId }
 
 type Goal = mend | polish
 
 type Search {
   problem: Problem,
-  choices: List<List<Size>>,  // The compartments that can serve each order.
+  choices: List<List<Size>>,  // The compartments that each order may be moved to.
   rng: Rng,
 }
 
@@ -22,23 +24,55 @@ const polishing_moves = 60_000
 pub fn find(take problem: Problem) -> Draft? {
   tested claim if result is some(found) { found.fault_kg() == 0 }
 
-  choices = List.filled_by(problem.trip.orders.size, order => problem.choices(order))
-  mean_kg = problem.trip.orders.sum(order => order.kg).ceil_div(choices.size)
-  var search = Search { problem, choices, rng: random.new(1) }
+  orders = problem.trip.orders.size
+  anywhere = List.filled_by(orders, order => problem.choices(order))
+  mean_kg = F64(problem.trip.orders.sum(order => order.kg)) / F64(orders)
+  short_moves = 2_000 + 4 * problem.fits.size * orders
 
-  short_moves = 3_000 + 8 * search.problem.fits.size * search.choices.size
+  var search = Search { problem, choices: anywhere, rng: random.new(1) }
   for attempt in 1..=short_attempts + long_attempts {
-    // Heat frees a small trip from a dead end, and keeps a large one from settling.
-    heat = F64(mean_kg) / if attempt % 2 == 0 { 80.0 } else { 8.0 }
+    moves = short_moves << max(attempt - short_attempts, 0)
+
+    // An attempt first keeps each batch to the compartments that it was dealt.
+    search.deal()
     var found = search.scatter()
-    search.anneal(edit found, :mend, short_moves << max(attempt - short_attempts, 0), heat)
+    search.anneal(edit found, :mend, moves, mean_kg / 80.0)
+
+    // Heat frees a small trip from a dead end, and keeps a large one from settling.
+    search.choices = anywhere
+    search.anneal(edit found, :mend, moves, mean_kg / if attempt % 2 == 0 { 80.0 } else { 8.0 })
     if found.fault_kg() == 0 {
-      search.anneal(edit found, :polish, polishing_moves, F64(mean_kg))
+      search.anneal(edit found, :polish, polishing_moves, mean_kg)
       return found
     }
   }
 
   none
+}
+
+// Goes through the compartments in a random order, and gives each to the batch that's shortest of
+// room on that side. Moves alone are slow to free a compartment that one batch has spread into and
+// another needs. An order that's dealt nothing that it can use keeps all of its choices.
+fn Search.deal(edit self) {
+  batch_ids = Set.of(@problem.trip.orders.map(order => order.batch.id)).keys()
+  var positions = List.filled_by(@problem.fits.size, at => at)
+  @rng.shuffle(edit positions)
+
+  var owners = Map<Int, BatchId>(), dealt_kg = Map<(BatchId, Side), Int>()
+  for at in positions {
+    side = @problem.trip.barge.compartments[at].side
+    takers = batch_ids.filter(id => @problem.most_kg(at, id) > 0)
+    owner = takers.min_by(
+      id => F64((dealt_kg.get((id, side)) else 0) + 1) / F64(@problem.ordered_kg(id))
+    ) else continue
+    owners[at] = owner
+    dealt_kg.get_or_insert((owner, side), 0) += @problem.most_kg(at, owner)
+  }
+
+  for position, order in @problem.trip.orders {
+    dealt = @choices[position].filter(at => owners.get(at) == order.batch.id)
+    if not dealt.is_empty() { @choices[position] = dealt }
+  }
 }
 
 // Puts each order whole into some compartment.
