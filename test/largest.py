@@ -1,0 +1,142 @@
+#!/usr/bin/env python3
+"""Runs the built server on the largest barge, trip and pumping sequence that it takes, and replays
+each plan in exact fractions."""
+import json, os, secrets, subprocess, time, urllib.error, urllib.request
+from fractions import Fraction
+
+TOKEN = secrets.token_hex(16)
+SIGN = {"port": -1, "center": 0, "starboard": 1}
+
+
+def call(method, path, body=None, status=None):
+    request = urllib.request.Request(
+        os.environ["URL"] + path,
+        method=method,
+        data=None if body is None else json.dumps(body).encode(),
+        headers={"authorization": f"Bearer {TOKEN}", "content-type": "application/json"},
+    )
+    try:
+        reply = urllib.request.urlopen(request, timeout=60)
+    except urllib.error.HTTPError as refusal:
+        reply = refusal
+    text = reply.read()
+    assert reply.status == status if status else reply.status < 300, (path, reply.status, text)
+    return json.loads(text) if text else None
+
+
+def timed(label, *request, **options):
+    start = time.monotonic()
+    reply = call(*request, **options)
+    print(f"{label}: {time.monotonic() - start:.2f} s")
+    return reply
+
+
+def wait_until_up():
+    for _ in range(600):
+        try:
+            return urllib.request.urlopen(os.environ["URL"] + "/healthz", timeout=5)
+        except OSError:
+            time.sleep(0.1)
+    raise SystemExit("the server didn't start")
+
+
+def add_batch(name, ppm):
+    return call("POST", "/batches", {"name": name, "sulfur_ppm": ppm})
+
+
+def add_barge(name, limit, capacities):
+    compartments = [
+        {"side": ["port", "starboard"][at % 2], "capacity_kg": kg, "unpumpable_kg": 500}
+        for at, kg in enumerate(capacities)
+    ]
+    body = {"name": name, "balance_limit_kg": limit, "compartments": compartments}
+    return f"/barges/{call('POST', '/barges', body)['id']}"
+
+
+def add_order(batch, kg, limit):
+    body = {"ship": "MV Tern", "batch_id": batch["id"], "kg": kg, "max_sulfur_ppm": limit}
+    return call("POST", "/orders", body)
+
+
+def replay(barge, plan, batches, orders, marks):
+    tanks = {tank["number"]: dict(tank, traces=set(tank["traces"])) for tank in barge["compartments"]}
+    ppm = {batch["id"]: batch["sulfur_ppm"] for batch in batches}
+    limits = {order["id"]: order["max_sulfur_ppm"] for order in orders}
+    owed = {order["id"]: order["kg"] for order in orders}
+    for step in plan["steps"]:
+        tank, kg = tanks[step["compartment"]], step["kg"]
+        if step["action"] == "load":
+            sulfur = tank["sulfur_ppm"] * tank["kg"] + ppm[step["batch_id"]] * kg
+            tank["kg"] += kg
+            tank["sulfur_ppm"] = Fraction(sulfur) / tank["kg"]
+            tank["traces"].add(step["batch_id"])
+            assert tank["kg"] <= tank["capacity_kg"], step
+        else:
+            tank["kg"] -= kg
+            owed[step["order_id"]] -= kg
+            assert tank["kg"] >= tank["unpumpable_kg"], step
+            assert tank["sulfur_ppm"] <= step["sulfur_ppm"] <= limits[step["order_id"]], step
+        assert not any(mark <= tank["traces"] for mark in marks), step
+        imbalance = sum(SIGN[each["side"]] * each["kg"] for each in tanks.values())
+        assert imbalance == step["imbalance_kg"] and abs(imbalance) <= barge["balance_limit_kg"], step
+    assert not any(owed.values()), owed
+
+
+def busiest_trip():
+    """40 compartments and 50 orders of five batches, which take over three quarters of the room."""
+    batches = [add_batch(f"batch {ppm}", ppm) for ppm in [10, 900, 4_000, 4_800, 30_000]]
+    marks = [{batches[a]["id"], batches[b]["id"]} for a, b in [(2, 3), (3, 4)]]
+    for first, second in marks:
+        call("PUT", f"/batches/{first}/incompatible/{second}")
+
+    path = add_barge("Petrel", 60_000, [200_000 + 5_000 * (at // 2) for at in range(40)])
+    for number in range(1, 41):
+        leftover = {"kg": 400 + 7 * number, "batch_id": batches[number % 5]["id"]}
+        barge = call("POST", f"{path}/compartments/{number}/measurements", leftover)
+
+    orders = [add_order(batches[n % 5], 90_000 + 2_711 * n, batches[n % 5]["sulfur_ppm"] + 150) for n in range(50)]
+    ids = [order["id"] for order in orders]
+
+    # Each batch would fit by itself, so this one takes the whole search.
+    extra = add_order(batches[1], 3_000_000, 5_000)
+    refusal = timed("a search that fails", "POST", f"{path}/plans", {"order_ids": ids[1:] + [extra["id"]]}, status=409)
+    assert refusal["code"] == "no_plan_found", refusal
+    call("POST", f"{path}/plans", {"order_ids": ids + [extra["id"]]}, status=400)
+
+    plan = timed("the busiest plan", "POST", f"{path}/plans", {"order_ids": ids})
+    replay(barge, plan, batches, orders, marks)
+    for step in plan["steps"]:
+        after = call("POST", f"/plans/{plan['id']}/steps/{step['number']}/done")
+    assert after["status"] == "done"
+    assert after["steps"] == [dict(step, is_done=True) for step in plan["steps"]]
+    assert len(call("GET", "/orders?status=delivered&limit=100")["items"]) == 50
+
+
+def longest_sequence():
+    """The largest amounts, in nearly the most steps, after hundreds of batches with no cleaning."""
+    path = add_barge("Skua", 50_200, [100_000_000] * 2)
+    history = [add_batch(f"old {n}", 1_000_000) for n in range(300)]
+    for at, batch in enumerate(history):
+        leftover = {"kg": 500, "batch_id": batch["id"]}
+        barge = call("POST", f"{path}/compartments/{at % 2 + 1}/measurements", leftover)
+        if at > 0:
+            call("PUT", f"/batches/{batch['id']}/incompatible/{history[at - 1]['id']}")
+
+    batch = add_batch("new", 999_999)
+    order = add_order(batch, 100_000_000, 1_000_000)
+    plan = timed("the longest plan", "POST", f"{path}/plans", {"order_ids": [order["id"]]})
+    assert 1_990 <= len(plan["steps"]) <= 2_000, len(plan["steps"])
+    replay(barge, plan, [batch], [order], [])
+    assert timed("reading it", "GET", f"/plans/{plan['id']}") == plan
+    assert timed("one step", "POST", f"/plans/{plan['id']}/steps/1/done")["status"] == "open"
+
+
+with open("server.log", "w") as log:
+    server = subprocess.Popen([os.environ["PROGRAM"]], env={**os.environ, "ADMIN_TOKEN": TOKEN}, stderr=log)
+try:
+    wait_until_up()
+    busiest_trip()
+    longest_sequence()
+finally:
+    server.terminate()
+    server.wait()
