@@ -41,7 +41,7 @@ pub data BargeView {
   compartments: List<CompartmentView>,
 }
 
-pub BargeView is Json { writes_null = true }
+pub BargeView is Json
 
 fn view_compartment(number: Int, compartment: Compartment, marks: [Mark]) -> CompartmentView {
   CompartmentView {

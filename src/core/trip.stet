@@ -37,7 +37,7 @@ pub fn pump_out(edit barge: Barge, delivery: Delivery, marks: [Mark]) -> Fuel {
   drawn
 }
 
-// Only a sequence that has passed `check` can be saved as a plan, or followed.
+// Only a sequence that has passed `check` can be saved as a plan.
 pub check Checked { pub sequence: Sequence }
 
 pub fn Trip.check(self, sequence: Sequence) -> Checked {
