@@ -22,3 +22,25 @@
 4. A transfer between compartments leaves the total kilograms unchanged.
 5. Every step of a pumping sequence leaves the two sides within the operator's balance limit.
 6. A ship is planned exactly what it's still owed, and no order or step is carried out twice.
+
+## Other rules that a user would notice
+- Sulfur is rounded up, to a milligram on the books and to a whole ppm in replies.
+- A measurement is accepted even if it leaves the barge out of balance, but not if it's over the
+  compartment's capacity. One that finds fuel in a clean compartment has to name its batch.
+- Without a sample, a measurement that finds more fuel than the books have, or names another batch,
+  takes the higher sulfur of the mix and that batch. If the books had no fuel there, it takes the
+  highest of any batch that the compartment has held since it was cleaned.
+- Raising a batch's sulfur raises every compartment with a trace of it by the same ppm, with no line
+  in the logbook. Lowering it changes none. A crew's sample settles either.
+- A compartment's fuel is delivered as the batch that was last loaded or named in a measurement. A
+  transfer changes that only if it brings at least as much as the pump could already reach there.
+- A barge that's out of balance gets no new plan. Transfers that bring it nearer to level are allowed.
+- A plan has no transfers, and keeps the ships in the order that the scheduler gave. Of the plans that
+  it finds, it prefers those that use fuel aboard, mix less, use fewer compartments and stay level.
+- A barge has one open plan at a time, and an order is on one at most. An order that's on a plan can't
+  be canceled until that plan is.
+- A stale plan is open again if what made it stale is corrected.
+- A step is booked at its planned kilograms. If the real amount differed, the crew measures the
+  compartment.
+- An order may have a limit that's below its batch's sulfur, since a cleaner leftover can make up for it.
+- A compartment or an order has at most 100,000 t. A barge's compartments can't be changed later.

@@ -2,3 +2,90 @@
 
 An HTTP service on Postgres that tracks the fuel in each compartment of a refueling barge, and plans
 loads and deliveries around leftovers, incompatible batches and balance.
+
+## Running it
+It needs Postgres 14 or later. `stet build` writes tmp/main, which creates its own tables in the
+database that `DATABASE_URL` names. If that isn't set, kit/bin/with-database starts one to try it on.
+`HOST` and `PORT` default to 127.0.0.1 and 8080.
+
+    export ADMIN_TOKEN=$(openssl rand -hex 16)
+    stet build
+    kit/bin/with-database tmp/main &
+
+Once it's listening, this plans 60 t of gas oil on top of two leftovers of heavy fuel:
+
+    api() { curl -s "127.0.0.1:8080$1" -H "Authorization: Bearer $ADMIN_TOKEN" --json "$2"; echo; }
+    api /batches '{"name": "HFO 7", "sulfur_ppm": 30000}'
+    api /batches '{"name": "MGO 12", "sulfur_ppm": 900}'
+    api /barges '{"name": "Petrel", "balance_limit_kg": 20000, "compartments": [
+      {"side": "port", "capacity_kg": 100000, "unpumpable_kg": 500},
+      {"side": "starboard", "capacity_kg": 100000, "unpumpable_kg": 500}]}'
+    api /barges/1/compartments/1/measurements '{"kg": 500, "batch_id": 1}'
+    api /barges/1/compartments/2/measurements '{"kg": 500, "batch_id": 1}'
+    api /orders '{"ship": "MV Tern", "batch_id": 2, "kg": 60000, "max_sulfur_ppm": 1500}'
+    api /barges/1/plans '{"order_ids": [1]}'
+    api /plans/1/steps/1/done ''
+
+The plan has `loads` (30 t into each side, which mix to 1,378 ppm), `deliveries`, and six `steps`
+that take the sides in turn, each with the imbalance that it leaves.
+
+## Routes
+Every route but `GET /healthz` needs a bearer token. `ADMIN_TOKEN` is an operator's, and an operator
+may do everything. Amounts are whole kilograms, and sulfur is in ppm by mass, so 0.50% is 5000.
+Compartments are numbered from 1. `imbalance_kg` is starboard less port.
+
+| Role | Route | Body or query |
+|-|-|-|
+| operator | `POST /accounts` | `name`, `role` (`terminal`, `crew`, `scheduler` or `operator`) |
+| operator | `POST /accounts/:id/token` | Returns a new token, and ends the last one |
+| operator | `POST /barges` | `name`, `balance_limit_kg`, and up to 40 `compartments`, each with `side` (`port`, `center` or `starboard`), `capacity_kg` and `unpumpable_kg` |
+| operator | `PUT /barges/:id/balance-limit` | `balance_limit_kg` |
+| terminal | `POST /batches` | `name`, `sulfur_ppm` |
+| terminal | `PUT /batches/:id/sulfur` | `sulfur_ppm` |
+| terminal | `PUT` or `DELETE /batches/:id/incompatible/:other` | |
+| crew | `POST /barges/:id/compartments/:number/measurements` | `kg`, and optionally `batch_id` and a sample's `sulfur_ppm` |
+| crew | `POST /barges/:id/compartments/:number/cleanings` | Leaves it empty, with no traces |
+| crew | `POST /barges/:id/transfers` | `from`, `to`, `kg` |
+| crew | `POST /plans/:id/steps/:number/done` | Steps are done in order, and move the fuel on the books |
+| scheduler | `POST /orders` | `ship`, `batch_id`, `kg`, `max_sulfur_ppm` |
+| scheduler | `POST /barges/:id/plans` | Up to 50 `order_ids`, in the order of calling. With `"may_load": false`, it uses only the fuel aboard |
+| scheduler | `POST /orders/:id/cancel`, `POST /plans/:id/cancel` | |
+| any | `GET /barges/:id/outlook` | `batch_id`, and optionally `max_sulfur_ppm`. Says what each leftover would do to that load |
+| any | `GET /batches/:id`, `/barges/:id`, `/orders/:id`, `/plans/:id` | |
+| any | `GET /batches`, `/barges`, `/orders`, `/barges/:id/plans`, `/barges/:id/logbook` | `limit`, and `after` with a page's `next`. Orders also take `status` |
+
+A write that's repeated with the same `Idempotency-Key` header is done once. What the rules refuse
+gets 409, with an `error` sentence and a `code`.
+
+## Plans
+- A compartment takes one batch on a trip, and may serve several orders. An order may be split, and
+  each part meets the order's sulfur limit by itself.
+- A compartment is never loaded with more than is delivered from it, plus the fill up to the pump's
+  reach. So no extra fuel is loaded just to dilute a leftover or to serve as ballast.
+- A batch is loaded on top of another only if it's at least as much as the pump can reach of that one.
+- What's left of a plan is checked again whenever it's read or a step is done. If a measurement, a
+  mark or anything else has made it unsafe, it's `stale`, names the `hazard`, and shows only the steps
+  that were done. Cancel it, and plan what's still owed.
+- The search is bounded, and takes about three seconds at most. `no_plan_found` doesn't mean that no plan
+  exists: it can miss one that leaves little room to spare, most of all on a barge of over a dozen
+  compartments that's more than nine tenths full. A plan has at most 2,000 steps.
+
+## What's proved and what's tested
+**Checked on every call, by a check that's proved right.** Every sequence is checked before it's saved,
+shown or followed. It's proved that in one that passes, for the barge, orders and marks that it was given:
+- no compartment that's pumped holds two incompatible batches, even as traces
+- every delivery meets its order's sulfur limit, with the leftover mixed in
+- no delivery takes fuel from below the pump's reach, and no load overfills a compartment
+- the two sides are within the balance limit after every step
+- each order gets exactly the kilograms that it's owed.
+
+**Proved.** A transfer that's accepted leaves the total kilograms unchanged, takes nothing from below
+the pump's reach, loses no sulfur and no trace, and mixes no incompatible batches. It ends within the
+balance limit, or no further out than it began. A measurement never loses a trace, and can't lower the
+sulfur content of the fuel on the books without a sample.
+
+**Only tested.** That safe sequences and transfers are accepted, and that the search finds a plan, which
+is compared with an exhaustive search on tiny trips and with made-up plans on larger ones. So is all that
+touches the database or HTTP: reading the right fuel and marks, saving the results, the figures in
+replies, the outlook, corrections to a batch's sulfur, roles, and that nothing is done twice under races,
+retries and crashes.
