@@ -126,5 +126,14 @@ pub Migrations is db.Schema {
           add check (num_nonnulls(sulfur_ppm, compartment_kg, imbalance_kg) = 3 * is_done::int)
         """,
     ),
+    // An older build wouldn't keep this up to date. Fuel that's already aboard counts as the batch
+    // that it goes by.
+    db.step(
+      "record_foreign_fuel",
+      """
+        alter table compartment
+          add column foreign_kg bigint not null default 0 check (foreign_kg between 0 and kg)
+        """,
+    ).block_rollback(),
   ]
 }

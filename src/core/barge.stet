@@ -128,7 +128,10 @@ pub fn Barge.after_transfer(self, from: Size, to: Size, kg: PositiveKg, marks: [
   var moved = after.compartments[from].draw(kg, marks)
 
   // A little fuel doesn't change what a larger cargo is delivered as.
-  if kg < @compartments[to].pumpable_kg() { moved.batch_id = @compartments[to].fuel.batch_id }
+  if kg < @compartments[to].pumpable_kg() {
+    moved = moved.going_by(@compartments[to].fuel.batch_id)
+  }
+
   after.compartments[to].fill(moved, marks)
 
   (before_kg, after_kg) = (@imbalance_kg(), after.imbalance_kg())

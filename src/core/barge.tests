@@ -47,3 +47,9 @@ test "a transfer keeps the balance, or improves it" {
   expect listing.after_transfer(1, 0, 1, []) fails :out_of_balance
   expect listing.after_transfer(0, 1, 30_000, []) fails :out_of_balance
 }
+
+test "small transfers of another batch add up as foreign fuel" {
+  before = pair(holding(:center, heavy, 50_000), holding(:center, light, 9_000))
+  mix = before.after_transfer(0, 1, 8_000, []).after_transfer(0, 1, 16_000, []).compartments[1].fuel
+  expect mix.batch_id == light.id and mix.foreign_kg == 24_000
+}

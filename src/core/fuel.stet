@@ -23,8 +23,9 @@ pub data Fuel {
   kg: Kg = 0,
   sulfur_mg: Milligrams = 0,
   batch_id: BatchId? = none,     // The batch that this fuel is delivered as.
+  foreign_kg: Kg = 0,            // How much of it didn't come as that batch.
   traces: Set<BatchId> = Set(),  // Every batch that's in it, however little is left.
-} where sulfur_mg <= kg * max_ppm
+} where sulfur_mg <= kg * max_ppm and foreign_kg <= kg
 
 pub Fuel is Row
 
@@ -34,10 +35,21 @@ pub fn Fuel.of(batch: Batch, kg: Kg) -> Fuel {
   Fuel { kg, sulfur_mg: kg * batch.sulfur_ppm, batch_id: batch.id, traces }
 }
 
+// How much of this fuel is known to be that batch. Only the one that it goes by is counted.
+pub fn Fuel.kg_of(self, batch_id: BatchId?) -> Kg {
+  if @batch_id == batch_id { @kg - @foreign_kg } else { 0 }
+}
+
+// The same fuel, as part of a cargo that goes by `batch_id`.
+pub fn Fuel.going_by(self, batch_id: BatchId?) -> Fuel {
+  Fuel { ..copy self, batch_id, foreign_kg: @kg - @kg_of(batch_id) }
+}
+
 // The mix goes by the batch of `added`.
 pub fn Fuel.mixed_with(self, added: Fuel) -> Fuel {
   require @kg + added.kg <= max_kg
   claim result.kg == @kg + added.kg and result.sulfur_mg == @sulfur_mg + added.sulfur_mg
+  claim every id: BatchId { result.kg_of(id) <= @kg_of(id) + added.kg_of(id) }
   claim every id: BatchId {
     result.traces.has(id) == (@traces.has(id) or added.traces.has(id))
   }
@@ -46,22 +58,28 @@ pub fn Fuel.mixed_with(self, added: Fuel) -> Fuel {
     kg: @kg + added.kg,
     sulfur_mg: @sulfur_mg + added.sulfur_mg,
     batch_id: added.batch_id,
+    foreign_kg: @kg - @kg_of(added.batch_id) + added.foreign_kg,
     traces: @traces.union(added.traces),
   }
 }
 
 // Returns `kg` of this mix. Its sulfur is rounded up to a milligram, so it's never understated.
+// Its foreign fuel is rounded down, so what's left after a delivery is as fit for the next one.
 pub fn Fuel.portion(self, kg: Kg) -> Fuel {
   require kg <= @kg
   claim result.kg == kg and identical(result.traces, @traces) and result.batch_id == @batch_id
   claim result.sulfur_mg * @kg >= @sulfur_mg * kg
   claim if @kg > 0 { (result.sulfur_mg - 1) * @kg < @sulfur_mg * kg }
+  claim if @kg > 0 {
+    result.foreign_kg * @kg <= @foreign_kg * kg < (result.foreign_kg + 1) * @kg
+  }
 
-  if kg == 0 { return Fuel { ..copy self, kg, sulfur_mg: 0 } }
+  if kg == 0 { return Fuel { ..copy self, kg, sulfur_mg: 0, foreign_kg: 0 } }
 
   // Whole ppm are scaled apart from the rest, since `@sulfur_mg * kg` may not fit in an Int.
   (whole_ppm, rest_mg) = (@sulfur_mg / @kg, @sulfur_mg % @kg)
-  Fuel { ..copy self, kg, sulfur_mg: whole_ppm * kg + (rest_mg * kg).ceil_div(@kg) }
+  sulfur_mg = whole_ppm * kg + (rest_mg * kg).ceil_div(@kg)
+  Fuel { ..copy self, kg, sulfur_mg, foreign_kg: @foreign_kg * kg / @kg }
 }
 
 // Rounded up, so a mix that's shown at a limit is never over it.

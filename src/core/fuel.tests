@@ -26,3 +26,9 @@ test "the largest amounts don't overflow" {
   mix = Fuel.of(Batch { id: 1, sulfur_ppm: max_ppm }, max_kg - 1).mixed_with(Fuel.of(light, 1))
   expect mix.portion(max_kg - 1).sulfur_ppm() == max_ppm
 }
+
+test "a leftover stays foreign, however many steps the load takes" {
+  mix = Fuel.of(heavy, 6_000).mixed_with(Fuel.of(light, 1)).mixed_with(Fuel.of(light, 2_999))
+  expect mix.foreign_kg == 6_000 and mix.kg_of(light.id) == 3_000
+  expect mix.portion(900).foreign_kg == 600
+}

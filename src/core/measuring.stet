@@ -27,6 +27,13 @@ pub fn after_measuring(known: Fuel, found: Measurement, batches: [Batch]) -> Fue
     now.sulfur_mg * known.kg >= known.sulfur_mg * now.kg
   }
 
+  // Measuring the same fuel again changes nothing, even if the crew names the batch that it goes
+  // by.
+  claim if result is some(now) and now.kg == known.kg and now.batch_id == known.batch_id {
+    now.foreign_kg == known.foreign_kg
+      and (found.sulfur_ppm is not none or now.sulfur_mg == known.sulfur_mg)
+  }
+
   batch_id = found.batch_id else known.batch_id
   if batch_id is none and found.kg > 0 { return none }
 
@@ -41,7 +48,15 @@ pub fn after_measuring(known: Fuel, found: Measurement, batches: [Batch]) -> Fue
     found.kg * worst_ppm(known, batch_id, batches)
   }
 
-  Fuel { kg: found.kg, sulfur_mg, batch_id, traces }
+  // A crew that names another batch says that all of the fuel is that one. Otherwise only what the
+  // books don't explain is taken to be the batch that it goes by.
+  foreign_kg = if batch_id == known.batch_id {
+    known.portion(min(found.kg, known.kg)).foreign_kg
+  } else {
+    0
+  }
+
+  Fuel { kg: found.kg, sulfur_mg, batch_id, foreign_kg, traces }
 }
 
 // The sulfur to assume of fuel that the books don't explain. It may be the mix that was there, or

@@ -25,3 +25,10 @@ test "a sample settles the sulfur content, and leaves the traces" {
   sampled = measure(mix(), 400, sulfur_ppm: 1_200)
   expect sampled.sulfur_ppm() == 1_200 and sampled.traces == mix().traces
 }
+
+test "foreign fuel stays on the books until the crew names another batch" {
+  named: BatchId? = each(none, some(light.id))
+  expect measure(mix(), 5_000, named).foreign_kg == 500
+  expect measure(mix(), 20_000, named).foreign_kg == 1_000
+  expect measure(mix(), 10_000, heavy.id).foreign_kg == 0
+}
