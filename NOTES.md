@@ -11,6 +11,9 @@
   The terminal's stock of a batch isn't tracked.
 - **What is balance?** The difference in kilograms between the fuel to port and to starboard. Center
   compartments count for neither side, and trim and lever arms aren't modeled.
+- **How much of a delivery may be a leftover?** The spec only limits its sulfur. Rule 7 keeps a cargo
+  from being passed off as another, but doesn't count what's below the pump's reach. So a 500 kg order
+  that's loaded on a 2,000 kg leftover is still four fifths leftover.
 - **What do crews measure?** Kilograms. Turning a sounding into a mass is left to them.
 - **Does incompatibility reach into the ship's tank?** The spec speaks only of compartments. So a
   ship may be served from two compartments whose leftovers are incompatible with each other.
@@ -22,6 +25,8 @@
 4. A transfer between compartments leaves the total kilograms unchanged.
 5. Every step of a pumping sequence leaves the two sides within the operator's balance limit.
 6. A ship is planned exactly what it's still owed, and no order or step is carried out twice.
+7. A compartment's fuel is delivered as a batch only if there's at least as much of that batch in it
+   as the pump could reach of the rest.
 
 ## Other rules that a user would notice
 - Sulfur is rounded up, to a milligram on the books and to a whole ppm in replies.
@@ -32,8 +37,13 @@
   highest of any batch that the compartment has held since it was cleaned.
 - Raising a batch's sulfur raises every compartment with a trace of it by the same ppm, with no line
   in the logbook. Lowering it changes none. A crew's sample settles either.
-- A compartment's fuel is delivered as the batch that was last loaded or named in a measurement. A
-  transfer changes that only if it brings at least as much as the pump could already reach there.
+- A compartment's fuel goes by the batch that was last loaded or named in a measurement. A transfer
+  changes that only if it brings at least as much as the pump could already reach there.
+- Fuel that other batches outweigh, after transfers or a load that was cut short, isn't delivered
+  until enough of its batch is added. The outlook says how much. When a compartment is renamed by a
+  load or a transfer, all that was there counts as other batches.
+- A measurement that names another batch counts all of the fuel as that batch. Any other counts just
+  the fuel that the books don't explain as the batch that the compartment goes by.
 - A barge that's out of balance gets no new plan. Transfers that bring it nearer to level are allowed.
 - A plan has no transfers, and keeps the ships in the order that the scheduler gave. Of the plans that
   it finds, it prefers those that use fuel aboard, mix less, use fewer compartments and stay level.

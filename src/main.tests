@@ -404,6 +404,47 @@ test "a plan that would now break a rule promises nothing, and can't be followed
   })
 }
 
+test "a plan is stale once another batch would outweigh the one that was ordered" {
+  with_server(() => {
+    (petrel, light) = (add_barge(["center", "center"]), add_batch("light", 900))
+    blend = add_batch("blend", 4_000)
+    _ = measure(petrel, 2, 90_000, blend)
+    id = ask_plan(petrel, [add_order(light, 10_000, 5_000)]).int_at("id")
+
+    next = each(1, 2)
+    if next == 2 { expect finish(id, 1).status() == 200 }
+    if each(true, false) {
+      expect measure(petrel, 1, 75_000, blend).status() == 200
+    } else {
+      // Neither of these is enough to rename a compartment that has been loaded.
+      for kg in [9_000, 18_000] { expect transfer(admin(), petrel, 2, 1, kg).status() == 200 }
+    }
+
+    shown = admin().get("/plans/{id}")
+    expect shown.text_at("status") == "stale" and shown.text_at("hazard") == "wrong_batch"
+    expect is_refused(finish(id, next), "plan_stale")
+  })
+}
+
+test "a load on top of another batch is delivered only once all of its steps are done" {
+  with_server(() => {
+    petrel = add_barge(["port", "starboard"])
+    (light, blend) = (add_batch("light", 900), add_batch("blend", 4_000))
+    for number in [1, 2] { _ = measure(petrel, number, 40_500, blend) }
+    plan = ask_plan(petrel, [add_order(light, 80_000, 5_000)])
+    id = plan.int_at("id")
+    expect plan.int_at("steps.0.kg") == 20_000 and finish(id, 1).text_at("status") == "open"
+
+    if each(true, false) {
+      for number in 2..=plan.int_at("steps.size") { expect finish(id, number).status() == 200 }
+    } else {
+      _ = admin().post("/plans/{id}/cancel", "")
+      small = add_order(light, 1_000, 5_000)
+      expect is_refused(ask_plan(petrel, [small], may_load: false), "no_compartment")
+    }
+  })
+}
+
 test "a step that two crews report at once is done once" {
   with_server(() => {
     Harbor { petrel, order, .. } = set_up_harbor()

@@ -39,6 +39,16 @@ pub fn Compartment.pumpable_kg(self) -> Kg { max(@fuel.kg - @unpumpable_kg, 0) }
 
 pub fn Compartment.room_kg(self) -> Kg { @capacity_kg - @fuel.kg }
 
+// The least of a batch to load before the fuel can be delivered as that batch. There has to be as
+// much of it as the pump could reach of the rest, or a ship would mostly get fuel that it didn't
+// order.
+pub fn Compartment.to_outweigh_kg(self, batch_id: BatchId) -> Kg {
+  if @fuel.batch_id != batch_id { return max(@pumpable_kg(), 1) }
+  max(@fuel.foreign_kg - @unpumpable_kg - @fuel.kg_of(batch_id), 0)
+}
+
+pub fn Compartment.carries(self, batch_id: BatchId) -> Bool { @to_outweigh_kg(batch_id) == 0 }
+
 pub fn Compartment.fill(edit self, added: Fuel, marks: [Mark]) {
   claim if succeeds {
     identical(self, Compartment { ..old self, fuel: (old @fuel).mixed_with(added) })

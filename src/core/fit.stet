@@ -24,9 +24,7 @@ pub fn find(
 
   var most_load_kg: Int = if may_load { compartment.room_kg() } else { 0 }
 
-  // Another batch is only a leftover if the load is at least as much as the pump can reach of it.
-  // Otherwise the ship would mostly get fuel that it didn't order.
-  to_outweigh = if leftover.batch_id == batch.id { 0 } else { max(compartment.pumpable_kg(), 1) }
+  to_outweigh = compartment.to_outweigh_kg(batch.id)
   to_reach = compartment.unpumpable_kg + 1 - leftover.kg
   if max(to_outweigh, to_reach) > most_load_kg { fail Obstacle.no_room }
 

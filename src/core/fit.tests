@@ -28,3 +28,9 @@ test "incompatible batches rule a compartment out" {
   mixed = tank(:port, Fuel.of(heavy, 5).mixed_with(Fuel.of(blend, 5)))
   expect find(mixed, light, 5_000, heavy_and_blend) fails :quarantined
 }
+
+test "a load that was cut short has to be finished" {
+  begun = tank(:port, Fuel.of(blend, 20_500).mixed_with(Fuel.of(light, 5_000)))
+  expect find(begun, light, 5_000, []).least_load_kg == 15_000
+  expect find(begun, light, 5_000, [], may_load: false) fails :no_room
+}

@@ -30,8 +30,9 @@ pub fn pump_out(edit barge: Barge, delivery: Delivery, marks: [Mark]) -> Fuel {
   require delivery.at < barge.compartments.size
   claim if succeeds { trip_proof.is_pumped_out(old barge, barge, delivery, marks) }
 
+  is_the_batch = barge.compartments[delivery.at].carries(delivery.order.batch.id)
   drawn = barge.compartments[delivery.at].draw(delivery.kg, marks)
-  if drawn.batch_id != delivery.order.batch.id { fail Hazard.wrong_batch }
+  if not is_the_batch { fail Hazard.wrong_batch }
   if not drawn.meets(delivery.order.max_sulfur_ppm) { fail Hazard.over_sulfur_limit }
   if not barge.is_balanced() { fail Hazard.out_of_balance }
   drawn
@@ -47,6 +48,12 @@ pub fn Trip.check(self, sequence: Sequence) -> Checked {
 
   var barge = copy @barge
   @load_all(edit barge, sequence.loads)
+
+  // A load may take several steps, so it's only on sailing that it has to outweigh the leftover.
+  for load in sequence.loads {
+    if not barge.compartments[load.at].carries(load.batch.id) { fail Hazard.wrong_batch }
+  }
+
   @deliver_all(edit barge, sequence.loads, sequence.deliveries)
 
   is_ordered = sequence.deliveries.all(delivery => @orders.has(delivery.order))

@@ -72,3 +72,30 @@ test "a ship gets the batch and the amount that it ordered, and nobody else gets
   expect trip.check(Sequence {}) fails :wrong_amount
   expect trip.check(Sequence { deliveries: [whole, each(whole, stranger)] }) fails :wrong_amount
 }
+
+test "a load has to be as much as the pump can reach of another batch" {
+  carry(holding(:center, blend, 20_500), order_of(light, 9_000, 5_000), 20_000)
+  expect carry(
+    holding(:center, blend, 20_500),
+    order_of(light, 9_000, 5_000),
+    19_999,
+  ) fails :wrong_batch
+}
+
+test "a load is too small even if no ship is served from it" {
+  order = order_of(light, 5_000, 5_000)
+  expect trip_of([holding(:center, light, 9_000), holding(:center, blend, 9_000)], order)
+    .check(Sequence {
+      loads: [Load { at: 1, batch: light, kg: 100 }],
+      deliveries: [Delivery { at: 0, order, kg: 5_000 }],
+    }) fails :wrong_batch
+}
+
+test "a load that only just outweighs its leftover can be delivered a kilogram at a time" {
+  order = order_of(light, 14, 5_000)
+  compartment = Compartment { ..holding(:center, blend, 7), unpumpable_kg: 0 }
+  _ = trip_of([compartment], order).check(Sequence {
+    loads: List.filled(7, Load { at: 0, batch: light, kg: 1 }),
+    deliveries: List.filled(14, Delivery { at: 0, order, kg: 1 }),
+  })
+}
