@@ -134,6 +134,14 @@ pub fn Barge.after_transfer(self, from: Size, to: Size, kg: PositiveKg, marks: [
     }
   }
 
+  // No fuel turns into another batch, beyond a kilogram of rounding.
+  claim if succeeds {
+    every id: BatchId {
+      result.compartments[from].fuel.kg_of(id) + result.compartments[to].fuel.kg_of(id)
+        <= source.fuel.kg_of(id) + target.fuel.kg_of(id) + 1
+    }
+  }
+
   var after = self
   var moved = after.compartments[from].draw(kg, marks)
 

@@ -7,6 +7,7 @@ import ./trip { Delivery, Load, Sequence, Trip }
 pub spec fn is_safe(trip: Trip, sequence: Sequence) -> Bool {
   (loads, deliveries) = (sequence.loads, sequence.deliveries)
   (every step in 0..loads.size { is_safe_load(trip, loads[..step + 1], loads[step]) })
+    and (every load in loads { is_mostly(trip.barge, loads, load.at, load.batch.id) })
     and (every step in 0..deliveries.size {
       is_safe_delivery(trip, loads, deliveries[..step + 1], deliveries[step])
     })
@@ -38,6 +39,7 @@ pub spec fn is_safe_delivery(
       >= start.compartments[at].unpumpable_kg
     and loaded_sulfur_mg(start, loads, at)
       <= delivery.order.max_sulfur_ppm * loaded_kg(start, loads, at)
+    and is_mostly(start, loads, at, delivery.order.batch.id)
     and keeps_apart(trip.marks, start, loads, at)
     and imbalance_kg(start, loads, deliveries).abs() <= start.balance_limit_kg
 }
@@ -53,6 +55,20 @@ pub spec fn loaded_sulfur_mg(start: Barge, loads: [Load], at: Int) -> Int {
   compartment = start.compartments.get(at) else return 0
   compartment.fuel.sulfur_mg
     + loads.sum(load => if load.at == at { load.kg * load.batch.sulfur_ppm } else { 0 })
+}
+
+pub spec fn loaded_batch_kg(start: Barge, loads: [Load], at: Int, id: BatchId) -> Int {
+  compartment = start.compartments.get(at) else return 0
+  leftover = compartment.fuel
+  (if leftover.batch_id == id { leftover.kg - leftover.foreign_kg } else { 0 })
+    + loads.sum(load => if load.at == at and load.batch.id == id { load.kg } else { 0 })
+}
+
+// There's at least as much of this batch as the pump could reach of everything else.
+pub spec fn is_mostly(start: Barge, loads: [Load], at: Int, id: BatchId) -> Bool {
+  compartment = start.compartments.get(at) else return false
+  batch_kg = loaded_batch_kg(start, loads, at, id)
+  batch_kg >= loaded_kg(start, loads, at) - batch_kg - compartment.unpumpable_kg
 }
 
 pub spec fn drawn_kg(deliveries: [Delivery], at: Int) -> Int {

@@ -3,8 +3,8 @@
 import ./barge { Barge, Compartment }
 import ./fuel { BatchId, Fuel, Mark }
 import ./safety {
-  drawn_kg, has_held, imbalance_kg, is_safe_delivery, is_safe_load, loaded_kg, loaded_sulfur_mg,
-  to_starboard,
+  drawn_kg, has_held, imbalance_kg, is_safe_delivery, is_mostly, is_safe_load, loaded_batch_kg,
+  loaded_kg, loaded_sulfur_mg, to_starboard,
 }
 import ./trip { Delivery, Load, Trip }
 
@@ -37,9 +37,12 @@ pub spec fn is_pumped(before: Barge, after: Barge, at: Int, kg: Int, marks: [Mar
 pub spec fn is_pumped_in(before: Barge, after: Barge, load: Load, marks: [Mark]) -> Bool {
   if not is_pumped(before, after, load.at, load.kg, marks) { return false }
   (was, now) = (before.compartments[load.at].fuel, after.compartments[load.at].fuel)
-  now.sulfur_mg == was.sulfur_mg + load.kg * load.batch.sulfur_ppm and every id: BatchId {
-    now.traces.has(id) == (was.traces.has(id) or id == load.batch.id)
-  }
+  now.sulfur_mg == was.sulfur_mg + load.kg * load.batch.sulfur_ppm
+    and now.batch_id == load.batch.id
+    and now.kg - now.foreign_kg == was.kg_of(load.batch.id) + load.kg
+    and every id: BatchId {
+      now.traces.has(id) == (was.traces.has(id) or id == load.batch.id)
+    }
 }
 
 pub spec fn is_pumped_out(before: Barge, after: Barge, delivery: Delivery, marks: [Mark]) -> Bool {
@@ -49,6 +52,8 @@ pub spec fn is_pumped_out(before: Barge, after: Barge, delivery: Delivery, marks
     and was.sulfur_mg <= delivery.order.max_sulfur_ppm * was.kg
     and now.sulfur_mg * was.kg >= was.sulfur_mg * now.kg
     and identical(now.traces, was.traces)
+    and now.batch_id == was.batch_id
+    and before.compartments[delivery.at].carries(delivery.order.batch.id)
 }
 
 // ## All of the steps so far
@@ -68,7 +73,22 @@ pub spec fn agrees_at(
     and (deliveries.size > 0 or now.fuel.sulfur_mg == loaded_sulfur_mg(start, loads, at))
     and now.fuel.sulfur_mg * loaded_kg(start, loads, at)
       >= loaded_sulfur_mg(start, loads, at) * now.fuel.kg
+    and agrees_on_batch(now.fuel, start, loads, deliveries, at)
     and every id: BatchId { now.fuel.traces.has(id) == has_held(start, loads, at, id) }
+}
+
+// The books never have more of the batch than the sums do, until a delivery rounds them. By then
+// the first delivery has shown that there was enough.
+pub spec fn agrees_on_batch(
+  now: Fuel,
+  start: Barge,
+  loads: [Load],
+  deliveries: [Delivery],
+  at: Int,
+) -> Bool {
+  id = now.batch_id else return true
+  if drawn_kg(deliveries, at) > 0 { return is_mostly(start, loads, at, id) }
+  now.kg - now.foreign_kg <= loaded_batch_kg(start, loads, at, id)
 }
 
 pub spec fn agrees(now: Barge, start: Barge, loads: [Load], deliveries: [Delivery]) -> Bool {
