@@ -8,7 +8,8 @@ import server/owned
 import server/row_ids { Id }
 import server/verbs { Verbs }
 import ./access { Batches, Terminal }
-import ./core/fuel { BatchId, Ppm, max_ppm }
+import ./core/fuel { Batch, BatchId, Ppm }
+import ./fleet
 
 pub fn add_routes(edit router: http.Router<Text>) {
   router.change("POST /batches", add_batch)
@@ -56,21 +57,16 @@ fn show_batch(_: SignedIn<Text>, edit tx: Tx, id: BatchId) -> BatchView {
 
 data NewSulfur is Json { sulfur_ppm: Ppm }
 
-// A compartment's share of each batch isn't kept. So one that has a trace of this batch takes the
-// whole of a rise, and none of a fall, until its crew samples it.
 fn correct_sulfur(terminal: Terminal, edit tx: Tx, id: BatchId, new: NewSulfur) -> BatchRow {
   before = error.found(tx.find<BatchRow>(access.batches(), id))
   after = BatchRow { ..copy before, sulfur_ppm: new.sulfur_ppm }
   tx.save(access.batches_to_write(terminal), before, after)
-
-  rise_ppm = after.sulfur_ppm - before.sulfur_ppm
-  if rise_ppm > 0 {
-    tx.execute("""
-      update {access.compartments_for_terminal(terminal)}
-      set sulfur_mg = least(sulfur_mg + kg * {rise_ppm}, kg * {max_ppm}) where {id} = any(traces)
-      """)
-  }
-
+  fleet.correct_sulfur(
+    edit tx,
+    terminal,
+    Batch { id, sulfur_ppm: before.sulfur_ppm },
+    new.sulfur_ppm,
+  )
   after
 }
 

@@ -4,9 +4,9 @@ import json { Json }
 import sql { Row }
 import server/db { Tx }
 import server/row_ids { Id }
-import ./access { Barges, Crew }
+import ./access { Barges, Crew, Terminal }
 import ./core/barge { Barge, Compartment }
-import ./core/fuel { Batch, BatchId, Fuel, Mark, PositiveKg }
+import ./core/fuel { Batch, BatchId, Fuel, Mark, PositiveKg, Ppm }
 
 pub data BargeRow { id: Id<Barges>, name: Text, balance_limit_kg: PositiveKg }
 pub BargeRow is Json
@@ -58,4 +58,22 @@ pub fn save_fuel(edit tx: Tx, crew: Crew, barge_id: Int, at: Size, fuel: Fuel, e
       (barge_id, compartment, event, kg, sulfur_ppm, account_id)
     values ({barge_id}, {at + 1}, {event}, {fuel.kg}, {fuel.sulfur_ppm()}, {crew.account_id})
     """)
+}
+
+data Cargo is Row { barge_id: Int, number: Int, fuel: Fuel }
+
+// Corrects every compartment that has a trace of `batch`, on every barge.
+pub fn correct_sulfur(edit tx: Tx, terminal: Terminal, batch: Batch, sulfur_ppm: Ppm) {
+  cargoes = tx.all<Cargo>(
+    "select * from {access.compartments()} where {batch.id} = any(traces) order by barge_id, number"
+  )
+
+  for cargo in cargoes {
+    corrected = cargo.fuel.after_correction(batch, sulfur_ppm)
+    if corrected == cargo.fuel { continue }
+    tx.must_change("""
+      update {access.compartments_for_terminal(terminal)} set sulfur_mg = {corrected.sulfur_mg}
+      where barge_id = {cargo.barge_id} and number = {cargo.number}
+      """)
+  }
 }

@@ -181,6 +181,20 @@ test "a batch that turns out to have more sulfur raises the compartments that ho
   })
 }
 
+test "a correction reaches every barge, and fuel that goes by another batch" {
+  with_server(() => {
+    (petrel, skua) = (add_barge(["center"]), add_barge(["center", "center"], "Skua"))
+    (light, blend) = (add_batch("light", 900), add_batch("blend", 4_500))
+    _ = (measure(petrel, 1, 700, light), measure(skua, 2, 700, light), measure(skua, 2, 700, blend))
+
+    expect admin().put("/batches/{light}/sulfur", `{"sulfur_ppm":1000}`).status() == 200
+    expect admin().get(petrel).int_at("compartments.0.sulfur_ppm") == 1_000
+    expect admin().get(skua).int_at("compartments.1.sulfur_ppm") == 4_600
+    expect admin().put("/batches/{light}/sulfur", `{"sulfur_ppm":1000000}`).status() == 200
+    expect admin().get(skua).int_at("compartments.1.sulfur_ppm") == 1_000_000
+  })
+}
+
 // ## Transfers
 
 fn transfer(client: TestClient, barge_path: Str, from: Int, to: Int, kg: Int) -> Reply {

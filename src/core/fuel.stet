@@ -82,6 +82,25 @@ pub fn Fuel.portion(self, kg: Kg) -> Fuel {
   Fuel { ..copy self, kg, sulfur_mg, foreign_kg: @foreign_kg * kg / @kg }
 }
 
+// Returns this fuel once `batch` has turned out to have `sulfur_ppm`. Its share of each batch isn't
+// kept. So if it has a trace of this one, it takes the whole of a rise, and none of a fall.
+pub fn Fuel.after_correction(self, batch: Batch, sulfur_ppm: Ppm) -> Fuel {
+  claim identical(result, Fuel { ..self, sulfur_mg: result.sulfur_mg })
+  claim if not @traces.has(batch.id) { result.sulfur_mg == @sulfur_mg }
+  claim result.sulfur_mg <= @sulfur_mg + @kg * max(sulfur_ppm - batch.sulfur_ppm, 0)
+
+  // However much of the fuel is that batch, the books don't understate its sulfur.
+  claim if @traces.has(batch.id) {
+    every share_kg in 0..=@kg {
+      result.sulfur_mg
+        >= min(@sulfur_mg + share_kg * (sulfur_ppm - batch.sulfur_ppm), @kg * max_ppm)
+    }
+  }
+
+  rise_ppm = if @traces.has(batch.id) { max(sulfur_ppm - batch.sulfur_ppm, 0) } else { 0 }
+  Fuel { ..copy self, sulfur_mg: min(@sulfur_mg + @kg * rise_ppm, @kg * max_ppm) }
+}
+
 // Rounded up, so a mix that's shown at a limit is never over it.
 pub fn Fuel.sulfur_ppm(self) -> Ppm {
   claim result * @kg >= @sulfur_mg
