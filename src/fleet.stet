@@ -27,9 +27,23 @@ pub fn find(edit tx: Tx, id: Int) -> Barge {
 
 // Returns every mark between batches that are aboard or in `incoming`.
 pub fn marks_for(edit tx: Tx, barge: Barge, incoming: [BatchId] = []) -> List<Mark> {
+  claim if succeeds { are_all_read(result, barge, incoming) }
+
   var batches = Set.of(incoming)
   for compartment in barge.compartments { batches.add_all(compartment.fuel.traces) }
-  ids = batches.keys()
+  marks_among(edit tx, batches)
+}
+
+// `marks` is what the database gave for a set of batches that leaves none of these out.
+pub spec fn are_all_read(marks: [Mark], barge: Barge, incoming: [BatchId]) -> Bool {
+  any marks_among(_, ids) returned found {
+    found == marks
+      and (every id in incoming { ids.has(id) })
+      and every compartment in barge.compartments { ids.has_all(compartment.fuel.traces) }
+  }
+}
+
+fn marks_among(edit tx: Tx, ids: Set<BatchId>) -> List<Mark> {
   tx.all<Mark>(
     "select * from {access.marks()} where batch_id = any({ids}) and other_id = any({ids})"
   )

@@ -18,6 +18,82 @@ import ./outlook
 import ./orders
 import ./crew
 import ./barges
+import ./core/barge { Barge }
+import ./core/trip { Trip }
+import ./core/fuel { Fuel }
+import ./core/measuring
+import ./fleet
+import ./plan_view
+import ./plan_rows
+
+// ## What every route has to do, including those that are added later
+
+// What's saved in a compartment is what src/core made of that barge, in the same transaction.
+claim before fleet.save_fuel(_, _, barge_id, at, fuel, event) inside db.change {
+  match event {
+    :transferred_out | :transferred_in => is_transferred(barge_id, at, fuel, event)
+    :loaded | :delivered => is_next_step(barge_id, at, fuel)
+    :measured => is_measured(barge_id, at, fuel)
+    :cleaned => fuel.kg == 0
+  }
+}
+
+claim never uses access.compartments_for_crew except [fleet.save_fuel]
+claim never uses access.compartments_for_terminal except [fleet.correct_sulfur]
+claim never uses access.steps_for_scheduler except [plan_rows.insert_steps]
+
+// A sequence is saved only once it has passed the check in the same transaction.
+claim before plan_rows.insert_steps(_, _, _, checked) inside db.change {
+  any Trip.check(trip, sequence) returned _ { sequence == checked.sequence and is_current(trip) }
+}
+
+// The same goes for a step that's shown or followed.
+claim before plan_view.perform(_, remainder, _) inside db.change, plan_view.view {
+  any Trip.check(trip, sequence) returned _ {
+    identical(trip, remainder.trip) and sequence == remainder.sequence and is_current(trip)
+  }
+}
+
+spec fn is_transferred(barge_id: Int, at: Int, fuel: Fuel, event: fleet.Event) -> Bool {
+  any Barge.after_transfer(before, from, to, _, marks) returned after {
+    is_read(before, barge_id)
+      and fleet.are_all_read(marks, before, [])
+      and at == (if event == :transferred_out { from } else { to })
+      and holds(after, at, fuel)
+  }
+}
+
+spec fn is_next_step(barge_id: Int, at: Int, fuel: Fuel) -> Bool {
+  any plan_view.perform(after, remainder, index) returned done {
+    is_read(remainder.trip.barge, barge_id)
+      and index == 0
+      and at == done.compartment - 1
+      and holds(after, at, fuel)
+  }
+}
+
+spec fn is_measured(barge_id: Int, at: Int, fuel: Fuel) -> Bool {
+  any measuring.after_measuring(known, _, _) returned now {
+    identical(now, some(fuel))
+      and any fleet.find(_, id) returned before { id == barge_id and holds(before, at, known) }
+  }
+}
+
+spec fn holds(barge: Barge, at: Int, fuel: Fuel) -> Bool {
+  barge.compartments.get(at) is some(compartment) and identical(compartment.fuel, fuel)
+}
+
+spec fn is_read(barge: Barge, barge_id: Int) -> Bool {
+  any fleet.find(_, id) returned found { id == barge_id and identical(found, barge) }
+}
+
+// Its barge was read from the database, and so was every mark that could matter.
+spec fn is_current(trip: Trip) -> Bool {
+  (any fleet.find(_, _) returned found { identical(found, trip.barge) })
+    and fleet.are_all_read(trip.marks, trip.barge, trip.orders.map(order => order.batch.id))
+}
+
+// ## The server
 
 fn add_routes(edit router: http.Router<Text>) {
   accounts.add_routes(edit router)
