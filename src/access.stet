@@ -120,6 +120,8 @@ pub fn barges() -> sql.Rows<Barges> { Barges.rows().read_only() }
 
 pub fn barges_for_operator(_: Staff<Text>) -> sql.Writable<Barges, sql.Everyone> { Barges.rows() }
 
+pub fn barges_for_crew(_: Crew) -> sql.Writable<Barges, sql.Everyone> { Barges.rows() }
+
 pub type Compartments {}
 Compartments is tables.Shared { name = "compartment" }
 

@@ -42,12 +42,15 @@ fn measure(crew: Crew, edit tx: Tx, id: Int, number: Int, found: Measurement) ->
   now = measuring.after_measuring(known.fuel, found, fleet.find_batches(edit tx, batch_ids))
     else fail error.conflict("the compartment was clean, so give a batch_id", code: "needs_batch")
 
+  fleet.change_total(edit tx, crew, id, found.kg - known.fuel.kg)
   fleet.save_fuel(edit tx, crew, id, at, now, :measured)
   barges.view(edit tx, id)
 }
 
 fn clean(crew: Crew, edit tx: Tx, id: Int, number: Int) -> BargeView {
-  at = position(fleet.find(edit tx, id), number)
+  before = fleet.find(edit tx, id)
+  at = position(before, number)
+  fleet.change_total(edit tx, crew, id, -before.compartments[at].fuel.kg)
   fleet.save_fuel(edit tx, crew, id, at, Fuel {}, :cleaned)
   barges.view(edit tx, id)
 }
@@ -55,6 +58,8 @@ fn clean(crew: Crew, edit tx: Tx, id: Int, number: Int) -> BargeView {
 data Transfer is Json { from: Int, to: Int, kg: PositiveKg }
 
 fn transfer(crew: Crew, edit tx: Tx, id: Int, wanted: Transfer) -> BargeView {
+  claim before fleet.change_total(_, _, _, change_kg) { change_kg == 0 }
+
   before = fleet.find(edit tx, id)
   (from, to) = (position(before, wanted.from), position(before, wanted.to))
   if from == to {
@@ -66,6 +71,7 @@ fn transfer(crew: Crew, edit tx: Tx, id: Int, wanted: Transfer) -> BargeView {
     fail error.conflict("{hazard.explanation}", code: "{hazard}")
   }
 
+  fleet.change_total(edit tx, crew, id, 0)
   fleet.save_fuel(edit tx, crew, id, from, after.compartments[from].fuel, :transferred_out)
   fleet.save_fuel(edit tx, crew, id, to, after.compartments[to].fuel, :transferred_in)
   barges.view(edit tx, id)

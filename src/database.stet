@@ -1,5 +1,6 @@
 // The tables.
 import server/db
+import server/db_rules
 import server/idempotency_sql
 
 pub type Migrations {}
@@ -135,5 +136,20 @@ pub Migrations is db.Schema {
           add column foreign_kg bigint not null default 0 check (foreign_kg between 0 and kg)
         """,
     ).block_rollback(),
+
+    // Every change to a barge's fuel first says what it does to the total. The database checks
+    // before each commit that the compartments bear that out.
+    db.step(
+      "record_barge_total",
+      """
+        alter table barge add column total_kg bigint not null default 0;
+        update barge set total_kg = (select coalesce(sum(kg), 0) from compartment where barge_id = barge.id)
+        """,
+    ).block_rollback(),
+    db_rules.always(
+      "barge_adds_up",
+      "barge",
+      "total_kg = (select coalesce(sum(kg), 0) from compartment where barge_id = barge.id)",
+    ),
   ]
 }

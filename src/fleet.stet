@@ -55,6 +55,15 @@ pub fn find_batches(edit tx: Tx, ids: Set<BatchId>) -> List<Batch> {
   found
 }
 
+// Says how much fuel this transaction adds to the barge, and it won't commit unless its
+// compartments gain just that. This also locks the barge, so two crews can't deadlock over its
+// compartments.
+pub fn change_total(edit tx: Tx, crew: Crew, barge_id: Int, change_kg: Int) {
+  tx.must_change(
+    "update {access.barges_for_crew(crew)} set total_kg = total_kg + {change_kg} where id = {barge_id}"
+  )
+}
+
 pub type Event = measured | cleaned | transferred_out | transferred_in | loaded | delivered
 pub Event is Json
 pub Event is Row

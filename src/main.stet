@@ -38,6 +38,12 @@ claim before fleet.save_fuel(_, _, barge_id, at, fuel, event) inside db.change {
   }
 }
 
+// It's saved with the barge locked.
+claim before fleet.save_fuel(_, _, barge_id, _, _, _) inside db.change {
+  any fleet.change_total(_, _, id, _) returned _ { id == barge_id }
+}
+
+claim never uses access.barges_for_crew except [fleet.change_total]
 claim never uses access.compartments_for_crew except [fleet.save_fuel]
 claim never uses access.compartments_for_terminal except [fleet.correct_sulfur]
 claim never uses access.steps_for_scheduler except [plan_rows.insert_steps]

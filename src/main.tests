@@ -1,6 +1,7 @@
 // These tests run the real server beside an empty database, on a simulated network and clock.
 import json
 import keys { FakeKeys }
+import sql
 import tasks
 import server/db { Schema }
 import server/scenarios { Reply, TestClient, anonymous, as_user, becomes_true }
@@ -234,6 +235,26 @@ test "of two transfers at once that would mix incompatible batches, one is refus
     expect statuses.sorted() == [200, 409]
     shown = admin().get(petrel)
     expect shown.int_at("total_kg") == 18_000 and shown.int_at("compartments.2.traces.size") == 1
+  })
+}
+
+test "transfers both ways, a measurement and a correction at once all count" {
+  with_server(() => {
+    (petrel, light) = (add_barge(["center", "center", "center"]), add_batch("light", 900))
+    for number in [1, 2] { _ = measure(petrel, number, 9_000, light) }
+    statuses = tasks.map_index(4, i => match i {
+      0 => transfer(admin(), petrel, 1, 2, 1_000).status()
+      1 => transfer(admin(), petrel, 2, 1, 300).status()
+      2 => measure(petrel, 3, 700, light).status()
+      else => admin().put("/batches/{light}/sulfur", `{"sulfur_ppm":1000}`).status()
+    })
+
+    expect statuses == [200, 200, 200, 200]
+    shown = admin().get(petrel)
+    for at, kg in [8_300, 9_700, 700] {
+      expect shown.int_at("compartments.{at}.kg") == kg
+      expect shown.int_at("compartments.{at}.sulfur_ppm") == 1_000
+    }
   })
 }
 
@@ -509,6 +530,56 @@ test "canceling a plan leaves its finished orders delivered" {
     _ = (finish(id, 1), finish(id, 2), admin().post("/plans/{id}/cancel", ""))
     expect admin().get("/orders/{second}").text_at("status") == "delivered"
     expect admin().get("/orders/{first}").text_at("status") == "open"
+  })
+}
+
+// ## What the database refuses, whichever route tries it
+
+// Sends these statements as one transaction, and returns the rule that stopped it, if any did.
+fn broken_rule(statements: [Sql]) -> Text? {
+  with db.Pool = db.new_pool(), db.Db = test_db.of_scene() {
+    db.transaction(
+      tx => for statement in statements { tx.execute(db.unchecked(statement)) }
+    ) catch e {
+      return "{e.reason}".trim_prefix("it broke the rule ")
+    }
+  }
+
+  none
+}
+
+fn add_kg(number: Int, kg: Int) -> Sql {
+  "update compartment set kg = kg + {kg}, sulfur_mg = (kg + {kg}) * 900 where number = {number}"
+}
+
+test "the database refuses a transfer that changes the total" {
+  with_server(() => {
+    (petrel, light) = (add_barge(["center", "center"]), add_batch("light", 900))
+    for number in [1, 2] { _ = measure(petrel, number, 9_000, light) }
+    expect broken_rule([add_kg(1, -100), add_kg(2, 100)]) is none
+    expect broken_rule([add_kg(1, -100), add_kg(2, 101)]) == "barge_adds_up"
+    expect broken_rule([add_kg(1, -100)]) == "barge_adds_up"
+    expect broken_rule(["update barge set total_kg = total_kg - 100"]) == "barge_adds_up"
+  })
+}
+
+// The first of a plan's two steps was done by a build that had none of these rules.
+const rows_from_before: Sql = """
+  insert into batch (name, sulfur_ppm) values ('light', 900);
+  insert into barge (name, balance_limit_kg) values ('Petrel', 20000);
+  insert into compartment values (1, 1, 'center', 100000, 500, 5500, 4950000, 1, array[1]);
+  insert into ship_order (ship, batch_id, kg, max_sulfur_ppm, delivered_kg, status)
+    values ('MV Tern', 1, 9000, 1000, 4000, 'planned');
+  insert into plan (barge_id) values (1);
+  insert into plan_step values
+    (1, 1, 1, 1, 1, 4000, true, 900, 5500, 0), (1, 2, 1, 1, 1, 5000, false, null, null, null)
+  """
+
+test "a plan that was begun before these rules can be finished under them" {
+  test_db.run(main, database.Migrations.steps[..10], inserts: [rows_from_before], () => {
+    expect finish(1, 2).text_at("status") == "done"
+    expect admin().get("/orders/1").text_at("status") == "delivered"
+    expect admin().get("/barges/1").int_at("total_kg") == 500
   })
 }
 

@@ -31,6 +31,12 @@ fn finish_step(crew: Crew, edit tx: Tx, id: Int, number: Int) -> PlanView {
 
   at = next.compartment - 1
   event: fleet.Event = if next.order_id is none { :loaded } else { :delivered }
+  fleet.change_total(
+    edit tx,
+    crew,
+    plan.barge_id,
+    if event == :loaded { next.kg } else { -next.kg },
+  )
   fleet.save_fuel(edit tx, crew, plan.barge_id, at, after.compartments[at].fuel, event)
   tx.must_change("""
     update {access.steps_for_crew(crew)}
