@@ -151,5 +151,42 @@ pub Migrations is db.Schema {
       "barge",
       "total_kg = (select coalesce(sum(kg), 0) from compartment where barge_id = barge.id)",
     ),
+
+    // A step is done once, as it was planned, and its order is credited with just that.
+    db.step(
+      "index_step_by_order",
+      "create index concurrently if not exists step_by_order on plan_step (order_id)",
+    ),
+    db_rules.on_update(
+      "step_is_done_once",
+      "plan_step",
+      """
+        new.is_done and not old.is_done
+          and (new.plan_id, new.number, new.compartment, new.batch_id, new.order_id, new.kg)
+            is not distinct from (old.plan_id, old.number, old.compartment, old.batch_id, old.order_id, old.kg)
+        """,
+    ),
+    db_rules.always(
+      "order_gets_what_was_pumped",
+      "ship_order",
+      """
+        delivered_kg = (
+          select coalesce(sum(step.kg), 0) from plan_step step
+          where step.order_id = ship_order.id and step.is_done)
+        """,
+    ),
+
+    // An order's plan is the latest that has a step for it. A join to `plan` would make the crews
+    // of all barges take turns.
+    db_rules.always(
+      "order_is_planned_what_it_is_owed",
+      "ship_order",
+      """
+        status <> 'planned' or kg - delivered_kg = (
+          select coalesce(sum(step.kg), 0) from plan_step step
+          where step.order_id = ship_order.id and not step.is_done and step.plan_id = (
+            select max(other.plan_id) from plan_step other where other.order_id = ship_order.id))
+        """,
+    ),
   ]
 }

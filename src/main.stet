@@ -46,6 +46,7 @@ claim before fleet.save_fuel(_, _, barge_id, _, _, _) inside db.change {
 claim never uses access.barges_for_crew except [fleet.change_total]
 claim never uses access.compartments_for_crew except [fleet.save_fuel]
 claim never uses access.compartments_for_terminal except [fleet.correct_sulfur]
+claim never uses access.steps_for_crew except [progress.finish_step]
 claim never uses access.steps_for_scheduler except [plan_rows.insert_steps]
 
 // A sequence is saved only once it has passed the check in the same transaction.

@@ -563,6 +563,49 @@ test "the database refuses a transfer that changes the total" {
   })
 }
 
+// A plan whose step 1 has loaded 9,500 kg of light fuel, and whose step 2 delivers 9,000 kg.
+fn load_for_one_ship() {
+  (petrel, light) = (add_barge(["center"]), add_batch("light", 900))
+  id = ask_plan(petrel, [add_order(light, 9_000, 1_000)]).int_at("id")
+  expect finish(id, 1).status() == 200
+}
+
+const lower_total: Sql = "update barge set total_kg = total_kg - 9000"
+const credit_order: Sql = "update ship_order set delivered_kg = kg, status = 'delivered'"
+const tick_step: Sql = """
+  update plan_step set is_done = true, sulfur_ppm = 900, compartment_kg = 500, imbalance_kg = 0
+  where number = 2
+  """
+
+test "the database refuses a delivery unless it leaves the barge and reaches the order, once" {
+  with_server(() => {
+    load_for_one_ship()
+    draw = add_kg(1, -9_000)
+    expect broken_rule([lower_total, add_kg(1, -8_999), tick_step, credit_order]) == "barge_adds_up"
+    expect broken_rule([lower_total, draw, tick_step]) == "order_gets_what_was_pumped"
+    expect broken_rule([lower_total, draw, credit_order]) == "order_gets_what_was_pumped"
+    expect broken_rule(["update plan_step set compartment = 2 where number = 2"])
+      == "step_is_done_once"
+
+    expect broken_rule([lower_total, draw, tick_step, credit_order]) is none
+    expect broken_rule([tick_step]) == "step_is_done_once"
+  })
+}
+
+test "the database refuses an order that's planned anything but what it's owed" {
+  with_server(() => {
+    load_for_one_ship()
+    slips: List<Sql> = [
+      "update ship_order set kg = kg + 1",
+      "insert into plan_step (plan_id, number, compartment, batch_id, order_id, kg) values (1, 3, 1, 1, 1, 1)",
+      "delete from plan_step where number = 2",
+    ]
+    for slip in slips {
+      expect broken_rule([slip]) == "order_is_planned_what_it_is_owed"
+    }
+  })
+}
+
 // The first of a plan's two steps was done by a build that had none of these rules.
 const rows_from_before: Sql = """
   insert into batch (name, sulfur_ppm) values ('light', 900);
