@@ -31,14 +31,18 @@ pub fn Problem.ordered_kg(self, batch_id: BatchId) -> Int {
   @trip.orders.sum(order => if order.batch.id == batch_id { order.kg } else { 0 })
 }
 
+// Returns the most that one compartment could deliver within an order's limit.
+pub fn Problem.deliverable_kg(self, at: Size, order: Size) -> Int {
+  compartment = @trip.barge.compartments[at]
+  loads = @fits[at][order] else return 0
+  compartment.fuel.kg + loads.most_load_kg - compartment.unpumpable_kg
+}
+
 // Returns the most of a batch that one compartment could deliver.
 pub fn Problem.most_kg(self, at: Size, batch_id: BatchId) -> Int {
-  compartment = @trip.barge.compartments[at]
   var most_kg = 0
-  for order, each_fit in @fits[at] {
-    if @trip.orders[order].batch.id == batch_id and each_fit is some(loads) {
-      most_kg = max(most_kg, compartment.fuel.kg + loads.most_load_kg - compartment.unpumpable_kg)
-    }
+  for position, order in @trip.orders {
+    if order.batch.id == batch_id { most_kg = max(most_kg, @deliverable_kg(at, position)) }
   }
 
   most_kg

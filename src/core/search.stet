@@ -5,12 +5,14 @@ import random { Rng }
 import ./barge { Side }
 import ./draft { Draft, Problem }
 import ./fuel { BatchId }
+import ./halving
 
 type Goal = mend | polish
 
 type Search {
   problem: Problem,
-  choices: List<List<Size>>,  // The compartments that each order may be moved to.
+  anywhere: List<List<Size>>,  // The compartments that can serve each order.
+  choices: List<List<Size>>,   // Those that it may be moved to for now.
   rng: Rng,
 }
 
@@ -20,44 +22,55 @@ const short_attempts = 65
 const long_attempts = 7
 const polishing_moves = 60_000
 
+// One short attempt in this many is followed by another, from orders that are halved.
+const halving_period = 8
+const deals_per_halving = 20
+
 // Every order needs a compartment that can serve it.
 pub fn find(take problem: Problem) -> Draft? {
   tested claim if result is some(found) { found.fault_kg() == 0 }
 
-  orders = problem.trip.orders.size
-  anywhere = List.filled_by(orders, order => problem.choices(order))
-  mean_kg = F64(problem.trip.orders.sum(order => order.kg)) / F64(orders)
-  short_moves = 2_000 + 4 * problem.fits.size * orders
-
-  var search = Search { problem, choices: anywhere, rng: random.new(1) }
+  var scattered = Search(problem, 1), halved = Search(problem, 2)
+  short_moves = 2_000 + 4 * problem.fits.size * problem.trip.orders.size
   for attempt in 1..=short_attempts + long_attempts {
     moves = short_moves << max(attempt - short_attempts, 0)
 
-    // An attempt first keeps each batch to the compartments that it was dealt.
-    search.deal()
-    var found = search.scatter()
-    search.anneal(edit found, :mend, moves, mean_kg / 80.0)
-
     // Heat frees a small trip from a dead end, and keeps a large one from settling.
-    search.choices = anywhere
-    search.anneal(edit found, :mend, moves, mean_kg / if attempt % 2 == 0 { 80.0 } else { 8.0 })
-    if found.fault_kg() == 0 {
-      search.anneal(edit found, :polish, polishing_moves, mean_kg)
-      return found
+    is_hot = attempt % 2 == 1
+    if scattered.attempt(scattered.scatter(), moves, is_hot) is some(found) { return found }
+
+    if attempt % halving_period == 1 and attempt <= short_attempts {
+      if halved.attempt(halved.halve(), moves, false) is some(found) { return found }
     }
   }
 
   none
 }
 
-// Goes through the compartments in a random order, and gives each to the batch that's shortest of
+fn Search.new(take problem: Problem, seed: Int) -> Search {
+  anywhere = List.filled_by(problem.trip.orders.size, order => problem.choices(order))
+  Search { problem, anywhere, choices: anywhere, rng: random.new(seed) }
+}
+
+// Mends a draft and polishes it, or returns none if it still breaks a rule.
+fn Search.attempt(edit self, take found: Draft, moves: Int, is_hot: Bool) -> Draft? {
+  mean_kg = F64(@problem.trip.orders.sum(order => order.kg)) / F64(@choices.size)
+
+  // It first keeps each batch to the compartments that it was dealt.
+  @anneal(edit found, :mend, moves, mean_kg / 80.0)
+  @choices = @anywhere
+  @anneal(edit found, :mend, moves, mean_kg / if is_hot { 8.0 } else { 80.0 })
+  if found.fault_kg() > 0 { return none }
+
+  @anneal(edit found, :polish, polishing_moves, mean_kg)
+  found
+}
+
+// Goes through `positions`, and gives each compartment to the batch that's shortest of
 // room on that side. Moves alone are slow to free a compartment that one batch has spread into and
 // another needs. An order that's dealt nothing that it can use keeps all of its choices.
-fn Search.deal(edit self) {
+fn Search.deal(edit self, positions: [Size]) {
   batch_ids = Set.of(@problem.trip.orders.map(order => order.batch.id)).keys()
-  var positions = List.filled_by(@problem.fits.size, at => at)
-  @rng.shuffle(edit positions)
-
   var owners = Map<Int, BatchId>(), dealt_kg = Map<(BatchId, Side), Int>()
   for at in positions {
     side = @problem.trip.barge.compartments[at].side
@@ -70,13 +83,36 @@ fn Search.deal(edit self) {
   }
 
   for position, order in @problem.trip.orders {
-    dealt = @choices[position].filter(at => owners.get(at) == order.batch.id)
-    if not dealt.is_empty() { @choices[position] = dealt }
+    dealt = @anywhere[position].filter(at => owners.get(at) == order.batch.id)
+    @choices[position] = if dealt.is_empty() { @anywhere[position] } else { dealt }
   }
 }
 
-// Puts each order whole into some compartment.
+fn Search.shuffled(edit self) -> List<Size> {
+  var positions = List.filled_by(@problem.fits.size, at => Size(at))
+  @rng.shuffle(edit positions)
+  positions
+}
+
+// Deals the compartments in pairs of like size, several times over, and halves the orders over the
+// deal that leaves the least to mend.
+fn Search.halve(edit self) -> Draft {
+  ranks = halving.ranks(@problem.trip.barge)
+  deals = List.filled_by(deals_per_halving, _ => {
+    turns = @shuffled()
+    @deal(List.filled_by(ranks.size, at => Size(at)).sorted_by(at => turns[ranks[at]]))
+    choices = @choices.map(dealt => dealt.sorted_by(at => ranks[at]))
+    (halving.halve(@problem, choices), choices)
+  })
+
+  (halved, choices) = deals.min_by(deal => deal.0.fault_kg()) else panic("there's a deal")
+  @choices = choices
+  halved
+}
+
+// Deals the compartments in a random order, and puts each order whole into one of them.
 fn Search.scatter(edit self) -> Draft {
+  @deal(@shuffled())
   var scattered = Draft(@problem.trip)
   for order in 0..@choices.size {
     at = @choose(order)
