@@ -1,11 +1,13 @@
 // These tests run the real server beside an empty database, on a simulated network and clock.
 import json
 import keys { FakeKeys }
+import random { Rng }
 import sql
 import tasks
 import server/db { Schema }
 import server/scenarios { Reply, TestClient, anonymous, as_user, becomes_true }
 import server/test_db
+import ./model { Model, Tank }
 
 with scenarios
 
@@ -623,6 +625,153 @@ test "a plan that was begun before these rules can be finished under them" {
     expect finish(1, 2).text_at("status") == "done"
     expect admin().get("/orders/1").text_at("status") == "delivered"
     expect admin().get("/barges/1").int_at("total_kg") == 500
+  })
+}
+
+// ## The books against what's really aboard
+
+data Wish { batch: Int, kg: Int, max_sulfur_ppm: Int, delivered_kg: Int = 0 }
+
+// Acts at random on the only barge, and does to the model whatever the server accepts.
+type Shift {
+  rng: Rng,
+  real: Model = Model {},
+  wishes: Map<Int, Wish> = Map(),
+  plan_id: Int? = none,
+  // Whether anything but its own steps has happened since the plan's last.
+  is_disturbed: Bool = false,
+  outcomes: Set<Text> = Set(),
+}
+
+const only_barge: Str = "/barges/1"
+
+fn Shift.act(edit self) {
+  if @rng.chance(0.6) {
+    return if @plan_id is some(id) { @follow(id) } else { @plan() }
+  }
+
+  @is_disturbed = true
+  (at, batch, kg) = (@rng.below(4), @rng.below(3), 1 << @rng.between(8, 14))
+  match @rng.below(8) {
+    0 => {
+      expect admin().post("{only_barge}/compartments/{at + 1}/cleanings", "").status() == 200
+      @real.tanks[at] = Tank {}
+    }
+    1 => {
+      @real.sulfur_ppm[batch] += @rng.between(-100, 300)
+      body = json.object().put("sulfur_ppm", @real.sulfur_ppm[batch]).finish()
+      expect admin().put("/batches/{batch + 1}/sulfur", body).status() == 200
+    }
+    2 => if @real.marks.pop() is some((first, second)) {
+      expect admin().delete("/batches/{second + 1}/incompatible/{first + 1}").status() == 204
+    } else {
+      @real.marks.push((batch, (batch + 1) % 3))
+      expect mark(batch + 1, (batch + 1) % 3 + 1) == 204
+    }
+    3 | 4 => @measure(at, batch, kg)
+    else => {
+      to = (at + @rng.between(1, 3)) % 4
+      status = transfer(admin(), only_barge, at + 1, to + 1, kg).status()
+      expect status == if @real.transfer(at, to, kg) { 200 } else { 409 }
+      @outcomes.add("transfer {status}")
+    }
+  }
+}
+
+fn Shift.measure(edit self, at: Int, batch: Int, kg: Int) {
+  is_same =
+    admin().get(only_barge).json_at("compartments.{at}").contains(`"batch_id":` + "{batch + 1}")
+  expect measure(only_barge, at + 1, kg, batch + 1).status() == 200
+  edit tank = @real.tanks[at]
+  _ = tank.draw(if is_same { max(tank.kg - kg, 0) } else { tank.kg })
+  tank.add(Tank.of(batch, kg - tank.kg))
+}
+
+fn Shift.plan(edit self) {
+  batch = @rng.below(3)
+  var ids = List<Int>()
+  for _ in 0..2 {
+    wish = Wish {
+      batch,
+      kg: @rng.between(5_000, 30_000),
+      max_sulfur_ppm: @real.sulfur_ppm[batch] + 200,
+    }
+
+    id = add_order(batch + 1, wish.kg, wish.max_sulfur_ppm)
+    @wishes[id] = wish
+    ids.push(id)
+  }
+
+  reply = ask_plan(only_barge, ids)
+  if reply.status() == 409 { return }
+  (@plan_id, @is_disturbed) = (reply.int_at("id"), false)
+}
+
+fn Shift.follow(edit self, id: Int) {
+  shown = admin().get("/plans/{id}")
+  if shown.text_at("status") == "stale" {
+    expect @is_disturbed and is_refused(finish(id, shown.int_at("steps.size") + 1), "plan_stale")
+    expect admin().post("/plans/{id}/cancel", "").status() == 200
+    @outcomes.add("stale")
+    @plan_id = none
+    return
+  }
+
+  var next = 0
+  while shown.json_at("steps.{next}.is_done") == "true" { next += 1 }
+  if finish(id, next + 1).text_at("status") == "done" { @plan_id = none }
+  @is_disturbed = false
+
+  (at, kg) = (shown.int_at("steps.{next}.compartment") - 1, shown.int_at("steps.{next}.kg"))
+  action = shown.text_at("steps.{next}.action")
+  if action == "load" {
+    @real.tanks[at].add(Tank.of(shown.int_at("steps.{next}.batch_id") - 1, kg))
+  } else {
+    edit wish = @wishes.get(shown.int_at("steps.{next}.order_id")) else panic("it was ordered")
+    expect @real.tanks[at].is_mostly(wish.batch)
+    expect @real.ppm_of(@real.tanks[at]) <= F64(wish.max_sulfur_ppm)
+    _ = @real.tanks[at].draw(kg)
+    expect @real.tanks[at].kg >= model.unpumpable_kg
+    wish.delivered_kg += kg
+  }
+
+  expect not @real.has_clash(@real.tanks[at])
+    and @real.imbalance_kg().abs() <= model.balance_limit_kg
+  @outcomes.add(action)
+}
+
+fn Shift.check_books(self) {
+  shown = admin().get(only_barge)
+  expect shown.int_at("imbalance_kg") == @real.imbalance_kg()
+  for at, tank in @real.tanks {
+    traces = [1, 2, 3].filter(id => tank.traces[id - 1])
+    expect shown.int_at("compartments.{at}.kg") == tank.kg
+    expect shown.json_at("compartments.{at}.traces") == json.encode(traces)
+    expect shown.json_at("compartments.{at}.is_quarantined") == "{@real.has_clash(tank)}"
+    expect F64(shown.int_at("compartments.{at}.sulfur_ppm")) >= @real.ppm_of(tank)
+  }
+}
+
+test "through a long shift, the books match the fuel and every ship gets what it ordered" {
+  set_time_limit(5m)
+  seed = each(0..6)
+  with_server(() => {
+    var shift = Shift { rng: random.new(seed) }
+    _ = add_barge(model.sides.map(side => side[..]))
+    for batch, ppm in shift.real.sulfur_ppm { _ = add_batch("batch {batch}", ppm) }
+    for _ in 0..150 {
+      shift.act()
+      shift.check_books()
+    }
+
+    for id, wish in shift.wishes {
+      order = admin().get("/orders/{id}")
+      expect order.int_at("delivered_kg") == wish.delivered_kg <= wish.kg
+      expect (order.text_at("status") == "delivered") == (wish.delivered_kg == wish.kg)
+    }
+
+    expect shift.outcomes.keys().sorted()
+      == ["deliver", "load", "stale", "transfer 200", "transfer 409"]
   })
 }
 
