@@ -3,6 +3,7 @@
 import random { Rng }
 import ./barge { Barge, Compartment, Side }
 import ./fuel { Batch, Fuel, Mark }
+import ./helpers { expect_tidy, expect_to_stay_open }
 import ./planner
 import ./trip { Order, Trip }
 
@@ -90,9 +91,11 @@ test "a tiny trip is planned exactly when some split of it works" {
     (firsts, seconds) = (splits(tiny.orders[0].kg), splits(tiny.orders[1].kg))
     is_possible = firsts.any(first => seconds.any(second => works(tiny, first, second)))
     is_planned = {
-      _ = planner.plan(tiny, true)
+      sequence = planner.plan(tiny, true)
+      expect_tidy(tiny, sequence)
+      expect_to_stay_open(tiny, sequence)
       true
-    } catch _ {
+    } catch planner.NoPlan(_) {
       false
     }
 

@@ -1,7 +1,7 @@
 import random
 import ./barge { Compartment }
 import ./fuel { Batch, PositiveKg }
-import ./helpers { light, tank }
+import ./helpers { expect_tidy, light, tank }
 import ./planner
 import ./trip { Order, Trip }
 
@@ -77,6 +77,8 @@ fn paired_trip(seed: Int, shape: Shape, percent: Int, is_uniform: Bool) -> Trip 
   }
 }
 
+fn plan(paired: Trip) { expect_tidy(paired, planner.plan(paired, true)) }
+
 const shapes = [
   Shape { pairs: 10, balance_limit_kg: 20_000, batches: 5, orders: 25 },
   Shape { pairs: 8, balance_limit_kg: 10_000, batches: 4, orders: 20 },
@@ -85,7 +87,7 @@ const shapes = [
 
 test "a clean, half-full barge is planned when each batch can have its own pairs" {
   set_time_limit(120s)
-  _ = planner.plan(paired_trip(each(0..8), shapes[each(0..3)], 50, each(true, false)), true)
+  plan(paired_trip(each(0..8), shapes[each(0..3)], 50, each(true, false)))
 }
 
 type Percent = Int where 1 <= it <= 100
@@ -95,10 +97,10 @@ test "if its compartments are alike, so is a barge that's filled to any level" (
   percent: Percent,
 ) {
   set_time_limit(120s)
-  _ = planner.plan(paired_trip(seed, shapes[seed.floor_mod(3)], percent, true), true)
+  plan(paired_trip(seed, shapes[seed.floor_mod(3)], percent, true))
 }
 
 test "that includes the brim" {
   set_time_limit(120s)
-  _ = planner.plan(paired_trip(each(0..2), shapes[each(0..3)], 100, true), true)
+  plan(paired_trip(each(0..2), shapes[each(0..3)], 100, true))
 }

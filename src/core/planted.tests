@@ -2,6 +2,7 @@
 import random { Rng }
 import ./barge { Barge, Compartment, Side }
 import ./fuel { Batch, Fuel, Mark }
+import ./helpers { expect_tidy, expect_to_stay_open }
 import ./planner
 import ./trip { Order, Trip }
 
@@ -85,9 +86,10 @@ fn Shape.loosen(self, needed: Int) -> Int { needed + needed * @slack / 100 }
 
 // Plans the trip, and then plans it again once it's loaded, when there's no fuel to spare.
 fn plan_twice(take planned: Trip) {
-  for load in planner.plan(planned, true).loads {
-    trip.pump_in(edit planned.barge, load, planned.marks)
-  }
+  sequence = planner.plan(planned, true)
+  expect_tidy(planned, sequence)
+  expect_to_stay_open(planned, sequence)
+  for load in sequence.loads { trip.pump_in(edit planned.barge, load, planned.marks) }
 
   expect planner.plan(planned, false).loads.is_empty()
 }
