@@ -66,6 +66,7 @@ pub fn Compartment.fill(edit self, added: Fuel, marks: [Mark]) {
 // Returns the fuel that was pumped out.
 pub fn Compartment.draw(edit self, kg: PositiveKg, marks: [Mark]) -> Fuel {
   claim succeeds == (old @fuel.kg - kg >= @unpumpable_kg and not (old @fuel).has_clash(marks))
+  claim if succeeds { identical(@fuel, (old @fuel).portion(old @fuel.kg - kg)) }
 
   if @fuel.has_clash(marks) { fail Hazard.quarantined }
   if kg > @pumpable_kg() { fail Hazard.below_reach }
