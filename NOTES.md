@@ -44,6 +44,7 @@
   load or a transfer, all that was there counts as other batches.
 - A measurement that names another batch counts all of the fuel as that batch. Any other counts just
   the fuel that the books don't explain as the batch that the compartment goes by.
+- Fuel that was aboard before the books counted other batches is taken to be all the batch it goes by.
 - A barge that's out of balance gets no new plan. Transfers that bring it nearer to level are allowed.
 - A plan has no transfers, and keeps the ships in the order that the scheduler gave. Of the plans that
   it finds, it prefers those that use fuel aboard, mix less, use fewer compartments and stay level.

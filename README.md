@@ -6,7 +6,8 @@ loads and deliveries around leftovers, incompatible batches and balance.
 ## Running it
 It needs Postgres 14 or later. `stet build` writes tmp/main, which creates its own tables in the
 database that `DATABASE_URL` names. If that isn't set, kit/bin/with-database starts one to try it on.
-`HOST` and `PORT` default to 127.0.0.1 and 8080.
+`HOST` and `PORT` default to 127.0.0.1 and 8080. Stop any build from before the migration
+`record_foreign_fuel` before you start this one, since the database will refuse its changes to fuel.
 
     export ADMIN_TOKEN=$(openssl rand -hex 16)
     stet build
@@ -60,32 +61,68 @@ gets 409, with an `error` sentence and a `code`.
 ## Plans
 - A compartment takes one batch on a trip, and may serve several orders. An order may be split, and
   each part meets the order's sulfur limit by itself.
-- A compartment is never loaded with more than is delivered from it, plus the fill up to the pump's
-  reach. So no extra fuel is loaded just to dilute a leftover or to serve as ballast.
+- A new plan never loads a compartment with more than is delivered from it, plus the fill up to the
+  pump's reach. So no extra fuel is loaded just to dilute a leftover or to serve as ballast.
 - A batch is loaded on top of another only if it's at least as much as the pump can reach of that one.
+  It isn't delivered until that much is aboard, or once transfers have outweighed it (`wrong_batch`).
 - What's left of a plan is checked again whenever it's read or a step is done. If a measurement, a
   mark or anything else has made it unsafe, it's `stale`, names the `hazard`, and shows only the steps
   that were done. Cancel it, and plan what's still owed.
 - The search is bounded, and takes about three seconds at most. `no_plan_found` doesn't mean that no plan
-  exists: it can miss one that leaves little room to spare, most of all on a barge of over a dozen
-  compartments that's more than nine tenths full. A plan has at most 2,000 steps.
+  exists: it can miss one that leaves little to spare in room, sulfur or balance, most of all on a barge
+  of over a dozen compartments that's nine tenths full or more. It also tries giving each batch its own
+  pairs of compartments and halving every order, which suits a tight balance limit. A plan has at most 2,000 steps.
 
 ## What's proved and what's tested
 **Checked on every call, by a check that's proved right.** Every sequence is checked before it's saved,
 shown or followed. It's proved that in one that passes, for the barge, orders and marks that it was given:
 - no compartment that's pumped holds two incompatible batches, even as traces
 - every delivery meets its order's sulfur limit, with the leftover mixed in
+- on sailing, a compartment has at least as much of the batch that's loaded into it or delivered from
+  it as the pump could reach of everything else
 - no delivery takes fuel from below the pump's reach, and no load overfills a compartment
 - the two sides are within the balance limit after every step
 - each order gets exactly the kilograms that it's owed.
 
-**Proved.** A transfer that's accepted leaves the total kilograms unchanged, takes nothing from below
-the pump's reach, loses no sulfur and no trace, and mixes no incompatible batches. It ends within the
-balance limit, or no further out than it began. A measurement never loses a trace, and can't lower the
-sulfur content of the fuel on the books without a sample.
+**Proved of the rules in src/core.**
+- A transfer that's accepted leaves the total kilograms unchanged, takes nothing from below the pump's
+  reach, loses no sulfur and no trace, and mixes no incompatible batches. It turns no fuel into another
+  batch, beyond a kilogram of rounding. It ends within the balance limit, or no further out than it began.
+- A measurement never loses a trace, and can't lower the sulfur content of the fuel on the books without
+  a sample.
+- A correction to a batch's sulfur changes only the sulfur, and only of fuel with a trace of that batch.
+  It adds enough whatever that batch's share is, and no more than if all of the fuel were that batch.
+- A compartment's range of loads in the outlook has every load that would let it deliver the batch
+  within the limit, and no other. It has an obstacle only if no load would.
 
-**Only tested.** That safe sequences and transfers are accepted, and that the search finds a plan, which
-is compared with an exhaustive search on tiny trips and with made-up plans on larger ones. So is all that
-touches the database or HTTP: reading the right fuel and marks, saving the results, the figures in
-replies, the outlook, corrections to a batch's sulfur, roles, and that nothing is done twice under races,
-retries and crashes.
+**Proved of the routes.** These hold for any that's added later, too.
+- A plan's steps are saved, and those that remain are shown or followed, only after they've passed the
+  check, on a barge that was read for that request.
+- That check, and every transfer that's saved, is given the marks that were read for all of the batches
+  aboard or ordered, including traces.
+- What a measurement, a transfer or a step saves in a compartment is the core's result for it.
+
+It's also proved that the transfer route books no change to the barge's total, and that the route for a
+step books just that step's kilograms, once.
+
+These proofs stop at the SQL. They know which function read or saved which values, but not what its
+statement does.
+
+**Checked by the database before each commit,** whichever route or program made the change:
+- A barge's compartments add up to the total that was booked. So in the saved rows, a transfer keeps
+  the total, and a step moves just its own kilograms.
+- A step is marked as done only once, and its compartment, order and kilograms don't change.
+- An order has been delivered what its finished steps add up to. If it's planned, the rest of its steps
+  add up to what it's owed.
+- No compartment is overfilled, and a barge has one open plan at most.
+
+**Only tested.**
+- That safe sequences and transfers are accepted, and that following a plan doesn't make it stale.
+- That the search finds a plan. It's compared with an exhaustive search on tiny trips, and with made-up
+  plans on larger ones, including those that halve every order over pairs of compartments.
+- That a new plan has one batch in a compartment, loads no extra fuel and keeps the ships in order.
+- What each statement reads and saves, such as the orders' limits, the marks among some batches, and the
+  compartments that a correction reaches. So is turning a plan's rows into a sequence and back. A model
+  that follows each batch's share of each compartment is held against the server's books.
+- The figures in replies, which obstacle the outlook names, roles, and the outcome of races, retries
+  and crashes.
