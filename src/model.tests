@@ -1,8 +1,6 @@
 // What's really aboard a barge, for a test to hold the server's books against. It follows every
 // batch's share of every compartment, and calls nothing of the server's.
 
-import arrays
-
 pub const capacity_kg = 100_000
 pub const unpumpable_kg = 500
 pub const balance_limit_kg = 20_000
@@ -28,8 +26,12 @@ pub fn Tank.add(edit self, more: Tank) {
 
 pub fn Tank.draw(edit self, kg: Int) -> Tank {
   share = if kg == 0 { 0.0 } else { F64(kg) / F64(@kg) }
-  drawn = Tank { kg, parts_kg: arrays.map(@parts_kg, part => part * share), traces: @traces }
-  @parts_kg = arrays.map(@parts_kg, part => part * (1.0 - share))
+  var drawn = Tank { kg, traces: @traces }
+  for batch in 0..3 {
+    drawn.parts_kg[batch] = @parts_kg[batch] * share
+    @parts_kg[batch] -= drawn.parts_kg[batch]
+  }
+
   @kg -= kg
   drawn
 }
