@@ -7,7 +7,7 @@ loads and deliveries around leftovers, incompatible batches and balance.
 It needs Postgres 14 or later. `stet build` writes tmp/main, which creates its own tables in the
 database that `DATABASE_URL` names. If that isn't set, kit/bin/with-database starts one to try it on.
 `HOST` and `PORT` default to 127.0.0.1 and 8080. Stop any build from before the migration
-`record_foreign_fuel` before you start this one, since the database will refuse its changes to fuel.
+`record_foreign_fuel` before you start this one, since the database will refuse most of its changes to fuel.
 
     export ADMIN_TOKEN=$(openssl rand -hex 16)
     stet build
@@ -95,7 +95,8 @@ shown or followed. It's proved that in one that passes, for the barge, orders an
 - A compartment's range of loads in the outlook has every load that would let it deliver the batch
   within the limit, and no other. It has an obstacle only if no load would.
 
-**Proved of the routes.** These hold for any that's added later, too.
+**Proved of the routes.** These cover any that's added later, if it saves and shows through the same
+functions. Only those are given a crew's access to compartments, or a scheduler's to steps.
 - A plan's steps are saved, and those that remain are shown or followed, only after they've passed the
   check, on a barge that was read for that request.
 - That check, and every transfer that's saved, is given the marks that were read for all of the batches
