@@ -482,6 +482,36 @@ test "a load on top of another batch is delivered only once all of its steps are
   })
 }
 
+test "a load that came short dilutes its leftover less" {
+  with_server(() => {
+    petrel = add_barge(["center"])
+    (heavy, light) = (add_batch("heavy", 30_000), add_batch("light", 900))
+    _ = measure(petrel, 1, 500, heavy)
+    id = ask_plan(petrel, [add_order(light, 30_000, 1_500)]).int_at("id")
+    expect finish(id, 1).int_at("steps.0.sulfur_ppm") == 1_378
+
+    // Only 20 t of the 30 t came aboard.
+    expect measure(petrel, 1, 20_500).int_at("compartments.0.sulfur_ppm") == 1_610
+    _ = admin().post("/plans/{id}/cancel", "")
+    smaller = add_order(light, 20_000, 1_500)
+    expect is_refused(ask_plan(petrel, [smaller], may_load: false), "no_compartment")
+  })
+}
+
+test "a load that came short doesn't outweigh its leftover" {
+  with_server(() => {
+    petrel = add_barge(["center"])
+    (blend, light) = (add_batch("blend", 4_000), add_batch("light", 900))
+    _ = measure(petrel, 1, 40_500, blend)
+    id = ask_plan(petrel, [add_order(light, 40_000, 5_000)]).int_at("id")
+    expect finish(id, 1).status() == 200
+
+    // Only 500 kg of the 40 t came aboard.
+    _ = measure(petrel, 1, 41_000)
+    expect admin().get("/plans/{id}").text_at("status") == "stale"
+  })
+}
+
 test "a step that two crews report at once is done once" {
   with_server(() => {
     Harbor { petrel, order, .. } = set_up_harbor()
