@@ -1,0 +1,89 @@
+// Holds one compartment's books against what's really in it, when the crew pumps other amounts than
+// were planned and then measures.
+import ./barge { Barge, Compartment }
+import ./fuel { Batch, Fuel, Kg, Ppm }
+import ./helpers { blend, heavy, light, tank }
+import ./measuring { Measurement }
+import ./trip { Load }
+
+type Which = Int where 0 <= it <= 2
+type Amount = Int where 0 <= it <= 40_000
+type Planned = Int where 1 <= it <= 40_000
+
+type Event =
+  | load(batch: Which, planned_kg: Planned, pumped_kg: Amount)
+  | deliver(planned_kg: Planned, pumped_kg: Amount)
+  | sample
+
+type Events = List<Event> where it.size <= 12
+
+const batches: List<Batch> = [heavy, light, blend]
+
+// What's really there. It calls nothing of the core's.
+data Real { kg: Int = 0, sulfur_mg: F64 = 0.0, parts_kg: [F64; 3] = [0.0; 3] }
+
+fn Real.add(edit self, batch: Which, kg: Int, sulfur_ppm: Int) {
+  @kg += kg
+  @sulfur_mg += F64(kg * sulfur_ppm)
+  @parts_kg[batch] += F64(kg)
+}
+
+fn Real.draw(edit self, kg: Int) {
+  if kg == 0 { return }
+  share = F64(@kg - kg) / F64(@kg)
+  @kg -= kg
+  @sulfur_mg *= share
+  for edit part_kg in @parts_kg { part_kg *= share }
+}
+
+fn record(edit compartment: Compartment, found: Measurement) {
+  held =
+    batches.filter(batch => compartment.fuel.traces.has(batch.id) or batch.id == found.batch_id)
+  compartment.fuel =
+    measuring.after_measuring(compartment.fuel, found, held) else panic("it has a batch")
+}
+
+test "the books never have less sulfur, or more of a batch, than is there" (
+  leftover: (Which, Amount, Ppm),
+  events: Events,
+) {
+  (first, first_kg, sampled_ppm) = leftover
+  var barge = Barge { balance_limit_kg: 1, compartments: [tank(:center, capacity_kg: 1_000_000)] }
+  var real = Real {}
+  real.add(first, first_kg, sampled_ppm)
+  record(edit barge.compartments[0], Measurement {
+    kg: first_kg,
+    batch_id: batches[first].id,
+    sulfur_ppm: sampled_ppm,
+  })
+
+  // What a short delivery leaves counts as the batch that it goes by. NOTES.md asks about that.
+  var has_surplus = false
+  for event in events {
+    var sulfur_ppm: Ppm? = none
+    match event {
+      :load(batch, planned_kg, pumped_kg) => {
+        trip.pump_in(edit barge, Load { at: 0, batch: batches[batch], kg: planned_kg }, [])
+        real.add(batch, pumped_kg, batches[batch].sulfur_ppm)
+      }
+      :deliver(planned_kg, pumped_kg) => {
+        if max(planned_kg, pumped_kg) > barge.compartments[0].pumpable_kg() { continue }
+        _ = barge.compartments[0].draw(planned_kg, [])
+        real.draw(pumped_kg)
+        has_surplus = has_surplus or pumped_kg < planned_kg
+      }
+      :sample => if real.kg > 0 {
+        sulfur_ppm = (real.sulfur_mg / F64(real.kg)).ceil().to_int_clamped(0, fuel.max_ppm)
+      }
+    }
+
+    record(edit barge.compartments[0], Measurement { kg: real.kg, batch_id: none, sulfur_ppm })
+
+    // These allow for a float's error, and for a kilogram of rounding at each event.
+    books = barge.compartments[0].fuel
+    expect F64(books.sulfur_mg) >= real.sulfur_mg - 0.01
+    for which, batch in batches {
+      expect has_surplus or F64(books.kg_of(batch.id)) <= real.parts_kg[which] + F64(events.size)
+    }
+  }
+}
