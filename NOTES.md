@@ -52,6 +52,7 @@
   be canceled until that plan is.
 - A stale plan is open again if what made it stale is corrected.
 - A step is booked at its planned kilograms. If the real amount differed, the crew measures the
-  compartment.
+  compartment before any more is pumped out of it. What's missing after a load is taken off that load,
+  so all of the leftover is still there. Once fuel has been drawn or sampled, it's taken off the whole mix.
 - An order may have a limit that's below its batch's sulfur, since a cleaner leftover can make up for it.
 - A compartment or an order has at most 100,000 t. A barge's compartments can't be changed later.

@@ -7,7 +7,7 @@ loads and deliveries around leftovers, incompatible batches and balance.
 It needs Postgres 14 or later. `stet build` writes tmp/main, which creates its own tables in the
 database that `DATABASE_URL` names. If that isn't set, kit/bin/with-database starts one to try it on.
 `HOST` and `PORT` default to 127.0.0.1 and 8080. Stop any build from before the migration
-`record_foreign_fuel` before you start this one, since the database will refuse most of its changes to fuel.
+`record_loaded_fuel` before you start this one, since the database will refuse most of its changes to fuel.
 
     export ADMIN_TOKEN=$(openssl rand -hex 16)
     stet build
@@ -89,7 +89,7 @@ shown or followed. It's proved that in one that passes, for the barge, orders an
   reach, loses no sulfur and no trace, and mixes no incompatible batches. It turns no fuel into another
   batch, beyond a kilogram of rounding. It ends within the balance limit, or no further out than it began.
 - A measurement never loses a trace, and can't lower the sulfur content of the fuel on the books without
-  a sample.
+  a sample. If it finds that a load on the books came short, it keeps all of the leftover and its sulfur.
 - A correction to a batch's sulfur changes only the sulfur, and only of fuel with a trace of that batch.
   It adds enough whatever that batch's share is, and no more than if all of the fuel were that batch.
 - A compartment's range of loads in the outlook has every load that would let it deliver the batch

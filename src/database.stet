@@ -188,5 +188,14 @@ pub Migrations is db.Schema {
             select max(other.plan_id) from plan_step other where other.order_id = ship_order.id))
         """,
     ),
+
+    // An older build wouldn't keep this up to date. Loads that are already aboard count as exact.
+    db.step(
+      "record_loaded_fuel",
+      """
+        alter table compartment
+          add column loaded_kg bigint not null default 0 check (loaded_kg between 0 and kg - foreign_kg)
+        """,
+    ).block_rollback(),
   ]
 }

@@ -581,7 +581,10 @@ fn broken_rule(statements: [Sql]) -> Text? {
 }
 
 fn add_kg(number: Int, kg: Int) -> Sql {
-  "update compartment set kg = kg + {kg}, sulfur_mg = (kg + {kg}) * 900 where number = {number}"
+  """
+    update compartment set kg = kg + {kg}, sulfur_mg = (kg + {kg}) * 900, loaded_kg = 0
+    where number = {number}
+    """
 }
 
 test "the database refuses a transfer that changes the total" {

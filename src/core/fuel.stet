@@ -24,8 +24,9 @@ pub data Fuel {
   sulfur_mg: Milligrams = 0,
   batch_id: BatchId? = none,     // The batch that this fuel is delivered as.
   foreign_kg: Kg = 0,            // How much of it didn't come as that batch.
+  loaded_kg: Kg = 0,             // How much was booked as loads of that batch since the last draw.
   traces: Set<BatchId> = Set(),  // Every batch that's in it, however little is left.
-} where sulfur_mg <= kg * max_ppm and foreign_kg <= kg
+} where sulfur_mg <= kg * max_ppm and foreign_kg + loaded_kg <= kg
 
 pub Fuel is Row
 
@@ -35,6 +36,9 @@ pub fn Fuel.of(batch: Batch, kg: Kg) -> Fuel {
   Fuel { kg, sulfur_mg: kg * batch.sulfur_ppm, batch_id: batch.id, traces }
 }
 
+// A load is booked at its planned kilograms, so a measurement may yet find that it came short.
+pub fn Fuel.load_of(batch: Batch, kg: Kg) -> Fuel { Fuel { ..Fuel.of(batch, kg), loaded_kg: kg } }
+
 // How much of this fuel is known to be that batch. Only the one that it goes by is counted.
 pub fn Fuel.kg_of(self, batch_id: BatchId?) -> Kg {
   if @batch_id == batch_id { @kg - @foreign_kg } else { 0 }
@@ -42,7 +46,7 @@ pub fn Fuel.kg_of(self, batch_id: BatchId?) -> Kg {
 
 // The same fuel, as part of a cargo that goes by `batch_id`.
 pub fn Fuel.going_by(self, batch_id: BatchId?) -> Fuel {
-  Fuel { ..copy self, batch_id, foreign_kg: @kg - @kg_of(batch_id) }
+  Fuel { ..copy self, batch_id, foreign_kg: @kg - @kg_of(batch_id), loaded_kg: 0 }
 }
 
 // The mix goes by the batch of `added`.
@@ -59,6 +63,7 @@ pub fn Fuel.mixed_with(self, added: Fuel) -> Fuel {
     sulfur_mg: @sulfur_mg + added.sulfur_mg,
     batch_id: added.batch_id,
     foreign_kg: @kg - @kg_of(added.batch_id) + added.foreign_kg,
+    loaded_kg: added.loaded_kg + if @batch_id == added.batch_id { @loaded_kg } else { 0 },
     traces: @traces.union(added.traces),
   }
 }
@@ -74,12 +79,32 @@ pub fn Fuel.portion(self, kg: Kg) -> Fuel {
     result.foreign_kg * @kg <= @foreign_kg * kg < (result.foreign_kg + 1) * @kg
   }
 
-  if kg == 0 { return Fuel { ..copy self, kg, sulfur_mg: 0, foreign_kg: 0 } }
+  if kg == 0 {
+    return Fuel { ..copy self, kg, sulfur_mg: 0, foreign_kg: 0, loaded_kg: 0 }
+  }
 
   // Whole ppm are scaled apart from the rest, since `@sulfur_mg * kg` may not fit in an Int.
   (whole_ppm, rest_mg) = (@sulfur_mg / @kg, @sulfur_mg % @kg)
   sulfur_mg = whole_ppm * kg + (rest_mg * kg).ceil_div(@kg)
-  Fuel { ..copy self, kg, sulfur_mg, foreign_kg: @foreign_kg * kg / @kg }
+  Fuel { ..copy self, kg, sulfur_mg, foreign_kg: @foreign_kg * kg / @kg, loaded_kg: 0 }
+}
+
+// Returns this fuel once its loads of `batch` have turned out to be `short_kg` less than was
+// booked. If that would leave it cleaner, it keeps its sulfur content, which only a sample lowers.
+pub fn Fuel.after_short_load(self, batch: Batch, short_kg: Kg) -> Fuel {
+  require short_kg <= @loaded_kg
+  claim result.kg == @kg - short_kg and result.foreign_kg == @foreign_kg
+  claim result.sulfur_mg * @kg >= @sulfur_mg * result.kg
+  claim result.sulfur_mg >= min(@sulfur_mg - short_kg * batch.sulfur_ppm, result.kg * max_ppm)
+
+  rest = @portion(@kg - short_kg)
+  unloaded_mg = min(@sulfur_mg - short_kg * batch.sulfur_ppm, rest.kg * max_ppm)
+  Fuel {
+    ..copy rest,
+    sulfur_mg: max(rest.sulfur_mg, unloaded_mg),
+    foreign_kg: @foreign_kg,
+    loaded_kg: @loaded_kg - short_kg,
+  }
 }
 
 // Returns this fuel once `batch` has turned out to have `sulfur_ppm`. Its share of each batch isn't

@@ -27,6 +27,16 @@ pub fn after_measuring(known: Fuel, found: Measurement, batches: [Batch]) -> Fue
     now.sulfur_mg * known.kg >= known.sulfur_mg * now.kg
   }
 
+  // If a load came short, all of the leftover and its sulfur are still there.
+  claim if result is some(now) and known.kg - known.loaded_kg <= now.kg < known.kg {
+    (now.batch_id != known.batch_id or now.foreign_kg == known.foreign_kg)
+      and (found.sulfur_ppm is not none or any batch in batches {
+        batch.id == known.batch_id
+          and now.sulfur_mg
+            >= min(known.sulfur_mg - (known.kg - now.kg) * batch.sulfur_ppm, now.kg * fuel.max_ppm)
+      })
+  }
+
   // Measuring the same fuel again changes nothing, even if the crew names the batch that it goes
   // by.
   claim if result is some(now) and now.kg == known.kg and now.batch_id == known.batch_id {
@@ -40,23 +50,41 @@ pub fn after_measuring(known: Fuel, found: Measurement, batches: [Batch]) -> Fue
   var traces = known.traces
   if found.batch_id is some(id) { traces.add(id) }
 
+  // Fuel that's missing after a load never came aboard, so the leftover is a larger part of the
+  // rest.
+  short_kg = (known.kg - found.kg).clamp(0, known.loaded_kg)
+  aboard = if short_kg == 0 {
+    copy known
+  } else {
+    loaded = batches.first_where(batch => batch.id == known.batch_id) else panic("it left a trace")
+    known.after_short_load(loaded, short_kg)
+  }
+
   sulfur_mg = if found.sulfur_ppm is some(sampled) {
     found.kg * sampled
-  } else if found.kg <= known.kg and batch_id == known.batch_id {
-    known.portion(found.kg).sulfur_mg
+  } else if found.kg <= aboard.kg and batch_id == known.batch_id {
+    aboard.portion(found.kg).sulfur_mg
   } else {
-    found.kg * worst_ppm(known, batch_id, batches)
+    found.kg * worst_ppm(aboard, batch_id, batches)
   }
+
+  prove if found.sulfur_ppm is none { sulfur_mg * aboard.kg >= aboard.sulfur_mg * found.kg }
+  prove aboard.sulfur_mg * known.kg >= known.sulfur_mg * aboard.kg
+  prove if found.sulfur_ppm is none and aboard.kg == found.kg { sulfur_mg >= aboard.sulfur_mg }
 
   // A crew that names another batch says that all of the fuel is that one. Otherwise only what the
   // books don't explain is taken to be the batch that it goes by.
   foreign_kg = if batch_id == known.batch_id {
-    known.portion(min(found.kg, known.kg)).foreign_kg
+    aboard.portion(min(found.kg, aboard.kg)).foreign_kg
   } else {
     0
   }
 
-  Fuel { kg: found.kg, sulfur_mg, batch_id, foreign_kg, traces }
+  // A later measurement may correct this one, unless it has settled what the fuel is.
+  is_settled = aboard.loaded_kg == 0 or batch_id != known.batch_id or found.sulfur_ppm is not none
+  loaded_kg = if is_settled { 0 } else { aboard.loaded_kg + found.kg - aboard.kg }
+
+  Fuel { kg: found.kg, sulfur_mg, batch_id, foreign_kg, loaded_kg, traces }
 }
 
 // The sulfur to assume of fuel that the books don't explain. It may be the mix that was there, or

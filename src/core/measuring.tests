@@ -32,3 +32,11 @@ test "foreign fuel stays on the books until the crew names another batch" {
   expect measure(mix(), 20_000, named).foreign_kg == 1_000
   expect measure(mix(), 10_000, heavy.id).foreign_kg == 0
 }
+
+test "a short load can be measured more than once, until fuel is drawn" {
+  booked = Fuel.of(heavy, 1_000).mixed_with(Fuel.load_of(light, 19_000))
+  short = measure(measure(booked, each(20_000, 15_000, 10_000)), 10_000)
+  expect short.sulfur_mg == mix().sulfur_mg and short.foreign_kg == 1_000
+  expect measure(booked, 400).sulfur_ppm() == heavy.sulfur_ppm
+  expect measure(booked.portion(19_000), 10_000).sulfur_ppm() == booked.sulfur_ppm()
+}

@@ -21,7 +21,7 @@ pub fn pump_in(edit barge: Barge, load: Load, marks: [Mark]) {
   require load.at < barge.compartments.size
   claim if succeeds { trip_proof.is_pumped_in(old barge, barge, load, marks) }
 
-  barge.compartments[load.at].fill(Fuel.of(load.batch, load.kg), marks)
+  barge.compartments[load.at].fill(Fuel.load_of(load.batch, load.kg), marks)
   if not barge.is_balanced() { fail Hazard.out_of_balance }
 }
 
