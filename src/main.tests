@@ -156,6 +156,18 @@ test "crews measure and clean, and the logbook says who did" {
   })
 }
 
+test "a sample still counts after its compartment is measured as empty by mistake" {
+  with_server(() => {
+    (petrel, light) = (add_barge(["center"]), add_batch("light", 900))
+    sampled = `{"kg":50000,"batch_id":1,"sulfur_ppm":20000}`
+    expect admin().post("{petrel}/compartments/1/measurements", sampled).status() == 200
+    expect measure(petrel, 1, 0).int_at("compartments.0.sulfur_ppm") == 0
+
+    expect measure(petrel, 1, 50_000).int_at("compartments.0.sulfur_ppm") == 20_000
+    expect is_refused(ask_plan(petrel, [add_order(light, 20_000, 1_000)]), "no_compartment")
+  })
+}
+
 test "a mark on batches that have already met quarantines their compartment" {
   with_server(() => {
     petrel = add_barge(["center"])
