@@ -1,5 +1,5 @@
 // Holds one compartment's books against what's really in it, when the crew pumps other amounts than
-// were planned and then measures.
+// were planned and then measures, or corrects a wrong measurement.
 import ./barge { Barge, Compartment }
 import ./fuel { Batch, Fuel, Kg, Ppm }
 import ./helpers { blend, heavy, light, tank }
@@ -14,6 +14,7 @@ type Event =
   | load(batch: Which, planned_kg: Planned, pumped_kg: Amount)
   | deliver(planned_kg: Planned, pumped_kg: Amount)
   | sample
+  | misread(kg: Amount)
 
 type Events = List<Event> where it.size <= 12
 
@@ -57,7 +58,8 @@ test "the books never have less sulfur, or more of a batch, than is there" (
     sulfur_ppm: sampled_ppm,
   })
 
-  // What a short delivery leaves counts as the batch that it goes by. NOTES.md asks about that.
+  // Fuel that the books don't explain counts as the batch that it goes by. NOTES.md asks about
+  // that.
   var has_surplus = false
   for event in events {
     var sulfur_ppm: Ppm? = none
@@ -71,6 +73,10 @@ test "the books never have less sulfur, or more of a batch, than is there" (
         _ = barge.compartments[0].draw(planned_kg, [])
         real.draw(pumped_kg)
         has_surplus = has_surplus or pumped_kg < planned_kg
+      }
+      :misread(kg) => {
+        record(edit barge.compartments[0], Measurement { kg, batch_id: none, sulfur_ppm })
+        has_surplus = has_surplus or kg < real.kg
       }
       :sample => if real.kg > 0 {
         sulfur_ppm = (real.sulfur_mg / F64(real.kg)).ceil().to_int_clamped(0, fuel.max_ppm)

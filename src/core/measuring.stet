@@ -87,6 +87,20 @@ pub fn after_measuring(known: Fuel, found: Measurement, batches: [Batch]) -> Fue
   Fuel { kg: found.kg, sulfur_mg, batch_id, foreign_kg, loaded_kg, traces }
 }
 
+// A mistaken measurement and its correction can't lower the sulfur content between them either.
+pub proof fn stays_as_dirty(
+  known: Fuel,
+  first: Measurement,
+  second: Measurement,
+  batches: [Batch],
+) {
+  require first.sulfur_ppm is none, second.sulfur_ppm is none
+  claim if after_measuring(known, first, batches) is some(between)
+      and after_measuring(between, second, batches) is some(now) {
+    now.sulfur_mg * known.kg >= known.sulfur_mg * now.kg
+  }
+}
+
 // The sulfur to assume of fuel that the books don't explain. It may be the mix that was there, or
 // the batch that it goes by. If the books had no mix, it may be any batch that has been there.
 fn worst_ppm(known: Fuel, batch_id: BatchId?, batches: [Batch]) -> Ppm {
