@@ -14,6 +14,10 @@
 - **How much of a delivery may be a leftover?** The spec only limits its sulfur. Rule 7 keeps a cargo
   from being passed off as another, but doesn't count what's below the pump's reach. So a 500 kg order
   that's loaded on a 2,000 kg leftover is still four fifths leftover.
+- **Which batch is fuel that the books don't explain?** The one that its compartment goes by. So a wrong
+  measurement can get around rule 7: 69 t that's 49 t of another batch, entered as 6,900 kg and then
+  corrected, can be delivered. A delivery that came short has the same effect. Sulfur isn't understated
+  either way. Counting it as more of the same mix would be safer, but could block a load made without a plan.
 - **What do crews measure?** Kilograms. Turning a sounding into a mass is left to them.
 - **Does incompatibility reach into the ship's tank?** The spec speaks only of compartments. So a
   ship may be served from two compartments whose leftovers are incompatible with each other.
@@ -34,7 +38,7 @@
   compartment's capacity. One that finds fuel in a clean compartment has to name its batch.
 - Without a sample, a measurement that finds more fuel than the books have, or names another batch,
   takes the higher sulfur of the mix and that batch. If the books had no fuel there, it takes the
-  highest of any batch that the compartment has held since it was cleaned.
+  highest of the last mix and any batch that the compartment has held since it was cleaned.
 - Raising a batch's sulfur raises every compartment with a trace of it by the same ppm, with no line
   in the logbook. Lowering it changes none. A crew's sample settles either.
 - A compartment's fuel goes by the batch that was last loaded or named in a measurement. A transfer

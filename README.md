@@ -89,7 +89,8 @@ shown or followed. It's proved that in one that passes, for the barge, orders an
   reach, loses no sulfur and no trace, and mixes no incompatible batches. It turns no fuel into another
   batch, beyond a kilogram of rounding. It ends within the balance limit, or no further out than it began.
 - A measurement never loses a trace, and can't lower the sulfur content of the fuel on the books without
-  a sample. If it finds that a load on the books came short, it keeps all of the leftover and its sulfur.
+  a sample, even by finding the compartment empty and then correcting that. If it finds that a load on
+  the books came short, it keeps all of the leftover and its sulfur.
 - A correction to a batch's sulfur changes only the sulfur, and only of fuel with a trace of that batch.
   It adds enough whatever that batch's share is, and no more than if all of the fuel were that batch.
 - A compartment's range of loads in the outlook has every load that would let it deliver the batch

@@ -197,5 +197,12 @@ pub Migrations is db.Schema {
           add column loaded_kg bigint not null default 0 check (loaded_kg between 0 and kg - foreign_kg)
         """,
     ).block_rollback(),
+    db.step(
+      "record_emptied_sulfur",
+      """
+        alter table compartment
+          add column emptied_ppm bigint not null default 0 check (emptied_ppm between 0 and 1000000)
+        """,
+    ),
   ]
 }

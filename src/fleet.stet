@@ -72,8 +72,9 @@ pub Event is Row
 pub fn save_fuel(edit tx: Tx, crew: Crew, barge_id: Int, at: Size, fuel: Fuel, event: Event) {
   tx.must_change("""
     update {access.compartments_for_crew(crew)}
-    set kg = {fuel.kg}, sulfur_mg = {fuel.sulfur_mg}, batch_id = {fuel.batch_id},
-      foreign_kg = {fuel.foreign_kg}, loaded_kg = {fuel.loaded_kg}, traces = {fuel.traces}::int8[]
+    set kg = {fuel.kg}, sulfur_mg = {fuel.sulfur_mg}, emptied_ppm = {fuel.emptied_ppm},
+      batch_id = {fuel.batch_id}, foreign_kg = {fuel.foreign_kg}, loaded_kg = {fuel.loaded_kg},
+      traces = {fuel.traces}::int8[]
     where barge_id = {barge_id} and number = {at + 1}
     """)
   tx.execute("""
@@ -95,7 +96,8 @@ pub fn correct_sulfur(edit tx: Tx, terminal: Terminal, batch: Batch, sulfur_ppm:
     corrected = cargo.fuel.after_correction(batch, sulfur_ppm)
     if corrected == cargo.fuel { continue }
     tx.must_change("""
-      update {access.compartments_for_terminal(terminal)} set sulfur_mg = {corrected.sulfur_mg}
+      update {access.compartments_for_terminal(terminal)}
+      set sulfur_mg = {corrected.sulfur_mg}, emptied_ppm = {corrected.emptied_ppm}
       where barge_id = {cargo.barge_id} and number = {cargo.number}
       """)
   }

@@ -165,6 +165,12 @@ test "a sample still counts after its compartment is measured as empty by mistak
 
     expect measure(petrel, 1, 50_000).int_at("compartments.0.sulfur_ppm") == 20_000
     expect is_refused(ask_plan(petrel, [add_order(light, 20_000, 1_000)]), "no_compartment")
+
+    // A correction reaches it while it's empty, and only a cleaning forgets it.
+    _ = (measure(petrel, 1, 0), admin().put("/batches/{light}/sulfur", `{"sulfur_ppm":1000}`))
+    expect measure(petrel, 1, 50_000).int_at("compartments.0.sulfur_ppm") == 20_100
+    _ = admin().post("{petrel}/compartments/1/cleanings", "")
+    expect measure(petrel, 1, 50_000, light).int_at("compartments.0.sulfur_ppm") == 1_000
   })
 }
 

@@ -76,7 +76,7 @@ test "the books never have less sulfur, or more of a batch, than is there" (
       }
       :misread(kg) => {
         record(edit barge.compartments[0], Measurement { kg, batch_id: none, sulfur_ppm })
-        has_surplus = has_surplus or kg < real.kg
+        has_surplus = has_surplus or kg != real.kg
       }
       :sample => if real.kg > 0 {
         sulfur_ppm = (real.sulfur_mg / F64(real.kg)).ceil().to_int_clamped(0, fuel.max_ppm)
@@ -85,11 +85,12 @@ test "the books never have less sulfur, or more of a batch, than is there" (
 
     record(edit barge.compartments[0], Measurement { kg: real.kg, batch_id: none, sulfur_ppm })
 
-    // These allow for a float's error, and for a kilogram of rounding at each event.
+    // These allow for a float's error, and for a kilogram of rounding at each draw and measurement.
     books = barge.compartments[0].fuel
     expect F64(books.sulfur_mg) >= real.sulfur_mg - 0.01
     for which, batch in batches {
-      expect has_surplus or F64(books.kg_of(batch.id)) <= real.parts_kg[which] + F64(events.size)
+      expect has_surplus
+        or F64(books.kg_of(batch.id)) <= real.parts_kg[which] + F64(2 * events.size)
     }
   }
 }

@@ -22,6 +22,7 @@ pub Mark is Row
 pub data Fuel {
   kg: Kg = 0,
   sulfur_mg: Milligrams = 0,
+  emptied_ppm: Ppm = 0,          // If there's no fuel, the sulfur content of the last there was.
   batch_id: BatchId? = none,     // The batch that this fuel is delivered as.
   foreign_kg: Kg = 0,            // How much of it didn't come as that batch.
   loaded_kg: Kg = 0,             // How much was booked as loads of that batch since the last draw.
@@ -80,7 +81,7 @@ pub fn Fuel.portion(self, kg: Kg) -> Fuel {
   }
 
   if kg == 0 {
-    return Fuel { ..copy self, kg, sulfur_mg: 0, foreign_kg: 0, loaded_kg: 0 }
+    return Fuel { emptied_ppm: @last_ppm(), batch_id: @batch_id, traces: copy @traces }
   }
 
   // Whole ppm are scaled apart from the rest, since `@sulfur_mg * kg` may not fit in an Int.
@@ -95,6 +96,7 @@ pub fn Fuel.after_short_load(self, batch: Batch, short_kg: Kg) -> Fuel {
   require short_kg <= @loaded_kg
   claim result.kg == @kg - short_kg and result.foreign_kg == @foreign_kg
   claim result.sulfur_mg * @kg >= @sulfur_mg * result.kg
+  claim result.last_ppm() >= @last_ppm()
   claim result.sulfur_mg >= min(@sulfur_mg - short_kg * batch.sulfur_ppm, result.kg * max_ppm)
 
   rest = @portion(@kg - short_kg)
@@ -110,9 +112,15 @@ pub fn Fuel.after_short_load(self, batch: Batch, short_kg: Kg) -> Fuel {
 // Returns this fuel once `batch` has turned out to have `sulfur_ppm`. Its share of each batch isn't
 // kept. So if it has a trace of this one, it takes the whole of a rise, and none of a fall.
 pub fn Fuel.after_correction(self, batch: Batch, sulfur_ppm: Ppm) -> Fuel {
-  claim identical(result, Fuel { ..self, sulfur_mg: result.sulfur_mg })
-  claim if not @traces.has(batch.id) { result.sulfur_mg == @sulfur_mg }
+  claim identical(result, Fuel {
+    ..self,
+    sulfur_mg: result.sulfur_mg,
+    emptied_ppm: result.emptied_ppm,
+  })
+
+  claim if not @traces.has(batch.id) { identical(result, self) }
   claim result.sulfur_mg <= @sulfur_mg + @kg * max(sulfur_ppm - batch.sulfur_ppm, 0)
+  claim @emptied_ppm <= result.emptied_ppm <= @emptied_ppm + max(sulfur_ppm - batch.sulfur_ppm, 0)
 
   // However much of the fuel is that batch, the books don't understate its sulfur.
   claim if @traces.has(batch.id) {
@@ -123,6 +131,10 @@ pub fn Fuel.after_correction(self, batch: Batch, sulfur_ppm: Ppm) -> Fuel {
   }
 
   rise_ppm = if @traces.has(batch.id) { max(sulfur_ppm - batch.sulfur_ppm, 0) } else { 0 }
+  if @kg == 0 {
+    return Fuel { ..copy self, emptied_ppm: min(@emptied_ppm + rise_ppm, max_ppm) }
+  }
+
   Fuel { ..copy self, sulfur_mg: min(@sulfur_mg + @kg * rise_ppm, @kg * max_ppm) }
 }
 
@@ -132,6 +144,11 @@ pub fn Fuel.sulfur_ppm(self) -> Ppm {
   claim if @kg > 0 { (result - 1) * @kg < @sulfur_mg }
 
   if @kg == 0 { 0 } else { @sulfur_mg.ceil_div(@kg) }
+}
+
+// The books may be wrong that a compartment is empty, so they don't forget what was in it.
+pub fn Fuel.last_ppm(self) -> Ppm {
+  if @kg == 0 { @emptied_ppm } else { @sulfur_ppm() }
 }
 
 pub fn Fuel.meets(self, limit: Ppm) -> Bool { @sulfur_mg <= limit * @kg }

@@ -27,6 +27,11 @@ pub fn after_measuring(known: Fuel, found: Measurement, batches: [Batch]) -> Fue
     now.sulfur_mg * known.kg >= known.sulfur_mg * now.kg
   }
 
+  claim if result is some(now) and found.sulfur_ppm is none {
+    (now.kg > 0 or now.emptied_ppm >= known.last_ppm())
+      and (known.kg > 0 or now.sulfur_mg >= now.kg * known.emptied_ppm)
+  }
+
   // If a load came short, all of the leftover and its sulfur are still there.
   claim if result is some(now) and known.kg - known.loaded_kg <= now.kg < known.kg {
     (now.batch_id != known.batch_id or now.foreign_kg == known.foreign_kg)
@@ -84,7 +89,8 @@ pub fn after_measuring(known: Fuel, found: Measurement, batches: [Batch]) -> Fue
   is_settled = aboard.loaded_kg == 0 or batch_id != known.batch_id or found.sulfur_ppm is not none
   loaded_kg = if is_settled { 0 } else { aboard.loaded_kg + found.kg - aboard.kg }
 
-  Fuel { kg: found.kg, sulfur_mg, batch_id, foreign_kg, loaded_kg, traces }
+  emptied_ppm = if found.kg == 0 { found.sulfur_ppm else aboard.last_ppm() } else { 0 }
+  Fuel { kg: found.kg, sulfur_mg, emptied_ppm, batch_id, foreign_kg, loaded_kg, traces }
 }
 
 // A mistaken measurement and its correction can't lower the sulfur content between them either.
@@ -102,11 +108,12 @@ pub proof fn stays_as_dirty(
 }
 
 // The sulfur to assume of fuel that the books don't explain. It may be the mix that was there, or
-// the batch that it goes by. If the books had no mix, it may be any batch that has been there.
+// the batch that it goes by. If the books had run empty, it may also be any batch that has been
+// there.
 fn worst_ppm(known: Fuel, batch_id: BatchId?, batches: [Batch]) -> Ppm {
-  claim result >= known.sulfur_ppm()
+  claim result >= known.last_ppm()
 
-  var worst = known.sulfur_ppm()
+  var worst = known.last_ppm()
   for batch in batches {
     if batch.id == batch_id or known.kg == 0 { worst = max(worst, batch.sulfur_ppm) }
   }
