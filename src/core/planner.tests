@@ -90,3 +90,13 @@ test "five batches that fill most of a large barge each get enough of it" {
   )
   expect loads(trip_of(compartments, wanted, 60_000)).sum() == wanted.sum(order => order.1)
 }
+
+test "a trip that the center can carry isn't refused for the steps that the sides would take" {
+  compartments: List<Compartment> = [
+    tank(:port, Fuel.of(light, 500), 1_500_000),
+    tank(:starboard, Fuel.of(light, 500), 1_500_000),
+    tank(:center, Fuel.of(blend, 2_500), 3_000_000),
+  ]
+  wanted = List.filled(5, (light, PositiveKg(500_000), Ppm(5_000)))
+  expect plan(trip_of(compartments, wanted, 1_000), true) succeeds
+}
