@@ -2,7 +2,7 @@
 import random { Rng }
 import ./barge { Barge, Compartment, Side }
 import ./fuel { Batch, Fuel, Mark }
-import ./helpers { expect_tidy, expect_to_stay_open }
+import ./helpers { expect_tidy, expect_to_stay_open, tank }
 import ./planner
 import ./trip { Order, Trip }
 
@@ -107,4 +107,35 @@ test "a harbor barge is planned when its limits have a tenth to spare" {
     orders: 10,
     slack: 10,
   }))
+}
+
+// The center has room for `percent` of the orders, and the limit lets the rest be halved between
+// the sides in about 1,000 steps. The sides have the more inviting leftovers, and room for
+// everything.
+fn centered_trip(seed: Int, percent: Int) -> Trip {
+  var rng = random.new(seed)
+  (batch, other) = (made_up_batch(0), made_up_batch(1))
+  orders = List.filled_by(rng.between(1, 6), id => Order {
+    id,
+    batch,
+    kg: rng.between(100_000, 500_000),
+    max_sulfur_ppm: 5_000,
+  })
+
+  ordered_kg = orders.sum(order => order.kg)
+  center_kg = ordered_kg * percent / 100
+  var compartments: List<Compartment> = [tank(:center, Fuel.of(other, 500), center_kg + 500)]
+  for _ in 0..rng.between(1, 3) {
+    aboard = Fuel.of(batch, if rng.chance(0.5) { 500 } else { ordered_kg / 2 })
+    for side in [Side.port, :starboard] { compartments.push(tank(side, aboard, ordered_kg)) }
+  }
+
+  balance_limit_kg = max((ordered_kg - center_kg) / 1_000, 10)
+  Trip { barge: Barge { balance_limit_kg, compartments }, marks: [], orders }
+}
+
+test "a barge with a tight limit is planned when its center spares it enough steps" {
+  set_time_limit(120s)
+  centered = centered_trip(each(0..5), each(70, 90, 100))
+  expect_tidy(centered, planner.plan(centered, true))
 }
