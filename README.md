@@ -68,10 +68,12 @@ gets 409, with an `error` sentence and a `code`.
 - What's left of a plan is checked again whenever it's read or a step is done. If a measurement, a
   mark or anything else has made it unsafe, it's `stale`, names the `hazard`, and shows only the steps
   that were done. Cancel it, and plan what's still owed.
-- The search is bounded, and takes about three seconds at most. `no_plan_found` doesn't mean that no plan
+- The search is bounded, and takes a few seconds of one core. `no_plan_found` doesn't mean that no plan
   exists: it can miss one that leaves little to spare in room, sulfur or balance, most of all on a barge
   of over a dozen compartments that's nine tenths full or more. It also tries giving each batch its own
-  pairs of compartments and halving every order, which suits a tight balance limit. A plan has at most 2,000 steps.
+  pairs of compartments and halving every order, which suits a tight balance limit.
+- A plan has at most 2,000 steps. If the first that's found has more, it searches once more for one that
+  pumps less at the sides, before it answers `too_many_steps`.
 
 ## What's proved and what's tested
 **Checked on every call, by a check that's proved right.** Every sequence is checked before it's saved,

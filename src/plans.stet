@@ -104,7 +104,7 @@ fn explain(reason: NoPlan) -> error.Error {
       code: "no_plan_found",
     )
     :too_many_steps => error.conflict(
-      "keeping within the balance limit would take over {planner.max_steps} steps",
+      "no way was found to keep within the balance limit in {planner.max_steps} steps",
       code: "too_many_steps",
     )
   }

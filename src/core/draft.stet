@@ -4,8 +4,9 @@ import ./fit { Fit }
 import ./fuel { Batch, BatchId }
 import ./trip { Trip }
 
-// `fits[at][order]` is none if that compartment can't serve that order.
-pub data Problem { trip: Trip, fits: List<List<Fit?>> }
+// `fits[at][order]` is none if that compartment can't serve that order. With `max_steps`, a draft
+// is at fault unless it's sure to take no more.
+pub data Problem { trip: Trip, fits: List<List<Fit?>>, max_steps: Int? = none }
 
 pub fn Problem.new(take trip: Trip, may_load: Bool) -> Problem {
   fits = trip.barge.compartments.map(compartment => trip.orders.map(order => {
@@ -55,6 +56,7 @@ pub data Share {
   load_kg: Int = 0,
   misplaced_kg: Int = 0,  // About how much has to move before the compartment keeps the rules.
   waste_kg: Int = 0,      // What the share costs, to choose among drafts that keep them.
+  swing_kg: Int = 0,      // The most steps that it takes, times twice the balance limit.
 }
 
 // Drawing on one more compartment for a ship is worth it if it saves this much fuel.
@@ -91,7 +93,19 @@ pub fn Problem.share(self, at: Size, take kg_by_order: List<Int>) -> Share {
   // Another batch's leftover counts twice, which outweighs the fuel that it saves loading.
   foreign_kg = if compartment.fuel.batch_id == batch.id { 0 } else { compartment.fuel.kg }
   waste_kg = load_kg + 2 * foreign_kg + hookups * hookup_kg
-  Share { kg_by_order, batch, load_kg, misplaced_kg: misplaced_kg + overflow_kg, waste_kg }
+
+  // A load or a hookup accounts for two short steps at most: the one that finishes it, and one that
+  // brings the barge back to a limit. Every other step swings it from one limit to the other.
+  swing_kg = compartment.side.sign.abs() * (load_kg + drawn_kg)
+    + 2 * (hookups + 1) * 2 * @trip.barge.balance_limit_kg
+  Share {
+    kg_by_order,
+    batch,
+    load_kg,
+    misplaced_kg: misplaced_kg + overflow_kg,
+    waste_kg,
+    swing_kg,
+  }
 }
 
 // It keeps totals of its shares, so that replacing one costs no more than that share does.
@@ -102,6 +116,8 @@ pub type Draft {
   balance_limit_kg: Int,
   misplaced_kg: Int = 0,
   waste_kg: Int = 0,
+  swing_kg: Int = 0,
+  excess_swing_kg: Int = 0,
 }
 
 // Returns a draft in which nothing is drawn yet.
@@ -126,11 +142,18 @@ pub fn Draft.put(edit self, problem: Problem, at: Size, take share: Share) -> Sh
   @sailing_imbalance_kg += sign * (share.load_kg - previous.load_kg)
   @misplaced_kg += share.misplaced_kg - previous.misplaced_kg
   @waste_kg += share.waste_kg - previous.waste_kg
+  @swing_kg += share.swing_kg - previous.swing_kg
+  if problem.max_steps is some(steps) {
+    @excess_swing_kg = max(@swing_kg - steps * 2 * @balance_limit_kg, 0)
+  }
+
   replace(edit @shares[at], share)
 }
 
 // It's 0 for a draft that keeps the rules.
-pub fn Draft.fault_kg(self) -> Int { @misplaced_kg + @imbalance_beyond(@balance_limit_kg) }
+pub fn Draft.fault_kg(self) -> Int {
+  @misplaced_kg + @excess_swing_kg + @imbalance_beyond(@balance_limit_kg)
+}
 
 // It's lower for a draft that loads less, mixes less, has fewer hookups and stays nearer to level.
 pub fn Draft.cost(self) -> Int { waste_weight * @waste_kg + @imbalance_beyond(0) }

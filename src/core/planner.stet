@@ -25,7 +25,7 @@ pub fn plan(trip: Trip, may_load: Bool) -> Sequence {
   problem = Problem(trip, may_load)
   refuse_if_hopeless(problem)
   found = search.find(problem) else fail NoPlan.not_found
-  sequence = put_in_sequence(trip, found) else fail NoPlan.too_many_steps
+  sequence = put_in_sequence(trip, found) else find_shorter(problem)
   checked = trip.check(sequence) catch _ { panic("the planner broke a rule") }
   checked.sequence
 }
@@ -42,6 +42,14 @@ fn refuse_if_hopeless(problem: Problem) {
     most_kg = List.filled_by(problem.fits.size, at => problem.most_kg(at, batch_id)).sum()
     if problem.ordered_kg(batch_id) > most_kg { fail NoPlan.too_little_room(batch_id, most_kg) }
   }
+}
+
+// The search can only put a bound on the steps, which would rule out some drafts that just fit. So
+// it's given the limit only once it has gone over.
+fn find_shorter(take problem: Problem) -> Sequence {
+  problem.max_steps = max_steps
+  found = search.find(problem) else fail NoPlan.too_many_steps
+  put_in_sequence(problem.trip, found) else panic("the draft's bound covers every step")
 }
 
 fn put_in_sequence(trip: Trip, found: Draft) -> Sequence? {
