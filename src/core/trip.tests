@@ -91,6 +91,16 @@ test "a load is too small even if no ship is served from it" {
     }) fails :wrong_batch
 }
 
+test "a load has to be an order's batch, with the sulfur that's on record" {
+  order = order_of(light, 5_000, 1_000)
+  trip = trip_of([holding(:center, heavy, 500), holding(:center, light, 9_000)], order)
+  batch = each(Batch { ..light, sulfur_ppm: 0 }, Batch { id: 9, sulfur_ppm: 900 })
+  expect trip.check(Sequence {
+    loads: [Load { at: 0, batch, kg: 5_000 }],
+    deliveries: [Delivery { at: 1, order, kg: 5_000 }],
+  }) fails :wrong_batch
+}
+
 test "a load that only just outweighs its leftover can be delivered a kilogram at a time" {
   order = order_of(light, 14, 5_000)
   compartment = Compartment { ..holding(:center, blend, 7), unpumpable_kg: 0 }
