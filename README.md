@@ -78,6 +78,7 @@ gets 409, with an `error` sentence and a `code`.
 ## What's proved and what's tested
 **Checked on every call, by a check that's proved right.** Every sequence is checked before it's saved,
 shown or followed. It's proved that in one that passes, for the barge, orders and marks that it was given:
+- every load is of a batch that's ordered, at that batch's sulfur
 - no compartment that's pumped holds two incompatible batches, even as traces
 - every delivery meets its order's sulfur limit, with the leftover mixed in
 - on sailing, a compartment has at least as much of the batch that's loaded into it or delivered from

@@ -7,7 +7,9 @@ import ./trip { Delivery, Load, Sequence, Trip }
 pub spec fn is_safe(trip: Trip, sequence: Sequence) -> Bool {
   (loads, deliveries) = (sequence.loads, sequence.deliveries)
   (every step in 0..loads.size { is_safe_load(trip, loads[..step + 1], loads[step]) })
-    and (every load in loads { any order in trip.orders { order.batch == load.batch } })
+    and (every load in loads {
+      any order in trip.orders { order.batch == load.batch }
+    })
     and (every load in loads { is_mostly(trip.barge, loads, load.at, load.batch.id) })
     and (every step in 0..deliveries.size {
       is_safe_delivery(trip, loads, deliveries[..step + 1], deliveries[step])

@@ -46,6 +46,11 @@ pub fn Trip.check(self, sequence: Sequence) -> Checked {
     result.sequence == sequence and safety.is_safe(self, sequence)
   }
 
+  // The trip only has the marks and the sulfur of batches that are aboard or ordered.
+  if not sequence.loads.all(load => @orders.any(order => order.batch == load.batch)) {
+    fail Hazard.wrong_batch
+  }
+
   var barge = copy @barge
   @load_all(edit barge, sequence.loads)
 
