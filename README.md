@@ -89,11 +89,13 @@ shown or followed. It's proved that in one that passes, for the barge, orders an
 
 **Proved of the rules in src/core.**
 - A transfer that's accepted leaves the total kilograms unchanged, takes nothing from below the pump's
-  reach, loses no sulfur and no trace, and mixes no incompatible batches. It turns no fuel into another
-  batch, beyond a kilogram of rounding. It ends within the balance limit, or no further out than it began.
+  reach, loses no sulfur and no trace, and mixes no incompatible batches. What moves and what stays each
+  have at least the source's sulfur content. It turns no fuel into another batch, beyond a kilogram of
+  rounding. It ends within the balance limit, or no further out than it began.
 - A measurement never loses a trace, and can't lower the sulfur content of the fuel on the books without
   a sample, even by finding the compartment empty and then correcting that. If it finds that a load on
-  the books came short, it keeps all of the leftover and its sulfur.
+  the books came short, it keeps all of the leftover and its sulfur. A sample is booked as it was given.
+  Without one, fuel that the books don't explain is no cleaner than the batch that it goes by.
 - A correction to a batch's sulfur changes only the sulfur, and only of fuel with a trace of that batch.
   It adds enough whatever that batch's share is, and no more than if all of the fuel were that batch.
 - A compartment's range of loads in the outlook has every load that would let it deliver the batch
@@ -105,10 +107,12 @@ functions. Only those are given a crew's access to compartments, or a scheduler'
   check, on a barge that was read for that request.
 - That check, and every transfer that's saved, is given the marks that were read for all of the batches
   aboard or ordered, including traces.
-- What a measurement, a transfer or a step saves in a compartment is the core's result for it.
+- What a measurement, a transfer or a step saves in a compartment is the core's result for it. A
+  measurement's is worked out from the batches that were read for all of its traces.
 
 It's also proved that the transfer route books no change to the barge's total, and that the route for a
-step books just that step's kilograms, once.
+step books just that step's kilograms, once. Neither a transfer nor a measurement saves a cleaning,
+which ends a compartment's traces. No proof stops another route from saving one.
 
 These proofs stop at the SQL. They know which function read or saved which values, but not what its
 statement does.

@@ -30,6 +30,8 @@ fn position(barge: Barge, number: Int) -> Size {
 
 // A measurement reports a fact, so it's accepted even if it leaves the barge out of balance.
 fn measure(crew: Crew, edit tx: Tx, id: Int, number: Int, found: Measurement) -> BargeView {
+  claim before fleet.save_fuel(_, _, _, _, _, event) { event == :measured }
+
   before = fleet.find(edit tx, id)
   at = position(before, number)
   known = before.compartments[at]
@@ -59,6 +61,7 @@ data Transfer is Json { from: Int, to: Int, kg: PositiveKg }
 
 fn transfer(crew: Crew, edit tx: Tx, id: Int, wanted: Transfer) -> BargeView {
   claim before fleet.change_total(_, _, _, change_kg) { change_kg == 0 }
+  claim before fleet.save_fuel(_, _, _, _, _, event) { event is :transferred_out | :transferred_in }
 
   before = fleet.find(edit tx, id)
   (from, to) = (position(before, wanted.from), position(before, wanted.to))

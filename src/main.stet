@@ -80,8 +80,13 @@ spec fn is_next_step(barge_id: Int, at: Int, fuel: Fuel) -> Bool {
 }
 
 spec fn is_measured(barge_id: Int, at: Int, fuel: Fuel) -> Bool {
-  any measuring.after_measuring(known, _, _) returned now {
+  any measuring.after_measuring(known, found, given) returned now {
     identical(now, some(fuel))
+      and (any fleet.find_batches(_, ids) returned read_batches {
+        read_batches == given
+          and ids.has_all(known.traces)
+          and (if found.batch_id is some(named) { ids.has(named) })
+      })
       and any fleet.find(_, id) returned before { id == barge_id and holds(before, at, known) }
   }
 }

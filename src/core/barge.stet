@@ -115,6 +115,14 @@ pub fn Barge.after_transfer(self, from: Size, to: Size, kg: PositiveKg, marks: [
     result.imbalance_kg().abs() <= max(@balance_limit_kg, @imbalance_kg().abs())
   }
 
+  // What moves and what stays each have at least the source's sulfur content.
+  claim if succeeds {
+    (result.compartments[to].fuel.sulfur_mg - target.fuel.sulfur_mg) * source.fuel.kg
+        >= source.fuel.sulfur_mg * kg
+      and result.compartments[from].fuel.sulfur_mg * source.fuel.kg
+        >= source.fuel.sulfur_mg * (source.fuel.kg - kg)
+  }
+
   // No sulfur and no trace goes missing, and nothing incompatible meets.
   claim if succeeds {
     result.compartments[from].fuel.sulfur_mg + result.compartments[to].fuel.sulfur_mg

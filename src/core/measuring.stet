@@ -14,7 +14,22 @@ pub Measurement is Json
 // named, and every one that `known` has a trace of.
 pub fn after_measuring(known: Fuel, found: Measurement, batches: [Batch]) -> Fuel? {
   claim (result is none) == (found.kg > 0 and found.batch_id is none and known.batch_id is none)
-  claim if result is some(now) { now.kg == found.kg }
+  claim if result is some(now) {
+    now.kg == found.kg and now.batch_id == (found.batch_id else known.batch_id)
+  }
+
+  claim if result is some(now) and found.sulfur_ppm is some(sampled) {
+    now.sulfur_mg == now.kg * sampled
+  }
+
+  // Fuel that the books don't explain is no cleaner than any batch that it may be.
+  claim if result is some(now)
+      and found.sulfur_ppm is none
+      and (now.kg > known.kg or now.batch_id != known.batch_id) {
+    every batch in batches {
+      if batch.id == now.batch_id or known.kg == 0 { now.sulfur_mg >= now.kg * batch.sulfur_ppm }
+    }
+  }
 
   // A measurement never loses a trace, and only a sample can lower the sulfur content.
   claim if result is some(now) {
@@ -112,6 +127,9 @@ pub proof fn stays_as_dirty(
 // there.
 fn worst_ppm(known: Fuel, batch_id: BatchId?, batches: [Batch]) -> Ppm {
   claim result >= known.last_ppm()
+  claim every batch in batches {
+    if batch.id == batch_id or known.kg == 0 { result >= batch.sulfur_ppm }
+  }
 
   var worst = known.last_ppm()
   for batch in batches {
