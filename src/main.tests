@@ -860,3 +860,29 @@ test "each write is open to its own role and the operator, and to nobody else" {
     for (_, method, path) in writers { expect anonymous().call(method, path, "").status() == 401 }
   })
 }
+
+const readable: List<Text> = [
+  "/batches",
+  "/batches/1",
+  "/barges",
+  "/barges/1",
+  "/barges/1/logbook",
+  "/barges/1/outlook?batch_id=1",
+  "/barges/1/plans",
+  "/orders",
+  "/orders/1",
+  "/plans/1",
+]
+
+test "each read is open to every role, and to nobody without a token that was issued" {
+  with_server(() => {
+    load_for_one_ship()
+    staff = ["crew", "terminal", "scheduler"].map(role => hire(role))
+    for path in readable {
+      for client in staff { expect (path, client.get(path).status()) == (path, 200) }
+      for client in [anonymous(), with_token("stranger", "made up")] {
+        expect (path, client.get(path).status()) == (path, 401)
+      }
+    }
+  })
+}
