@@ -13,11 +13,20 @@
   compartments count for neither side, and trim and lever arms aren't modeled.
 - **How much of a delivery may be a leftover?** The spec only limits its sulfur. Rule 7 keeps a cargo
   from being passed off as another, but doesn't count what's below the pump's reach. So a 500 kg order
-  that's loaded on a 2,000 kg leftover is still four fifths leftover.
+  that's loaded on a 2,000 kg leftover is still four fifths leftover. A least share of the ordered batch
+  would stop that, and would refuse small orders until a compartment is cleaned.
 - **Which batch is fuel that the books don't explain?** The one that its compartment goes by. So a wrong
   measurement can get around rule 7: 69 t that's 49 t of another batch, entered as 6,900 kg and then
   corrected, can be delivered. A delivery that came short has the same effect. Sulfur isn't understated
   either way. Counting it as more of the same mix would be safer, but could block a load made without a plan.
+- **What if a ship got another amount than was planned?** Its order is credited with the planned amount,
+  since a measurement only corrects the barge. And a step that was pumped just before its plan went stale
+  can't be reported, so the order is still owed that fuel, and could be planned it again. Letting the crew
+  report the real kilograms of any step would mend both.
+- **Does lowering a batch's sulfur undo raising it?** No, since its share of each mix isn't kept. So a
+  mistyped 9,000 for 900 leaves every compartment with a trace of it 8,100 ppm too high until it's sampled.
+- **Should a plan have as few steps as it can?** It doesn't try to. With a 1 t balance limit, it may take
+  1,300 steps to use the fuel at the sides, where loading the center would take six.
 - **What do crews measure?** Kilograms. Turning a sounding into a mass is left to them.
 - **Does incompatibility reach into the ship's tank?** The spec speaks only of compartments. So a
   ship may be served from two compartments whose leftovers are incompatible with each other.
@@ -49,12 +58,15 @@
 - A measurement that names another batch counts all of the fuel as that batch. Any other counts just
   the fuel that the books don't explain as the batch that the compartment goes by.
 - Fuel that was aboard before the books counted other batches is taken to be all the batch it goes by.
-- A barge that's out of balance gets no new plan. Transfers that bring it nearer to level are allowed.
+- A barge that's out of balance gets no new plan. A transfer is allowed if it leans no further that way,
+  and doesn't pass the limit on the other side. If the pump can't reach the excess, it takes a cleaning
+  or a wider limit.
 - A plan has no transfers, and keeps the ships in the order that the scheduler gave. Of the plans that
   it finds, it prefers those that use fuel aboard, mix less, use fewer compartments and stay level.
 - A barge has one open plan at a time, and an order is on one at most. An order that's on a plan can't
   be canceled until that plan is.
-- A stale plan is open again if what made it stale is corrected.
+- A stale plan is open again if what made it stale is corrected. Sulfur that was raised by mistake, even
+  by measuring a load as too short, takes a sample.
 - A step is booked at its planned kilograms. If the real amount differed, the crew measures the
   compartment before any more is pumped out of it. What's missing after a load is taken off that load,
   so all of the leftover is still there. Once fuel has been drawn or sampled, it's taken off the whole mix.

@@ -133,5 +133,7 @@ statement does.
 - What each statement reads and saves, such as the orders' limits, the marks among some batches, and the
   compartments that a correction reaches. So is turning a plan's rows into a sequence and back. A model
   that follows each batch's share of each compartment is held against the server's books.
+- That the books have no less sulfur than the fuel through a run of loads and deliveries that differ from
+  their plan, wrong measurements and samples. That takes a measurement after each step that differed.
 - The figures in replies, which obstacle the outlook names, roles, and the outcome of races, retries
   and crashes.
