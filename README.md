@@ -93,9 +93,10 @@ shown or followed. It's proved that in one that passes, for the barge, orders an
   have at least the source's sulfur content. It turns no fuel into another batch, beyond a kilogram of
   rounding. It ends within the balance limit, or no further out than it began.
 - A measurement never loses a trace, and can't lower the sulfur content of the fuel on the books without
-  a sample, even by finding the compartment empty and then correcting that. If it finds that a load on
-  the books came short, it keeps all of the leftover and its sulfur. A sample is booked as it was given.
-  Without one, fuel that the books don't explain is no cleaner than the batch that it goes by.
+  a sample, even by finding the compartment empty and then correcting that. A sample is booked as it was
+  given. Without one, fuel that the books don't explain is no cleaner than the batch that it goes by, and
+  a load that came short keeps all of its leftover's sulfur. Counting the loads since the last draw,
+  which that relies on, is only tested.
 - A correction to a batch's sulfur changes only the sulfur, and only of fuel with a trace of that batch.
   It adds enough whatever that batch's share is, and no more than if all of the fuel were that batch.
 - A compartment's range of loads in the outlook has every load that would let it deliver the batch
