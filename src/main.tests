@@ -583,6 +583,61 @@ test "canceling a plan leaves its finished orders delivered" {
   })
 }
 
+// ## Mistaken readings
+
+// Its compartments are in the center, and hold 400 t each. Returns its path.
+fn add_wide_barge(compartments: Size, unpumpable_kg: Int = 2_000, name: Str = "Petrel") -> Text {
+  body = barge_body(List.filled(compartments, "center"), name)
+    .replace(":100000", ":400000")
+    .replace(":20000", ":1000000")
+    .replace(":500", ":{unpumpable_kg}")
+  "/barges/{admin().post("/barges", body).int_at("id")}"
+}
+
+data Mixed { petrel: Text, light: Int, order: Int }
+
+// Compartment 1 goes by the light batch, though 49 t of its 69 t is another. A ship wants 60 t.
+fn set_up_mixed_cargo(unpumpable_kg: Int = 2_000) -> Mixed {
+  petrel = add_wide_barge(2, unpumpable_kg)
+  (light, blend) = (add_batch("light", 900), add_batch("blend", 4_000))
+  _ = (measure(petrel, 1, 20_000, light), measure(petrel, 2, 51_000, blend))
+  for kg in [17_000, 32_000] { expect transfer(admin(), petrel, 2, 1, kg).status() == 200 }
+  expect admin().get(petrel).int_at("compartments.0.batch_id") == light
+  Mixed { petrel, light, order: add_order(light, 60_000, 5_000) }
+}
+
+test "a dropped digit doesn't pass one batch off as another" {
+  with_server(() => {
+    Mixed { petrel, order, .. } = set_up_mixed_cargo()
+    expect is_refused(ask_plan(petrel, [order], may_load: false), "no_compartment")
+    for kg in [each(6_900, 1, 0), 69_000] { expect measure(petrel, 1, kg).status() == 200 }
+    expect is_refused(ask_plan(petrel, [order], may_load: false), "no_compartment")
+  })
+}
+
+test "fuel that the books don't explain is more of the mix, unless the crew names its batch" {
+  with_server(() => {
+    Mixed { petrel, light, order } = set_up_mixed_cargo()
+    if each(true, false) {
+      expect measure(petrel, 1, 169_000).status() == 200
+      expect is_refused(ask_plan(petrel, [order], may_load: false), "no_compartment")
+    } else {
+      expect measure(petrel, 1, 169_000, light).status() == 200
+      expect ask_plan(petrel, [order], may_load: false).status() == 201
+    }
+  })
+}
+
+test "fuel that's found in a compartment that was pumped dry is the last mix that it had" {
+  with_server(() => {
+    Mixed { petrel, order, .. } = set_up_mixed_cargo(unpumpable_kg: 0)
+    expect transfer(admin(), petrel, 1, 2, each(69_000, 68_999)).status() == 200
+    expect admin().post("{petrel}/compartments/2/cleanings", "").status() == 200
+    expect measure(petrel, 1, 69_000).status() == 200
+    expect is_refused(ask_plan(petrel, [order], may_load: false), "no_compartment")
+  })
+}
+
 // ## What the database refuses, whichever route tries it
 
 // Sends these statements as one transaction, and returns the rule that stopped it, if any did.
