@@ -58,9 +58,6 @@ test "the books never have less sulfur, or more of a batch, than is there" (
     sulfur_ppm: sampled_ppm,
   })
 
-  // Fuel that the books don't explain counts as the batch that it goes by. NOTES.md asks about
-  // that.
-  var has_surplus = false
   for event in events {
     var sulfur_ppm: Ppm? = none
     match event {
@@ -72,12 +69,9 @@ test "the books never have less sulfur, or more of a batch, than is there" (
         if max(planned_kg, pumped_kg) > barge.compartments[0].pumpable_kg() { continue }
         _ = barge.compartments[0].draw(planned_kg, [])
         real.draw(pumped_kg)
-        has_surplus = has_surplus or pumped_kg < planned_kg
       }
-      :misread(kg) => {
+      :misread(kg) =>
         record(edit barge.compartments[0], Measurement { kg, batch_id: none, sulfur_ppm })
-        has_surplus = has_surplus or kg != real.kg
-      }
       :sample => if real.kg > 0 {
         sulfur_ppm = (real.sulfur_mg / F64(real.kg)).ceil().to_int_clamped(0, fuel.max_ppm)
       }
@@ -89,8 +83,7 @@ test "the books never have less sulfur, or more of a batch, than is there" (
     books = barge.compartments[0].fuel
     expect F64(books.sulfur_mg) >= real.sulfur_mg - 0.01
     for which, batch in batches {
-      expect has_surplus
-        or F64(books.kg_of(batch.id)) <= real.parts_kg[which] + F64(2 * events.size)
+      expect F64(books.kg_of(batch.id)) <= real.parts_kg[which] + F64(2 * events.size)
     }
   }
 }

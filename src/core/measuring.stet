@@ -122,6 +122,20 @@ pub proof fn stays_as_dirty(
   }
 }
 
+// Nor can they raise the share of the batch that the fuel goes by, beyond a kilogram of rounding.
+pub proof fn stays_as_mixed(
+  known: Fuel,
+  first: Measurement,
+  second: Measurement,
+  batches: [Batch],
+) {
+  require first.batch_id is none, second.batch_id is none, known.kg > 0
+  claim if after_measuring(known, first, batches) is some(between)
+      and after_measuring(between, second, batches) is some(now) {
+    (now.foreign_kg + 1) * known.kg > known.foreign_kg * now.kg
+  }
+}
+
 // The sulfur to assume of fuel that the books don't explain. It may be the mix that was there, or
 // the batch that it goes by. If the books had run empty, it may also be any batch that has been
 // there.

@@ -1,3 +1,4 @@
+import ./fuel { PositiveKg }
 import ./helpers { blend, heavy, light }
 
 // It's at 3,810 ppm, and goes by the light batch.
@@ -39,4 +40,25 @@ test "a short load can be measured more than once, until fuel is drawn" {
   expect short.sulfur_mg == mix().sulfur_mg and short.foreign_kg == 1_000
   expect measure(booked, 400).sulfur_ppm() == heavy.sulfur_ppm
   expect measure(booked.portion(19_000), 10_000).sulfur_ppm() == booked.sulfur_ppm()
+}
+
+type Readings = List<(Kg, Ppm?)> where it.size <= 12
+
+test "any run of readings that name no batch leaves the same mix, to a kilogram" (
+  amounts: (Kg, PositiveKg),
+  readings: Readings,
+) {
+  (foreign_kg, total_kg) = (min(amounts.0, amounts.1), max(amounts.0, amounts.1))
+  var books = Fuel.of(heavy, foreign_kg).mixed_with(Fuel.of(light, total_kg - foreign_kg))
+  for (kg, sulfur_ppm) in readings {
+    books = measure(books, kg, sulfur_ppm: sulfur_ppm)
+    expect (books.foreign_kg * total_kg - foreign_kg * kg).abs() < total_kg
+  }
+}
+
+test "rounding doesn't add up over many readings" {
+  var books = Fuel.of(heavy, 4_900).mixed_with(Fuel.of(light, 2_000))
+  for kg in reverse 0..6_900 { books = measure(books, kg) }
+  for kg in 0..=6_900 { books = measure(books, kg) }
+  expect books.foreign_kg == 4_900
 }
