@@ -15,10 +15,6 @@
   from being passed off as another, but doesn't count what's below the pump's reach. So a 500 kg order
   that's loaded on a 2,000 kg leftover is still four fifths leftover. A least share of the ordered batch
   would stop that, and would refuse small orders until a compartment is cleaned.
-- **Which batch is fuel that the books don't explain?** The one that its compartment goes by. So a wrong
-  measurement can get around rule 7: 69 t that's 49 t of another batch, entered as 6,900 kg and then
-  corrected, can be delivered. A delivery that came short has the same effect. Sulfur isn't understated
-  either way. Counting it as more of the same mix would be safer, but could block a load made without a plan.
 - **What if a ship got another amount than was planned?** Its order is credited with the planned amount,
   since a measurement only corrects the barge. And a step that was pumped just before its plan went stale
   can't be reported, so the order is still owed that fuel, and could be planned it again. Letting the crew
@@ -40,6 +36,8 @@
 6. A ship is planned exactly what it's still owed, and no order or step is carried out twice.
 7. A compartment's fuel is delivered as a batch only if there's at least as much of that batch in it
    as the pump could reach of the rest.
+8. Readings that name no batch and correct nothing, however wrong, never raise the share of the batch
+   that a compartment goes by, beyond a kilogram of rounding.
 
 ## Other rules that a user would notice
 - Sulfur is rounded up, to a milligram on the books and to a whole ppm in replies.
@@ -55,9 +53,13 @@
 - Fuel that other batches outweigh, after transfers or a load that was cut short, isn't delivered
   until enough of its batch is added. The outlook says how much. When a compartment is renamed by a
   load or a transfer, all that was there counts as other batches.
-- A measurement that names another batch counts all of the fuel as that batch. Any other counts just
-  the fuel that the books don't explain as the batch that the compartment goes by.
+- If a measurement names no batch, fuel that the books don't explain is more of the same mix, with the
+  same share of other batches. If the books had run empty, it's the last mix that they had. After a load
+  that's measured as 0 kg, that's the leftover, since what's missing comes off the load first.
+- A measurement that names another batch counts all of the fuel as that batch. One that names the batch
+  that the compartment goes by counts just the fuel that the books don't explain as that batch.
 - Fuel that was aboard before the books counted other batches is taken to be all the batch it goes by.
+  So is the last mix of a compartment that ran empty before the books kept that.
 - A barge that's out of balance gets no new plan. A transfer is allowed if it leans no further that way,
   and doesn't pass the limit on the other side. If the pump can't reach the excess, it takes a cleaning
   or a wider limit.

@@ -7,7 +7,7 @@ loads and deliveries around leftovers, incompatible batches and balance.
 It needs Postgres 14 or later. `stet build` writes tmp/main, which creates its own tables in the
 database that `DATABASE_URL` names. If that isn't set, kit/bin/with-database starts one to try it on.
 `HOST` and `PORT` default to 127.0.0.1 and 8080. Stop any build from before the migration
-`record_loaded_fuel` before you start this one, since the database will refuse most of its changes to fuel.
+`record_foreign_share` before you start this one, since it doesn't keep all of the books up to date.
 
     export ADMIN_TOKEN=$(openssl rand -hex 16)
     stet build
@@ -58,6 +58,11 @@ Compartments are numbered from 1. `imbalance_kg` is starboard less port.
 A write that's repeated with the same `Idempotency-Key` header is done once. What the rules refuse
 gets 409, with an `error` sentence and a `code`.
 
+## Measurements
+If a measurement names no batch, fuel that the books don't explain is more of the same mix. To record a
+load that was made without a plan, give its `batch_id`. That name is taken on trust: nothing checks it,
+and fuel that's named as a batch can be delivered as that batch.
+
 ## Plans
 - A compartment takes one batch on a trip, and may serve several orders. An order may be split, and
   each part meets the order's sulfur limit by itself.
@@ -97,6 +102,8 @@ shown or followed. It's proved that in one that passes, for the barge, orders an
   given. Without one, fuel that the books don't explain is no cleaner than the batch that it goes by, and
   a load that came short keeps all of its leftover's sulfur. Counting the loads since the last draw,
   which that relies on, is only tested.
+- Readings that name no batch, however many and however wrong, never raise the share of the batch that a
+  compartment goes by, beyond a kilogram of rounding. Unless a load came short, they leave the same mix.
 - A correction to a batch's sulfur changes only the sulfur, and only of fuel with a trace of that batch.
   It adds enough whatever that batch's share is, and no more than if all of the fuel were that batch.
 - A compartment's range of loads in the outlook has every load that would let it deliver the batch
@@ -134,7 +141,9 @@ statement does.
 - What each statement reads and saves, such as the orders' limits, the marks among some batches, and the
   compartments that a correction reaches. So is turning a plan's rows into a sequence and back. A model
   that follows each batch's share of each compartment is held against the server's books.
-- That the books have no less sulfur than the fuel through a run of loads and deliveries that differ from
-  their plan, wrong measurements and samples. That takes a measurement after each step that differed.
+- That the books have no less sulfur than the fuel, and no more of a batch, through a run of loads and
+  deliveries that differ from their plan, wrong measurements and samples. That takes a measurement after
+  each step that differed.
+- How a measurement that names a batch counts the batches.
 - The figures in replies, which obstacle the outlook names, roles, and the outcome of races, retries
   and crashes.

@@ -204,5 +204,17 @@ pub Migrations is db.Schema {
           add column emptied_ppm bigint not null default 0 check (emptied_ppm between 0 and 1000000)
         """,
     ),
+
+    // An older build wouldn't keep this up to date. The check that's replaced is loaded_kg's, since
+    // a surplus after a load now counts toward both that and foreign_kg.
+    db.step(
+      "record_foreign_share",
+      """
+        alter table compartment
+          add column unrounded_ppb bigint not null default 0 check (unrounded_ppb between 0 and 1000000000),
+          drop constraint compartment_check6,
+          add constraint loads_are_aboard check (loaded_kg between 0 and kg)
+        """,
+    ).block_rollback(),
   ]
 }

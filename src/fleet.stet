@@ -74,7 +74,7 @@ pub fn save_fuel(edit tx: Tx, crew: Crew, barge_id: Int, at: Size, fuel: Fuel, e
     update {access.compartments_for_crew(crew)}
     set kg = {fuel.kg}, sulfur_mg = {fuel.sulfur_mg}, emptied_ppm = {fuel.emptied_ppm},
       batch_id = {fuel.batch_id}, foreign_kg = {fuel.foreign_kg}, loaded_kg = {fuel.loaded_kg},
-      traces = {fuel.traces}::int8[]
+      unrounded_ppb = {fuel.unrounded_ppb}, traces = {fuel.traces}::int8[]
     where barge_id = {barge_id} and number = {at + 1}
     """)
   tx.execute("""

@@ -638,6 +638,21 @@ test "fuel that's found in a compartment that was pumped dry is the last mix tha
   })
 }
 
+test "a surplus after a load is more of the mix, and its sulfur is still counted as the load's" {
+  with_server(() => {
+    petrel = add_wide_barge(1, unpumpable_kg: 0)
+    (blend, light) = (add_batch("blend", 4_000), add_batch("light", 900))
+    _ = measure(petrel, 1, 40_000, blend)
+    id = ask_plan(petrel, [add_order(light, 40_000, 5_000)]).int_at("id")
+    expect finish(id, 1).int_at("steps.0.sulfur_ppm") == 2_450
+
+    expect measure(petrel, 1, 180_000).int_at("compartments.0.sulfur_ppm") == 2_450
+    expect test_db.rows("select foreign_kg from compartment") == [[some("90000")]]
+    expect measure(petrel, 1, 80_000).int_at("compartments.0.sulfur_ppm") == 4_388
+    expect test_db.rows("select foreign_kg from compartment") == [[some("80000")]]
+  })
+}
+
 // ## What the database refuses, whichever route tries it
 
 // Sends these statements as one transaction, and returns the rule that stopped it, if any did.

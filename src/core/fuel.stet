@@ -4,10 +4,12 @@ import sql { Row }
 
 pub const max_kg = 100_000_000
 pub const max_ppm = 1_000_000
+pub const max_ppb = 1_000_000_000  // One part in this many is less than a kilogram of any cargo.
 
 pub type Kg = Int where 0 <= it <= max_kg
 pub type PositiveKg = Int where 1 <= it <= max_kg
 pub type Ppm = Int where 0 <= it <= max_ppm
+pub type Ppb = Int where 0 <= it <= max_ppb
 pub type Milligrams = Int where 0 <= it <= max_kg * max_ppm
 pub type BatchId = Int
 
@@ -25,9 +27,10 @@ pub data Fuel {
   emptied_ppm: Ppm = 0,          // If there's no fuel, the sulfur content of the last there was.
   batch_id: BatchId? = none,     // The batch that this fuel is delivered as.
   foreign_kg: Kg = 0,            // How much of it didn't come as that batch.
+  unrounded_ppb: Ppb = 0,        // The foreign share before foreign_kg was rounded, if it was.
   loaded_kg: Kg = 0,             // How much was booked as loads of that batch since the last draw.
   traces: Set<BatchId> = Set(),  // Every batch that's in it, however little is left.
-} where sulfur_mg <= kg * max_ppm and foreign_kg + loaded_kg <= kg
+} where sulfur_mg <= kg * max_ppm and foreign_kg <= kg and loaded_kg <= kg
 
 pub Fuel is Row
 
@@ -43,6 +46,16 @@ pub fn Fuel.load_of(batch: Batch, kg: Kg) -> Fuel { Fuel { ..Fuel.of(batch, kg),
 // How much of this fuel is known to be that batch. Only the one that it goes by is counted.
 pub fn Fuel.kg_of(self, batch_id: BatchId?) -> Kg {
   if @batch_id == batch_id { @kg - @foreign_kg } else { 0 }
+}
+
+// The share of the mix that didn't come as the batch that it goes by. The books may be wrong that
+// little or nothing is left, so this outlasts the rounding of `foreign_kg`.
+pub fn Fuel.foreign_ppb(self) -> Ppb {
+  claim result * @kg >= @foreign_kg * max_ppb
+  claim result == @unrounded_ppb or (result - 1) * @kg < @foreign_kg * max_ppb
+
+  if @kg == 0 { return @unrounded_ppb }
+  max(@unrounded_ppb, (@foreign_kg * max_ppb).ceil_div(@kg))
 }
 
 // The same fuel, as part of a cargo that goes by `batch_id`.
@@ -80,21 +93,31 @@ pub fn Fuel.portion(self, kg: Kg) -> Fuel {
     result.foreign_kg * @kg <= @foreign_kg * kg < (result.foreign_kg + 1) * @kg
   }
 
+  claim result.foreign_ppb() == @foreign_ppb()
+
+  unrounded_ppb = @foreign_ppb()
   if kg == 0 {
-    return Fuel { emptied_ppm: @last_ppm(), batch_id: @batch_id, traces: copy @traces }
+    return Fuel {
+      emptied_ppm: @last_ppm(),
+      batch_id: @batch_id,
+      unrounded_ppb,
+      traces: copy @traces,
+    }
   }
 
   // Whole ppm are scaled apart from the rest, since `@sulfur_mg * kg` may not fit in an Int.
   (whole_ppm, rest_mg) = (@sulfur_mg / @kg, @sulfur_mg % @kg)
   sulfur_mg = whole_ppm * kg + (rest_mg * kg).ceil_div(@kg)
-  Fuel { ..copy self, kg, sulfur_mg, foreign_kg: @foreign_kg * kg / @kg, loaded_kg: 0 }
+  foreign_kg = @foreign_kg * kg / @kg
+  Fuel { ..copy self, kg, sulfur_mg, foreign_kg, unrounded_ppb, loaded_kg: 0 }
 }
 
 // Returns this fuel once its loads of `batch` have turned out to be `short_kg` less than was
 // booked. If that would leave it cleaner, it keeps its sulfur content, which only a sample lowers.
 pub fn Fuel.after_short_load(self, batch: Batch, short_kg: Kg) -> Fuel {
   require short_kg <= @loaded_kg
-  claim result.kg == @kg - short_kg and result.foreign_kg == @foreign_kg
+  claim result.kg == @kg - short_kg and result.foreign_kg == min(@foreign_kg, result.kg)
+  claim result.foreign_ppb() >= @foreign_ppb()
   claim result.sulfur_mg * @kg >= @sulfur_mg * result.kg
   claim result.last_ppm() >= @last_ppm()
   claim result.sulfur_mg >= min(@sulfur_mg - short_kg * batch.sulfur_ppm, result.kg * max_ppm)
@@ -104,7 +127,7 @@ pub fn Fuel.after_short_load(self, batch: Batch, short_kg: Kg) -> Fuel {
   Fuel {
     ..copy rest,
     sulfur_mg: max(rest.sulfur_mg, unloaded_mg),
-    foreign_kg: @foreign_kg,
+    foreign_kg: min(@foreign_kg, rest.kg),
     loaded_kg: @loaded_kg - short_kg,
   }
 }

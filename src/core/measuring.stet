@@ -1,6 +1,6 @@
 // What a crew's measurement says about the fuel in a compartment.
 import json { Json }
-import ./fuel { Batch, BatchId, Fuel, Kg, Ppm }
+import ./fuel { Batch, BatchId, Fuel, Kg, Ppb, Ppm, max_ppb }
 
 pub data Measurement {
   kg: Kg,
@@ -49,12 +49,22 @@ pub fn after_measuring(known: Fuel, found: Measurement, batches: [Batch]) -> Fue
 
   // If a load came short, all of the leftover and its sulfur are still there.
   claim if result is some(now) and known.kg - known.loaded_kg <= now.kg < known.kg {
-    (now.batch_id != known.batch_id or now.foreign_kg == known.foreign_kg)
+    (now.batch_id != known.batch_id or now.foreign_kg == min(known.foreign_kg, now.kg))
       and (found.sulfur_ppm is not none or any batch in batches {
         batch.id == known.batch_id
           and now.sulfur_mg
             >= min(known.sulfur_mg - (known.kg - now.kg) * batch.sulfur_ppm, now.kg * fuel.max_ppm)
       })
+  }
+
+  // If no batch is named and no load came short, it's the same mix, even if the books were empty.
+  claim if result is some(now) and found.batch_id is none {
+    if known.loaded_kg > 0 and now.kg < known.kg {
+      now.foreign_ppb() >= known.foreign_ppb()
+    } else {
+      now.foreign_ppb() == known.foreign_ppb()
+        and (now.kg == known.kg or now.foreign_kg == now.kg * known.foreign_ppb() / max_ppb)
+    }
   }
 
   // Measuring the same fuel again changes nothing, even if the crew names the batch that it goes
@@ -92,20 +102,37 @@ pub fn after_measuring(known: Fuel, found: Measurement, batches: [Batch]) -> Fue
   prove aboard.sulfur_mg * known.kg >= known.sulfur_mg * aboard.kg
   prove if found.sulfur_ppm is none and aboard.kg == found.kg { sulfur_mg >= aboard.sulfur_mg }
 
-  // A crew that names another batch says that all of the fuel is that one. Otherwise only what the
-  // books don't explain is taken to be the batch that it goes by.
-  foreign_kg = if batch_id == known.batch_id {
-    aboard.portion(min(found.kg, aboard.kg)).foreign_kg
-  } else {
-    0
-  }
+  (foreign_kg, unrounded_ppb) = foreign_part(aboard, found)
 
   // A later measurement may correct this one, unless it has settled what the fuel is.
   is_settled = aboard.loaded_kg == 0 or batch_id != known.batch_id or found.sulfur_ppm is not none
   loaded_kg = if is_settled { 0 } else { aboard.loaded_kg + found.kg - aboard.kg }
 
   emptied_ppm = if found.kg == 0 { found.sulfur_ppm else aboard.last_ppm() } else { 0 }
-  Fuel { kg: found.kg, sulfur_mg, emptied_ppm, batch_id, foreign_kg, loaded_kg, traces }
+  Fuel {
+    kg: found.kg,
+    sulfur_mg,
+    emptied_ppm,
+    batch_id,
+    foreign_kg,
+    unrounded_ppb,
+    loaded_kg,
+    traces,
+  }
+}
+
+// How much of the fuel that was found is other batches, and their share before that was rounded.
+fn foreign_part(known: Fuel, found: Measurement) -> (Kg, Ppb) {
+  share_ppb = known.foreign_ppb()
+  if found.batch_id is none and found.kg != known.kg {
+    return (found.kg * share_ppb / max_ppb, share_ppb)
+  }
+
+  // A name is taken on trust. Another batch's covers all of the fuel, and the same batch's covers
+  // what the books don't explain.
+  if found.batch_id is not none and found.batch_id != known.batch_id { return (0, 0) }
+  if found.kg > known.kg { return (known.foreign_kg, 0) }
+  (known.portion(found.kg).foreign_kg, share_ppb)
 }
 
 // A mistaken measurement and its correction can't lower the sulfur content between them either.
@@ -122,18 +149,29 @@ pub proof fn stays_as_dirty(
   }
 }
 
-// Nor can they raise the share of the batch that the fuel goes by, beyond a kilogram of rounding.
-pub proof fn stays_as_mixed(
-  known: Fuel,
-  first: Measurement,
-  second: Measurement,
-  batches: [Batch],
-) {
-  require first.batch_id is none, second.batch_id is none, known.kg > 0
-  claim if after_measuring(known, first, batches) is some(between)
-      and after_measuring(between, second, batches) is some(now) {
-    (now.foreign_kg + 1) * known.kg > known.foreign_kg * now.kg
+// Readings that name no batch never raise the share of the batch that the fuel went by at `start`,
+// beyond a kilogram of rounding. Each leaves what the next requires, so that covers any number.
+pub proof fn stays_as_mixed(start: Fuel, known: Fuel, found: Measurement, batches: [Batch]) {
+  require found.batch_id is none, start.kg > 0
+  require identical(known, start) or is_as_mixed(known, start)
+  claim if after_measuring(known, found, batches) is some(now) { is_as_mixed(now, start) }
+
+  // The reading either keeps the foreign fuel that was there, or works it out from the share.
+  now = after_measuring(known, found, batches) else return
+  prove start.foreign_ppb() * start.kg >= start.foreign_kg * max_ppb
+  if now.kg <= known.kg and now.foreign_kg >= known.foreign_kg {
+    prove start.foreign_kg * now.kg <= start.foreign_kg * known.kg
+  } else {
+    prove (now.foreign_kg + 1) * max_ppb > now.kg * known.foreign_ppb()
+    prove (now.foreign_kg + 1) * max_ppb > now.kg * start.foreign_ppb()
+    prove (now.foreign_kg + 1) * max_ppb * start.kg > now.kg * start.foreign_ppb() * start.kg
   }
+}
+
+spec fn is_as_mixed(now: Fuel, start: Fuel) -> Bool {
+  now.batch_id == start.batch_id
+    and now.foreign_ppb() >= start.foreign_ppb()
+    and (now.foreign_kg + 1) * start.kg > start.foreign_kg * now.kg
 }
 
 // The sulfur to assume of fuel that the books don't explain. It may be the mix that was there, or

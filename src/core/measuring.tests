@@ -30,8 +30,14 @@ test "a sample settles the sulfur content, and leaves the traces" {
 test "foreign fuel stays on the books until the crew names another batch" {
   named: BatchId? = each(none, some(light.id))
   expect measure(mix(), 5_000, named).foreign_kg == 500
-  expect measure(mix(), 20_000, named).foreign_kg == 1_000
+  expect measure(mix(), 20_000, named).foreign_kg == if named is none { 2_000 } else { 1_000 }
   expect measure(mix(), 10_000, heavy.id).foreign_kg == 0
+}
+
+test "a name sets the mix that later readings find more of" {
+  expect measure(measure(mix(), each(5_000, 1, 0), light.id), 20_000).foreign_kg == 2_000
+  expect measure(measure(mix(), 20_000, light.id), 40_000).foreign_kg == 2_000
+  expect measure(measure(mix(), each(5_000, 0), heavy.id), 20_000).foreign_kg == 0
 }
 
 test "a short load can be measured more than once, until fuel is drawn" {
