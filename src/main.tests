@@ -653,6 +653,48 @@ test "a surplus after a load is more of the mix, and its sulfur is still counted
   })
 }
 
+// ## Corrections
+
+data Loaded { petrel: Text, plan_id: Int }
+
+// 298 t at 900 ppm has been loaded on 2 t at 30,000, and is still to be delivered.
+fn set_up_loaded_barge() -> Loaded {
+  petrel = add_wide_barge(1)
+  (light, heavy) = (add_batch("light", 900), add_batch("heavy", 30_000))
+  _ = measure(petrel, 1, 2_000, heavy)
+  plan_id = ask_plan(petrel, [add_order(light, 298_000, 1_500)]).int_at("id")
+  expect finish(plan_id, 1).int_at("steps.0.sulfur_ppm") == 1_094
+  Loaded { petrel, plan_id }
+}
+
+fn latest_line(barge_path: Str) -> Int { admin().get("{barge_path}/logbook").int_at("items.0.id") }
+
+fn correct(barge_path: Str, number: Int, line: Int, kg: Int, batch_id: Int? = none) -> Reply {
+  body = json.object().put("kg", kg).put("batch_id", batch_id).put("corrects", line).finish()
+  admin().post("{barge_path}/compartments/{number}/measurements", body)
+}
+
+test "a dropped digit after loading is corrected, and the trip goes on" {
+  with_server(() => {
+    Loaded { petrel, plan_id } = set_up_loaded_barge()
+    (mistaken_kg, mistaken_ppm) = each((30_000, 2_840), (300, 30_000))
+    expect measure(petrel, 1, mistaken_kg).int_at("compartments.0.sulfur_ppm") == mistaken_ppm
+    expect admin().get("/plans/{plan_id}").text_at("status") == "stale"
+
+    corrected = correct(petrel, 1, latest_line(petrel), 300_000)
+    expect corrected.status() == 200 and corrected.int_at("total_kg") == 300_000
+    expect corrected.int_at("compartments.0.sulfur_ppm") == 1_094
+    expect admin().get("/plans/{plan_id}").text_at("status") == "open"
+
+    logbook = admin().get("{petrel}/logbook")
+    for at, (event, kg) in [("corrected", 300_000), ("measured", mistaken_kg)] {
+      expect logbook.text_at("items.{at}.event") == event and logbook.int_at("items.{at}.kg") == kg
+    }
+
+    expect finish(plan_id, 2).text_at("status") == "done"
+  })
+}
+
 // ## What the database refuses, whichever route tries it
 
 // Sends these statements as one transaction, and returns the rule that stopped it, if any did.
