@@ -1,5 +1,5 @@
 // These tests run the real server beside an empty database, on a simulated network and clock.
-import json
+import json { Json }
 import keys { FakeKeys }
 import random { Rng }
 import sql
@@ -692,6 +692,104 @@ test "a dropped digit after loading is corrected, and the trip goes on" {
     }
 
     expect finish(plan_id, 2).text_at("status") == "done"
+  })
+}
+
+data Entered is Json { kg: Int, batch_id: Int?, sulfur_ppm: Int?, corrects: Int? = none }
+
+fn enter(barge_path: Str, number: Int, entered: Entered) -> Reply {
+  admin().post("{barge_path}/compartments/{number}/measurements", json.encode(entered))
+}
+
+// Two barges that are treated alike, except that only the first one's crew makes mistakes.
+type Twins { rng: Rng, outcomes: Set<Text> = Set() }
+
+const careless: Str = "/barges/1"
+const careful: Str = "/barges/2"
+
+// Everything that's saved about a barge's fuel, including what no reply shows.
+fn saved_fuel(barge_id: Int) -> List<List<Text?>> {
+  test_db.rows("""
+    select (to_jsonb(compartment) - 'barge_id')::text, total_kg
+    from compartment join barge on barge.id = barge_id where barge_id = {barge_id} order by number
+    """)
+}
+
+fn Twins.any_reading(edit self) -> Entered {
+  kg = [0, 1, 3_000, 30_000, 60_000, 400_001][@rng.below(6)]
+  batch_id = if @rng.chance(0.4) { some(@rng.between(1, 3)) } else { none }
+  sulfur_ppm = if @rng.chance(0.2) { some(@rng.below(40_000)) } else { none }
+  Entered { kg, batch_id, sulfur_ppm }
+}
+
+fn Twins.work(edit self, number: Int) {
+  (job, batch_id, kg) = (@rng.below(5), @rng.between(1, 3), @rng.between(1, 50_000))
+  for path in [careless, careful] {
+    match job {
+      0 => _ = admin().post("{path}/compartments/{number}/cleanings", "")
+      1 => _ = transfer(admin(), path, 3 - number, number, kg / 10 + 1)
+      else => {
+        plan = ask_plan(path, [add_order(batch_id, kg, 1_000_000)])
+        if plan.status() == 409 { continue }
+        _ = (finish(plan.int_at("id"), 1), admin().post("/plans/{plan.int_at("id")}/cancel", ""))
+      }
+    }
+  }
+}
+
+// Between a mistake and its correction, batches are retested and the other compartment is measured.
+fn Twins.wait(edit self, number: Int) {
+  for _ in 0..@rng.below(3) {
+    body = json.object().put("sulfur_ppm", @rng.below(30_000)).finish()
+    expect admin().put("/batches/{@rng.between(1, 3)}/sulfur", body).status() == 200
+  }
+
+  if @rng.chance(0.3) {
+    other = @any_reading()
+    for path in [careless, careful] { _ = enter(path, 3 - number, other) }
+  }
+}
+
+fn Twins.slip_and_correct(edit self, number: Int) {
+  var corrects: Int? = none
+  for _ in 0..@rng.between(1, 3) {
+    if enter(careless, number, Entered { ..@any_reading(), corrects }).status() == 200 {
+      corrects = latest_line(careless)
+    }
+
+    @wait(number)
+  }
+
+  // The correction is refused just when the right measurement is, and then the crew tries again.
+  loop {
+    (right, before) = (@any_reading(), saved_fuel(1))
+    expected = enter(careful, number, right)
+    reply = enter(careless, number, Entered { ..copy right, corrects })
+    expect reply.status() == expected.status()
+    if corrects is not none {
+      @outcomes.add(if reply.status() == 200 { "corrected" } else { reply.text_at("code") })
+    }
+
+    if reply.status() == 200 { return }
+    expect reply.body == expected.body and saved_fuel(1) == before
+  }
+}
+
+test "after any mistakes are corrected, the books are as if only the right reading was entered" {
+  set_time_limit(5m)
+  seed = each(0..3)
+  with_server(() => {
+    var twins = Twins { rng: random.new(seed) }
+    for name in ["Careless", "Careful"] { _ = add_wide_barge(2, name: name) }
+    for ppm in [900, 4_000, 30_000] { _ = add_batch("batch {ppm}", ppm) }
+    for _ in 0..40 {
+      number = twins.rng.between(1, 2)
+      twins.work(number)
+      twins.slip_and_correct(number)
+      expect saved_fuel(1) == saved_fuel(2)
+    }
+
+    expect twins.outcomes.keys().sorted() == ["corrected", "needs_batch", "over_capacity"]
   })
 }
 
