@@ -38,6 +38,8 @@
    as the pump could reach of the rest.
 8. Readings that name no batch and correct nothing, however wrong, never raise the share of the batch
    that a compartment goes by, beyond a kilogram of rounding.
+9. After a correction, the compartment and the barge's total are as if only the right measurement had
+   been entered.
 
 ## Other rules that a user would notice
 - Sulfur is rounded up, to a milligram on the books and to a whole ppm in replies.
@@ -67,8 +69,11 @@
   it finds, it prefers those that use fuel aboard, mix less, use fewer compartments and stay level.
 - A barge has one open plan at a time, and an order is on one at most. An order that's on a plan can't
   be canceled until that plan is.
-- A stale plan is open again if what made it stale is corrected. Sulfur that was raised by mistake, even
-  by measuring a load as too short, takes a sample.
+- A stale plan is open again if what made it stale is corrected. Sulfur that a mistaken measurement raised
+  takes a correction of that line, or a sample once it's too late for that.
+- A measurement that was entered before the service had corrections can't be corrected.
+- A correction that gives the wrong line gets `not_correctable`, even if it's also over capacity. If the
+  mistaken line was a clean compartment's first, a correction that finds fuel has to name its batch again.
 - A step is booked at its planned kilograms. If the real amount differed, the crew measures the
   compartment before any more is pumped out of it. What's missing after a load is taken off that load,
   so all of the leftover is still there. Once fuel has been drawn or sampled, it's taken off the whole mix.

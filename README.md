@@ -7,7 +7,7 @@ loads and deliveries around leftovers, incompatible batches and balance.
 It needs Postgres 14 or later. `stet build` writes tmp/main, which creates its own tables in the
 database that `DATABASE_URL` names. If that isn't set, kit/bin/with-database starts one to try it on.
 `HOST` and `PORT` default to 127.0.0.1 and 8080. Stop any build from before the migration
-`record_foreign_share` before you start this one, since it doesn't keep all of the books up to date.
+`record_unmeasured_fuel` before you start this one, since it doesn't keep all of the books up to date.
 
     export ADMIN_TOKEN=$(openssl rand -hex 16)
     stet build
@@ -44,7 +44,7 @@ Compartments are numbered from 1. `imbalance_kg` is starboard less port.
 | terminal | `POST /batches` | `name`, `sulfur_ppm` |
 | terminal | `PUT /batches/:id/sulfur` | `sulfur_ppm` |
 | terminal | `PUT` or `DELETE /batches/:id/incompatible/:other` | |
-| crew | `POST /barges/:id/compartments/:number/measurements` | `kg`, and optionally `batch_id` and a sample's `sulfur_ppm` |
+| crew | `POST /barges/:id/compartments/:number/measurements` | `kg`, and optionally `batch_id`, a sample's `sulfur_ppm` and `corrects` |
 | crew | `POST /barges/:id/compartments/:number/cleanings` | Leaves it empty, with no traces |
 | crew | `POST /barges/:id/transfers` | `from`, `to`, `kg` |
 | crew | `POST /plans/:id/steps/:number/done` | Steps are done in order, and move the fuel on the books |
@@ -62,6 +62,15 @@ gets 409, with an `error` sentence and a `code`.
 If a measurement names no batch, fuel that the books don't explain is more of the same mix. To record a
 load that was made without a plan, give its `batch_id`. That name is taken on trust: nothing checks it,
 and fuel that's named as a batch can be delivered as that batch.
+
+To mend a slip, measure again with `corrects`, the `id` of the mistaken line in the logbook.
+- The books become what they'd be if only this measurement had been entered, now. The mistaken one's
+  sample, its batch's name and any trace that only it added are undone. A rise in a batch's sulfur since
+  then still counts.
+- The line has to be that compartment's latest, and a measurement or a correction. Any other `id` gets
+  `not_correctable`. Correcting a correction replaces it, and doesn't bring back the first mistake.
+- A correction may be refused as any measurement may, and then nothing changes.
+- The logbook keeps the mistaken line, and gains one with the event `corrected`.
 
 ## Plans
 - A compartment takes one batch on a trip, and may serve several orders. An order may be split, and
@@ -97,12 +106,12 @@ shown or followed. It's proved that in one that passes, for the barge, orders an
   reach, loses no sulfur and no trace, and mixes no incompatible batches. What moves and what stays each
   have at least the source's sulfur content. It turns no fuel into another batch, beyond a kilogram of
   rounding. It ends within the balance limit, or no further out than it began.
-- A measurement never loses a trace, and can't lower the sulfur content of the fuel on the books without
-  a sample, even by finding the compartment empty and then correcting that. A sample is booked as it was
+- A measurement that corrects nothing never loses a trace, and can't lower the sulfur content of the fuel on the books without
+  a sample, even by finding the compartment empty and then measuring again. A sample is booked as it was
   given. Without one, fuel that the books don't explain is no cleaner than the batch that it goes by, and
   a load that came short keeps all of its leftover's sulfur. Counting the loads since the last draw,
   which that relies on, is only tested.
-- Readings that name no batch, however many and however wrong, never raise the share of the batch that a
+- Readings that name no batch and correct nothing, however many and however wrong, never raise the share of the batch that a
   compartment goes by, beyond a kilogram of rounding. Unless a load came short, they leave the same mix.
 - A correction to a batch's sulfur changes only the sulfur, and only of fuel with a trace of that batch.
   It adds enough whatever that batch's share is, and no more than if all of the fuel were that batch.
@@ -117,6 +126,9 @@ functions. Only those are given a crew's access to compartments, or a scheduler'
   aboard or ordered, including traces.
 - What a measurement, a transfer or a step saves in a compartment is the core's result for it. A
   measurement's is worked out from the batches that were read for all of its traces.
+- A measurement sets aside the fuel that it was worked out from. A correction is worked out as a
+  measurement is, from what was read back for that compartment, and sets the same fuel aside again.
+  No other event sets any aside.
 
 It's also proved that the transfer route books no change to the barge's total, and that the route for a
 step books just that step's kilograms, once. Neither a transfer nor a measurement saves a cleaning,
@@ -139,11 +151,13 @@ statement does.
   plans on larger ones, including those that halve every order over pairs of compartments.
 - That a new plan has one batch in a compartment, loads no extra fuel and keeps the ships in order.
 - What each statement reads and saves, such as the orders' limits, the marks among some batches, and the
-  compartments that a correction reaches. So is turning a plan's rows into a sequence and back. A model
+  compartments that a batch's new sulfur reaches. So is turning a plan's rows into a sequence and back. A model
   that follows each batch's share of each compartment is held against the server's books.
 - That the books have no less sulfur than the fuel, and no more of a batch, through a run of loads and
   deliveries that differ from their plan, wrong measurements and samples. That takes a measurement after
   each step that differed.
 - How a measurement that names a batch counts the batches.
+- Which line can be corrected, and that a rise in sulfur reaches the fuel that was set aside. A barge whose
+  crew makes mistakes and corrects them is held against a twin whose crew makes none.
 - The figures in replies, which obstacle the outlook names, roles, and the outcome of races, retries
   and crashes.

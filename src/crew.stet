@@ -1,5 +1,6 @@
 // Crews record what they measure and clean, and move fuel between compartments.
 import error
+import format
 import json { Json }
 import sql { Row }
 import server/db { Page, Tx }
@@ -28,24 +29,42 @@ fn position(barge: Barge, number: Int) -> Size {
   number - 1
 }
 
+// `corrects` is the id of a mistaken measurement's line in the logbook.
+data Reading is Json { found: format.Flat<Measurement>, corrects: Int? }
+
 // A measurement reports a fact, so it's accepted even if it leaves the barge out of balance.
-fn measure(crew: Crew, edit tx: Tx, id: Int, number: Int, found: Measurement) -> BargeView {
-  claim before fleet.save_fuel(_, _, _, _, _, event) { event == :measured }
+fn measure(crew: Crew, edit tx: Tx, id: Int, number: Int, reading: Reading) -> BargeView {
+  claim before fleet.save_fuel(_, _, _, _, _, event, _) {
+    event == if reading.corrects is none { :measured } else { :corrected }
+  }
 
   before = fleet.find(edit tx, id)
   at = position(before, number)
-  known = before.compartments[at]
-  if found.kg > known.capacity_kg {
-    fail error.conflict("the compartment only holds {known.capacity_kg} kg", code: "over_capacity")
+  (compartment, found) = (before.compartments[at], reading.found.value)
+  known = if reading.corrects is some(line_id) {
+    fleet.find_unmeasured(edit tx, id, at, line_id) else fail error.conflict(
+      "only a measurement that's the compartment's latest line can be corrected",
+      code: "not_correctable",
+    )
+  } else {
+    copy compartment.fuel
   }
 
-  var batch_ids = copy known.fuel.traces
+  if found.kg > compartment.capacity_kg {
+    fail error.conflict(
+      "the compartment only holds {compartment.capacity_kg} kg",
+      code: "over_capacity",
+    )
+  }
+
+  var batch_ids = copy known.traces
   if found.batch_id is some(named) { batch_ids.add(named) }
-  now = measuring.after_measuring(known.fuel, found, fleet.find_batches(edit tx, batch_ids))
+  now = measuring.after_measuring(known, found, fleet.find_batches(edit tx, batch_ids))
     else fail error.conflict("the compartment was clean, so give a batch_id", code: "needs_batch")
 
-  fleet.change_total(edit tx, crew, id, found.kg - known.fuel.kg)
-  fleet.save_fuel(edit tx, crew, id, at, now, :measured)
+  event: Event = if reading.corrects is none { :measured } else { :corrected }
+  fleet.change_total(edit tx, crew, id, found.kg - compartment.fuel.kg)
+  fleet.save_fuel(edit tx, crew, id, at, now, event, known)
   barges.view(edit tx, id)
 }
 
@@ -61,7 +80,9 @@ data Transfer is Json { from: Int, to: Int, kg: PositiveKg }
 
 fn transfer(crew: Crew, edit tx: Tx, id: Int, wanted: Transfer) -> BargeView {
   claim before fleet.change_total(_, _, _, change_kg) { change_kg == 0 }
-  claim before fleet.save_fuel(_, _, _, _, _, event) { event is :transferred_out | :transferred_in }
+  claim before fleet.save_fuel(_, _, _, _, _, event, _) {
+    event is :transferred_out | :transferred_in
+  }
 
   before = fleet.find(edit tx, id)
   (from, to) = (position(before, wanted.from), position(before, wanted.to))

@@ -216,5 +216,10 @@ pub Migrations is db.Schema {
           add constraint loads_are_aboard check (loaded_kg between 0 and kg)
         """,
     ).block_rollback(),
+
+    // If a compartment's latest line is a measurement or a correction, this is its fuel without
+    // that. An older build wouldn't keep it up to date, and can't read a correction's line.
+    db.step("record_unmeasured_fuel", "alter table compartment add column unmeasured jsonb")
+      .block_rollback(),
   ]
 }

@@ -1,6 +1,6 @@
 // Reads barges from the database as the values that src/core works on, and saves their fuel.
 import error
-import json { Json }
+import json { AsText, Json }
 import sql { Row }
 import server/db { Tx }
 import server/row_ids { Id }
@@ -64,17 +64,35 @@ pub fn change_total(edit tx: Tx, crew: Crew, barge_id: Int, change_kg: Int) {
   )
 }
 
-pub type Event = measured | cleaned | transferred_out | transferred_in | loaded | delivered
+pub type Event =
+  | measured
+  | corrected
+  | cleaned
+  | transferred_out
+  | transferred_in
+  | loaded
+  | delivered
+
 pub Event is Json
 pub Event is Row
 
-// Saves what's now in the compartment at position `at`, with a line in the logbook.
-pub fn save_fuel(edit tx: Tx, crew: Crew, barge_id: Int, at: Size, fuel: Fuel, event: Event) {
+// Saves what's now in the compartment at position `at`, with a line in the logbook. That line can
+// be corrected if it has `unmeasured`, which is the fuel that a measurement was worked out from.
+pub fn save_fuel(
+  edit tx: Tx,
+  crew: Crew,
+  barge_id: Int,
+  at: Size,
+  fuel: Fuel,
+  event: Event,
+  unmeasured: Fuel? = none,
+) {
   tx.must_change("""
     update {access.compartments_for_crew(crew)}
     set kg = {fuel.kg}, sulfur_mg = {fuel.sulfur_mg}, emptied_ppm = {fuel.emptied_ppm},
       batch_id = {fuel.batch_id}, foreign_kg = {fuel.foreign_kg}, loaded_kg = {fuel.loaded_kg},
-      unrounded_ppb = {fuel.unrounded_ppb}, traces = {fuel.traces}::int8[]
+      unrounded_ppb = {fuel.unrounded_ppb}, traces = {fuel.traces}::int8[],
+      unmeasured = {unmeasured.map(known => AsText(known))}
     where barge_id = {barge_id} and number = {at + 1}
     """)
   tx.execute("""
@@ -84,9 +102,22 @@ pub fn save_fuel(edit tx: Tx, crew: Crew, barge_id: Int, at: Size, fuel: Fuel, e
     """)
 }
 
-data Cargo is Row { barge_id: Int, number: Int, fuel: Fuel }
+data Cargo is Row { barge_id: Int, number: Int, fuel: Fuel, unmeasured: AsText<Fuel>? }
 
-// Corrects every compartment that has a trace of `batch`, on every barge.
+// Returns what the compartment at position `at` would hold without the logbook's line `line_id`, if
+// that's its latest and can be corrected.
+pub fn find_unmeasured(edit tx: Tx, barge_id: Int, at: Size, line_id: Int) -> Fuel? {
+  cargo = try tx.one<Cargo>("""
+    select * from {access.compartments()}
+    where barge_id = {barge_id} and number = {at + 1} and {line_id} = (
+      select max(logbook.id) from {access.logbook()}
+      where logbook.barge_id = {barge_id} and logbook.compartment = {at + 1})
+    """)
+  cargo.unmeasured.map(saved => saved.value)
+}
+
+// Corrects every compartment that has a trace of `batch`, on every barge. It also corrects their
+// unmeasured fuel, so that the rise outlasts a measurement's correction.
 pub fn correct_sulfur(edit tx: Tx, terminal: Terminal, batch: Batch, sulfur_ppm: Ppm) {
   cargoes = tx.all<Cargo>(
     "select * from {access.compartments()} where {batch.id} = any(traces) order by barge_id, number"
@@ -94,10 +125,13 @@ pub fn correct_sulfur(edit tx: Tx, terminal: Terminal, batch: Batch, sulfur_ppm:
 
   for cargo in cargoes {
     corrected = cargo.fuel.after_correction(batch, sulfur_ppm)
-    if corrected == cargo.fuel { continue }
+    unmeasured =
+      cargo.unmeasured.map(saved => AsText(saved.value.after_correction(batch, sulfur_ppm)))
+    if corrected == cargo.fuel and unmeasured == cargo.unmeasured { continue }
     tx.must_change("""
       update {access.compartments_for_terminal(terminal)}
-      set sulfur_mg = {corrected.sulfur_mg}, emptied_ppm = {corrected.emptied_ppm}
+      set sulfur_mg = {corrected.sulfur_mg}, emptied_ppm = {corrected.emptied_ppm},
+        unmeasured = {unmeasured}
       where barge_id = {cargo.barge_id} and number = {cargo.number}
       """)
   }

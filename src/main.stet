@@ -29,17 +29,25 @@ import ./plan_rows
 // ## What every route has to do, including those that are added later
 
 // What's saved in a compartment is what src/core made of that barge, in the same transaction.
-claim before fleet.save_fuel(_, _, barge_id, at, fuel, event) inside db.change {
+claim before fleet.save_fuel(_, _, barge_id, at, fuel, event, unmeasured) inside db.change {
   match event {
     :transferred_out | :transferred_in => is_transferred(barge_id, at, fuel, event)
     :loaded | :delivered => is_next_step(barge_id, at, fuel)
-    :measured => is_measured(barge_id, at, fuel)
+    :measured =>
+      unmeasured is some(known) and is_measured(known, fuel) and is_aboard(barge_id, at, known)
+    :corrected =>
+      unmeasured is some(known) and is_measured(known, fuel) and is_unmeasured(barge_id, at, known)
     :cleaned => fuel.kg == 0
   }
 }
 
+// Nothing else can be corrected.
+claim before fleet.save_fuel(_, _, _, _, _, event, unmeasured) inside db.change {
+  unmeasured is none or event is :measured | :corrected
+}
+
 // It's saved with the barge locked.
-claim before fleet.save_fuel(_, _, barge_id, _, _, _) inside db.change {
+claim before fleet.save_fuel(_, _, barge_id, _, _, _, _) inside db.change {
   any fleet.change_total(_, _, id, _) returned _ { id == barge_id }
 }
 
@@ -79,15 +87,25 @@ spec fn is_next_step(barge_id: Int, at: Int, fuel: Fuel) -> Bool {
   }
 }
 
-spec fn is_measured(barge_id: Int, at: Int, fuel: Fuel) -> Bool {
-  any measuring.after_measuring(known, found, given) returned now {
-    identical(now, some(fuel))
+spec fn is_measured(known: Fuel, fuel: Fuel) -> Bool {
+  any measuring.after_measuring(before, found, given) returned now {
+    identical(before, known)
+      and identical(now, some(fuel))
       and (any fleet.find_batches(_, ids) returned read_batches {
         read_batches == given
           and ids.has_all(known.traces)
           and (if found.batch_id is some(named) { ids.has(named) })
       })
-      and any fleet.find(_, id) returned before { id == barge_id and holds(before, at, known) }
+  }
+}
+
+spec fn is_aboard(barge_id: Int, at: Int, fuel: Fuel) -> Bool {
+  any fleet.find(_, id) returned found { id == barge_id and holds(found, at, fuel) }
+}
+
+spec fn is_unmeasured(barge_id: Int, at: Int, fuel: Fuel) -> Bool {
+  any fleet.find_unmeasured(_, id, position, _) returned found {
+    id == barge_id and position == at and identical(found, some(fuel))
   }
 }
 

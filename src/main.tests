@@ -695,6 +695,137 @@ test "a dropped digit after loading is corrected, and the trip goes on" {
   })
 }
 
+test "a correction can be corrected, and a reading that corrects nothing lowers no sulfur" {
+  with_server(() => {
+    petrel = set_up_loaded_barge().petrel
+    _ = measure(petrel, 1, 30_000)
+    if each(true, false) {
+      expect correct(petrel, 1, latest_line(petrel), 300_000).status() == 200
+      again = correct(petrel, 1, latest_line(petrel), 200_000)
+      expect again.int_at("compartments.0.sulfur_ppm") == 1_191
+    } else {
+      expect measure(petrel, 1, 300_000).int_at("compartments.0.sulfur_ppm") == 2_840
+    }
+  })
+}
+
+// Expects this correction to be refused, and to change neither the barge nor its logbook.
+fn expect_uncorrected(barge_path: Str, number: Int, line: Int, kg: Int, code: Str) {
+  paths = ["{barge_path}", "{barge_path}/logbook"]
+  before = paths.map(path => admin().get(path).body)
+  expect is_refused(correct(barge_path, number, line, kg), code)
+  expect paths.map(path => admin().get(path).body) == before
+}
+
+test "a correction that's refused changes nothing" {
+  with_server(() => {
+    petrel = set_up_loaded_barge().petrel
+    expect_uncorrected(petrel, 1, latest_line(petrel), 300_000, "not_correctable")
+
+    _ = measure(petrel, 1, 30_000)
+    mistaken = latest_line(petrel)
+    expect correct(petrel, 1, mistaken, 300_000).status() == 200
+    for line in [mistaken, 99, 0, -1, Int.max_value()] {
+      expect_uncorrected(petrel, 1, line, 300_000, "not_correctable")
+    }
+
+    expect_uncorrected(petrel, 1, latest_line(petrel), 400_001, "over_capacity")
+    expect correct(petrel, 1, latest_line(petrel), 300_000, batch_id: 99).status() == 404
+    expect correct(petrel, 1, latest_line(petrel), 400_000).status() == 200
+  })
+}
+
+test "a line is corrected only in its own compartment, and until anything else is done there" {
+  with_server(() => {
+    (petrel, skua) = (add_wide_barge(2), add_wide_barge(1, name: "Skua"))
+    light = add_batch("light", 900)
+    _ = (measure(skua, 1, 9_000, light), measure(petrel, 2, 9_000, light))
+    _ = measure(petrel, 1, 9_000, light)
+    line = latest_line(petrel)
+    expect_uncorrected(petrel, 2, line, 8_000, "not_correctable")
+    expect_uncorrected(skua, 1, line, 8_000, "not_correctable")
+
+    _ = match each("clean", "pump out", "pump in", "deliver") {
+      "clean" => admin().post("{petrel}/compartments/1/cleanings", "")
+      "pump out" => transfer(admin(), petrel, 1, 2, 100)
+      "pump in" => transfer(admin(), petrel, 2, 1, 100)
+      else => {
+        id = ask_plan(petrel, [add_order(light, 14_000, 900)]).int_at("id")
+        _ = finish(id, 1)
+        finish(id, 2)
+      }
+    }
+
+    for id in line..=latest_line(petrel) {
+      expect_uncorrected(petrel, 1, id, 8_000, "not_correctable")
+    }
+  })
+}
+
+test "a correction undoes a mistaken name and its trace, but not a rise in sulfur since" {
+  with_server(() => {
+    petrel = add_wide_barge(1)
+    (light, heavy) = (add_batch("light", 900), add_batch("heavy", 30_000))
+    _ = (mark(light, heavy), measure(petrel, 1, 300_000, light))
+    expect measure(petrel, 1, 2_000, heavy).json_at("compartments.0.is_quarantined") == "true"
+
+    // A rise can't show in fuel that's booked as all sulfur, and it still counts.
+    if each(false, true) {
+      body = Entered {
+        kg: 2_000,
+        batch_id: heavy,
+        sulfur_ppm: 1_000_000,
+        corrects: latest_line(petrel),
+      }
+
+      expect enter(petrel, 1, body).status() == 200
+    }
+
+    expect admin().put("/batches/{light}/sulfur", `{"sulfur_ppm":1000}`).status() == 200
+    shown = correct(petrel, 1, latest_line(petrel), 300_000)
+    expect shown.int_at("compartments.0.batch_id") == light
+    expect shown.json_at("compartments.0.traces") == "[{light}]"
+    expect shown.int_at("compartments.0.sulfur_ppm") == 1_000
+    expect shown.json_at("compartments.0.is_quarantined") == "false"
+  })
+}
+
+test "of two corrections of one line at once, one is refused, and a rise at that time counts" {
+  with_server(() => {
+    (petrel, light) = (add_wide_barge(1), add_batch("light", 900))
+    _ = (measure(petrel, 1, 300_000, light), measure(petrel, 1, 30_000))
+    line = latest_line(petrel)
+    statuses = tasks.map_index(3, i => match i {
+      0 => admin().put("/batches/{light}/sulfur", `{"sulfur_ppm":1000}`).status()
+      else => correct(petrel, 1, line, 100_000 * i).status()
+    })
+
+    expect statuses == [200, 200, 409] or statuses == [200, 409, 200]
+    shown = admin().get(petrel)
+    expect shown.int_at("total_kg") == if statuses[1] == 200 { 100_000 } else { 200_000 }
+    expect shown.int_at("compartments.0.sulfur_ppm") == 1_000
+  })
+}
+
+// 69 t was measured, of which 49 t is another batch, by a build that had no corrections.
+const measured_before: Sql = """
+  insert into batch (name, sulfur_ppm) values ('light', 900), ('blend', 4000);
+  with added as (insert into barge (name, balance_limit_kg, total_kg) values ('Petrel', 20000, 69000))
+  insert into compartment values (1, 1, 'center', 400000, 2000, 69000, 214000000, 1, array[1, 2], 49000);
+  insert into logbook (barge_id, compartment, event, kg, sulfur_ppm, account_id)
+    values (1, 1, 'measured', 69000, 3102, 1)
+  """
+
+test "an older build's measurement can't be corrected, and its mix is kept" {
+  steps = database.Migrations.steps[..19]
+  test_db.run(main, steps, inserts: [measured_before], () => {
+    expect_uncorrected(only_barge, 1, 1, 60_000, "not_correctable")
+    expect measure(only_barge, 1, 1).status() == 200
+    expect correct(only_barge, 1, 2, 138_000).status() == 200
+    expect test_db.rows("select foreign_kg from compartment") == [[some("98000")]]
+  })
+}
+
 data Entered is Json { kg: Int, batch_id: Int?, sulfur_ppm: Int?, corrects: Int? = none }
 
 fn enter(barge_path: Str, number: Int, entered: Entered) -> Reply {

@@ -1,5 +1,6 @@
 // What's in a compartment, and what mixing does to it. Sulfur is kept as a mass, since 1 ppm is
 // 1 mg in each kg. Mixing is then exact, however many steps a load takes.
+import json { Json }
 import sql { Row }
 
 pub const max_kg = 100_000_000
@@ -32,6 +33,7 @@ pub data Fuel {
   traces: Set<BatchId> = Set(),  // Every batch that's in it, however little is left.
 } where sulfur_mg <= kg * max_ppm and foreign_kg <= kg and loaded_kg <= kg
 
+pub Fuel is Json
 pub Fuel is Row
 
 pub fn Fuel.of(batch: Batch, kg: Kg) -> Fuel {
