@@ -6,7 +6,7 @@
   So it's accepted, and the compartment is quarantined: nothing is pumped in or out until the crew
   records a cleaning.
 - **When does a leftover stop counting?** Only at a cleaning. A compartment keeps a trace of every
-  batch that it has held since, even if it's measured as empty.
+  batch that it has held since, even if it's pumped dry or measured as empty.
 - **Who chooses an order's batch?** The scheduler does, and the service chooses the compartments.
   The terminal's stock of a batch isn't tracked.
 - **What is balance?** The difference in kilograms between the fuel to port and to starboard. Center
@@ -40,6 +40,7 @@
    that a compartment goes by, beyond a kilogram of rounding.
 9. After a correction, the compartment and the barge's total are as if only the right measurement had
    been entered.
+10. Only a cleaning ends a trace, except one that a corrected measurement alone had added.
 
 ## Other rules that a user would notice
 - Sulfur is rounded up, to a milligram on the books and to a whole ppm in replies.

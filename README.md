@@ -129,10 +129,11 @@ functions. Only those are given a crew's access to compartments, or a scheduler'
 - A measurement sets aside the fuel that it was worked out from. A correction is worked out as a
   measurement is, from what was read back for that compartment, and sets the same fuel aside again.
   No other event sets any aside.
+- Only the route for cleanings can save one. A correction keeps every trace of the fuel that was set aside,
+  and any other event keeps every trace that its compartment was read with.
 
 It's also proved that the transfer route books no change to the barge's total, and that the route for a
-step books just that step's kilograms, once. Neither a transfer nor a measurement saves a cleaning,
-which ends a compartment's traces. No proof stops another route from saving one.
+step books just that step's kilograms, once.
 
 These proofs stop at the SQL. They know which function read or saved which values, but not what its
 statement does.

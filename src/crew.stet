@@ -72,7 +72,7 @@ fn clean(crew: Crew, edit tx: Tx, id: Int, number: Int) -> BargeView {
   before = fleet.find(edit tx, id)
   at = position(before, number)
   fleet.change_total(edit tx, crew, id, -before.compartments[at].fuel.kg)
-  fleet.save_fuel(edit tx, crew, id, at, Fuel {}, :cleaned)
+  fleet.save_fuel(edit tx, crew, id, at, Fuel.cleaned(), :cleaned)
   barges.view(edit tx, id)
 }
 

@@ -41,7 +41,18 @@ claim before fleet.save_fuel(_, _, barge_id, at, fuel, event, unmeasured) inside
   }
 }
 
-// Nothing else can be corrected.
+// Only the route for cleanings ends a trace, unless a corrected measurement alone had added it.
+claim before fleet.save_fuel(_, _, barge_id, at, fuel, event, unmeasured) inside db.change {
+  match event {
+    :cleaned => Fuel.cleaned called
+    :corrected => unmeasured is some(known) and fuel.traces.has_all(known.traces)
+    else => keeps_traces(barge_id, at, fuel)
+  }
+}
+
+claim never uses Fuel.cleaned except [crew.clean]
+
+// Only a measurement or a correction can be corrected.
 claim before fleet.save_fuel(_, _, _, _, _, event, unmeasured) inside db.change {
   unmeasured is none or event is :measured | :corrected
 }
@@ -106,6 +117,14 @@ spec fn is_aboard(barge_id: Int, at: Int, fuel: Fuel) -> Bool {
 spec fn is_unmeasured(barge_id: Int, at: Int, fuel: Fuel) -> Bool {
   any fleet.find_unmeasured(_, id, position, _) returned found {
     id == barge_id and position == at and identical(found, some(fuel))
+  }
+}
+
+spec fn keeps_traces(barge_id: Int, at: Int, fuel: Fuel) -> Bool {
+  any fleet.find(_, id) returned found {
+    id == barge_id
+      and found.compartments.get(at) is some(compartment)
+      and fuel.traces.has_all(compartment.fuel.traces)
   }
 }
 

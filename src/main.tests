@@ -530,6 +530,21 @@ test "a load that came short doesn't outweigh its leftover" {
   })
 }
 
+test "a compartment that a delivery empties keeps its trace" {
+  with_server(() => {
+    petrel = add_wide_barge(1, unpumpable_kg: 0)
+    (light, heavy) = (add_batch("light", 900), add_batch("heavy", 30_000))
+    _ = (mark(light, heavy), measure(petrel, 1, 10_000, heavy))
+    id = ask_plan(petrel, [add_order(heavy, 10_000, 35_000)]).int_at("id")
+    expect finish(id, 1).text_at("status") == "done"
+
+    shown = admin().get(petrel)
+    expect shown.int_at("compartments.0.kg") == 0
+    expect shown.json_at("compartments.0.traces") == "[{heavy}]"
+    expect is_refused(ask_plan(petrel, [add_order(light, 10_000, 5_000)]), "no_compartment")
+  })
+}
+
 test "a step that two crews report at once is done once" {
   with_server(() => {
     Harbor { petrel, order, .. } = set_up_harbor()

@@ -94,6 +94,13 @@ fn forecast(remainder: Remainder) -> List<StepView> {
 
 // Carries out the remaining step at `index` on `barge`, which has had the ones before it.
 pub fn perform(edit barge: Barge, remainder: Remainder, index: Size) -> StepView {
+  claim if succeeds {
+    barge.compartments.size == (old barge).compartments.size
+      and every at in 0..barge.compartments.size {
+        barge.compartments[at].fuel.traces.has_all((old barge).compartments[at].fuel.traces)
+      }
+  }
+
   (step, loads, marks) = (remainder.steps[index], remainder.sequence.loads, remainder.trip.marks)
   at = step.compartment - 1
   sulfur_ppm = if index < loads.size {

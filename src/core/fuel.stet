@@ -45,6 +45,9 @@ pub fn Fuel.of(batch: Batch, kg: Kg) -> Fuel {
 // A load is booked at its planned kilograms, so a measurement may yet find that it came short.
 pub fn Fuel.load_of(batch: Batch, kg: Kg) -> Fuel { Fuel { ..Fuel.of(batch, kg), loaded_kg: kg } }
 
+// What a cleaning leaves. A route can't save a cleaning without calling this (src/main.stet).
+pub fn Fuel.cleaned() -> Fuel { Fuel {} }
+
 // How much of this fuel is known to be that batch. Only the one that it goes by is counted.
 pub fn Fuel.kg_of(self, batch_id: BatchId?) -> Kg {
   if @batch_id == batch_id { @kg - @foreign_kg } else { 0 }
