@@ -76,7 +76,8 @@
 - A correction that gives the wrong line gets `not_correctable`, even if it's also over capacity. If the
   mistaken line was a clean compartment's first, a correction that finds fuel has to name its batch again.
 - A step is booked at its planned kilograms. If the real amount differed, the crew measures the
-  compartment before any more is pumped out of it. What's missing after a load is taken off that load,
-  so all of the leftover is still there. Once fuel has been drawn or sampled, it's taken off the whole mix.
+  compartment before any more is pumped out of it. What's missing after a load comes off all of that
+  load's steps, so all of the leftover is still there. Once fuel has been drawn or sampled, it's taken off
+  the whole mix.
 - An order may have a limit that's below its batch's sulfur, since a cleaner leftover can make up for it.
 - A compartment or an order has at most 100,000 t. A barge's compartments can't be changed later.

@@ -530,6 +530,18 @@ test "a load that came short doesn't outweigh its leftover" {
   })
 }
 
+test "what's missing after a load comes off all of its steps" {
+  with_server(() => {
+    Harbor { petrel, order, .. } = set_up_harbor()
+    plan = ask_plan(petrel, [order])
+    expect List.filled_by(3, at => plan.int_at("steps.{at}.kg")) == [20_000, 30_000, 10_000]
+    for number in 1..=3 { expect finish(plan.int_at("id"), number).status() == 200 }
+    for at in 0..2 {
+      expect measure(petrel, at + 1, 15_500).int_at("compartments.{at}.sulfur_ppm") == 1_839
+    }
+  })
+}
+
 test "a compartment that a delivery empties keeps its trace" {
   with_server(() => {
     petrel = add_wide_barge(1, unpumpable_kg: 0)

@@ -48,6 +48,12 @@ test "a transfer keeps the balance, or improves it" {
   expect listing.after_transfer(0, 1, 30_000, []) fails :out_of_balance
 }
 
+test "a load can still turn out short after a transfer onto it" {
+  loaded = tank(:center, Fuel.load_of(light, 9_000))
+  before = pair(holding(:center, each(heavy, light), 5_000), loaded)
+  expect before.after_transfer(0, 1, 1_000, []).compartments[1].fuel.loaded_kg == 9_000
+}
+
 test "small transfers of another batch add up as foreign fuel" {
   before = pair(holding(:center, heavy, 50_000), holding(:center, light, 9_000))
   mix = before.after_transfer(0, 1, 8_000, []).after_transfer(0, 1, 16_000, []).compartments[1].fuel

@@ -10,8 +10,10 @@ type Which = Int where 0 <= it <= 2
 type Amount = Int where 0 <= it <= 40_000
 type Planned = Int where 1 <= it <= 40_000
 
+type Steps = List<Planned> where 1 <= it.size <= 3
+
 type Event =
-  | load(batch: Which, planned_kg: Planned, pumped_kg: Amount)
+  | load(batch: Which, steps_kg: Steps, pumped_kg: Amount)
   | deliver(planned_kg: Planned, pumped_kg: Amount)
   | sample
   | misread(kg: Amount)
@@ -49,7 +51,7 @@ test "the books never have less sulfur, or more of a batch, than is there" (
   events: Events,
 ) {
   (first, first_kg, sampled_ppm) = leftover
-  var barge = Barge { balance_limit_kg: 1, compartments: [tank(:center, capacity_kg: 1_000_000)] }
+  var barge = Barge { balance_limit_kg: 1, compartments: [tank(:center, capacity_kg: 2_000_000)] }
   var real = Real {}
   real.add(first, first_kg, sampled_ppm)
   record(edit barge.compartments[0], Measurement {
@@ -61,8 +63,11 @@ test "the books never have less sulfur, or more of a batch, than is there" (
   for event in events {
     var sulfur_ppm: Ppm? = none
     match event {
-      :load(batch, planned_kg, pumped_kg) => {
-        trip.pump_in(edit barge, Load { at: 0, batch: batches[batch], kg: planned_kg }, [])
+      :load(batch, steps_kg, pumped_kg) => {
+        for kg in steps_kg {
+          trip.pump_in(edit barge, Load { at: 0, batch: batches[batch], kg }, [])
+        }
+
         real.add(batch, pumped_kg, batches[batch].sulfur_ppm)
       }
       :deliver(planned_kg, pumped_kg) => {

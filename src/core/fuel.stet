@@ -87,6 +87,16 @@ pub fn Fuel.mixed_with(self, added: Fuel) -> Fuel {
   }
 }
 
+// However a load is split into steps, the books are the same, so a shortfall comes off all of it.
+pub proof fn steps_add_up(leftover: Fuel, batch: Batch, first_kg: Kg, second_kg: Kg) {
+  require leftover.kg + first_kg + second_kg <= max_kg
+
+  spec in_steps =
+    leftover.mixed_with(Fuel.load_of(batch, first_kg)).mixed_with(Fuel.load_of(batch, second_kg))
+  spec at_once = leftover.mixed_with(Fuel.load_of(batch, first_kg + second_kg))
+  claim in_steps == at_once
+}
+
 // Returns `kg` of this mix. Its sulfur is rounded up to a milligram, so it's never understated.
 // Its foreign fuel is rounded down, so what's left after a delivery is as fit for the next one.
 pub fn Fuel.portion(self, kg: Kg) -> Fuel {

@@ -21,6 +21,12 @@ pub fn pump_in(edit barge: Barge, load: Load, marks: [Mark]) {
   require load.at < barge.compartments.size
   claim if succeeds { trip_proof.is_pumped_in(old barge, barge, load, marks) }
 
+  // A measurement may find that any of this batch's steps came short, and not only the last.
+  claim if succeeds {
+    (was, now) = ((old barge).compartments[load.at].fuel, barge.compartments[load.at].fuel)
+    now.loaded_kg == load.kg + if was.batch_id == load.batch.id { was.loaded_kg } else { 0 }
+  }
+
   barge.compartments[load.at].fill(Fuel.load_of(load.batch, load.kg), marks)
   if not barge.is_balanced() { fail Hazard.out_of_balance }
 }
