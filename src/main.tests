@@ -1100,8 +1100,19 @@ fn Shift.act(edit self) {
 fn Shift.measure(edit self, at: Int, batch: Int, kg: Int) {
   is_same =
     admin().get(only_barge).json_at("compartments.{at}").contains(`"batch_id":` + "{batch + 1}")
-  expect measure(only_barge, at + 1, kg, batch + 1).status() == 200
+
+  // A slip that's corrected does nothing to the model.
+  var right = Entered { kg, batch_id: batch + 1, sulfur_ppm: none }
+  if @rng.chance(0.3) {
+    slip = Entered { kg: kg / 10, batch_id: @rng.between(1, 3), sulfur_ppm: 0 }
+    expect enter(only_barge, at + 1, slip).status() == 200
+    right.corrects = latest_line(only_barge)
+  }
+
   edit tank = @real.tanks[at]
+  if tank.kg > 0 and @rng.chance(0.4) { right.batch_id = none }
+  expect enter(only_barge, at + 1, right).status() == 200
+  if right.batch_id is none { return tank.scale_to(kg) }
   _ = tank.draw(if is_same { max(tank.kg - kg, 0) } else { tank.kg })
   tank.add(Tank.of(batch, kg - tank.kg))
 }

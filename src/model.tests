@@ -36,6 +36,12 @@ pub fn Tank.draw(edit self, kg: Int) -> Tank {
   drawn
 }
 
+// There's `kg` of the same mix.
+pub fn Tank.scale_to(edit self, kg: Int) {
+  for edit part_kg in @parts_kg { part_kg *= F64(kg) / F64(@kg) }
+  @kg = kg
+}
+
 // The books round to a kilogram at each step, and this allows for that.
 pub fn Tank.is_mostly(self, batch: Int) -> Bool {
   2.0 * @parts_kg[batch] + 10.0 >= F64(@kg - unpumpable_kg)

@@ -122,6 +122,14 @@ def longest_sequence():
         if at > 0:
             call("PUT", f"/batches/{batch['id']}/incompatible/{history[at - 1]['id']}")
 
+    # The largest reading, a rise while it stands, and its correction.
+    measurements = f"{path}/compartments/1/measurements"
+    timed("a mistaken reading", "POST", measurements, {"kg": 100_000_000, "batch_id": history[1]["id"]})
+    for ppm in [0, 1_000_000]:
+        timed("a batch's new sulfur", "PUT", f"/batches/{history[0]['id']}/sulfur", {"sulfur_ppm": ppm})
+    line = call("GET", f"{path}/logbook")["items"][0]
+    assert timed("its correction", "POST", measurements, {"kg": 500, "corrects": line["id"]}) == barge
+
     batch = add_batch("new", 999_999)
     order = add_order(batch, 100_000_000, 1_000_000)
     plan = timed("the longest plan", "POST", f"{path}/plans", {"order_ids": [order["id"]]})

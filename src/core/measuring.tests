@@ -40,6 +40,11 @@ test "a name sets the mix that later readings find more of" {
   expect measure(measure(mix(), each(5_000, 0), heavy.id), 20_000).foreign_kg == 0
 }
 
+test "a load that's measured as nothing leaves its leftover as the last mix" {
+  booked = Fuel.of(heavy, 5).mixed_with(Fuel.load_of(light, 1))
+  expect measure(measure(booked, 0), 5).foreign_kg == 5
+}
+
 test "a short load can be measured more than once, until fuel is drawn" {
   booked = Fuel.of(heavy, 1_000).mixed_with(Fuel.load_of(light, 19_000))
   short = measure(measure(booked, each(20_000, 15_000, 10_000)), 10_000)
