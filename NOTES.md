@@ -11,21 +11,10 @@
   The terminal's stock of a batch isn't tracked.
 - **What is balance?** The difference in kilograms between the fuel to port and to starboard. Center
   compartments count for neither side, and trim and lever arms aren't modeled.
-- **How much of a delivery may be a leftover?** The spec only limits its sulfur. Rule 7 keeps a cargo
-  from being passed off as another, but doesn't count what's below the pump's reach. So a 500 kg order
-  that's loaded on a 2,000 kg leftover is still four fifths leftover. A least share of the ordered batch
-  would stop that, and would refuse small orders until a compartment is cleaned.
-- **What if a ship got another amount than was planned?** Its order is credited with the planned amount,
-  since a measurement only corrects the barge. And a step that was pumped just before its plan went stale
-  can't be reported, so the order is still owed that fuel, and could be planned it again. Letting the crew
-  report the real kilograms of any step would mend both.
-- **Does lowering a batch's sulfur undo raising it?** No, since its share of each mix isn't kept. So a
-  mistyped 9,000 for 900 leaves every compartment with a trace of it 8,100 ppm too high until it's sampled.
-- **Should a plan have as few steps as it can?** It doesn't try to. With a 1 t balance limit, it may take
-  1,300 steps to use the fuel at the sides, where loading the center would take six.
 - **What do crews measure?** Kilograms. Turning a sounding into a mass is left to them.
-- **Does incompatibility reach into the ship's tank?** The spec speaks only of compartments. So a
-  ship may be served from two compartments whose leftovers are incompatible with each other.
+- **Should a correction have to name its batch again?** It doesn't have to, and the mistaken line's name
+  is undone. So if that line recorded a load made without a plan, a correction that gives only `kg`
+  books the load as more of the old mix, with no trace of its batch.
 
 ## Rules that must always hold
 1. Batches marked incompatible are never pumped into one compartment, even as leftovers.
@@ -43,6 +32,10 @@
 10. Only a cleaning ends a trace, except one that a corrected measurement alone had added.
 
 ## Other rules that a user would notice
+- Rule 7 is the only limit on how much of a delivery may be a leftover, and it doesn't count what's below
+  the pump's reach. So a 500 kg order that's loaded on a 2,000 kg leftover is four fifths leftover.
+- Incompatibility stops at the barge's compartments. A ship may be served from two whose leftovers are
+  incompatible with each other.
 - Sulfur is rounded up, to a milligram on the books and to a whole ppm in replies.
 - A measurement is accepted even if it leaves the barge out of balance, but not if it's over the
   compartment's capacity. One that finds fuel in a clean compartment has to name its batch.
@@ -50,7 +43,7 @@
   takes the higher sulfur of the mix and that batch. If the books had no fuel there, it takes the
   highest of the last mix and any batch that the compartment has held since it was cleaned.
 - Raising a batch's sulfur raises every compartment with a trace of it by the same ppm, with no line
-  in the logbook. Lowering it changes none. A crew's sample settles either.
+  in the logbook. Lowering it changes none, and undoes no rise. A crew's sample settles either.
 - A compartment's fuel goes by the batch that was last loaded or named in a measurement. A transfer
   changes that only if it brings at least as much as the pump could already reach there.
 - Fuel that other batches outweigh, after transfers or a load that was cut short, isn't delivered
@@ -68,6 +61,7 @@
   or a wider limit.
 - A plan has no transfers, and keeps the ships in the order that the scheduler gave. Of the plans that
   it finds, it prefers those that use fuel aboard, mix less, use fewer compartments and stay level.
+  It needn't have the fewest steps, and the bounded search is enough, though it can miss a plan.
 - A barge has one open plan at a time, and an order is on one at most. An order that's on a plan can't
   be canceled until that plan is.
 - A stale plan is open again if what made it stale is corrected. Sulfur that a mistaken measurement raised
@@ -79,5 +73,7 @@
   compartment before any more is pumped out of it. What's missing after a load comes off all of that
   load's steps, so all of the leftover is still there. Once fuel has been drawn or sampled, it's taken off
   the whole mix.
+- An order is credited with a step's planned kilograms too, and a stale plan's steps can't be reported.
+  Crews should be able to report a step's real kilograms, even on a stale plan. That will have its own ticket.
 - An order may have a limit that's below its batch's sulfur, since a cleaner leftover can make up for it.
 - A compartment or an order has at most 100,000 t. A barge's compartments can't be changed later.
