@@ -1,5 +1,5 @@
 // Holds one compartment's books against what's really in it, when the crew pumps other amounts than
-// were planned and then measures, or corrects a wrong measurement.
+// were planned and then measures, or measures again after a wrong reading.
 import ./barge { Barge, Compartment }
 import ./fuel { Batch, Fuel, Kg, Ppm }
 import ./helpers { blend, heavy, light, tank }

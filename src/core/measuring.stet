@@ -104,7 +104,8 @@ pub fn after_measuring(known: Fuel, found: Measurement, batches: [Batch]) -> Fue
 
   (foreign_kg, unrounded_ppb) = foreign_part(aboard, found)
 
-  // A later measurement may correct this one, unless it has settled what the fuel is.
+  // A later measurement may still find the load short, surplus and all, unless this one has settled
+  // what the fuel is.
   is_settled = aboard.loaded_kg == 0 or batch_id != known.batch_id or found.sulfur_ppm is not none
   loaded_kg = if is_settled { 0 } else { aboard.loaded_kg + found.kg - aboard.kg }
 
@@ -135,7 +136,7 @@ fn foreign_part(known: Fuel, found: Measurement) -> (Kg, Ppb) {
   (known.portion(found.kg).foreign_kg, share_ppb)
 }
 
-// A mistaken measurement and its correction can't lower the sulfur content between them either.
+// A mistaken measurement and the next one can't lower the sulfur content between them either.
 pub proof fn stays_as_dirty(
   known: Fuel,
   first: Measurement,
