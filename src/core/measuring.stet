@@ -99,7 +99,6 @@ pub fn after_measuring(known: Fuel, found: Measurement, batches: [Batch]) -> Fue
   }
 
   prove if found.sulfur_ppm is none { sulfur_mg * aboard.kg >= aboard.sulfur_mg * found.kg }
-  prove aboard.sulfur_mg * known.kg >= known.sulfur_mg * aboard.kg
   prove if found.sulfur_ppm is none and aboard.kg == found.kg { sulfur_mg >= aboard.sulfur_mg }
 
   (foreign_kg, unrounded_ppb) = foreign_part(aboard, found)
@@ -157,14 +156,10 @@ pub proof fn stays_as_mixed(start: Fuel, known: Fuel, found: Measurement, batche
   require identical(known, start) or is_as_mixed(known, start)
   claim if after_measuring(known, found, batches) is some(now) { is_as_mixed(now, start) }
 
-  // The reading either keeps the foreign fuel that was there, or works it out from the share.
+  // Unless the reading keeps the foreign fuel that was there, it works that out from the share.
   now = after_measuring(known, found, batches) else return
-  prove start.foreign_ppb() * start.kg >= start.foreign_kg * max_ppb
-  if now.kg <= known.kg and now.foreign_kg >= known.foreign_kg {
-    prove start.foreign_kg * now.kg <= start.foreign_kg * known.kg
-  } else {
+  if now.kg > known.kg or now.foreign_kg < known.foreign_kg {
     prove (now.foreign_kg + 1) * max_ppb > now.kg * known.foreign_ppb()
-    prove (now.foreign_kg + 1) * max_ppb > now.kg * start.foreign_ppb()
     prove (now.foreign_kg + 1) * max_ppb * start.kg > now.kg * start.foreign_ppb() * start.kg
   }
 }
