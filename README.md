@@ -106,14 +106,15 @@ shown or followed. It's proved that in one that passes, for the barge, orders an
   reach, loses no sulfur and no trace, and mixes no incompatible batches. What moves and what stays each
   have at least the source's sulfur content. It turns no fuel into another batch, beyond a kilogram of
   rounding. It ends within the balance limit, or no further out than it began.
-- A measurement that corrects nothing never loses a trace, and can't lower the sulfur content of the fuel on the books without
-  a sample, even by finding the compartment empty and then measuring again. A sample is booked as it was
-  given. Without one, fuel that the books don't explain is no cleaner than the batch that it goes by, and
-  a load that came short keeps all of its leftover's sulfur. Each step of a load adds to what may
-  have come short, however the load is split. That a transfer into the compartment keeps that count is
-  only tested.
-- Readings that name no batch and correct nothing, however many and however wrong, never raise the share of the batch that a
-  compartment goes by, beyond a kilogram of rounding. Unless a load came short, they leave the same mix.
+- A measurement that corrects nothing never loses a trace, and can't lower the sulfur content of the
+  fuel on the books without a sample, even by finding the compartment empty and then measuring again. A
+  sample is booked as it was given. Without one, fuel that the books don't explain is no cleaner than
+  the batch that it goes by, and a load that came short keeps all of its leftover's sulfur. Each step of
+  a load adds to what may have come short, however the load is split. That a transfer into the
+  compartment, or an earlier measurement, keeps that count is only tested.
+- Readings that name no batch and correct nothing, however many and however wrong, never raise the share
+  of the batch that a compartment goes by, beyond a kilogram of rounding. Unless a load came short, they
+  leave the same mix.
 - A correction to a batch's sulfur changes only the sulfur, and only of fuel with a trace of that batch.
   It adds enough whatever that batch's share is, and no more than if all of the fuel were that batch.
 - A compartment's range of loads in the outlook has every load that would let it deliver the batch
