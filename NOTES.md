@@ -1,6 +1,11 @@
 # Notes
 
 ## Open questions about the spec
+- **Does canceling a plan close an order that's within its tolerance?** Yes. The order has no steps
+  left, so it's `delivered`, as it would be had its last step come that short. Any other is `open` again.
+- **Should the margin cover more than balance, room and the reach of what's loaded?** It doesn't. So a
+  small difference still makes a plan stale if it drains a compartment that it didn't load, or if a load
+  only just dilutes or outweighs its leftover.
 - **What if two batches turn out to be incompatible when they already share a compartment?** A late
   mark, or a measurement that names a batch, reports a fact, and refusing it would hide the danger.
   So it's accepted, and the compartment is quarantined: nothing is pumped in or out until the crew
@@ -12,24 +17,26 @@
 - **What is balance?** The difference in kilograms between the fuel to port and to starboard. Center
   compartments count for neither side, and trim and lever arms aren't modeled.
 - **What do crews measure?** Kilograms. Turning a sounding into a mass is left to them.
-- **Should a correction have to name its batch again?** It doesn't have to, and the mistaken line's name
-  is undone. So if that line recorded a load made without a plan, a correction that gives only `kg`
-  books the load as more of the old mix, with no trace of its batch.
 
 ## Rules that must always hold
-1. Batches marked incompatible are never pumped into one compartment, even as leftovers.
+1. No transfer, and no step that's offered to the crew, puts batches that are marked incompatible into
+   one compartment, even as leftovers.
 2. Every planned delivery meets its order's sulfur limit after mixing.
 3. Fuel below the pump's reach is never promised, and no compartment is overfilled.
 4. A transfer between compartments leaves the total kilograms unchanged.
-5. Every step of a pumping sequence leaves the two sides within the operator's balance limit.
+5. Every step that's offered leaves the two sides within the operator's balance limit.
 6. A ship is planned exactly what it's still owed, and no order or step is carried out twice.
-7. A compartment's fuel is delivered as a batch only if there's at least as much of that batch in it
+7. A compartment's fuel is offered as a batch only if there's at least as much of that batch in it
    as the pump could reach of the rest.
 8. Readings that name no batch and correct nothing, however wrong, never raise the share of the batch
    that a compartment goes by, beyond a kilogram of rounding.
 9. After a correction, the compartment and the barge's total are as if only the right measurement had
    been entered.
 10. Only a cleaning ends a trace, except one that a corrected measurement alone had added.
+11. The barge and the order are booked exactly the kilograms that were reported, once.
+12. A step that's offered to the crew keeps every rule, and a reported step that broke one says so.
+13. An order is never `delivered` while it's short by more than its tolerance. While it's on a plan, its
+    remaining steps add up to what it's owed.
 
 ## Other rules that a user would notice
 - Rule 7 is the only limit on how much of a delivery may be a leftover, and it doesn't count what's below
@@ -67,13 +74,18 @@
 - A stale plan is open again if what made it stale is corrected. Sulfur that a mistaken measurement raised
   takes a correction of that line, or a sample once it's too late for that.
 - A measurement that was entered before the service had corrections can't be corrected.
-- A correction that gives the wrong line gets `not_correctable`, even if it's also over capacity. If the
-  mistaken line was a clean compartment's first, a correction that finds fuel has to name its batch again.
-- A step is booked at its planned kilograms. If the real amount differed, the crew measures the
-  compartment before any more is pumped out of it. What's missing after a load comes off all of that
-  load's steps, so all of the leftover is still there. Once fuel has been drawn or sampled, it's taken off
+- A correction's refusals come in the order `not_correctable`, `over_capacity`, `needs_batch`. It needs a
+  batch if it finds fuel, and the compartment would go by another batch, or by none, without the mistaken
+  line. If that line is itself a correction, the lines that it replaced don't count.
+- What a measurement finds missing after a load comes off all of that load's steps, even if they had meter
+  readings, so all of the leftover is still there. Once fuel has been drawn or sampled, it's taken off
   the whole mix.
-- An order is credited with a step's planned kilograms too, and a stale plan's steps can't be reported.
-  Crews should be able to report a step's real kilograms, even on a stale plan. That will have its own ticket.
+- A step's breaches go by the books, limits and marks at the time of its report, and never change. It's
+  `out_of_balance` if it ends outside the limit, even if it brought the barge nearer to level.
+- A delivery counts toward its order whatever it breached, even if it was the wrong batch.
+- A report whose body has anything but `kg` gets 400, so that a misspelled reading isn't booked as planned.
+- `margin_too_wide` comes before `out_of_balance`. If it's the margin that leaves an order no room, the
+  refusal is `too_little_room`. The outlook doesn't count a margin.
+- The fuel that's loaded for a margin dilutes and outweighs a leftover as any other does.
 - An order may have a limit that's below its batch's sulfur, since a cleaner leftover can make up for it.
 - A compartment or an order has at most 100,000 t. A barge's compartments can't be changed later.
