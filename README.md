@@ -69,6 +69,8 @@ To mend a slip, measure again with `corrects`, the `id` of the mistaken line in 
   then still counts.
 - The line has to be that compartment's latest, and a measurement or a correction. Any other `id` gets
   `not_correctable`. Correcting a correction replaces it, and doesn't bring back the first mistake.
+- If the mistaken line changed which batch the compartment goes by, a correction that finds fuel has to
+  give a `batch_id`, or it gets `needs_batch`.
 - A correction may be refused as any measurement may, and then nothing changes.
 - The logbook keeps the mistaken line, and gains one with the event `corrected`.
 

@@ -38,6 +38,15 @@ fn measure(crew: Crew, edit tx: Tx, id: Int, number: Int, reading: Reading) -> B
     event == if reading.corrects is none { :measured } else { :corrected }
   }
 
+  // Fuel never comes to go by another batch unless the crew names one.
+  claim before fleet.save_fuel(_, _, _, at, saved, _, _) {
+    saved.kg == 0
+      or reading.found.value.batch_id is not none
+      or any fleet.find(_, _) returned read_barge {
+        read_barge.compartments.get(at) is some(was) and was.fuel.batch_id == saved.batch_id
+      }
+  }
+
   before = fleet.find(edit tx, id)
   at = position(before, number)
   (compartment, found) = (before.compartments[at], reading.found.value)
@@ -61,6 +70,14 @@ fn measure(crew: Crew, edit tx: Tx, id: Int, number: Int, reading: Reading) -> B
   if found.batch_id is some(named) { batch_ids.add(named) }
   now = measuring.after_measuring(known, found, fleet.find_batches(edit tx, batch_ids))
     else fail error.conflict("the compartment was clean, so give a batch_id", code: "needs_batch")
+
+  // The mistaken line may have recorded a load, which would otherwise pass as more of the old mix.
+  if known.batch_id != compartment.fuel.batch_id and found.kg > 0 and found.batch_id is none {
+    fail error.conflict(
+      "the mistaken line changed the compartment's batch, so give a batch_id",
+      code: "needs_batch",
+    )
+  }
 
   event: Event = if reading.corrects is none { :measured } else { :corrected }
   fleet.change_total(edit tx, crew, id, found.kg - compartment.fuel.kg)

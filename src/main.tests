@@ -809,11 +809,29 @@ test "a correction undoes a mistaken name and its trace, but not a rise in sulfu
     }
 
     expect admin().put("/batches/{light}/sulfur", `{"sulfur_ppm":1000}`).status() == 200
-    shown = correct(petrel, 1, latest_line(petrel), 300_000)
+    expect_uncorrected(petrel, 1, latest_line(petrel), 300_000, "needs_batch")
+    shown = correct(petrel, 1, latest_line(petrel), 300_000, light)
     expect shown.int_at("compartments.0.batch_id") == light
     expect shown.json_at("compartments.0.traces") == "[{light}]"
     expect shown.int_at("compartments.0.sulfur_ppm") == 1_000
     expect shown.json_at("compartments.0.is_quarantined") == "false"
+  })
+}
+
+test "if the mistaken line changed the batch, a correction that finds fuel has to name one" {
+  with_server(() => {
+    petrel = add_wide_barge(1)
+    (light, heavy) = (add_batch("light", 900), add_batch("heavy", 30_000))
+    _ = (measure(petrel, 1, 2_000, light), measure(petrel, 1, 30_000, heavy))
+    expect_uncorrected(petrel, 1, latest_line(petrel), 300_000, "needs_batch")
+
+    shown = correct(petrel, 1, latest_line(petrel), 300_000, heavy)
+    expect shown.int_at("compartments.0.batch_id") == heavy
+    expect shown.int_at("compartments.0.sulfur_ppm") == 30_000
+    expect shown.json_at("compartments.0.traces") == "[{light},{heavy}]"
+
+    expect_uncorrected(petrel, 1, latest_line(petrel), 1, "needs_batch")
+    expect correct(petrel, 1, latest_line(petrel), 0).int_at("compartments.0.batch_id") == light
   })
 }
 
@@ -908,6 +926,14 @@ fn Twins.wait(edit self, number: Int) {
   }
 }
 
+fn batch_in(barge_path: Str, number: Int) -> Int? {
+  json.parse(admin().get(barge_path).body)
+    .at("compartments")
+    .item(number - 1)
+    .at("batch_id")
+    .opt_int()
+}
+
 fn Twins.slip_and_correct(edit self, number: Int) {
   var corrects: Int? = none
   for _ in 0..@rng.between(1, 3) {
@@ -918,9 +944,18 @@ fn Twins.slip_and_correct(edit self, number: Int) {
     @wait(number)
   }
 
-  // The correction is refused just when the right measurement is, and then the crew tries again.
+  // The correction is refused just when the right measurement is, or when it has to name its batch.
+  // Then the crew tries again.
+  is_renamed = batch_in(careful, number) is some(id) and batch_in(careless, number) != id
   loop {
     (right, before) = (@any_reading(), saved_fuel(1))
+    if is_renamed and right.batch_id is none and 0 < right.kg <= 400_000 {
+      expect is_refused(enter(careless, number, Entered { ..right, corrects }), "needs_batch")
+      expect saved_fuel(1) == before
+      @outcomes.add("renamed")
+      continue
+    }
+
     expected = enter(careful, number, right)
     reply = enter(careless, number, Entered { ..copy right, corrects })
     expect reply.status() == expected.status()
@@ -947,7 +982,8 @@ test "after any mistakes are corrected, the books are as if only the right readi
       expect saved_fuel(1) == saved_fuel(2)
     }
 
-    expect twins.outcomes.keys().sorted() == ["corrected", "needs_batch", "over_capacity"]
+    expect twins.outcomes.keys().sorted()
+      == ["corrected", "needs_batch", "over_capacity", "renamed"]
   })
 }
 
@@ -1098,8 +1134,8 @@ fn Shift.act(edit self) {
 }
 
 fn Shift.measure(edit self, at: Int, batch: Int, kg: Int) {
-  is_same =
-    admin().get(only_barge).json_at("compartments.{at}").contains(`"batch_id":` + "{batch + 1}")
+  batch_id = batch_in(only_barge, at + 1)
+  is_same = batch_id == batch + 1
 
   // A slip that's corrected does nothing to the model.
   var right = Entered { kg, batch_id: batch + 1, sulfur_ppm: none }
@@ -1110,7 +1146,15 @@ fn Shift.measure(edit self, at: Int, batch: Int, kg: Int) {
   }
 
   edit tank = @real.tanks[at]
-  if tank.kg > 0 and @rng.chance(0.4) { right.batch_id = none }
+  if tank.kg > 0 and @rng.chance(0.4) {
+    unnamed = Entered { ..right, batch_id: none }
+    if batch_in(only_barge, at + 1) == batch_id {
+      right = unnamed
+    } else {
+      expect is_refused(enter(only_barge, at + 1, unnamed), "needs_batch")
+    }
+  }
+
   expect enter(only_barge, at + 1, right).status() == 200
   if right.batch_id is none { return tank.scale_to(kg) }
   _ = tank.draw(if is_same { max(tank.kg - kg, 0) } else { tank.kg })

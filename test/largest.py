@@ -128,7 +128,9 @@ def longest_sequence():
     for ppm in [0, 1_000_000]:
         timed("a batch's new sulfur", "PUT", f"/batches/{history[0]['id']}/sulfur", {"sulfur_ppm": ppm})
     line = call("GET", f"{path}/logbook")["items"][0]
-    assert timed("its correction", "POST", measurements, {"kg": 500, "corrects": line["id"]}) == barge
+    correction = {"kg": 500, "corrects": line["id"]}
+    assert call("POST", measurements, correction, status=409)["code"] == "needs_batch"
+    assert timed("its correction", "POST", measurements, dict(correction, batch_id=history[-2]["id"])) == barge
 
     batch = add_batch("new", 999_999)
     order = add_order(batch, 100_000_000, 1_000_000)
