@@ -221,5 +221,21 @@ pub Migrations is db.Schema {
     // that. An older build wouldn't keep it up to date, and can't read a correction's line.
     db.step("record_unmeasured_fuel", "alter table compartment add column unmeasured jsonb")
       .block_rollback(),
+
+    // The checks that are replaced said that an order gets no more than its kg, and is delivered at
+    // just that. An older build would reopen an order that's within its tolerance.
+    db.step(
+      "record_tolerance",
+      """
+        alter table ship_order
+          add column tolerance_kg bigint not null default 0,
+          add constraint tolerance_is_below_kg check (tolerance_kg >= 0 and tolerance_kg < kg),
+          drop constraint ship_order_check,
+          add constraint delivered_is_not_negative check (delivered_kg >= 0),
+          drop constraint ship_order_check1,
+          add constraint delivered_within_tolerance check (
+            (status = 'delivered') = (kg - delivered_kg <= case when status = 'planned' then 0 else tolerance_kg end))
+        """,
+    ).block_rollback(),
   ]
 }

@@ -292,17 +292,18 @@ test "a retry doesn't transfer twice, even if a reply is lost" {
 
 // ## Orders
 
-fn order_body(batch_id: Int, kg: Int, max_sulfur_ppm: Int) -> Text {
+fn order_body(batch_id: Int, kg: Int, max_sulfur_ppm: Int, tolerance_kg: Int = 0) -> Text {
   json.object()
     .put("ship", "MV Tern")
     .put("batch_id", batch_id)
     .put("kg", kg)
     .put("max_sulfur_ppm", max_sulfur_ppm)
+    .put("tolerance_kg", tolerance_kg)
     .finish()
 }
 
-fn add_order(batch_id: Int, kg: Int, max_sulfur_ppm: Int) -> Int {
-  admin().post("/orders", order_body(batch_id, kg, max_sulfur_ppm)).int_at("id")
+fn add_order(batch_id: Int, kg: Int, max_sulfur_ppm: Int, tolerance_kg: Int = 0) -> Int {
+  admin().post("/orders", order_body(batch_id, kg, max_sulfur_ppm, tolerance_kg)).int_at("id")
 }
 
 test "schedulers enter orders, and cancel the open ones" {
@@ -320,6 +321,18 @@ test "schedulers enter orders, and cancel the open ones" {
 
     still_open = scheduler.get("/orders?status=open")
     expect still_open.int_at("items.size") == 1 and still_open.int_at("items.0.id") == kept
+  })
+}
+
+test "an order's tolerance is 0 unless it's given, and is less than the order" {
+  with_server(() => {
+    light = add_batch("light", 900)
+    plain = `{"ship":"MV Tern","batch_id":1,"kg":500,"max_sulfur_ppm":1000}`
+    expect admin().post("/orders", plain).int_at("tolerance_kg") == 0
+    expect admin().get("/orders/{add_order(light, 500, 1_000, 499)}").int_at("tolerance_kg") == 499
+    for tolerance_kg in [-1, 500, Int.max_value()] {
+      expect admin().post("/orders", order_body(light, 500, 1_000, tolerance_kg)).status() == 400
+    }
   })
 }
 
@@ -607,6 +620,21 @@ test "canceling a plan leaves its finished orders delivered" {
     _ = (finish(id, 1), finish(id, 2), admin().post("/plans/{id}/cancel", ""))
     expect admin().get("/orders/{second}").text_at("status") == "delivered"
     expect admin().get("/orders/{first}").text_at("status") == "open"
+  })
+}
+
+test "canceling a plan leaves an order delivered if it's within its tolerance" {
+  with_server(() => {
+    Harbor { petrel, light, .. } = set_up_harbor()
+    (tolerance_kg, status) = each((10_000, "delivered"), (9_999, "open"))
+    order = add_order(light, 60_000, 1_500, tolerance_kg)
+    id = ask_plan(petrel, [order]).int_at("id")
+    for number in 1..=5 { _ = finish(id, number) }
+    expect admin().get("/orders/{order}").text_at("status") == "planned"
+
+    _ = admin().post("/plans/{id}/cancel", "")
+    shown = admin().get("/orders/{order}")
+    expect shown.int_at("delivered_kg") == 50_000 and shown.text_at("status") == status
   })
 }
 
@@ -1060,6 +1088,16 @@ test "the database refuses an order that's planned anything but what it's owed" 
     for slip in slips {
       expect broken_rule([slip]) == "order_is_planned_what_it_is_owed"
     }
+  })
+}
+
+test "the database refuses an order that's delivered while it's short by more than its tolerance" {
+  with_server(() => {
+    load_for_one_ship()
+    expect finish(1, 2).status() == 200
+    expect broken_rule(["update ship_order set kg = 9300, tolerance_kg = 300"]) is none
+    slips: List<Sql> = ["update ship_order set kg = 9301", "update ship_order set status = 'open'"]
+    for slip in slips { expect broken_rule([slip]) == "a value is invalid" }
   })
 }
 

@@ -28,6 +28,7 @@ data OrderRow is Json, Row {
   ship: Text,
   batch_id: BatchId,
   kg: PositiveKg,
+  tolerance_kg: Kg,
   max_sulfur_ppm: Ppm,
   delivered_kg: Kg,
   status: Status,
@@ -35,13 +36,21 @@ data OrderRow is Json, Row {
 
 type Name = Text where 1 <= it.char_count() <= 100
 
-data NewOrder is Json { ship: Name, batch_id: BatchId, kg: PositiveKg, max_sulfur_ppm: Ppm }
+data NewOrder is Json {
+  ship: Name,
+  batch_id: BatchId,
+  kg: PositiveKg,
+  tolerance_kg: Kg = 0,
+  max_sulfur_ppm: Ppm,
+} where tolerance_kg < kg, "needs a tolerance_kg that's less than its kg"
 
 fn add_order(scheduler: Scheduler, edit tx: Tx, new: NewOrder) -> Created<OrderRow> {
   _ = fleet.find_batches(edit tx, Set.of([new.batch_id]))
   Created(row.required(tx.execute_one<OrderRow>("""
-    insert into {access.orders_for_scheduler(scheduler)} (ship, batch_id, kg, max_sulfur_ppm)
-    values ({new.ship}, {new.batch_id}, {new.kg}, {new.max_sulfur_ppm}) returning *
+    insert into {access.orders_for_scheduler(scheduler)}
+      (ship, batch_id, kg, tolerance_kg, max_sulfur_ppm)
+    values ({new.ship}, {new.batch_id}, {new.kg}, {new.tolerance_kg}, {new.max_sulfur_ppm})
+    returning *
     """)))
 }
 

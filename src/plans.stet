@@ -110,16 +110,18 @@ fn explain(reason: NoPlan) -> error.Error {
   }
 }
 
-// What was pumped stays pumped, and the orders that are still owed something are open again.
+// What was pumped stays pumped. An order that's short by more than its tolerance is open again.
 fn cancel(scheduler: Scheduler, edit tx: Tx, id: Int) -> PlanView {
   _ = plan_rows.find_open(edit tx, id)
   order_ids = tx.all<Int?>(
     "select distinct order_id from {access.steps()} where plan_id = {id} and not is_done"
   ).filter_map(order_id => order_id)
 
-  tx.execute(
-    "update {access.orders_for_scheduler(scheduler)} set status = 'open' where id = any({order_ids})"
-  )
+  tx.execute("""
+    update {access.orders_for_scheduler(scheduler)}
+    set status = case when kg - delivered_kg > tolerance_kg then 'open' else 'delivered' end
+    where id = any({order_ids})
+    """)
   tx.must_change(
     "update {access.plans_for_scheduler(scheduler)} set status = 'canceled' where id = {id}"
   )
