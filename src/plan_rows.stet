@@ -44,20 +44,27 @@ data Owed is Row {
   batch_id: BatchId,
   sulfur_ppm: Ppm,
   kg: PositiveKg,
+  tolerance_kg: Kg,
   max_sulfur_ppm: Ppm,
 }
 
 // None of the orders may have been delivered in full.
 pub fn find_trip(edit tx: Tx, barge_id: Int, order_ids: [Int]) -> Trip {
   rows = tx.all<Owed>("""
-    select ship_order.id, batch_id, sulfur_ppm, kg - delivered_kg as kg, max_sulfur_ppm
+    select ship_order.id, batch_id, sulfur_ppm, kg - delivered_kg as kg, tolerance_kg, max_sulfur_ppm
     from {access.orders()} join {access.batches()} on batch.id = batch_id
     where ship_order.id = any({order_ids})
     """)
   orders = order_ids.map(id => {
     row = rows.first_where(each => each.id == id) else panic("orders are never deleted")
     batch = Batch { id: row.batch_id, sulfur_ppm: row.sulfur_ppm }
-    Order { id, batch, kg: row.kg, max_sulfur_ppm: row.max_sulfur_ppm }
+    Order {
+      id,
+      batch,
+      kg: row.kg,
+      tolerance_kg: row.tolerance_kg,
+      max_sulfur_ppm: row.max_sulfur_ppm,
+    }
   })
 
   barge = fleet.find(edit tx, barge_id)

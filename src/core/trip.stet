@@ -1,11 +1,11 @@
 // A trip's orders and pumping sequence, and the check that every sequence has to pass.
 import ./barge { Barge, Hazard }
-import ./fuel { Batch, BatchId, Fuel, Mark, PositiveKg, Ppm }
+import ./fuel { Batch, BatchId, Fuel, Kg, Mark, PositiveKg, Ppm }
 import ./safety
 import ./trip_proof { agrees }
 
 // `kg` is what the ship is still owed.
-pub data Order { id: Int, batch: Batch, kg: PositiveKg, max_sulfur_ppm: Ppm }
+pub data Order { id: Int, batch: Batch, kg: PositiveKg, tolerance_kg: Kg = 0, max_sulfur_ppm: Ppm }
 
 // The barge calls at the ships in the order of `orders`.
 pub data Trip { barge: Barge, marks: List<Mark>, orders: List<Order> }
