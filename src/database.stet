@@ -237,5 +237,31 @@ pub Migrations is db.Schema {
             (status = 'delivered') = (kg - delivered_kg <= case when status = 'planned' then 0 else tolerance_kg end))
         """,
     ).block_rollback(),
+
+    // Once a step is done, its kg is what was pumped. One that an older build did has no
+    // planned_kg, since that was always its kg.
+    db.step(
+      "record_meter_readings",
+      """
+        alter table plan_step
+          add column planned_kg bigint,
+          add column breaches text[] not null default array[]::text[]
+        """,
+    ).block_rollback(),
+
+    // Until it's done, a delivery's kg may change too. A step that's done never changes.
+    db_rules.on_update(
+      "step_is_booked_once",
+      "plan_step",
+      """
+        not old.is_done
+          and (new.plan_id, new.number, new.compartment, new.batch_id, new.order_id)
+            is not distinct from (old.plan_id, old.number, old.compartment, old.batch_id, old.order_id)
+          and case when new.is_done then coalesce(new.planned_kg, new.kg) = old.kg
+            else new.order_id is not null end
+        """,
+    ),
+    db_rules.drop("step_is_done_once"),
+    db_rules.on_delete("done_step_is_kept", "plan_step", "not old.is_done"),
   ]
 }

@@ -73,12 +73,17 @@ claim before plan_rows.insert_steps(_, _, _, checked) inside db.change {
   any Trip.check(trip, sequence) returned _ { sequence == checked.sequence and is_current(trip) }
 }
 
-// The same goes for a step that's shown or followed.
-claim before plan_view.perform(_, remainder, _) inside db.change, plan_view.view {
-  any Trip.check(trip, sequence) returned _ {
-    identical(trip, remainder.trip) and sequence == remainder.sequence and is_current(trip)
-  }
+// The same goes for a step that's shown or followed. One with a meter reading needn't pass, but
+// it's judged by the same barge and marks.
+claim before plan_view.perform(_, remainder, _, metered_kg) inside db.change, plan_view.view {
+  is_current(remainder.trip)
+    and (metered_kg is not none
+      or any Trip.check(trip, sequence) returned _ {
+        identical(trip, remainder.trip) and sequence == remainder.sequence
+      })
 }
+
+claim before plan_view.perform(_, _, _, metered_kg) inside plan_view.view { metered_kg is none }
 
 spec fn is_transferred(barge_id: Int, at: Int, fuel: Fuel, event: fleet.Event) -> Bool {
   any Barge.after_transfer(before, from, to, _, marks) returned after {
@@ -90,7 +95,7 @@ spec fn is_transferred(barge_id: Int, at: Int, fuel: Fuel, event: fleet.Event) -
 }
 
 spec fn is_next_step(barge_id: Int, at: Int, fuel: Fuel) -> Bool {
-  any plan_view.perform(after, remainder, index) returned done {
+  any plan_view.perform(after, remainder, index, _) returned done {
     is_read(remainder.trip.barge, barge_id)
       and index == 0
       and at == done.compartment - 1

@@ -434,8 +434,9 @@ test "a crew follows a plan to its end, and the next trip starts from what's lef
     expect is_refused(finish(id, 2), "not_next_step")
 
     for at in 0..6 {
+      as_planned = `true,"planned_kg":` + plan.json_at("steps.{at}.kg") + `,"breaches":[]`
       expect finish(id, at + 1).json_at("steps.{at}")
-        == plan.json_at("steps.{at}").replace("false", "true")
+        == plan.json_at("steps.{at}").replace("false", as_planned)
       expect admin().get(petrel).int_at("imbalance_kg") == plan.int_at("steps.{at}.imbalance_kg")
     }
 
@@ -1015,6 +1016,123 @@ test "after any mistakes are corrected, the books are as if only the right readi
   })
 }
 
+// ## Meter readings
+
+fn report(plan_id: Int, number: Int, kg: Int) -> Reply {
+  admin().post("/plans/{plan_id}/steps/{number}/done", json.object().put("kg", kg).finish())
+}
+
+fn expect_done(plan: Reply, at: Int, kg: Int, planned_kg: Int, breaches: List<Text>) {
+  expect plan.json_at("steps.{at}.is_done") == "true"
+  expect (plan.int_at("steps.{at}.kg"), plan.int_at("steps.{at}.planned_kg")) == (kg, planned_kg)
+  expect plan.json_at("steps.{at}.breaches") == json.encode(breaches)
+}
+
+fn expect_order(id: Int, status: Str, delivered_kg: Int) {
+  shown = admin().get("/orders/{id}")
+  expect shown.text_at("status") == status and shown.int_at("delivered_kg") == delivered_kg
+}
+
+// One compartment has 2 t of heavy fuel, and a ship wants 298 t of light, give or take 300 kg.
+fn set_up_one_tank() -> Harbor {
+  petrel = add_wide_barge(1)
+  (light, heavy) = (add_batch("light", 900), add_batch("heavy", 30_000))
+  _ = measure(petrel, 1, 2_000, heavy)
+  Harbor { petrel, heavy, light, order: add_order(light, 298_000, 1_500, 300) }
+}
+
+// Expects this report of plan 1 to be refused, and to change nothing.
+fn expect_unbooked(number: Int, kg: Int, code: Str) {
+  paths = ["/barges/1", "/barges/1/logbook", "/orders", "/plans/1"]
+  before = paths.map(path => admin().get(path).body)
+  expect is_refused(report(1, number, kg), code)
+  expect paths.map(path => admin().get(path).body) == before
+}
+
+test "a reading is booked even on a stale plan, unless it can't have happened" {
+  with_server(() => {
+    Harbor { petrel, order, .. } = set_up_one_tank()
+    expect ask_plan(petrel, [order]).int_at("loads.0.kg") == 298_000
+    for kg in [398_001, Int.max_value()] { expect_unbooked(1, kg, "over_capacity") }
+
+    loaded = report(1, 1, 297_900)
+    expect loaded.text_at("status") == "stale" and loaded.text_at("hazard") == "below_reach"
+    expect_done(loaded, 0, 297_900, 298_000, [])
+    expect loaded.int_at("loads.0.kg") == 297_900 and loaded.int_at("loads.0.leftover_kg") == 2_000
+    expect admin().get("{petrel}/logbook").int_at("items.0.kg") == 299_900
+
+    expect is_refused(finish(1, 2), "plan_stale")
+    for kg in [299_901, Int.max_value()] { expect_unbooked(2, kg, "not_aboard") }
+    expect_done(report(1, 2, 298_000), 1, 298_000, 298_000, ["below_reach"])
+    expect admin().get(petrel).int_at("compartments.0.kg") == 1_900
+    expect_order(order, "delivered", 298_000)
+  })
+}
+
+test "a report gives 1 kg or more, or else no amount" {
+  with_server(() => {
+    Harbor { petrel, order, .. } = set_up_one_tank()
+    _ = ask_plan(petrel, [order])
+    for body in [`{"kg":0}`, `{"kg":-1}`, `{"kg":1.5}`, `{"kgs":100}`, `{"kg"`] {
+      expect admin().post("/plans/1/steps/1/done", body).status() == 400
+    }
+
+    expect_done(
+      admin().post("/plans/1/steps/1/done", each("\{}", `{"kg":null}`)),
+      0,
+      298_000,
+      298_000,
+      [],
+    )
+  })
+}
+
+test "a step that was pumped as its plan went stale isn't planned again" {
+  with_server(() => {
+    (petrel, blend) = (add_wide_barge(2), add_batch("blend", 4_000))
+    for number in [1, 2] { _ = measure(petrel, number, 302_000, blend) }
+    order = add_order(blend, 600_000, 5_000)
+    plan = ask_plan(petrel, [order])
+    expect plan.int_at("steps.size") == 2 and plan.int_at("steps.1.kg") == 300_000
+    _ = measure(petrel, plan.int_at("steps.1.compartment"), 301_900)
+
+    reported = report(1, 1, 300_000)
+    expect reported.text_at("status") == "stale"
+    expect_done(reported, 0, 300_000, 300_000, [])
+    expect_order(order, "planned", 300_000)
+    expect_unbooked(1, 300_000, "not_next_step")
+
+    _ = admin().post("/plans/1/cancel", "")
+    expect_unbooked(2, 300_000, "plan_not_open")
+    expect ordered_kg(ask_plan(petrel, [order])) == 300_000
+  })
+}
+
+fn ordered_kg(plan: Reply) -> Int {
+  List.filled_by(plan.int_at("deliveries.size"), at => plan.int_at("deliveries.{at}.kg")).sum()
+}
+
+test "steps that were pumped after a late mark are booked, and say what they broke" {
+  with_server(() => {
+    Harbor { petrel, heavy, light, order } = set_up_one_tank()
+    _ = (ask_plan(petrel, [order]), mark(light, heavy))
+    expect_done(report(1, 1, 20_000), 0, 20_000, 298_000, ["incompatible"])
+    shown = admin().get(petrel)
+    expect shown.json_at("compartments.0.is_quarantined") == "true"
+    expect shown.int_at("compartments.0.kg") == 22_000
+    expect shown.int_at("compartments.0.sulfur_ppm") == 3_546
+
+    delivered = report(1, 2, 10_000)
+    expect_done(delivered, 1, 10_000, 298_000, ["incompatible", "over_sulfur_limit"])
+    expect delivered.text_at("status") == "done" and ordered_kg(delivered) == 10_000
+    expect_order(order, "open", 10_000)
+
+    // The record outlasts the mark.
+    _ = admin().delete("/batches/{light}/incompatible/{heavy}")
+    expect admin().get("/plans/1").body == delivered.body
+  })
+}
+
 // ## What the database refuses, whichever route tries it
 
 // Sends these statements as one transaction, and returns the rule that stopped it, if any did.
@@ -1070,10 +1188,26 @@ test "the database refuses a delivery unless it leaves the barge and reaches the
     expect broken_rule([lower_total, draw, tick_step]) == "order_gets_what_was_pumped"
     expect broken_rule([lower_total, draw, credit_order]) == "order_gets_what_was_pumped"
     expect broken_rule(["update plan_step set compartment = 2 where number = 2"])
-      == "step_is_done_once"
+      == "step_is_booked_once"
 
     expect broken_rule([lower_total, draw, tick_step, credit_order]) is none
-    expect broken_rule([tick_step]) == "step_is_done_once"
+    expect broken_rule([tick_step]) == "step_is_booked_once"
+  })
+}
+
+test "the database keeps what a step asked for, and keeps a step that's done as it is" {
+  with_server(() => {
+    load_for_one_ship()
+    expect broken_rule(["update plan_step set kg = 1 where number = 1"]) == "step_is_booked_once"
+    expect broken_rule(["delete from plan_step where number = 1"]) == "done_step_is_kept"
+
+    metered: Sql = """
+      update plan_step
+      set is_done = true, kg = 9001, sulfur_ppm = 900, compartment_kg = 499, imbalance_kg = 0
+      where number = 2
+      """
+    credit: Sql = "update ship_order set delivered_kg = 9001, status = 'delivered'"
+    expect broken_rule([metered, credit]) == "step_is_booked_once"
   })
 }
 
@@ -1115,7 +1249,9 @@ const rows_from_before: Sql = """
 
 test "a plan that was begun before these rules can be finished under them" {
   test_db.run(main, database.Migrations.steps[..10], inserts: [rows_from_before], () => {
-    expect finish(1, 2).text_at("status") == "done"
+    finished = finish(1, 2)
+    expect finished.text_at("status") == "done"
+    expect_done(finished, 0, 4_000, 4_000, [])
     expect admin().get("/orders/1").text_at("status") == "delivered"
     expect admin().get("/barges/1").int_at("total_kg") == 500
   })

@@ -30,7 +30,7 @@ data OrderRow is Json, Row {
   kg: PositiveKg,
   tolerance_kg: Kg,
   max_sulfur_ppm: Ppm,
-  delivered_kg: Kg,
+  delivered_kg: Int,
   status: Status,
 }
 

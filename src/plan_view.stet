@@ -5,9 +5,9 @@ import sql { Row }
 import server/db { Tx }
 import ./access
 import ./core/barge { Barge, Hazard }
+import ./core/booking { Breach, PumpedKg }
 import ./core/fuel { BatchId, Kg, Ppm }
 import ./plan_rows { Remainder, StepRow }
-import ./core/trip
 
 // A stale plan is an open one whose remaining steps would now break a rule.
 pub type Standing = open | stale | done | canceled
@@ -25,6 +25,8 @@ pub data StepView {
   compartment_kg: Kg,  // After the step.
   imbalance_kg: Int,   // After the step.
   is_done: Bool,
+  planned_kg: Kg?,          // If it's done.
+  breaches: List<Breach>?,  // If it's done.
 }
 
 pub StepView is Row
@@ -56,7 +58,8 @@ pub fn view(edit tx: Tx, id: Int) -> PlanView {
   plan = plan_rows.find(edit tx, id)
   var steps = tx.all<StepView>("""
     select number, case when order_id is null then 'load' else 'deliver' end as action, compartment,
-      batch_id, order_id, kg, sulfur_ppm, compartment_kg, imbalance_kg, is_done
+      batch_id, order_id, kg, sulfur_ppm, compartment_kg, imbalance_kg, is_done,
+      coalesce(planned_kg, kg) as planned_kg, breaches
     from {access.steps()} where plan_id = {id} and is_done order by number
     """)
 
@@ -89,11 +92,20 @@ pub fn view(edit tx: Tx, id: Int) -> PlanView {
 fn forecast(remainder: Remainder) -> List<StepView> {
   _ = remainder.trip.check(remainder.sequence)
   var barge = copy remainder.trip.barge
-  List.filled_by(remainder.steps.size, index => perform(edit barge, remainder, index))
+  List.filled_by(remainder.steps.size, index => {
+    done = perform(edit barge, remainder, index, none) catch _ { panic("it passed the check") }
+    StepView { ..done, is_done: false, planned_kg: none, breaches: none }
+  })
 }
 
-// Carries out the remaining step at `index` on `barge`, which has had the ones before it.
-pub fn perform(edit barge: Barge, remainder: Remainder, index: Size) -> StepView {
+// Carries out the remaining step at `index` on `barge`, which has had the ones before it. Without
+// `metered_kg`, it pumps what was planned.
+pub fn perform(
+  edit barge: Barge,
+  remainder: Remainder,
+  index: Size,
+  metered_kg: PumpedKg?,
+) -> StepView {
   claim if succeeds {
     barge.compartments.size == (old barge).compartments.size
       and every at in 0..barge.compartments.size {
@@ -102,12 +114,12 @@ pub fn perform(edit barge: Barge, remainder: Remainder, index: Size) -> StepView
   }
 
   (step, loads, marks) = (remainder.steps[index], remainder.sequence.loads, remainder.trip.marks)
-  at = step.compartment - 1
-  sulfur_ppm = if index < loads.size {
-    trip.pump_in(edit barge, loads[index], marks)
-    barge.compartments[at].fuel.sulfur_ppm()
+  (at, kg) = (step.compartment - 1, metered_kg else step.kg)
+  booked = if index < loads.size {
+    booking.book_load(edit barge, at, loads[index].batch, kg, marks)
   } else {
-    trip.pump_out(edit barge, remainder.sequence.deliveries[index - loads.size], marks).sulfur_ppm()
+    order = remainder.sequence.deliveries[index - loads.size].order
+    booking.book_delivery(edit barge, at, order, kg, marks)
   }
 
   StepView {
@@ -116,11 +128,13 @@ pub fn perform(edit barge: Barge, remainder: Remainder, index: Size) -> StepView
     compartment: step.compartment,
     batch_id: step.batch_id,
     order_id: step.order_id,
-    kg: step.kg,
-    sulfur_ppm,
+    kg,
+    sulfur_ppm: booked.sulfur_ppm,
     compartment_kg: barge.compartments[at].fuel.kg,
     imbalance_kg: barge.imbalance_kg(),
-    is_done: false,
+    is_done: true,
+    planned_kg: step.kg,
+    breaches: booked.breaches,
   }
 }
 

@@ -1,35 +1,54 @@
-// Crews work through a plan's steps.
+// Crews work through a plan's steps, and report what they pumped.
 import error
+import json { Json }
 import server/db { Tx }
 import server/http
 import server/verbs { Verbs }
 import ./access { Crew }
 import ./core/barge { Hazard }
+import ./core/booking { PumpedKg, Refusal }
+import ./core/fuel { Kg, PositiveKg }
+import ./core/trip { Order }
 import ./fleet
 import ./plan_rows { StepRow }
 import ./plan_view { PlanView, StepView }
 
 pub fn add_routes(edit router: http.Router<Text>) {
   router.with(http.Options { cpu: 20s }, group => {
-    group.change("POST /plans/:id/steps/:number/done", finish_step)
+    group.change("POST /plans/:id/steps/:number/done", report_step)
   })
 }
 
-// The whole of the rest has to be safe, so that fuel isn't loaded for a delivery that can't be
-// made.
-fn finish_step(crew: Crew, edit tx: Tx, id: Int, number: Int) -> PlanView {
+data Report is Json { kg: PumpedKg? }
+
+// A report needn't have a body.
+fn report_step(
+  crew: Crew,
+  edit tx: Tx,
+  id: Int,
+  number: Int,
+  body: http.Body,
+  report: http.Later<Report>,
+) -> PlanView {
+  metered_kg = if body.bytes.is_empty() { none } else { report.read().kg }
+  finish_step(crew, edit tx, id, number, metered_kg)
+}
+
+fn finish_step(crew: Crew, edit tx: Tx, id: Int, number: Int, metered_kg: PumpedKg?) -> PlanView {
   claim if succeeds {
     mark_done.calls.size == 1 and fleet.change_total.calls.size == 1
   }
 
   // The step that's marked is the one that was reported, and just its kilograms have been booked.
-  claim before mark_done(_, _, step, _) {
-    step.number == number and any plan_rows.find_open(_, plan_id) returned plan {
-      plan_id == id and any fleet.change_total(_, _, barge_id, change_kg) returned _ {
-        barge_id == plan.barge_id
-          and change_kg == if step.order_id is none { step.kg } else { -step.kg }
+  claim before mark_done(_, _, step, done) {
+    step.number == number
+      and done.kg == (metered_kg else step.kg)
+      and any plan_rows.find_open(_, plan_id) returned plan {
+        plan_id == id and any fleet.change_total(_, _, barge_id, change_kg) returned _ {
+          barge_id == plan.barge_id
+            and change_kg == if step.order_id is none { done.kg } else { -done.kg }
+        }
       }
-    }
   }
 
   plan = plan_rows.find_open(edit tx, id)
@@ -39,18 +58,34 @@ fn finish_step(crew: Crew, edit tx: Tx, id: Int, number: Int) -> PlanView {
     fail error.conflict("the next step is number {next.number}", code: "not_next_step")
   }
 
-  _ = remainder.trip.check(remainder.sequence) catch hazard { fail stale(hazard) }
+  // A meter reading is a fact. Without one, the whole of the rest has to be safe, so that fuel
+  // isn't loaded for a delivery that can't be made.
+  if metered_kg is none {
+    _ = remainder.trip.check(remainder.sequence) catch hazard { fail stale(hazard) }
+  }
+
   var after = copy remainder.trip.barge
-  done = plan_view.perform(edit after, remainder, 0) catch _ { panic("it passed the check") }
+  done = plan_view.perform(edit after, remainder, 0, metered_kg) catch refusal {
+    fail refuse(refusal)
+  }
 
   at = next.compartment - 1
   event: fleet.Event = if next.order_id is none { :loaded } else { :delivered }
-  change_kg = if next.order_id is none { next.kg } else { -next.kg }
+  change_kg = if next.order_id is none { done.kg } else { -done.kg }
   fleet.change_total(edit tx, crew, plan.barge_id, change_kg)
   fleet.save_fuel(edit tx, crew, plan.barge_id, at, after.compartments[at].fuel, event)
   mark_done(edit tx, crew, next, done)
 
-  if remainder.steps.size == 1 {
+  var steps_left = remainder.steps.size - 1
+  if next.order_id is some(order_id) {
+    later = remainder.steps[1..].filter(step => step.order_id == order_id)
+    owed_kg = max(remainder.sequence.deliveries[0].order.kg - done.kg, 0)
+    kept = replan(edit tx, crew, later, owed_kg)
+    credit(edit tx, crew, order_id, done.kg, has_steps: kept > 0)
+    steps_left -= later.size - kept
+  }
+
+  if steps_left == 0 {
     tx.must_change("update {access.plans_for_crew(crew)} set status = 'done' where id = {id}")
   }
 
@@ -58,23 +93,55 @@ fn finish_step(crew: Crew, edit tx: Tx, id: Int, number: Int) -> PlanView {
 }
 
 fn mark_done(edit tx: Tx, crew: Crew, step: StepRow, done: StepView) {
+  breaches = done.breaches else panic("the step is done")
   tx.must_change("""
     update {access.steps_for_crew(crew)}
-    set is_done = true, sulfur_ppm = {done.sulfur_ppm}, compartment_kg = {done.compartment_kg},
+    set is_done = true, kg = {done.kg}, planned_kg = {step.kg}, breaches = {breaches}::text[],
+      sulfur_ppm = {done.sulfur_ppm}, compartment_kg = {done.compartment_kg},
       imbalance_kg = {done.imbalance_kg}
     where plan_id = {step.plan_id} and number = {step.number}
     """)
+}
 
-  if step.order_id is some(order_id) {
-    tx.must_change("""
-      update {access.orders_for_crew(crew)}
-      set delivered_kg = delivered_kg + {step.kg},
-        status = case when delivered_kg + {step.kg} = kg then 'delivered' else status end
-      where id = {order_id}
-      """)
+// Makes an order's remaining steps add up to `owed_kg`, and returns how many of them are kept.
+fn replan(edit tx: Tx, crew: Crew, steps: [StepRow], owed_kg: Kg) -> Int {
+  amounts = booking.respread(steps.map(step => step.kg), owed_kg)
+  for at, step in steps {
+    if amounts[at] == 0 {
+      tx.must_change("""
+        delete from {access.steps_for_crew(crew)}
+        where plan_id = {step.plan_id} and number = {step.number}
+        """)
+    } else if amounts[at] != step.kg {
+      tx.must_change("""
+        update {access.steps_for_crew(crew)} set kg = {amounts[at]}
+        where plan_id = {step.plan_id} and number = {step.number}
+        """)
+    }
   }
+
+  amounts.count(kg => kg > 0)
+}
+
+// An order that has no steps left leaves the plan, even if the plan goes on.
+fn credit(edit tx: Tx, crew: Crew, order_id: Int, kg: Kg, has_steps: Bool) {
+  tx.must_change("""
+    update {access.orders_for_crew(crew)}
+    set delivered_kg = delivered_kg + {kg}, status = case
+      when {has_steps} then status
+      when kg - delivered_kg - {kg} > tolerance_kg then 'open'
+      else 'delivered' end
+    where id = {order_id}
+    """)
 }
 
 fn stale(hazard: Hazard) -> error.Error {
   error.conflict("this plan has to be replaced, as {hazard.explanation}", code: "plan_stale")
+}
+
+fn refuse(refusal: Refusal) -> error.Error {
+  match refusal {
+    :over_capacity => error.conflict("the compartment can't hold that much", code: "over_capacity")
+    :not_aboard => error.conflict("the compartment doesn't have that much", code: "not_aboard")
+  }
 }

@@ -108,7 +108,7 @@ def busiest_trip():
     for step in plan["steps"]:
         after = call("POST", f"/plans/{plan['id']}/steps/{step['number']}/done")
     assert after["status"] == "done"
-    assert after["steps"] == [dict(step, is_done=True) for step in plan["steps"]]
+    assert after["steps"] == [dict(step, is_done=True, planned_kg=step["kg"], breaches=[]) for step in plan["steps"]]
     assert len(call("GET", "/orders?status=delivered&limit=100")["items"]) == 50
 
 

@@ -3,7 +3,7 @@
 import json { Json }
 import sql { Row }
 import ./barge { Barge }
-import ./fuel { Batch, Fuel, Mark, Ppm }
+import ./fuel { Batch, Fuel, Kg, Mark, PositiveKg, Ppm }
 import ./trip { Order }
 
 // What a meter showed. It may be more than any compartment holds.
@@ -61,4 +61,18 @@ pub fn book_delivery(
   if kg > order.kg + order.tolerance_kg { breaches.push(:wrong_amount) }
   if not source.carries(order.batch.id) { breaches.push(:wrong_batch) }
   Booked { sulfur_ppm: drawn.sulfur_ppm(), breaches }
+}
+
+// Returns new amounts for an order's remaining steps, now that it's owed `owed_kg`. A shortfall
+// goes to the last of them, and an excess comes off them, last first. One that's left with 0 is
+// dropped.
+pub fn respread(steps_kg: [PositiveKg], owed_kg: Kg) -> List<Kg> {
+  var amounts = List<Kg>(), left_kg = owed_kg
+  for at, step_kg in steps_kg {
+    kg = if at == steps_kg.size - 1 { left_kg } else { min(step_kg, left_kg) }
+    amounts.push(kg)
+    left_kg -= kg
+  }
+
+  amounts
 }

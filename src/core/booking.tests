@@ -66,3 +66,12 @@ test "a delivery lists all that it broke, alphabetically" {
   breaches = deliver(Compartment { ..mixed, unpumpable_kg: 39_000 }, 6_000)
   expect breaches.map(breach => breach.name) == Breach.all.map(breach => breach.name).sorted()
 }
+
+test "a shortfall goes to an order's last step, and an excess comes off its steps, last first" {
+  expect respread([30, 20, 10], 60) == [30, 20, 10]
+  expect respread([30, 20, 10], 64) == [30, 20, 14]
+  expect respread([30, 20, 10], 50) == [30, 20, 0]
+  expect respread([30, 20, 10], 29) == [29, 0, 0]
+  expect respread([30, 20, 10], 0) == [0, 0, 0]
+  expect respread([], 5) == []
+}
