@@ -1133,6 +1133,98 @@ test "steps that were pumped after a late mark are booked, and say what they bro
   })
 }
 
+// One ship wants the 30 t that's within reach on each side, and another the 10 t in the center.
+fn plan_for_two_ships() {
+  petrel = add_barge(["port", "starboard", "center"])
+  (light, blend) = (add_batch("light", 900), add_batch("blend", 4_000))
+  for number in [1, 2] { _ = measure(petrel, number, 30_500, light) }
+  _ = measure(petrel, 3, 10_500, blend)
+  orders: List<Int> = [add_order(light, 60_000, 900, 100), add_order(blend, 10_000, 5_000)]
+  expect steps_of(ask_plan(petrel, orders, may_load: false))
+    == [(1, 20_000), (2, 30_000), (3, 10_000), (4, 10_000)]
+}
+
+// Each step's number and kilograms.
+fn steps_of(plan: Reply) -> List<(Int, Int)> {
+  List.filled_by(
+    plan.int_at("steps.size"),
+    at => (plan.int_at("steps.{at}.number"), plan.int_at("steps.{at}.kg")),
+  )
+}
+
+test "an excess drops an order's last step, and the other steps keep their numbers" {
+  with_server(() => {
+    plan_for_two_ships()
+    expect_done(report(1, 1, 30_200), 0, 30_200, 20_000, ["below_reach", "out_of_balance"])
+    expect steps_of(admin().get("/plans/1")) == [(1, 30_200), (2, 29_800), (4, 10_000)]
+    expect_order(1, "planned", 30_200)
+
+    expect_done(report(1, 2, 29_900), 1, 29_900, 29_800, [])
+    expect_order(1, "delivered", 60_100)
+    expect_unbooked(3, 10_000, "not_next_step")
+    expect finish(1, 4).text_at("status") == "done"
+  })
+}
+
+test "an order that's left short can go to another barge while its first plan goes on" {
+  with_server(() => {
+    plan_for_two_ships()
+    _ = (finish(1, 1), finish(1, 2))
+    expect report(1, 3, 9_000).text_at("status") == "open"
+    expect_order(1, "open", 59_000)
+    expect ordered_kg(ask_plan(add_barge(["center"], "Skua"), [1])) == 1_000
+
+    // However the first plan ends, it leaves that order alone.
+    if each(true, false) {
+      expect finish(1, 4).text_at("status") == "done"
+    } else {
+      expect admin().post("/plans/1/cancel", "").status() == 200
+    }
+
+    expect_order(1, "planned", 59_000)
+
+    // What's too much goes by all that the ship has had.
+    expect report(2, 1, 2_000).status() == 200
+    expect_done(report(2, 2, 1_101), 1, 1_101, 1_000, ["wrong_amount"])
+    expect_order(1, "delivered", 60_101)
+  })
+}
+
+test "of two readings of a step and a cancellation at once, at most one reading is booked" {
+  with_server(() => {
+    plan_for_two_ships()
+    cancels = each(0..4)  // Which caller cancels, if any does.
+    statuses = tasks.map_index(3, i => if i == cancels {
+      admin().post("/plans/1/cancel", "").status()
+    } else {
+      report(1, 1, 19_000 + i).status()
+    })
+
+    booked = [0, 1, 2].filter(i => i != cancels and statuses[i] == 200).map(i => 19_000 + i)
+    expect statuses.all(status => status == 200 or status == 409)
+    expect if cancels == 3 {
+      booked.size == 1
+    } else {
+      booked.size <= 1 and statuses[cancels] == 200
+    }
+
+    expect_order(1, if cancels == 3 { "planned" } else { "open" }, booked.sum())
+    expect admin().get("/barges/1").int_at("total_kg") == 71_500 - booked.sum()
+  })
+}
+
+test "whatever fails, a reading is booked once, along with the change to the order's last step" {
+  set_time_limit(5m)
+  with_server(() => {
+    plan_for_two_ships()
+    _ = simulate(() => report(1, 1, 19_600))
+    expect becomes_true(5m, () => report(1, 1, 19_600).end is :status(409))
+    expect admin().get("/barges/1").int_at("total_kg") == 51_900
+    expect_order(1, "planned", 19_600)
+    expect steps_of(admin().get("/plans/1")) == [(1, 19_600), (2, 30_000), (3, 10_400), (4, 10_000)]
+  })
+}
+
 // ## What the database refuses, whichever route tries it
 
 // Sends these statements as one transaction, and returns the rule that stopped it, if any did.
