@@ -1,0 +1,38 @@
+// The room that a new plan leaves for pumps that don't stop on the kilogram.
+import ./barge { Barge }
+import ./fuel { Kg }
+import ./trip { Sequence }
+
+// This is asked beside Trip.check, and only of a new plan.
+pub fn is_kept(start: Barge, sequence: Sequence, margin_kg: Kg) -> Bool {
+  limit_kg = start.balance_limit_kg - margin_kg
+  if limit_kg <= 0 { return false }
+
+  var imbalance_kg = start.imbalance_kg()
+  for load in sequence.loads {
+    lean_kg = start.compartments[load.at].side.sign * load.kg
+    imbalance_kg += lean_kg
+    if tips(lean_kg, imbalance_kg, limit_kg) { return false }
+  }
+
+  for delivery in sequence.deliveries {
+    lean_kg = -start.compartments[delivery.at].side.sign * delivery.kg
+    imbalance_kg += lean_kg
+    if tips(lean_kg, imbalance_kg, limit_kg) { return false }
+  }
+
+  for at, compartment in start.compartments {
+    loaded_kg = sequence.loads.sum(load => if load.at == at { load.kg } else { 0 })
+    if loaded_kg == 0 { continue }
+    drawn_kg = sequence.deliveries.sum(delivery => if delivery.at == at { delivery.kg } else { 0 })
+    reach_kg = compartment.fuel.kg + loaded_kg - drawn_kg - compartment.unpumpable_kg
+    if compartment.room_kg() - loaded_kg < margin_kg or reach_kg < margin_kg { return false }
+  }
+
+  true
+}
+
+// Whether a step that added `lean_kg` to the imbalance left it past the limit on that side.
+fn tips(lean_kg: Int, imbalance_kg: Int, limit_kg: Int) -> Bool {
+  (lean_kg > 0 and imbalance_kg > limit_kg) or (lean_kg < 0 and imbalance_kg < -limit_kg)
+}
