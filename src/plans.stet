@@ -87,6 +87,10 @@ fn find_free_trip(edit tx: Tx, barge_id: Int, order_ids: [Int]) -> Trip {
 
 fn explain(reason: NoPlan) -> error.Error {
   match reason {
+    :margin_too_wide => error.conflict(
+      "the margin has to be less than the barge's balance limit",
+      code: "margin_too_wide",
+    )
     :out_of_balance => error.conflict(
       "the barge is already out of balance, so transfer fuel first",
       code: "out_of_balance",

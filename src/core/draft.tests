@@ -31,7 +31,7 @@ test "a second batch and an overflow are misplaced" {
 
 test "a draft that sails level is at fault if a delivery tips it" {
   problem = problem_with([holding(:port, light, 500), holding(:starboard, light, 500)])
-  var draft = Draft(problem.trip)
+  var draft = Draft(problem)
   _ = draft.put(problem, 0, problem.share(0, [10_000, 0, 0]))
   _ = draft.put(problem, 1, problem.share(1, [0, 10_000, 0]))
   expect draft.fault_kg() == 4_000

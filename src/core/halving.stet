@@ -44,7 +44,7 @@ pub fn halve(problem: Problem, choices: [List<Size>]) -> Draft {
     amounts[usable[0]][order] += left_kg
   }
 
-  var halved = Draft(problem.trip)
+  var halved = Draft(problem)
   for at, kg_by_order in amounts { _ = halved.put(problem, at, problem.share(at, kg_by_order)) }
   halved
 }

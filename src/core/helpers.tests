@@ -16,7 +16,7 @@ pub fn tank(side: Side, fuel: Fuel = Fuel {}, capacity_kg: PositiveKg = 100_000)
 pub fn holding(side: Side, batch: Batch, kg: Kg) -> Compartment { tank(side, Fuel.of(batch, kg)) }
 
 // Expects what README.md says of a new plan, and Trip.check leaves to the planner.
-pub fn expect_tidy(planned: Trip, sequence: Sequence) {
+pub fn expect_tidy(planned: Trip, sequence: Sequence, margin_kg: Kg = 0) {
   var calls = sequence.deliveries.map(delivery => delivery.order.id)
   calls.dedup()
   expect calls == planned.orders.map(order => order.id)
@@ -30,7 +30,7 @@ pub fn expect_tidy(planned: Trip, sequence: Sequence) {
     fill_kg = if deliveries.is_empty() {
       0
     } else {
-      max(compartment.unpumpable_kg - compartment.fuel.kg, 0)
+      max(compartment.unpumpable_kg + margin_kg - compartment.fuel.kg, 0)
     }
 
     expect loads.sum(load => load.kg) <= deliveries.sum(delivery => delivery.kg) + fill_kg

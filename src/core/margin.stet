@@ -1,10 +1,11 @@
 // The room that a new plan leaves for pumps that don't stop on the kilogram.
 import ./barge { Barge }
-import ./fuel { Kg }
 import ./trip { Sequence }
 
+pub type MarginKg = Int where it >= 0
+
 // This is asked beside Trip.check, and only of a new plan.
-pub fn is_kept(start: Barge, sequence: Sequence, margin_kg: Kg) -> Bool {
+pub fn is_kept(start: Barge, sequence: Sequence, margin_kg: MarginKg) -> Bool {
   limit_kg = start.balance_limit_kg - margin_kg
   if limit_kg <= 0 { return false }
 

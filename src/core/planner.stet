@@ -1,7 +1,9 @@
 // Plans a trip. The search proposes compartments, the pump puts them in sequence, and Trip.check
 // decides.
+import ./barge { Barge }
 import ./draft { Draft, Problem }
 import ./fuel { BatchId, Kg }
+import ./margin { MarginKg }
 import ./pumping { Pump }
 import ./safety
 import ./search
@@ -10,6 +12,7 @@ import ./trip { Delivery, Load, Sequence, Trip }
 pub const max_steps = 2_000
 
 pub type NoPlan =
+  | margin_too_wide
   | out_of_balance
   | no_compartment(order_id: Int)
   | too_little_room(batch_id: BatchId, most_kg: Int)
@@ -17,16 +20,18 @@ pub type NoPlan =
   | too_many_steps
 
 // With `may_load` false, it plans only with the fuel that's aboard.
-pub fn plan(trip: Trip, may_load: Bool) -> Sequence {
+pub fn plan(trip: Trip, may_load: Bool, margin_kg: MarginKg = 0) -> Sequence {
   require not trip.orders.is_empty()
   claim if succeeds { safety.is_safe(trip, result) }
 
+  if margin_kg >= trip.barge.balance_limit_kg { fail NoPlan.margin_too_wide }
   if not trip.barge.is_balanced() { fail NoPlan.out_of_balance }
-  problem = Problem(trip, may_load)
+  problem = Problem(trip, may_load, margin_kg)
   refuse_if_hopeless(problem)
   found = search.find(problem) else fail NoPlan.not_found
-  sequence = put_in_sequence(trip, found) else find_shorter(problem)
+  sequence = put_in_sequence(problem, found) else find_shorter(problem)
   checked = trip.check(sequence) catch _ { panic("the planner broke a rule") }
+  if not margin.is_kept(trip.barge, sequence, margin_kg) { panic("the planner left no margin") }
   checked.sequence
 }
 
@@ -49,11 +54,13 @@ fn refuse_if_hopeless(problem: Problem) {
 fn find_shorter(take problem: Problem) -> Sequence {
   problem.max_steps = max_steps
   found = search.find(problem) else fail NoPlan.too_many_steps
-  put_in_sequence(problem.trip, found) else panic("the draft's bound covers every step")
+  put_in_sequence(problem, found) else panic("the draft's bound covers every step")
 }
 
-fn put_in_sequence(trip: Trip, found: Draft) -> Sequence? {
-  var pump = Pump(trip.barge, max_steps), sequence = Sequence {}
+fn put_in_sequence(problem: Problem, found: Draft) -> Sequence? {
+  trip = problem.trip
+  narrowed = Barge { ..copy trip.barge, balance_limit_kg: problem.lean_limit_kg() }
+  var pump = Pump(narrowed, max_steps), sequence = Sequence {}
   for stroke in try pump.run(:inward, found.shares.map(share => Kg(share.load_kg))) {
     batch = found.shares[stroke.at].batch else panic("a share with a load has a batch")
     sequence.loads.push(Load { at: stroke.at, batch, kg: stroke.kg })

@@ -19,9 +19,9 @@ fn trip_of(
 }
 
 // Returns how much the plan loads into each compartment.
-fn loads(trip: Trip, may_load: Bool = true) -> List<Int> {
+fn loads(trip: Trip, may_load: Bool = true, margin_kg: Kg = 0) -> List<Int> {
   var totals = List.filled(trip.barge.compartments.size, 0)
-  for load in plan(trip, may_load).loads { totals[load.at] += load.kg }
+  for load in plan(trip, may_load, margin_kg).loads { totals[load.at] += load.kg }
   totals
 }
 
@@ -73,6 +73,25 @@ test "a refusal gives its reason" {
   expect plan(trip_of([tank(:port), tank(:starboard)], order, 10), true) fails :too_many_steps
 }
 
+test "a margin is loaded only into a compartment that needs a load" {
+  aboard: List<Compartment> = [holding(:center, light, 30_000)]
+  expect loads(trip_of(aboard, [(light, 29_500, 900)]), margin_kg: 1_000) == [0]
+  expect loads(trip_of(aboard, [(light, 29_501, 900)]), margin_kg: 1_000) == [1_001]
+
+  // This load has to outweigh the leftover, which leaves more than the margin within reach.
+  other: List<Compartment> = [holding(:center, blend, 20_500)]
+  expect loads(trip_of(other, [(light, 20_000, 5_000)]), margin_kg: 1_000) == [20_000]
+  expect plan(trip_of(other, [(light, 19_999, 5_000)]), true, 1_000) fails :not_found
+}
+
+test "a barge that starts outside its margin is planned unless it would lean further" {
+  leaning: List<Compartment> = [holding(:port, light, 12_000), holding(:starboard, blend, 2_500)]
+  expect loads(trip_of(leaning, [(light, 100, 900)]), margin_kg: 1_000) == [0, 0]
+  tipping = trip_of(leaning, [(blend, 100, 5_000)])
+  expect plan(tipping, false) succeeds
+  expect plan(tipping, false, 1_000) fails :not_found
+}
+
 test "five batches that fill most of a large barge each get enough of it" {
   batches = [10, 900, 4_000, 4_800, 30_000].map(ppm => Batch { id: ppm, sulfur_ppm: ppm })
   compartments = List.filled_by(
@@ -99,4 +118,5 @@ test "a trip that the center can carry isn't refused for the steps that the side
   ]
   wanted = List.filled(5, (light, PositiveKg(500_000), Ppm(5_000)))
   expect plan(trip_of(compartments, wanted, 1_000), true) succeeds
+  expect plan(trip_of(compartments, wanted, 21_000), true, 20_000) succeeds
 }

@@ -109,6 +109,17 @@ test "a harbor barge is planned when its limits have a tenth to spare" {
   }))
 }
 
+test "so is one that's given a margin, and just the room and the balance that it takes" {
+  set_time_limit(120s)
+  var planned =
+    planted_trip(each(0..8), Shape { compartments: 12, batches: 4, orders: 10, slack: 10 })
+
+  // Each compartment is loaded with the margin, which may lean the barge, and keeps as much free.
+  planned.barge.balance_limit_kg += 7 * 1_000
+  for edit compartment in planned.barge.compartments { compartment.capacity_kg += 2 * 1_000 }
+  expect_tidy(planned, planner.plan(planned, true, 1_000), 1_000)
+}
+
 // The center has room for `percent` of the orders, and the limit lets the rest be halved between
 // the sides in about 1,000 steps. The sides have the more inviting leftovers, and room for
 // everything.

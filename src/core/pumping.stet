@@ -18,8 +18,8 @@ pub fn Pump.new(take barge: Barge, max_strokes: Size) -> Pump {
 }
 
 // Pumps `amounts`, which has one for each compartment, or returns none if the strokes run out. The
-// barge has to be within its limit both before and after. One side then always has room, because
-// if all that's left leans the same way, it all fits.
+// barge has to end within its limit on each side that any of them leans it to. One side then always
+// has room, because if all that's left leans the same way, it all fits.
 pub fn Pump.run(edit self, direction: Direction, amounts: [Kg]) -> List<Stroke>? {
   var left: List<Kg> = copy amounts, strokes = List<Stroke>()
   while left.any(kg => kg > 0) {

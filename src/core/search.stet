@@ -113,7 +113,7 @@ fn Search.halve(edit self) -> Draft {
 // Deals the compartments in a random order, and puts each order whole into one of them.
 fn Search.scatter(edit self) -> Draft {
   @deal(@shuffled())
-  var scattered = Draft(@problem.trip)
+  var scattered = Draft(@problem)
   for order in 0..@choices.size {
     at = @choose(order)
     var amounts = scattered.shares[at].kg_by_order
