@@ -1225,6 +1225,154 @@ test "whatever fails, a reading is booked once, along with the change to the ord
   })
 }
 
+// ## Margins
+
+fn ask_margin(
+  barge_path: Str,
+  order_ids: List<Int>,
+  margin_kg: Int,
+  may_load: Bool = true,
+) -> Reply {
+  body =
+    json.object().put("order_ids", order_ids).put("may_load", may_load).put("margin_kg", margin_kg)
+  admin().post("{barge_path}/plans", body.finish())
+}
+
+test "with a margin, a trip goes on through small differences, and ends by the order's tolerance" {
+  with_server(() => {
+    Harbor { petrel, order, .. } = set_up_one_tank()
+    expect steps_of(ask_margin(petrel, [order], 1_000)) == [(1, 299_000), (2, 298_000)]
+    expect report(1, 1, 298_600).text_at("status") == "open"
+    loaded = admin().get(petrel)
+    expect loaded.int_at("compartments.0.kg") == 300_600
+    expect loaded.int_at("compartments.0.sulfur_ppm") == 1_094
+
+    (kg, left_kg, status) = each((297_700, 2_900, "delivered"), (297_699, 2_901, "open"))
+    delivered = report(1, 2, kg)
+    expect delivered.text_at("status") == "done"
+    expect_done(delivered, 1, kg, 298_000, [])
+    expect_order(order, status, kg)
+    expect admin().get(petrel).int_at("compartments.0.kg") == left_kg
+    if status == "open" { expect ordered_kg(ask_plan(petrel, [order])) == 301 }
+  })
+}
+
+// It has as many compartments of 400 t on each side, with 2 t unpumpable. Returns its path.
+fn add_paired_barge(pairs: Size, balance_limit_kg: Int) -> Text {
+  body = barge_body(List.filled_by(2 * pairs, at => if at % 2 == 0 { "port" } else { "starboard" }))
+    .replace(":100000", ":400000")
+    .replace(":20000", ":{balance_limit_kg}")
+    .replace(":500}", ":2000}")
+  "/barges/{admin().post("/barges", body).int_at("id")}"
+}
+
+// Plans order 1 from the fuel aboard, with a balance limit of 20 t and a margin of 1 t.
+fn plan_from_sides(port_kg: Int, starboard_kg: Int, order_kg: Int) -> Reply {
+  (petrel, blend) = (add_paired_barge(1, 20_000), add_batch("blend", 4_000))
+  _ = (measure(petrel, 1, port_kg, blend), measure(petrel, 2, starboard_kg, blend))
+  ask_margin(petrel, [add_order(blend, order_kg, 5_000)], 1_000, may_load: false)
+}
+
+test "a shortfall is made up by the order's last step" {
+  with_server(() => {
+    var steps = steps_of(plan_from_sides(102_000, 102_000, 100_000))
+    steps[0].1 -= 400
+    steps[steps.size - 1].1 += 400
+    reported = report(1, 1, steps[0].1)
+    expect reported.text_at("status") == "open" and steps_of(reported) == steps
+
+    for (number, _) in steps[1..] { expect finish(1, number).status() == 200 }
+    expect_order(1, "delivered", 100_000)
+    (_, last_kg) = steps[steps.size - 1]
+    expect_done(admin().get("/plans/1"), steps.size - 1, last_kg, last_kg, [])
+  })
+}
+
+test "a first step that pumps the whole order ends the plan" {
+  with_server(() => {
+    planned_kg = plan_from_sides(102_000, 102_000, 100_000).int_at("steps.0.kg")
+    kg = each(100_000, 100_001)
+    reported = report(1, 1, kg)
+    expect reported.text_at("status") == "done" and steps_of(reported) == [(1, kg)]
+    expect_order(1, "delivered", kg)
+    expect_done(
+      reported,
+      0,
+      kg,
+      planned_kg,
+      if kg == 100_000 {
+        ["out_of_balance"]
+      } else {
+        ["below_reach", "out_of_balance", "wrong_amount"]
+      },
+    )
+  })
+}
+
+test "a margin keeps steps inside the balance limit, and leaves fuel within reach" {
+  with_server(() => {
+    Harbor { petrel, order, .. } = set_up_harbor()
+    expect ask_margin(petrel, [order], -1).status() == 400
+    for kg in [20_000, Int.max_value()] {
+      expect is_refused(ask_margin(petrel, [order], kg), "margin_too_wide")
+    }
+
+    plan = ask_margin(petrel, [order], 1_000)
+    expect plan.int_at("loads.0.kg") + plan.int_at("loads.1.kg") == 62_000
+
+    // It's the real limit that makes a plan stale.
+    _ = admin().put("{petrel}/balance-limit", `{"balance_limit_kg":19000}`)
+    for at in 0..plan.int_at("steps.size") {
+      expect plan.int_at("steps.{at}.imbalance_kg").abs() <= 19_000
+      expect finish(1, at + 1).status() == 200
+    }
+
+    for at in 0..2 {
+      expect admin().get(petrel).int_at("compartments.{at}.kg") == 1_500
+    }
+  })
+}
+
+test "a margin takes room at the top and at the bottom of a compartment" {
+  with_server(() => {
+    (petrel, light) = (add_wide_barge(1), add_batch("light", 900))
+    _ = measure(petrel, 1, 2_000, light)
+    expect is_refused(
+      ask_margin(petrel, [add_order(light, 396_001, 5_000)], 1_000),
+      "too_little_room",
+    )
+    expect ask_margin(petrel, [add_order(light, 396_000, 5_000)], 1_000).int_at("loads.0.kg")
+      == 397_000
+  })
+}
+
+test "a barge that starts within its limit but not its margin is planned" {
+  with_server(() => {
+    plan = plan_from_sides(61_500, 42_000, 40_000)
+    expect plan.status() == 201 and ordered_kg(plan) == 40_000
+  })
+}
+
+test "with a margin, a long trip whose every step is up to 0.1% off is never stale" {
+  seed = each(0..4)
+  with_server(() => {
+    (petrel, blend) = (add_paired_barge(5, 100_000), add_batch("blend", 4_000))
+    orders: List<Int> = [500_000, 700_000, 400_000].map(kg => add_order(blend, kg, 5_000, 1_000))
+    var plan = ask_margin(petrel, orders, 5_000), rng = random.new(seed), total_kg = 0, at = 0
+    while plan.text_at("status") == "open" {
+      (number, planned_kg) = steps_of(plan)[at]
+      kg = planned_kg + rng.between(-planned_kg / 1_000, planned_kg / 1_000)
+      total_kg += if plan.text_at("steps.{at}.action") == "load" { kg } else { -kg }
+      plan = report(1, number, kg)
+      expect_done(plan, at, kg, planned_kg, [])
+      at += 1
+    }
+
+    expect plan.text_at("status") == "done" and admin().get(petrel).int_at("total_kg") == total_kg
+    expect admin().get("/orders?status=delivered").int_at("items.size") == 3
+  })
+}
+
 // ## What the database refuses, whichever route tries it
 
 // Sends these statements as one transaction, and returns the rule that stopped it, if any did.

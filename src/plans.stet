@@ -7,6 +7,7 @@ import server/owned
 import server/row
 import server/verbs { Verbs }
 import ./access { Scheduler }
+import ./core/margin { MarginKg }
 import ./core/planner { NoPlan }
 import ./core/trip { Sequence, Trip }
 import ./orders
@@ -29,8 +30,8 @@ const max_orders = 50
 
 type OrderIds = List<Int> where 1 <= it.size <= max_orders
 
-data NewPlan is Json { order_ids: OrderIds, may_load: Bool = true }
-data Proposal { barge_id: Int, order_ids: List<Int>, sequence: Sequence }
+data NewPlan is Json { order_ids: OrderIds, may_load: Bool = true, margin_kg: MarginKg = 0 }
+data Proposal { barge_id: Int, order_ids: List<Int>, margin_kg: MarginKg, sequence: Sequence }
 
 // The search runs outside any transaction, so that it holds no connection and is never repeated.
 fn propose(
@@ -45,20 +46,18 @@ fn propose(
   }
 
   trip = db.snapshot(tx => find_free_trip(edit tx, id, new.order_ids))
-  sequence =
-    request.compute(() => planner.plan(trip, new.may_load) catch reason { fail explain(reason) })
-  Proposal { barge_id: id, order_ids: new.order_ids, sequence }
+  sequence = request.compute(() => planner.plan(trip, new.may_load, new.margin_kg) catch reason {
+    fail explain(reason)
+  })
+
+  Proposal { barge_id: id, order_ids: new.order_ids, margin_kg: new.margin_kg, sequence }
 }
 
 // Anything may have changed during the search, so it's all read and checked again.
 fn adopt(scheduler: Scheduler, edit tx: Tx, proposal: Proposal) -> Created<PlanView> {
   trip = find_free_trip(edit tx, proposal.barge_id, proposal.order_ids)
-  checked = trip.check(proposal.sequence) catch _ {
-    fail error.conflict(
-      "the barge or a batch changed during planning, so ask again",
-      code: "changed",
-    )
-  }
+  checked = trip.check(proposal.sequence) catch _ { fail changed() }
+  if not margin.is_kept(trip.barge, proposal.sequence, proposal.margin_kg) { fail changed() }
 
   id = row.required(
     tx.execute_one<Int>(
@@ -71,6 +70,10 @@ fn adopt(scheduler: Scheduler, edit tx: Tx, proposal: Proposal) -> Created<PlanV
     where id = any({proposal.order_ids})
     """)
   Created(plan_view.view(edit tx, id))
+}
+
+fn changed() -> error.Error {
+  error.conflict("the barge or a batch changed during planning, so ask again", code: "changed")
 }
 
 // Fails unless the barge and all of the orders are free to be planned.
