@@ -7,6 +7,7 @@ import tasks
 import server/db { Schema }
 import server/scenarios { Reply, TestClient, anonymous, as_user, becomes_true }
 import server/test_db
+import ./core/booking
 import ./model { Model, Tank }
 
 with scenarios
@@ -1499,11 +1500,12 @@ test "a plan that was begun before these rules can be finished under them" {
 
 // ## The books against what's really aboard
 
-data Wish { batch: Int, kg: Int, max_sulfur_ppm: Int, delivered_kg: Int = 0 }
+data Wish { batch: Int, kg: Int, max_sulfur_ppm: Int, tolerance_kg: Int, delivered_kg: Int = 0 }
 
 // Acts at random on the only barge, and does to the model whatever the server accepts.
 type Shift {
   rng: Rng,
+  has_meters: Bool,  // Whether it has readings, tolerances and margins.
   real: Model = Model {},
   wishes: Map<Int, Wish> = Map(),
   plan_id: Int? = none,
@@ -1516,7 +1518,8 @@ const only_barge: Str = "/barges/1"
 
 fn Shift.act(edit self) {
   if @rng.chance(0.6) {
-    return if @plan_id is some(id) { @follow(id) } else { @plan() }
+    id = @plan_id else return @plan()
+    return if @has_meters and @rng.chance(0.7) { @meter(id) } else { @follow(id) }
   }
 
   @is_disturbed = true
@@ -1583,14 +1586,15 @@ fn Shift.plan(edit self) {
       batch,
       kg: @rng.between(5_000, 30_000),
       max_sulfur_ppm: @real.sulfur_ppm[batch] + 200,
+      tolerance_kg: if @has_meters { @rng.below(600) } else { 0 },
     }
 
-    id = add_order(batch + 1, wish.kg, wish.max_sulfur_ppm)
+    id = add_order(batch + 1, wish.kg, wish.max_sulfur_ppm, wish.tolerance_kg)
     @wishes[id] = wish
     ids.push(id)
   }
 
-  reply = ask_plan(only_barge, ids)
+  reply = ask_margin(only_barge, ids, if @has_meters { @rng.below(2_000) } else { 0 })
   if reply.status() == 409 { return }
   (@plan_id, @is_disturbed) = (reply.int_at("id"), false)
 }
@@ -1598,7 +1602,7 @@ fn Shift.plan(edit self) {
 fn Shift.follow(edit self, id: Int) {
   shown = admin().get("/plans/{id}")
   if shown.text_at("status") == "stale" {
-    expect @is_disturbed and is_refused(finish(id, shown.int_at("steps.size") + 1), "plan_stale")
+    expect @is_disturbed and is_refused(finish(id, steps_left(id)[0].number), "plan_stale")
     expect admin().post("/plans/{id}/cancel", "").status() == 200
     @outcomes.add("stale")
     @plan_id = none
@@ -1607,7 +1611,9 @@ fn Shift.follow(edit self, id: Int) {
 
   var next = 0
   while shown.json_at("steps.{next}.is_done") == "true" { next += 1 }
-  if finish(id, next + 1).text_at("status") == "done" { @plan_id = none }
+  finished = finish(id, shown.int_at("steps.{next}.number"))
+  expect finished.json_at("steps.{next}.breaches") == "[]"
+  if finished.text_at("status") == "done" { @plan_id = none }
   @is_disturbed = false
 
   (at, kg) = (shown.int_at("steps.{next}.compartment") - 1, shown.int_at("steps.{next}.kg"))
@@ -1628,6 +1634,74 @@ fn Shift.follow(edit self, id: Int) {
   @outcomes.add(action)
 }
 
+data Step is Json { number: Int, compartment: Int, batch_id: Int, order_id: Int?, kg: Int }
+
+// A stale plan doesn't show these.
+fn steps_left(plan_id: Int) -> List<Step> {
+  test_db.rows("""
+    select to_jsonb(plan_step)::text from plan_step
+    where plan_id = {plan_id} and not is_done order by number
+    """)
+    .map(row => json.decode<Step>(row[0] else panic("a row isn't null")))
+}
+
+// Passes a delivery's difference on to its order's other steps, a kilogram at a time.
+fn pass_on(edit steps: List<Step>, order_id: Int, excess_kg: Int) {
+  for _ in 0..excess_kg.abs() {
+    last = steps.find_last_where(step => step.order_id == order_id) else return
+    steps[last].kg -= excess_kg.sign()
+    if steps[last].kg == 0 { _ = steps.remove(last) }
+  }
+}
+
+// Reports the next step at another amount than it asks for, whether or not the plan is stale.
+fn Shift.meter(edit self, id: Int) {
+  var left = steps_left(id)
+  step = left.remove(0)
+  spread_kg = [300, 300, 10_000, 60_000][@rng.below(4)]
+  (at, kg) = (step.compartment - 1, max(step.kg + @rng.between(-spread_kg, spread_kg), 1))
+  (reply, before) = (report(id, step.number, kg), @real.tanks[at])
+  @is_disturbed = true
+
+  is_load = step.order_id is none
+  if kg > if is_load { model.capacity_kg - before.kg } else { before.kg } {
+    expect is_refused(reply, if is_load { "over_capacity" } else { "not_aboard" })
+    @outcomes.add("refused")
+    return
+  }
+
+  done = steps_of(reply).find((step.number, kg)) else panic("the step is shown as it was reported")
+  breaches = json.decode<List<Text>>(reply.json_at("steps.{done}.breaches"))
+  var broken = List<Text>()
+  if step.order_id is some(order_id) {
+    edit wish = @wishes.get(order_id) else panic("it was ordered")
+    _ = @real.tanks[at].draw(kg)
+    wish.delivered_kg += kg
+    pass_on(edit left, order_id, kg - step.kg)
+    if @real.tanks[at].kg < model.unpumpable_kg { broken.push("below_reach") }
+    if wish.delivered_kg > wish.kg + wish.tolerance_kg { broken.push("wrong_amount") }
+
+    // The books may think the fuel worse than it is, so they may list these two when the model
+    // doesn't.
+    if not before.is_mostly(wish.batch) or breaches.has("wrong_batch") {
+      broken.push("wrong_batch")
+    }
+
+    if @real.ppm_of(before) > F64(wish.max_sulfur_ppm) or breaches.has("over_sulfur_limit") {
+      broken.push("over_sulfur_limit")
+    }
+  } else {
+    @real.tanks[at].add(Tank.of(step.batch_id - 1, kg))
+  }
+
+  if @real.has_clash(@real.tanks[at]) { broken.push("incompatible") }
+  if @real.imbalance_kg().abs() > model.balance_limit_kg { broken.push("out_of_balance") }
+  expect_done(reply, done, kg, step.kg, broken.sorted())
+  expect steps_left(id) == left and (reply.text_at("status") == "done") == left.is_empty()
+  @outcomes.extend(broken)
+  if left.is_empty() { @plan_id = none }
+}
+
 fn Shift.check_books(self) {
   shown = admin().get(only_barge)
   expect shown.int_at("imbalance_kg") == @real.imbalance_kg()
@@ -1640,18 +1714,23 @@ fn Shift.check_books(self) {
   }
 }
 
+fn work_shift(seed: Int, has_meters: Bool) -> Shift {
+  var shift = Shift { rng: random.new(seed), has_meters }
+  _ = add_barge(model.sides.map(side => side[..]))
+  for batch, ppm in shift.real.sulfur_ppm { _ = add_batch("batch {batch}", ppm) }
+  for _ in 0..150 {
+    shift.act()
+    shift.check_books()
+  }
+
+  shift
+}
+
 test "through a long shift, the books match the fuel and every ship gets what it ordered" {
   set_time_limit(5m)
   seed = each(0..6)
   with_server(() => {
-    var shift = Shift { rng: random.new(seed) }
-    _ = add_barge(model.sides.map(side => side[..]))
-    for batch, ppm in shift.real.sulfur_ppm { _ = add_batch("batch {batch}", ppm) }
-    for _ in 0..150 {
-      shift.act()
-      shift.check_books()
-    }
-
+    shift = work_shift(seed, has_meters: false)
     for id, wish in shift.wishes {
       order = admin().get("/orders/{id}")
       expect order.int_at("delivered_kg") == wish.delivered_kg <= wish.kg
@@ -1661,6 +1740,33 @@ test "through a long shift, the books match the fuel and every ship gets what it
     expect shift.outcomes.keys().sorted()
       == ["deliver", "load", "stale", "transfer 200", "transfer 409"]
   })
+}
+
+test "through a long shift with meters, the books and the orders follow the readings" {
+  set_time_limit(5m)
+  var outcomes = Set<Text>()
+  for seed in 0..4 {
+    with_server(() => {
+      shift = work_shift(seed, has_meters: true)
+      left = if shift.plan_id is some(id) { steps_left(id) } else { [] }
+      for id, wish in shift.wishes {
+        status = if left.any(step => step.order_id == id) {
+          "planned"
+        } else if wish.kg - wish.delivered_kg > wish.tolerance_kg {
+          "open"
+        } else {
+          "delivered"
+        }
+
+        expect_order(id, status, wish.delivered_kg)
+      }
+
+      outcomes.add_all(shift.outcomes)
+    })
+  }
+
+  expect outcomes.has_all(Set.of(booking.Breach.all.map(breach => "{breach}")))
+    and outcomes.has("refused")
 }
 
 // ## Roles
