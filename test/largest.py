@@ -82,6 +82,17 @@ def replay(barge, plan, batches, orders, marks):
     assert not any(owed.values()), owed
 
 
+def expect_margin(barge, plan, margin):
+    imbalance, limit = barge["imbalance_kg"], barge["balance_limit_kg"] - margin
+    for step in plan["steps"]:
+        assert min(imbalance, -limit) <= step["imbalance_kg"] <= max(imbalance, limit), step
+        imbalance = step["imbalance_kg"]
+    for load in plan["loads"]:
+        tank = barge["compartments"][load["compartment"] - 1]
+        levels = [step["compartment_kg"] for step in plan["steps"] if step["compartment"] == tank["number"]]
+        assert max(levels) <= tank["capacity_kg"] - margin and levels[-1] >= tank["unpumpable_kg"] + margin, load
+
+
 def busiest_trip():
     """40 compartments and 50 orders of five batches, which take over three quarters of the room."""
     batches = [add_batch(f"batch {ppm}", ppm) for ppm in [10, 900, 4_000, 4_800, 30_000]]
@@ -102,6 +113,11 @@ def busiest_trip():
     refusal = timed("a search that fails", "POST", f"{path}/plans", {"order_ids": ids[1:] + [extra["id"]]}, status=409)
     assert refusal["code"] == "no_plan_found", refusal
     call("POST", f"{path}/plans", {"order_ids": ids + [extra["id"]]}, status=400)
+
+    plan = timed("a plan with a margin", "POST", f"{path}/plans", {"order_ids": ids, "margin_kg": 5_000})
+    replay(barge, plan, batches, orders, marks)
+    expect_margin(barge, plan, 5_000)
+    call("POST", f"/plans/{plan['id']}/cancel")
 
     plan = timed("the busiest plan", "POST", f"{path}/plans", {"order_ids": ids})
     replay(barge, plan, batches, orders, marks)
@@ -141,12 +157,32 @@ def longest_sequence():
     assert timed("one step", "POST", f"/plans/{plan['id']}/steps/1/done")["status"] == "open"
 
 
+def largest_reading():
+    """One reading drops nearly the most steps, and takes its order past the largest amount."""
+    path, batch = add_barge("Fulmar", 25_200, [100_000_000] * 2), add_batch("plenty", 900)
+    for number in [1, 2]:
+        call("POST", f"{path}/compartments/{number}/measurements", {"kg": 100_000_000, "batch_id": batch["id"]})
+    order = add_order(batch, 100_000_000, 900)
+    plan = call("POST", f"{path}/plans", {"order_ids": [order["id"]], "margin_kg": 100})
+    assert 1_990 <= len(plan["steps"]) <= 2_000, len(plan["steps"])
+
+    steps = f"/plans/{plan['id']}/steps"
+    first = plan["steps"][0]["kg"] - 100
+    after = timed("a short reading", "POST", f"{steps}/1/done", {"kg": first})
+    assert after["steps"][-1]["kg"] == plan["steps"][-1]["kg"] + 100
+    after = timed("the largest reading", "POST", f"{steps}/2/done", {"kg": 100_000_000})
+    assert after["status"] == "done" and len(after["steps"]) == 2
+    assert after["steps"][1]["breaches"] == ["below_reach", "out_of_balance", "wrong_amount"]
+    assert call("GET", f"/orders/{order['id']}")["delivered_kg"] == 100_000_000 + first
+
+
 with open("server.log", "w") as log:
     server = subprocess.Popen([os.environ["PROGRAM"]], env={**os.environ, "ADMIN_TOKEN": TOKEN}, stderr=log)
 try:
     wait_until_up()
     busiest_trip()
     longest_sequence()
+    largest_reading()
 finally:
     server.terminate()
     server.wait()
