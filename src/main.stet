@@ -83,8 +83,6 @@ claim before plan_view.perform(_, remainder, _, metered_kg) inside db.change, pl
       })
 }
 
-claim before plan_view.perform(_, _, _, metered_kg) inside plan_view.view { metered_kg is none }
-
 spec fn is_transferred(barge_id: Int, at: Int, fuel: Fuel, event: fleet.Event) -> Bool {
   any Barge.after_transfer(before, from, to, _, marks) returned after {
     is_read(before, barge_id)

@@ -55,6 +55,8 @@ pub PlanView is Json
 
 // A plan that's stale or canceled promises nothing, so it only shows the steps that were done.
 pub fn view(edit tx: Tx, id: Int) -> PlanView {
+  claim before perform(_, _, _, metered_kg) { metered_kg is none }
+
   plan = plan_rows.find(edit tx, id)
   var steps = tx.all<StepView>("""
     select number, case when order_id is null then 'load' else 'deliver' end as action, compartment,

@@ -9,6 +9,7 @@ import server/verbs { Verbs }
 import ./access { Scheduler }
 import ./core/margin { MarginKg }
 import ./core/planner { NoPlan }
+import ./core/safety
 import ./core/trip { Sequence, Trip }
 import ./orders
 import ./plan_rows { PlanRow }
@@ -55,6 +56,13 @@ fn propose(
 
 // Anything may have changed during the search, so it's all read and checked again.
 fn adopt(scheduler: Scheduler, edit tx: Tx, proposal: Proposal) -> Created<PlanView> {
+  claim before plan_rows.insert_steps(_, _, _, saved) {
+    any fleet.find(_, barge_id) returned found {
+      barge_id == proposal.barge_id
+        and safety.keeps_margin(found, saved.sequence, proposal.margin_kg)
+    }
+  }
+
   trip = find_free_trip(edit tx, proposal.barge_id, proposal.order_ids)
   checked = trip.check(proposal.sequence) catch _ { fail changed() }
   if not margin.is_kept(trip.barge, proposal.sequence, proposal.margin_kg) { fail changed() }

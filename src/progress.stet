@@ -51,6 +51,16 @@ fn finish_step(crew: Crew, edit tx: Tx, id: Int, number: Int, metered_kg: Pumped
       }
   }
 
+  // A delivery's order is credited once, with those same kilograms.
+  claim credit.calls.size <= 1
+  claim before credit(_, _, order_id, kg, _) {
+    any mark_done(_, _, step, done) returned _ { step.order_id == order_id and done.kg == kg }
+  }
+
+  claim if succeeds {
+    any mark_done(_, _, step, _) returned _ { step.order_id is none or credit.calls.size == 1 }
+  }
+
   plan = plan_rows.find_open(edit tx, id)
   remainder = plan_rows.find_remainder(edit tx, plan)
   next = remainder.steps[0]

@@ -23,6 +23,7 @@ pub type NoPlan =
 pub fn plan(trip: Trip, may_load: Bool, margin_kg: MarginKg = 0) -> Sequence {
   require not trip.orders.is_empty()
   claim if succeeds { safety.is_safe(trip, result) }
+  claim if succeeds { safety.keeps_margin(trip.barge, result, margin_kg) }
 
   if margin_kg >= trip.barge.balance_limit_kg { fail NoPlan.margin_too_wide }
   if not trip.barge.is_balanced() { fail NoPlan.out_of_balance }

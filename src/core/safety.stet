@@ -47,6 +47,37 @@ pub spec fn is_safe_delivery(
     and imbalance_kg(start, loads, deliveries).abs() <= start.balance_limit_kg
 }
 
+// What a new plan also has to keep. It stands beside `is_safe`, and takes nothing from it.
+pub spec fn keeps_margin(start: Barge, sequence: Sequence, margin_kg: Int) -> Bool {
+  (loads, deliveries) = (sequence.loads, sequence.deliveries)
+  limit_kg = start.balance_limit_kg - margin_kg
+  limit_kg > 0
+    and (every step in 0..loads.size {
+      is_inside_or_no_further(
+        imbalance_kg(start, loads[..step], []),
+        imbalance_kg(start, loads[..step + 1], []),
+        limit_kg,
+      )
+    })
+    and (every step in 0..deliveries.size {
+      is_inside_or_no_further(
+        imbalance_kg(start, loads, deliveries[..step]),
+        imbalance_kg(start, loads, deliveries[..step + 1]),
+        limit_kg,
+      )
+    })
+    and every at in 0..start.compartments.size {
+      (compartment, full_kg) = (start.compartments[at], loaded_kg(start, loads, at))
+      full_kg == compartment.fuel.kg
+        or (full_kg + margin_kg <= compartment.capacity_kg
+          and full_kg - drawn_kg(deliveries, at) >= compartment.unpumpable_kg + margin_kg)
+    }
+}
+
+pub spec fn is_inside_or_no_further(before_kg: Int, after_kg: Int, limit_kg: Int) -> Bool {
+  after_kg.abs() <= limit_kg or 0 < after_kg <= before_kg or before_kg <= after_kg < 0
+}
+
 // ## The compartment at position `at`, with its leftover and its loads
 
 pub spec fn loaded_kg(start: Barge, loads: [Load], at: Int) -> Int {
