@@ -1,12 +1,19 @@
 // A choice of compartments for a trip's orders, which may still break the rules. It measures how
 // badly, so that a search can mend it. Orders and compartments go by their positions in the trip.
+import ./barge { Compartment }
 import ./fit { Fit }
 import ./fuel { Batch, BatchId, Kg, PositiveKg }
 import ./trip { Trip }
 
 // `fits[at][order]` is none if that compartment can't serve that order. With `max_steps`, a draft
 // is at fault unless it's sure to take no more.
-pub data Problem { trip: Trip, fits: List<List<Fit?>>, margin_kg: Kg, max_steps: Int? = none }
+pub data Problem {
+  trip: Trip,
+  fits: List<List<Fit?>>,
+  deliverable: List<List<Int>>,
+  margin_kg: Kg,
+  max_steps: Int? = none,
+}
 
 pub fn Problem.new(take trip: Trip, may_load: Bool, margin_kg: Kg = 0) -> Problem {
   require margin_kg < trip.barge.balance_limit_kg
@@ -17,7 +24,11 @@ pub fn Problem.new(take trip: Trip, may_load: Bool, margin_kg: Kg = 0) -> Proble
     }
   }))
 
-  Problem { trip, fits, margin_kg }
+  deliverable = List.filled_by(fits.size, at => {
+    fits[at].map(found => most_delivered_kg(trip.barge.compartments[at], found, margin_kg))
+  })
+
+  Problem { trip, fits, deliverable, margin_kg }
 }
 
 // The balance limit, less the margin.
@@ -38,15 +49,16 @@ pub fn Problem.ordered_kg(self, batch_id: BatchId) -> Int {
 }
 
 // Returns the most that one compartment could deliver within an order's limit.
-pub fn Problem.deliverable_kg(self, at: Size, order: Size) -> Int {
-  compartment = @trip.barge.compartments[at]
-  loads = @fits[at][order] else return 0
+pub fn Problem.deliverable_kg(self, at: Size, order: Size) -> Int { @deliverable[at][order] }
+
+fn most_delivered_kg(compartment: Compartment, found: Fit?, margin_kg: Kg) -> Int {
+  loads = found else return 0
   aboard_kg = if loads.least_load_kg == 0 { compartment.pumpable_kg() } else { 0 }
 
   // If it's loaded at all, it keeps the margin both at the top and at the bottom.
-  most_load_kg = min(loads.most_load_kg, compartment.room_kg() - @margin_kg)
+  most_load_kg = min(loads.most_load_kg, compartment.room_kg() - margin_kg)
   if most_load_kg < loads.least_load_kg { return aboard_kg }
-  max(aboard_kg, compartment.fuel.kg + most_load_kg - compartment.unpumpable_kg - @margin_kg)
+  max(aboard_kg, compartment.fuel.kg + most_load_kg - compartment.unpumpable_kg - margin_kg)
 }
 
 // Returns the most of a batch that one compartment could deliver.
