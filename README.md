@@ -7,7 +7,7 @@ loads and deliveries around leftovers, incompatible batches and balance.
 It needs Postgres 14 or later. `stet build` writes tmp/main, which creates its own tables in the
 database that `DATABASE_URL` names. If that isn't set, kit/bin/with-database starts one to try it on.
 `HOST` and `PORT` default to 127.0.0.1 and 8080. Stop any build from before the migration
-`record_unmeasured_fuel` before you start this one, since it doesn't keep all of the books up to date.
+`record_meter_readings` before you start this one, since it doesn't keep all of the books up to date.
 
     export ADMIN_TOKEN=$(openssl rand -hex 16)
     stet build
@@ -47,9 +47,9 @@ Compartments are numbered from 1. `imbalance_kg` is starboard less port.
 | crew | `POST /barges/:id/compartments/:number/measurements` | `kg`, and optionally `batch_id`, a sample's `sulfur_ppm` and `corrects` |
 | crew | `POST /barges/:id/compartments/:number/cleanings` | Leaves it empty, with no traces |
 | crew | `POST /barges/:id/transfers` | `from`, `to`, `kg` |
-| crew | `POST /plans/:id/steps/:number/done` | Steps are done in order, and move the fuel on the books |
-| scheduler | `POST /orders` | `ship`, `batch_id`, `kg`, `max_sulfur_ppm` |
-| scheduler | `POST /barges/:id/plans` | Up to 50 `order_ids`, in the order of calling. With `"may_load": false`, it uses only the fuel aboard |
+| crew | `POST /plans/:id/steps/:number/done` | Optionally `kg`, the meter's reading. Steps are done in order, and move the fuel on the books |
+| scheduler | `POST /orders` | `ship`, `batch_id`, `kg`, `max_sulfur_ppm`, and optionally `tolerance_kg`, which is less than `kg` |
+| scheduler | `POST /barges/:id/plans` | Up to 50 `order_ids`, in the order of calling. With `"may_load": false`, it uses only the fuel aboard. `margin_kg` leaves room for pumps that miss their amounts |
 | scheduler | `POST /orders/:id/cancel`, `POST /plans/:id/cancel` | |
 | any | `GET /barges/:id/outlook` | `batch_id`, and optionally `max_sulfur_ppm`. Says what each leftover would do to that load |
 | any | `GET /batches/:id`, `/barges/:id`, `/orders/:id`, `/plans/:id` | |
@@ -78,12 +78,16 @@ To mend a slip, measure again with `corrects`, the `id` of the mistaken line in 
 - A compartment takes one batch on a trip, and may serve several orders. An order may be split, and
   each part meets the order's sulfur limit by itself.
 - A new plan never loads a compartment with more than is delivered from it, plus the fill up to the
-  pump's reach. So no extra fuel is loaded just to dilute a leftover or to serve as ballast.
+  pump's reach and any margin. So no extra fuel is loaded just to dilute a leftover or to serve as ballast.
 - A batch is loaded on top of another only if it's at least as much as the pump can reach of that one.
   It isn't delivered until that much is aboard, or once transfers have outweighed it (`wrong_batch`).
 - What's left of a plan is checked again whenever it's read or a step is done. If a measurement, a
   mark or anything else has made it unsafe, it's `stale`, names the `hazard`, and shows only the steps
-  that were done. Cancel it, and plan what's still owed.
+  that were done. Report any step that was pumped meanwhile, cancel it, and plan what's still owed.
+- With `margin_kg`, each step ends at least that far inside the balance limit, or leans the barge no
+  further that way. Each compartment that's loaded keeps that much room free, and ends the trip with that
+  much within the pump's reach. The margin has to be below the balance limit (`margin_too_wide`). It only
+  shapes a new plan, which goes stale by the real limits.
 - The search is bounded, and takes a few seconds of one core. `no_plan_found` doesn't mean that no plan
   exists: it can miss one that leaves little to spare in room, sulfur or balance, most of all on a barge
   of over a dozen compartments that's nine tenths full or more. It also tries giving each batch its own
@@ -91,9 +95,26 @@ To mend a slip, measure again with `corrects`, the `id` of the mistaken line in 
 - A plan has at most 2,000 steps. If the first that's found has more, it searches once more for one that
   pumps less at the sides, before it answers `too_many_steps`.
 
+## Reporting a step
+**Crews: report a step before you measure its compartment, and before its plan is canceled.** If you
+measure first, the same fuel is booked twice, and a canceled plan takes no reports. **A reported amount
+can't be changed,** so check it before you send it. A measurement mends the compartment, but not the order.
+
+- With `kg`, the compartment, the logbook and the order are booked at that amount, even if the plan is
+  stale or the step broke a rule. Only a load that overfills the compartment (`over_capacity`) or a
+  delivery of more than it holds (`not_aboard`) is refused, and then nothing changes.
+- Without `kg`, the step is booked as planned, and a stale plan refuses it (`plan_stale`).
+- A step that's done shows its real `kg`, its `planned_kg` when it was reported, and its `breaches`:
+  `below_reach`, `incompatible`, `out_of_balance`, `over_sulfur_limit`, `wrong_amount` (the ship has more
+  than its order and tolerance) and `wrong_batch`. A plan's `loads` and `deliveries` use the real amounts.
+- A delivery's shortfall is added to its order's last step, and an excess comes off its steps, last first.
+  A step that's left with nothing is dropped, so the numbers may have gaps. A load changes no other step.
+- An order with no steps left is `delivered`, unless it's short by more than its `tolerance_kg`. Then it's
+  `open` for all that it's still owed, and any barge may take it. A plan with no steps left is `done`.
+
 ## What's proved and what's tested
 **Checked on every call, by a check that's proved right.** Every sequence is checked before it's saved,
-shown or followed. It's proved that in one that passes, for the barge, orders and marks that it was given:
+shown or followed without a meter reading. It's proved that in one that passes, for the barge, orders and marks that it was given:
 - every load is of a batch that's ordered, at that batch's sulfur
 - no compartment that's pumped holds two incompatible batches, even as traces
 - every delivery meets its order's sulfur limit, with the leftover mixed in
@@ -103,7 +124,16 @@ shown or followed. It's proved that in one that passes, for the barge, orders an
 - the two sides are within the balance limit after every step
 - each order gets exactly the kilograms that it's owed.
 
+A new plan's margin is checked too, and again when it's saved. It's proved that one that passes keeps that
+margin of balance, room and reach.
+
 **Proved of the rules in src/core.**
+- A reported step moves exactly its kilograms, changes no other compartment, and loses no trace. It's
+  refused just when it would overfill the compartment or take more than is there. Its breaches are every
+  rule that it broke by the books, and no other. A step that the check passes has none, if it's pumped as
+  planned.
+- After a delivery, the amounts for its order's remaining steps add up to what they're told that it's owed.
+  Only the last can grow, and one shrinks only if all of those after it are dropped.
 - A transfer that's accepted leaves the total kilograms unchanged, takes nothing from below the pump's
   reach, loses no sulfur and no trace, and mixes no incompatible batches. What moves and what stays each
   have at least the source's sulfur content. It turns no fuel into another batch, beyond a kilogram of
@@ -124,9 +154,9 @@ shown or followed. It's proved that in one that passes, for the barge, orders an
 
 **Proved of the routes.** These cover any that's added later, if it saves and shows through the same
 functions. Only those are given a crew's access to compartments, or a scheduler's to steps.
-- A plan's steps are saved, and those that remain are shown or followed, only after they've passed the
-  check, on a barge that was read for that request.
-- That check, and every transfer that's saved, is given the marks that were read for all of the batches
+- A plan's steps are saved, and those that remain are shown or followed without a reading, only after
+  they've passed the check, on a barge that was read for that request.
+- That check, every reported step and every transfer that's saved is given the marks that were read for all of the batches
   aboard or ordered, including traces.
 - What a measurement, a transfer or a step saves in a compartment is the core's result for it. A
   measurement's is worked out from the batches that were read for all of its traces.
@@ -137,7 +167,9 @@ functions. Only those are given a crew's access to compartments, or a scheduler'
   and any other event keeps every trace that its compartment was read with.
 
 It's also proved that the transfer route books no change to the barge's total, and that the route for a
-step books just that step's kilograms, once.
+step books the same kilograms to the barge, the step and its order, once. Those are the reading, or the
+planned amount if there's none. A measurement or a correction that finds fuel changes which batch the
+compartment goes by only if it names one.
 
 These proofs stop at the SQL. They know which function read or saved which values, but not what its
 statement does.
@@ -145,16 +177,20 @@ statement does.
 **Checked by the database before each commit,** whichever route or program made the change:
 - A barge's compartments add up to the total that was booked. So in the saved rows, a transfer keeps
   the total, and a step moves just its own kilograms.
-- A step is marked as done only once, and its compartment, order and kilograms don't change.
+- A step is marked as done only once, keeps what it asked for, and is never changed or deleted after that.
+  Its compartment and order never change, and nor does a load's planned amount.
 - An order has been delivered what its finished steps add up to. If it's planned, the rest of its steps
-  add up to what it's owed.
+  add up to what it's owed. It's never `delivered` while it's short by more than its tolerance.
 - No compartment is overfilled, and a barge has one open plan at most.
 
 **Only tested.**
 - That safe sequences and transfers are accepted, and that following a plan doesn't make it stale.
 - That the search finds a plan. It's compared with an exhaustive search on tiny trips, and with made-up
   plans on larger ones, including those that halve every order over pairs of compartments.
-- That a new plan has one batch in a compartment, loads no extra fuel and keeps the ships in order.
+- That a new plan has one batch in a compartment, loads no extra fuel and keeps the ships in order, with
+  or without a margin.
+- Reading `kg` from a report, that a step's breaches are saved and shown in order, and when a plan is done.
+  The model below also follows a shift of random readings, with its own breaches and remaining steps.
 - What each statement reads and saves, such as the orders' limits, the marks among some batches, and the
   compartments that a batch's new sulfur reaches. So is turning a plan's rows into a sequence and back. A model
   that follows each batch's share of each compartment is held against the server's books.

@@ -42,7 +42,7 @@ pub fn Fuel.of(batch: Batch, kg: Kg) -> Fuel {
   Fuel { kg, sulfur_mg: kg * batch.sulfur_ppm, batch_id: batch.id, traces }
 }
 
-// A load is booked at its planned kilograms, so a measurement may yet find that it came short.
+// A load is booked as it was planned or metered, and a measurement may yet find that it came short.
 pub fn Fuel.load_of(batch: Batch, kg: Kg) -> Fuel { Fuel { ..Fuel.of(batch, kg), loaded_kg: kg } }
 
 // What a cleaning leaves. A route can't save a cleaning without calling this (src/main.stet).
