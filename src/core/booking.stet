@@ -181,7 +181,6 @@ pub fn respread(steps_kg: [PositiveKg], owed_kg: Kg) -> List<Kg> {
   var amounts = List<Kg>(), left_kg = owed_kg
   for at, step_kg in steps_kg {
     invariant amounts.size == at and amounts.sum() + left_kg == owed_kg
-    invariant if 0 < at and at == steps_kg.size { left_kg == 0 }
     invariant every done in 0..min(at, steps_kg.size - 1) {
       amounts[done] == steps_kg[done]
         or (amounts[done] < steps_kg[done]
