@@ -28,7 +28,7 @@
 6. A ship is planned exactly what it's still owed, and no order or step is carried out twice.
 7. A compartment's fuel is offered as a batch only if there's at least as much of that batch in it
    as the pump could reach of the rest.
-8. Readings that name no batch and correct nothing, however wrong, never raise the share of the batch
+8. Measurements that name no batch and correct nothing, however wrong, never raise the share of the batch
    that a compartment goes by, beyond a kilogram of rounding.
 9. After a correction, the compartment and the barge's total are as if only the right measurement had
    been entered.
@@ -70,7 +70,7 @@
   it finds, it prefers those that use fuel aboard, mix less, use fewer compartments and stay level.
   It needn't have the fewest steps, and the bounded search is enough, though it can miss a plan.
 - A barge has one open plan at a time, and an order is on one at most. An order that's on a plan can't
-  be canceled until that plan is.
+  be canceled until that plan is, or has no steps left for it.
 - A stale plan is open again if what made it stale is corrected. Sulfur that a mistaken measurement raised
   takes a correction of that line, or a sample once it's too late for that.
 - A measurement that was entered before the service had corrections can't be corrected.

@@ -132,8 +132,9 @@ margin of balance, room and reach.
   refused just when it would overfill the compartment or take more than is there. Its breaches are every
   rule that it broke by the books, and no other. A step that the check passes has none, if it's pumped as
   planned.
-- After a delivery, the amounts for its order's remaining steps add up to what they're told that it's owed.
-  Only the last can grow, and one shrinks only if all of those after it are dropped.
+- When an amount is spread over an order's remaining steps, they add up to just that. Only the last can
+  grow, and one shrinks only if all of those after it are dropped. The database checks that the amount is
+  what the order is owed.
 - A transfer that's accepted leaves the total kilograms unchanged, takes nothing from below the pump's
   reach, loses no sulfur and no trace, and mixes no incompatible batches. What moves and what stays each
   have at least the source's sulfur content. It turns no fuel into another batch, beyond a kilogram of
@@ -144,7 +145,7 @@ margin of balance, room and reach.
   the batch that it goes by, and a load that came short keeps all of its leftover's sulfur. Each step of
   a load adds to what may have come short, however the load is split. That a transfer into the
   compartment, or an earlier measurement, keeps that count is only tested.
-- Readings that name no batch and correct nothing, however many and however wrong, never raise the share
+- Measurements that name no batch and correct nothing, however many and however wrong, never raise the share
   of the batch that a compartment goes by, beyond a kilogram of rounding. Unless a load came short, they
   leave the same mix.
 - A correction to a batch's sulfur changes only the sulfur, and only of fuel with a trace of that batch.
