@@ -1,11 +1,11 @@
 # Notes
 
 ## Open questions about the spec
-- **Does canceling a plan close an order that's within its tolerance?** Yes. The order has no steps
-  left, so it's `delivered`, as it would be had its last step come that short. Any other is `open` again.
-- **Should the margin cover more than balance, room and the reach of what's loaded?** It doesn't. So a
-  small difference still makes a plan stale if it drains a compartment that it didn't load, or if a load
-  only just dilutes or outweighs its leftover.
+- **What if an amended step's order has been planned again?** Its steps on the new plan take up the
+  difference, even on another barge. That plan's loads stay, since they may be under way. So it may load
+  more than it delivers, and it's stale (`wrong_batch`) if it would load a batch that it no longer delivers.
+- **What if an amended step's order has been canceled?** It's `delivered` if the amount brings it within
+  its tolerance, and otherwise `canceled`, however often it's amended. It's never `open` again.
 - **What if two batches turn out to be incompatible when they already share a compartment?** A late
   mark, or a measurement that names a batch, reports a fact, and refusing it would hide the danger.
   So it's accepted, and the compartment is quarantined: nothing is pumped in or out until the crew
@@ -33,10 +33,11 @@
 9. After a correction, the compartment and the barge's total are as if only the right measurement had
    been entered.
 10. Only a cleaning ends a trace, except one that a corrected measurement alone had added.
-11. The barge and the order are booked exactly the kilograms that were reported, once.
+11. The barge and the order are booked at a step's latest amount, once, however often it's amended.
 12. A step that's offered to the crew keeps every rule, and a reported step that broke one says so.
 13. An order is never `delivered` while it's short by more than its tolerance. While it's on a plan, its
     remaining steps add up to what it's owed.
+14. An amendment that's refused changes nothing.
 
 ## Other rules that a user would notice
 - Rule 7 is the only limit on how much of a delivery may be a leftover, and it doesn't count what's below
@@ -80,12 +81,21 @@
 - What a measurement finds missing after a load comes off all of that load's steps, even if they had meter
   readings, so all of the leftover is still there. Once fuel has been drawn or sampled, it's taken off
   the whole mix.
-- A step's breaches go by the books, limits and marks at the time of its report, and never change. It's
-  `out_of_balance` if it ends outside the limit, even if it brought the barge nearer to level.
+- A step's figures and breaches go by the books, limits and marks at the time of its report, even when it's
+  amended. It's `out_of_balance` if it ends outside the limit, even if it brought the barge nearer to level.
+- An amendment changes no other step's breaches. So if another plan has made up the mistaken shortfall
+  meanwhile, only the order's `delivered_kg` shows that the ship got too much.
+- A rise in a batch's sulfur since a report still counts in the compartment once the step is amended.
+- An amendment of a step that the plan doesn't have gets `not_correctable`. One that repeats the amount is
+  accepted, and has its line in the logbook.
+- Canceling a plan closes an order that's within its tolerance. Any other is `open` again.
 - A delivery counts toward its order whatever it breached, even if it was the wrong batch.
 - A report whose body has anything but `kg` gets 400, so that a misspelled reading isn't booked as planned.
 - `margin_too_wide` comes before `out_of_balance`. If it's the margin that leaves an order no room, the
   refusal is `too_little_room`. The outlook doesn't count a margin.
+- A margin covers only balance, room and the reach of what's loaded. So a small difference still makes a
+  plan stale if it drains a compartment that it didn't load, or if a load only just dilutes or outweighs
+  its leftover.
 - The fuel that's loaded for a margin dilutes and outweighs a leftover as any other does.
 - An order may have a limit that's below its batch's sulfur, since a cleaner leftover can make up for it.
 - A compartment or an order has at most 100,000 t. A barge's compartments can't be changed later.
