@@ -4,6 +4,7 @@ import json { Json }
 import sql { Row }
 import server/db { Tx }
 import ./access { Scheduler }
+import ./core/booking { Job }
 import ./core/fuel { Batch, BatchId, Kg, PositiveKg, Ppm }
 import ./core/trip { Checked, Delivery, Load, Order, Sequence, Trip }
 import ./fleet
@@ -101,6 +102,12 @@ pub fn insert_steps(edit tx: Tx, scheduler: Scheduler, plan_id: Int, checked: Ch
 
 // The steps of an open plan that aren't done, as they're stored and as src/core sees them.
 pub data Remainder { steps: List<StepRow>, trip: Trip, sequence: Sequence }
+
+pub fn Remainder.job(self, index: Size) -> Job {
+  loads = @sequence.loads
+  if index < loads.size { return :load(loads[index].batch) }
+  :deliver(@sequence.deliveries[index - loads.size].order)
+}
 
 pub fn find_remainder(edit tx: Tx, plan: PlanRow) -> Remainder {
   steps = tx.all<StepRow>(

@@ -115,14 +115,9 @@ pub fn perform(
       }
   }
 
-  (step, loads, marks) = (remainder.steps[index], remainder.sequence.loads, remainder.trip.marks)
+  step = remainder.steps[index]
   (at, kg) = (step.compartment - 1, metered_kg else step.kg)
-  booked = if index < loads.size {
-    booking.book_load(edit barge, at, loads[index].batch, kg, marks)
-  } else {
-    order = remainder.sequence.deliveries[index - loads.size].order
-    booking.book_delivery(edit barge, at, order, kg, marks)
-  }
+  booked = booking.book(edit barge, at, remainder.job(index), kg, remainder.trip.marks)
 
   StepView {
     number: step.number,

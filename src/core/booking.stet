@@ -27,6 +27,18 @@ pub Breach is Row
 // The sulfur is that of the mix that a load makes, or that a ship gets.
 pub data Booked { sulfur_ppm: Ppm, breaches: List<Breach> }
 
+// A delivery's order says what the ship is owed before the step.
+pub type Job = load(Batch) | deliver(Order)
+
+pub fn book(edit barge: Barge, at: Size, job: Job, kg: PumpedKg, marks: [Mark]) -> Booked {
+  require at < barge.compartments.size
+
+  match job {
+    :load(batch) => book_load(edit barge, at, batch, kg, marks)
+    :deliver(order) => book_delivery(edit barge, at, order, kg, marks)
+  }
+}
+
 pub fn book_load(edit barge: Barge, at: Size, batch: Batch, kg: PumpedKg, marks: [Mark]) -> Booked {
   require at < barge.compartments.size
   spec was = (old barge).compartments[at]

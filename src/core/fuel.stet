@@ -168,7 +168,10 @@ pub fn Fuel.after_correction(self, batch: Batch, sulfur_ppm: Ppm) -> Fuel {
     }
   }
 
-  rise_ppm = if @traces.has(batch.id) { max(sulfur_ppm - batch.sulfur_ppm, 0) } else { 0 }
+  @raised_by(if @traces.has(batch.id) { max(sulfur_ppm - batch.sulfur_ppm, 0) } else { 0 })
+}
+
+pub fn Fuel.raised_by(self, rise_ppm: Ppm) -> Fuel {
   if @kg == 0 {
     return Fuel { ..copy self, emptied_ppm: min(@emptied_ppm + rise_ppm, max_ppm) }
   }
