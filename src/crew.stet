@@ -34,12 +34,12 @@ data Reading is Json { found: format.Flat<Measurement>, corrects: Int? }
 
 // A measurement reports a fact, so it's accepted even if it leaves the barge out of balance.
 fn measure(crew: Crew, edit tx: Tx, id: Int, number: Int, reading: Reading) -> BargeView {
-  claim before fleet.save_fuel(_, _, _, _, _, event, _) {
+  claim before fleet.save_fuel(_, _, _, _, _, event, _, _) {
     event == if reading.corrects is none { :measured } else { :corrected }
   }
 
   // Fuel never comes to go by another batch unless the crew names one.
-  claim before fleet.save_fuel(_, _, _, at, saved, _, _) {
+  claim before fleet.save_fuel(_, _, _, at, saved, _, _, _) {
     saved.kg == 0
       or reading.found.value.batch_id is not none
       or any fleet.find(_, _) returned read_barge {
@@ -97,7 +97,7 @@ data Transfer is Json { from: Int, to: Int, kg: PositiveKg }
 
 fn transfer(crew: Crew, edit tx: Tx, id: Int, wanted: Transfer) -> BargeView {
   claim before fleet.change_total(_, _, _, change_kg) { change_kg == 0 }
-  claim before fleet.save_fuel(_, _, _, _, _, event, _) {
+  claim before fleet.save_fuel(_, _, _, _, _, event, _, _) {
     event is :transferred_out | :transferred_in
   }
 

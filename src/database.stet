@@ -263,5 +263,31 @@ pub Migrations is db.Schema {
     ),
     db_rules.drop("step_is_done_once"),
     db_rules.on_delete("done_step_is_kept", "plan_step", "not old.is_done"),
+
+    // If a compartment's latest line is a step or an amendment, this is what it takes to book that
+    // step again. An older build wouldn't keep it up to date, and can't read an amendment's line.
+    db.step("record_reported_step", "alter table compartment add column reported jsonb")
+      .block_rollback(),
+
+    // As before, but a plan's last done step may be amended. What it left in its compartment has to
+    // change along with its kg.
+    db_rules.on_update(
+      "step_is_booked_or_amended",
+      "plan_step",
+      """
+        (new.plan_id, new.number, new.compartment, new.batch_id, new.order_id)
+            is not distinct from (old.plan_id, old.number, old.compartment, old.batch_id, old.order_id)
+          and case
+            when old.is_done then new.is_done and new.planned_kg = old.planned_kg
+              and new.compartment_kg - old.compartment_kg
+                = case when new.order_id is null then new.kg - old.kg else old.kg - new.kg end
+              and not exists (
+                select 1 from plan_step later
+                where later.plan_id = new.plan_id and later.number > new.number and later.is_done)
+            when new.is_done then coalesce(new.planned_kg, new.kg) = old.kg
+            else new.order_id is not null end
+        """,
+    ),
+    db_rules.drop("step_is_booked_once"),
   ]
 }

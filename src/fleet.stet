@@ -5,6 +5,7 @@ import sql { Row }
 import server/db { Tx }
 import server/row_ids { Id }
 import ./access { Barges, Crew, Terminal }
+import ./core/amending { Snapshot }
 import ./core/barge { Barge, Compartment }
 import ./core/fuel { Batch, BatchId, Fuel, Mark, PositiveKg, Ppm }
 
@@ -72,12 +73,18 @@ pub type Event =
   | transferred_in
   | loaded
   | delivered
+  | amended
 
 pub Event is Json
 pub Event is Row
 
+// A plan's step, and what it takes to book it again at another amount.
+pub data Reported { plan_id: Int, number: Int, snapshot: Snapshot }
+pub Reported is Json
+
 // Saves what's now in the compartment at position `at`, with a line in the logbook. That line can
 // be corrected if it has `unmeasured`, which is the fuel that a measurement was worked out from.
+// It can be amended if it has `reported`.
 pub fn save_fuel(
   edit tx: Tx,
   crew: Crew,
@@ -86,13 +93,15 @@ pub fn save_fuel(
   fuel: Fuel,
   event: Event,
   unmeasured: Fuel? = none,
+  reported: Reported? = none,
 ) {
   tx.must_change("""
     update {access.compartments_for_crew(crew)}
     set kg = {fuel.kg}, sulfur_mg = {fuel.sulfur_mg}, emptied_ppm = {fuel.emptied_ppm},
       batch_id = {fuel.batch_id}, foreign_kg = {fuel.foreign_kg}, loaded_kg = {fuel.loaded_kg},
       unrounded_ppb = {fuel.unrounded_ppb}, traces = {fuel.traces}::int8[],
-      unmeasured = {unmeasured.map(known => AsText(known))}
+      unmeasured = {unmeasured.map(known => AsText(known))},
+      reported = {reported.map(step => AsText(step))}
     where barge_id = {barge_id} and number = {at + 1}
     """)
   tx.execute("""
@@ -102,7 +111,13 @@ pub fn save_fuel(
     """)
 }
 
-data Cargo is Row { barge_id: Int, number: Int, fuel: Fuel, unmeasured: AsText<Fuel>? }
+data Cargo is Row {
+  barge_id: Int,
+  number: Int,
+  fuel: Fuel,
+  unmeasured: AsText<Fuel>?,
+  reported: AsText<Reported>?,
+}
 
 // Returns what the compartment at position `at` would hold without the logbook's line `line_id`, if
 // that's its latest and can be corrected.
@@ -116,8 +131,17 @@ pub fn find_unmeasured(edit tx: Tx, barge_id: Int, at: Size, line_id: Int) -> Fu
   cargo.unmeasured.map(saved => saved.value)
 }
 
-// Corrects every compartment that has a trace of `batch`, on every barge. It also corrects their
-// unmeasured fuel, so that the rise outlasts a measurement's correction.
+// Returns the step that made the latest line of the compartment at position `at`, if that can be
+// amended.
+pub fn find_reported(edit tx: Tx, barge_id: Int, at: Size) -> Reported? {
+  cargo = try tx.one<Cargo>(
+    "select * from {access.compartments()} where barge_id = {barge_id} and number = {at + 1}"
+  )
+  cargo.reported.map(saved => saved.value)
+}
+
+// Corrects every compartment that has a trace of `batch`, on every barge. It also corrects what
+// they have set aside, so that the rise outlasts a measurement's correction or a step's amendment.
 pub fn correct_sulfur(edit tx: Tx, terminal: Terminal, batch: Batch, sulfur_ppm: Ppm) {
   cargoes = tx.all<Cargo>(
     "select * from {access.compartments()} where {batch.id} = any(traces) order by barge_id, number"
@@ -127,11 +151,19 @@ pub fn correct_sulfur(edit tx: Tx, terminal: Terminal, batch: Batch, sulfur_ppm:
     corrected = cargo.fuel.after_correction(batch, sulfur_ppm)
     unmeasured =
       cargo.unmeasured.map(saved => AsText(saved.value.after_correction(batch, sulfur_ppm)))
-    if corrected == cargo.fuel and unmeasured == cargo.unmeasured { continue }
+    reported = cargo.reported.map(saved => AsText(Reported {
+      ..copy saved.value,
+      snapshot: saved.value.snapshot.after_correction(batch, sulfur_ppm),
+    }))
+
+    if corrected == cargo.fuel and unmeasured == cargo.unmeasured and reported == cargo.reported {
+      continue
+    }
+
     tx.must_change("""
       update {access.compartments_for_terminal(terminal)}
       set sulfur_mg = {corrected.sulfur_mg}, emptied_ppm = {corrected.emptied_ppm},
-        unmeasured = {unmeasured}
+        unmeasured = {unmeasured}, reported = {reported}
       where barge_id = {cargo.barge_id} and number = {cargo.number}
       """)
   }

@@ -18,21 +18,25 @@ import ./outlook
 import ./orders
 import ./crew
 import ./barges
+import ./core/amending { Snapshot }
 import ./core/barge { Barge }
 import ./core/trip { Trip }
 import ./core/fuel { Fuel }
 import ./core/measuring
-import ./fleet
+import ./fleet { Reported }
 import ./plan_view
 import ./plan_rows
 
 // ## What every route has to do, including those that are added later
 
 // What's saved in a compartment is what src/core made of that barge, in the same transaction.
-claim before fleet.save_fuel(_, _, barge_id, at, fuel, event, unmeasured) inside db.change {
+claim before fleet.save_fuel(
+  _, _, barge_id, at, fuel, event, unmeasured, reported,
+) inside db.change {
   match event {
     :transferred_out | :transferred_in => is_transferred(barge_id, at, fuel, event)
     :loaded | :delivered => is_next_step(barge_id, at, fuel)
+    :amended => reported is some(step) and is_amended(barge_id, at, fuel, step)
     :measured =>
       unmeasured is some(known) and is_measured(known, fuel) and is_aboard(barge_id, at, known)
     :corrected =>
@@ -42,7 +46,7 @@ claim before fleet.save_fuel(_, _, barge_id, at, fuel, event, unmeasured) inside
 }
 
 // Only the route for cleanings ends a trace, unless a corrected measurement alone had added it.
-claim before fleet.save_fuel(_, _, barge_id, at, fuel, event, unmeasured) inside db.change {
+claim before fleet.save_fuel(_, _, barge_id, at, fuel, event, unmeasured, _) inside db.change {
   match event {
     :cleaned => Fuel.cleaned called
     :corrected => unmeasured is some(known) and fuel.traces.has_all(known.traces)
@@ -53,19 +57,19 @@ claim before fleet.save_fuel(_, _, barge_id, at, fuel, event, unmeasured) inside
 claim never uses Fuel.cleaned except [crew.clean]
 
 // Only a measurement or a correction can be corrected.
-claim before fleet.save_fuel(_, _, _, _, _, event, unmeasured) inside db.change {
+claim before fleet.save_fuel(_, _, _, _, _, event, unmeasured, _) inside db.change {
   unmeasured is none or event is :measured | :corrected
 }
 
 // It's saved with the barge locked.
-claim before fleet.save_fuel(_, _, barge_id, _, _, _, _) inside db.change {
+claim before fleet.save_fuel(_, _, barge_id, _, _, _, _, _) inside db.change {
   any fleet.change_total(_, _, id, _) returned _ { id == barge_id }
 }
 
 claim never uses access.barges_for_crew except [fleet.change_total]
 claim never uses access.compartments_for_crew except [fleet.save_fuel]
 claim never uses access.compartments_for_terminal except [fleet.correct_sulfur]
-claim never uses access.steps_for_crew except [progress.finish_step]
+claim never uses access.steps_for_crew except [progress.finish_step, progress.amend_step]
 claim never uses access.steps_for_scheduler except [plan_rows.insert_steps]
 
 // A sequence is saved only once it has passed the check in the same transaction.
@@ -98,6 +102,18 @@ spec fn is_next_step(barge_id: Int, at: Int, fuel: Fuel) -> Bool {
       and index == 0
       and at == done.compartment - 1
       and holds(after, at, fuel)
+  }
+}
+
+spec fn is_amended(barge_id: Int, at: Int, fuel: Fuel, step: Reported) -> Bool {
+  any Snapshot.amend(snapshot, before, position, _) returned amended {
+    identical(snapshot, step.snapshot)
+      and is_read(before, barge_id)
+      and position == at
+      and identical(amended.fuel, fuel)
+      and any fleet.find_reported(_, id, found_at) returned found {
+        id == barge_id and found_at == at and identical(found, some(step))
+      }
   }
 }
 

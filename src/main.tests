@@ -913,10 +913,12 @@ type Twins { rng: Rng, outcomes: Set<Text> = Set() }
 const careless: Str = "/barges/1"
 const careful: Str = "/barges/2"
 
-// Everything that's saved about a barge's fuel, including what no reply shows.
+// Everything that's saved about a barge's fuel, including what no reply shows. It leaves out the
+// ids of the barge, its plan and its order, which twins don't share.
 fn saved_fuel(barge_id: Int) -> List<List<Text?>> {
   test_db.rows("""
-    select (to_jsonb(compartment) - 'barge_id')::text, total_kg
+    select total_kg, ((to_jsonb(compartment) - 'barge_id') #- array['reported', 'plan_id']
+      #- array['reported', 'snapshot', 'job', 'deliver', 'id'])::text
     from compartment join barge on barge.id = barge_id where barge_id = {barge_id} order by number
     """)
 }
@@ -1374,6 +1376,149 @@ test "with a margin, a long trip whose every step is up to 0.1% off is never sta
   })
 }
 
+// ## Amendments
+
+fn amend(plan_id: Int, number: Int, kg: Int) -> Reply {
+  admin().put("/plans/{plan_id}/steps/{number}/kg", json.object().put("kg", kg).finish())
+}
+
+fn all_rows() -> List<List<Text?>> {
+  test_db.rows("""
+    select to_jsonb(barge)::text from barge
+    union all select to_jsonb(compartment)::text from compartment
+    union all select to_jsonb(logbook)::text from logbook
+    union all select to_jsonb(ship_order)::text from ship_order
+    union all select to_jsonb(plan)::text from plan
+    union all select to_jsonb(plan_step)::text from plan_step
+    order by 1
+    """)
+}
+
+// Expects this amendment to be refused, and to change nothing.
+fn expect_unamended(plan_id: Int, number: Int, kg: Int, code: Str) {
+  before = all_rows()
+  expect is_refused(amend(plan_id, number, kg), code)
+  expect all_rows() == before
+}
+
+// Plan 1 loads 299 t of light fuel on 2 t of heavy, and delivers 298 t for order 1.
+fn plan_the_trip() {
+  petrel = set_up_one_tank().petrel
+  expect steps_of(ask_margin(petrel, [1], 1_000)) == [(1, 299_000), (2, 298_000)]
+}
+
+fn expect_aboard(kg: Int, sulfur_ppm: Int) {
+  shown = admin().get(only_barge)
+  expect (shown.int_at("compartments.0.kg"), shown.int_at("total_kg")) == (kg, kg)
+  expect shown.int_at("compartments.0.sulfur_ppm") == sulfur_ppm
+}
+
+test "a mistyped load is amended, sulfur and all, and its plan is open again" {
+  with_server(() => {
+    plan_the_trip()
+    expect report(1, 1, 29_860).text_at("status") == "stale"
+    expect_aboard(31_860, 2_727)
+    for kg in [398_001, Int.max_value()] { expect_unamended(1, 1, kg, "over_capacity") }
+    for body in [`{"kg":0}`, `{"kg":-1}`, `{"kg":null}`, `{"kg":1,"kgs":1}`, "\{}", ""] {
+      expect admin().put("/plans/1/steps/1/kg", body).status() == 400
+    }
+
+    amended = amend(1, 1, 298_600)
+    expect amended.text_at("status") == "open" and amended.int_at("steps.0.sulfur_ppm") == 1_094
+    expect_done(amended, 0, 298_600, 299_000, [])
+    expect_aboard(300_600, 1_094)
+
+    logbook = admin().get("{only_barge}/logbook")
+    for at, (event, kg) in [("amended", 300_600), ("loaded", 31_860)] {
+      expect logbook.text_at("items.{at}.event") == event and logbook.int_at("items.{at}.kg") == kg
+    }
+
+    expect_uncorrected(only_barge, 1, latest_line(only_barge), 300_000, "not_correctable")
+  })
+}
+
+test "a mistyped delivery is amended, however often, and its order goes by the latest amount" {
+  with_server(() => {
+    plan_the_trip()
+    _ = report(1, 1, 298_600)
+    expect report(1, 2, 29_770).text_at("status") == "done"
+    expect_order(1, "open", 29_770)
+
+    for _ in 0..2 {
+      expect_done(amend(1, 2, 297_700), 1, 297_700, 298_000, [])
+      expect_order(1, "delivered", 297_700)
+      expect_aboard(2_900, 1_094)
+    }
+
+    expect amend(1, 2, 297_699).text_at("status") == "done"
+    expect_order(1, "open", 297_699)
+    expect ordered_kg(ask_plan(only_barge, [1])) == 301
+  })
+}
+
+test "an amended step has the breaches of its new amount" {
+  with_server(() => {
+    plan_the_trip()
+    _ = report(1, 1, 298_600)
+    expect_done(report(1, 2, 299_700), 1, 299_700, 298_000, ["below_reach", "wrong_amount"])
+    for kg in [300_601, Int.max_value()] { expect_unamended(1, 2, kg, "not_aboard") }
+
+    expect_done(amend(1, 2, 300_600), 1, 300_600, 298_000, ["below_reach", "wrong_amount"])
+    expect_aboard(0, 0)
+    expect_done(amend(1, 2, 297_700), 1, 297_700, 298_000, [])
+    expect_aboard(2_900, 1_094)
+  })
+}
+
+test "an order's remaining steps take up an amendment" {
+  with_server(() => {
+    (petrel, blend) = (add_wide_barge(2), add_batch("blend", 4_000))
+    for number in [1, 2] { _ = measure(petrel, number, 302_000, blend) }
+    _ = ask_plan(petrel, [add_order(blend, 600_000, 5_000)])
+    expect report(1, 1, 30_000).text_at("status") == "stale"
+
+    amended = amend(1, 1, 300_000)
+    expect amended.text_at("status") == "open" and steps_of(amended) == [(1, 300_000), (2, 300_000)]
+    expect_order(1, "planned", 300_000)
+  })
+}
+
+test "steps that a mistyped reading dropped stay dropped" {
+  with_server(() => {
+    planned = plan_from_sides(102_000, 102_000, 100_000)
+    (planned_kg, at) = (planned.int_at("steps.0.kg"), planned.int_at("steps.0.compartment") - 1)
+    reported = report(1, 1, 100_000)
+    expect reported.text_at("status") == "done"
+    expect_done(reported, 0, 100_000, planned_kg, ["out_of_balance"])
+
+    amended = amend(1, 1, 10_000)
+    expect amended.text_at("status") == "done" and steps_of(amended) == [(1, 10_000)]
+    expect_done(amended, 0, 10_000, planned_kg, [])
+    expect admin().get(only_barge).int_at("compartments.{at}.kg") == 92_000
+    expect_order(1, "open", 10_000)
+  })
+}
+
+test "crews amend a step from its report until the next step or the compartment's next line" {
+  with_server(() => {
+    plan_the_trip()
+    expect_unamended(1, 1, 298_600, "not_correctable")
+    _ = finish(1, 1)
+    for number in [0, 2, 3] { expect_unamended(1, number, 298_600, "not_correctable") }
+    expect amend(2, 1, 298_600).status() == 404
+
+    (path, body) = ("/plans/1/steps/1/kg", `{"kg":298600}`)
+    expect hire("scheduler").put(path, body).status() == 403
+    expect hire("crew").put(path, body).status() == 200
+    expect_aboard(300_600, 1_094)
+
+    _ = finish(1, 2)
+    expect_unamended(1, 1, 298_600, "not_correctable")
+    _ = measure(only_barge, 1, 2_600)
+    expect_unamended(1, 2, 298_000, "not_correctable")
+  })
+}
+
 // ## What the database refuses, whichever route tries it
 
 // Sends these statements as one transaction, and returns the rule that stopped it, if any did.
@@ -1429,17 +1574,39 @@ test "the database refuses a delivery unless it leaves the barge and reaches the
     expect broken_rule([lower_total, draw, tick_step]) == "order_gets_what_was_pumped"
     expect broken_rule([lower_total, draw, credit_order]) == "order_gets_what_was_pumped"
     expect broken_rule(["update plan_step set compartment = 2 where number = 2"])
-      == "step_is_booked_once"
+      == "step_is_booked_or_amended"
 
     expect broken_rule([lower_total, draw, tick_step, credit_order]) is none
-    expect broken_rule([tick_step]) == "step_is_booked_once"
+    expect broken_rule([tick_step]) == "step_is_booked_or_amended"
   })
 }
 
-test "the database keeps what a step asked for, and keeps a step that's done as it is" {
+test "the database lets only a plan's last done step be amended, and keeps what it asked for" {
   with_server(() => {
     load_for_one_ship()
-    expect broken_rule(["update plan_step set kg = 1 where number = 1"]) == "step_is_booked_once"
+    raise: Sql =
+      "update plan_step set kg = kg + 1, compartment_kg = compartment_kg + 1 where number = 1"
+    expect broken_rule([raise]) is none
+
+    slips: List<Sql> = [
+      "update plan_step set planned_kg = 1 where number = 1",
+      "update plan_step set planned_kg = null where number = 1",
+      "update plan_step set is_done = false, sulfur_ppm = null, compartment_kg = null, imbalance_kg = null where number = 1",
+    ]
+    for slip in slips { expect broken_rule([slip]) == "step_is_booked_or_amended" }
+
+    expect finish(1, 2).status() == 200
+    expect broken_rule([raise]) == "step_is_booked_or_amended"
+    expect broken_rule(["update plan_step set kg = 8999, compartment_kg = 501 where number = 2"])
+      == "order_gets_what_was_pumped"
+  })
+}
+
+test "the database keeps what a step asked for, and keeps a step that's done" {
+  with_server(() => {
+    load_for_one_ship()
+    expect broken_rule(["update plan_step set kg = 1 where number = 1"])
+      == "step_is_booked_or_amended"
     expect broken_rule(["delete from plan_step where number = 1"]) == "done_step_is_kept"
 
     metered: Sql = """
@@ -1448,7 +1615,7 @@ test "the database keeps what a step asked for, and keeps a step that's done as 
       where number = 2
       """
     credit: Sql = "update ship_order set delivered_kg = 9001, status = 'delivered'"
-    expect broken_rule([metered, credit]) == "step_is_booked_once"
+    expect broken_rule([metered, credit]) == "step_is_booked_or_amended"
   })
 }
 
@@ -1784,6 +1951,7 @@ const writers: List<(Text, Text, Text)> = [
   ("crew", "POST", "/barges/9/compartments/1/cleanings"),
   ("crew", "POST", "/barges/9/transfers"),
   ("crew", "POST", "/plans/9/steps/1/done"),
+  ("crew", "PUT", "/plans/9/steps/1/kg"),
   ("scheduler", "POST", "/orders"),
   ("scheduler", "POST", "/orders/9/cancel"),
   ("scheduler", "POST", "/barges/9/plans"),

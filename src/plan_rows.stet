@@ -40,6 +40,13 @@ pub fn find_open(edit tx: Tx, id: Int) -> PlanRow {
   plan
 }
 
+pub fn find_last_done(edit tx: Tx, plan_id: Int) -> StepRow? {
+  tx.one<StepRow>("""
+    select * from {access.steps()} where plan_id = {plan_id} and is_done
+    order by number desc limit 1
+    """)
+}
+
 data Owed is Row {
   id: Int,
   batch_id: BatchId,

@@ -1,21 +1,24 @@
-// Crews work through a plan's steps, and report what they pumped.
+// Crews work through a plan's steps, report what they pumped, and amend a mistyped reading.
 import error
 import json { Json }
 import server/db { Tx }
 import server/http
+import server/row
 import server/verbs { Verbs }
 import ./access { Crew }
+import ./core/amending { Amended, Snapshot }
 import ./core/barge { Hazard }
 import ./core/booking { PumpedKg, Refusal }
 import ./core/fuel { Kg, PositiveKg }
 import ./core/trip { Order }
-import ./fleet
+import ./fleet { Reported }
 import ./plan_rows { StepRow }
 import ./plan_view { PlanView, StepView }
 
 pub fn add_routes(edit router: http.Router<Text>) {
   router.with(http.Options { cpu: 20s }, group => {
     group.change("POST /plans/:id/steps/:number/done", report_step)
+    group.change("PUT /plans/:id/steps/:number/kg", amend_step)
   })
 }
 
@@ -82,8 +85,18 @@ fn finish_step(crew: Crew, edit tx: Tx, id: Int, number: Int, metered_kg: Pumped
   at = next.compartment - 1
   event: fleet.Event = if next.order_id is none { :loaded } else { :delivered }
   change_kg = if next.order_id is none { done.kg } else { -done.kg }
+  snapshot = Snapshot.of(remainder.trip.barge, at, remainder.job(0), remainder.trip.marks)
+  reported = Reported { plan_id: id, number, snapshot }
   fleet.change_total(edit tx, crew, plan.barge_id, change_kg)
-  fleet.save_fuel(edit tx, crew, plan.barge_id, at, after.compartments[at].fuel, event)
+  fleet.save_fuel(
+    edit tx,
+    crew,
+    plan.barge_id,
+    at,
+    after.compartments[at].fuel,
+    event,
+    reported: reported,
+  )
   mark_done(edit tx, crew, next, done)
 
   var steps_left = remainder.steps.size - 1
@@ -113,6 +126,61 @@ fn mark_done(edit tx: Tx, crew: Crew, step: StepRow, done: StepView) {
     """)
 }
 
+data Amendment is Json { kg: PumpedKg }
+
+fn amend_step(crew: Crew, edit tx: Tx, id: Int, number: Int, wanted: Amendment) -> PlanView {
+  plan = plan_rows.find(edit tx, id)
+  step = plan_rows.find_last_done(edit tx, id) else fail not_correctable()
+  if step.number != number { fail not_correctable() }
+
+  at = step.compartment - 1
+  reported = fleet.find_reported(edit tx, plan.barge_id, at) else fail not_correctable()
+  if reported.plan_id != id or reported.number != number { fail not_correctable() }
+
+  barge = fleet.find(edit tx, plan.barge_id)
+  amended = reported.snapshot.amend(barge, at, wanted.kg) catch refusal { fail refuse(refusal) }
+
+  more_kg = wanted.kg - step.kg
+  change_kg = if step.order_id is none { more_kg } else { -more_kg }
+  fleet.change_total(edit tx, crew, plan.barge_id, change_kg)
+  fleet.save_fuel(edit tx, crew, plan.barge_id, at, amended.fuel, :amended, reported: reported)
+  mark_amended(edit tx, crew, step, wanted.kg, amended)
+  if step.order_id is some(order_id) { amend_order(edit tx, crew, order_id, more_kg) }
+  plan_view.view(edit tx, id)
+}
+
+fn mark_amended(edit tx: Tx, crew: Crew, step: StepRow, kg: PumpedKg, amended: Amended) {
+  tx.must_change("""
+    update {access.steps_for_crew(crew)}
+    set kg = {kg}, breaches = {amended.booked.breaches}::text[],
+      sulfur_ppm = {amended.booked.sulfur_ppm}, compartment_kg = {amended.fuel.kg},
+      imbalance_kg = {amended.imbalance_kg}
+    where plan_id = {step.plan_id} and number = {step.number}
+    """)
+}
+
+// The order's remaining steps are on the plan that has it now, which may be a later one. Those of a
+// canceled plan don't count.
+fn amend_order(edit tx: Tx, crew: Crew, order_id: Int, more_kg: Int) {
+  steps = tx.all<StepRow>("""
+    select plan_step.* from {access.steps()} join {access.plans()} on plan.id = plan_id
+    where order_id = {order_id} and not is_done and status = 'open' order by number
+    """)
+  short_kg = row.required(
+    tx.one<Int>("select kg - delivered_kg from {access.orders()} where id = {order_id}")
+  )
+  kept = replan(edit tx, crew, steps, max(short_kg - more_kg, 0))
+  credit(edit tx, crew, order_id, more_kg, has_steps: kept > 0)
+
+  if steps.first() is some(step) and kept == 0 {
+    tx.execute("""
+      update {access.plans_for_crew(crew)} set status = 'done'
+      where id = {step.plan_id} and not exists (
+        select 1 from {access.steps()} where plan_step.plan_id = {step.plan_id} and not plan_step.is_done)
+      """)
+  }
+}
+
 // Makes an order's remaining steps add up to `owed_kg`, and returns how many of them are kept.
 fn replan(edit tx: Tx, crew: Crew, steps: [StepRow], owed_kg: Kg) -> Int {
   amounts = booking.respread(steps.map(step => step.kg), owed_kg)
@@ -133,8 +201,9 @@ fn replan(edit tx: Tx, crew: Crew, steps: [StepRow], owed_kg: Kg) -> Int {
   amounts.count(kg => kg > 0)
 }
 
-// An order that has no steps left leaves the plan, even if the plan goes on.
-fn credit(edit tx: Tx, crew: Crew, order_id: Int, kg: Kg, has_steps: Bool) {
+// An order that has no steps left leaves the plan, even if the plan goes on. An amendment's `kg`
+// may be negative.
+fn credit(edit tx: Tx, crew: Crew, order_id: Int, kg: Int, has_steps: Bool) {
   tx.must_change("""
     update {access.orders_for_crew(crew)}
     set delivered_kg = delivered_kg + {kg}, status = case
@@ -147,6 +216,13 @@ fn credit(edit tx: Tx, crew: Crew, order_id: Int, kg: Kg, has_steps: Bool) {
 
 fn stale(hazard: Hazard) -> error.Error {
   error.conflict("this plan has to be replaced, as {hazard.explanation}", code: "plan_stale")
+}
+
+fn not_correctable() -> error.Error {
+  error.conflict(
+    "only a plan's last reported step can be amended, while it's its compartment's latest line",
+    code: "not_correctable",
+  )
 }
 
 fn refuse(refusal: Refusal) -> error.Error {
