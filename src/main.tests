@@ -1519,6 +1519,111 @@ test "crews amend a step from its report until the next step or the compartment'
   })
 }
 
+test "a step can't be amended once its plan has gone on in another compartment" {
+  with_server(() => {
+    plan_for_two_ships()
+    _ = (finish(1, 1), finish(1, 2))
+    expect_unamended(1, 1, 19_000, "not_correctable")
+    expect amend(1, 2, 29_000).status() == 200
+  })
+}
+
+test "an amendment can drop an order's steps, and end the plan" {
+  with_server(() => {
+    plan_for_two_ships()
+    _ = finish(1, 1)
+    expect steps_of(amend(1, 1, 30_000)) == [(1, 30_000), (2, 30_000), (4, 10_000)]
+    expect amend(1, 1, 29_999).text_at("hazard") == "below_reach"
+    expect steps_left(1).map(step => step.kg) == [30_001, 10_000]
+  })
+
+  with_server(() => {
+    _ = (plan_from_sides(102_000, 102_000, 100_000), finish(1, 1))
+    expect amend(1, 1, 100_000).text_at("status") == "done"
+    expect_order(1, "delivered", 100_000)
+  })
+}
+
+test "a canceled plan's step is amended, and its other steps take up nothing" {
+  with_server(() => {
+    _ = (plan_from_sides(102_000, 102_000, 100_000), finish(1, 1))
+    _ = admin().post("/plans/1/cancel", "")
+    before = steps_left(1)
+    for (kg, status) in [(100_000, "delivered"), (10_000, "open")] {
+      expect amend(1, 1, kg).text_at("status") == "canceled" and steps_left(1) == before
+      expect_order(1, status, kg)
+    }
+  })
+}
+
+// Plan 1's delivery was reported as 29,770 kg, and plan 2 has the rest of order 1 on another barge.
+fn plan_the_rest_elsewhere() {
+  plan_the_trip()
+  _ = (report(1, 1, 298_600), report(1, 2, 29_770))
+  expect steps_of(ask_plan(add_wide_barge(1, name: "Skua"), [1])) == [(1, 270_230), (2, 268_230)]
+}
+
+test "if the order has been planned again, its new plan takes up an amendment" {
+  with_server(() => {
+    plan_the_rest_elsewhere()
+    expect amend(1, 2, 297_700).text_at("status") == "done"
+    expect_order(1, "planned", 297_700)
+    expect steps_of(admin().get("/plans/2")) == [(1, 270_230), (2, 300)]
+
+    _ = finish(2, 1)
+    expect amend(1, 2, 298_000).status() == 200
+    expect_order(1, "delivered", 298_000)
+    expect admin().get("/plans/2").text_at("status") == "done"
+  })
+}
+
+test "a plan that's left to load for nobody is stale, and its load can still be reported" {
+  with_server(() => {
+    plan_the_rest_elsewhere()
+    expect amend(1, 2, 298_000).status() == 200
+    expect_order(1, "delivered", 298_000)
+    shown = admin().get("/plans/2")
+    expect shown.text_at("status") == "stale" and shown.text_at("hazard") == "wrong_batch"
+    expect is_refused(finish(2, 1), "plan_stale")
+
+    if each(true, false) {
+      expect admin().post("/plans/2/cancel", "").text_at("status") == "canceled"
+    } else {
+      // The load's batch is neither aboard nor ordered, and its marks still count.
+      _ = (measure("/barges/2", 1, 0, batch_id: 2), mark(1, 2))
+      reported = report(2, 1, 5_000)
+      expect reported.text_at("status") == "done" and reported.int_at("steps.0.sulfur_ppm") == 900
+      expect_done(reported, 0, 5_000, 270_230, ["incompatible"])
+    }
+
+    expect_order(1, "delivered", 298_000)
+  })
+}
+
+test "an order that's made up on another plan still goes by both steps' latest amounts" {
+  with_server(() => {
+    plan_the_rest_elsewhere()
+    _ = (finish(2, 1), finish(2, 2))
+    expect_done(amend(1, 2, 297_700), 1, 297_700, 298_000, [])
+    expect_order(1, "delivered", 565_930)
+    expect amend(2, 2, 1).status() == 200
+    expect_order(1, "delivered", 297_701)
+  })
+}
+
+test "a step can't be amended once a later plan has pumped its compartment" {
+  with_server(() => {
+    (petrel, blend) = (add_wide_barge(1), add_batch("blend", 4_000))
+    _ = measure(petrel, 1, 302_000, blend)
+    for id in [1, 2] {
+      _ = (ask_plan(petrel, [add_order(blend, 1_000, 5_000)]), finish(id, 1))
+    }
+
+    expect_unamended(1, 1, 900, "not_correctable")
+    expect amend(2, 1, 900).status() == 200
+  })
+}
+
 // ## What the database refuses, whichever route tries it
 
 // Sends these statements as one transaction, and returns the rule that stopped it, if any did.

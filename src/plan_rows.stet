@@ -56,8 +56,9 @@ data Owed is Row {
   max_sulfur_ppm: Ppm,
 }
 
-// None of the orders may have been delivered in full.
-pub fn find_trip(edit tx: Tx, barge_id: Int, order_ids: [Int]) -> Trip {
+// None of the orders may have been delivered in full. `loaded` has any batches that are to be
+// loaded.
+pub fn find_trip(edit tx: Tx, barge_id: Int, order_ids: [Int], loaded: [BatchId] = []) -> Trip {
   rows = tx.all<Owed>("""
     select ship_order.id, batch_id, sulfur_ppm, kg - delivered_kg as kg, tolerance_kg, max_sulfur_ppm
     from {access.orders()} join {access.batches()} on batch.id = batch_id
@@ -76,7 +77,7 @@ pub fn find_trip(edit tx: Tx, barge_id: Int, order_ids: [Int]) -> Trip {
   })
 
   barge = fleet.find(edit tx, barge_id)
-  marks = fleet.marks_for(edit tx, barge, orders.map(order => order.batch.id))
+  marks = fleet.marks_for(edit tx, barge, orders.map(order => order.batch.id) + loaded)
   Trip { barge, marks, orders }
 }
 
@@ -120,7 +121,12 @@ pub fn find_remainder(edit tx: Tx, plan: PlanRow) -> Remainder {
   steps = tx.all<StepRow>(
     "select * from {access.steps()} where plan_id = {plan.id} and not is_done order by number"
   )
-  trip = find_trip(edit tx, plan.barge_id, Set.of(steps.filter_map(step => step.order_id)).keys())
+
+  // A load may outlast its orders, if an earlier plan's step is amended to all that they're owed.
+  loaded = Set.of(steps.filter(step => step.order_id is none).map(step => step.batch_id))
+  batches = if loaded.is_empty() { [] } else { fleet.find_batches(edit tx, loaded) }
+  order_ids = Set.of(steps.filter_map(step => step.order_id)).keys()
+  trip = find_trip(edit tx, plan.barge_id, order_ids, batches.map(batch => batch.id))
 
   var sequence = Sequence {}
   for step in steps {
@@ -129,9 +135,8 @@ pub fn find_remainder(edit tx: Tx, plan: PlanRow) -> Remainder {
       order = trip.orders.first_where(each => each.id == id) else panic("it was just read")
       sequence.deliveries.push(Delivery { at, order, kg: step.kg })
     } else {
-      order = trip.orders.first_where(each => each.batch.id == step.batch_id)
-        else panic("a load is for an order that's still to be delivered")
-      sequence.loads.push(Load { at, batch: order.batch, kg: step.kg })
+      batch = batches.first_where(each => each.id == step.batch_id) else panic("it was just read")
+      sequence.loads.push(Load { at, batch, kg: step.kg })
     }
   }
 
