@@ -289,5 +289,12 @@ pub Migrations is db.Schema {
         """,
     ),
     db_rules.drop("step_is_booked_once"),
+
+    // An amendment can make a canceled order delivered, and the next one mustn't reopen it. One
+    // that an older build canceled has no step that can be amended.
+    db.step(
+      "record_cancellation",
+      "alter table ship_order add column was_canceled boolean not null default false",
+    ).block_rollback(),
   ]
 }

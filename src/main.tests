@@ -1624,6 +1624,18 @@ test "a step can't be amended once a later plan has pumped its compartment" {
   })
 }
 
+test "an amendment may find a canceled order delivered, but never reopens it" {
+  with_server(() => {
+    plan_the_trip()
+    _ = (report(1, 1, 298_600), report(1, 2, 29_770))
+    expect admin().post("/orders/1/cancel", "").status() == 200
+    for (kg, status) in [(297_699, "canceled"), (297_700, "delivered"), (29_770, "canceled")] {
+      expect amend(1, 2, kg).status() == 200
+      expect_order(1, status, kg)
+    }
+  })
+}
+
 // ## What the database refuses, whichever route tries it
 
 // Sends these statements as one transaction, and returns the rule that stopped it, if any did.

@@ -81,7 +81,7 @@ fn cancel(scheduler: Scheduler, edit tx: Tx, id: Int) -> OrderRow {
   require_open(edit tx, [id])
   row.required(
     tx.execute_one<OrderRow>(
-      "update {access.orders_for_scheduler(scheduler)} set status = 'canceled' where id = {id} returning *"
+      "update {access.orders_for_scheduler(scheduler)} set status = 'canceled', was_canceled = true where id = {id} returning *"
     )
   )
 }

@@ -208,8 +208,9 @@ fn credit(edit tx: Tx, crew: Crew, order_id: Int, kg: Int, has_steps: Bool) {
     update {access.orders_for_crew(crew)}
     set delivered_kg = delivered_kg + {kg}, status = case
       when {has_steps} then status
-      when kg - delivered_kg - {kg} > tolerance_kg then 'open'
-      else 'delivered' end
+      when kg - delivered_kg - {kg} <= tolerance_kg then 'delivered'
+      when was_canceled then 'canceled'
+      else 'open' end
     where id = {order_id}
     """)
 }
