@@ -1636,6 +1636,85 @@ test "an amendment may find a canceled order delivered, but never reopens it" {
   })
 }
 
+// A step that the last build did, which was its compartment's latest line.
+const reported_before: Sql = """
+  insert into batch (name, sulfur_ppm) values ('light', 900);
+  with added as (insert into barge (name, balance_limit_kg, total_kg) values ('Petrel', 20000, 5500))
+  insert into compartment values (1, 1, 'center', 100000, 500, 5500, 4950000, 1, array[1]);
+  insert into logbook (barge_id, compartment, event, kg, sulfur_ppm, account_id)
+    values (1, 1, 'delivered', 5500, 900, 1);
+  insert into plan (barge_id) values (1);
+  with added as (
+    insert into ship_order (ship, batch_id, kg, max_sulfur_ppm, delivered_kg, status)
+    values ('MV Tern', 1, 9000, 1000, 4000, 'planned'))
+  insert into plan_step values
+    (1, 1, 1, 1, 1, 4000, true, 900, 5500, 0, 4100), (1, 2, 1, 1, 1, 5000, false, null, null, null, null)
+  """
+
+test "a step that an older build booked can't be amended, but its plan's next step can" {
+  test_db.run(main, database.Migrations.steps[..26], inserts: [reported_before], () => {
+    expect_unamended(1, 1, 4_100, "not_correctable")
+    expect finish(1, 2).status() == 200
+    expect_done(amend(1, 2, 4_900), 1, 4_900, 5_000, [])
+    expect_order(1, "open", 8_900)
+  })
+}
+
+test "of two amendments and a rise in sulfur at once, the latest amount and the rise are booked" {
+  with_server(() => {
+    plan_the_trip()
+    _ = (report(1, 1, 298_600), report(1, 2, 29_770))
+    statuses = tasks.map_index(3, i => match i {
+      0 => admin().put("/batches/1/sulfur", `{"sulfur_ppm":1000}`).status()
+      else => amend(1, 2, 100_000 * i).status()
+    })
+
+    kg = admin().get("/plans/1").int_at("steps.1.kg")
+    expect statuses == [200, 200, 200] and (kg == 100_000 or kg == 200_000)
+    expect_order(1, "open", kg)
+    expect_aboard(300_600 - kg, 1_194)
+  })
+}
+
+test "an amendment and another barge's report for the same order at once both count" {
+  with_server(() => {
+    plan_the_rest_elsewhere()
+    _ = finish(2, 1)
+    statuses = tasks.map_index(
+      2,
+      i => (if i == 0 { amend(1, 2, 297_000) } else { report(2, 2, 900) }).status(),
+    )
+    expect statuses == [200, 200]
+    expect_order(1, "delivered", 297_900)
+    expect_aboard(3_600, 1_094)
+  })
+}
+
+test "an amendment that races the next step is booked before it, or refused" {
+  with_server(() => {
+    plan_the_trip()
+    _ = finish(1, 1)
+    statuses =
+      tasks.map_index(2, i => (if i == 0 { amend(1, 1, 298_600) } else { finish(1, 2) }).status())
+    expect statuses == [200, 200] or statuses == [409, 200]
+    expect admin().get(only_barge).int_at("total_kg")
+      == if statuses[0] == 200 { 2_600 } else { 3_000 }
+  })
+}
+
+test "whatever fails, an amendment reaches the barge, the order and its steps together, once" {
+  set_time_limit(5m)
+  with_server(() => {
+    plan_for_two_ships()
+    _ = report(1, 1, 1_960)
+    _ = simulate(() => amend(1, 1, 19_600))
+    expect becomes_true(5m, () => amend(1, 1, 19_600).end is :status(200))
+    expect admin().get("/barges/1").int_at("total_kg") == 51_900
+    expect_order(1, "planned", 19_600)
+    expect steps_of(admin().get("/plans/1")) == [(1, 19_600), (2, 30_000), (3, 10_400), (4, 10_000)]
+  })
+}
+
 // ## What the database refuses, whichever route tries it
 
 // Sends these statements as one transaction, and returns the rule that stopped it, if any did.
