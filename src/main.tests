@@ -1715,6 +1715,97 @@ test "whatever fails, an amendment reaches the barge, the order and its steps to
   })
 }
 
+// Between a report and its amendment, anything may change that leaves its compartment's line last.
+fn Twins.change_the_rules(edit self, number: Int) {
+  @wait(number)
+  limit = json.object().put("balance_limit_kg", @rng.between(10_000, 60_000)).finish()
+  for path in [careless, careful] { _ = admin().put("{path}/balance-limit", limit) }
+
+  batch_id = @rng.between(1, 3)
+  if @rng.chance(0.2) {
+    expect mark(batch_id, batch_id % 3 + 1) == 204
+  } else {
+    _ = admin().delete("/batches/{batch_id}/incompatible/{batch_id % 3 + 1}")
+  }
+}
+
+// All that's saved of a step and of its order, but for their ids.
+fn saved_step(plan_id: Int, number: Int) -> List<List<Text?>> {
+  test_db.rows("""
+    select (to_jsonb(plan_step) - 'plan_id' - 'order_id')::text, delivered_kg
+    from plan_step left join ship_order on ship_order.id = order_id
+    where plan_id = {plan_id} and number = {number}
+    """)
+}
+
+fn amounts_left(plan_id: Int) -> List<(Int, Int)> {
+  steps_left(plan_id).map(step => (step.number, step.kg))
+}
+
+// The careless barge has plan `id`, and the careful one has the next. Returns false if the step is
+// refused.
+fn Twins.mistype_and_amend(edit self, id: Int, step: Step) -> Bool {
+  if report(id, step.number, max(step.kg / 10, 1)).status() == 409 { return false }
+  kg = max(step.kg + [0, -300, 300, -20_000, 90_000][@rng.below(5)], 1)
+  expected = report(id + 1, step.number, kg)
+  for _ in 0..@rng.between(1, 2) {
+    @change_the_rules(step.compartment)
+    _ = amend(id, step.number, @rng.between(1, step.kg))
+  }
+
+  if expected.status() != 200 {
+    @outcomes.add(expected.text_at("code"))
+    expect_unamended(id, step.number, kg, expected.text_at("code"))
+    return false
+  }
+
+  amended = amend(id, step.number, kg)
+  expect saved_step(id, step.number) == saved_step(id + 1, step.number)
+  expect saved_fuel(1) == saved_fuel(2)
+  at = steps_of(amended).find((step.number, kg)) else panic("the step is shown as it was amended")
+  @outcomes.extend(json.decode<List<Text>>(amended.json_at("steps.{at}.breaches")))
+  true
+}
+
+fn Twins.make_a_trip(edit self) {
+  (batch_id, kg, leftover_id) = (@rng.between(1, 3), @rng.between(1, 60_000), @rng.between(1, 3))
+  limit_ppm = admin().get("/batches/{batch_id}").int_at("sulfur_ppm") + 3_000
+  plans = [careless, careful].map(path => {
+    for number in [1, 2] {
+      _ = admin().post("{path}/compartments/{number}/cleanings", "")
+      _ = measure(path, number, 2_000, leftover_id)
+    }
+
+    ask_plan(path, [add_order(batch_id, kg, limit_ppm)])
+  })
+
+  if plans[0].status() == 409 { return }
+  id = plans[0].int_at("id")
+  while steps_left(id).first() is some(step) and amounts_left(id) == amounts_left(id + 1) {
+    if not @mistype_and_amend(id, step) { break }
+  }
+
+  for plan_id in [id, id + 1] { _ = admin().post("/plans/{plan_id}/cancel", "") }
+}
+
+test "after an amendment, the books are as if the right amount was reported, whatever came between" {
+  set_time_limit(5m)
+  var outcomes = Set<Text>()
+  for seed in 0..2 {
+    with_server(() => {
+      var twins = Twins { rng: random.new(seed) }
+      for name in ["Careless", "Careful"] { _ = add_barge(["port", "starboard"], name) }
+      for ppm in [900, 4_000, 30_000] { _ = add_batch("batch {ppm}", ppm) }
+      for _ in 0..12 { twins.make_a_trip() }
+      outcomes.add_all(twins.outcomes)
+    })
+  }
+
+  expect outcomes.has_all(Set.of(booking.Breach.all.map(breach => "{breach}")))
+    and outcomes.has("not_aboard")
+    and outcomes.has("over_capacity")
+}
+
 // ## What the database refuses, whichever route tries it
 
 // Sends these statements as one transaction, and returns the rule that stopped it, if any did.
@@ -1869,6 +1960,7 @@ data Wish { batch: Int, kg: Int, max_sulfur_ppm: Int, tolerance_kg: Int, deliver
 type Shift {
   rng: Rng,
   has_meters: Bool,  // Whether it has readings, tolerances and margins.
+  has_slips: Bool,   // Whether its readings are mistyped and amended.
   real: Model = Model {},
   wishes: Map<Int, Wish> = Map(),
   plan_id: Int? = none,
@@ -2017,17 +2109,28 @@ fn pass_on(edit steps: List<Step>, order_id: Int, excess_kg: Int) {
   }
 }
 
-// Reports the next step at another amount than it asks for, whether or not the plan is stale.
+// Reports the next step at another amount than it asks for, whether or not the plan is stale. It
+// may mistype that first.
 fn Shift.meter(edit self, id: Int) {
   var left = steps_left(id)
   step = left.remove(0)
   spread_kg = [300, 300, 10_000, 60_000][@rng.below(4)]
   (at, kg) = (step.compartment - 1, max(step.kg + @rng.between(-spread_kg, spread_kg), 1))
-  (reply, before) = (report(id, step.number, kg), @real.tanks[at])
+  (is_load, before) = (step.order_id is none, @real.tanks[at])
+  most_kg = if is_load { model.capacity_kg - before.kg } else { before.kg }
   @is_disturbed = true
 
-  is_load = step.order_id is none
-  if kg > if is_load { model.capacity_kg - before.kg } else { before.kg } {
+  // A slip that's amended does nothing to the model, except to the order's other steps.
+  slip_kg = if @has_slips { @rng.between(1, 2 * step.kg) } else { kg }
+  is_amended = slip_kg != kg and max(slip_kg, kg) <= most_kg
+  if is_amended {
+    expect report(id, step.number, slip_kg).status() == 200
+    if step.order_id is some(order_id) { pass_on(edit left, order_id, slip_kg - step.kg) }
+    @outcomes.add("amended")
+  }
+
+  reply = if is_amended { amend(id, step.number, kg) } else { report(id, step.number, kg) }
+  if kg > most_kg {
     expect is_refused(reply, if is_load { "over_capacity" } else { "not_aboard" })
     @outcomes.add("refused")
     return
@@ -2040,7 +2143,7 @@ fn Shift.meter(edit self, id: Int) {
     edit wish = @wishes.get(order_id) else panic("it was ordered")
     _ = @real.tanks[at].draw(kg)
     wish.delivered_kg += kg
-    pass_on(edit left, order_id, kg - step.kg)
+    pass_on(edit left, order_id, kg - if is_amended { slip_kg } else { step.kg })
     if @real.tanks[at].kg < model.unpumpable_kg { broken.push("below_reach") }
     if wish.delivered_kg > wish.kg + wish.tolerance_kg { broken.push("wrong_amount") }
 
@@ -2077,8 +2180,8 @@ fn Shift.check_books(self) {
   }
 }
 
-fn work_shift(seed: Int, has_meters: Bool) -> Shift {
-  var shift = Shift { rng: random.new(seed), has_meters }
+fn work_shift(seed: Int, has_meters: Bool, has_slips: Bool = false) -> Shift {
+  var shift = Shift { rng: random.new(seed), has_meters, has_slips }
   _ = add_barge(model.sides.map(side => side[..]))
   for batch, ppm in shift.real.sulfur_ppm { _ = add_batch("batch {batch}", ppm) }
   for _ in 0..150 {
@@ -2108,9 +2211,9 @@ test "through a long shift, the books match the fuel and every ship gets what it
 test "through a long shift with meters, the books and the orders follow the readings" {
   set_time_limit(5m)
   var outcomes = Set<Text>()
-  for seed in 0..4 {
+  for seed in 0..6 {
     with_server(() => {
-      shift = work_shift(seed, has_meters: true)
+      shift = work_shift(seed, has_meters: true, has_slips: seed >= 4)
       left = if shift.plan_id is some(id) { steps_left(id) } else { [] }
       for id, wish in shift.wishes {
         status = if left.any(step => step.order_id == id) {
@@ -2130,6 +2233,7 @@ test "through a long shift with meters, the books and the orders follow the read
 
   expect outcomes.has_all(Set.of(booking.Breach.all.map(breach => "{breach}")))
     and outcomes.has("refused")
+    and outcomes.has("amended")
 }
 
 // ## Roles
