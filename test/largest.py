@@ -156,10 +156,15 @@ def longest_sequence():
     assert timed("reading it", "GET", f"/plans/{plan['id']}") == plan
     assert timed("one step", "POST", f"/plans/{plan['id']}/steps/1/done")["status"] == "open"
 
+    amend, first = f"/plans/{plan['id']}/steps/1/kg", plan["steps"][0]
+    assert timed("the largest load", "PUT", amend, {"kg": 100_000_000 - 500})["status"] == "stale"
+    after = timed("amending it back", "PUT", amend, {"kg": first["kg"]})
+    assert after["steps"] == [dict(first, is_done=True, planned_kg=first["kg"], breaches=[])] + plan["steps"][1:]
 
-def largest_reading():
-    """One reading drops nearly the most steps, and takes its order past the largest amount."""
-    path, batch = add_barge("Fulmar", 25_200, [100_000_000] * 2), add_batch("plenty", 900)
+
+def largest_reading(name, is_amended):
+    """One reading or amendment drops nearly the most steps, and takes its order past the largest amount."""
+    path, batch = add_barge(name, 25_200, [100_000_000] * 2), add_batch(f"plenty for {name}", 900)
     for number in [1, 2]:
         call("POST", f"{path}/compartments/{number}/measurements", {"kg": 100_000_000, "batch_id": batch["id"]})
     order = add_order(batch, 100_000_000, 900)
@@ -170,7 +175,11 @@ def largest_reading():
     first = plan["steps"][0]["kg"] - 100
     after = timed("a short reading", "POST", f"{steps}/1/done", {"kg": first})
     assert after["steps"][-1]["kg"] == plan["steps"][-1]["kg"] + 100
-    after = timed("the largest reading", "POST", f"{steps}/2/done", {"kg": 100_000_000})
+    if is_amended:
+        call("POST", f"{steps}/2/done", {"kg": 1})
+        after = timed("the largest amendment", "PUT", f"{steps}/2/kg", {"kg": 100_000_000})
+    else:
+        after = timed("the largest reading", "POST", f"{steps}/2/done", {"kg": 100_000_000})
     assert after["status"] == "done" and len(after["steps"]) == 2
     assert after["steps"][1]["breaches"] == ["below_reach", "out_of_balance", "wrong_amount"]
     assert call("GET", f"/orders/{order['id']}")["delivered_kg"] == 100_000_000 + first
@@ -182,7 +191,8 @@ try:
     wait_until_up()
     busiest_trip()
     longest_sequence()
-    largest_reading()
+    largest_reading("Fulmar", is_amended=False)
+    largest_reading("Gannet", is_amended=True)
 finally:
     server.terminate()
     server.wait()
