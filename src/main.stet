@@ -35,7 +35,7 @@ claim before fleet.save_fuel(
 ) inside db.change {
   match event {
     :transferred_out | :transferred_in => is_transferred(barge_id, at, fuel, event)
-    :loaded | :delivered => is_next_step(barge_id, at, fuel)
+    :loaded | :delivered => reported is some(step) and is_next_step(barge_id, at, fuel, step)
     :amended => reported is some(step) and is_amended(barge_id, at, fuel, step)
     :measured =>
       unmeasured is some(known) and is_measured(known, fuel) and is_aboard(barge_id, at, known)
@@ -59,6 +59,11 @@ claim never uses Fuel.cleaned except [crew.clean]
 // Only a measurement or a correction can be corrected.
 claim before fleet.save_fuel(_, _, _, _, _, event, unmeasured, _) inside db.change {
   unmeasured is none or event is :measured | :corrected
+}
+
+// Any other line than a step or its amendment ends the time for amending.
+claim before fleet.save_fuel(_, _, _, _, _, event, _, reported) inside db.change {
+  reported is none or event is :loaded | :delivered | :amended
 }
 
 // It's saved with the barge locked.
@@ -87,6 +92,15 @@ claim before plan_view.perform(_, remainder, _, metered_kg) inside db.change, pl
       })
 }
 
+// A load's batch has its marks read, even if an amendment has left it with no order.
+claim before plan_view.perform(_, remainder, _, _) inside db.change, plan_view.view {
+  fleet.are_all_read(
+    remainder.trip.marks,
+    remainder.trip.barge,
+    remainder.sequence.loads.map(load => load.batch.id),
+  )
+}
+
 spec fn is_transferred(barge_id: Int, at: Int, fuel: Fuel, event: fleet.Event) -> Bool {
   any Barge.after_transfer(before, from, to, _, marks) returned after {
     is_read(before, barge_id)
@@ -96,12 +110,20 @@ spec fn is_transferred(barge_id: Int, at: Int, fuel: Fuel, event: fleet.Event) -
   }
 }
 
-spec fn is_next_step(barge_id: Int, at: Int, fuel: Fuel) -> Bool {
+spec fn is_next_step(barge_id: Int, at: Int, fuel: Fuel, step: Reported) -> Bool {
   any plan_view.perform(after, remainder, index, _) returned done {
     is_read(remainder.trip.barge, barge_id)
       and index == 0
       and at == done.compartment - 1
       and holds(after, at, fuel)
+      and step.number == done.number
+      and any Snapshot.of(before, position, job, marks) returned snapshot {
+        identical(before, remainder.trip.barge)
+          and position == at
+          and job == remainder.job(0)
+          and marks == remainder.trip.marks
+          and identical(snapshot, step.snapshot)
+      }
   }
 }
 

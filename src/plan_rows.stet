@@ -118,6 +118,14 @@ pub fn Remainder.job(self, index: Size) -> Job {
 }
 
 pub fn find_remainder(edit tx: Tx, plan: PlanRow) -> Remainder {
+  claim if succeeds {
+    fleet.are_all_read(
+      result.trip.marks,
+      result.trip.barge,
+      result.sequence.loads.map(load => load.batch.id),
+    )
+  }
+
   steps = tx.all<StepRow>(
     "select * from {access.steps()} where plan_id = {plan.id} and not is_done order by number"
   )
@@ -130,6 +138,8 @@ pub fn find_remainder(edit tx: Tx, plan: PlanRow) -> Remainder {
 
   var sequence = Sequence {}
   for step in steps {
+    invariant every load in sequence.loads { batches.has(load.batch) }
+
     at = step.compartment - 1
     if step.order_id is some(id) {
       order = trip.orders.first_where(each => each.id == id) else panic("it was just read")

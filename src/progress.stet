@@ -129,6 +129,48 @@ fn mark_done(edit tx: Tx, crew: Crew, step: StepRow, done: StepView) {
 data Amendment is Json { kg: PumpedKg }
 
 fn amend_step(crew: Crew, edit tx: Tx, id: Int, number: Int, wanted: Amendment) -> PlanView {
+  claim if succeeds {
+    mark_amended.calls.size == 1 and fleet.change_total.calls.size == 1
+  }
+
+  // The step that's marked is the plan's last, and the barge is booked just the difference from the
+  // amount that it had.
+  claim before mark_amended(_, _, step, kg, amended) {
+    step.number == number
+      and kg == wanted.kg
+      and (any plan_rows.find_last_done(_, plan_id) returned last {
+        plan_id == id and last == step
+      })
+      and (any Snapshot.amend(_, _, _, amended_kg) returned found {
+        amended_kg == kg and identical(found, amended)
+      })
+      and any plan_rows.find(_, plan_id) returned plan {
+        plan_id == id and any fleet.change_total(_, _, barge_id, change_kg) returned _ {
+          barge_id == plan.barge_id
+            and change_kg == if step.order_id is none { kg - step.kg } else { step.kg - kg }
+        }
+      }
+  }
+
+  // A delivery's order is credited once, with that same difference.
+  claim credit.calls.size <= 1
+  claim before credit(_, _, order_id, more_kg, _) {
+    any mark_amended(_, _, step, kg, _) returned _ {
+      step.order_id == order_id and more_kg == kg - step.kg
+    }
+  }
+
+  claim if succeeds {
+    any mark_amended(_, _, step, _, _) returned _ {
+      step.order_id is none or credit.calls.size == 1
+    }
+  }
+
+  // What's booked again is what was set aside for this very step.
+  claim before fleet.save_fuel(_, _, _, _, _, event, _, saved) {
+    event == :amended and saved is some(step) and step.plan_id == id and step.number == number
+  }
+
   plan = plan_rows.find(edit tx, id)
   step = plan_rows.find_last_done(edit tx, id) else fail not_correctable()
   if step.number != number { fail not_correctable() }
@@ -139,6 +181,9 @@ fn amend_step(crew: Crew, edit tx: Tx, id: Int, number: Int, wanted: Amendment) 
 
   barge = fleet.find(edit tx, plan.barge_id)
   amended = reported.snapshot.amend(barge, at, wanted.kg) catch refusal { fail refuse(refusal) }
+  if not amended.fuel.traces.has_all(barge.compartments[at].fuel.traces) {
+    panic("nothing has added a trace since the step")
+  }
 
   more_kg = wanted.kg - step.kg
   change_kg = if step.order_id is none { more_kg } else { -more_kg }

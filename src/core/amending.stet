@@ -1,6 +1,7 @@
 // Books a reported step again at another amount, as if that had been reported in the first place.
-import ./barge { Barge }
+import ./barge { Barge, Compartment, Side }
 import ./booking { Booked, Job, PumpedKg }
+import ./trip_proof
 import ./fuel { Batch, Fuel, Kg, Mark, PositiveKg, Ppm }
 
 // What a step was judged by when it was reported. All of this may have changed since.
@@ -30,6 +31,8 @@ pub fn Snapshot.of(barge: Barge, at: Size, job: Job, marks: [Mark]) -> Snapshot 
 
 // Returns this once `batch`, of which the step left a trace, has turned out to have `sulfur_ppm`.
 pub fn Snapshot.after_correction(self, batch: Batch, sulfur_ppm: Ppm) -> Snapshot {
+  claim identical(result, Snapshot { ..self, risen_ppm: result.risen_ppm })
+
   rise_ppm = max(sulfur_ppm - batch.sulfur_ppm, 0)
   Snapshot { ..copy self, risen_ppm: min(@risen_ppm + rise_ppm, fuel.max_ppm) }
 }
@@ -38,14 +41,90 @@ pub fn Snapshot.after_correction(self, batch: Batch, sulfur_ppm: Ppm) -> Snapsho
 pub data Amended { booked: Booked, imbalance_kg: Int, fuel: Fuel }
 
 // Of `barge`, this only uses what never changes: its compartments' sides and sizes.
-pub fn Snapshot.amend(self, take barge: Barge, at: Size, kg: PumpedKg) -> Amended {
+pub fn Snapshot.amend(self, barge: Barge, at: Size, kg: PumpedKg) -> Amended {
+  require at < barge.compartments.size, @levels_kg.size == barge.compartments.size
+  spec moved_kg = if @job is :load(_) { kg } else { -kg }
+  claim succeeds == (0 <= @fuel.kg + moved_kg <= barge.compartments[at].capacity_kg)
+  claim if succeeds {
+    result.fuel.kg == @fuel.kg + moved_kg and result.fuel.traces.has_all(@fuel.traces)
+  }
+
+  var pumped = @restore(barge, at)
+  booked = booking.book(edit pumped, at, @job, kg, @marks)
+  fuel = pumped.compartments[at].fuel.raised_by(@risen_ppm)
+  Amended { booked, imbalance_kg: pumped.imbalance_kg(), fuel }
+}
+
+// Returns the barge as it was before the step. Its other compartments only have their weight.
+fn Snapshot.restore(self, barge: Barge, at: Size) -> Barge {
   require at < barge.compartments.size, @levels_kg.size == barge.compartments.size
 
-  barge.balance_limit_kg = @balance_limit_kg
-  for other, level_kg in @levels_kg { barge.compartments[other].fuel = Fuel { kg: level_kg } }
-  barge.compartments[at].fuel = @fuel
+  compartments = List.filled_by(@levels_kg.size, other => Compartment {
+    ..barge.compartments[other],
+    fuel: if other == at { @fuel } else { Fuel { kg: @levels_kg[other] } },
+  })
 
-  booked = booking.book(edit barge, at, @job, kg, @marks)
-  fuel = barge.compartments[at].fuel.raised_by(@risen_ppm)
-  Amended { booked, imbalance_kg: barge.imbalance_kg(), fuel }
+  Barge { balance_limit_kg: @balance_limit_kg, compartments }
+}
+
+// Whatever has happened to the barge since, an amendment is refused or booked just as a report of
+// that amount would have been. This is only here to be proved.
+pub fn is_as_if_reported(
+  start: Barge,
+  now: Barge,
+  at: Size,
+  job: Job,
+  kg: PumpedKg,
+  marks: [Mark],
+) -> Bool {
+  require at < start.compartments.size, now.compartments.size == start.compartments.size
+  proved require every other in 0..start.compartments.size {
+    trip_proof.is_same_tank(now.compartments[other], start.compartments[other])
+  }
+
+  claim succeeds and result
+
+  snapshot = Snapshot.of(start, at, job, marks)
+  restored = snapshot.restore(now, at)
+  prove identical(restored.compartments[at], start.compartments[at])
+  proof weighs_the_same(restored.compartments, start.compartments, :port)
+  proof weighs_the_same(restored.compartments, start.compartments, :starboard)
+  prove trip_proof.lean_kg(restored) == trip_proof.lean_kg(start)
+
+  var pumped = copy start
+  booked = booking.book(edit pumped, at, job, kg, marks) catch _ {
+    _ = snapshot.amend(now, at, kg) catch _ { return true }
+    return false
+  }
+
+  amended = snapshot.amend(now, at, kg) catch _ { return false }
+  prove amended.imbalance_kg == pumped.imbalance_kg()
+  prove amended.fuel == pumped.compartments[at].fuel
+  prove amended.booked.sulfur_ppm == booked.sulfur_ppm
+  prove pumped.compartments[at].fuel.has_clash(snapshot.marks)
+    == pumped.compartments[at].fuel.has_clash(marks)
+  amended.booked == booked
+    and amended.imbalance_kg == pumped.imbalance_kg()
+    and amended.fuel == pumped.compartments[at].fuel
+}
+
+proof fn weighs_the_same(first: [Compartment], second: [Compartment], side: Side) {
+  require first.size == second.size
+  require every at in 0..first.size {
+    first[at].side == second[at].side and first[at].fuel.kg == second[at].fuel.kg
+  }
+
+  claim first.sum(each => if each.side == side { each.fuel.kg } else { 0 })
+    == second.sum(each => if each.side == side { each.fuel.kg } else { 0 })
+
+  if first.size > 0 {
+    weighs_the_same(first[..first.size - 1], second[..first.size - 1], side)
+  }
+}
+
+// However many rises there have been, amended fuel has what it would have got from each in turn.
+pub proof fn keeps_every_rise(snapshot: Snapshot, booked: Fuel, batch: Batch, sulfur_ppm: Ppm) {
+  require booked.traces.has(batch.id)
+  claim booked.raised_by(snapshot.after_correction(batch, sulfur_ppm).risen_ppm)
+    == booked.raised_by(snapshot.risen_ppm).after_correction(batch, sulfur_ppm)
 }
