@@ -7,7 +7,7 @@ loads and deliveries around leftovers, incompatible batches and balance.
 It needs Postgres 14 or later. `stet build` writes tmp/main, which creates its own tables in the
 database that `DATABASE_URL` names. If that isn't set, kit/bin/with-database starts one to try it on.
 `HOST` and `PORT` default to 127.0.0.1 and 8080. Stop any build from before the migration
-`record_meter_readings` before you start this one, since it doesn't keep all of the books up to date.
+`record_cancellation` before you start this one, since it doesn't keep all of the books up to date.
 
     export ADMIN_TOKEN=$(openssl rand -hex 16)
     stet build
@@ -48,6 +48,7 @@ Compartments are numbered from 1. `imbalance_kg` is starboard less port.
 | crew | `POST /barges/:id/compartments/:number/cleanings` | Leaves it empty, with no traces |
 | crew | `POST /barges/:id/transfers` | `from`, `to`, `kg` |
 | crew | `POST /plans/:id/steps/:number/done` | Optionally `kg`, the meter's reading. Steps are done in order, and move the fuel on the books |
+| crew | `PUT /plans/:id/steps/:number/kg` | `kg`, the right reading for the plan's last reported step |
 | scheduler | `POST /orders` | `ship`, `batch_id`, `kg`, `max_sulfur_ppm`, and optionally `tolerance_kg`, which is less than `kg` |
 | scheduler | `POST /barges/:id/plans` | Up to 50 `order_ids`, in the order of calling. With `"may_load": false`, it uses only the fuel aboard. `margin_kg` leaves room for pumps that miss their amounts |
 | scheduler | `POST /orders/:id/cancel`, `POST /plans/:id/cancel` | |
@@ -88,6 +89,8 @@ To mend a slip, measure again with `corrects`, the `id` of the mistaken line in 
   further that way. Each compartment that's loaded keeps that much room free, and ends the trip with that
   much within the pump's reach. The margin has to be below the balance limit (`margin_too_wide`). It only
   shapes a new plan, which goes stale by the real limits.
+- Even with a margin, a plan may still drain a compartment that it didn't load, down to the pump's reach.
+  A small difference there makes the plan stale.
 - The search is bounded, and takes a few seconds of one core. `no_plan_found` doesn't mean that no plan
   exists: it can miss one that leaves little to spare in room, sulfur or balance, most of all on a barge
   of over a dozen compartments that's nine tenths full or more. It also tries giving each batch its own
@@ -97,8 +100,8 @@ To mend a slip, measure again with `corrects`, the `id` of the mistaken line in 
 
 ## Reporting a step
 **Crews: report a step before you measure its compartment, and before its plan is canceled.** If you
-measure first, the same fuel is booked twice, and a canceled plan takes no reports. **A reported amount
-can't be changed,** so check it before you send it. A measurement mends the compartment, but not the order.
+measure first, the same fuel is booked twice, and a canceled plan takes no reports. **Check the amount in
+the reply before you go on,** since a mistyped one can only be amended until the next step.
 
 - With `kg`, the compartment, the logbook and the order are booked at that amount, even if the plan is
   stale or the step broke a rule. Only a load that overfills the compartment (`over_capacity`) or a
@@ -111,6 +114,29 @@ can't be changed,** so check it before you send it. A measurement mends the comp
   A step that's left with nothing is dropped, so the numbers may have gaps. A load changes no other step.
 - An order with no steps left is `delivered`, unless it's short by more than its `tolerance_kg`. Then it's
   `open` for all that it's still owed, and any barge may take it. A plan with no steps left is `done`.
+
+## Amending a reading
+**Crews: if you reported the wrong amount, amend it at once, and don't measure to mend it.** A measurement
+mends neither the order nor a load's sulfur, and it ends your chance to amend. Send the whole of the right
+amount, and not the difference:
+
+    curl -X PUT 127.0.0.1:8080/plans/1/steps/2/kg -H "Authorization: Bearer $TOKEN" --json '{"kg": 297700}'
+
+- You can amend the step that was reported last on its plan, with or without a reading, even if the plan is
+  stale, done or canceled. You can amend it again.
+- It's too late once the plan's next step is reported, or the compartment has another line in the logbook,
+  from a measurement, a transfer, a cleaning or another plan. That gets `not_correctable`, and so does a step
+  that was reported before the service had amendments.
+- The compartment, the barge's total, the order, and the step's figures and `breaches` become what they'd be
+  had you reported the right amount. `planned_kg` stays. The logbook keeps the mistaken line, and gains one
+  with the event `amended`, which a measurement can't correct.
+- `over_capacity` and `not_aboard` apply as they would have to the report. A refusal changes nothing.
+- The order's remaining steps take up the difference, as they do after a report. With none left, it's
+  `delivered` or `open` by its tolerance, but one that was canceled is never `open` again.
+- Steps that were dropped stay dropped, and a plan that's `done` or `canceled` stays so. A stale one may be
+  open again.
+- **If the order has been planned again meanwhile, tell the scheduler.** The new plan's deliveries take up the
+  difference, but its loads stay as they were, so it may be best replaced.
 
 ## What's proved and what's tested
 **Checked on every call, by a check that's proved right.** Every sequence is checked before it's saved,
@@ -132,6 +158,9 @@ margin of balance, room and reach.
   refused just when it would overfill the compartment or take more than is there. Its breaches are every
   rule that it broke by the books, and no other. A step that the check passes has none, if it's pumped as
   planned.
+- From what a report sets aside, an amendment works out the same fuel, figures and breaches as a report of
+  that amount would have, and is refused just when that would have been. Later changes to the barge's fuel,
+  its limit or the marks make no difference. The fuel also gets each rise in sulfur that was noted since.
 - When an amount is spread over an order's remaining steps, they add up to just that. Only the last can
   grow, and one shrinks only if all of those after it are dropped. The database checks that the amount is
   what the order is owed.
@@ -157,20 +186,24 @@ margin of balance, room and reach.
 functions. Only those are given a crew's access to compartments, or a scheduler's to steps.
 - A plan's steps are saved, and those that remain are shown or followed without a reading, only after
   they've passed the check, on a barge that was read for that request.
-- That check, every reported step and every transfer that's saved is given the marks that were read for all of the batches
-  aboard or ordered, including traces.
+- That check, every reported step and every transfer that's saved is given the marks that were read for
+  all of the batches aboard, ordered or to be loaded, including traces.
 - What a measurement, a transfer or a step saves in a compartment is the core's result for it. A
   measurement's is worked out from the batches that were read for all of its traces.
 - A measurement sets aside the fuel that it was worked out from. A correction is worked out as a
   measurement is, from what was read back for that compartment, and sets the same fuel aside again.
-  No other event sets any aside.
+  No other event can be corrected.
+- A step sets aside the job, the barge and the marks that it was booked by. An amendment saves the core's
+  result for what was read back for that compartment, and sets the same aside again. Any other event clears it.
 - Only the route for cleanings can save one. A correction keeps every trace of the fuel that was set aside,
-  and any other event keeps every trace that its compartment was read with.
+  and any other event keeps every trace that its compartment was read with. For an amendment, that's checked
+  on every call.
 
 It's also proved that the transfer route books no change to the barge's total, and that the route for a
 step books the same kilograms to the barge, the step and its order, once. Those are the reading, or the
-planned amount if there's none. A measurement or a correction that finds fuel changes which batch the
-compartment goes by only if it names one.
+planned amount if there's none. The route for an amendment gives the step its new amount, and books the barge
+and the order just the difference from its last one, once. A measurement or a correction that finds fuel
+changes which batch the compartment goes by only if it names one.
 
 These proofs stop at the SQL. They know which function read or saved which values, but not what its
 statement does.
@@ -178,8 +211,8 @@ statement does.
 **Checked by the database before each commit,** whichever route or program made the change:
 - A barge's compartments add up to the total that was booked. So in the saved rows, a transfer keeps
   the total, and a step moves just its own kilograms.
-- A step is marked as done only once, keeps what it asked for, and is never changed or deleted after that.
-  Its compartment and order never change, and nor does a load's planned amount.
+- A step that's done stays done, keeps what it asked for, and is never deleted. It can't change once a later
+  step of its plan is done. A step's compartment and order never change, and nor does a load's planned amount.
 - An order has been delivered what its finished steps add up to. If it's planned, the rest of its steps
   add up to what it's owed. It's never `delivered` while it's short by more than its tolerance.
 - No compartment is overfilled, and a barge has one open plan at most.
@@ -192,6 +225,9 @@ statement does.
   or without a margin.
 - Reading `kg` from a report, that a step's breaches are saved and shown in order, and when a plan is done.
   The model below also follows a shift of random readings, with its own breaches and remaining steps.
+- Which step can be amended, that a rise in sulfur is noted for it, that its new figures are saved, and that a
+  refusal changes nothing. So is finding its order's remaining steps, and whether that order is then open or
+  canceled. A barge whose crew mistypes and amends is held against a twin whose crew doesn't.
 - What each statement reads and saves, such as the orders' limits, the marks among some batches, and the
   compartments that a batch's new sulfur reaches. So is turning a plan's rows into a sequence and back. A model
   that follows each batch's share of each compartment is held against the server's books.
