@@ -16,6 +16,7 @@ pub data Snapshot {
 
 pub fn Snapshot.of(barge: Barge, at: Size, job: Job, marks: [Mark]) -> Snapshot {
   require at < barge.compartments.size
+  claim result.risen_ppm == 0
 
   fuel = barge.compartments[at].fuel
   var traces = copy fuel.traces
@@ -68,7 +69,7 @@ fn Snapshot.restore(self, barge: Barge, at: Size) -> Barge {
 }
 
 // Whatever has happened to the barge since, an amendment is refused or booked just as a report of
-// that amount would have been. This is only here to be proved.
+// that amount would have been, and its fuel then gets any rise. This is only here to be proved.
 pub fn is_as_if_reported(
   start: Barge,
   now: Barge,
@@ -76,6 +77,7 @@ pub fn is_as_if_reported(
   job: Job,
   kg: PumpedKg,
   marks: [Mark],
+  risen_ppm: Ppm,
 ) -> Bool {
   require at < start.compartments.size, now.compartments.size == start.compartments.size
   proved require every other in 0..start.compartments.size {
@@ -84,7 +86,7 @@ pub fn is_as_if_reported(
 
   claim succeeds and result
 
-  snapshot = Snapshot.of(start, at, job, marks)
+  snapshot = Snapshot { ..Snapshot.of(start, at, job, marks), risen_ppm }
   restored = snapshot.restore(now, at)
   prove identical(restored.compartments[at], start.compartments[at])
   proof weighs_the_same(restored.compartments, start.compartments, :port)
@@ -99,13 +101,13 @@ pub fn is_as_if_reported(
 
   amended = snapshot.amend(now, at, kg) catch _ { return false }
   prove amended.imbalance_kg == pumped.imbalance_kg()
-  prove amended.fuel == pumped.compartments[at].fuel
+  prove amended.fuel == pumped.compartments[at].fuel.raised_by(risen_ppm)
   prove amended.booked.sulfur_ppm == booked.sulfur_ppm
   prove pumped.compartments[at].fuel.has_clash(snapshot.marks)
     == pumped.compartments[at].fuel.has_clash(marks)
   amended.booked == booked
     and amended.imbalance_kg == pumped.imbalance_kg()
-    and amended.fuel == pumped.compartments[at].fuel
+    and amended.fuel == pumped.compartments[at].fuel.raised_by(risen_ppm)
 }
 
 proof fn weighs_the_same(first: [Compartment], second: [Compartment], side: Side) {

@@ -172,6 +172,8 @@ pub fn Fuel.after_correction(self, batch: Batch, sulfur_ppm: Ppm) -> Fuel {
 }
 
 pub fn Fuel.raised_by(self, rise_ppm: Ppm) -> Fuel {
+  claim if rise_ppm == 0 { identical(result, self) }
+
   if @kg == 0 {
     return Fuel { ..copy self, emptied_ppm: min(@emptied_ppm + rise_ppm, max_ppm) }
   }
