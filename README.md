@@ -139,8 +139,11 @@ amount, and not the difference:
   difference, but its loads stay as they were, so it may be best replaced.
 
 ## What's proved and what's tested
-**Checked on every call, by a check that's proved right.** Every sequence is checked before it's saved,
-shown or followed without a meter reading. It's proved that in one that passes, for the barge, orders and marks that it was given:
+All of this is about the books, which are only as right as what was entered. If they have too little of a
+leftover, they have too little of its sulfur after the next load. REVIEWS.md has such cases, and a known bug.
+
+**Checked on every call, by a check that's proved right.** A plan's steps are checked before they're saved,
+shown or followed without a meter reading. In a plan that passes:
 - every load is of a batch that's ordered, at that batch's sulfur
 - no compartment that's pumped holds two incompatible batches, even as traces
 - every delivery meets its order's sulfur limit, with the leftover mixed in
@@ -148,65 +151,57 @@ shown or followed without a meter reading. It's proved that in one that passes, 
   it as the pump could reach of everything else
 - no delivery takes fuel from below the pump's reach, and no load overfills a compartment
 - the two sides are within the balance limit after every step
-- each order gets exactly the kilograms that it's owed.
+- each order gets exactly the kilograms that it's owed
+- if the plan is new, it keeps its margin of balance, room and reach, as described under "Plans".
 
-A new plan's margin is checked too, and again when it's saved. It's proved that one that passes keeps that
-margin of balance, room and reach.
-
-**Proved of the rules in src/core.**
+**Proved of the calculations,** which are in src/core.
 - A reported step moves exactly its kilograms, changes no other compartment, and loses no trace. It's
-  refused just when it would overfill the compartment or take more than is there. Its breaches are every
-  rule that it broke by the books, and no other. A step that the check passes has none, if it's pumped as
-  planned.
-- From what a report sets aside, an amendment works out the same fuel, figures and breaches as a report of
-  that amount would have, and is refused just when that would have been. Later changes to the barge's fuel,
-  its limit or the marks make no difference. The fuel also gets each rise in sulfur that was noted since.
+  refused just when it would overfill the compartment or take more than is there.
+- A step lists every breach that applies, and no other. A load can only be `incompatible` or `out_of_balance`,
+  so one that no order needs any more isn't flagged. A step that passed the check has no breach, if it's pumped
+  as planned.
+- An amendment gives the same fuel, figures and breaches as a report of that amount would have, and gets
+  `over_capacity` or `not_aboard` just when that would have. Later changes to the other compartments, the
+  balance limit or the marks make no difference. The fuel also gets each rise in sulfur that was noted since.
 - When an amount is spread over an order's remaining steps, they add up to just that. Only the last can
-  grow, and one shrinks only if all of those after it are dropped. The database checks that the amount is
-  what the order is owed.
+  grow, and one shrinks only if all of those after it are dropped.
 - A transfer that's accepted leaves the total kilograms unchanged, takes nothing from below the pump's
   reach, loses no sulfur and no trace, and mixes no incompatible batches. What moves and what stays each
   have at least the source's sulfur content. It turns no fuel into another batch, beyond a kilogram of
   rounding. It ends within the balance limit, or no further out than it began.
-- A measurement that corrects nothing never loses a trace, and can't lower the sulfur content of the
-  fuel on the books without a sample, even by finding the compartment empty and then measuring again. A
-  sample is booked as it was given. Without one, fuel that the books don't explain is no cleaner than
-  the batch that it goes by, and a load that came short keeps all of its leftover's sulfur. Each step of
-  a load adds to what may have come short, however the load is split. That a transfer into the
-  compartment, or an earlier measurement, keeps that count is only tested.
+- A measurement that corrects nothing never loses a trace. A sample is booked as it was given. Without one, a
+  measurement can't lower the sulfur content, even by finding the compartment empty and then measuring again,
+  and fuel that the books don't explain is no cleaner than the batch that it goes by.
+- If the first thing after a load is a measurement with no sample that finds it short, all of the leftover's
+  sulfur is kept, however many steps the load took. That isn't proved if a transfer or another measurement comes
+  between, and **it's false if that changed which batch the compartment goes by.** So measure a load first.
 - Measurements that name no batch and correct nothing, however many and however wrong, never raise the share
   of the batch that a compartment goes by, beyond a kilogram of rounding. Unless a load came short, they
   leave the same mix.
 - A correction to a batch's sulfur changes only the sulfur, and only of fuel with a trace of that batch.
   It adds enough whatever that batch's share is, and no more than if all of the fuel were that batch.
-- A compartment's range of loads in the outlook has every load that would let it deliver the batch
-  within the limit, and no other. It has an obstacle only if no load would.
+- A compartment's range of loads in the outlook has every load that would let it deliver some of the batch
+  within the limit, and no other. It has an obstacle only if no load would. Balance isn't considered.
 
-**Proved of the routes.** These cover any that's added later, if it saves and shows through the same
-functions. Only those are given a crew's access to compartments, or a scheduler's to steps.
+**Proved of the routes.**
 - A plan's steps are saved, and those that remain are shown or followed without a reading, only after
   they've passed the check, on a barge that was read for that request.
-- That check, every reported step and every transfer that's saved is given the marks that were read for
-  all of the batches aboard, ordered or to be loaded, including traces.
-- What a measurement, a transfer or a step saves in a compartment is the core's result for it. A
-  measurement's is worked out from the batches that were read for all of its traces.
-- A measurement sets aside the fuel that it was worked out from. A correction is worked out as a
-  measurement is, from what was read back for that compartment, and sets the same fuel aside again.
-  No other event can be corrected.
-- A step sets aside the job, the barge and the marks that it was booked by. An amendment saves the core's
-  result for what was read back for that compartment, and sets the same aside again. Any other event clears it.
-- Only the route for cleanings can save one. A correction keeps every trace of the fuel that was set aside,
-  and any other event keeps every trace that its compartment was read with. For an amendment, that's checked
-  on every call.
+- That check and every transfer use the marks of all of the batches aboard, ordered or to be loaded,
+  including traces. A reported step reads those marks too, but that it's judged by them is only tested.
+- A transfer books no change to the barge's total. A step books the same kilograms to the barge, the step and
+  its order, once. Those are the reading, or the planned amount if there's none.
+- An amendment gives the step its new amount, and books the barge and the order just the difference from its
+  last one, once. It's worked out from a copy of the barge and the marks that the report saved.
+- What a measurement, a transfer or an amendment saves in a compartment is the result of its calculation above.
+- A correction is worked out as a measurement is, from a copy of the fuel as it was before the mistaken
+  line. Only a measurement or a correction can be corrected, and only a step can be amended.
+- A measurement or a correction that finds fuel changes which batch the compartment goes by only if it names one.
+- Only a cleaning ends a trace, except one that a corrected measurement alone had added. For an amendment,
+  that's checked on every call.
 
-It's also proved that the transfer route books no change to the barge's total, and that the route for a
-step books the same kilograms to the barge, the step and its order, once. Those are the reading, or the
-planned amount if there's none. The route for an amendment gives the step its new amount, and books the barge
-and the order just the difference from its last one, once. A measurement or a correction that finds fuel
-changes which batch the compartment goes by only if it names one.
-
-These proofs stop at the SQL. They know which function read or saved which values, but not what its
-statement does.
+Two things about every route are only tested. One is that its SQL reads and saves the right values. The other is
+that, beyond what's listed here, a calculation is given the right ones, such as a measurement's sample, a
+transfer's kilograms, or the sulfur of a load that's reported.
 
 **Checked by the database before each commit,** whichever route or program made the change:
 - A barge's compartments add up to the total that was booked. So in the saved rows, a transfer keeps
@@ -218,24 +213,23 @@ statement does.
 - No compartment is overfilled, and a barge has one open plan at most.
 
 **Only tested.**
-- That safe sequences and transfers are accepted, and that following a plan doesn't make it stale.
+- That safe plans and transfers are accepted, and that following a plan doesn't make it stale.
 - That the search finds a plan. It's compared with an exhaustive search on tiny trips, and with made-up
   plans on larger ones, including those that halve every order over pairs of compartments.
 - That a new plan has one batch in a compartment, loads no extra fuel and keeps the ships in order, with
   or without a margin.
 - Reading `kg` from a report, that a step's breaches are saved and shown in order, and when a plan is done.
-  The model below also follows a shift of random readings, with its own breaches and remaining steps.
+  A long shift of random readings is compared with a separate model's breaches and remaining steps.
 - Which step can be amended, that a rise in sulfur is noted for it, that its new figures are saved, and that a
   refusal changes nothing. So is finding its order's remaining steps, and whether that order is then open or
-  canceled. A barge whose crew mistypes and amends is held against a twin whose crew doesn't.
-- What each statement reads and saves, such as the orders' limits, the marks among some batches, and the
-  compartments that a batch's new sulfur reaches. So is turning a plan's rows into a sequence and back. A model
-  that follows each batch's share of each compartment is held against the server's books.
+  canceled. A barge whose crew mistypes and amends is compared with one whose crew doesn't.
+- Reading and saving a plan's steps, the orders' limits and the marks, and which compartments a batch's new
+  sulfur reaches. The books are compared with a model that follows each batch's share of each compartment.
 - That the books have no less sulfur than the fuel, and no more of a batch, through a run of loads and
   deliveries that differ from their plan, wrong measurements and samples. That takes a measurement after
   each step that differed.
 - How a measurement that names a batch counts the batches.
-- Which line can be corrected, and that a rise in sulfur reaches the fuel that was set aside. A barge whose
-  crew makes mistakes and corrects them is held against a twin whose crew makes none.
+- Which line can be corrected, and that a rise in sulfur outlasts the correction. A barge whose
+  crew makes mistakes and corrects them is compared with one whose crew makes none.
 - The figures in replies, which obstacle the outlook names, roles, and the outcome of races, retries
   and crashes.
