@@ -1,5 +1,80 @@
 # Reviews
 
+## 2027-01-09, a second look at the same code (e2139b1)
+Three more bugs, and more gaps. The batches and compartments are as in the review below, unless a case gives
+their sides. That review's bug is still to be fixed, and it's worse than these, since it understates sulfur.
+
+**Tried,** all over HTTP, where that review didn't look:
+- Which compartments the planner chooses when another batch is aboard. That found bug 1.
+- 1,500 made-up trips that have a plan, on 2 to 11 compartments, most with a margin. Nine got `no_plan_found`,
+  six of them 95% full, and none got a 5xx.
+- A batch's sulfur that changes between a load and its measurement. That found bug 2.
+- Databases that each of the five earlier tickets' builds wrote, and one that went through them all. Barges,
+  plans, orders and logbooks read the same after the upgrade, and work went on with no 5xx.
+- Two copies of the server on one database, with 16 crews and a changing sulfur. Every order added up.
+- Database connections that were cut amid 600 transfers with idempotency keys. Each was booked once.
+- Paging through 4,600 orders, a new sulfur for 2,000 compartments, and 40 compartments with 1,500 traces each
+  (10 s to answer `too_many_steps`, and under 1 s otherwise).
+
+### Bug 1: a plan loads on top of another batch's cargo, while clean compartments stay empty
+**Input.** A barge has a balance limit of 20,000 kg, and four compartments: port, starboard, port, starboard.
+1. Measure 1 and 2 as 100,000 kg of V each. Leave 3 and 4 clean and empty.
+2. Plan an order for 400,000 kg of M, with a limit of 5,000.
+
+**Right answer.** Load 202,000 kg into each of 3 and 4. The ship gets M at 900 ppm, and the V is untouched.
+NOTES.md says that the planner prefers plans that mix less. It does give this plan if the V is in 3 and 4
+instead, or the order's limit is 1,000, or the balance limit is 100,000.
+
+**What it did.** It loaded 102,000 kg of M onto each cargo of V, and left 3 and 4 empty. The ship got 2,435 ppm,
+and 198,000 of its 400,000 kg were V. No step had a breach. An order for the V, which could be planned before,
+then got `no_compartment`. A margin of 1,000 doesn't help, and an order for H likewise spoils 200,000 kg of M.
+
+The plan keeps rule 7, and NOTES.md only promises a preference among the plans that are found. I count it anyway,
+since no owner would give up a cargo with an empty pair to hand, and it isn't rare. It happened on 75 of 160 such
+trips, with four or six compartments, cargoes of 20 to 150 t, orders of 100 to 600 t and balance limits of 5 to 50 t.
+
+### Bug 2: once a batch's sulfur is lowered, a short load makes its fuel dirtier than it ever was
+**Input.** A barge has one clean compartment, and batch X has 5,000 ppm.
+1. Plan an order for 298,000 kg of X, with a limit of 5,000 and a margin of 1,000. Report the load of 301,000 kg.
+2. Lower X's sulfur to 4,800, and then measure the compartment as 300,500 kg.
+
+**Right answer.** At most 5,000 ppm, and the plan stays open. Nothing but X has been in the compartment, and
+NOTES.md says that lowering a batch's sulfur changes none. It does give that if the crew measures first.
+
+**What it did.** It showed 5,001 ppm, and the plan went stale with `over_sulfur_limit`. Reporting the delivery
+with its reading booked that breach against fuel that met the limit. The error grows with the shortfall. Load
+300,000 kg of a batch that was mistyped as 9,000 ppm, mend that to 900, and measure 30,000 kg: it shows 81,900 ppm.
+It errs on the safe side.
+
+### Bug 3: a barge's list of plans calls a stale plan `open`
+**Input.** Measure 2,000 kg of H, plan 298,000 kg of M on top of it, and mark the two incompatible.
+
+**Right answer.** `GET /barges/:id/plans` says `stale`, as `GET /plans/:id` does. README.md says that a plan is
+checked again whenever it's read, and makes no exception for the list.
+
+**What it did.** The list said `"status": "open"`. It shows no steps, so nothing unsafe is offered, but a
+scheduler who watches it won't see that a plan has to be replaced.
+
+### For the owner to decide
+I saw each of these happen. The worst are first.
+1. **An amendment can change a step while another crew is pumping it.** An order for 298,000 kg is reported as
+   29,770, and a second barge's crew is shown a step of 268,230. The first report is amended to 297,700. The
+   second crew reports without `kg`, and is booked 300 kg with no breach. Should that report be refused?
+2. **A transfer that was entered too high hides the leftover under it.** Enter 100,000 kg of M onto 2,000 of H
+   when 10,000 moved, and measure both compartments. The books say 1,471 ppm for 5,750, and offer it within a
+   limit of 1,500. Unlike a load, a transfer can't be amended.
+3. **So does a short load, once another batch is loaded on it.** Book 50,000 kg of M onto 2,000 of H when 5,000
+   came, cancel the plan, load 150,000 of V, and measure 157,000. The books say 3,491 ppm for 4,233.
+4. **A scheduler's cancellation loses a delivery that's under way.** The crew's reading gets `plan_not_open`.
+   A measurement mends the compartment, but the order is planned again in full. README.md tells crews to report
+   first, but they don't choose when a plan is canceled.
+5. **Names in a query are ignored if they're unknown.** `POST …/done?kg=5000` booked the planned 102,000 kg. An
+   outlook with `max_sulfur=` for `max_sulfur_ppm=` answers as if there were no limit.
+6. **A step that was reported but never pumped can't be taken back.** It can only be amended to 1 kg, and a
+   load's trace stays until a cleaning.
+7. **A rise in a leftover's sulfur is multiplied by a short load.** Load 298,000 kg of M onto 2,000 of H, raise H
+   to 31,000, and measure 30,000 kg. The books say 12,840 ppm for 2,907. It errs on the safe side.
+
 ## 2027-01-09, after amendments were added (fc24222)
 One bug, and some gaps for the owner to decide. Below, batch M has 900 ppm, V has 4,000 and H has 30,000.
 Compartments are in the center, hold 400,000 kg and have 2,000 kg unpumpable.
