@@ -710,6 +710,90 @@ test "a surplus after a load is more of the mix, and its sulfur is still counted
   })
 }
 
+// ## Loads and transfers that came short
+
+data Grades { light: Int, blend: Int, heavy: Int }
+
+fn add_grades() -> Grades {
+  Grades {
+    light: add_batch("light", 900),
+    blend: add_batch("blend", 4_000),
+    heavy: add_batch("heavy", 30_000),
+  }
+}
+
+// Plans an order on the only barge, reports its load into compartment 1, and cancels the plan.
+fn load_and_cancel(batch_id: Int, order_kg: Int, metered_kg: Int? = none) {
+  id = ask_plan(only_barge, [add_order(batch_id, order_kg, 5_000)]).int_at("id")
+  loaded = if metered_kg is some(kg) { report(id, 1, kg) } else { finish(id, 1) }
+  expect loaded.int_at("steps.0.compartment") == 1
+  expect admin().post("/plans/{id}/cancel", "").status() == 200
+}
+
+// Compartment 1 has 50 t of light fuel booked on 2 t of heavy, and 2 has 100 t of the blend.
+fn set_up_short_load() -> Grades {
+  (petrel, grades) = (add_wide_barge(2), add_grades())
+  _ = (measure(petrel, 1, 2_000, grades.heavy), measure(petrel, 2, 100_000, grades.blend))
+  load_and_cancel(grades.light, 50_000)
+  grades
+}
+
+fn measured_ppm(kg: Int, batch_id: Int? = none) -> Int {
+  measure(only_barge, 1, kg, batch_id).int_at("compartments.0.sulfur_ppm")
+}
+
+test "a short load doesn't hide its leftover once a transfer has renamed the compartment" {
+  with_server(() => {
+    blend = set_up_short_load().blend
+    expect transfer(admin(), only_barge, 2, 1, 50_000).status() == 200
+    expect measured_ppm(57_000) == 4_641
+    strict = add_order(blend, 50_000, 3_500)
+    expect is_refused(ask_plan(only_barge, [strict], may_load: false), "no_compartment")
+    expect measured_ppm(42_000) == 5_239
+  })
+}
+
+test "after a sample, what's missing comes off the whole mix" {
+  with_server(() => {
+    _ = (set_up_short_load(), transfer(admin(), only_barge, 2, 1, 50_000))
+    _ = enter(only_barge, 1, Entered { kg: 102_000, batch_id: none, sulfur_ppm: 2_000 })
+    expect measured_ppm(57_000) == 2_000
+  })
+}
+
+test "a short load doesn't hide its leftover under a load of another batch" {
+  with_server(() => {
+    (petrel, grades) = (add_wide_barge(1), add_grades())
+    _ = measure(petrel, 1, 2_000, grades.heavy)
+    load_and_cancel(grades.light, 50_000)
+    load_and_cancel(grades.blend, 200_000, metered_kg: 150_000)
+    expect measured_ppm(157_000) == 4_233
+  })
+}
+
+test "a short load doesn't hide its leftover once a measurement has named another batch" {
+  with_server(() => {
+    expect measured_ppm(52_000, set_up_short_load().blend) == 4_000
+    expect 9_215 <= measured_ppm(7_000) <= 30_000
+    expect measured_ppm(2_000) == 30_000
+  })
+}
+
+test "a short transfer doesn't hide its leftover, and doesn't lower the sulfur either" {
+  with_server(() => {
+    (petrel, grades) = (add_wide_barge(2), add_grades())
+    if each(true, false) {
+      _ = (measure(petrel, 1, 2_000, grades.heavy), measure(petrel, 2, 200_000, grades.light))
+      expect transfer(admin(), petrel, 2, 1, 100_000).status() == 200
+      expect measured_ppm(12_000) == 5_750
+    } else {
+      _ = (measure(petrel, 1, 100_000, grades.light), measure(petrel, 2, 100_000, grades.heavy))
+      expect transfer(admin(), petrel, 2, 1, 50_000).status() == 200
+      expect measured_ppm(110_000) == 10_600
+    }
+  })
+}
+
 // ## Corrections
 
 data Loaded { petrel: Text, plan_id: Int }
