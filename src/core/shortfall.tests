@@ -1,0 +1,124 @@
+// Any number of loads and transfers may come short before the crew measures their compartment.
+import ./barge { Barge }
+import ./fuel { Batch, Fuel, Ppm }
+import ./helpers { blend, heavy, light, tank }
+import ./measuring { Measurement }
+import ./trip { Load }
+
+type Which = Int where 0 <= it <= 2
+type Amount = Int where 0 <= it <= 2_000
+type Booked = Int where 1 <= it <= 2_000
+type Percent = Int where 0 <= it <= 100
+
+const batches: List<Batch> = [heavy, light, blend]
+
+// A transfer comes from a cargo with a little of the heavy batch in it, so its ppm isn't whole.
+data Inflow { is_load: Bool, batch: Which, kg: Booked }
+
+fn leftover(batch: Which, kg: Amount) -> Fuel { measure(Fuel {}, kg, batch) }
+
+fn measure(known: Fuel, kg: Int, named: Which? = none, sulfur_ppm: Ppm? = none) -> Fuel {
+  batch_id = named.map(which => batches[which].id)
+  held = batches.filter(batch => known.traces.has(batch.id) or batch.id == batch_id)
+  measuring.after_measuring(known, Measurement { kg, batch_id, sulfur_ppm }, held)
+    else panic("it has a batch")
+}
+
+// Books the inflow, and returns its real ppm.
+fn take_in(edit books: Fuel, inflow: Inflow) -> F64 {
+  batch = batches[inflow.batch]
+  cargo = Fuel.of(heavy, 1).mixed_with(Fuel.of(batch, 6_999))
+  compartments = [books, cargo].map(fuel => tank(:center, fuel, 1_000_000))
+  var barge = Barge { balance_limit_kg: 1, compartments }
+  if inflow.is_load {
+    trip.pump_in(edit barge, Load { at: 0, batch, kg: inflow.kg }, [])
+  } else {
+    barge = barge.after_transfer(1, 0, inflow.kg, [])
+  }
+
+  books = copy barge.compartments[0].fuel
+  if inflow.is_load { F64(batch.sulfur_ppm) } else { F64(cargo.sulfur_mg) / 7_000.0 }
+}
+
+// The crew may first enter too much, and may name any batch.
+type Mishap = short(Inflow, came: Percent) | measure(excess_kg: Amount, named: Which?)
+type Mishaps = List<Mishap> where it.size <= 12
+
+test "whichever came short, a measurement leaves the books with all of the sulfur that's there" (
+  start: (Which, Amount),
+  mishaps: Mishaps,
+) {
+  var books = leftover(start.0, start.1)
+  var real_kg: Int = start.1, real_mg = F64(start.1 * batches[start.0].sulfur_ppm)
+  for mishap in mishaps + [Mishap.measure(0, none)] {
+    match mishap {
+      :short(inflow, came) => {
+        came_kg = inflow.kg * came / 100
+        real_kg += came_kg
+        real_mg += F64(came_kg) * take_in(edit books, inflow)
+      }
+      :measure(excess_kg, named) => {
+        if excess_kg > 0 { books = measure(books, books.kg + excess_kg) }
+        books = measure(books, real_kg, named)
+        expect F64(books.sulfur_mg) >= real_mg - 0.01  // That allows for a float's error.
+      }
+    }
+  }
+}
+
+// The rule in README.md, a kilogram at a time. It calls nothing of the core's.
+data Model { kg: Int, sulfur_mg: F64, taken_ppm: List<F64> = [] }
+
+fn Model.lose(edit self, missing_kg: Int) {
+  if missing_kg == 0 { return }
+  start_ppm = @sulfur_mg / F64(@kg)
+  @taken_ppm.sort_by(ppm => -ppm)
+  for _ in 0..missing_kg {
+    @sulfur_mg -= @taken_ppm.pop() else (@sulfur_mg / F64(@kg))
+    @kg -= 1
+  }
+
+  @sulfur_mg = max(@sulfur_mg, start_ppm * F64(@kg))
+}
+
+type Event = take_in(Inflow) | lose(Percent) | draw(Percent) | sample(Ppm)
+type Events = List<Event> where it.size <= 12
+
+test "what's missing comes off what was taken in since a draw or a sample, cleanest first" (
+  start: (Which, Amount),
+  events: Events,
+) {
+  var books = leftover(start.0, start.1)
+  var model = Model { kg: start.1, sulfur_mg: F64(start.1 * batches[start.0].sulfur_ppm) }
+  for event in events {
+    match event {
+      :take_in(inflow) => {
+        ppm = take_in(edit books, inflow)
+        model.kg += inflow.kg
+        model.sulfur_mg += F64(inflow.kg) * ppm
+        model.taken_ppm.grow_by(inflow.kg, ppm)
+      }
+      :lose(percent) => {
+        model.lose(model.kg * percent / 100)
+        books = measure(books, model.kg)
+      }
+      :draw(percent) => {
+        var compartment = tank(:center, books, 1_000_000)
+        kg = compartment.pumpable_kg() * percent / 100
+        if kg == 0 { continue }
+        _ = compartment.draw(kg, [])
+        books = compartment.fuel
+        model.taken_ppm.clear()
+        model.lose(kg)
+      }
+      :sample(ppm) => {
+        model = Model { kg: model.kg, sulfur_mg: F64(model.kg * ppm) }
+        books = measure(books, model.kg, sulfur_ppm: ppm)
+      }
+    }
+
+    // The books round up by a milligram at each event.
+    expect books.kg == model.kg
+    expect -0.1 <= F64(books.sulfur_mg) - model.sulfur_mg <= F64(events.size)
+  }
+}
