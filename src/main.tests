@@ -794,6 +794,53 @@ test "a short transfer doesn't hide its leftover, and doesn't lower the sulfur e
   })
 }
 
+fn set_sulfur(batch_id: Int, sulfur_ppm: Int) {
+  body = json.object().put("sulfur_ppm", sulfur_ppm).finish()
+  expect admin().put("/batches/{batch_id}/sulfur", body).status() == 200
+}
+
+test "lowering a batch's sulfur doesn't make its short load dirtier" {
+  with_server(() => {
+    (petrel, batch_id) = (add_wide_barge(1), add_batch("X", 5_000))
+    _ = ask_margin(petrel, [add_order(batch_id, 298_000, 5_000)], 1_000)
+    expect report(1, 1, 301_000).status() == 200
+    set_sulfur(batch_id, 4_800)
+    expect measured_ppm(300_500) == 5_000
+    expect admin().get("/plans/1").text_at("status") == "open"
+
+    set_sulfur(batch_id, 900)
+    for kg in [400_000, 30_000] { expect measured_ppm(kg) == 5_000 }
+  })
+}
+
+test "a short load doesn't multiply a rise in its leftover's sulfur" {
+  with_server(() => {
+    Harbor { petrel, heavy, order, .. } = set_up_one_tank()
+    _ = (ask_plan(petrel, [order]), finish(1, 1))
+    match each("rise first", "measure first", "amend", "correct") {
+      "rise first" => {
+        set_sulfur(heavy, 31_000)
+        _ = measure(petrel, 1, 30_000)
+      }
+      "measure first" => {
+        _ = measure(petrel, 1, 30_000)
+        set_sulfur(heavy, 31_000)
+      }
+      "amend" => {
+        set_sulfur(heavy, 31_000)
+        _ = (amend(1, 1, 200_000), measure(petrel, 1, 30_000))
+      }
+      else => {
+        _ = measure(petrel, 1, 3_000)
+        set_sulfur(heavy, 31_000)
+        _ = correct(petrel, 1, latest_line(petrel), 30_000)
+      }
+    }
+
+    expect_aboard(30_000, 3_840)
+  })
+}
+
 // ## Corrections
 
 data Loaded { petrel: Text, plan_id: Int }
