@@ -17,9 +17,15 @@ data Inflow { is_load: Bool, batch: Which, kg: Booked }
 
 fn leftover(batch: Which, kg: Amount) -> Fuel { measure(Fuel {}, kg, batch) }
 
-fn measure(known: Fuel, kg: Int, named: Which? = none, sulfur_ppm: Ppm? = none) -> Fuel {
+fn measure(
+  known: Fuel,
+  kg: Int,
+  named: Which? = none,
+  sulfur_ppm: Ppm? = none,
+  entered: [Batch] = batches,
+) -> Fuel {
   batch_id = named.map(which => batches[which].id)
-  held = batches.filter(batch => known.traces.has(batch.id) or batch.id == batch_id)
+  held = entered.filter(batch => known.traces.has(batch.id) or batch.id == batch_id)
   measuring.after_measuring(known, Measurement { kg, batch_id, sulfur_ppm }, held)
     else panic("it has a batch")
 }
@@ -120,5 +126,54 @@ test "what's missing comes off what was taken in since a draw or a sample, clean
     // The books round up by a milligram at each event.
     expect books.kg == model.kg
     expect -0.1 <= F64(books.sulfur_mg) - model.sulfur_mg <= F64(events.size)
+  }
+}
+
+type Inflows = List<Inflow> where it.size <= 6
+
+test "a batch's new sulfur does the same just before a short measurement as just after it" (
+  start: (Which, Amount),
+  inflows: Inflows,
+  retested: (Which, Ppm),
+  left: Percent,
+) {
+  var books = leftover(start.0, start.1), entered = copy batches
+  for inflow in inflows { _ = take_in(edit books, inflow) }
+
+  (batch, sulfur_ppm, kg) = (batches[retested.0], retested.1, books.kg * left / 100)
+  entered[retested.0].sulfur_ppm = sulfur_ppm
+  before = measure(books.after_correction(batch, sulfur_ppm), kg, entered: entered)
+  after = measure(books, kg).after_correction(batch, sulfur_ppm)
+  expect before.sulfur_mg >= after.sulfur_mg and before.last_ppm() >= after.last_ppm()
+
+  // A rise that would make some of the fuel more than all sulfur stops there.
+  if heavy.sulfur_ppm + sulfur_ppm - batch.sulfur_ppm <= fuel.max_ppm { expect before == after }
+}
+
+type Entry = take_in(Inflow) | measure(left: Percent, named: Which?) | lower(Which, Percent)
+type Entries = List<Entry> where it.size <= 12
+
+test "no run of short loads, names and lowered batches makes fuel dirtier than all that went in" (
+  start: (Which, Amount),
+  entries: Entries,
+) {
+  var books = leftover(start.0, start.1), entered = copy batches
+  var worst_ppm = F64(batches[start.0].sulfur_ppm)
+  for entry in entries {
+    match entry {
+      :take_in(inflow) => worst_ppm = max(worst_ppm, take_in(edit books, inflow))
+      :measure(left, named) => {
+        books = measure(books, books.kg * left / 100, named, entered: entered)
+        if named is some(which) { worst_ppm = max(worst_ppm, F64(entered[which].sulfur_ppm)) }
+      }
+      :lower(which, percent) => {
+        sulfur_ppm = entered[which].sulfur_ppm * percent / 100
+        books = books.after_correction(entered[which], sulfur_ppm)
+        entered[which].sulfur_ppm = sulfur_ppm
+      }
+    }
+
+    // The books round up by a milligram at each entry, and a name rounds up to a whole ppm.
+    expect F64(books.sulfur_mg) <= worst_ppm.ceil() * F64(books.kg) + F64(entries.size)
   }
 }
