@@ -4,6 +4,9 @@
 - **What if an amended step's order has been planned again?** Its steps on the new plan take up the
   difference, even on another barge. That plan's loads stay, since they may be under way. So it may load
   more than it delivers, and it's stale (`wrong_batch`) if it would load a batch that it no longer delivers.
+- **What if a measurement finds too much after a load or a transfer, and the next finds less?** The surplus may
+  have been a misreading, so it comes off first, as more of the cleanest of them. Taking it off the whole mix
+  would hide some of the leftover's sulfur. This errs high, so a misreading is best mended with `corrects`.
 - **What if an amended step's order has been canceled?** It's `delivered` if the amount brings it within
   its tolerance, and otherwise `canceled`, however often it's amended. It's never `open` again.
 - **What if two batches turn out to be incompatible when they already share a compartment?** A late
@@ -38,6 +41,8 @@
 13. An order is never `delivered` while it's short by more than its tolerance. While it's on a plan, its
     remaining steps add up to what it's owed.
 14. An amendment that's refused changes nothing.
+15. When loads or transfers came short and are measured before fuel is drawn or sampled, the books keep
+    all of the leftover's sulfur.
 
 ## Other rules that a user would notice
 - Rule 7 is the only limit on how much of a delivery may be a leftover, and it doesn't count what's below
@@ -78,9 +83,12 @@
 - A correction's refusals come in the order `not_correctable`, `over_capacity`, `needs_batch`. It needs a
   batch if it finds fuel, and the compartment would go by another batch, or by none, without the mistaken
   line. If that line is itself a correction, the lines that it replaced don't count.
-- What a measurement finds missing after a load comes off all of that load's steps, even if they had meter
-  readings, so all of the leftover is still there. Once fuel has been drawn or sampled, it's taken off
-  the whole mix.
+- For the batches' shares, what a measurement finds missing comes off the loads of the batch that the fuel goes
+  by, even if they had meter readings. Once fuel has been drawn, sampled or renamed, it's taken off the whole mix.
+- When a measurement takes fuel for a dirtier batch, the extra sulfur goes to the loads and transfers that may
+  have come short, up to that batch's ppm, and only then to the leftover.
+- Of what was booked before the migration `record_intakes`, only loads of the batch that the fuel goes by can
+  turn out short, at the sulfur that the batch had then. The rest counts as leftover.
 - A step's figures and breaches go by the books, limits and marks at the time of its report, even when it's
   amended. It's `out_of_balance` if it ends outside the limit, even if it brought the barge nearer to level.
 - An amendment changes no other step's breaches. So if another plan has made up the mistaken shortfall

@@ -7,7 +7,7 @@ loads and deliveries around leftovers, incompatible batches and balance.
 It needs Postgres 14 or later. `stet build` writes tmp/main, which creates its own tables in the
 database that `DATABASE_URL` names. If that isn't set, kit/bin/with-database starts one to try it on.
 `HOST` and `PORT` default to 127.0.0.1 and 8080. Stop any build from before the migration
-`record_cancellation` before you start this one, since it doesn't keep all of the books up to date.
+`record_intakes` before you start this one, since it doesn't keep all of the books up to date.
 
     export ADMIN_TOKEN=$(openssl rand -hex 16)
     stet build
@@ -63,6 +63,13 @@ gets 409, with an `error` sentence and a `code`.
 If a measurement names no batch, fuel that the books don't explain is more of the same mix. To record a
 load that was made without a plan, give its `batch_id`. That name is taken on trust: nothing checks it,
 and fuel that's named as a batch can be delivered as that batch.
+
+Nobody can know which load or transfer came short. So for its sulfur, what a measurement finds missing comes
+off the loads and transfers that the compartment has taken since it was last drawn from, sampled or cleaned,
+cleanest first. Anything more comes off the whole mix, and the sulfur never falls without a sample.
+
+**Fuel that's found is never put down to a leftover or a transfer that was entered too low.** If that's where it
+came from, the books may have too little sulfur, so take a sample.
 
 To mend a slip, measure again with `corrects`, the `id` of the mistaken line in the logbook.
 - The books become what they'd be if only this measurement had been entered, now. The mistaken one's
@@ -172,9 +179,9 @@ shown or followed without a meter reading. In a plan that passes:
 - A measurement that corrects nothing never loses a trace. A sample is booked as it was given. Without one, a
   measurement can't lower the sulfur content, even by finding the compartment empty and then measuring again,
   and fuel that the books don't explain is no cleaner than the batch that it goes by.
-- If the first thing after a load is a measurement with no sample that finds it short, all of the leftover's
-  sulfur is kept, however many steps the load took. That isn't proved if a transfer or another measurement comes
-  between, and **it's false if that changed which batch the compartment goes by.** So measure a load first.
+- The books keep all of a leftover's sulfur through any run of loads, transfers onto it and measurements with no
+  sample, whatever batches they name, so long as none finds less than the leftover. What's missing comes off at
+  no more than the sulfur content of the dirtiest load or transfer. That the cleanest goes first is only tested.
 - Measurements that name no batch and correct nothing, however many and however wrong, never raise the share
   of the batch that a compartment goes by, beyond a kilogram of rounding. Unless a load came short, they
   leave the same mix.
@@ -227,7 +234,8 @@ transfer's kilograms, or the sulfur of a load that's reported.
   sulfur reaches. The books are compared with a model that follows each batch's share of each compartment.
 - That the books have no less sulfur than the fuel, and no more of a batch, through a run of loads and
   deliveries that differ from their plan, wrong measurements and samples. That takes a measurement after
-  each step that differed.
+  each step that differed, or after any run of loads and transfers that came short. What a shortfall leaves is
+  compared with a model that takes it off a kilogram at a time.
 - How a measurement that names a batch counts the batches.
 - Which line can be corrected, and that a rise in sulfur outlasts the correction. A barge whose
   crew makes mistakes and corrects them is compared with one whose crew makes none.

@@ -296,5 +296,31 @@ pub Migrations is db.Schema {
       "record_cancellation",
       "alter table ship_order add column was_canceled boolean not null default false",
     ).block_rollback(),
+
+    // An older build wouldn't keep this up to date. It only knew the loads of the batch that the
+    // fuel goes by, so those become one intake, here and in what's set aside for a correction or an
+    // amendment.
+    db.step(
+      "record_intakes",
+      """
+        alter table compartment add column intakes jsonb not null default '[]';
+        update compartment
+          set intakes = jsonb_build_array(jsonb_build_object('kg', loaded_kg, 'sulfur_mg', loaded_kg * sulfur_ppm))
+          from batch where batch.id = batch_id and loaded_kg > 0;
+        update compartment
+          set unmeasured = jsonb_set(unmeasured, array['intakes'], jsonb_build_array(jsonb_build_object(
+            'kg', unmeasured -> 'loaded_kg',
+            'sulfur_mg', (unmeasured ->> 'loaded_kg')::bigint * sulfur_ppm)))
+          from batch
+          where batch.id = (unmeasured ->> 'batch_id')::bigint and (unmeasured ->> 'loaded_kg')::bigint > 0;
+        update compartment
+          set reported = jsonb_set(reported, array['snapshot', 'fuel', 'intakes'], jsonb_build_array(jsonb_build_object(
+            'kg', reported #> array['snapshot', 'fuel', 'loaded_kg'],
+            'sulfur_mg', (reported #>> array['snapshot', 'fuel', 'loaded_kg'])::bigint
+              * (reported #>> array['snapshot', 'job', 'load', 'sulfur_ppm'])::bigint)))
+          where reported #> array['snapshot', 'job', 'load', 'id'] = reported #> array['snapshot', 'fuel', 'batch_id']
+            and (reported #>> array['snapshot', 'fuel', 'loaded_kg'])::bigint > 0
+        """,
+    ).block_rollback(),
   ]
 }

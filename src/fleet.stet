@@ -100,6 +100,7 @@ pub fn save_fuel(
     set kg = {fuel.kg}, sulfur_mg = {fuel.sulfur_mg}, emptied_ppm = {fuel.emptied_ppm},
       batch_id = {fuel.batch_id}, foreign_kg = {fuel.foreign_kg}, loaded_kg = {fuel.loaded_kg},
       unrounded_ppb = {fuel.unrounded_ppb}, traces = {fuel.traces}::int8[],
+      intakes = {fuel.intakes},
       unmeasured = {unmeasured.map(known => AsText(known))},
       reported = {reported.map(step => AsText(step))}
     where barge_id = {barge_id} and number = {at + 1}

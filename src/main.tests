@@ -794,6 +794,35 @@ test "a short transfer doesn't hide its leftover, and doesn't lower the sulfur e
   })
 }
 
+// A build that kept no intakes booked 50 t of light fuel on 2 t of heavy, in each compartment. Then
+// it measured 2 as it was booked, and reported the last 20 t of 3's load.
+const loaded_before: Sql = """
+  insert into batch (name, sulfur_ppm) values ('light', 900), ('heavy', 30000);
+  with added as (insert into barge (name, balance_limit_kg, total_kg) values ('Petrel', 20000, 156000))
+  insert into compartment
+    select 1, number, 'center', 400000, 2000, 52000, 105000000, 1, array[1, 2], 2000, 50000
+    from generate_series(1, 3) number;
+  insert into logbook (barge_id, compartment, event, kg, sulfur_ppm, account_id)
+    values (1, 2, 'measured', 52000, 2020, 1);
+  insert into plan (barge_id, status) values (1, 'canceled');
+  insert into plan_step values (1, 1, 3, 1, null, 20000, true, 2020, 52000, 0, 20000);
+  update compartment set unmeasured = '\{"kg":52000,"sulfur_mg":105000000,"batch_id":1,
+    "foreign_kg":2000,"loaded_kg":50000,"traces":[1,2]}' where number = 2;
+  update compartment set reported = '\{"plan_id":1,"number":1,"snapshot":\{
+    "job":\{"load":\{"id":1,"sulfur_ppm":900}},
+    "fuel":\{"kg":32000,"sulfur_mg":87000000,"batch_id":1,"foreign_kg":2000,"loaded_kg":30000,"traces":[1,2]},
+    "levels_kg":[52000,52000,32000],"balance_limit_kg":20000,"marks":[]}}' where number = 3
+  """
+
+test "a load that an older build booked can still turn out short, or be corrected or amended" {
+  test_db.run(main, database.Migrations.steps[..30], inserts: [loaded_before], () => {
+    expect correct(only_barge, 2, 1, 7_000).status() == 200 and amend(1, 1, 1_000).status() == 200
+    for at in 0..3 {
+      expect measure(only_barge, at + 1, 7_000).int_at("compartments.{at}.sulfur_ppm") == 9_215
+    }
+  })
+}
+
 fn set_sulfur(batch_id: Int, sulfur_ppm: Int) {
   body = json.object().put("sulfur_ppm", sulfur_ppm).finish()
   expect admin().put("/batches/{batch_id}/sulfur", body).status() == 200

@@ -123,6 +123,9 @@ pub fn Barge.after_transfer(self, from: Size, to: Size, kg: PositiveKg, marks: [
         >= source.fuel.sulfur_mg * (source.fuel.kg - kg)
   }
 
+  // A measurement may yet find that it came short, so it's no part of the target's leftover.
+  claim if succeeds { result.compartments[to].fuel.has_leftover_of(target.fuel) }
+
   // No sulfur and no trace goes missing, and nothing incompatible meets.
   claim if succeeds {
     result.compartments[from].fuel.sulfur_mg + result.compartments[to].fuel.sulfur_mg

@@ -48,6 +48,7 @@ pub fn book_load(edit barge: Barge, at: Size, batch: Batch, kg: PumpedKg, marks:
   claim if succeeds {
     now = barge.compartments[at].fuel
     now.sulfur_mg == was.fuel.sulfur_mg + kg * batch.sulfur_ppm
+      and now.has_leftover_of(was.fuel)
       and now.kg_of(batch.id) == was.fuel.kg_of(batch.id) + kg
       and now.loaded_kg == kg + (if was.fuel.batch_id == batch.id { was.fuel.loaded_kg } else { 0 })
       and every id: BatchId {

@@ -1,7 +1,8 @@
 // What's in a compartment, and what mixing does to it. Sulfur is kept as a mass, since 1 ppm is
 // 1 mg in each kg. Mixing is then exact, however many steps a load takes.
-import json { Json }
+import json { AsText, Json }
 import sql { Row }
+import ./intake { Intake }
 
 pub const max_kg = 100_000_000
 pub const max_ppm = 1_000_000
@@ -31,7 +32,14 @@ pub data Fuel {
   unrounded_ppb: Ppb = 0,        // The foreign share before foreign_kg was rounded, if it was.
   loaded_kg: Kg = 0,             // How much was booked as loads of that batch since the last draw.
   traces: Set<BatchId> = Set(),  // Every batch that's in it, however little is left.
-} where sulfur_mg <= kg * max_ppm and foreign_kg <= kg and loaded_kg <= kg
+
+  // The part of it that may have come short.
+  intakes: AsText<List<Intake>> = AsText([]),
+}
+  where sulfur_mg <= kg * max_ppm
+    and foreign_kg <= kg
+    and loaded_kg <= kg
+    and intakes.value.sum(each => each.kg) <= kg
 
 pub Fuel is Json
 pub Fuel is Row
@@ -53,6 +61,15 @@ pub fn Fuel.kg_of(self, batch_id: BatchId?) -> Kg {
   if @batch_id == batch_id { @kg - @foreign_kg } else { 0 }
 }
 
+// The leftover is the fuel under the intakes.
+pub spec fn Fuel.leftover_kg(self) -> Int { @kg - intake.total_kg(@intakes.value) }
+
+pub spec fn Fuel.leftover_mg(self) -> Int { @sulfur_mg - intake.total_mg(@intakes.value) }
+
+pub spec fn Fuel.has_leftover_of(self, earlier: Fuel) -> Bool {
+  @leftover_kg() == earlier.leftover_kg() and @leftover_mg() == earlier.leftover_mg()
+}
+
 // The share of the mix that didn't come as the batch that it goes by. The books may be wrong that
 // little or nothing is left, so this outlasts the rounding of `foreign_kg`.
 pub fn Fuel.foreign_ppb(self) -> Ppb {
@@ -68,13 +85,20 @@ pub fn Fuel.going_by(self, batch_id: BatchId?) -> Fuel {
   Fuel { ..copy self, batch_id, foreign_kg: @kg - @kg_of(batch_id), loaded_kg: 0 }
 }
 
-// The mix goes by the batch of `added`.
+// The mix goes by the batch of `added`, which is its latest intake.
 pub fn Fuel.mixed_with(self, added: Fuel) -> Fuel {
   require @kg + added.kg <= max_kg
   claim result.kg == @kg + added.kg and result.sulfur_mg == @sulfur_mg + added.sulfur_mg
+  claim result.has_leftover_of(self)
   claim every id: BatchId { result.kg_of(id) <= @kg_of(id) + added.kg_of(id) }
   claim every id: BatchId {
     result.traces.has(id) == (@traces.has(id) or added.traces.has(id))
+  }
+
+  intakes = if added.kg == 0 {
+    copy @intakes.value
+  } else {
+    intake.with_more(@intakes.value, Intake { kg: added.kg, sulfur_mg: added.sulfur_mg })
   }
 
   Fuel {
@@ -84,6 +108,7 @@ pub fn Fuel.mixed_with(self, added: Fuel) -> Fuel {
     foreign_kg: @kg - @kg_of(added.batch_id) + added.foreign_kg,
     loaded_kg: added.loaded_kg + if @batch_id == added.batch_id { @loaded_kg } else { 0 },
     traces: @traces.union(added.traces),
+    intakes: AsText(intakes),
   }
 }
 
@@ -95,6 +120,10 @@ pub proof fn steps_add_up(leftover: Fuel, batch: Batch, first_kg: Kg, second_kg:
     leftover.mixed_with(Fuel.load_of(batch, first_kg)).mixed_with(Fuel.load_of(batch, second_kg))
   spec at_once = leftover.mixed_with(Fuel.load_of(batch, first_kg + second_kg))
   claim in_steps == at_once
+
+  if first_kg > 0 and second_kg > 0 {
+    intake.steps_join(leftover.intakes.value, batch.sulfur_ppm, first_kg, second_kg)
+  }
 }
 
 // Returns `kg` of this mix. Its sulfur is rounded up to a milligram, so it's never understated.
@@ -117,34 +146,59 @@ pub fn Fuel.portion(self, kg: Kg) -> Fuel {
       batch_id: @batch_id,
       unrounded_ppb,
       traces: copy @traces,
+      intakes: AsText([]),
     }
   }
 
-  // Whole ppm are scaled apart from the rest, since `@sulfur_mg * kg` may not fit in an Int.
-  (whole_ppm, rest_mg) = (@sulfur_mg / @kg, @sulfur_mg % @kg)
-  sulfur_mg = whole_ppm * kg + (rest_mg * kg).ceil_div(@kg)
+  sulfur_mg = share_mg(@sulfur_mg, kg, @kg)
   foreign_kg = @foreign_kg * kg / @kg
-  Fuel { ..copy self, kg, sulfur_mg, foreign_kg, unrounded_ppb, loaded_kg: 0 }
+  Fuel { ..copy self, kg, sulfur_mg, foreign_kg, unrounded_ppb, loaded_kg: 0, intakes: AsText([]) }
 }
 
-// Returns this fuel once its loads of `batch` have turned out to be `short_kg` less than was
-// booked. If that would leave it cleaner, it keeps its sulfur content, which only a sample lowers.
-pub fn Fuel.after_short_load(self, batch: Batch, short_kg: Kg) -> Fuel {
-  require short_kg <= @loaded_kg
-  claim result.kg == @kg - short_kg and result.foreign_kg == min(@foreign_kg, result.kg)
+// The sulfur in `kg` of a mix, rounded up.
+pub fn share_mg(sulfur_mg: Milligrams, kg: Kg, total_kg: PositiveKg) -> Milligrams {
+  require kg <= total_kg, sulfur_mg <= total_kg * max_ppm
+  claim (result - 1) * total_kg < sulfur_mg * kg <= result * total_kg
+
+  // Whole ppm are scaled apart from the rest, since `sulfur_mg * kg` may not fit in an Int.
+  (whole_ppm, rest_mg) = (sulfur_mg / total_kg, sulfur_mg % total_kg)
+  whole_ppm * kg + (rest_mg * kg).ceil_div(total_kg)
+}
+
+// Counts the batches in this fuel, once as much of `missing_kg` as can has come off its loads.
+pub fn Fuel.shares_after_shortfall(self, missing_kg: Kg) -> Fuel {
+  claim result.kg == @kg - min(missing_kg, @loaded_kg)
+  claim result.foreign_kg == min(@foreign_kg, result.kg)
   claim result.foreign_ppb() >= @foreign_ppb()
+
+  short_kg = min(missing_kg, @loaded_kg)
+  if short_kg == 0 { return copy self }
+  rest = @portion(@kg - short_kg)
+  Fuel { ..copy rest, foreign_kg: min(@foreign_kg, rest.kg), loaded_kg: @loaded_kg - short_kg }
+}
+
+// Counts the sulfur in this fuel, once as much of `missing_kg` as can has come off its intakes. If
+// that would leave it cleaner, it keeps its sulfur content, which only a sample lowers.
+pub fn Fuel.sulfur_after_shortfall(self, missing_kg: Kg) -> Fuel {
+  claim result.kg == max(@kg - missing_kg, @leftover_kg()) and result.batch_id == @batch_id
+  claim result.leftover_kg() == @leftover_kg()
+  claim result.leftover_mg() >= min(@leftover_mg(), @leftover_kg() * max_ppm)
   claim result.sulfur_mg * @kg >= @sulfur_mg * result.kg
   claim result.last_ppm() >= @last_ppm()
-  claim result.sulfur_mg >= min(@sulfur_mg - short_kg * batch.sulfur_ppm, result.kg * max_ppm)
-
-  rest = @portion(@kg - short_kg)
-  unloaded_mg = min(@sulfur_mg - short_kg * batch.sulfur_ppm, rest.kg * max_ppm)
-  Fuel {
-    ..copy rest,
-    sulfur_mg: max(rest.sulfur_mg, unloaded_mg),
-    foreign_kg: min(@foreign_kg, rest.kg),
-    loaded_kg: @loaded_kg - short_kg,
+  claim every ppm: Ppm {
+    if intake.all_meet(@intakes.value, ppm) {
+      result.sulfur_mg >= min(@sulfur_mg - (@kg - result.kg) * ppm, result.kg * max_ppm)
+    }
   }
+
+  short_kg = min(missing_kg, @intakes.value.sum(each => each.kg))
+  if short_kg == 0 { return copy self }
+  rest = @portion(@kg - short_kg)
+  prove rest.last_ppm() >= @last_ppm()
+  intakes = intake.without(@intakes.value, short_kg)
+  short_mg = @intakes.value.sum(each => each.sulfur_mg) - intakes.sum(each => each.sulfur_mg)
+  kept_mg = min(@sulfur_mg - short_mg, rest.kg * max_ppm)
+  Fuel { ..copy rest, sulfur_mg: max(rest.sulfur_mg, kept_mg), intakes: AsText(intakes) }
 }
 
 // Returns this fuel once `batch` has turned out to have `sulfur_ppm`. Its share of each batch isn't

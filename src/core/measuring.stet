@@ -1,6 +1,7 @@
 // What a crew's measurement says about the fuel in a compartment.
-import json { Json }
-import ./fuel { Batch, BatchId, Fuel, Kg, Ppb, Ppm, max_ppb }
+import json { AsText, Json }
+import ./fuel { Batch, BatchId, Fuel, Kg, Milligrams, Ppb, Ppm, max_ppb }
+import ./intake { Intake }
 
 pub data Measurement {
   kg: Kg,
@@ -47,14 +48,27 @@ pub fn after_measuring(known: Fuel, found: Measurement, batches: [Batch]) -> Fue
       and (known.kg > 0 or now.sulfur_mg >= now.kg * known.emptied_ppm)
   }
 
-  // If a load came short, all of the leftover and its sulfur are still there.
+  // If loads or transfers came short, all of the leftover's sulfur is still there. It stays the
+  // leftover, so that holds for the next measurement too.
+  claim if result is some(now) and found.sulfur_ppm is none and known.leftover_kg() < known.kg {
+    if now.kg >= known.leftover_kg() {
+      now.leftover_kg() == known.leftover_kg()
+        and now.leftover_mg() >= min(known.leftover_mg(), known.leftover_kg() * fuel.max_ppm)
+    }
+  }
+
+  // So is the sulfur of what did come. Nothing comes off that's dirtier than the dirtiest intake.
+  claim if result is some(now) and found.sulfur_ppm is none {
+    every ppm: Ppm {
+      if known.leftover_kg() <= now.kg < known.kg and intake.all_meet(known.intakes.value, ppm) {
+        now.sulfur_mg >= min(known.sulfur_mg - (known.kg - now.kg) * ppm, now.kg * fuel.max_ppm)
+      }
+    }
+  }
+
+  // If a load came short, all of the other batches are still there.
   claim if result is some(now) and known.kg - known.loaded_kg <= now.kg < known.kg {
-    (now.batch_id != known.batch_id or now.foreign_kg == min(known.foreign_kg, now.kg))
-      and (found.sulfur_ppm is not none or any batch in batches {
-        batch.id == known.batch_id
-          and now.sulfur_mg
-            >= min(known.sulfur_mg - (known.kg - now.kg) * batch.sulfur_ppm, now.kg * fuel.max_ppm)
-      })
+    now.batch_id != known.batch_id or now.foreign_kg == min(known.foreign_kg, now.kg)
   }
 
   // If no batch is named and no load came short, it's the same mix, even if the books were empty.
@@ -80,33 +94,22 @@ pub fn after_measuring(known: Fuel, found: Measurement, batches: [Batch]) -> Fue
   var traces = known.traces
   if found.batch_id is some(id) { traces.add(id) }
 
-  // Fuel that's missing after a load never came aboard, so the leftover is a larger part of the
-  // rest.
-  short_kg = (known.kg - found.kg).clamp(0, known.loaded_kg)
-  aboard = if short_kg == 0 {
-    copy known
-  } else {
-    loaded = batches.first_where(batch => batch.id == known.batch_id) else panic("it left a trace")
-    known.after_short_load(loaded, short_kg)
-  }
-
-  sulfur_mg = if found.sulfur_ppm is some(sampled) {
-    found.kg * sampled
-  } else if found.kg <= aboard.kg and batch_id == known.batch_id {
-    aboard.portion(found.kg).sulfur_mg
-  } else {
-    found.kg * worst_ppm(aboard, batch_id, batches)
-  }
-
+  // Fuel that's missing after a load or a transfer never came aboard, so the leftover is a larger
+  // part of the rest.
+  missing_kg = max(known.kg - found.kg, 0)
+  aboard = known.sulfur_after_shortfall(missing_kg)
+  (sulfur_mg, intakes) = sulfur_part(aboard, found, batches)
   prove if found.sulfur_ppm is none { sulfur_mg * aboard.kg >= aboard.sulfur_mg * found.kg }
   prove if found.sulfur_ppm is none and aboard.kg == found.kg { sulfur_mg >= aboard.sulfur_mg }
 
-  (foreign_kg, unrounded_ppb) = foreign_part(aboard, found)
+  // The batches' shares only go by the loads of the batch that the fuel goes by.
+  counted = known.shares_after_shortfall(missing_kg)
+  (foreign_kg, unrounded_ppb) = foreign_part(counted, found)
 
   // A later measurement may still find the load short, surplus and all, unless this one has settled
   // what the fuel is.
-  is_settled = aboard.loaded_kg == 0 or batch_id != known.batch_id or found.sulfur_ppm is not none
-  loaded_kg = if is_settled { 0 } else { aboard.loaded_kg + found.kg - aboard.kg }
+  is_settled = counted.loaded_kg == 0 or batch_id != known.batch_id or found.sulfur_ppm is not none
+  loaded_kg = if is_settled { 0 } else { counted.loaded_kg + found.kg - counted.kg }
 
   emptied_ppm = if found.kg == 0 { found.sulfur_ppm else aboard.last_ppm() } else { 0 }
   Fuel {
@@ -118,7 +121,30 @@ pub fn after_measuring(known: Fuel, found: Measurement, batches: [Batch]) -> Fue
     unrounded_ppb,
     loaded_kg,
     traces,
+    intakes: AsText(intakes),
   }
+}
+
+// The sulfur in the fuel that was found, and the part of that fuel that may still prove short.
+// `aboard` has already lost what was missing from its intakes.
+fn sulfur_part(aboard: Fuel, found: Measurement, batches: [Batch]) -> (Milligrams, List<Intake>) {
+  if found.sulfur_ppm is some(sampled) { return (found.kg * sampled, []) }
+
+  batch_id = found.batch_id else aboard.batch_id
+  is_renamed = batch_id != aboard.batch_id
+  var intakes = copy aboard.intakes.value
+  if found.kg <= aboard.kg and not is_renamed {
+    return (aboard.portion(found.kg).sulfur_mg, intakes)
+  }
+
+  // If the fuel is taken for a dirtier batch, that goes to its intakes first. Left to the leftover,
+  // it would be multiplied by a later shortfall.
+  ppm = worst_ppm(aboard, batch_id, batches)
+  if is_renamed or ppm > aboard.sulfur_ppm() {
+    intakes = intake.topped_up(intakes, aboard.kg * ppm - aboard.sulfur_mg, ppm)
+  }
+
+  (found.kg * ppm, intake.with_surplus(intakes, max(found.kg - aboard.kg, 0), ppm))
 }
 
 // How much of the fuel that was found is other batches, and their share before that was rounded.

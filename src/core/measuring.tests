@@ -1,8 +1,10 @@
 import ./fuel { PositiveKg }
 import ./helpers { blend, heavy, light }
 
-// It's at 3,810 ppm, and goes by the light batch.
-fn mix() -> Fuel { Fuel.of(heavy, 1_000).mixed_with(Fuel.of(light, 9_000)) }
+// It's at 3,810 ppm, and goes by the light batch. It has been drawn from since it was mixed.
+fn mix() -> Fuel {
+  Fuel.of(heavy, 2_000).mixed_with(Fuel.of(light, 18_000)).portion(10_000)
+}
 
 fn measure(known: Fuel, kg: Kg, batch_id: BatchId? = none, sulfur_ppm: Ppm? = none) -> Fuel {
   batches =
