@@ -56,7 +56,8 @@
   takes the higher sulfur of the mix and that batch. If the books had no fuel there, it takes the
   highest of the last mix and any batch that the compartment has held since it was cleaned.
 - Raising a batch's sulfur raises every compartment with a trace of it by the same ppm, with no line
-  in the logbook. Lowering it changes none, and undoes no rise. A crew's sample settles either.
+  in the logbook. Lowering it changes none, and undoes no rise. A crew's sample settles either. A rise that
+  would take a load or a transfer past 1,000,000 ppm stops there, so a later shortfall may leave more sulfur.
 - A compartment's fuel goes by the batch that was last loaded or named in a measurement. A transfer
   changes that only if it brings at least as much as the pump could already reach there.
 - Fuel that other batches outweigh, after transfers or a load that was cut short, isn't delivered

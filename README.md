@@ -68,6 +68,9 @@ Nobody can know which load or transfer came short. So for its sulfur, what a mea
 off the loads and transfers that the compartment has taken since it was last drawn from, sampled or cleaned,
 cleanest first. Anything more comes off the whole mix, and the sulfur never falls without a sample.
 
+A short load gets the same sulfur whether a batch's is raised or lowered just before its measurement or just
+after. That's so unless the measurement has a sample or names another batch, which then counts as of that time.
+
 **Fuel that's found is never put down to a leftover or a transfer that was entered too low.** If that's where it
 came from, the books may have too little sulfur, so take a sample.
 
@@ -236,6 +239,7 @@ transfer's kilograms, or the sulfur of a load that's reported.
   deliveries that differ from their plan, wrong measurements and samples. That takes a measurement after
   each step that differed, or after any run of loads and transfers that came short. What a shortfall leaves is
   compared with a model that takes it off a kilogram at a time.
+- That a batch's new sulfur does the same before a short load's measurement as after it.
 - How a measurement that names a batch counts the batches.
 - Which line can be corrected, and that a rise in sulfur outlasts the correction. A barge whose
   crew makes mistakes and corrects them is compared with one whose crew makes none.

@@ -164,7 +164,7 @@ pub fn correct_sulfur(edit tx: Tx, terminal: Terminal, batch: Batch, sulfur_ppm:
     tx.must_change("""
       update {access.compartments_for_terminal(terminal)}
       set sulfur_mg = {corrected.sulfur_mg}, emptied_ppm = {corrected.emptied_ppm},
-        unmeasured = {unmeasured}, reported = {reported}
+        intakes = {corrected.intakes}, unmeasured = {unmeasured}, reported = {reported}
       where barge_id = {cargo.barge_id} and number = {cargo.number}
       """)
   }

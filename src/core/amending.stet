@@ -129,4 +129,6 @@ pub proof fn keeps_every_rise(snapshot: Snapshot, booked: Fuel, batch: Batch, su
   require booked.traces.has(batch.id)
   claim booked.raised_by(snapshot.after_correction(batch, sulfur_ppm).risen_ppm)
     == booked.raised_by(snapshot.risen_ppm).after_correction(batch, sulfur_ppm)
+
+  fuel.rises_add_up(booked, snapshot.risen_ppm, max(sulfur_ppm - batch.sulfur_ppm, 0))
 }

@@ -208,8 +208,10 @@ pub fn Fuel.after_correction(self, batch: Batch, sulfur_ppm: Ppm) -> Fuel {
     ..self,
     sulfur_mg: result.sulfur_mg,
     emptied_ppm: result.emptied_ppm,
+    intakes: result.intakes,
   })
 
+  claim result.leftover_kg() == @leftover_kg()
   claim if not @traces.has(batch.id) { identical(result, self) }
   claim result.sulfur_mg <= @sulfur_mg + @kg * max(sulfur_ppm - batch.sulfur_ppm, 0)
   claim @emptied_ppm <= result.emptied_ppm <= @emptied_ppm + max(sulfur_ppm - batch.sulfur_ppm, 0)
@@ -225,6 +227,8 @@ pub fn Fuel.after_correction(self, batch: Batch, sulfur_ppm: Ppm) -> Fuel {
   @raised_by(if @traces.has(batch.id) { max(sulfur_ppm - batch.sulfur_ppm, 0) } else { 0 })
 }
 
+// Its intakes rise with the rest, or a shortfall would leave their part of the rise on the
+// leftover.
 pub fn Fuel.raised_by(self, rise_ppm: Ppm) -> Fuel {
   claim if rise_ppm == 0 { identical(result, self) }
 
@@ -232,7 +236,20 @@ pub fn Fuel.raised_by(self, rise_ppm: Ppm) -> Fuel {
     return Fuel { ..copy self, emptied_ppm: min(@emptied_ppm + rise_ppm, max_ppm) }
   }
 
-  Fuel { ..copy self, sulfur_mg: min(@sulfur_mg + @kg * rise_ppm, @kg * max_ppm) }
+  Fuel {
+    ..copy self,
+    sulfur_mg: min(@sulfur_mg + @kg * rise_ppm, @kg * max_ppm),
+    intakes: AsText(@intakes.value.map(each => each.raised_by(rise_ppm))),
+  }
+}
+
+pub proof fn rises_add_up(start: Fuel, first_ppm: Ppm, second_ppm: Ppm) {
+  spec both_ppm = min(first_ppm + second_ppm, max_ppm)
+  claim start.raised_by(both_ppm) == start.raised_by(first_ppm).raised_by(second_ppm)
+
+  prove every each in start.intakes.value {
+    each.raised_by(both_ppm) == each.raised_by(first_ppm).raised_by(second_ppm)
+  }
 }
 
 // Rounded up, so a mix that's shown at a limit is never over it.

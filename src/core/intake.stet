@@ -9,6 +9,10 @@ fn Intake.is_cleaner_than(self, other: Intake) -> Bool {
   i128(@sulfur_mg) * other.kg < i128(other.sulfur_mg) * @kg
 }
 
+pub fn Intake.raised_by(self, rise_ppm: Ppm) -> Intake {
+  Intake { kg: @kg, sulfur_mg: min(@sulfur_mg + @kg * rise_ppm, @kg * max_ppm) }
+}
+
 // Returns none if nothing is left of it.
 fn Intake.without(self, cut_kg: Kg) -> Intake? {
   require cut_kg <= @kg
