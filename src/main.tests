@@ -1536,6 +1536,43 @@ test "with a margin, a long trip whose every step is up to 0.1% off is never sta
   })
 }
 
+// ## Another batch's cargo
+
+// Plans 400 t of light fuel on a barge with these amounts of the blend, in pairs of compartments.
+fn plan_beside_cargo(pairs_kg: [Int], margin_kg: Int = 0) -> Reply {
+  (petrel, grades) = (add_paired_barge(pairs_kg.size, 20_000), add_grades())
+  for at in 0..2 * pairs_kg.size {
+    if pairs_kg[at / 2] > 0 { _ = measure(petrel, at + 1, pairs_kg[at / 2], grades.blend) }
+  }
+
+  ask_margin(petrel, [add_order(grades.light, 400_000, 5_000)], margin_kg)
+}
+
+// Expects the plan to load and deliver from just that pair, counting from 0.
+fn expect_pair(plan: Reply, pair: Int, load_kg: Int, sulfur_ppm: Int) {
+  expect plan.int_at("loads.size") == 2 and plan.int_at("deliveries.size") == 2
+  for at in 0..2 {
+    expect plan.int_at("loads.{at}.compartment") == 2 * pair + at + 1
+    expect plan.int_at("loads.{at}.kg") == load_kg
+    expect plan.int_at("deliveries.{at}.sulfur_ppm") == sulfur_ppm
+  }
+}
+
+test "a plan spares another batch's cargo if a pair with little or none of it will serve" {
+  with_server(() => {
+    (left_kg, margin_kg, load_kg, sulfur_ppm) =
+      each((0, 0, 202_000, 900), (3_000, 1_000, 200_000, 946))
+    var pairs_kg = [100_000, 100_000]
+    free = each(1, 0)
+    pairs_kg[free] = left_kg
+    expect_pair(plan_beside_cargo(pairs_kg, margin_kg), free, load_kg, sulfur_ppm)
+  })
+}
+
+test "a plan still loads onto another batch's cargo if nothing else will serve" {
+  with_server(() => expect_pair(plan_beside_cargo([100_000]), 0, 102_000, 2_435))
+}
+
 // ## Amendments
 
 fn amend(plan_id: Int, number: Int, kg: Int) -> Reply {
