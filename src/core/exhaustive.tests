@@ -61,7 +61,12 @@ fn least_load(compartment: Compartment, served: [(Order, Int)], margin: Int) -> 
   none
 }
 
-fn works(trip: Trip, first: [Int; 3], second: [Int; 3], margin: Int) -> Bool {
+// These compartments are so small that any of another batch within reach is a cargo.
+fn has_other_cargo(compartment: Compartment, batch: Batch) -> Bool {
+  compartment.fuel.batch_id != batch.id and compartment.fuel.kg > compartment.unpumpable_kg
+}
+
+fn works(trip: Trip, first: [Int; 3], second: [Int; 3], margin: Int, may_spoil: Bool) -> Bool {
   var imbalances = [0, 0, 0, 0]  // Before loading, on sailing, and after each ship.
 
   // Each way that some step leans the barge, on its way to each stop.
@@ -69,6 +74,10 @@ fn works(trip: Trip, first: [Int; 3], second: [Int; 3], margin: Int) -> Bool {
   for at, compartment in trip.barge.compartments {
     served = [(trip.orders[0], first[at]), (trip.orders[1], second[at])].filter(((_, kg)) => kg > 0)
     load = least_load(compartment, served, margin) else return false
+    if load > 0 and not may_spoil and has_other_cargo(compartment, served[0].0.batch) {
+      return false
+    }
+
     for stop, change in [0, load, -first[at], -second[at]] {
       leans.add((stop, (compartment.side.sign * change).sign()))
     }
@@ -97,17 +106,25 @@ fn splits(kg: Int) -> List<[Int; 3]> {
   found
 }
 
+fn has_split(tiny: Trip, margin: Int, may_spoil: Bool) -> Bool {
+  (firsts, seconds) = (splits(tiny.orders[0].kg), splits(tiny.orders[1].kg))
+  margin < tiny.barge.balance_limit_kg
+    and firsts.any(first => seconds.any(second => works(tiny, first, second, margin, may_spoil)))
+}
+
 // Expects the planner to agree with the model, and returns whether there's a plan.
 fn is_planned_if_possible(seed: Int, margin: Kg) -> Bool {
   tiny = tiny_trip(seed)
-  (firsts, seconds) = (splits(tiny.orders[0].kg), splits(tiny.orders[1].kg))
-  is_possible = margin < tiny.barge.balance_limit_kg
-    and firsts.any(first => seconds.any(second => works(tiny, first, second, margin)))
+  is_possible = has_split(tiny, margin, may_spoil: true)
   is_planned = {
     sequence = planner.plan(tiny, true, margin)
     expect_tidy(tiny, sequence, margin)
     expect_least_loads(tiny, sequence, margin)
     expect_to_stay_open(tiny, sequence)
+    if sequence.loads.any(load => has_other_cargo(tiny.barge.compartments[load.at], load.batch)) {
+      expect (seed, has_split(tiny, margin, may_spoil: false)) == (seed, false)
+    }
+
     true
   } catch planner.NoPlan(_) {
     false
