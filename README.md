@@ -90,6 +90,11 @@ To mend a slip, measure again with `corrects`, the `id` of the mistaken line in 
   each part meets the order's sulfur limit by itself.
 - A new plan never loads a compartment with more than is delivered from it, plus the fill up to the
   pump's reach and any margin. So no extra fuel is loaded just to dilute a leftover or to serve as ballast.
+- Loading onto another batch's cargo is the last resort. The search first leaves out every load onto more than a
+  little of other batches within the pump's reach, which is a twentieth of the compartment's capacity, and 10 t
+  at most. It takes such a plan even if it has more steps. If it finds none, it searches again with every
+  compartment, and may then load onto any cargo. **Since the search is bounded, that can happen on a tight trip
+  that could have been planned without.** A load's `leftover_kg` shows what it goes onto.
 - A batch is loaded on top of another only if it's at least as much as the pump can reach of that one.
   It isn't delivered until that much is aboard, or once transfers have outweighed it (`wrong_batch`).
 - What's left of a plan is checked again whenever it's read or a step is done. If a measurement, a
@@ -226,6 +231,7 @@ transfer's kilograms, or the sulfur of a load that's reported.
 - That safe plans and transfers are accepted, and that following a plan doesn't make it stale.
 - That the search finds a plan. It's compared with an exhaustive search on tiny trips, and with made-up
   plans on larger ones, including those that halve every order over pairs of compartments.
+- That a plan spares other batches' cargoes when it can, on tiny trips and on barges that have pairs to spare.
 - That a new plan has one batch in a compartment, loads no extra fuel and keeps the ships in order, with
   or without a margin.
 - Reading `kg` from a report, that a step's breaches are saved and shown in order, and when a plan is done.

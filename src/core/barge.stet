@@ -49,6 +49,14 @@ pub fn Compartment.to_outweigh_kg(self, batch_id: BatchId) -> Kg {
 
 pub fn Compartment.carries(self, batch_id: BatchId) -> Bool { @to_outweigh_kg(batch_id) == 0 }
 
+// A little of other batches within reach, such as a margin leaves, isn't a cargo. That's up to a
+// twentieth of the compartment, and this much at most.
+const little_kg = 10_000
+
+pub fn Compartment.has_other_cargo(self, batch_id: BatchId) -> Bool {
+  @fuel.kg - @fuel.kg_of(batch_id) - @unpumpable_kg > min(@capacity_kg / 20, little_kg)
+}
+
 pub fn Compartment.fill(edit self, added: Fuel, marks: [Mark]) {
   claim if succeeds {
     identical(self, Compartment { ..old self, fuel: (old @fuel).mixed_with(added) })

@@ -15,11 +15,18 @@ pub data Problem {
   max_steps: Int? = none,
 }
 
-pub fn Problem.new(take trip: Trip, may_load: Bool, margin_kg: Kg = 0) -> Problem {
+// With `spares_cargo`, nothing is loaded onto another batch's cargo.
+pub fn Problem.new(
+  take trip: Trip,
+  may_load: Bool,
+  margin_kg: Kg = 0,
+  spares_cargo: Bool = false,
+) -> Problem {
   require margin_kg < trip.barge.balance_limit_kg
 
   fits = trip.barge.compartments.map(compartment => trip.orders.map(order => {
-    some(fit.find(compartment, order.batch, order.max_sulfur_ppm, trip.marks, may_load)) catch _ {
+    takes_load = may_load and not (spares_cargo and compartment.has_other_cargo(order.batch.id))
+    some(fit.find(compartment, order.batch, order.max_sulfur_ppm, trip.marks, takes_load)) catch _ {
       none
     }
   }))

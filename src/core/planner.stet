@@ -27,13 +27,25 @@ pub fn plan(trip: Trip, may_load: Bool, margin_kg: MarginKg = 0) -> Sequence {
 
   if margin_kg >= trip.barge.balance_limit_kg { fail NoPlan.margin_too_wide }
   if not trip.barge.is_balanced() { fail NoPlan.out_of_balance }
-  problem = Problem(trip, may_load, margin_kg)
-  refuse_if_hopeless(problem)
-  found = search.find(problem) else fail NoPlan.not_found
-  sequence = put_in_sequence(problem, found) else find_shorter(problem)
+
+  // Loading onto another batch's cargo is the last resort. A cost wouldn't do for that, since the
+  // search can't move an order to another pair of compartments without tipping the barge.
+  sparing = Problem(trip, may_load, margin_kg, spares_cargo: true)
+  sequence = solve(sparing) catch reason {
+    problem = Problem(trip, may_load, margin_kg)
+    if problem.fits == sparing.fits { fail reason }
+    solve(problem)
+  }
+
   checked = trip.check(sequence) catch _ { panic("the planner broke a rule") }
   if not margin.is_kept(trip.barge, sequence, margin_kg) { panic("the planner left no margin") }
   checked.sequence
+}
+
+fn solve(problem: Problem) -> Sequence {
+  refuse_if_hopeless(problem)
+  found = search.find(problem) else fail NoPlan.not_found
+  put_in_sequence(problem, found) else find_shorter(problem)
 }
 
 // Spares the search where there's a simple reason, which also tells the scheduler more.

@@ -120,3 +120,10 @@ test "a trip that the center can carry isn't refused for the steps that the side
   expect plan(trip_of(compartments, wanted, 1_000), true) succeeds
   expect plan(trip_of(compartments, wanted, 21_000), true, 20_000) succeeds
 }
+
+test "a cargo is spared even if that takes more steps, but not if it takes too many" {
+  compartments: List<Compartment> = [holding(:center, blend, 20_000), tank(:port), tank(:starboard)]
+  order = [(light, PositiveKg(80_000), Ppm(5_000))]
+  expect loads(trip_of(compartments, order, 100)) == [0, 40_500, 40_500]
+  expect loads(trip_of(compartments, order, 1))[0] > 0
+}
