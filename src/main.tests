@@ -1774,6 +1774,57 @@ test "if the order has been planned again, its new plan takes up an amendment" {
   })
 }
 
+fn expect_order_changed(plan_id: Int, steps_done: Int) {
+  shown = admin().get("/plans/{plan_id}")
+  expect shown.text_at("status") == "stale" and shown.text_at("hazard") == "order_changed"
+  expect shown.int_at("steps.size") == steps_done
+  expect is_refused(finish(plan_id, steps_left(plan_id)[0].number), "plan_stale")
+}
+
+test "a plan whose steps another's amendment changed is stale, even once that's amended back" {
+  with_server(() => {
+    plan_the_rest_elsewhere()
+    expect amend(1, 2, 29_770).status() == 200
+    expect admin().get("/plans/2").text_at("status") == "open"
+
+    for kg in [297_700, 29_770, 297_700] {
+      expect amend(1, 2, kg).status() == 200
+      expect_order_changed(2, 0)
+    }
+
+    expect admin().post("/plans/2/cancel", "").text_at("status") == "canceled"
+    expect_order(1, "delivered", 297_700)
+  })
+}
+
+test "a step that an amendment changed while it was pumped is only booked with its reading" {
+  with_server(() => {
+    plan_the_rest_elsewhere()
+    _ = (finish(2, 1), amend(1, 2, 297_700))
+    expect_order_changed(2, 1)
+
+    reported = report(2, 2, 268_230)
+    expect_done(reported, 1, 268_230, 300, ["wrong_amount"])
+    expect reported.text_at("status") == "done" and not reported.contains("hazard")
+    expect_order(1, "delivered", 565_930)
+  })
+}
+
+test "a report with no reading that races another plan's amendment is booked as shown, or refused" {
+  with_server(() => {
+    plan_the_rest_elsewhere()
+    _ = finish(2, 1)
+    amends = each(0, 1)  // Which caller amends.
+    replies = tasks.map_index(2, i => if i == amends { amend(1, 2, 297_700) } else { finish(2, 2) })
+    expect replies[amends].status() == 200
+    if is_refused(replies[1 - amends], "plan_stale") {
+      expect_order(1, "planned", 297_700)
+    } else {
+      expect_order(1, "delivered", 565_930)
+    }
+  })
+}
+
 test "a plan that's left to load for nobody is stale, and its load can still be reported" {
   with_server(() => {
     plan_the_rest_elsewhere()
