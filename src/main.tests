@@ -2054,6 +2054,87 @@ test "after an amendment, the books are as if the right amount was reported, wha
     and outcomes.has("over_capacity")
 }
 
+// ## Barges that share their orders
+
+// Three barges take turns at two orders, and their crews report too little and amend it.
+type Fleet {
+  rng: Rng,
+  barge_ids: Map<Int, Int> = Map(),  // By plan.
+  changed: Set<Int> = Set(),  // The plans whose steps were changed by a call that wasn't theirs.
+  outcomes: Set<Text> = Set(),
+}
+
+fn Fleet.plan(edit self) {
+  open = admin().get("/orders?status=open")
+  var ids = List.filled_by(min(open.int_at("items.size"), 2), at => open.int_at("items.{at}.id"))
+  if ids.is_empty() {
+    ids = [1, 1].map(batch_id => add_order(batch_id, 40_000, 5_000))
+  }
+
+  barge_id = @rng.between(1, 3)
+  reply = ask_plan("/barges/{barge_id}", ids)
+  if reply.status() == 201 { @barge_ids[reply.int_at("id")] = barge_id }
+}
+
+fn Fleet.act(edit self) {
+  if @barge_ids.is_empty() or @rng.chance(0.2) { return @plan() }
+  id = max(@barge_ids.size - @rng.below(3), 1)
+  before = @barge_ids.keys().map(plan_id => (plan_id, amounts_left(plan_id)))
+  kg = [1_000, 1_000, 5_000, 40_000][@rng.below(4)]
+  if @rng.chance(0.05) {
+    _ = admin().post("/plans/{id}/cancel", "")
+  } else if @rng.chance(0.5) and steps_left(id).first() is some(step) {
+    _ = report(id, step.number, if step.order_id is none { step.kg } else { kg })
+  } else if steps_of(admin().get("/plans/{id}")).last() is some((number, _)) {
+    _ = amend(id, steps_left(id).first().map(step => step.number - 1) else number, kg)
+  }
+
+  for (plan_id, amounts) in before {
+    if plan_id != id and amounts_left(plan_id) != amounts { @changed.add(plan_id) }
+  }
+}
+
+fn Fleet.check_plans(edit self) {
+  for id in @barge_ids.keys().last_items(4) {
+    shown = admin().get("/plans/{id}")
+    status = shown.text_at("status")
+    @outcomes.add(if @changed.has(id) { "changed and {status}" } else { copy status })
+    if @changed.has(id) and status != "done" and status != "canceled" {
+      expect_order_changed(id, shown.body.count(`"is_done":true`))
+    } else {
+      expect not shown.contains("order_changed")
+    }
+  }
+}
+
+test "a plan offers no step once anything but its own crew has changed one, and only then" {
+  set_time_limit(5m)
+  var outcomes = Set<Text>()
+  for seed in 0..2 {
+    with_server(() => {
+      var barges = Fleet { rng: random.new(seed) }
+      _ = add_batch("light", 900)
+      for name in ["Petrel", "Skua", "Fulmar"] { _ = add_wide_barge(2, name: name) }
+      for _ in 0..120 {
+        barges.act()
+        barges.check_plans()
+      }
+
+      outcomes.add_all(barges.outcomes)
+    })
+  }
+
+  expect outcomes.keys().sorted() == [
+    "canceled",
+    "changed and canceled",
+    "changed and done",
+    "changed and stale",
+    "done",
+    "open",
+    "stale",
+  ]
+}
+
 // ## What the database refuses, whichever route tries it
 
 // Sends these statements as one transaction, and returns the rule that stopped it, if any did.
