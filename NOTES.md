@@ -1,9 +1,8 @@
 # Notes
 
 ## Open questions about the spec
-- **What if an amended step's order has been planned again?** Its steps on the new plan take up the
-  difference, even on another barge. That plan's loads stay, since they may be under way. So it may load
-  more than it delivers, and it's stale (`wrong_batch`) if it would load a batch that it no longer delivers.
+- **What if an amendment drops the last step that another plan has left?** That plan is `done`, as any with no
+  steps left is, and isn't stale. So if its crew was pumping that step, their report gets `plan_not_open`.
 - **What if a measurement finds too much after a load or a transfer, and the next finds less?** The surplus may
   have been a misreading, so it comes off first, as more of the cleanest of them. Taking it off the whole mix
   would hide some of the leftover's sulfur. This errs high, so a misreading is best mended with `corrects`.
@@ -43,6 +42,8 @@
 14. An amendment that's refused changes nothing.
 15. When loads or transfers came short and are measured before fuel is drawn or sampled, the books keep
     all of the leftover's sulfur.
+16. Once an amendment has changed another plan's steps, that plan offers none, and books none without a meter
+    reading.
 
 ## Other rules that a user would notice
 - Rule 7 is the only limit on how much of a delivery may be a leftover, and it doesn't count what's below
@@ -78,8 +79,8 @@
   It needn't have the fewest steps, and the bounded search is enough, though it can miss a plan.
 - A barge has one open plan at a time, and an order is on one at most. An order that's on a plan can't
   be canceled until that plan is, or has no steps left for it.
-- A stale plan is open again if what made it stale is corrected. Sulfur that a mistaken measurement raised
-  takes a correction of that line, or a sample once it's too late for that.
+- A stale plan is open again if what made it stale is corrected, unless that's `order_changed`. Sulfur that a
+  mistaken measurement raised takes a correction of that line, or a sample once it's too late for that.
 - A measurement that was entered before the service had corrections can't be corrected.
 - A correction's refusals come in the order `not_correctable`, `over_capacity`, `needs_batch`. It needs a
   batch if it finds fuel, and the compartment would go by another batch, or by none, without the mistaken
@@ -92,6 +93,8 @@
   turn out short, at the sulfur that the batch had then. The rest counts as leftover.
 - A step's figures and breaches go by the books, limits and marks at the time of its report, even when it's
   amended. It's `out_of_balance` if it ends outside the limit, even if it brought the barge nearer to level.
+- A step that another plan's amendment changed has its new amount as its `planned_kg`. A plan that was changed so
+  before the migration `record_changed_order` isn't stale for that.
 - An amendment changes no other step's breaches. So if another plan has made up the mistaken shortfall
   meanwhile, only the order's `delivered_kg` shows that the ship got too much.
 - A rise in a batch's sulfur since a report still counts in the compartment once the step is amended.

@@ -7,7 +7,7 @@ loads and deliveries around leftovers, incompatible batches and balance.
 It needs Postgres 14 or later. `stet build` writes tmp/main, which creates its own tables in the
 database that `DATABASE_URL` names. If that isn't set, kit/bin/with-database starts one to try it on.
 `HOST` and `PORT` default to 127.0.0.1 and 8080. Stop any build from before the migration
-`record_intakes` before you start this one, since it doesn't keep all of the books up to date.
+`record_changed_order` before you start this one, since it doesn't keep all of the books up to date.
 
     export ADMIN_TOKEN=$(openssl rand -hex 16)
     stet build
@@ -150,8 +150,9 @@ amount, and not the difference:
   `delivered` or `open` by its tolerance, but one that was canceled is never `open` again.
 - Steps that were dropped stay dropped, and a plan that's `done` or `canceled` stays so. A stale one may be
   open again.
-- **If the order has been planned again meanwhile, tell the scheduler.** The new plan's deliveries take up the
-  difference, but its loads stay as they were, so it may be best replaced.
+- **If the order has been planned again meanwhile, the new plan has to be replaced.** Its deliveries take up the
+  difference, and its loads stay as they were. It's `stale` with the hazard `order_changed`, which comes before any
+  other, until it's done or canceled, even if the reading is amended back. Its steps can still be reported with `kg`.
 
 ## What's proved and what's tested
 All of this is about the books, which are only as right as what was entered. If they have too little of a
@@ -201,6 +202,8 @@ shown or followed without a meter reading. In a plan that passes:
 **Proved of the routes.**
 - A plan's steps are saved, and those that remain are shown or followed without a reading, only after
   they've passed the check, on a barge that was read for that request.
+- They aren't shown or followed without a reading if the plan is saved as `order_changed`. That an amendment
+  saves it so, just when it changes another plan's steps, is only tested.
 - That check and every transfer use the marks of all of the batches aboard, ordered or to be loaded,
   including traces. A reported step reads those marks too, but that it's judged by them is only tested.
 - A transfer books no change to the barge's total. A step books the same kilograms to the barge, the step and

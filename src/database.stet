@@ -322,5 +322,12 @@ pub Migrations is db.Schema {
             and (reported #>> array['snapshot', 'fuel', 'loaded_kg'])::bigint > 0
         """,
     ).block_rollback(),
+
+    // Whether an amendment on another plan has changed this one's steps. An older build would
+    // offer them.
+    db.step(
+      "record_changed_order",
+      "alter table plan add column is_order_changed boolean not null default false",
+    ).block_rollback(),
   ]
 }

@@ -92,6 +92,13 @@ claim before plan_view.perform(_, remainder, _, metered_kg) inside db.change, pl
       })
 }
 
+// Nor is it shown or followed once another plan's amendment has changed its plan's steps.
+claim before plan_view.perform(_, remainder, _, metered_kg) inside db.change, plan_view.view {
+  metered_kg is not none or any plan_rows.find(_, _) returned plan {
+    plan == remainder.plan and not plan.is_order_changed
+  }
+}
+
 // A load's batch has its marks read, even if an amendment has left it with no order.
 claim before plan_view.perform(_, remainder, _, _) inside db.change, plan_view.view {
   fleet.are_all_read(

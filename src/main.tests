@@ -1765,9 +1765,9 @@ test "if the order has been planned again, its new plan takes up an amendment" {
     plan_the_rest_elsewhere()
     expect amend(1, 2, 297_700).text_at("status") == "done"
     expect_order(1, "planned", 297_700)
-    expect steps_of(admin().get("/plans/2")) == [(1, 270_230), (2, 300)]
+    expect amounts_left(2) == [(1, 270_230), (2, 300)]
 
-    _ = finish(2, 1)
+    expect report(2, 1, 270_230).text_at("hazard") == "order_changed"
     expect amend(1, 2, 298_000).status() == 200
     expect_order(1, "delivered", 298_000)
     expect admin().get("/plans/2").text_at("status") == "done"
@@ -1831,7 +1831,7 @@ test "a plan that's left to load for nobody is stale, and its load can still be 
     expect amend(1, 2, 298_000).status() == 200
     expect_order(1, "delivered", 298_000)
     shown = admin().get("/plans/2")
-    expect shown.text_at("status") == "stale" and shown.text_at("hazard") == "wrong_batch"
+    expect shown.text_at("status") == "stale" and shown.text_at("hazard") == "order_changed"
     expect is_refused(finish(2, 1), "plan_stale")
 
     if each(true, false) {

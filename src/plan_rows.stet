@@ -4,6 +4,7 @@ import json { Json }
 import sql { Row }
 import server/db { Tx }
 import ./access { Scheduler }
+import ./core/barge { Hazard }
 import ./core/booking { Job }
 import ./core/fuel { Batch, BatchId, Kg, PositiveKg, Ppm }
 import ./core/trip { Checked, Delivery, Load, Order, Sequence, Trip }
@@ -13,8 +14,14 @@ pub type Status = open | done | canceled
 pub Status is Json
 pub Status is Row
 
-pub data PlanRow { id: Int, barge_id: Int, status: Status }
-pub PlanRow is Json
+pub data PlanRow {
+  id: Int,
+  barge_id: Int,
+  status: Status,
+  is_order_changed: Bool = false,  // Whether another plan's amendment has changed its steps.
+}
+
+pub PlanRow is Json { skip is_order_changed }
 pub PlanRow is Row
 
 // A step with no order is a load.
@@ -109,7 +116,13 @@ pub fn insert_steps(edit tx: Tx, scheduler: Scheduler, plan_id: Int, checked: Ch
 }
 
 // The steps of an open plan that aren't done, as they're stored and as src/core sees them.
-pub data Remainder { steps: List<StepRow>, trip: Trip, sequence: Sequence }
+pub data Remainder { plan: PlanRow, steps: List<StepRow>, trip: Trip, sequence: Sequence }
+
+// Fails with the hazard that makes the plan stale, if there is one.
+pub fn Remainder.check(self) {
+  if @plan.is_order_changed { fail Hazard.order_changed }
+  _ = @trip.check(@sequence)
+}
 
 pub fn Remainder.job(self, index: Size) -> Job {
   loads = @sequence.loads
@@ -150,5 +163,5 @@ pub fn find_remainder(edit tx: Tx, plan: PlanRow) -> Remainder {
     }
   }
 
-  Remainder { steps, trip, sequence }
+  Remainder { plan, steps, trip, sequence }
 }

@@ -9,7 +9,8 @@ import ./core/booking { Breach, PumpedKg }
 import ./core/fuel { BatchId, Kg, Ppm }
 import ./plan_rows { Remainder, StepRow }
 
-// A stale plan is an open one whose remaining steps would now break a rule.
+// A stale plan is an open one whose remaining steps would now break a rule, or have been changed by
+// another plan's amendment.
 pub type Standing = open | stale | done | canceled
 pub type Action = load | deliver
 pub Action is Row
@@ -92,7 +93,7 @@ pub fn view(edit tx: Tx, id: Int) -> PlanView {
 }
 
 fn forecast(remainder: Remainder) -> List<StepView> {
-  _ = remainder.trip.check(remainder.sequence)
+  remainder.check()
   var barge = copy remainder.trip.barge
   List.filled_by(remainder.steps.size, index => {
     done = perform(edit barge, remainder, index, none) catch _ { panic("it passed the check") }

@@ -74,7 +74,7 @@ fn finish_step(crew: Crew, edit tx: Tx, id: Int, number: Int, metered_kg: Pumped
   // A meter reading is a fact. Without one, the whole of the rest has to be safe, so that fuel
   // isn't loaded for a delivery that can't be made.
   if metered_kg is none {
-    _ = remainder.trip.check(remainder.sequence) catch hazard { fail stale(hazard) }
+    remainder.check() catch hazard { fail stale(hazard) }
   }
 
   var after = copy remainder.trip.barge
@@ -190,7 +190,7 @@ fn amend_step(crew: Crew, edit tx: Tx, id: Int, number: Int, wanted: Amendment) 
   fleet.change_total(edit tx, crew, plan.barge_id, change_kg)
   fleet.save_fuel(edit tx, crew, plan.barge_id, at, amended.fuel, :amended, reported: reported)
   mark_amended(edit tx, crew, step, wanted.kg, amended)
-  if step.order_id is some(order_id) { amend_order(edit tx, crew, order_id, more_kg) }
+  if step.order_id is some(order_id) { amend_order(edit tx, crew, id, order_id, more_kg) }
   plan_view.view(edit tx, id)
 }
 
@@ -206,7 +206,7 @@ fn mark_amended(edit tx: Tx, crew: Crew, step: StepRow, kg: PumpedKg, amended: A
 
 // The order's remaining steps are on the plan that has it now, which may be a later one. Those of a
 // canceled plan don't count.
-fn amend_order(edit tx: Tx, crew: Crew, order_id: Int, more_kg: Int) {
+fn amend_order(edit tx: Tx, crew: Crew, plan_id: Int, order_id: Int, more_kg: Int) {
   steps = tx.all<StepRow>("""
     select plan_step.* from {access.steps()} join {access.plans()} on plan.id = plan_id
     where order_id = {order_id} and not is_done and status = 'open' order by number
@@ -217,7 +217,16 @@ fn amend_order(edit tx: Tx, crew: Crew, order_id: Int, more_kg: Int) {
   kept = replan(edit tx, crew, steps, max(short_kg - more_kg, 0))
   credit(edit tx, crew, order_id, more_kg, has_steps: kept > 0)
 
-  if steps.first() is some(step) and kept == 0 {
+  // The steps added up to what was owed, so any difference has changed them. Another plan's crew
+  // may be pumping what they were shown.
+  step = steps.first() else return
+  if step.plan_id != plan_id and more_kg != 0 {
+    tx.must_change(
+      "update {access.plans_for_crew(crew)} set is_order_changed = true where id = {step.plan_id}"
+    )
+  }
+
+  if kept == 0 {
     tx.execute("""
       update {access.plans_for_crew(crew)} set status = 'done'
       where id = {step.plan_id} and not exists (

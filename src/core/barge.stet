@@ -22,6 +22,7 @@ pub table Hazard    | explanation: Literal {
   over_sulfur_limit | "a delivery would be over its order's sulfur limit"
   wrong_batch       | "a ship would get another batch than it ordered"
   wrong_amount      | "a ship would get another amount than it's owed"
+  order_changed     | "an amendment on another plan has changed its steps"
 }
 
 pub Hazard is Json
