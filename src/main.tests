@@ -474,6 +474,20 @@ test "a plan that would now break a rule promises nothing, and can't be followed
   })
 }
 
+test "a barge's list of plans calls a stale plan stale" {
+  with_server(() => {
+    Harbor { petrel, heavy, light, order } = set_up_one_tank()
+    _ = (ask_plan(petrel, [order]), mark(heavy, light))
+    expect admin().get("/plans/1").text_at("status") == "stale"
+    expect admin().get("{petrel}/plans").json_at("items")
+      == `[{"id":1,"barge_id":1,"status":"stale"}]`
+
+    _ = admin().delete("/batches/{heavy}/incompatible/{light}")
+    expect admin().get("/plans/1").text_at("status") == "open"
+    expect admin().get("{petrel}/plans").text_at("items.0.status") == "open"
+  })
+}
+
 test "a plan is stale once another batch would outweigh the one that was ordered" {
   with_server(() => {
     (petrel, light) = (add_barge(["center", "center"]), add_batch("light", 900))
