@@ -2108,6 +2108,18 @@ fn Fleet.act(edit self) {
   }
 }
 
+// Expects the barge's latest plans to be listed as they're read, over two pages.
+fn expect_listed_as_read(barge_path: Str) {
+  var page = admin().get("{barge_path}/plans?limit=1")
+  for _ in 0..2 {
+    if page.int_at("items.size") == 0 { return }
+    shown = admin().get("/plans/{page.int_at("items.0.id")}")
+    expect page.text_at("items.0.status") == shown.text_at("status")
+    next = json.parse(page.body).at("next").opt_text() else return
+    page = admin().get("{barge_path}/plans?limit=1&after={next}")
+  }
+}
+
 fn Fleet.check_plans(edit self) {
   for id in @barge_ids.keys().last_items(4) {
     shown = admin().get("/plans/{id}")
@@ -2119,6 +2131,8 @@ fn Fleet.check_plans(edit self) {
       expect not shown.contains("order_changed")
     }
   }
+
+  expect_listed_as_read("/barges/{@rng.between(1, 3)}")
 }
 
 test "a plan offers no step once anything but its own crew has changed one, and only then" {
@@ -2398,6 +2412,7 @@ fn Shift.plan(edit self) {
 }
 
 fn Shift.follow(edit self, id: Int) {
+  expect_listed_as_read(only_barge)
   shown = admin().get("/plans/{id}")
   if shown.text_at("status") == "stale" {
     expect @is_disturbed and is_refused(finish(id, steps_left(id)[0].number), "plan_stale")
