@@ -97,8 +97,8 @@ To mend a slip, measure again with `corrects`, the `id` of the mistaken line in 
   that could have been planned without.** A load's `leftover_kg` shows what it goes onto.
 - A batch is loaded on top of another only if it's at least as much as the pump can reach of that one.
   It isn't delivered until that much is aboard, or once transfers have outweighed it (`wrong_batch`).
-- What's left of a plan is checked again whenever it's read or a step is done. If a measurement, a
-  mark or anything else has made it unsafe, it's `stale`, names the `hazard`, and shows only the steps
+- What's left of a plan is checked again whenever it's read or listed, or a step is done. If a measurement,
+  a mark or anything else has made it unsafe, it's `stale`, names the `hazard`, and shows only the steps
   that were done. Report any step that was pumped meanwhile, cancel it, and plan what's still owed.
 - With `margin_kg`, each step ends at least that far inside the balance limit, or leans the barge no
   further that way. Each compartment that's loaded keeps that much room free, and ends the trip with that

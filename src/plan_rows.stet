@@ -1,6 +1,5 @@
 // Saves a plan's steps, and reads back what's left of it as a trip on the barge as it is now.
 import error
-import json { Json }
 import sql { Row }
 import server/db { Tx }
 import ./access { Scheduler }
@@ -10,18 +9,17 @@ import ./core/fuel { Batch, BatchId, Kg, PositiveKg, Ppm }
 import ./core/trip { Checked, Delivery, Load, Order, Sequence, Trip }
 import ./fleet
 
+// This isn't Json, since a plan that's saved as open may be stale. Replies have a Standing.
 pub type Status = open | done | canceled
-pub Status is Json
 pub Status is Row
 
 pub data PlanRow {
   id: Int,
   barge_id: Int,
   status: Status,
-  is_order_changed: Bool = false,  // Whether another plan's amendment has changed its steps.
+  is_order_changed: Bool,  // Whether another plan's amendment has changed its steps.
 }
 
-pub PlanRow is Json { skip is_order_changed }
 pub PlanRow is Row
 
 // A step with no order is a load.

@@ -13,17 +13,17 @@ import ./core/safety
 import ./core/trip { Sequence, Trip }
 import ./orders
 import ./plan_rows { PlanRow }
-import ./plan_view { PlanView }
+import ./plan_view { PlanSummary, PlanView }
 import ./fleet
 
 pub fn add_routes(edit router: http.Router<Text>) {
-  router.query("GET /barges/:id/plans", list_plans)
   router.change("POST /plans/:id/cancel", cancel)
 
   // Each of these goes through every remaining step, and the first also searches.
   router.with(http.Options { cpu: 20s }, group => {
     group.change_after("POST /barges/:id/plans", propose, adopt)
     group.query("GET /plans/:id", show_plan)
+    group.query("GET /barges/:id/plans", list_plans)
   })
 }
 
@@ -145,7 +145,13 @@ fn cancel(scheduler: Scheduler, edit tx: Tx, id: Int) -> PlanView {
 
 fn show_plan(_: SignedIn<Text>, edit tx: Tx, id: Int) -> PlanView { plan_view.view(edit tx, id) }
 
-fn list_plans(_: SignedIn<Text>, edit tx: Tx, id: Int, paging: owned.Wanted<100>) -> Page<PlanRow> {
+fn list_plans(
+  _: SignedIn<Text>,
+  edit tx: Tx,
+  id: Int,
+  paging: owned.Wanted<100>,
+) -> Page<PlanSummary> {
   _ = fleet.find_row(edit tx, id)
-  tx.page<PlanRow>(access.plans().where("barge_id = {id}"), "id desc", paging.page())
+  page = tx.page<PlanRow>(access.plans().where("barge_id = {id}"), "id desc", paging.page())
+  Page { items: page.items.map(plan => plan_view.summarize(edit tx, plan)), next: page.next }
 }
