@@ -106,8 +106,8 @@ To mend a slip, measure again with `corrects`, the `id` of the mistaken line in 
   shapes a new plan, which goes stale by the real limits.
 - Even with a margin, a plan may still drain a compartment that it didn't load, down to the pump's reach.
   A small difference there makes the plan stale.
-- The search is bounded, and takes a few seconds of one core. `no_plan_found` doesn't mean that no plan
-  exists: it can miss one that leaves little to spare in room, sulfur or balance, most of all on a barge
+- The search is bounded, and takes a few seconds of one core, or twice that if there's a cargo to spare.
+  `no_plan_found` doesn't mean that no plan exists: it can miss one that leaves little to spare in room, sulfur or balance, most of all on a barge
   of over a dozen compartments that's nine tenths full or more. It also tries giving each batch its own
   pairs of compartments and halving every order, which suits a tight balance limit.
 - A plan has at most 2,000 steps. If the first that's found has more, it searches once more for one that

@@ -19,9 +19,13 @@ import ./fleet
 pub fn add_routes(edit router: http.Router<Text>) {
   router.change("POST /plans/:id/cancel", cancel)
 
-  // Each of these goes through every remaining step, and the first also searches.
-  router.with(http.Options { cpu: 20s }, group => {
+  // This may take the whole search twice, if there's a cargo to spare.
+  router.with(http.Options { cpu: 40s, time_limit: 60s }, group => {
     group.change_after("POST /barges/:id/plans", propose, adopt)
+  })
+
+  // Each of these goes through every remaining step.
+  router.with(http.Options { cpu: 20s }, group => {
     group.query("GET /plans/:id", show_plan)
     group.query("GET /barges/:id/plans", list_plans)
   })

@@ -114,6 +114,17 @@ def busiest_trip():
     assert refusal["code"] == "no_plan_found", refusal
     call("POST", f"{path}/plans", {"order_ids": ids + [extra["id"]]}, status=400)
 
+    # With a cargo to spare in compartments 1 and 2, it takes the whole search twice.
+    for number in [1, 2]:
+        call("POST", f"{path}/compartments/{number}/measurements", {"kg": 30_000})
+    refusal = timed("two searches that fail", "POST", f"{path}/plans", {"order_ids": ids[1:] + [extra["id"]]}, status=409)
+    assert refusal["code"] == "no_plan_found", refusal
+    plan = timed("a plan beside a cargo", "POST", f"{path}/plans", {"order_ids": ids})
+    assert all(load["batch_id"] == batches[load["compartment"]]["id"] for load in plan["loads"] if load["compartment"] <= 2)
+    call("POST", f"/plans/{plan['id']}/cancel")
+    for number in [1, 2]:
+        barge = call("POST", f"{path}/compartments/{number}/measurements", {"kg": 400 + 7 * number})
+
     plan = timed("a plan with a margin", "POST", f"{path}/plans", {"order_ids": ids, "margin_kg": 5_000})
     replay(barge, plan, batches, orders, marks)
     expect_margin(barge, plan, 5_000)
@@ -154,6 +165,7 @@ def longest_sequence():
     assert 1_990 <= len(plan["steps"]) <= 2_000, len(plan["steps"])
     replay(barge, plan, [batch], [order], [])
     assert timed("reading it", "GET", f"/plans/{plan['id']}") == plan
+    assert timed("listing it", "GET", f"{path}/plans")["items"][0]["status"] == "open"
     assert timed("one step", "POST", f"/plans/{plan['id']}/steps/1/done")["status"] == "open"
 
     amend, first = f"/plans/{plan['id']}/steps/1/kg", plan["steps"][0]
@@ -185,6 +197,25 @@ def largest_reading(name, is_amended):
     assert call("GET", f"/orders/{order['id']}")["delivered_kg"] == 100_000_000 + first
 
 
+def most_intakes():
+    """A thousand transfers of two batches by turns, then nearly the most steps, and none of it came."""
+    path = add_barge("Shearwater", 50_200, [100_000_000, 100_000_000, 2_000, 2_000])
+    batches = [add_batch(f"taken {ppm}", ppm) for ppm in [30_000, 4_000, 900]]
+    for number, batch, kg in [(1, batches[0], 2_000), (3, batches[1], 2_000), (4, batches[2], 2_000)]:
+        call("POST", f"{path}/compartments/{number}/measurements", {"kg": kg, "batch_id": batch["id"]})
+    for n in range(1_000):
+        call("POST", f"{path}/transfers", {"from": 3 + n % 2, "to": 1, "kg": 1})
+
+    order = add_order(batches[2], 99_000_000, 1_000)
+    plan = timed("a long plan on many intakes", "POST", f"{path}/plans", {"order_ids": [order["id"]]})
+    assert len(plan["steps"]) > 1_900, len(plan["steps"])
+    for number in [1, 2, 3]:
+        timed("one of its steps", "POST", f"/plans/{plan['id']}/steps/{number}/done")
+    timed("a rise in every intake", "PUT", f"/batches/{batches[0]['id']}/sulfur", {"sulfur_ppm": 31_000})
+    barge = timed("the largest shortfall", "POST", f"{path}/compartments/1/measurements", {"kg": 2_000})
+    assert barge["compartments"][0]["sulfur_ppm"] == 31_000, barge
+
+
 with open("server.log", "w") as log:
     server = subprocess.Popen([os.environ["PROGRAM"]], env={**os.environ, "ADMIN_TOKEN": TOKEN}, stderr=log)
 try:
@@ -193,6 +224,7 @@ try:
     longest_sequence()
     largest_reading("Fulmar", is_amended=False)
     largest_reading("Gannet", is_amended=True)
+    most_intakes()
 finally:
     server.terminate()
     server.wait()
