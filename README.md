@@ -93,8 +93,8 @@ To mend a slip, measure again with `corrects`, the `id` of the mistaken line in 
 - Loading onto another batch's cargo is the last resort. The search first leaves out every load onto more than a
   little of other batches within the pump's reach, which is a twentieth of the compartment's capacity, and 10 t
   at most. It takes such a plan even if it has more steps. If it finds none, it searches again with every
-  compartment, and may then load onto any cargo. **Since the search is bounded, that can happen on a tight trip
-  that could have been planned without.** A load's `leftover_kg` shows what it goes onto.
+  compartment, and may then load onto any cargo. **Since the search is bounded, it can miss a plan that spares
+  them,** most of all if the other compartments would be nine tenths full or more. A load's `leftover_kg` shows what it goes onto.
 - A batch is loaded on top of another only if it's at least as much as the pump can reach of that one.
   It isn't delivered until that much is aboard, or once transfers have outweighed it (`wrong_batch`).
 - What's left of a plan is checked again whenever it's read or listed, or a step is done. If a measurement,
@@ -156,7 +156,7 @@ amount, and not the difference:
 
 ## What's proved and what's tested
 All of this is about the books, which are only as right as what was entered. If they have too little of a
-leftover, they have too little of its sulfur after the next load. REVIEWS.md has such cases, and a known bug.
+leftover, they have too little of its sulfur after the next load. REVIEWS.md has such cases.
 
 **Checked on every call, by a check that's proved right.** A plan's steps are checked before they're saved,
 shown or followed without a meter reading. In a plan that passes:
@@ -190,7 +190,8 @@ shown or followed without a meter reading. In a plan that passes:
   and fuel that the books don't explain is no cleaner than the batch that it goes by.
 - The books keep all of a leftover's sulfur through any run of loads, transfers onto it and measurements with no
   sample, whatever batches they name, so long as none finds less than the leftover. What's missing comes off at
-  no more than the sulfur content of the dirtiest load or transfer. That the cleanest goes first is only tested.
+  no more than the sulfur content of the dirtiest load or transfer. That the cleanest goes first, and that a draw
+  or a sample makes all of the fuel a leftover, are only tested.
 - Measurements that name no batch and correct nothing, however many and however wrong, never raise the share
   of the batch that a compartment goes by, beyond a kilogram of rounding. Unless a load came short, they
   leave the same mix.

@@ -1,4 +1,6 @@
 # Reviews
+Each describes the code of its day. The four bugs below have since been fixed. So have gaps 1, 2, 3 and 7 of the
+second look, and the open plan in gap 2 of the first review. The other gaps remain.
 
 ## 2027-01-09, a second look at the same code (e2139b1)
 Three more bugs, and more gaps. The batches and compartments are as in the review below, unless a case gives
