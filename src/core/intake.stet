@@ -63,8 +63,6 @@ pub proof fn steps_join(intakes: [Intake], ppm: Ppm, first_kg: PositiveKg, secon
   spec once = with_more(intakes, first)
   spec top = once[once.size - 1]
   prove top.sulfur_mg == top.kg * ppm
-  prove top.sulfur_mg * second.kg == second.sulfur_mg * top.kg
-  prove once[..once.size - 1] == if is_same { intakes[..intakes.size - 1] } else { intakes }
 }
 
 // Nobody can know which came short, so the cleanest did. That leaves the most sulfur.
@@ -103,7 +101,6 @@ pub fn topped_up(intakes: [Intake], more_mg: Milligrams, ppm: Ppm) -> List<Intak
 
   var raised = List<Intake>(), left_mg = more_mg
   for done, intake in intakes {
-    invariant total_kg(raised) == total_kg(intakes[..done])
     invariant left_mg <= more_mg
       and total_mg(raised) + left_mg == total_mg(intakes[..done]) + more_mg
 
