@@ -3,6 +3,8 @@
 ## Open questions about the spec
 - **What if an amendment drops the last step that another plan has left?** That plan is `done`, as any with no
   steps left is, and isn't stale. So if its crew was pumping that step, their report gets `plan_not_open`.
+- **How much of another batch is a cargo, and not "little"?** More than a twentieth of the compartment's capacity
+  within the pump's reach, or more than 10 t. That counts other batches in fuel that goes by the ordered one too.
 - **What if a measurement finds too much after a load or a transfer, and the next finds less?** The surplus may
   have been a misreading, so it comes off first, as more of the cleanest of them. Taking it off the whole mix
   would hide some of the leftover's sulfur. This errs high, so a misreading is best mended with `corrects`.

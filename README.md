@@ -90,11 +90,12 @@ To mend a slip, measure again with `corrects`, the `id` of the mistaken line in 
   each part meets the order's sulfur limit by itself.
 - A new plan never loads a compartment with more than is delivered from it, plus the fill up to the
   pump's reach and any margin. So no extra fuel is loaded just to dilute a leftover or to serve as ballast.
-- Loading onto another batch's cargo is the last resort. The search first leaves out every load onto more than a
-  little of other batches within the pump's reach, which is a twentieth of the compartment's capacity, and 10 t
-  at most. It takes such a plan even if it has more steps. If it finds none, it searches again with every
+- Loading onto another batch's cargo is the last resort. The search first leaves out every load onto more than
+  a little of other batches within the pump's reach, which is a twentieth of the compartment's capacity, and
+  10 t at most. It takes such a plan even if it has more steps. If it finds none, it searches again with every
   compartment, and may then load onto any cargo. **Since the search is bounded, it can miss a plan that spares
-  them,** most of all if the other compartments would be nine tenths full or more. A load's `leftover_kg` shows what it goes onto.
+  them,** most of all if the other compartments would be nine tenths full or more. A load's `leftover_kg`
+  shows what it goes onto.
 - A batch is loaded on top of another only if it's at least as much as the pump can reach of that one.
   It isn't delivered until that much is aboard, or once transfers have outweighed it (`wrong_batch`).
 - What's left of a plan is checked again whenever it's read or listed, or a step is done. If a measurement,
@@ -107,9 +108,10 @@ To mend a slip, measure again with `corrects`, the `id` of the mistaken line in 
 - Even with a margin, a plan may still drain a compartment that it didn't load, down to the pump's reach.
   A small difference there makes the plan stale.
 - The search is bounded, and takes a few seconds of one core, or twice that if there's a cargo to spare.
-  `no_plan_found` doesn't mean that no plan exists: it can miss one that leaves little to spare in room, sulfur or balance, most of all on a barge
-  of over a dozen compartments that's nine tenths full or more. It also tries giving each batch its own
-  pairs of compartments and halving every order, which suits a tight balance limit.
+  `no_plan_found` doesn't mean that no plan exists: it can miss one that leaves little to spare in room,
+  sulfur or balance, most of all on a barge of over a dozen compartments that's nine tenths full or more. It
+  also tries giving each batch its own pairs of compartments and halving every order, which suits a tight
+  balance limit.
 - A plan has at most 2,000 steps. If the first that's found has more, it searches once more for one that
   pumps less at the sides, before it answers `too_many_steps`.
 
@@ -150,9 +152,10 @@ amount, and not the difference:
   `delivered` or `open` by its tolerance, but one that was canceled is never `open` again.
 - Steps that were dropped stay dropped, and a plan that's `done` or `canceled` stays so. A stale one may be
   open again.
-- **If the order has been planned again meanwhile, the new plan has to be replaced.** Its deliveries take up the
-  difference, and its loads stay as they were. It's `stale` with the hazard `order_changed`, which comes before any
-  other, until it's done or canceled, even if the reading is amended back. Its steps can still be reported with `kg`.
+- **If the order has been planned again meanwhile, the new plan has to be replaced.** Its deliveries take up
+  the difference, and its loads stay as they were. It's `stale` with the hazard `order_changed`, which comes
+  before any other, until it's done or canceled, even if the reading is amended back. Its steps can still be
+  reported with `kg`.
 
 ## What's proved and what's tested
 All of this is about the books, which are only as right as what was entered. If they have too little of a
@@ -188,10 +191,10 @@ shown or followed without a meter reading. In a plan that passes:
 - A measurement that corrects nothing never loses a trace. A sample is booked as it was given. Without one, a
   measurement can't lower the sulfur content, even by finding the compartment empty and then measuring again,
   and fuel that the books don't explain is no cleaner than the batch that it goes by.
-- The books keep all of a leftover's sulfur through any run of loads, transfers onto it and measurements with no
-  sample, whatever batches they name, so long as none finds less than the leftover. What's missing comes off at
-  no more than the sulfur content of the dirtiest load or transfer. That the cleanest goes first, and that a draw
-  or a sample makes all of the fuel a leftover, are only tested.
+- The books keep all of a leftover's sulfur through any run of loads, transfers onto it and measurements with
+  no sample, whatever batches they name, so long as none finds less than the leftover. What's missing comes
+  off at no more than the sulfur content of the dirtiest load or transfer. That the cleanest goes first, and
+  that a draw or a sample makes all of the fuel a leftover, are only tested.
 - Measurements that name no batch and correct nothing, however many and however wrong, never raise the share
   of the batch that a compartment goes by, beyond a kilogram of rounding. Unless a load came short, they
   leave the same mix.
