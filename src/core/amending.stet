@@ -1,6 +1,7 @@
 // Books a reported step again at another amount, as if that had been reported in the first place.
 import ./barge { Barge, Compartment, Side }
 import ./booking { Booked, Job, PumpedKg }
+import ./safety
 import ./trip_proof
 import ./fuel { Batch, Fuel, Kg, Mark, PositiveKg, Ppm }
 
@@ -100,7 +101,10 @@ pub fn is_as_if_reported(
   }
 
   amended = snapshot.amend(now, at, kg) catch _ { return false }
-  prove amended.imbalance_kg == pumped.imbalance_kg()
+  spec moved_kg = if job is :load(_) { kg } else { -kg }
+  spec lean_kg = trip_proof.lean_kg(start) + safety.to_starboard(start, at, moved_kg)
+  prove pumped.imbalance_kg() == lean_kg
+  prove amended.imbalance_kg == lean_kg
   prove amended.fuel == pumped.compartments[at].fuel.raised_by(risen_ppm)
   prove amended.booked.sulfur_ppm == booked.sulfur_ppm
   prove pumped.compartments[at].fuel.has_clash(snapshot.marks)
