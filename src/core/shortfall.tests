@@ -73,7 +73,12 @@ test "whichever came short, a measurement leaves the books with all of the sulfu
 }
 
 // The rule in README.md, a kilogram at a time. It calls nothing of the core's.
-data Model { kg: Int, sulfur_mg: F64, taken_ppm: List<F64> = [] }
+data Model {
+  kg: Int,
+  sulfur_mg: F64,
+  taken_ppm: List<F64> = [],
+  held_up: Int = 0,  // How often it has kept sulfur only because that never falls.
+}
 
 fn Model.lose(edit self, missing_kg: Int) {
   if missing_kg == 0 { return }
@@ -84,16 +89,14 @@ fn Model.lose(edit self, missing_kg: Int) {
     @kg -= 1
   }
 
+  if @sulfur_mg < start_ppm * F64(@kg) - 0.01 { @held_up += 1 }
   @sulfur_mg = max(@sulfur_mg, start_ppm * F64(@kg))
 }
 
 type Event = take_in(Inflow) | lose(Percent) | draw(Percent) | sample(Ppm)
 type Events = List<Event> where it.size <= 12
 
-test "what's missing comes off what was taken in since a draw or a sample, cleanest first" (
-  start: (Which, Amount),
-  events: Events,
-) {
+fn expect_as_modeled(start: (Which, Amount), events: Events) {
   var books = leftover(start.0, start.1)
   var model = Model { kg: start.1, sulfur_mg: F64(start.1 * batches[start.0].sulfur_ppm) }
   for event in events {
@@ -123,10 +126,27 @@ test "what's missing comes off what was taken in since a draw or a sample, clean
       }
     }
 
-    // The books round up by a milligram at each event.
+    // The books round up by a milligram at each event, and again for what's missing beyond the
+    // intakes. An intake's rounding goes when it does, and may come out of sulfur that was held up.
     expect books.kg == model.kg
-    expect -0.1 <= F64(books.sulfur_mg) - model.sulfur_mg <= F64(events.size)
+    expect -0.1 - F64(model.held_up)
+      <= F64(books.sulfur_mg) - model.sulfur_mg
+      <= F64(2 * events.size)
   }
+}
+
+test "what's missing comes off what was taken in since a draw or a sample, cleanest first" (
+  start: (Which, Amount),
+  events: Events,
+) {
+  expect_as_modeled(start, events)
+}
+
+fn transfer_of(batch: Which, kg: Booked) -> Event { :take_in(Inflow { is_load: false, batch, kg }) }
+
+test "that includes a shortfall that's rounded twice, and one after the sulfur was held up" {
+  expect_as_modeled((1, 507), [transfer_of(2, 8), :lose(2)])
+  expect_as_modeled((1, 11), [transfer_of(1, 24), :lose(20), transfer_of(0, 1_672), :lose(1)])
 }
 
 type Inflows = List<Inflow> where it.size <= 6
