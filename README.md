@@ -159,7 +159,7 @@ amount, and not the difference:
 
 ## What's proved and what's tested
 All of this is about the books, which are only as right as what was entered. If they have too little of a
-leftover, they have too little of its sulfur after the next load. REVIEWS.md has such cases.
+leftover, they have too little of its sulfur after the next load.
 
 **Checked on every call, by a check that's proved right.** A plan's steps are checked before they're saved,
 shown or followed without a meter reading. In a plan that passes:
