@@ -126,8 +126,17 @@ test "a barge needs a name of its own, and compartments that a pump can draw fro
 
 // ## Measurements
 
-fn measure(barge_path: Str, number: Int, kg: Int, batch_id: Int? = none) -> Reply {
-  body = json.object().put("kg", kg).put("batch_id", batch_id).finish()
+data NewMeasurement is Json { kg: Int, batch_id: Int?, sulfur_ppm: Int?, corrects: Int? }
+
+fn measure(
+  barge_path: Str,
+  number: Int,
+  kg: Int,
+  batch_id: Int? = none,
+  sulfur_ppm: Int? = none,
+  corrects: Int? = none,
+) -> Reply {
+  body = json.encode(NewMeasurement { kg, batch_id, sulfur_ppm, corrects })
   admin().post("{barge_path}/compartments/{number}/measurements", body)
 }
 
@@ -136,6 +145,8 @@ test "crews measure and clean, and the logbook says who did" {
     (crew, petrel) = (hire("crew"), add_barge(["port", "starboard"]))
     heavy = add_batch("heavy", 30_000)
     expect is_refused(measure(petrel, 1, 700), "needs_batch")
+    unnamed = crew.post("{petrel}/compartments/1/measurements", `{"kg":700,"batch_id":null}`)
+    expect is_refused(unnamed, "needs_batch")
     expect is_refused(measure(petrel, 1, 100_001, heavy), "over_capacity")
     expect measure(petrel, 3, 700, heavy).status() == 404
     expect measure(petrel, 1, 700, 99).status() == 404
@@ -160,8 +171,7 @@ test "crews measure and clean, and the logbook says who did" {
 test "a sample still counts after its compartment is measured as empty by mistake" {
   with_server(() => {
     (petrel, light) = (add_barge(["center"]), add_batch("light", 900))
-    sampled = `{"kg":50000,"batch_id":1,"sulfur_ppm":20000}`
-    expect admin().post("{petrel}/compartments/1/measurements", sampled).status() == 200
+    expect measure(petrel, 1, 50_000, light, sulfur_ppm: 20_000).status() == 200
     expect measure(petrel, 1, 0).int_at("compartments.0.sulfur_ppm") == 0
 
     expect measure(petrel, 1, 50_000).int_at("compartments.0.sulfur_ppm") == 20_000
@@ -357,9 +367,15 @@ test "the outlook says what each leftover would do to a load" {
 
 // ## Plans
 
-fn ask_plan(barge_path: Str, order_ids: List<Int>, may_load: Bool = true) -> Reply {
-  body = json.object().put("order_ids", order_ids).put("may_load", may_load).finish()
-  admin().post("{barge_path}/plans", body)
+data PlanRequest is Json { order_ids: List<Int>, may_load: Bool?, margin_kg: Int? }
+
+fn ask_plan(
+  barge_path: Str,
+  order_ids: List<Int>,
+  may_load: Bool? = none,
+  margin_kg: Int? = none,
+) -> Reply {
+  admin().post("{barge_path}/plans", json.encode(PlanRequest { order_ids, may_load, margin_kg }))
 }
 
 data Harbor { petrel: Text, heavy: Int, light: Int, order: Int }
@@ -375,7 +391,7 @@ fn set_up_harbor() -> Harbor {
 test "a plan has the loads, the deliveries and the steps, and moves no fuel" {
   with_server(() => {
     harbor = set_up_harbor()
-    plan = ask_plan(harbor.petrel, [harbor.order])
+    plan = ask_plan(harbor.petrel, [harbor.order], may_load: true)
     expect plan.status() == 201 and plan.text_at("status") == "open"
     expect plan.json_at("loads.1")
       == `{"compartment":2,"batch_id":2,"kg":30000,"leftover_kg":500,"sulfur_ppm":1378}`
@@ -770,7 +786,7 @@ test "a short load doesn't hide its leftover once a transfer has renamed the com
 test "after a sample, what's missing comes off the whole mix" {
   with_server(() => {
     _ = (set_up_short_load(), transfer(admin(), only_barge, 2, 1, 50_000))
-    _ = enter(only_barge, 1, Entered { kg: 102_000, batch_id: none, sulfur_ppm: 2_000 })
+    _ = measure(only_barge, 1, 102_000, sulfur_ppm: 2_000)
     expect measured_ppm(57_000) == 2_000
   })
 }
@@ -830,7 +846,8 @@ const loaded_before: Sql = """
 
 test "a load that an older build booked can still turn out short, or be corrected or amended" {
   test_db.run(main, database.Migrations.steps[..30], inserts: [loaded_before], () => {
-    expect correct(only_barge, 2, 1, 7_000).status() == 200 and amend(1, 1, 1_000).status() == 200
+    expect measure(only_barge, 2, 7_000, corrects: 1).status() == 200
+      and amend(1, 1, 1_000).status() == 200
     for at in 0..3 {
       expect measure(only_barge, at + 1, 7_000).int_at("compartments.{at}.sulfur_ppm") == 9_215
     }
@@ -845,7 +862,7 @@ fn set_sulfur(batch_id: Int, sulfur_ppm: Int) {
 test "lowering a batch's sulfur doesn't make its short load dirtier" {
   with_server(() => {
     (petrel, batch_id) = (add_wide_barge(1), add_batch("X", 5_000))
-    _ = ask_margin(petrel, [add_order(batch_id, 298_000, 5_000)], 1_000)
+    _ = ask_plan(petrel, [add_order(batch_id, 298_000, 5_000)], margin_kg: 1_000)
     expect report(1, 1, 301_000).status() == 200
     set_sulfur(batch_id, 4_800)
     expect measured_ppm(300_500) == 5_000
@@ -876,7 +893,7 @@ test "a short load doesn't multiply a rise in its leftover's sulfur" {
       else => {
         _ = measure(petrel, 1, 3_000)
         set_sulfur(heavy, 31_000)
-        _ = correct(petrel, 1, latest_line(petrel), 30_000)
+        _ = measure(petrel, 1, 30_000, corrects: latest_line(petrel))
       }
     }
 
@@ -900,11 +917,6 @@ fn set_up_loaded_barge() -> Loaded {
 
 fn latest_line(barge_path: Str) -> Int { admin().get("{barge_path}/logbook").int_at("items.0.id") }
 
-fn correct(barge_path: Str, number: Int, line: Int, kg: Int, batch_id: Int? = none) -> Reply {
-  body = json.object().put("kg", kg).put("batch_id", batch_id).put("corrects", line).finish()
-  admin().post("{barge_path}/compartments/{number}/measurements", body)
-}
-
 test "a dropped digit after loading is corrected, and the trip goes on" {
   with_server(() => {
     Loaded { petrel, plan_id } = set_up_loaded_barge()
@@ -912,7 +924,7 @@ test "a dropped digit after loading is corrected, and the trip goes on" {
     expect measure(petrel, 1, mistaken_kg).int_at("compartments.0.sulfur_ppm") == mistaken_ppm
     expect admin().get("/plans/{plan_id}").text_at("status") == "stale"
 
-    corrected = correct(petrel, 1, latest_line(petrel), 300_000)
+    corrected = measure(petrel, 1, 300_000, corrects: latest_line(petrel))
     expect corrected.status() == 200 and corrected.int_at("total_kg") == 300_000
     expect corrected.int_at("compartments.0.sulfur_ppm") == 1_094
     expect admin().get("/plans/{plan_id}").text_at("status") == "open"
@@ -931,8 +943,8 @@ test "a correction can be corrected, and a reading that corrects nothing lowers 
     petrel = set_up_loaded_barge().petrel
     _ = measure(petrel, 1, 30_000)
     if each(true, false) {
-      expect correct(petrel, 1, latest_line(petrel), 300_000).status() == 200
-      again = correct(petrel, 1, latest_line(petrel), 200_000)
+      expect measure(petrel, 1, 300_000, corrects: latest_line(petrel)).status() == 200
+      again = measure(petrel, 1, 200_000, corrects: latest_line(petrel))
       expect again.int_at("compartments.0.sulfur_ppm") == 1_191
     } else {
       expect measure(petrel, 1, 300_000).int_at("compartments.0.sulfur_ppm") == 2_840
@@ -944,7 +956,7 @@ test "a correction can be corrected, and a reading that corrects nothing lowers 
 fn expect_uncorrected(barge_path: Str, number: Int, line: Int, kg: Int, code: Str) {
   paths = ["{barge_path}", "{barge_path}/logbook"]
   before = paths.map(path => admin().get(path).body)
-  expect is_refused(correct(barge_path, number, line, kg), code)
+  expect is_refused(measure(barge_path, number, kg, corrects: line), code)
   expect paths.map(path => admin().get(path).body) == before
 }
 
@@ -955,14 +967,14 @@ test "a correction that's refused changes nothing" {
 
     _ = measure(petrel, 1, 30_000)
     mistaken = latest_line(petrel)
-    expect correct(petrel, 1, mistaken, 300_000).status() == 200
+    expect measure(petrel, 1, 300_000, corrects: mistaken).status() == 200
     for line in [mistaken, 99, 0, -1, Int.max_value()] {
       expect_uncorrected(petrel, 1, line, 300_000, "not_correctable")
     }
 
     expect_uncorrected(petrel, 1, latest_line(petrel), 400_001, "over_capacity")
-    expect correct(petrel, 1, latest_line(petrel), 300_000, batch_id: 99).status() == 404
-    expect correct(petrel, 1, latest_line(petrel), 400_000).status() == 200
+    expect measure(petrel, 1, 300_000, batch_id: 99, corrects: latest_line(petrel)).status() == 404
+    expect measure(petrel, 1, 400_000, corrects: latest_line(petrel)).status() == 200
   })
 }
 
@@ -1002,19 +1014,13 @@ test "a correction undoes a mistaken name and its trace, but not a rise in sulfu
 
     // A rise can't show in fuel that's booked as all sulfur, and it still counts.
     if each(false, true) {
-      body = Entered {
-        kg: 2_000,
-        batch_id: heavy,
-        sulfur_ppm: 1_000_000,
-        corrects: latest_line(petrel),
-      }
-
-      expect enter(petrel, 1, body).status() == 200
+      line = latest_line(petrel)
+      expect measure(petrel, 1, 2_000, heavy, sulfur_ppm: 1_000_000, corrects: line).status() == 200
     }
 
     expect admin().put("/batches/{light}/sulfur", `{"sulfur_ppm":1000}`).status() == 200
     expect_uncorrected(petrel, 1, latest_line(petrel), 300_000, "needs_batch")
-    shown = correct(petrel, 1, latest_line(petrel), 300_000, light)
+    shown = measure(petrel, 1, 300_000, light, corrects: latest_line(petrel))
     expect shown.int_at("compartments.0.batch_id") == light
     expect shown.json_at("compartments.0.traces") == "[{light}]"
     expect shown.int_at("compartments.0.sulfur_ppm") == 1_000
@@ -1029,13 +1035,14 @@ test "if the mistaken line changed the batch, a correction that finds fuel has t
     _ = (measure(petrel, 1, 2_000, light), measure(petrel, 1, 30_000, heavy))
     expect_uncorrected(petrel, 1, latest_line(petrel), 300_000, "needs_batch")
 
-    shown = correct(petrel, 1, latest_line(petrel), 300_000, heavy)
+    shown = measure(petrel, 1, 300_000, heavy, corrects: latest_line(petrel))
     expect shown.int_at("compartments.0.batch_id") == heavy
     expect shown.int_at("compartments.0.sulfur_ppm") == 30_000
     expect shown.json_at("compartments.0.traces") == "[{light},{heavy}]"
 
     expect_uncorrected(petrel, 1, latest_line(petrel), 1, "needs_batch")
-    expect correct(petrel, 1, latest_line(petrel), 0).int_at("compartments.0.batch_id") == light
+    expect measure(petrel, 1, 0, corrects: latest_line(petrel)).int_at("compartments.0.batch_id")
+      == light
   })
 }
 
@@ -1046,7 +1053,7 @@ test "of two corrections of one line at once, one is refused, and a rise at that
     line = latest_line(petrel)
     statuses = tasks.map_index(3, i => match i {
       0 => admin().put("/batches/{light}/sulfur", `{"sulfur_ppm":1000}`).status()
-      else => correct(petrel, 1, line, 100_000 * i).status()
+      else => measure(petrel, 1, 100_000 * i, corrects: line).status()
     })
 
     expect statuses == [200, 200, 409] or statuses == [200, 409, 200]
@@ -1070,15 +1077,16 @@ test "an older build's measurement can't be corrected, and its mix is kept" {
   test_db.run(main, steps, inserts: [measured_before], () => {
     expect_uncorrected(only_barge, 1, 1, 60_000, "not_correctable")
     expect measure(only_barge, 1, 1).status() == 200
-    expect correct(only_barge, 1, 2, 138_000).status() == 200
+    expect measure(only_barge, 1, 138_000, corrects: 2).status() == 200
     expect test_db.rows("select foreign_kg from compartment") == [[some("98000")]]
   })
 }
 
-data Entered is Json { kg: Int, batch_id: Int?, sulfur_ppm: Int?, corrects: Int? = none }
+// What a crew finds in a compartment, to be entered on both barges.
+data Finding { kg: Int, batch_id: Int?, sulfur_ppm: Int? }
 
-fn enter(barge_path: Str, number: Int, entered: Entered) -> Reply {
-  admin().post("{barge_path}/compartments/{number}/measurements", json.encode(entered))
+fn Finding.enter(self, barge_path: Str, number: Int, corrects: Int? = none) -> Reply {
+  measure(barge_path, number, @kg, @batch_id, @sulfur_ppm, corrects)
 }
 
 // Two barges that are treated alike, except that only the first one's crew makes mistakes.
@@ -1097,11 +1105,11 @@ fn saved_fuel(barge_id: Int) -> List<List<Text?>> {
     """)
 }
 
-fn Twins.any_reading(edit self) -> Entered {
+fn Twins.any_finding(edit self) -> Finding {
   kg = [0, 1, 3_000, 30_000, 60_000, 400_001][@rng.below(6)]
   batch_id = if @rng.chance(0.4) { some(@rng.between(1, 3)) } else { none }
   sulfur_ppm = if @rng.chance(0.2) { some(@rng.below(40_000)) } else { none }
-  Entered { kg, batch_id, sulfur_ppm }
+  Finding { kg, batch_id, sulfur_ppm }
 }
 
 fn Twins.work(edit self, number: Int) {
@@ -1127,8 +1135,8 @@ fn Twins.wait(edit self, number: Int) {
   }
 
   if @rng.chance(0.3) {
-    other = @any_reading()
-    for path in [careless, careful] { _ = enter(path, 3 - number, other) }
+    other = @any_finding()
+    for path in [careless, careful] { _ = other.enter(path, 3 - number) }
   }
 }
 
@@ -1143,7 +1151,7 @@ fn batch_in(barge_path: Str, number: Int) -> Int? {
 fn Twins.slip_and_correct(edit self, number: Int) {
   var corrects: Int? = none
   for _ in 0..@rng.between(1, 3) {
-    if enter(careless, number, Entered { ..@any_reading(), corrects }).status() == 200 {
+    if @any_finding().enter(careless, number, corrects).status() == 200 {
       corrects = latest_line(careless)
     }
 
@@ -1154,16 +1162,16 @@ fn Twins.slip_and_correct(edit self, number: Int) {
   // Then the crew tries again.
   is_renamed = batch_in(careful, number) is some(id) and batch_in(careless, number) != id
   loop {
-    (right, before) = (@any_reading(), saved_fuel(1))
+    (right, before) = (@any_finding(), saved_fuel(1))
     if is_renamed and right.batch_id is none and 0 < right.kg <= 400_000 {
-      expect is_refused(enter(careless, number, Entered { ..right, corrects }), "needs_batch")
+      expect is_refused(right.enter(careless, number, corrects), "needs_batch")
       expect saved_fuel(1) == before
       @outcomes.add("renamed")
       continue
     }
 
-    expected = enter(careful, number, right)
-    reply = enter(careless, number, Entered { ..copy right, corrects })
+    expected = right.enter(careful, number)
+    reply = right.enter(careless, number, corrects)
     expect reply.status() == expected.status()
     if corrects is not none {
       @outcomes.add(if reply.status() == 200 { "corrected" } else { reply.text_at("code") })
@@ -1404,21 +1412,10 @@ test "whatever fails, a reading is booked once, along with the change to the ord
 
 // ## Margins
 
-fn ask_margin(
-  barge_path: Str,
-  order_ids: List<Int>,
-  margin_kg: Int,
-  may_load: Bool = true,
-) -> Reply {
-  body =
-    json.object().put("order_ids", order_ids).put("may_load", may_load).put("margin_kg", margin_kg)
-  admin().post("{barge_path}/plans", body.finish())
-}
-
 test "with a margin, a trip goes on through small differences, and ends by the order's tolerance" {
   with_server(() => {
     Harbor { petrel, order, .. } = set_up_one_tank()
-    expect steps_of(ask_margin(petrel, [order], 1_000)) == [(1, 299_000), (2, 298_000)]
+    expect steps_of(ask_plan(petrel, [order], margin_kg: 1_000)) == [(1, 299_000), (2, 298_000)]
     expect report(1, 1, 298_600).text_at("status") == "open"
     loaded = admin().get(petrel)
     expect loaded.int_at("compartments.0.kg") == 300_600
@@ -1447,7 +1444,7 @@ fn add_paired_barge(pairs: Size, balance_limit_kg: Int) -> Text {
 fn plan_from_sides(port_kg: Int, starboard_kg: Int, order_kg: Int) -> Reply {
   (petrel, blend) = (add_paired_barge(1, 20_000), add_batch("blend", 4_000))
   _ = (measure(petrel, 1, port_kg, blend), measure(petrel, 2, starboard_kg, blend))
-  ask_margin(petrel, [add_order(blend, order_kg, 5_000)], 1_000, may_load: false)
+  ask_plan(petrel, [add_order(blend, order_kg, 5_000)], may_load: false, margin_kg: 1_000)
 }
 
 test "a shortfall is made up by the order's last step" {
@@ -1489,12 +1486,12 @@ test "a first step that pumps the whole order ends the plan" {
 test "a margin keeps steps inside the balance limit, and leaves fuel within reach" {
   with_server(() => {
     Harbor { petrel, order, .. } = set_up_harbor()
-    expect ask_margin(petrel, [order], -1).status() == 400
+    expect ask_plan(petrel, [order], margin_kg: -1).status() == 400
     for kg in [20_000, Int.max_value()] {
-      expect is_refused(ask_margin(petrel, [order], kg), "margin_too_wide")
+      expect is_refused(ask_plan(petrel, [order], margin_kg: kg), "margin_too_wide")
     }
 
-    plan = ask_margin(petrel, [order], 1_000)
+    plan = ask_plan(petrel, [order], margin_kg: 1_000)
     expect plan.int_at("loads.0.kg") + plan.int_at("loads.1.kg") == 62_000
 
     // It's the real limit that makes a plan stale.
@@ -1515,10 +1512,11 @@ test "a margin takes room at the top and at the bottom of a compartment" {
     (petrel, light) = (add_wide_barge(1), add_batch("light", 900))
     _ = measure(petrel, 1, 2_000, light)
     expect is_refused(
-      ask_margin(petrel, [add_order(light, 396_001, 5_000)], 1_000),
+      ask_plan(petrel, [add_order(light, 396_001, 5_000)], margin_kg: 1_000),
       "too_little_room",
     )
-    expect ask_margin(petrel, [add_order(light, 396_000, 5_000)], 1_000).int_at("loads.0.kg")
+    expect ask_plan(petrel, [add_order(light, 396_000, 5_000)], margin_kg: 1_000)
+        .int_at("loads.0.kg")
       == 397_000
   })
 }
@@ -1535,7 +1533,10 @@ test "with a margin, a long trip whose every step is up to 0.1% off is never sta
   with_server(() => {
     (petrel, blend) = (add_paired_barge(5, 100_000), add_batch("blend", 4_000))
     orders: List<Int> = [500_000, 700_000, 400_000].map(kg => add_order(blend, kg, 5_000, 1_000))
-    var plan = ask_margin(petrel, orders, 5_000), rng = random.new(seed), total_kg = 0, at = 0
+    var plan = ask_plan(petrel, orders, margin_kg: 5_000)
+    var rng = random.new(seed)
+    var total_kg = 0
+    var at = 0
     while plan.text_at("status") == "open" {
       (number, planned_kg) = steps_of(plan)[at]
       kg = planned_kg + rng.between(-planned_kg / 1_000, planned_kg / 1_000)
@@ -1559,7 +1560,7 @@ fn plan_beside_cargo(pairs_kg: [Int], margin_kg: Int = 0) -> Reply {
     if pairs_kg[at / 2] > 0 { _ = measure(petrel, at + 1, pairs_kg[at / 2], grades.blend) }
   }
 
-  ask_margin(petrel, [add_order(grades.light, 400_000, 5_000)], margin_kg)
+  ask_plan(petrel, [add_order(grades.light, 400_000, 5_000)], margin_kg: margin_kg)
 }
 
 // Expects the plan to load and deliver from just that pair, counting from 0.
@@ -1615,7 +1616,7 @@ fn expect_unamended(plan_id: Int, number: Int, kg: Int, code: Str) {
 // Plan 1 loads 299 t of light fuel on 2 t of heavy, and delivers 298 t for order 1.
 fn plan_the_trip() {
   petrel = set_up_one_tank().petrel
-  expect steps_of(ask_margin(petrel, [1], 1_000)) == [(1, 299_000), (2, 298_000)]
+  expect steps_of(ask_plan(petrel, [1], margin_kg: 1_000)) == [(1, 299_000), (2, 298_000)]
 }
 
 fn expect_aboard(kg: Int, sulfur_ppm: Int) {
@@ -2367,25 +2368,23 @@ fn Shift.measure(edit self, at: Int, batch: Int, kg: Int) {
   is_same = batch_id == batch + 1
 
   // A slip that's corrected does nothing to the model.
-  var right = Entered { kg, batch_id: batch + 1, sulfur_ppm: none }
+  var named: Int? = batch + 1, corrects: Int? = none
   if @rng.chance(0.3) {
-    slip = Entered { kg: kg / 10, batch_id: @rng.between(1, 3), sulfur_ppm: 0 }
-    expect enter(only_barge, at + 1, slip).status() == 200
-    right.corrects = latest_line(only_barge)
+    expect measure(only_barge, at + 1, kg / 10, @rng.between(1, 3), sulfur_ppm: 0).status() == 200
+    corrects = latest_line(only_barge)
   }
 
   edit tank = @real.tanks[at]
   if tank.kg > 0 and @rng.chance(0.4) {
-    unnamed = Entered { ..right, batch_id: none }
     if batch_in(only_barge, at + 1) == batch_id {
-      right = unnamed
+      named = none
     } else {
-      expect is_refused(enter(only_barge, at + 1, unnamed), "needs_batch")
+      expect is_refused(measure(only_barge, at + 1, kg, corrects: corrects), "needs_batch")
     }
   }
 
-  expect enter(only_barge, at + 1, right).status() == 200
-  if right.batch_id is none { return tank.scale_to(kg) }
+  expect measure(only_barge, at + 1, kg, named, corrects: corrects).status() == 200
+  if named is none { return tank.scale_to(kg) }
   _ = tank.draw(if is_same { max(tank.kg - kg, 0) } else { tank.kg })
   tank.add(Tank.of(batch, kg - tank.kg))
 }
@@ -2406,7 +2405,7 @@ fn Shift.plan(edit self) {
     ids.push(id)
   }
 
-  reply = ask_margin(only_barge, ids, if @has_meters { @rng.below(2_000) } else { 0 })
+  reply = ask_plan(only_barge, ids, margin_kg: if @has_meters { @rng.below(2_000) } else { 0 })
   if reply.status() == 409 { return }
   (@plan_id, @is_disturbed) = (reply.int_at("id"), false)
 }
