@@ -86,21 +86,48 @@ test "a mark goes both ways, until it's taken back" {
 
 // ## Barges
 
-// Each compartment holds 100 t, of which 500 kg is below the pump's reach.
-fn barge_body(sides: [Str], name: Str = "Petrel") -> Text {
-  compartments =
-    sides.map(side => `{"side":"` + side + `","capacity_kg":100000,"unpumpable_kg":500}`)
-  `{"name":"` + name + `","balance_limit_kg":20000,"compartments":[` + compartments.join(",") + "]}"
+// A barge whose compartments are all of one size.
+data Hull { sides: List<Text>, capacity_kg: Int, unpumpable_kg: Int, balance_limit_kg: Int }
+
+fn small(sides: List<Text>) -> Hull {
+  Hull { sides, capacity_kg: 100_000, unpumpable_kg: 500, balance_limit_kg: 20_000 }
+}
+
+// Its compartments are all in the center, so balance plays no part.
+fn wide(compartments: Size, unpumpable_kg: Int = 2_000) -> Hull {
+  sides = List<Text>.filled(compartments, "center")
+  Hull { sides, capacity_kg: 400_000, unpumpable_kg, balance_limit_kg: 1_000_000 }
+}
+
+// Its compartments are those of a wide barge, to port and to starboard by turns.
+fn paired(pairs: Size, balance_limit_kg: Int) -> Hull {
+  sides: List<Text> =
+    List.filled_by(2 * pairs, at => if at % 2 == 0 { "port" } else { "starboard" })
+  Hull { ..wide(2 * pairs), sides, balance_limit_kg }
+}
+
+data NewCompartment { side: Text, capacity_kg: Int, unpumpable_kg: Int }
+data NewBarge is Json { name: Text, balance_limit_kg: Int, compartments: List<NewCompartment> }
+
+fn post_barge(hull: Hull, name: Str = "Petrel") -> Reply {
+  compartments = hull.sides.map(side => NewCompartment {
+    side,
+    capacity_kg: hull.capacity_kg,
+    unpumpable_kg: hull.unpumpable_kg,
+  })
+
+  body = NewBarge { name, balance_limit_kg: hull.balance_limit_kg, compartments }
+  admin().post("/barges", json.encode(body))
 }
 
 // Returns the barge's path.
-fn add_barge(sides: [Str], name: Str = "Petrel") -> Text {
-  "/barges/{admin().post("/barges", barge_body(sides, name)).int_at("id")}"
+fn add_barge(hull: Hull, name: Str = "Petrel") -> Text {
+  "/barges/{post_barge(hull, name).int_at("id")}"
 }
 
 test "the operator adds a barge, which starts clean and empty, and changes its limit" {
   with_server(() => {
-    petrel = add_barge(["port", "starboard"])
+    petrel = add_barge(small(["port", "starboard"]))
     shown = admin().get(petrel)
     expect shown.int_at("total_kg") == 0 and shown.json_at("compartments.1.traces") == "[]"
     expect shown.int_at("compartments.1.number") == 2
@@ -116,11 +143,11 @@ test "the operator adds a barge, which starts clean and empty, and changes its l
 
 test "a barge needs a name of its own, and compartments that a pump can draw from" {
   with_server(() => {
-    expect admin().post("/barges", barge_body([])).status() == 400
-    expect admin().post("/barges", barge_body(["aft"])).status() == 400
-    expect admin().post("/barges", barge_body(["port"]).replace(":500", ":100000")).status() == 400
-    _ = add_barge(["center"])
-    expect is_refused(admin().post("/barges", barge_body(["port"])), "name_taken")
+    expect post_barge(small([])).status() == 400
+    expect post_barge(small(["aft"])).status() == 400
+    expect post_barge(Hull { ..small(["port"]), unpumpable_kg: 100_000 }).status() == 400
+    _ = add_barge(small(["center"]))
+    expect is_refused(post_barge(small(["port"])), "name_taken")
   })
 }
 
@@ -142,7 +169,7 @@ fn measure(
 
 test "crews measure and clean, and the logbook says who did" {
   with_server(() => {
-    (crew, petrel) = (hire("crew"), add_barge(["port", "starboard"]))
+    (crew, petrel) = (hire("crew"), add_barge(small(["port", "starboard"])))
     heavy = add_batch("heavy", 30_000)
     expect is_refused(measure(petrel, 1, 700), "needs_batch")
     unnamed = crew.post("{petrel}/compartments/1/measurements", `{"kg":700,"batch_id":null}`)
@@ -170,7 +197,7 @@ test "crews measure and clean, and the logbook says who did" {
 
 test "a sample still counts after its compartment is measured as empty by mistake" {
   with_server(() => {
-    (petrel, light) = (add_barge(["center"]), add_batch("light", 900))
+    (petrel, light) = (add_barge(small(["center"])), add_batch("light", 900))
     expect measure(petrel, 1, 50_000, light, sulfur_ppm: 20_000).status() == 200
     expect measure(petrel, 1, 0).int_at("compartments.0.sulfur_ppm") == 0
 
@@ -187,7 +214,7 @@ test "a sample still counts after its compartment is measured as empty by mistak
 
 test "a mark on batches that have already met quarantines their compartment" {
   with_server(() => {
-    petrel = add_barge(["center"])
+    petrel = add_barge(small(["center"]))
     (heavy, blend) = (add_batch("heavy", 30_000), add_batch("blend", 4_500))
     _ = measure(petrel, 1, 500, heavy)
     expect measure(petrel, 1, 900, blend).json_at("compartments.0.is_quarantined") == "false"
@@ -198,7 +225,7 @@ test "a mark on batches that have already met quarantines their compartment" {
 
 test "a batch that turns out to have more sulfur raises the compartments that hold it" {
   with_server(() => {
-    petrel = add_barge(["port", "starboard"])
+    petrel = add_barge(small(["port", "starboard"]))
     (light, blend) = (add_batch("light", 900), add_batch("blend", 4_500))
     _ = (measure(petrel, 1, 700, light), measure(petrel, 2, 700, blend))
 
@@ -215,7 +242,7 @@ test "a batch that turns out to have more sulfur raises the compartments that ho
 
 test "a correction reaches every barge, and fuel that goes by another batch" {
   with_server(() => {
-    (petrel, skua) = (add_barge(["center"]), add_barge(["center", "center"], "Skua"))
+    (petrel, skua) = (add_barge(small(["center"])), add_barge(small(["center", "center"]), "Skua"))
     (light, blend) = (add_batch("light", 900), add_batch("blend", 4_500))
     _ = (measure(petrel, 1, 700, light), measure(skua, 2, 700, light), measure(skua, 2, 700, blend))
 
@@ -236,7 +263,7 @@ fn transfer(client: TestClient, barge_path: Str, from: Int, to: Int, kg: Int) ->
 
 test "a transfer keeps the total, and one that's refused changes nothing" {
   with_server(() => {
-    (crew, petrel) = (hire("crew"), add_barge(["center", "port", "starboard"]))
+    (crew, petrel) = (hire("crew"), add_barge(small(["center", "port", "starboard"])))
     (heavy, blend) = (add_batch("heavy", 30_000), add_batch("blend", 4_500))
     _ = (mark(heavy, blend), measure(petrel, 1, 50_000, heavy), measure(petrel, 3, 0, blend))
 
@@ -258,7 +285,7 @@ test "a transfer keeps the total, and one that's refused changes nothing" {
 
 test "of two transfers at once that would mix incompatible batches, one is refused" {
   with_server(() => {
-    petrel = add_barge(["center", "center", "center"])
+    petrel = add_barge(small(["center", "center", "center"]))
     (heavy, blend) = (add_batch("heavy", 30_000), add_batch("blend", 4_500))
     _ = (mark(heavy, blend), measure(petrel, 1, 9_000, heavy), measure(petrel, 2, 9_000, blend))
 
@@ -271,7 +298,7 @@ test "of two transfers at once that would mix incompatible batches, one is refus
 
 test "transfers both ways, a measurement and a correction at once all count" {
   with_server(() => {
-    (petrel, light) = (add_barge(["center", "center", "center"]), add_batch("light", 900))
+    (petrel, light) = (add_barge(small(["center", "center", "center"])), add_batch("light", 900))
     for number in [1, 2] { _ = measure(petrel, number, 9_000, light) }
     statuses = tasks.map_index(4, i => match i {
       0 => transfer(admin(), petrel, 1, 2, 1_000).status()
@@ -291,7 +318,7 @@ test "transfers both ways, a measurement and a correction at once all count" {
 
 test "a retry doesn't transfer twice, even if a reply is lost" {
   with_server(() => {
-    petrel = add_barge(["center", "center"])
+    petrel = add_barge(small(["center", "center"]))
     _ = measure(petrel, 1, 9_000, add_batch("light", 900))
     client = admin().with_header("idempotency-key", "k")
     _ = simulate(only: [:lost_reply], () => transfer(client, petrel, 1, 2, 1_000))
@@ -351,7 +378,7 @@ test "an order's tolerance is 0 unless it's given, and is less than the order" {
 
 test "the outlook says what each leftover would do to a load" {
   with_server(() => {
-    petrel = add_barge(["port", "starboard", "center"])
+    petrel = add_barge(small(["port", "starboard", "center"]))
     (heavy, light) = (add_batch("heavy", 30_000), add_batch("light", 900))
     blend = add_batch("blend", 4_500)
     _ = (mark(light, blend), measure(petrel, 1, 500, heavy), measure(petrel, 2, 500, blend))
@@ -382,10 +409,26 @@ data Harbor { petrel: Text, heavy: Int, light: Int, order: Int }
 
 // The barge has 500 kg of heavy fuel left on each side, and a ship wants 60 t of light fuel.
 fn set_up_harbor() -> Harbor {
-  petrel = add_barge(["port", "starboard"])
+  petrel = add_barge(small(["port", "starboard"]))
   (heavy, light) = (add_batch("heavy", 30_000), add_batch("light", 900))
   for number in [1, 2] { _ = measure(petrel, number, 500, heavy) }
   Harbor { petrel, heavy, light, order: add_order(light, 60_000, 1_500) }
+}
+
+// One compartment has 2 t of heavy fuel, and a ship wants 298 t of light, give or take 300 kg.
+fn set_up_one_tank() -> Harbor {
+  petrel = add_barge(wide(1))
+  (light, heavy) = (add_batch("light", 900), add_batch("heavy", 30_000))
+  _ = measure(petrel, 1, 2_000, heavy)
+  Harbor { petrel, heavy, light, order: add_order(light, 298_000, 1_500, 300) }
+}
+
+// The same, once plan 1 has loaded those 298 t. They're still to be delivered.
+fn load_one_tank() -> Harbor {
+  harbor = set_up_one_tank()
+  _ = ask_plan(harbor.petrel, [harbor.order])
+  expect finish(1, 1).int_at("steps.0.sulfur_ppm") == 1_094
+  harbor
 }
 
 test "a plan has the loads, the deliveries and the steps, and moves no fuel" {
@@ -427,8 +470,10 @@ test "a request for a plan is refused with its reason" {
 test "plans that are asked for at once share neither a barge nor an order" {
   with_server(() => {
     Harbor { petrel, light, order, .. } = set_up_harbor()
-    rival =
-      each((copy petrel, add_order(light, 9_000, 5_000)), (add_barge(["center"], "Skua"), order))
+    rival = each(
+      (copy petrel, add_order(light, 9_000, 5_000)),
+      (add_barge(small(["center"]), "Skua"), order),
+    )
     wishes = [(petrel, order), rival]
     replies = tasks.map_index(2, i => ask_plan(wishes[i].0, [wishes[i].1]))
     expect replies.map(reply => reply.status()).sorted() == [201, 409]
@@ -506,7 +551,7 @@ test "a barge's list of plans calls a stale plan stale" {
 
 test "a plan is stale once another batch would outweigh the one that was ordered" {
   with_server(() => {
-    (petrel, light) = (add_barge(["center", "center"]), add_batch("light", 900))
+    (petrel, light) = (add_barge(small(["center", "center"])), add_batch("light", 900))
     blend = add_batch("blend", 4_000)
     _ = measure(petrel, 2, 90_000, blend)
     id = ask_plan(petrel, [add_order(light, 10_000, 5_000)]).int_at("id")
@@ -528,7 +573,7 @@ test "a plan is stale once another batch would outweigh the one that was ordered
 
 test "a load on top of another batch is delivered only once all of its steps are done" {
   with_server(() => {
-    petrel = add_barge(["port", "starboard"])
+    petrel = add_barge(small(["port", "starboard"]))
     (light, blend) = (add_batch("light", 900), add_batch("blend", 4_000))
     for number in [1, 2] { _ = measure(petrel, number, 40_500, blend) }
     plan = ask_plan(petrel, [add_order(light, 80_000, 5_000)])
@@ -547,7 +592,7 @@ test "a load on top of another batch is delivered only once all of its steps are
 
 test "a load that came short dilutes its leftover less" {
   with_server(() => {
-    petrel = add_barge(["center"])
+    petrel = add_barge(small(["center"]))
     (heavy, light) = (add_batch("heavy", 30_000), add_batch("light", 900))
     _ = measure(petrel, 1, 500, heavy)
     id = ask_plan(petrel, [add_order(light, 30_000, 1_500)]).int_at("id")
@@ -563,7 +608,7 @@ test "a load that came short dilutes its leftover less" {
 
 test "a load that came short doesn't outweigh its leftover" {
   with_server(() => {
-    petrel = add_barge(["center"])
+    petrel = add_barge(small(["center"]))
     (blend, light) = (add_batch("blend", 4_000), add_batch("light", 900))
     _ = measure(petrel, 1, 40_500, blend)
     id = ask_plan(petrel, [add_order(light, 40_000, 5_000)]).int_at("id")
@@ -589,7 +634,7 @@ test "what's missing after a load comes off all of its steps" {
 
 test "a compartment that a delivery empties keeps its trace" {
   with_server(() => {
-    petrel = add_wide_barge(1, unpumpable_kg: 0)
+    petrel = add_barge(wide(1, unpumpable_kg: 0))
     (light, heavy) = (add_batch("light", 900), add_batch("heavy", 30_000))
     _ = (mark(light, heavy), measure(petrel, 1, 10_000, heavy))
     id = ask_plan(petrel, [add_order(heavy, 10_000, 35_000)]).int_at("id")
@@ -646,7 +691,7 @@ test "a trip that's cut short is planned again for what's still owed, from the f
 
 test "canceling a plan leaves its finished orders delivered" {
   with_server(() => {
-    (petrel, light) = (add_barge(["center"]), add_batch("light", 900))
+    (petrel, light) = (add_barge(small(["center"])), add_batch("light", 900))
     (first, second) = (add_order(light, 5_000, 900), add_order(light, 7_000, 900))
     id = ask_plan(petrel, [second, first]).int_at("id")
     _ = (finish(id, 1), finish(id, 2), admin().post("/plans/{id}/cancel", ""))
@@ -672,20 +717,11 @@ test "canceling a plan leaves an order delivered if it's within its tolerance" {
 
 // ## Mistaken readings
 
-// Its compartments are in the center, and hold 400 t each. Returns its path.
-fn add_wide_barge(compartments: Size, unpumpable_kg: Int = 2_000, name: Str = "Petrel") -> Text {
-  body = barge_body(List.filled(compartments, "center"), name)
-    .replace(":100000", ":400000")
-    .replace(":20000", ":1000000")
-    .replace(":500", ":{unpumpable_kg}")
-  "/barges/{admin().post("/barges", body).int_at("id")}"
-}
-
 data Mixed { petrel: Text, light: Int, order: Int }
 
 // Compartment 1 goes by the light batch, though 49 t of its 69 t is another. A ship wants 60 t.
 fn set_up_mixed_cargo(unpumpable_kg: Int = 2_000) -> Mixed {
-  petrel = add_wide_barge(2, unpumpable_kg)
+  petrel = add_barge(wide(2, unpumpable_kg))
   (light, blend) = (add_batch("light", 900), add_batch("blend", 4_000))
   _ = (measure(petrel, 1, 20_000, light), measure(petrel, 2, 51_000, blend))
   for kg in [17_000, 32_000] { expect transfer(admin(), petrel, 2, 1, kg).status() == 200 }
@@ -727,7 +763,7 @@ test "fuel that's found in a compartment that was pumped dry is the last mix tha
 
 test "a surplus after a load is more of the mix, and its sulfur is still counted as the load's" {
   with_server(() => {
-    petrel = add_wide_barge(1, unpumpable_kg: 0)
+    petrel = add_barge(wide(1, unpumpable_kg: 0))
     (blend, light) = (add_batch("blend", 4_000), add_batch("light", 900))
     _ = measure(petrel, 1, 40_000, blend)
     id = ask_plan(petrel, [add_order(light, 40_000, 5_000)]).int_at("id")
@@ -762,7 +798,7 @@ fn load_and_cancel(batch_id: Int, order_kg: Int, metered_kg: Int? = none) {
 
 // Compartment 1 has 50 t of light fuel booked on 2 t of heavy, and 2 has 100 t of the blend.
 fn set_up_short_load() -> Grades {
-  (petrel, grades) = (add_wide_barge(2), add_grades())
+  (petrel, grades) = (add_barge(wide(2)), add_grades())
   _ = (measure(petrel, 1, 2_000, grades.heavy), measure(petrel, 2, 100_000, grades.blend))
   load_and_cancel(grades.light, 50_000)
   grades
@@ -793,7 +829,7 @@ test "after a sample, what's missing comes off the whole mix" {
 
 test "a short load doesn't hide its leftover under a load of another batch" {
   with_server(() => {
-    (petrel, grades) = (add_wide_barge(1), add_grades())
+    (petrel, grades) = (add_barge(wide(1)), add_grades())
     _ = measure(petrel, 1, 2_000, grades.heavy)
     load_and_cancel(grades.light, 50_000)
     load_and_cancel(grades.blend, 200_000, metered_kg: 150_000)
@@ -811,7 +847,7 @@ test "a short load doesn't hide its leftover once a measurement has named anothe
 
 test "a short transfer doesn't hide its leftover, and doesn't lower the sulfur either" {
   with_server(() => {
-    (petrel, grades) = (add_wide_barge(2), add_grades())
+    (petrel, grades) = (add_barge(wide(2)), add_grades())
     if each(true, false) {
       _ = (measure(petrel, 1, 2_000, grades.heavy), measure(petrel, 2, 200_000, grades.light))
       expect transfer(admin(), petrel, 2, 1, 100_000).status() == 200
@@ -861,7 +897,7 @@ fn set_sulfur(batch_id: Int, sulfur_ppm: Int) {
 
 test "lowering a batch's sulfur doesn't make its short load dirtier" {
   with_server(() => {
-    (petrel, batch_id) = (add_wide_barge(1), add_batch("X", 5_000))
+    (petrel, batch_id) = (add_barge(wide(1)), add_batch("X", 5_000))
     _ = ask_plan(petrel, [add_order(batch_id, 298_000, 5_000)], margin_kg: 1_000)
     expect report(1, 1, 301_000).status() == 200
     set_sulfur(batch_id, 4_800)
@@ -875,8 +911,7 @@ test "lowering a batch's sulfur doesn't make its short load dirtier" {
 
 test "a short load doesn't multiply a rise in its leftover's sulfur" {
   with_server(() => {
-    Harbor { petrel, heavy, order, .. } = set_up_one_tank()
-    _ = (ask_plan(petrel, [order]), finish(1, 1))
+    Harbor { petrel, heavy, .. } = load_one_tank()
     match each("rise first", "measure first", "amend", "correct") {
       "rise first" => {
         set_sulfur(heavy, 31_000)
@@ -903,44 +938,32 @@ test "a short load doesn't multiply a rise in its leftover's sulfur" {
 
 // ## Corrections
 
-data Loaded { petrel: Text, plan_id: Int }
-
-// 298 t at 900 ppm has been loaded on 2 t at 30,000, and is still to be delivered.
-fn set_up_loaded_barge() -> Loaded {
-  petrel = add_wide_barge(1)
-  (light, heavy) = (add_batch("light", 900), add_batch("heavy", 30_000))
-  _ = measure(petrel, 1, 2_000, heavy)
-  plan_id = ask_plan(petrel, [add_order(light, 298_000, 1_500)]).int_at("id")
-  expect finish(plan_id, 1).int_at("steps.0.sulfur_ppm") == 1_094
-  Loaded { petrel, plan_id }
-}
-
 fn latest_line(barge_path: Str) -> Int { admin().get("{barge_path}/logbook").int_at("items.0.id") }
 
 test "a dropped digit after loading is corrected, and the trip goes on" {
   with_server(() => {
-    Loaded { petrel, plan_id } = set_up_loaded_barge()
+    petrel = load_one_tank().petrel
     (mistaken_kg, mistaken_ppm) = each((30_000, 2_840), (300, 30_000))
     expect measure(petrel, 1, mistaken_kg).int_at("compartments.0.sulfur_ppm") == mistaken_ppm
-    expect admin().get("/plans/{plan_id}").text_at("status") == "stale"
+    expect admin().get("/plans/1").text_at("status") == "stale"
 
     corrected = measure(petrel, 1, 300_000, corrects: latest_line(petrel))
     expect corrected.status() == 200 and corrected.int_at("total_kg") == 300_000
     expect corrected.int_at("compartments.0.sulfur_ppm") == 1_094
-    expect admin().get("/plans/{plan_id}").text_at("status") == "open"
+    expect admin().get("/plans/1").text_at("status") == "open"
 
     logbook = admin().get("{petrel}/logbook")
     for at, (event, kg) in [("corrected", 300_000), ("measured", mistaken_kg)] {
       expect logbook.text_at("items.{at}.event") == event and logbook.int_at("items.{at}.kg") == kg
     }
 
-    expect finish(plan_id, 2).text_at("status") == "done"
+    expect finish(1, 2).text_at("status") == "done"
   })
 }
 
 test "a correction can be corrected, and a reading that corrects nothing lowers no sulfur" {
   with_server(() => {
-    petrel = set_up_loaded_barge().petrel
+    petrel = load_one_tank().petrel
     _ = measure(petrel, 1, 30_000)
     if each(true, false) {
       expect measure(petrel, 1, 300_000, corrects: latest_line(petrel)).status() == 200
@@ -962,7 +985,7 @@ fn expect_uncorrected(barge_path: Str, number: Int, line: Int, kg: Int, code: St
 
 test "a correction that's refused changes nothing" {
   with_server(() => {
-    petrel = set_up_loaded_barge().petrel
+    petrel = load_one_tank().petrel
     expect_uncorrected(petrel, 1, latest_line(petrel), 300_000, "not_correctable")
 
     _ = measure(petrel, 1, 30_000)
@@ -980,7 +1003,7 @@ test "a correction that's refused changes nothing" {
 
 test "a line is corrected only in its own compartment, and until anything else is done there" {
   with_server(() => {
-    (petrel, skua) = (add_wide_barge(2), add_wide_barge(1, name: "Skua"))
+    (petrel, skua) = (add_barge(wide(2)), add_barge(wide(1), "Skua"))
     light = add_batch("light", 900)
     _ = (measure(skua, 1, 9_000, light), measure(petrel, 2, 9_000, light))
     _ = measure(petrel, 1, 9_000, light)
@@ -1007,7 +1030,7 @@ test "a line is corrected only in its own compartment, and until anything else i
 
 test "a correction undoes a mistaken name and its trace, but not a rise in sulfur since" {
   with_server(() => {
-    petrel = add_wide_barge(1)
+    petrel = add_barge(wide(1))
     (light, heavy) = (add_batch("light", 900), add_batch("heavy", 30_000))
     _ = (mark(light, heavy), measure(petrel, 1, 300_000, light))
     expect measure(petrel, 1, 2_000, heavy).json_at("compartments.0.is_quarantined") == "true"
@@ -1030,7 +1053,7 @@ test "a correction undoes a mistaken name and its trace, but not a rise in sulfu
 
 test "if the mistaken line changed the batch, a correction that finds fuel has to name one" {
   with_server(() => {
-    petrel = add_wide_barge(1)
+    petrel = add_barge(wide(1))
     (light, heavy) = (add_batch("light", 900), add_batch("heavy", 30_000))
     _ = (measure(petrel, 1, 2_000, light), measure(petrel, 1, 30_000, heavy))
     expect_uncorrected(petrel, 1, latest_line(petrel), 300_000, "needs_batch")
@@ -1048,7 +1071,7 @@ test "if the mistaken line changed the batch, a correction that finds fuel has t
 
 test "of two corrections of one line at once, one is refused, and a rise at that time counts" {
   with_server(() => {
-    (petrel, light) = (add_wide_barge(1), add_batch("light", 900))
+    (petrel, light) = (add_barge(wide(1)), add_batch("light", 900))
     _ = (measure(petrel, 1, 300_000, light), measure(petrel, 1, 30_000))
     line = latest_line(petrel)
     statuses = tasks.map_index(3, i => match i {
@@ -1187,7 +1210,7 @@ test "after any mistakes are corrected, the books are as if only the right readi
   seed = each(0..3)
   with_server(() => {
     var twins = Twins { rng: random.new(seed) }
-    for name in ["Careless", "Careful"] { _ = add_wide_barge(2, name: name) }
+    for name in ["Careless", "Careful"] { _ = add_barge(wide(2), name) }
     for ppm in [900, 4_000, 30_000] { _ = add_batch("batch {ppm}", ppm) }
     for _ in 0..40 {
       number = twins.rng.between(1, 2)
@@ -1216,14 +1239,6 @@ fn expect_done(plan: Reply, at: Int, kg: Int, planned_kg: Int, breaches: List<Te
 fn expect_order(id: Int, status: Str, delivered_kg: Int) {
   shown = admin().get("/orders/{id}")
   expect shown.text_at("status") == status and shown.int_at("delivered_kg") == delivered_kg
-}
-
-// One compartment has 2 t of heavy fuel, and a ship wants 298 t of light, give or take 300 kg.
-fn set_up_one_tank() -> Harbor {
-  petrel = add_wide_barge(1)
-  (light, heavy) = (add_batch("light", 900), add_batch("heavy", 30_000))
-  _ = measure(petrel, 1, 2_000, heavy)
-  Harbor { petrel, heavy, light, order: add_order(light, 298_000, 1_500, 300) }
 }
 
 // Expects this report of plan 1 to be refused, and to change nothing.
@@ -1274,7 +1289,7 @@ test "a report gives 1 kg or more, or else no amount" {
 
 test "a step that was pumped as its plan went stale isn't planned again" {
   with_server(() => {
-    (petrel, blend) = (add_wide_barge(2), add_batch("blend", 4_000))
+    (petrel, blend) = (add_barge(wide(2)), add_batch("blend", 4_000))
     for number in [1, 2] { _ = measure(petrel, number, 302_000, blend) }
     order = add_order(blend, 600_000, 5_000)
     plan = ask_plan(petrel, [order])
@@ -1320,7 +1335,7 @@ test "steps that were pumped after a late mark are booked, and say what they bro
 
 // One ship wants the 30 t that's within reach on each side, and another the 10 t in the center.
 fn plan_for_two_ships() {
-  petrel = add_barge(["port", "starboard", "center"])
+  petrel = add_barge(small(["port", "starboard", "center"]))
   (light, blend) = (add_batch("light", 900), add_batch("blend", 4_000))
   for number in [1, 2] { _ = measure(petrel, number, 30_500, light) }
   _ = measure(petrel, 3, 10_500, blend)
@@ -1357,7 +1372,7 @@ test "an order that's left short can go to another barge while its first plan go
     _ = (finish(1, 1), finish(1, 2))
     expect report(1, 3, 9_000).text_at("status") == "open"
     expect_order(1, "open", 59_000)
-    expect ordered_kg(ask_plan(add_barge(["center"], "Skua"), [1])) == 1_000
+    expect ordered_kg(ask_plan(add_barge(small(["center"]), "Skua"), [1])) == 1_000
 
     // However the first plan ends, it leaves that order alone.
     if each(true, false) {
@@ -1431,18 +1446,9 @@ test "with a margin, a trip goes on through small differences, and ends by the o
   })
 }
 
-// It has as many compartments of 400 t on each side, with 2 t unpumpable. Returns its path.
-fn add_paired_barge(pairs: Size, balance_limit_kg: Int) -> Text {
-  body = barge_body(List.filled_by(2 * pairs, at => if at % 2 == 0 { "port" } else { "starboard" }))
-    .replace(":100000", ":400000")
-    .replace(":20000", ":{balance_limit_kg}")
-    .replace(":500}", ":2000}")
-  "/barges/{admin().post("/barges", body).int_at("id")}"
-}
-
 // Plans order 1 from the fuel aboard, with a balance limit of 20 t and a margin of 1 t.
 fn plan_from_sides(port_kg: Int, starboard_kg: Int, order_kg: Int) -> Reply {
-  (petrel, blend) = (add_paired_barge(1, 20_000), add_batch("blend", 4_000))
+  (petrel, blend) = (add_barge(paired(1, 20_000)), add_batch("blend", 4_000))
   _ = (measure(petrel, 1, port_kg, blend), measure(petrel, 2, starboard_kg, blend))
   ask_plan(petrel, [add_order(blend, order_kg, 5_000)], may_load: false, margin_kg: 1_000)
 }
@@ -1509,7 +1515,7 @@ test "a margin keeps steps inside the balance limit, and leaves fuel within reac
 
 test "a margin takes room at the top and at the bottom of a compartment" {
   with_server(() => {
-    (petrel, light) = (add_wide_barge(1), add_batch("light", 900))
+    (petrel, light) = (add_barge(wide(1)), add_batch("light", 900))
     _ = measure(petrel, 1, 2_000, light)
     expect is_refused(
       ask_plan(petrel, [add_order(light, 396_001, 5_000)], margin_kg: 1_000),
@@ -1531,7 +1537,7 @@ test "a barge that starts within its limit but not its margin is planned" {
 test "with a margin, a long trip whose every step is up to 0.1% off is never stale" {
   seed = each(0..4)
   with_server(() => {
-    (petrel, blend) = (add_paired_barge(5, 100_000), add_batch("blend", 4_000))
+    (petrel, blend) = (add_barge(paired(5, 100_000)), add_batch("blend", 4_000))
     orders: List<Int> = [500_000, 700_000, 400_000].map(kg => add_order(blend, kg, 5_000, 1_000))
     var plan = ask_plan(petrel, orders, margin_kg: 5_000)
     var rng = random.new(seed)
@@ -1555,7 +1561,7 @@ test "with a margin, a long trip whose every step is up to 0.1% off is never sta
 
 // Plans 400 t of light fuel on a barge with these amounts of the blend, in pairs of compartments.
 fn plan_beside_cargo(pairs_kg: [Int], margin_kg: Int = 0) -> Reply {
-  (petrel, grades) = (add_paired_barge(pairs_kg.size, 20_000), add_grades())
+  (petrel, grades) = (add_barge(paired(pairs_kg.size, 20_000)), add_grades())
   for at in 0..2 * pairs_kg.size {
     if pairs_kg[at / 2] > 0 { _ = measure(petrel, at + 1, pairs_kg[at / 2], grades.blend) }
   }
@@ -1684,7 +1690,7 @@ test "an amended step has the breaches of its new amount" {
 
 test "an order's remaining steps take up an amendment" {
   with_server(() => {
-    (petrel, blend) = (add_wide_barge(2), add_batch("blend", 4_000))
+    (petrel, blend) = (add_barge(wide(2)), add_batch("blend", 4_000))
     for number in [1, 2] { _ = measure(petrel, number, 302_000, blend) }
     _ = ask_plan(petrel, [add_order(blend, 600_000, 5_000)])
     expect report(1, 1, 30_000).text_at("status") == "stale"
@@ -1772,7 +1778,7 @@ test "a canceled plan's step is amended, and its other steps take up nothing" {
 fn plan_the_rest_elsewhere() {
   plan_the_trip()
   _ = (report(1, 1, 298_600), report(1, 2, 29_770))
-  expect steps_of(ask_plan(add_wide_barge(1, name: "Skua"), [1])) == [(1, 270_230), (2, 268_230)]
+  expect steps_of(ask_plan(add_barge(wide(1), "Skua"), [1])) == [(1, 270_230), (2, 268_230)]
 }
 
 test "if the order has been planned again, its new plan takes up an amendment" {
@@ -1876,7 +1882,7 @@ test "an order that's made up on another plan still goes by both steps' latest a
 
 test "a step can't be amended once a later plan has pumped its compartment" {
   with_server(() => {
-    (petrel, blend) = (add_wide_barge(1), add_batch("blend", 4_000))
+    (petrel, blend) = (add_barge(wide(1)), add_batch("blend", 4_000))
     _ = measure(petrel, 1, 302_000, blend)
     for id in [1, 2] {
       _ = (ask_plan(petrel, [add_order(blend, 1_000, 5_000)]), finish(id, 1))
@@ -2057,7 +2063,7 @@ test "after an amendment, the books are as if the right amount was reported, wha
   for seed in 0..2 {
     with_server(() => {
       var twins = Twins { rng: random.new(seed) }
-      for name in ["Careless", "Careful"] { _ = add_barge(["port", "starboard"], name) }
+      for name in ["Careless", "Careful"] { _ = add_barge(small(["port", "starboard"]), name) }
       for ppm in [900, 4_000, 30_000] { _ = add_batch("batch {ppm}", ppm) }
       for _ in 0..12 { twins.make_a_trip() }
       outcomes.add_all(twins.outcomes)
@@ -2143,7 +2149,7 @@ test "a plan offers no step once anything but its own crew has changed one, and 
     with_server(() => {
       var barges = Fleet { rng: random.new(seed) }
       _ = add_batch("light", 900)
-      for name in ["Petrel", "Skua", "Fulmar"] { _ = add_wide_barge(2, name: name) }
+      for name in ["Petrel", "Skua", "Fulmar"] { _ = add_barge(wide(2), name) }
       for _ in 0..120 {
         barges.act()
         barges.check_plans()
@@ -2188,7 +2194,7 @@ fn add_kg(number: Int, kg: Int) -> Sql {
 
 test "the database refuses a transfer that changes the total" {
   with_server(() => {
-    (petrel, light) = (add_barge(["center", "center"]), add_batch("light", 900))
+    (petrel, light) = (add_barge(small(["center", "center"])), add_batch("light", 900))
     for number in [1, 2] { _ = measure(petrel, number, 9_000, light) }
     expect broken_rule([add_kg(1, -100), add_kg(2, 100)]) is none
     expect broken_rule([add_kg(1, -100), add_kg(2, 101)]) == "barge_adds_up"
@@ -2199,7 +2205,7 @@ test "the database refuses a transfer that changes the total" {
 
 // A plan whose step 1 has loaded 9,500 kg of light fuel, and whose step 2 delivers 9,000 kg.
 fn load_for_one_ship() {
-  (petrel, light) = (add_barge(["center"]), add_batch("light", 900))
+  (petrel, light) = (add_barge(small(["center"])), add_batch("light", 900))
   id = ask_plan(petrel, [add_order(light, 9_000, 1_000)]).int_at("id")
   expect finish(id, 1).status() == 200
 }
@@ -2539,7 +2545,7 @@ fn Shift.check_books(self) {
 
 fn work_shift(seed: Int, has_meters: Bool, has_slips: Bool = false) -> Shift {
   var shift = Shift { rng: random.new(seed), has_meters, has_slips }
-  _ = add_barge(model.sides.map(side => side[..]))
+  _ = add_barge(small(model.sides))
   for batch, ppm in shift.real.sulfur_ppm { _ = add_batch("batch {batch}", ppm) }
   for _ in 0..150 {
     shift.act()
