@@ -36,6 +36,27 @@ fn is_refused(reply: Reply, code: Str) -> Bool {
   reply.status() == 409 and reply.text_at("code") == code
 }
 
+// Expects the call to be refused with `code`, and to change no row.
+fn expect_refused(code: Str, call: fn() -> Reply) {
+  before = all_rows()
+  expect is_refused(call(), code)
+  expect all_rows() == before
+}
+
+fn all_rows() -> List<List<Text?>> {
+  test_db.rows("""
+    select to_jsonb(batch)::text from batch
+    union all select to_jsonb(mark)::text from mark
+    union all select to_jsonb(barge)::text from barge
+    union all select to_jsonb(compartment)::text from compartment
+    union all select to_jsonb(logbook)::text from logbook
+    union all select to_jsonb(ship_order)::text from ship_order
+    union all select to_jsonb(plan)::text from plan
+    union all select to_jsonb(plan_step)::text from plan_step
+    order by 1
+    """)
+}
+
 // ## Accounts
 
 test "only the operator hands out tokens, and a new token ends the last one" {
@@ -268,9 +289,9 @@ test "a transfer keeps the total, and one that's refused changes nothing" {
     _ = (mark(heavy, blend), measure(petrel, 1, 50_000, heavy), measure(petrel, 3, 0, blend))
 
     before = crew.get(petrel).body
-    expect is_refused(transfer(crew, petrel, 1, 3, 1_000), "incompatible")
-    expect is_refused(transfer(crew, petrel, 1, 2, 49_501), "below_reach")
-    expect is_refused(transfer(crew, petrel, 1, 2, 20_001), "out_of_balance")
+    expect_refused("incompatible", () => transfer(crew, petrel, 1, 3, 1_000))
+    expect_refused("below_reach", () => transfer(crew, petrel, 1, 2, 49_501))
+    expect_refused("out_of_balance", () => transfer(crew, petrel, 1, 2, 20_001))
     expect transfer(crew, petrel, 1, 1, 1_000).status() == 400
     expect transfer(crew, petrel, 1, 2, 0).status() == 400
     expect transfer(crew, petrel, 0, 2, 1_000).status() == 404
@@ -975,27 +996,25 @@ test "a correction can be corrected, and a reading that corrects nothing lowers 
   })
 }
 
-// Expects this correction to be refused, and to change neither the barge nor its logbook.
-fn expect_uncorrected(barge_path: Str, number: Int, line: Int, kg: Int, code: Str) {
-  paths = ["{barge_path}", "{barge_path}/logbook"]
-  before = paths.map(path => admin().get(path).body)
-  expect is_refused(measure(barge_path, number, kg, corrects: line), code)
-  expect paths.map(path => admin().get(path).body) == before
-}
-
 test "a correction that's refused changes nothing" {
   with_server(() => {
     petrel = load_one_tank().petrel
-    expect_uncorrected(petrel, 1, latest_line(petrel), 300_000, "not_correctable")
+    expect_refused(
+      "not_correctable",
+      () => measure(petrel, 1, 300_000, corrects: latest_line(petrel)),
+    )
 
     _ = measure(petrel, 1, 30_000)
     mistaken = latest_line(petrel)
     expect measure(petrel, 1, 300_000, corrects: mistaken).status() == 200
     for line in [mistaken, 99, 0, -1, Int.max_value()] {
-      expect_uncorrected(petrel, 1, line, 300_000, "not_correctable")
+      expect_refused("not_correctable", () => measure(petrel, 1, 300_000, corrects: line))
     }
 
-    expect_uncorrected(petrel, 1, latest_line(petrel), 400_001, "over_capacity")
+    expect_refused(
+      "over_capacity",
+      () => measure(petrel, 1, 400_001, corrects: latest_line(petrel)),
+    )
     expect measure(petrel, 1, 300_000, batch_id: 99, corrects: latest_line(petrel)).status() == 404
     expect measure(petrel, 1, 400_000, corrects: latest_line(petrel)).status() == 200
   })
@@ -1008,8 +1027,8 @@ test "a line is corrected only in its own compartment, and until anything else i
     _ = (measure(skua, 1, 9_000, light), measure(petrel, 2, 9_000, light))
     _ = measure(petrel, 1, 9_000, light)
     line = latest_line(petrel)
-    expect_uncorrected(petrel, 2, line, 8_000, "not_correctable")
-    expect_uncorrected(skua, 1, line, 8_000, "not_correctable")
+    expect_refused("not_correctable", () => measure(petrel, 2, 8_000, corrects: line))
+    expect_refused("not_correctable", () => measure(skua, 1, 8_000, corrects: line))
 
     _ = match each("clean", "pump out", "pump in", "deliver") {
       "clean" => admin().post("{petrel}/compartments/1/cleanings", "")
@@ -1023,7 +1042,7 @@ test "a line is corrected only in its own compartment, and until anything else i
     }
 
     for id in line..=latest_line(petrel) {
-      expect_uncorrected(petrel, 1, id, 8_000, "not_correctable")
+      expect_refused("not_correctable", () => measure(petrel, 1, 8_000, corrects: id))
     }
   })
 }
@@ -1042,7 +1061,7 @@ test "a correction undoes a mistaken name and its trace, but not a rise in sulfu
     }
 
     expect admin().put("/batches/{light}/sulfur", `{"sulfur_ppm":1000}`).status() == 200
-    expect_uncorrected(petrel, 1, latest_line(petrel), 300_000, "needs_batch")
+    expect_refused("needs_batch", () => measure(petrel, 1, 300_000, corrects: latest_line(petrel)))
     shown = measure(petrel, 1, 300_000, light, corrects: latest_line(petrel))
     expect shown.int_at("compartments.0.batch_id") == light
     expect shown.json_at("compartments.0.traces") == "[{light}]"
@@ -1056,14 +1075,14 @@ test "if the mistaken line changed the batch, a correction that finds fuel has t
     petrel = add_barge(wide(1))
     (light, heavy) = (add_batch("light", 900), add_batch("heavy", 30_000))
     _ = (measure(petrel, 1, 2_000, light), measure(petrel, 1, 30_000, heavy))
-    expect_uncorrected(petrel, 1, latest_line(petrel), 300_000, "needs_batch")
+    expect_refused("needs_batch", () => measure(petrel, 1, 300_000, corrects: latest_line(petrel)))
 
     shown = measure(petrel, 1, 300_000, heavy, corrects: latest_line(petrel))
     expect shown.int_at("compartments.0.batch_id") == heavy
     expect shown.int_at("compartments.0.sulfur_ppm") == 30_000
     expect shown.json_at("compartments.0.traces") == "[{light},{heavy}]"
 
-    expect_uncorrected(petrel, 1, latest_line(petrel), 1, "needs_batch")
+    expect_refused("needs_batch", () => measure(petrel, 1, 1, corrects: latest_line(petrel)))
     expect measure(petrel, 1, 0, corrects: latest_line(petrel)).int_at("compartments.0.batch_id")
       == light
   })
@@ -1098,7 +1117,7 @@ const measured_before: Sql = """
 test "an older build's measurement can't be corrected, and its mix is kept" {
   steps = database.Migrations.steps[..19]
   test_db.run(main, steps, inserts: [measured_before], () => {
-    expect_uncorrected(only_barge, 1, 1, 60_000, "not_correctable")
+    expect_refused("not_correctable", () => measure(only_barge, 1, 60_000, corrects: 1))
     expect measure(only_barge, 1, 1).status() == 200
     expect measure(only_barge, 1, 138_000, corrects: 2).status() == 200
     expect test_db.rows("select foreign_kg from compartment") == [[some("98000")]]
@@ -1241,19 +1260,11 @@ fn expect_order(id: Int, status: Str, delivered_kg: Int) {
   expect shown.text_at("status") == status and shown.int_at("delivered_kg") == delivered_kg
 }
 
-// Expects this report of plan 1 to be refused, and to change nothing.
-fn expect_unbooked(number: Int, kg: Int, code: Str) {
-  paths = ["/barges/1", "/barges/1/logbook", "/orders", "/plans/1"]
-  before = paths.map(path => admin().get(path).body)
-  expect is_refused(report(1, number, kg), code)
-  expect paths.map(path => admin().get(path).body) == before
-}
-
 test "a reading is booked even on a stale plan, unless it can't have happened" {
   with_server(() => {
     Harbor { petrel, order, .. } = set_up_one_tank()
     expect ask_plan(petrel, [order]).int_at("loads.0.kg") == 298_000
-    for kg in [398_001, Int.max_value()] { expect_unbooked(1, kg, "over_capacity") }
+    for kg in [398_001, Int.max_value()] { expect_refused("over_capacity", () => report(1, 1, kg)) }
 
     loaded = report(1, 1, 297_900)
     expect loaded.text_at("status") == "stale" and loaded.text_at("hazard") == "below_reach"
@@ -1262,7 +1273,7 @@ test "a reading is booked even on a stale plan, unless it can't have happened" {
     expect admin().get("{petrel}/logbook").int_at("items.0.kg") == 299_900
 
     expect is_refused(finish(1, 2), "plan_stale")
-    for kg in [299_901, Int.max_value()] { expect_unbooked(2, kg, "not_aboard") }
+    for kg in [299_901, Int.max_value()] { expect_refused("not_aboard", () => report(1, 2, kg)) }
     expect_done(report(1, 2, 298_000), 1, 298_000, 298_000, ["below_reach"])
     expect admin().get(petrel).int_at("compartments.0.kg") == 1_900
     expect_order(order, "delivered", 298_000)
@@ -1300,10 +1311,10 @@ test "a step that was pumped as its plan went stale isn't planned again" {
     expect reported.text_at("status") == "stale"
     expect_done(reported, 0, 300_000, 300_000, [])
     expect_order(order, "planned", 300_000)
-    expect_unbooked(1, 300_000, "not_next_step")
+    expect_refused("not_next_step", () => report(1, 1, 300_000))
 
     _ = admin().post("/plans/1/cancel", "")
-    expect_unbooked(2, 300_000, "plan_not_open")
+    expect_refused("plan_not_open", () => report(1, 2, 300_000))
     expect ordered_kg(ask_plan(petrel, [order])) == 300_000
   })
 }
@@ -1361,7 +1372,7 @@ test "an excess drops an order's last step, and the other steps keep their numbe
 
     expect_done(report(1, 2, 29_900), 1, 29_900, 29_800, [])
     expect_order(1, "delivered", 60_100)
-    expect_unbooked(3, 10_000, "not_next_step")
+    expect_refused("not_next_step", () => report(1, 3, 10_000))
     expect finish(1, 4).text_at("status") == "done"
   })
 }
@@ -1600,25 +1611,6 @@ fn amend(plan_id: Int, number: Int, kg: Int) -> Reply {
   admin().put("/plans/{plan_id}/steps/{number}/kg", json.object().put("kg", kg).finish())
 }
 
-fn all_rows() -> List<List<Text?>> {
-  test_db.rows("""
-    select to_jsonb(barge)::text from barge
-    union all select to_jsonb(compartment)::text from compartment
-    union all select to_jsonb(logbook)::text from logbook
-    union all select to_jsonb(ship_order)::text from ship_order
-    union all select to_jsonb(plan)::text from plan
-    union all select to_jsonb(plan_step)::text from plan_step
-    order by 1
-    """)
-}
-
-// Expects this amendment to be refused, and to change nothing.
-fn expect_unamended(plan_id: Int, number: Int, kg: Int, code: Str) {
-  before = all_rows()
-  expect is_refused(amend(plan_id, number, kg), code)
-  expect all_rows() == before
-}
-
 // Plan 1 loads 299 t of light fuel on 2 t of heavy, and delivers 298 t for order 1.
 fn plan_the_trip() {
   petrel = set_up_one_tank().petrel
@@ -1636,7 +1628,7 @@ test "a mistyped load is amended, sulfur and all, and its plan is open again" {
     plan_the_trip()
     expect report(1, 1, 29_860).text_at("status") == "stale"
     expect_aboard(31_860, 2_727)
-    for kg in [398_001, Int.max_value()] { expect_unamended(1, 1, kg, "over_capacity") }
+    for kg in [398_001, Int.max_value()] { expect_refused("over_capacity", () => amend(1, 1, kg)) }
     for body in [`{"kg":0}`, `{"kg":-1}`, `{"kg":null}`, `{"kg":1,"kgs":1}`, "\{}", ""] {
       expect admin().put("/plans/1/steps/1/kg", body).status() == 400
     }
@@ -1651,7 +1643,10 @@ test "a mistyped load is amended, sulfur and all, and its plan is open again" {
       expect logbook.text_at("items.{at}.event") == event and logbook.int_at("items.{at}.kg") == kg
     }
 
-    expect_uncorrected(only_barge, 1, latest_line(only_barge), 300_000, "not_correctable")
+    expect_refused(
+      "not_correctable",
+      () => measure(only_barge, 1, 300_000, corrects: latest_line(only_barge)),
+    )
   })
 }
 
@@ -1679,7 +1674,7 @@ test "an amended step has the breaches of its new amount" {
     plan_the_trip()
     _ = report(1, 1, 298_600)
     expect_done(report(1, 2, 299_700), 1, 299_700, 298_000, ["below_reach", "wrong_amount"])
-    for kg in [300_601, Int.max_value()] { expect_unamended(1, 2, kg, "not_aboard") }
+    for kg in [300_601, Int.max_value()] { expect_refused("not_aboard", () => amend(1, 2, kg)) }
 
     expect_done(amend(1, 2, 300_600), 1, 300_600, 298_000, ["below_reach", "wrong_amount"])
     expect_aboard(0, 0)
@@ -1720,9 +1715,12 @@ test "steps that a mistyped reading dropped stay dropped" {
 test "crews amend a step from its report until the next step or the compartment's next line" {
   with_server(() => {
     plan_the_trip()
-    expect_unamended(1, 1, 298_600, "not_correctable")
+    expect_refused("not_correctable", () => amend(1, 1, 298_600))
     _ = finish(1, 1)
-    for number in [0, 2, 3] { expect_unamended(1, number, 298_600, "not_correctable") }
+    for number in [0, 2, 3] {
+      expect_refused("not_correctable", () => amend(1, number, 298_600))
+    }
+
     expect amend(2, 1, 298_600).status() == 404
 
     (path, body) = ("/plans/1/steps/1/kg", `{"kg":298600}`)
@@ -1731,9 +1729,9 @@ test "crews amend a step from its report until the next step or the compartment'
     expect_aboard(300_600, 1_094)
 
     _ = finish(1, 2)
-    expect_unamended(1, 1, 298_600, "not_correctable")
+    expect_refused("not_correctable", () => amend(1, 1, 298_600))
     _ = measure(only_barge, 1, 2_600)
-    expect_unamended(1, 2, 298_000, "not_correctable")
+    expect_refused("not_correctable", () => amend(1, 2, 298_000))
   })
 }
 
@@ -1741,7 +1739,7 @@ test "a step can't be amended once its plan has gone on in another compartment" 
   with_server(() => {
     plan_for_two_ships()
     _ = (finish(1, 1), finish(1, 2))
-    expect_unamended(1, 1, 19_000, "not_correctable")
+    expect_refused("not_correctable", () => amend(1, 1, 19_000))
     expect amend(1, 2, 29_000).status() == 200
   })
 }
@@ -1888,7 +1886,7 @@ test "a step can't be amended once a later plan has pumped its compartment" {
       _ = (ask_plan(petrel, [add_order(blend, 1_000, 5_000)]), finish(id, 1))
     }
 
-    expect_unamended(1, 1, 900, "not_correctable")
+    expect_refused("not_correctable", () => amend(1, 1, 900))
     expect amend(2, 1, 900).status() == 200
   })
 }
@@ -1922,7 +1920,7 @@ const reported_before: Sql = """
 
 test "a step that an older build booked can't be amended, but its plan's next step can" {
   test_db.run(main, database.Migrations.steps[..26], inserts: [reported_before], () => {
-    expect_unamended(1, 1, 4_100, "not_correctable")
+    expect_refused("not_correctable", () => amend(1, 1, 4_100))
     expect finish(1, 2).status() == 200
     expect_done(amend(1, 2, 4_900), 1, 4_900, 5_000, [])
     expect_order(1, "open", 8_900)
@@ -2024,7 +2022,7 @@ fn Twins.mistype_and_amend(edit self, id: Int, step: Step) -> Bool {
 
   if expected.status() != 200 {
     @outcomes.add(expected.text_at("code"))
-    expect_unamended(id, step.number, kg, expected.text_at("code"))
+    expect_refused(expected.text_at("code"), () => amend(id, step.number, kg))
     return false
   }
 
