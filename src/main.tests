@@ -20,6 +20,19 @@ with Keys, KeyChecks =
 
 fn with_server(scene: fn()) { test_db.run(main, database.Migrations.steps, scene) }
 
+// The builds that the scenes upgrade from. Each is named for the first migration that it lacked.
+table OlderBuild              | migrations: Size {
+  before_record_foreign_fuel  | 10
+  before_record_foreign_share | 19
+  before_record_reported_step | 26
+  before_record_intakes       | 30
+}
+
+// Starts the server on a database in which `build` left these rows.
+fn with_upgrade(build: OlderBuild, rows: Sql, scene: fn()) {
+  test_db.run(main, database.Migrations.steps[..build.migrations], inserts: [rows], scene)
+}
+
 fn with_token(name: Str, token: Str) -> TestClient {
   as_user(name).with_header("authorization", "Bearer {token}")
 }
@@ -81,9 +94,28 @@ test "terminal staff enter a batch once" {
   })
 }
 
-fn add_batch(name: Str, sulfur_ppm: Int) -> Int {
-  body = json.object().put("name", name).put("sulfur_ppm", sulfur_ppm).finish()
+table Grade | sulfur_ppm: Int {
+  light     | 900
+  blend     | 4_000
+  heavy     | 30_000
+}
+
+// Returns the batch's id.
+fn add_batch(grade: Grade) -> Int {
+  body = json.object().put("name", grade.name).put("sulfur_ppm", grade.sulfur_ppm).finish()
   admin().post("/batches", body).int_at("id")
+}
+
+data Grades { light: Int, blend: Int, heavy: Int }
+
+fn add_grades() -> Grades {
+  Grades { light: add_batch(:light), blend: add_batch(:blend), heavy: add_batch(:heavy) }
+}
+
+// This and `mark` return the reply's status.
+fn set_sulfur(batch_id: Int, sulfur_ppm: Int) -> Int {
+  body = json.object().put("sulfur_ppm", sulfur_ppm).finish()
+  admin().put("/batches/{batch_id}/sulfur", body).status()
 }
 
 fn mark(id: Int, other: Int) -> Int {
@@ -92,7 +124,7 @@ fn mark(id: Int, other: Int) -> Int {
 
 test "a mark goes both ways, until it's taken back" {
   with_server(() => {
-    (heavy, blend) = (add_batch("heavy", 30_000), add_batch("blend", 4_500))
+    (heavy, blend) = (add_batch(:heavy), add_batch(:blend))
     expect admin().get("/batches").int_at("items.size") == 2
     expect mark(blend, heavy) == 204 and mark(heavy, blend) == 204
     expect mark(heavy, heavy) == 400 and mark(heavy, 99) == 404
@@ -191,7 +223,7 @@ fn measure(
 test "crews measure and clean, and the logbook says who did" {
   with_server(() => {
     (crew, petrel) = (hire("crew"), add_barge(small(["port", "starboard"])))
-    heavy = add_batch("heavy", 30_000)
+    heavy = add_batch(:heavy)
     expect is_refused(measure(petrel, 1, 700), "needs_batch")
     unnamed = crew.post("{petrel}/compartments/1/measurements", `{"kg":700,"batch_id":null}`)
     expect is_refused(unnamed, "needs_batch")
@@ -218,7 +250,7 @@ test "crews measure and clean, and the logbook says who did" {
 
 test "a sample still counts after its compartment is measured as empty by mistake" {
   with_server(() => {
-    (petrel, light) = (add_barge(small(["center"])), add_batch("light", 900))
+    (petrel, light) = (add_barge(small(["center"])), add_batch(:light))
     expect measure(petrel, 1, 50_000, light, sulfur_ppm: 20_000).status() == 200
     expect measure(petrel, 1, 0).int_at("compartments.0.sulfur_ppm") == 0
 
@@ -226,7 +258,8 @@ test "a sample still counts after its compartment is measured as empty by mistak
     expect is_refused(ask_plan(petrel, [add_order(light, 20_000, 1_000)]), "no_compartment")
 
     // A correction reaches it while it's empty, and only a cleaning forgets it.
-    _ = (measure(petrel, 1, 0), admin().put("/batches/{light}/sulfur", `{"sulfur_ppm":1000}`))
+    _ = measure(petrel, 1, 0)
+    expect set_sulfur(light, 1_000) == 200
     expect measure(petrel, 1, 50_000).int_at("compartments.0.sulfur_ppm") == 20_100
     _ = admin().post("{petrel}/compartments/1/cleanings", "")
     expect measure(petrel, 1, 50_000, light).int_at("compartments.0.sulfur_ppm") == 1_000
@@ -236,7 +269,7 @@ test "a sample still counts after its compartment is measured as empty by mistak
 test "a mark on batches that have already met quarantines their compartment" {
   with_server(() => {
     petrel = add_barge(small(["center"]))
-    (heavy, blend) = (add_batch("heavy", 30_000), add_batch("blend", 4_500))
+    (heavy, blend) = (add_batch(:heavy), add_batch(:blend))
     _ = measure(petrel, 1, 500, heavy)
     expect measure(petrel, 1, 900, blend).json_at("compartments.0.is_quarantined") == "false"
     expect mark(heavy, blend) == 204
@@ -247,16 +280,15 @@ test "a mark on batches that have already met quarantines their compartment" {
 test "a batch that turns out to have more sulfur raises the compartments that hold it" {
   with_server(() => {
     petrel = add_barge(small(["port", "starboard"]))
-    (light, blend) = (add_batch("light", 900), add_batch("blend", 4_500))
+    (light, blend) = (add_batch(:light), add_batch(:blend))
     _ = (measure(petrel, 1, 700, light), measure(petrel, 2, 700, blend))
 
     for sulfur_ppm in [1_200, 1_000] {
-      body = json.object().put("sulfur_ppm", sulfur_ppm).finish()
-      expect admin().put("/batches/{light}/sulfur", body).status() == 200
+      expect set_sulfur(light, sulfur_ppm) == 200
       expect admin().get("/batches/{light}").int_at("sulfur_ppm") == sulfur_ppm
       shown = admin().get(petrel)
       expect shown.int_at("compartments.0.sulfur_ppm") == 1_200
-      expect shown.int_at("compartments.1.sulfur_ppm") == 4_500
+      expect shown.int_at("compartments.1.sulfur_ppm") == 4_000
     }
   })
 }
@@ -264,13 +296,13 @@ test "a batch that turns out to have more sulfur raises the compartments that ho
 test "a correction reaches every barge, and fuel that goes by another batch" {
   with_server(() => {
     (petrel, skua) = (add_barge(small(["center"])), add_barge(small(["center", "center"]), "Skua"))
-    (light, blend) = (add_batch("light", 900), add_batch("blend", 4_500))
+    (light, blend) = (add_batch(:light), add_batch(:blend))
     _ = (measure(petrel, 1, 700, light), measure(skua, 2, 700, light), measure(skua, 2, 700, blend))
 
-    expect admin().put("/batches/{light}/sulfur", `{"sulfur_ppm":1000}`).status() == 200
+    expect set_sulfur(light, 1_000) == 200
     expect admin().get(petrel).int_at("compartments.0.sulfur_ppm") == 1_000
-    expect admin().get(skua).int_at("compartments.1.sulfur_ppm") == 4_600
-    expect admin().put("/batches/{light}/sulfur", `{"sulfur_ppm":1000000}`).status() == 200
+    expect admin().get(skua).int_at("compartments.1.sulfur_ppm") == 4_100
+    expect set_sulfur(light, 1_000_000) == 200
     expect admin().get(skua).int_at("compartments.1.sulfur_ppm") == 1_000_000
   })
 }
@@ -285,7 +317,7 @@ fn transfer(client: TestClient, barge_path: Str, from: Int, to: Int, kg: Int) ->
 test "a transfer keeps the total, and one that's refused changes nothing" {
   with_server(() => {
     (crew, petrel) = (hire("crew"), add_barge(small(["center", "port", "starboard"])))
-    (heavy, blend) = (add_batch("heavy", 30_000), add_batch("blend", 4_500))
+    (heavy, blend) = (add_batch(:heavy), add_batch(:blend))
     _ = (mark(heavy, blend), measure(petrel, 1, 50_000, heavy), measure(petrel, 3, 0, blend))
 
     before = crew.get(petrel).body
@@ -307,7 +339,7 @@ test "a transfer keeps the total, and one that's refused changes nothing" {
 test "of two transfers at once that would mix incompatible batches, one is refused" {
   with_server(() => {
     petrel = add_barge(small(["center", "center", "center"]))
-    (heavy, blend) = (add_batch("heavy", 30_000), add_batch("blend", 4_500))
+    (heavy, blend) = (add_batch(:heavy), add_batch(:blend))
     _ = (mark(heavy, blend), measure(petrel, 1, 9_000, heavy), measure(petrel, 2, 9_000, blend))
 
     statuses = tasks.map_index(2, i => transfer(admin(), petrel, i + 1, 3, 4_000).status())
@@ -319,13 +351,13 @@ test "of two transfers at once that would mix incompatible batches, one is refus
 
 test "transfers both ways, a measurement and a correction at once all count" {
   with_server(() => {
-    (petrel, light) = (add_barge(small(["center", "center", "center"])), add_batch("light", 900))
+    (petrel, light) = (add_barge(small(["center", "center", "center"])), add_batch(:light))
     for number in [1, 2] { _ = measure(petrel, number, 9_000, light) }
     statuses = tasks.map_index(4, i => match i {
       0 => transfer(admin(), petrel, 1, 2, 1_000).status()
       1 => transfer(admin(), petrel, 2, 1, 300).status()
       2 => measure(petrel, 3, 700, light).status()
-      else => admin().put("/batches/{light}/sulfur", `{"sulfur_ppm":1000}`).status()
+      else => set_sulfur(light, 1_000)
     })
 
     expect statuses == [200, 200, 200, 200]
@@ -340,7 +372,7 @@ test "transfers both ways, a measurement and a correction at once all count" {
 test "a retry doesn't transfer twice, even if a reply is lost" {
   with_server(() => {
     petrel = add_barge(small(["center", "center"]))
-    _ = measure(petrel, 1, 9_000, add_batch("light", 900))
+    _ = measure(petrel, 1, 9_000, add_batch(:light))
     client = admin().with_header("idempotency-key", "k")
     _ = simulate(only: [:lost_reply], () => transfer(client, petrel, 1, 2, 1_000))
     expect transfer(client, petrel, 1, 2, 1_000).status() == 200
@@ -367,7 +399,7 @@ fn add_order(batch_id: Int, kg: Int, max_sulfur_ppm: Int, tolerance_kg: Int = 0)
 
 test "schedulers enter orders, and cancel the open ones" {
   with_server(() => {
-    (scheduler, light) = (hire("scheduler"), add_batch("light", 900))
+    (scheduler, light) = (hire("scheduler"), add_batch(:light))
     expect hire("crew").post("/orders", order_body(light, 40_000, 1_000)).status() == 403
     expect scheduler.post("/orders", order_body(99, 40_000, 1_000)).status() == 404
     expect scheduler.post("/orders", order_body(light, 0, 1_000)).status() == 400
@@ -385,7 +417,7 @@ test "schedulers enter orders, and cancel the open ones" {
 
 test "an order's tolerance is 0 unless it's given, and is less than the order" {
   with_server(() => {
-    light = add_batch("light", 900)
+    light = add_batch(:light)
     plain = `{"ship":"MV Tern","batch_id":1,"kg":500,"max_sulfur_ppm":1000}`
     expect admin().post("/orders", plain).int_at("tolerance_kg") == 0
     expect admin().get("/orders/{add_order(light, 500, 1_000, 499)}").int_at("tolerance_kg") == 499
@@ -400,8 +432,8 @@ test "an order's tolerance is 0 unless it's given, and is less than the order" {
 test "the outlook says what each leftover would do to a load" {
   with_server(() => {
     petrel = add_barge(small(["port", "starboard", "center"]))
-    (heavy, light) = (add_batch("heavy", 30_000), add_batch("light", 900))
-    blend = add_batch("blend", 4_500)
+    (heavy, light) = (add_batch(:heavy), add_batch(:light))
+    blend = add_batch(:blend)
     _ = (mark(light, blend), measure(petrel, 1, 500, heavy), measure(petrel, 2, 500, blend))
 
     shown = admin().get("{petrel}/outlook?batch_id={light}&max_sulfur_ppm=2355")
@@ -431,7 +463,7 @@ data Harbor { petrel: Text, heavy: Int, light: Int, order: Int }
 // The barge has 500 kg of heavy fuel left on each side, and a ship wants 60 t of light fuel.
 fn set_up_harbor() -> Harbor {
   petrel = add_barge(small(["port", "starboard"]))
-  (heavy, light) = (add_batch("heavy", 30_000), add_batch("light", 900))
+  (heavy, light) = (add_batch(:heavy), add_batch(:light))
   for number in [1, 2] { _ = measure(petrel, number, 500, heavy) }
   Harbor { petrel, heavy, light, order: add_order(light, 60_000, 1_500) }
 }
@@ -439,7 +471,7 @@ fn set_up_harbor() -> Harbor {
 // One compartment has 2 t of heavy fuel, and a ship wants 298 t of light, give or take 300 kg.
 fn set_up_one_tank() -> Harbor {
   petrel = add_barge(wide(1))
-  (light, heavy) = (add_batch("light", 900), add_batch("heavy", 30_000))
+  (light, heavy) = (add_batch(:light), add_batch(:heavy))
   _ = measure(petrel, 1, 2_000, heavy)
   Harbor { petrel, heavy, light, order: add_order(light, 298_000, 1_500, 300) }
 }
@@ -544,7 +576,7 @@ test "a plan that would now break a rule promises nothing, and can't be followed
     hazard = each("incompatible", "over_sulfur_limit", "below_reach", "out_of_balance")
     match hazard {
       "incompatible" => _ = mark(heavy, light)
-      "over_sulfur_limit" => _ = admin().put("/batches/{light}/sulfur", `{"sulfur_ppm":1100}`)
+      "over_sulfur_limit" => expect set_sulfur(light, 1_100) == 200
       "below_reach" => for number in [1, 2] { _ = measure(petrel, number, 499) }
       else => _ = admin().put("{petrel}/balance-limit", `{"balance_limit_kg":19999}`)
     }
@@ -572,8 +604,8 @@ test "a barge's list of plans calls a stale plan stale" {
 
 test "a plan is stale once another batch would outweigh the one that was ordered" {
   with_server(() => {
-    (petrel, light) = (add_barge(small(["center", "center"])), add_batch("light", 900))
-    blend = add_batch("blend", 4_000)
+    (petrel, light) = (add_barge(small(["center", "center"])), add_batch(:light))
+    blend = add_batch(:blend)
     _ = measure(petrel, 2, 90_000, blend)
     id = ask_plan(petrel, [add_order(light, 10_000, 5_000)]).int_at("id")
 
@@ -595,7 +627,7 @@ test "a plan is stale once another batch would outweigh the one that was ordered
 test "a load on top of another batch is delivered only once all of its steps are done" {
   with_server(() => {
     petrel = add_barge(small(["port", "starboard"]))
-    (light, blend) = (add_batch("light", 900), add_batch("blend", 4_000))
+    (light, blend) = (add_batch(:light), add_batch(:blend))
     for number in [1, 2] { _ = measure(petrel, number, 40_500, blend) }
     plan = ask_plan(petrel, [add_order(light, 80_000, 5_000)])
     id = plan.int_at("id")
@@ -614,7 +646,7 @@ test "a load on top of another batch is delivered only once all of its steps are
 test "a load that came short dilutes its leftover less" {
   with_server(() => {
     petrel = add_barge(small(["center"]))
-    (heavy, light) = (add_batch("heavy", 30_000), add_batch("light", 900))
+    (heavy, light) = (add_batch(:heavy), add_batch(:light))
     _ = measure(petrel, 1, 500, heavy)
     id = ask_plan(petrel, [add_order(light, 30_000, 1_500)]).int_at("id")
     expect finish(id, 1).int_at("steps.0.sulfur_ppm") == 1_378
@@ -630,7 +662,7 @@ test "a load that came short dilutes its leftover less" {
 test "a load that came short doesn't outweigh its leftover" {
   with_server(() => {
     petrel = add_barge(small(["center"]))
-    (blend, light) = (add_batch("blend", 4_000), add_batch("light", 900))
+    (blend, light) = (add_batch(:blend), add_batch(:light))
     _ = measure(petrel, 1, 40_500, blend)
     id = ask_plan(petrel, [add_order(light, 40_000, 5_000)]).int_at("id")
     expect finish(id, 1).status() == 200
@@ -656,7 +688,7 @@ test "what's missing after a load comes off all of its steps" {
 test "a compartment that a delivery empties keeps its trace" {
   with_server(() => {
     petrel = add_barge(wide(1, unpumpable_kg: 0))
-    (light, heavy) = (add_batch("light", 900), add_batch("heavy", 30_000))
+    (light, heavy) = (add_batch(:light), add_batch(:heavy))
     _ = (mark(light, heavy), measure(petrel, 1, 10_000, heavy))
     id = ask_plan(petrel, [add_order(heavy, 10_000, 35_000)]).int_at("id")
     expect finish(id, 1).text_at("status") == "done"
@@ -712,7 +744,7 @@ test "a trip that's cut short is planned again for what's still owed, from the f
 
 test "canceling a plan leaves its finished orders delivered" {
   with_server(() => {
-    (petrel, light) = (add_barge(small(["center"])), add_batch("light", 900))
+    (petrel, light) = (add_barge(small(["center"])), add_batch(:light))
     (first, second) = (add_order(light, 5_000, 900), add_order(light, 7_000, 900))
     id = ask_plan(petrel, [second, first]).int_at("id")
     _ = (finish(id, 1), finish(id, 2), admin().post("/plans/{id}/cancel", ""))
@@ -743,7 +775,7 @@ data Mixed { petrel: Text, light: Int, order: Int }
 // Compartment 1 goes by the light batch, though 49 t of its 69 t is another. A ship wants 60 t.
 fn set_up_mixed_cargo(unpumpable_kg: Int = 2_000) -> Mixed {
   petrel = add_barge(wide(2, unpumpable_kg))
-  (light, blend) = (add_batch("light", 900), add_batch("blend", 4_000))
+  (light, blend) = (add_batch(:light), add_batch(:blend))
   _ = (measure(petrel, 1, 20_000, light), measure(petrel, 2, 51_000, blend))
   for kg in [17_000, 32_000] { expect transfer(admin(), petrel, 2, 1, kg).status() == 200 }
   expect admin().get(petrel).int_at("compartments.0.batch_id") == light
@@ -785,7 +817,7 @@ test "fuel that's found in a compartment that was pumped dry is the last mix tha
 test "a surplus after a load is more of the mix, and its sulfur is still counted as the load's" {
   with_server(() => {
     petrel = add_barge(wide(1, unpumpable_kg: 0))
-    (blend, light) = (add_batch("blend", 4_000), add_batch("light", 900))
+    (blend, light) = (add_batch(:blend), add_batch(:light))
     _ = measure(petrel, 1, 40_000, blend)
     id = ask_plan(petrel, [add_order(light, 40_000, 5_000)]).int_at("id")
     expect finish(id, 1).int_at("steps.0.sulfur_ppm") == 2_450
@@ -798,16 +830,6 @@ test "a surplus after a load is more of the mix, and its sulfur is still counted
 }
 
 // ## Loads and transfers that came short
-
-data Grades { light: Int, blend: Int, heavy: Int }
-
-fn add_grades() -> Grades {
-  Grades {
-    light: add_batch("light", 900),
-    blend: add_batch("blend", 4_000),
-    heavy: add_batch("heavy", 30_000),
-  }
-}
 
 // Plans an order on the only barge, reports its load into compartment 1, and cancels the plan.
 fn load_and_cancel(batch_id: Int, order_kg: Int, metered_kg: Int? = none) {
@@ -902,7 +924,7 @@ const loaded_before: Sql = """
   """
 
 test "a load that an older build booked can still turn out short, or be corrected or amended" {
-  test_db.run(main, database.Migrations.steps[..30], inserts: [loaded_before], () => {
+  with_upgrade(:before_record_intakes, loaded_before, () => {
     expect measure(only_barge, 2, 7_000, corrects: 1).status() == 200
       and amend(1, 1, 1_000).status() == 200
     for at in 0..3 {
@@ -911,21 +933,17 @@ test "a load that an older build booked can still turn out short, or be correcte
   })
 }
 
-fn set_sulfur(batch_id: Int, sulfur_ppm: Int) {
-  body = json.object().put("sulfur_ppm", sulfur_ppm).finish()
-  expect admin().put("/batches/{batch_id}/sulfur", body).status() == 200
-}
-
 test "lowering a batch's sulfur doesn't make its short load dirtier" {
   with_server(() => {
-    (petrel, batch_id) = (add_barge(wide(1)), add_batch("X", 5_000))
+    (petrel, batch_id) = (add_barge(wide(1)), add_batch(:blend))
+    expect set_sulfur(batch_id, 5_000) == 200
     _ = ask_plan(petrel, [add_order(batch_id, 298_000, 5_000)], margin_kg: 1_000)
     expect report(1, 1, 301_000).status() == 200
-    set_sulfur(batch_id, 4_800)
+    expect set_sulfur(batch_id, 4_800) == 200
     expect measured_ppm(300_500) == 5_000
     expect admin().get("/plans/1").text_at("status") == "open"
 
-    set_sulfur(batch_id, 900)
+    expect set_sulfur(batch_id, 900) == 200
     for kg in [400_000, 30_000] { expect measured_ppm(kg) == 5_000 }
   })
 }
@@ -935,20 +953,20 @@ test "a short load doesn't multiply a rise in its leftover's sulfur" {
     Harbor { petrel, heavy, .. } = load_one_tank()
     match each("rise first", "measure first", "amend", "correct") {
       "rise first" => {
-        set_sulfur(heavy, 31_000)
+        expect set_sulfur(heavy, 31_000) == 200
         _ = measure(petrel, 1, 30_000)
       }
       "measure first" => {
         _ = measure(petrel, 1, 30_000)
-        set_sulfur(heavy, 31_000)
+        expect set_sulfur(heavy, 31_000) == 200
       }
       "amend" => {
-        set_sulfur(heavy, 31_000)
+        expect set_sulfur(heavy, 31_000) == 200
         _ = (amend(1, 1, 200_000), measure(petrel, 1, 30_000))
       }
       else => {
         _ = measure(petrel, 1, 3_000)
-        set_sulfur(heavy, 31_000)
+        expect set_sulfur(heavy, 31_000) == 200
         _ = measure(petrel, 1, 30_000, corrects: latest_line(petrel))
       }
     }
@@ -1023,7 +1041,7 @@ test "a correction that's refused changes nothing" {
 test "a line is corrected only in its own compartment, and until anything else is done there" {
   with_server(() => {
     (petrel, skua) = (add_barge(wide(2)), add_barge(wide(1), "Skua"))
-    light = add_batch("light", 900)
+    light = add_batch(:light)
     _ = (measure(skua, 1, 9_000, light), measure(petrel, 2, 9_000, light))
     _ = measure(petrel, 1, 9_000, light)
     line = latest_line(petrel)
@@ -1050,7 +1068,7 @@ test "a line is corrected only in its own compartment, and until anything else i
 test "a correction undoes a mistaken name and its trace, but not a rise in sulfur since" {
   with_server(() => {
     petrel = add_barge(wide(1))
-    (light, heavy) = (add_batch("light", 900), add_batch("heavy", 30_000))
+    (light, heavy) = (add_batch(:light), add_batch(:heavy))
     _ = (mark(light, heavy), measure(petrel, 1, 300_000, light))
     expect measure(petrel, 1, 2_000, heavy).json_at("compartments.0.is_quarantined") == "true"
 
@@ -1060,7 +1078,7 @@ test "a correction undoes a mistaken name and its trace, but not a rise in sulfu
       expect measure(petrel, 1, 2_000, heavy, sulfur_ppm: 1_000_000, corrects: line).status() == 200
     }
 
-    expect admin().put("/batches/{light}/sulfur", `{"sulfur_ppm":1000}`).status() == 200
+    expect set_sulfur(light, 1_000) == 200
     expect_refused("needs_batch", () => measure(petrel, 1, 300_000, corrects: latest_line(petrel)))
     shown = measure(petrel, 1, 300_000, light, corrects: latest_line(petrel))
     expect shown.int_at("compartments.0.batch_id") == light
@@ -1073,7 +1091,7 @@ test "a correction undoes a mistaken name and its trace, but not a rise in sulfu
 test "if the mistaken line changed the batch, a correction that finds fuel has to name one" {
   with_server(() => {
     petrel = add_barge(wide(1))
-    (light, heavy) = (add_batch("light", 900), add_batch("heavy", 30_000))
+    (light, heavy) = (add_batch(:light), add_batch(:heavy))
     _ = (measure(petrel, 1, 2_000, light), measure(petrel, 1, 30_000, heavy))
     expect_refused("needs_batch", () => measure(petrel, 1, 300_000, corrects: latest_line(petrel)))
 
@@ -1090,11 +1108,11 @@ test "if the mistaken line changed the batch, a correction that finds fuel has t
 
 test "of two corrections of one line at once, one is refused, and a rise at that time counts" {
   with_server(() => {
-    (petrel, light) = (add_barge(wide(1)), add_batch("light", 900))
+    (petrel, light) = (add_barge(wide(1)), add_batch(:light))
     _ = (measure(petrel, 1, 300_000, light), measure(petrel, 1, 30_000))
     line = latest_line(petrel)
     statuses = tasks.map_index(3, i => match i {
-      0 => admin().put("/batches/{light}/sulfur", `{"sulfur_ppm":1000}`).status()
+      0 => set_sulfur(light, 1_000)
       else => measure(petrel, 1, 100_000 * i, corrects: line).status()
     })
 
@@ -1115,8 +1133,7 @@ const measured_before: Sql = """
   """
 
 test "an older build's measurement can't be corrected, and its mix is kept" {
-  steps = database.Migrations.steps[..19]
-  test_db.run(main, steps, inserts: [measured_before], () => {
+  with_upgrade(:before_record_foreign_share, measured_before, () => {
     expect_refused("not_correctable", () => measure(only_barge, 1, 60_000, corrects: 1))
     expect measure(only_barge, 1, 1).status() == 200
     expect measure(only_barge, 1, 138_000, corrects: 2).status() == 200
@@ -1172,8 +1189,8 @@ fn Twins.work(edit self, number: Int) {
 // Between a mistake and its correction, batches are retested and the other compartment is measured.
 fn Twins.wait(edit self, number: Int) {
   for _ in 0..@rng.below(3) {
-    body = json.object().put("sulfur_ppm", @rng.below(30_000)).finish()
-    expect admin().put("/batches/{@rng.between(1, 3)}/sulfur", body).status() == 200
+    sulfur_ppm = @rng.below(30_000)
+    expect set_sulfur(@rng.between(1, 3), sulfur_ppm) == 200
   }
 
   if @rng.chance(0.3) {
@@ -1230,7 +1247,7 @@ test "after any mistakes are corrected, the books are as if only the right readi
   with_server(() => {
     var twins = Twins { rng: random.new(seed) }
     for name in ["Careless", "Careful"] { _ = add_barge(wide(2), name) }
-    for ppm in [900, 4_000, 30_000] { _ = add_batch("batch {ppm}", ppm) }
+    _ = add_grades()
     for _ in 0..40 {
       number = twins.rng.between(1, 2)
       twins.work(number)
@@ -1300,7 +1317,7 @@ test "a report gives 1 kg or more, or else no amount" {
 
 test "a step that was pumped as its plan went stale isn't planned again" {
   with_server(() => {
-    (petrel, blend) = (add_barge(wide(2)), add_batch("blend", 4_000))
+    (petrel, blend) = (add_barge(wide(2)), add_batch(:blend))
     for number in [1, 2] { _ = measure(petrel, number, 302_000, blend) }
     order = add_order(blend, 600_000, 5_000)
     plan = ask_plan(petrel, [order])
@@ -1347,7 +1364,7 @@ test "steps that were pumped after a late mark are booked, and say what they bro
 // One ship wants the 30 t that's within reach on each side, and another the 10 t in the center.
 fn plan_for_two_ships() {
   petrel = add_barge(small(["port", "starboard", "center"]))
-  (light, blend) = (add_batch("light", 900), add_batch("blend", 4_000))
+  (light, blend) = (add_batch(:light), add_batch(:blend))
   for number in [1, 2] { _ = measure(petrel, number, 30_500, light) }
   _ = measure(petrel, 3, 10_500, blend)
   orders: List<Int> = [add_order(light, 60_000, 900, 100), add_order(blend, 10_000, 5_000)]
@@ -1459,7 +1476,7 @@ test "with a margin, a trip goes on through small differences, and ends by the o
 
 // Plans order 1 from the fuel aboard, with a balance limit of 20 t and a margin of 1 t.
 fn plan_from_sides(port_kg: Int, starboard_kg: Int, order_kg: Int) -> Reply {
-  (petrel, blend) = (add_barge(paired(1, 20_000)), add_batch("blend", 4_000))
+  (petrel, blend) = (add_barge(paired(1, 20_000)), add_batch(:blend))
   _ = (measure(petrel, 1, port_kg, blend), measure(petrel, 2, starboard_kg, blend))
   ask_plan(petrel, [add_order(blend, order_kg, 5_000)], may_load: false, margin_kg: 1_000)
 }
@@ -1526,7 +1543,7 @@ test "a margin keeps steps inside the balance limit, and leaves fuel within reac
 
 test "a margin takes room at the top and at the bottom of a compartment" {
   with_server(() => {
-    (petrel, light) = (add_barge(wide(1)), add_batch("light", 900))
+    (petrel, light) = (add_barge(wide(1)), add_batch(:light))
     _ = measure(petrel, 1, 2_000, light)
     expect is_refused(
       ask_plan(petrel, [add_order(light, 396_001, 5_000)], margin_kg: 1_000),
@@ -1548,7 +1565,7 @@ test "a barge that starts within its limit but not its margin is planned" {
 test "with a margin, a long trip whose every step is up to 0.1% off is never stale" {
   seed = each(0..4)
   with_server(() => {
-    (petrel, blend) = (add_barge(paired(5, 100_000)), add_batch("blend", 4_000))
+    (petrel, blend) = (add_barge(paired(5, 100_000)), add_batch(:blend))
     orders: List<Int> = [500_000, 700_000, 400_000].map(kg => add_order(blend, kg, 5_000, 1_000))
     var plan = ask_plan(petrel, orders, margin_kg: 5_000)
     var rng = random.new(seed)
@@ -1685,7 +1702,7 @@ test "an amended step has the breaches of its new amount" {
 
 test "an order's remaining steps take up an amendment" {
   with_server(() => {
-    (petrel, blend) = (add_barge(wide(2)), add_batch("blend", 4_000))
+    (petrel, blend) = (add_barge(wide(2)), add_batch(:blend))
     for number in [1, 2] { _ = measure(petrel, number, 302_000, blend) }
     _ = ask_plan(petrel, [add_order(blend, 600_000, 5_000)])
     expect report(1, 1, 30_000).text_at("status") == "stale"
@@ -1880,7 +1897,7 @@ test "an order that's made up on another plan still goes by both steps' latest a
 
 test "a step can't be amended once a later plan has pumped its compartment" {
   with_server(() => {
-    (petrel, blend) = (add_barge(wide(1)), add_batch("blend", 4_000))
+    (petrel, blend) = (add_barge(wide(1)), add_batch(:blend))
     _ = measure(petrel, 1, 302_000, blend)
     for id in [1, 2] {
       _ = (ask_plan(petrel, [add_order(blend, 1_000, 5_000)]), finish(id, 1))
@@ -1903,7 +1920,7 @@ test "an amendment may find a canceled order delivered, but never reopens it" {
   })
 }
 
-// A step that the last build did, which was its compartment's latest line.
+// A step that a build with no amendments did, which was its compartment's latest line.
 const reported_before: Sql = """
   insert into batch (name, sulfur_ppm) values ('light', 900);
   with added as (insert into barge (name, balance_limit_kg, total_kg) values ('Petrel', 20000, 5500))
@@ -1919,7 +1936,7 @@ const reported_before: Sql = """
   """
 
 test "a step that an older build booked can't be amended, but its plan's next step can" {
-  test_db.run(main, database.Migrations.steps[..26], inserts: [reported_before], () => {
+  with_upgrade(:before_record_reported_step, reported_before, () => {
     expect_refused("not_correctable", () => amend(1, 1, 4_100))
     expect finish(1, 2).status() == 200
     expect_done(amend(1, 2, 4_900), 1, 4_900, 5_000, [])
@@ -1932,7 +1949,7 @@ test "of two amendments and a rise in sulfur at once, the latest amount and the 
     plan_the_trip()
     _ = (report(1, 1, 298_600), report(1, 2, 29_770))
     statuses = tasks.map_index(3, i => match i {
-      0 => admin().put("/batches/1/sulfur", `{"sulfur_ppm":1000}`).status()
+      0 => set_sulfur(1, 1_000)
       else => amend(1, 2, 100_000 * i).status()
     })
 
@@ -2062,7 +2079,7 @@ test "after an amendment, the books are as if the right amount was reported, wha
     with_server(() => {
       var twins = Twins { rng: random.new(seed) }
       for name in ["Careless", "Careful"] { _ = add_barge(small(["port", "starboard"]), name) }
-      for ppm in [900, 4_000, 30_000] { _ = add_batch("batch {ppm}", ppm) }
+      _ = add_grades()
       for _ in 0..12 { twins.make_a_trip() }
       outcomes.add_all(twins.outcomes)
     })
@@ -2146,7 +2163,7 @@ test "a plan offers no step once anything but its own crew has changed one, and 
   for seed in 0..2 {
     with_server(() => {
       var barges = Fleet { rng: random.new(seed) }
-      _ = add_batch("light", 900)
+      _ = add_batch(:light)
       for name in ["Petrel", "Skua", "Fulmar"] { _ = add_barge(wide(2), name) }
       for _ in 0..120 {
         barges.act()
@@ -2192,7 +2209,7 @@ fn add_kg(number: Int, kg: Int) -> Sql {
 
 test "the database refuses a transfer that changes the total" {
   with_server(() => {
-    (petrel, light) = (add_barge(small(["center", "center"])), add_batch("light", 900))
+    (petrel, light) = (add_barge(small(["center", "center"])), add_batch(:light))
     for number in [1, 2] { _ = measure(petrel, number, 9_000, light) }
     expect broken_rule([add_kg(1, -100), add_kg(2, 100)]) is none
     expect broken_rule([add_kg(1, -100), add_kg(2, 101)]) == "barge_adds_up"
@@ -2203,7 +2220,7 @@ test "the database refuses a transfer that changes the total" {
 
 // A plan whose step 1 has loaded 9,500 kg of light fuel, and whose step 2 delivers 9,000 kg.
 fn load_for_one_ship() {
-  (petrel, light) = (add_barge(small(["center"])), add_batch("light", 900))
+  (petrel, light) = (add_barge(small(["center"])), add_batch(:light))
   id = ask_plan(petrel, [add_order(light, 9_000, 1_000)]).int_at("id")
   expect finish(id, 1).status() == 200
 }
@@ -2305,7 +2322,7 @@ const rows_from_before: Sql = """
   """
 
 test "a plan that was begun before these rules can be finished under them" {
-  test_db.run(main, database.Migrations.steps[..10], inserts: [rows_from_before], () => {
+  with_upgrade(:before_record_foreign_fuel, rows_from_before, () => {
     finished = finish(1, 2)
     expect finished.text_at("status") == "done"
     expect_done(finished, 0, 4_000, 4_000, [])
@@ -2348,8 +2365,7 @@ fn Shift.act(edit self) {
     }
     1 => {
       @real.sulfur_ppm[batch] += @rng.between(-100, 300)
-      body = json.object().put("sulfur_ppm", @real.sulfur_ppm[batch]).finish()
-      expect admin().put("/batches/{batch + 1}/sulfur", body).status() == 200
+      expect set_sulfur(batch + 1, @real.sulfur_ppm[batch]) == 200
     }
     2 => if @real.marks.pop() is some((first, second)) {
       expect admin().delete("/batches/{second + 1}/incompatible/{first + 1}").status() == 204
@@ -2544,7 +2560,7 @@ fn Shift.check_books(self) {
 fn work_shift(seed: Int, has_meters: Bool, has_slips: Bool = false) -> Shift {
   var shift = Shift { rng: random.new(seed), has_meters, has_slips }
   _ = add_barge(small(model.sides))
-  for batch, ppm in shift.real.sulfur_ppm { _ = add_batch("batch {batch}", ppm) }
+  _ = add_grades()
   for _ in 0..150 {
     shift.act()
     shift.check_books()
