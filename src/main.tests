@@ -5,14 +5,19 @@ import random { Rng }
 import sql
 import tasks
 import server/db { Schema }
-import server/scenarios { Reply, TestClient, anonymous, as_user, becomes_true }
+import server/scenarios { Reply, anonymous, becomes_true }
 import server/test_db
 import ./core/booking
+import ./scenes/calls {
+  Grades, Hull, add_barge, add_batch, add_grades, add_order, admin, amend, ask_plan, batch_in,
+  finish, hire, latest_line, mark, measure, only_barge, order_body, paired, post_barge, report,
+  set_sulfur, small, transfer, wide, with_token,
+}
 import ./model { Model, Tank }
 
 with scenarios
 
-const admin_token: Str = "the admin's token for tests"
+pub const admin_token: Str = "the admin's token for tests"
 
 // The test database accepts any client, so its password is empty.
 with Keys, KeyChecks =
@@ -31,18 +36,6 @@ table OlderBuild              | migrations: Size {
 // Starts the server on a database in which `build` left these rows.
 fn with_upgrade(build: OlderBuild, rows: Sql, scene: fn()) {
   test_db.run(main, database.Migrations.steps[..build.migrations], inserts: [rows], scene)
-}
-
-fn with_token(name: Str, token: Str) -> TestClient {
-  as_user(name).with_header("authorization", "Bearer {token}")
-}
-
-fn admin() -> TestClient { with_token("admin", admin_token) }
-
-fn hire(role: Str) -> TestClient {
-  body = json.object().put("name", role).put("role", role).finish()
-  id = admin().post("/accounts", body).int_at("id")
-  with_token(role, admin().post("/accounts/{id}/token", "").text_at("token"))
 }
 
 fn is_refused(reply: Reply, code: Str) -> Bool {
@@ -94,34 +87,6 @@ test "terminal staff enter a batch once" {
   })
 }
 
-table Grade | sulfur_ppm: Int {
-  light     | 900
-  blend     | 4_000
-  heavy     | 30_000
-}
-
-// Returns the batch's id.
-fn add_batch(grade: Grade) -> Int {
-  body = json.object().put("name", grade.name).put("sulfur_ppm", grade.sulfur_ppm).finish()
-  admin().post("/batches", body).int_at("id")
-}
-
-data Grades { light: Int, blend: Int, heavy: Int }
-
-fn add_grades() -> Grades {
-  Grades { light: add_batch(:light), blend: add_batch(:blend), heavy: add_batch(:heavy) }
-}
-
-// This and `mark` return the reply's status.
-fn set_sulfur(batch_id: Int, sulfur_ppm: Int) -> Int {
-  body = json.object().put("sulfur_ppm", sulfur_ppm).finish()
-  admin().put("/batches/{batch_id}/sulfur", body).status()
-}
-
-fn mark(id: Int, other: Int) -> Int {
-  admin().put("/batches/{id}/incompatible/{other}", "").status()
-}
-
 test "a mark goes both ways, until it's taken back" {
   with_server(() => {
     (heavy, blend) = (add_batch(:heavy), add_batch(:blend))
@@ -138,45 +103,6 @@ test "a mark goes both ways, until it's taken back" {
 }
 
 // ## Barges
-
-// A barge whose compartments are all of one size.
-data Hull { sides: List<Text>, capacity_kg: Int, unpumpable_kg: Int, balance_limit_kg: Int }
-
-fn small(sides: List<Text>) -> Hull {
-  Hull { sides, capacity_kg: 100_000, unpumpable_kg: 500, balance_limit_kg: 20_000 }
-}
-
-// Its compartments are all in the center, so balance plays no part.
-fn wide(compartments: Size, unpumpable_kg: Int = 2_000) -> Hull {
-  sides = List<Text>.filled(compartments, "center")
-  Hull { sides, capacity_kg: 400_000, unpumpable_kg, balance_limit_kg: 1_000_000 }
-}
-
-// Its compartments are those of a wide barge, to port and to starboard by turns.
-fn paired(pairs: Size, balance_limit_kg: Int) -> Hull {
-  sides: List<Text> =
-    List.filled_by(2 * pairs, at => if at % 2 == 0 { "port" } else { "starboard" })
-  Hull { ..wide(2 * pairs), sides, balance_limit_kg }
-}
-
-data NewCompartment { side: Text, capacity_kg: Int, unpumpable_kg: Int }
-data NewBarge is Json { name: Text, balance_limit_kg: Int, compartments: List<NewCompartment> }
-
-fn post_barge(hull: Hull, name: Str = "Petrel") -> Reply {
-  compartments = hull.sides.map(side => NewCompartment {
-    side,
-    capacity_kg: hull.capacity_kg,
-    unpumpable_kg: hull.unpumpable_kg,
-  })
-
-  body = NewBarge { name, balance_limit_kg: hull.balance_limit_kg, compartments }
-  admin().post("/barges", json.encode(body))
-}
-
-// Returns the barge's path.
-fn add_barge(hull: Hull, name: Str = "Petrel") -> Text {
-  "/barges/{post_barge(hull, name).int_at("id")}"
-}
 
 test "the operator adds a barge, which starts clean and empty, and changes its limit" {
   with_server(() => {
@@ -205,20 +131,6 @@ test "a barge needs a name of its own, and compartments that a pump can draw fro
 }
 
 // ## Measurements
-
-data NewMeasurement is Json { kg: Int, batch_id: Int?, sulfur_ppm: Int?, corrects: Int? }
-
-fn measure(
-  barge_path: Str,
-  number: Int,
-  kg: Int,
-  batch_id: Int? = none,
-  sulfur_ppm: Int? = none,
-  corrects: Int? = none,
-) -> Reply {
-  body = json.encode(NewMeasurement { kg, batch_id, sulfur_ppm, corrects })
-  admin().post("{barge_path}/compartments/{number}/measurements", body)
-}
 
 test "crews measure and clean, and the logbook says who did" {
   with_server(() => {
@@ -309,11 +221,6 @@ test "a correction reaches every barge, and fuel that goes by another batch" {
 
 // ## Transfers
 
-fn transfer(client: TestClient, barge_path: Str, from: Int, to: Int, kg: Int) -> Reply {
-  body = json.object().put("from", from).put("to", to).put("kg", kg).finish()
-  client.post("{barge_path}/transfers", body)
-}
-
 test "a transfer keeps the total, and one that's refused changes nothing" {
   with_server(() => {
     (crew, petrel) = (hire("crew"), add_barge(small(["center", "port", "starboard"])))
@@ -383,20 +290,6 @@ test "a retry doesn't transfer twice, even if a reply is lost" {
 
 // ## Orders
 
-fn order_body(batch_id: Int, kg: Int, max_sulfur_ppm: Int, tolerance_kg: Int = 0) -> Text {
-  json.object()
-    .put("ship", "MV Tern")
-    .put("batch_id", batch_id)
-    .put("kg", kg)
-    .put("max_sulfur_ppm", max_sulfur_ppm)
-    .put("tolerance_kg", tolerance_kg)
-    .finish()
-}
-
-fn add_order(batch_id: Int, kg: Int, max_sulfur_ppm: Int, tolerance_kg: Int = 0) -> Int {
-  admin().post("/orders", order_body(batch_id, kg, max_sulfur_ppm, tolerance_kg)).int_at("id")
-}
-
 test "schedulers enter orders, and cancel the open ones" {
   with_server(() => {
     (scheduler, light) = (hire("scheduler"), add_batch(:light))
@@ -446,17 +339,6 @@ test "the outlook says what each leftover would do to a load" {
 }
 
 // ## Plans
-
-data PlanRequest is Json { order_ids: List<Int>, may_load: Bool?, margin_kg: Int? }
-
-fn ask_plan(
-  barge_path: Str,
-  order_ids: List<Int>,
-  may_load: Bool? = none,
-  margin_kg: Int? = none,
-) -> Reply {
-  admin().post("{barge_path}/plans", json.encode(PlanRequest { order_ids, may_load, margin_kg }))
-}
 
 data Harbor { petrel: Text, heavy: Int, light: Int, order: Int }
 
@@ -535,10 +417,6 @@ test "plans that are asked for at once share neither a barge nor an order" {
 }
 
 // ## Following a plan
-
-fn finish(plan_id: Int, number: Int) -> Reply {
-  admin().post("/plans/{plan_id}/steps/{number}/done", "")
-}
 
 test "a crew follows a plan to its end, and the next trip starts from what's left" {
   with_server(() => {
@@ -977,8 +855,6 @@ test "a short load doesn't multiply a rise in its leftover's sulfur" {
 
 // ## Corrections
 
-fn latest_line(barge_path: Str) -> Int { admin().get("{barge_path}/logbook").int_at("items.0.id") }
-
 test "a dropped digit after loading is corrected, and the trip goes on" {
   with_server(() => {
     petrel = load_one_tank().petrel
@@ -1199,14 +1075,6 @@ fn Twins.wait(edit self, number: Int) {
   }
 }
 
-fn batch_in(barge_path: Str, number: Int) -> Int? {
-  json.parse(admin().get(barge_path).body)
-    .at("compartments")
-    .item(number - 1)
-    .at("batch_id")
-    .opt_int()
-}
-
 fn Twins.slip_and_correct(edit self, number: Int) {
   var corrects: Int? = none
   for _ in 0..@rng.between(1, 3) {
@@ -1261,10 +1129,6 @@ test "after any mistakes are corrected, the books are as if only the right readi
 }
 
 // ## Meter readings
-
-fn report(plan_id: Int, number: Int, kg: Int) -> Reply {
-  admin().post("/plans/{plan_id}/steps/{number}/done", json.object().put("kg", kg).finish())
-}
 
 fn expect_done(plan: Reply, at: Int, kg: Int, planned_kg: Int, breaches: List<Text>) {
   expect plan.json_at("steps.{at}.is_done") == "true"
@@ -1623,10 +1487,6 @@ test "a plan still loads onto another batch's cargo if nothing else will serve" 
 }
 
 // ## Amendments
-
-fn amend(plan_id: Int, number: Int, kg: Int) -> Reply {
-  admin().put("/plans/{plan_id}/steps/{number}/kg", json.object().put("kg", kg).finish())
-}
 
 // Plan 1 loads 299 t of light fuel on 2 t of heavy, and delivers 298 t for order 1.
 fn plan_the_trip() {
@@ -2347,8 +2207,6 @@ type Shift {
   is_disturbed: Bool = false,
   outcomes: Set<Text> = Set(),
 }
-
-const only_barge: Str = "/barges/1"
 
 fn Shift.act(edit self) {
   if @rng.chance(0.6) {
