@@ -1,5 +1,5 @@
 // These tests run the real server beside an empty database, on a simulated network and clock.
-import json { Json }
+import json
 import keys { FakeKeys }
 import random { Rng }
 import sql
@@ -12,6 +12,14 @@ import ./scenes/calls {
   Grades, Hull, add_barge, add_batch, add_grades, add_order, admin, amend, ask_plan, batch_in,
   finish, hire, latest_line, mark, measure, only_barge, order_body, paired, post_barge, report,
   set_sulfur, small, transfer, wide, with_token,
+}
+import ./scenes/checks {
+  Step, amounts_left, expect_aboard, expect_done, expect_listed_as_read, expect_order,
+  expect_order_changed, expect_refused, is_refused, ordered_kg, steps_left, steps_of,
+}
+import ./scenes/setups {
+  Harbor, load_for_one_ship, load_one_tank, plan_for_two_ships, plan_from_sides, plan_the_trip,
+  set_up_harbor, set_up_one_tank,
 }
 import ./model { Model, Tank }
 
@@ -36,31 +44,6 @@ table OlderBuild              | migrations: Size {
 // Starts the server on a database in which `build` left these rows.
 fn with_upgrade(build: OlderBuild, rows: Sql, scene: fn()) {
   test_db.run(main, database.Migrations.steps[..build.migrations], inserts: [rows], scene)
-}
-
-fn is_refused(reply: Reply, code: Str) -> Bool {
-  reply.status() == 409 and reply.text_at("code") == code
-}
-
-// Expects the call to be refused with `code`, and to change no row.
-fn expect_refused(code: Str, call: fn() -> Reply) {
-  before = all_rows()
-  expect is_refused(call(), code)
-  expect all_rows() == before
-}
-
-fn all_rows() -> List<List<Text?>> {
-  test_db.rows("""
-    select to_jsonb(batch)::text from batch
-    union all select to_jsonb(mark)::text from mark
-    union all select to_jsonb(barge)::text from barge
-    union all select to_jsonb(compartment)::text from compartment
-    union all select to_jsonb(logbook)::text from logbook
-    union all select to_jsonb(ship_order)::text from ship_order
-    union all select to_jsonb(plan)::text from plan
-    union all select to_jsonb(plan_step)::text from plan_step
-    order by 1
-    """)
 }
 
 // ## Accounts
@@ -339,32 +322,6 @@ test "the outlook says what each leftover would do to a load" {
 }
 
 // ## Plans
-
-data Harbor { petrel: Text, heavy: Int, light: Int, order: Int }
-
-// The barge has 500 kg of heavy fuel left on each side, and a ship wants 60 t of light fuel.
-fn set_up_harbor() -> Harbor {
-  petrel = add_barge(small(["port", "starboard"]))
-  (heavy, light) = (add_batch(:heavy), add_batch(:light))
-  for number in [1, 2] { _ = measure(petrel, number, 500, heavy) }
-  Harbor { petrel, heavy, light, order: add_order(light, 60_000, 1_500) }
-}
-
-// One compartment has 2 t of heavy fuel, and a ship wants 298 t of light, give or take 300 kg.
-fn set_up_one_tank() -> Harbor {
-  petrel = add_barge(wide(1))
-  (light, heavy) = (add_batch(:light), add_batch(:heavy))
-  _ = measure(petrel, 1, 2_000, heavy)
-  Harbor { petrel, heavy, light, order: add_order(light, 298_000, 1_500, 300) }
-}
-
-// The same, once plan 1 has loaded those 298 t. They're still to be delivered.
-fn load_one_tank() -> Harbor {
-  harbor = set_up_one_tank()
-  _ = ask_plan(harbor.petrel, [harbor.order])
-  expect finish(1, 1).int_at("steps.0.sulfur_ppm") == 1_094
-  harbor
-}
 
 test "a plan has the loads, the deliveries and the steps, and moves no fuel" {
   with_server(() => {
@@ -1130,17 +1087,6 @@ test "after any mistakes are corrected, the books are as if only the right readi
 
 // ## Meter readings
 
-fn expect_done(plan: Reply, at: Int, kg: Int, planned_kg: Int, breaches: List<Text>) {
-  expect plan.json_at("steps.{at}.is_done") == "true"
-  expect (plan.int_at("steps.{at}.kg"), plan.int_at("steps.{at}.planned_kg")) == (kg, planned_kg)
-  expect plan.json_at("steps.{at}.breaches") == json.encode(breaches)
-}
-
-fn expect_order(id: Int, status: Str, delivered_kg: Int) {
-  shown = admin().get("/orders/{id}")
-  expect shown.text_at("status") == status and shown.int_at("delivered_kg") == delivered_kg
-}
-
 test "a reading is booked even on a stale plan, unless it can't have happened" {
   with_server(() => {
     Harbor { petrel, order, .. } = set_up_one_tank()
@@ -1200,10 +1146,6 @@ test "a step that was pumped as its plan went stale isn't planned again" {
   })
 }
 
-fn ordered_kg(plan: Reply) -> Int {
-  List.filled_by(plan.int_at("deliveries.size"), at => plan.int_at("deliveries.{at}.kg")).sum()
-}
-
 test "steps that were pumped after a late mark are booked, and say what they broke" {
   with_server(() => {
     Harbor { petrel, heavy, light, order } = set_up_one_tank()
@@ -1223,25 +1165,6 @@ test "steps that were pumped after a late mark are booked, and say what they bro
     _ = admin().delete("/batches/{light}/incompatible/{heavy}")
     expect admin().get("/plans/1").body == delivered.body
   })
-}
-
-// One ship wants the 30 t that's within reach on each side, and another the 10 t in the center.
-fn plan_for_two_ships() {
-  petrel = add_barge(small(["port", "starboard", "center"]))
-  (light, blend) = (add_batch(:light), add_batch(:blend))
-  for number in [1, 2] { _ = measure(petrel, number, 30_500, light) }
-  _ = measure(petrel, 3, 10_500, blend)
-  orders: List<Int> = [add_order(light, 60_000, 900, 100), add_order(blend, 10_000, 5_000)]
-  expect steps_of(ask_plan(petrel, orders, may_load: false))
-    == [(1, 20_000), (2, 30_000), (3, 10_000), (4, 10_000)]
-}
-
-// Each step's number and kilograms.
-fn steps_of(plan: Reply) -> List<(Int, Int)> {
-  List.filled_by(
-    plan.int_at("steps.size"),
-    at => (plan.int_at("steps.{at}.number"), plan.int_at("steps.{at}.kg")),
-  )
 }
 
 test "an excess drops an order's last step, and the other steps keep their numbers" {
@@ -1336,13 +1259,6 @@ test "with a margin, a trip goes on through small differences, and ends by the o
     expect admin().get(petrel).int_at("compartments.0.kg") == left_kg
     if status == "open" { expect ordered_kg(ask_plan(petrel, [order])) == 301 }
   })
-}
-
-// Plans order 1 from the fuel aboard, with a balance limit of 20 t and a margin of 1 t.
-fn plan_from_sides(port_kg: Int, starboard_kg: Int, order_kg: Int) -> Reply {
-  (petrel, blend) = (add_barge(paired(1, 20_000)), add_batch(:blend))
-  _ = (measure(petrel, 1, port_kg, blend), measure(petrel, 2, starboard_kg, blend))
-  ask_plan(petrel, [add_order(blend, order_kg, 5_000)], may_load: false, margin_kg: 1_000)
 }
 
 test "a shortfall is made up by the order's last step" {
@@ -1487,18 +1403,6 @@ test "a plan still loads onto another batch's cargo if nothing else will serve" 
 }
 
 // ## Amendments
-
-// Plan 1 loads 299 t of light fuel on 2 t of heavy, and delivers 298 t for order 1.
-fn plan_the_trip() {
-  petrel = set_up_one_tank().petrel
-  expect steps_of(ask_plan(petrel, [1], margin_kg: 1_000)) == [(1, 299_000), (2, 298_000)]
-}
-
-fn expect_aboard(kg: Int, sulfur_ppm: Int) {
-  shown = admin().get(only_barge)
-  expect (shown.int_at("compartments.0.kg"), shown.int_at("total_kg")) == (kg, kg)
-  expect shown.int_at("compartments.0.sulfur_ppm") == sulfur_ppm
-}
 
 test "a mistyped load is amended, sulfur and all, and its plan is open again" {
   with_server(() => {
@@ -1668,13 +1572,6 @@ test "if the order has been planned again, its new plan takes up an amendment" {
     expect_order(1, "delivered", 298_000)
     expect admin().get("/plans/2").text_at("status") == "done"
   })
-}
-
-fn expect_order_changed(plan_id: Int, steps_done: Int) {
-  shown = admin().get("/plans/{plan_id}")
-  expect shown.text_at("status") == "stale" and shown.text_at("hazard") == "order_changed"
-  expect shown.int_at("steps.size") == steps_done
-  expect is_refused(finish(plan_id, steps_left(plan_id)[0].number), "plan_stale")
 }
 
 test "a plan whose steps another's amendment changed is stale, even once that's amended back" {
@@ -1882,10 +1779,6 @@ fn saved_step(plan_id: Int, number: Int) -> List<List<Text?>> {
     """)
 }
 
-fn amounts_left(plan_id: Int) -> List<(Int, Int)> {
-  steps_left(plan_id).map(step => (step.number, step.kg))
-}
-
 // The careless barge has plan `id`, and the careful one has the next. Returns false if the step is
 // refused.
 fn Twins.mistype_and_amend(edit self, id: Int, step: Step) -> Bool {
@@ -1990,18 +1883,6 @@ fn Fleet.act(edit self) {
   }
 }
 
-// Expects the barge's latest plans to be listed as they're read, over two pages.
-fn expect_listed_as_read(barge_path: Str) {
-  var page = admin().get("{barge_path}/plans?limit=1")
-  for _ in 0..2 {
-    if page.int_at("items.size") == 0 { return }
-    shown = admin().get("/plans/{page.int_at("items.0.id")}")
-    expect page.text_at("items.0.status") == shown.text_at("status")
-    next = json.parse(page.body).at("next").opt_text() else return
-    page = admin().get("{barge_path}/plans?limit=1&after={next}")
-  }
-}
-
 fn Fleet.check_plans(edit self) {
   for id in @barge_ids.keys().last_items(4) {
     shown = admin().get("/plans/{id}")
@@ -2076,13 +1957,6 @@ test "the database refuses a transfer that changes the total" {
     expect broken_rule([add_kg(1, -100)]) == "barge_adds_up"
     expect broken_rule(["update barge set total_kg = total_kg - 100"]) == "barge_adds_up"
   })
-}
-
-// A plan whose step 1 has loaded 9,500 kg of light fuel, and whose step 2 delivers 9,000 kg.
-fn load_for_one_ship() {
-  (petrel, light) = (add_barge(small(["center"])), add_batch(:light))
-  id = ask_plan(petrel, [add_order(light, 9_000, 1_000)]).int_at("id")
-  expect finish(id, 1).status() == 200
 }
 
 const lower_total: Sql = "update barge set total_kg = total_kg - 9000"
@@ -2322,17 +2196,6 @@ fn Shift.follow(edit self, id: Int) {
   expect not @real.has_clash(@real.tanks[at])
     and @real.imbalance_kg().abs() <= model.balance_limit_kg
   @outcomes.add(action)
-}
-
-data Step is Json { number: Int, compartment: Int, batch_id: Int, order_id: Int?, kg: Int }
-
-// A stale plan doesn't show these.
-fn steps_left(plan_id: Int) -> List<Step> {
-  test_db.rows("""
-    select to_jsonb(plan_step)::text from plan_step
-    where plan_id = {plan_id} and not is_done order by number
-    """)
-    .map(row => json.decode<Step>(row[0] else panic("a row isn't null")))
 }
 
 // Passes a delivery's difference on to its order's other steps, a kilogram at a time.
