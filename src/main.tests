@@ -5,13 +5,12 @@ import random { Rng }
 import sql
 import tasks
 import server/db { Schema }
-import server/scenarios { Reply, anonymous, becomes_true }
+import server/scenarios { Reply, becomes_true }
 import server/test_db
 import ./core/booking
 import ./scenes/calls {
-  Grades, Hull, add_barge, add_batch, add_grades, add_order, admin, amend, ask_plan, batch_in,
-  finish, hire, latest_line, mark, measure, only_barge, order_body, paired, post_barge, report,
-  set_sulfur, small, transfer, wide, with_token,
+  Grades, add_barge, add_batch, add_grades, add_order, admin, amend, ask_plan, batch_in, finish,
+  hire, latest_line, mark, measure, only_barge, paired, report, set_sulfur, small, transfer, wide,
 }
 import ./scenes/checks {
   Step, amounts_left, expect_aboard, expect_done, expect_listed_as_read, expect_order,
@@ -24,14 +23,16 @@ import ./scenes/setups {
 import ./model { Model, Tank }
 
 with scenarios
+with Keys, KeyChecks = server_keys()
 
 pub const admin_token: Str = "the admin's token for tests"
 
 // The test database accepts any client, so its password is empty.
-with Keys, KeyChecks =
+pub fn server_keys() -> FakeKeys {
   FakeKeys.with_keys([("DATABASE_URL", "".bytes), ("ADMIN_TOKEN", admin_token.bytes)])
+}
 
-fn with_server(scene: fn()) { test_db.run(main, database.Migrations.steps, scene) }
+pub fn with_server(scene: fn()) { test_db.run(main, database.Migrations.steps, scene) }
 
 // The builds that the scenes upgrade from. Each is named for the first migration that it lacked.
 table OlderBuild              | migrations: Size {
@@ -44,73 +45,6 @@ table OlderBuild              | migrations: Size {
 // Starts the server on a database in which `build` left these rows.
 fn with_upgrade(build: OlderBuild, rows: Sql, scene: fn()) {
   test_db.run(main, database.Migrations.steps[..build.migrations], inserts: [rows], scene)
-}
-
-// ## Accounts
-
-test "only the operator hands out tokens, and a new token ends the last one" {
-  with_server(() => {
-    crew = hire("crew")
-    expect crew.post("/accounts/2/token", "").status() == 403
-    expect admin().post("/accounts/2/token", "").status() == 201
-    expect crew.post("/accounts/2/token", "").status() == 401
-  })
-}
-
-// ## Batches
-
-test "terminal staff enter a batch once" {
-  with_server(() => {
-    (terminal, body) = (hire("terminal"), `{"name":"MGO 1","sulfur_ppm":900}`)
-    expect anonymous().post("/batches", body).status() == 401
-    expect hire("scheduler").post("/batches", body).status() == 403
-    expect terminal.post("/batches", body).int_at("sulfur_ppm") == 900
-    expect is_refused(terminal.post("/batches", body), "name_taken")
-    expect terminal.post("/batches", `{"name":"MGO 2","sulfur_ppm":-1}`).status() == 400
-  })
-}
-
-test "a mark goes both ways, until it's taken back" {
-  with_server(() => {
-    (heavy, blend) = (add_batch(:heavy), add_batch(:blend))
-    expect admin().get("/batches").int_at("items.size") == 2
-    expect mark(blend, heavy) == 204 and mark(heavy, blend) == 204
-    expect mark(heavy, heavy) == 400 and mark(heavy, 99) == 404
-    expect admin().get("/batches/{heavy}").json_at("incompatible_with") == "[{blend}]"
-    expect admin().get("/batches/{blend}").json_at("incompatible_with") == "[{heavy}]"
-
-    expect hire("crew").delete("/batches/{blend}/incompatible/{heavy}").status() == 403
-    expect hire("terminal").delete("/batches/{blend}/incompatible/{heavy}").status() == 204
-    expect admin().get("/batches/{heavy}").json_at("incompatible_with") == "[]"
-  })
-}
-
-// ## Barges
-
-test "the operator adds a barge, which starts clean and empty, and changes its limit" {
-  with_server(() => {
-    petrel = add_barge(small(["port", "starboard"]))
-    shown = admin().get(petrel)
-    expect shown.int_at("total_kg") == 0 and shown.json_at("compartments.1.traces") == "[]"
-    expect shown.int_at("compartments.1.number") == 2
-    expect shown.text_at("compartments.1.side") == "starboard"
-    expect admin().get("/barges").text_at("items.0.name") == "Petrel"
-
-    limit = `{"balance_limit_kg":5000}`
-    expect hire("scheduler").put("{petrel}/balance-limit", limit).status() == 403
-    expect admin().put("{petrel}/balance-limit", limit).int_at("balance_limit_kg") == 5_000
-    expect admin().put("/barges/9/balance-limit", limit).status() == 404
-  })
-}
-
-test "a barge needs a name of its own, and compartments that a pump can draw from" {
-  with_server(() => {
-    expect post_barge(small([])).status() == 400
-    expect post_barge(small(["aft"])).status() == 400
-    expect post_barge(Hull { ..small(["port"]), unpumpable_kg: 100_000 }).status() == 400
-    _ = add_barge(small(["center"]))
-    expect is_refused(post_barge(small(["port"])), "name_taken")
-  })
 }
 
 // ## Measurements
@@ -152,53 +86,12 @@ test "a sample still counts after its compartment is measured as empty by mistak
     expect measure(petrel, 1, 50_000).int_at("compartments.0.sulfur_ppm") == 20_000
     expect is_refused(ask_plan(petrel, [add_order(light, 20_000, 1_000)]), "no_compartment")
 
-    // A correction reaches it while it's empty, and only a cleaning forgets it.
+    // A batch's new sulfur reaches it while it's empty, and only a cleaning forgets it.
     _ = measure(petrel, 1, 0)
     expect set_sulfur(light, 1_000) == 200
     expect measure(petrel, 1, 50_000).int_at("compartments.0.sulfur_ppm") == 20_100
     _ = admin().post("{petrel}/compartments/1/cleanings", "")
     expect measure(petrel, 1, 50_000, light).int_at("compartments.0.sulfur_ppm") == 1_000
-  })
-}
-
-test "a mark on batches that have already met quarantines their compartment" {
-  with_server(() => {
-    petrel = add_barge(small(["center"]))
-    (heavy, blend) = (add_batch(:heavy), add_batch(:blend))
-    _ = measure(petrel, 1, 500, heavy)
-    expect measure(petrel, 1, 900, blend).json_at("compartments.0.is_quarantined") == "false"
-    expect mark(heavy, blend) == 204
-    expect admin().get(petrel).json_at("compartments.0.is_quarantined") == "true"
-  })
-}
-
-test "a batch that turns out to have more sulfur raises the compartments that hold it" {
-  with_server(() => {
-    petrel = add_barge(small(["port", "starboard"]))
-    (light, blend) = (add_batch(:light), add_batch(:blend))
-    _ = (measure(petrel, 1, 700, light), measure(petrel, 2, 700, blend))
-
-    for sulfur_ppm in [1_200, 1_000] {
-      expect set_sulfur(light, sulfur_ppm) == 200
-      expect admin().get("/batches/{light}").int_at("sulfur_ppm") == sulfur_ppm
-      shown = admin().get(petrel)
-      expect shown.int_at("compartments.0.sulfur_ppm") == 1_200
-      expect shown.int_at("compartments.1.sulfur_ppm") == 4_000
-    }
-  })
-}
-
-test "a correction reaches every barge, and fuel that goes by another batch" {
-  with_server(() => {
-    (petrel, skua) = (add_barge(small(["center"])), add_barge(small(["center", "center"]), "Skua"))
-    (light, blend) = (add_batch(:light), add_batch(:blend))
-    _ = (measure(petrel, 1, 700, light), measure(skua, 2, 700, light), measure(skua, 2, 700, blend))
-
-    expect set_sulfur(light, 1_000) == 200
-    expect admin().get(petrel).int_at("compartments.0.sulfur_ppm") == 1_000
-    expect admin().get(skua).int_at("compartments.1.sulfur_ppm") == 4_100
-    expect set_sulfur(light, 1_000_000) == 200
-    expect admin().get(skua).int_at("compartments.1.sulfur_ppm") == 1_000_000
   })
 }
 
@@ -239,7 +132,7 @@ test "of two transfers at once that would mix incompatible batches, one is refus
   })
 }
 
-test "transfers both ways, a measurement and a correction at once all count" {
+test "transfers both ways, a measurement and a batch's new sulfur at once all count" {
   with_server(() => {
     (petrel, light) = (add_barge(small(["center", "center", "center"])), add_batch(:light))
     for number in [1, 2] { _ = measure(petrel, number, 9_000, light) }
@@ -268,38 +161,6 @@ test "a retry doesn't transfer twice, even if a reply is lost" {
     expect transfer(client, petrel, 1, 2, 1_000).status() == 200
     shown = admin().get(petrel)
     expect shown.int_at("compartments.0.kg") == 8_000 and shown.int_at("total_kg") == 9_000
-  })
-}
-
-// ## Orders
-
-test "schedulers enter orders, and cancel the open ones" {
-  with_server(() => {
-    (scheduler, light) = (hire("scheduler"), add_batch(:light))
-    expect hire("crew").post("/orders", order_body(light, 40_000, 1_000)).status() == 403
-    expect scheduler.post("/orders", order_body(99, 40_000, 1_000)).status() == 404
-    expect scheduler.post("/orders", order_body(light, 0, 1_000)).status() == 400
-
-    id = scheduler.post("/orders", order_body(light, 40_000, 1_000)).int_at("id")
-    kept = add_order(light, 5_000, 1_000)
-    expect scheduler.post("/orders/{id}/cancel", "").text_at("status") == "canceled"
-    expect is_refused(scheduler.post("/orders/{id}/cancel", ""), "order_not_open")
-    expect scheduler.get("/orders/{id}").text_at("status") == "canceled"
-
-    still_open = scheduler.get("/orders?status=open")
-    expect still_open.int_at("items.size") == 1 and still_open.int_at("items.0.id") == kept
-  })
-}
-
-test "an order's tolerance is 0 unless it's given, and is less than the order" {
-  with_server(() => {
-    light = add_batch(:light)
-    plain = `{"ship":"MV Tern","batch_id":1,"kg":500,"max_sulfur_ppm":1000}`
-    expect admin().post("/orders", plain).int_at("tolerance_kg") == 0
-    expect admin().get("/orders/{add_order(light, 500, 1_000, 499)}").int_at("tolerance_kg") == 499
-    for tolerance_kg in [-1, 500, Int.max_value()] {
-      expect admin().post("/orders", order_body(light, 500, 1_000, tolerance_kg)).status() == 400
-    }
   })
 }
 
@@ -2332,66 +2193,4 @@ test "through a long shift with meters, the books and the orders follow the read
   expect outcomes.has_all(Set.of(booking.Breach.all.map(breach => "{breach}")))
     and outcomes.has("refused")
     and outcomes.has("amended")
-}
-
-// ## Roles
-
-const writers: List<(Text, Text, Text)> = [
-  ("operator", "POST", "/accounts"),
-  ("operator", "POST", "/accounts/9/token"),
-  ("operator", "POST", "/barges"),
-  ("operator", "PUT", "/barges/9/balance-limit"),
-  ("terminal", "POST", "/batches"),
-  ("terminal", "PUT", "/batches/9/sulfur"),
-  ("terminal", "PUT", "/batches/8/incompatible/9"),
-  ("terminal", "DELETE", "/batches/8/incompatible/9"),
-  ("crew", "POST", "/barges/9/compartments/1/measurements"),
-  ("crew", "POST", "/barges/9/compartments/1/cleanings"),
-  ("crew", "POST", "/barges/9/transfers"),
-  ("crew", "POST", "/plans/9/steps/1/done"),
-  ("crew", "PUT", "/plans/9/steps/1/kg"),
-  ("scheduler", "POST", "/orders"),
-  ("scheduler", "POST", "/orders/9/cancel"),
-  ("scheduler", "POST", "/barges/9/plans"),
-  ("scheduler", "POST", "/plans/9/cancel"),
-]
-
-test "each write is open to its own role and the operator, and to nobody else" {
-  with_server(() => {
-    for role in ["crew", "terminal", "scheduler", "operator"] {
-      client = hire(role)
-      for (writer, method, path) in writers {
-        is_forbidden = client.call(method, path, "").status() == 403
-        expect (role, path, is_forbidden) == (role, path, role != writer and role != "operator")
-      }
-    }
-
-    for (_, method, path) in writers { expect anonymous().call(method, path, "").status() == 401 }
-  })
-}
-
-const readable: List<Text> = [
-  "/batches",
-  "/batches/1",
-  "/barges",
-  "/barges/1",
-  "/barges/1/logbook",
-  "/barges/1/outlook?batch_id=1",
-  "/barges/1/plans",
-  "/orders",
-  "/orders/1",
-  "/plans/1",
-]
-
-test "each read is open to every role, and to nobody without a token that was issued" {
-  with_server(() => {
-    load_for_one_ship()
-    staff = ["crew", "terminal", "scheduler"].map(role => hire(role))
-    for path in readable {
-      for client in staff { expect (path, client.get(path).status()) == (path, 200) }
-      for client in [anonymous(), with_token("stranger", "made up")] {
-        expect (path, client.get(path).status()) == (path, 401)
-      }
-    }
-  })
 }
