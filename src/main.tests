@@ -35,7 +35,7 @@ pub fn server_keys() -> FakeKeys {
 pub fn with_server(scene: fn()) { test_db.run(main, database.Migrations.steps, scene) }
 
 // The builds that the scenes upgrade from. Each is named for the first migration that it lacked.
-table OlderBuild              | migrations: Size {
+pub table OlderBuild          | migrations: Size {
   before_record_foreign_fuel  | 10
   before_record_foreign_share | 19
   before_record_reported_step | 26
@@ -43,125 +43,8 @@ table OlderBuild              | migrations: Size {
 }
 
 // Starts the server on a database in which `build` left these rows.
-fn with_upgrade(build: OlderBuild, rows: Sql, scene: fn()) {
+pub fn with_upgrade(build: OlderBuild, rows: Sql, scene: fn()) {
   test_db.run(main, database.Migrations.steps[..build.migrations], inserts: [rows], scene)
-}
-
-// ## Measurements
-
-test "crews measure and clean, and the logbook says who did" {
-  with_server(() => {
-    (crew, petrel) = (hire("crew"), add_barge(small(["port", "starboard"])))
-    heavy = add_batch(:heavy)
-    expect is_refused(measure(petrel, 1, 700), "needs_batch")
-    unnamed = crew.post("{petrel}/compartments/1/measurements", `{"kg":700,"batch_id":null}`)
-    expect is_refused(unnamed, "needs_batch")
-    expect is_refused(measure(petrel, 1, 100_001, heavy), "over_capacity")
-    expect measure(petrel, 3, 700, heavy).status() == 404
-    expect measure(petrel, 1, 700, 99).status() == 404
-
-    measured = measure(petrel, 1, 30_000, heavy)
-    expect measured.int_at("compartments.0.pumpable_kg") == 29_500
-    expect measured.int_at("compartments.0.sulfur_ppm") == 30_000
-    expect measured.int_at("imbalance_kg") == -30_000 and measured.json_at("is_balanced") == "false"
-    expect measure(petrel, 1, 0).json_at("compartments.0.traces") == "[{heavy}]"
-
-    expect hire("terminal").post("{petrel}/compartments/1/cleanings", "").status() == 403
-    cleaned = crew.post("{petrel}/compartments/1/cleanings", "")
-    expect cleaned.json_at("compartments.0.traces") == "[]"
-
-    logbook = crew.get("{petrel}/logbook")
-    expect logbook.int_at("items.size") == 3 and logbook.int_at("items.2.kg") == 30_000
-    expect logbook.text_at("items.0.event") == "cleaned"
-      and logbook.int_at("items.0.account_id") == 2
-  })
-}
-
-test "a sample still counts after its compartment is measured as empty by mistake" {
-  with_server(() => {
-    (petrel, light) = (add_barge(small(["center"])), add_batch(:light))
-    expect measure(petrel, 1, 50_000, light, sulfur_ppm: 20_000).status() == 200
-    expect measure(petrel, 1, 0).int_at("compartments.0.sulfur_ppm") == 0
-
-    expect measure(petrel, 1, 50_000).int_at("compartments.0.sulfur_ppm") == 20_000
-    expect is_refused(ask_plan(petrel, [add_order(light, 20_000, 1_000)]), "no_compartment")
-
-    // A batch's new sulfur reaches it while it's empty, and only a cleaning forgets it.
-    _ = measure(petrel, 1, 0)
-    expect set_sulfur(light, 1_000) == 200
-    expect measure(petrel, 1, 50_000).int_at("compartments.0.sulfur_ppm") == 20_100
-    _ = admin().post("{petrel}/compartments/1/cleanings", "")
-    expect measure(petrel, 1, 50_000, light).int_at("compartments.0.sulfur_ppm") == 1_000
-  })
-}
-
-// ## Transfers
-
-test "a transfer keeps the total, and one that's refused changes nothing" {
-  with_server(() => {
-    (crew, petrel) = (hire("crew"), add_barge(small(["center", "port", "starboard"])))
-    (heavy, blend) = (add_batch(:heavy), add_batch(:blend))
-    _ = (mark(heavy, blend), measure(petrel, 1, 50_000, heavy), measure(petrel, 3, 0, blend))
-
-    before = crew.get(petrel).body
-    expect_refused("incompatible", () => transfer(crew, petrel, 1, 3, 1_000))
-    expect_refused("below_reach", () => transfer(crew, petrel, 1, 2, 49_501))
-    expect_refused("out_of_balance", () => transfer(crew, petrel, 1, 2, 20_001))
-    expect transfer(crew, petrel, 1, 1, 1_000).status() == 400
-    expect transfer(crew, petrel, 1, 2, 0).status() == 400
-    expect transfer(crew, petrel, 0, 2, 1_000).status() == 404
-    expect transfer(hire("scheduler"), petrel, 1, 2, 1_000).status() == 403
-    expect crew.get(petrel).body == before
-
-    after = transfer(crew, petrel, 1, 2, 20_000)
-    expect after.int_at("total_kg") == 50_000 and after.int_at("compartments.1.kg") == 20_000
-    expect after.int_at("compartments.1.sulfur_ppm") == 30_000
-  })
-}
-
-test "of two transfers at once that would mix incompatible batches, one is refused" {
-  with_server(() => {
-    petrel = add_barge(small(["center", "center", "center"]))
-    (heavy, blend) = (add_batch(:heavy), add_batch(:blend))
-    _ = (mark(heavy, blend), measure(petrel, 1, 9_000, heavy), measure(petrel, 2, 9_000, blend))
-
-    statuses = tasks.map_index(2, i => transfer(admin(), petrel, i + 1, 3, 4_000).status())
-    expect statuses.sorted() == [200, 409]
-    shown = admin().get(petrel)
-    expect shown.int_at("total_kg") == 18_000 and shown.int_at("compartments.2.traces.size") == 1
-  })
-}
-
-test "transfers both ways, a measurement and a batch's new sulfur at once all count" {
-  with_server(() => {
-    (petrel, light) = (add_barge(small(["center", "center", "center"])), add_batch(:light))
-    for number in [1, 2] { _ = measure(petrel, number, 9_000, light) }
-    statuses = tasks.map_index(4, i => match i {
-      0 => transfer(admin(), petrel, 1, 2, 1_000).status()
-      1 => transfer(admin(), petrel, 2, 1, 300).status()
-      2 => measure(petrel, 3, 700, light).status()
-      else => set_sulfur(light, 1_000)
-    })
-
-    expect statuses == [200, 200, 200, 200]
-    shown = admin().get(petrel)
-    for at, kg in [8_300, 9_700, 700] {
-      expect shown.int_at("compartments.{at}.kg") == kg
-      expect shown.int_at("compartments.{at}.sulfur_ppm") == 1_000
-    }
-  })
-}
-
-test "a retry doesn't transfer twice, even if a reply is lost" {
-  with_server(() => {
-    petrel = add_barge(small(["center", "center"]))
-    _ = measure(petrel, 1, 9_000, add_batch(:light))
-    client = admin().with_header("idempotency-key", "k")
-    _ = simulate(only: [:lost_reply], () => transfer(client, petrel, 1, 2, 1_000))
-    expect transfer(client, petrel, 1, 2, 1_000).status() == 200
-    shown = admin().get(petrel)
-    expect shown.int_at("compartments.0.kg") == 8_000 and shown.int_at("total_kg") == 9_000
-  })
 }
 
 // ## Outlook
@@ -464,67 +347,6 @@ test "canceling a plan leaves an order delivered if it's within its tolerance" {
   })
 }
 
-// ## Mistaken readings
-
-data Mixed { petrel: Text, light: Int, order: Int }
-
-// Compartment 1 goes by the light batch, though 49 t of its 69 t is another. A ship wants 60 t.
-fn set_up_mixed_cargo(unpumpable_kg: Int = 2_000) -> Mixed {
-  petrel = add_barge(wide(2, unpumpable_kg))
-  (light, blend) = (add_batch(:light), add_batch(:blend))
-  _ = (measure(petrel, 1, 20_000, light), measure(petrel, 2, 51_000, blend))
-  for kg in [17_000, 32_000] { expect transfer(admin(), petrel, 2, 1, kg).status() == 200 }
-  expect admin().get(petrel).int_at("compartments.0.batch_id") == light
-  Mixed { petrel, light, order: add_order(light, 60_000, 5_000) }
-}
-
-test "a dropped digit doesn't pass one batch off as another" {
-  with_server(() => {
-    Mixed { petrel, order, .. } = set_up_mixed_cargo()
-    expect is_refused(ask_plan(petrel, [order], may_load: false), "no_compartment")
-    for kg in [each(6_900, 1, 0), 69_000] { expect measure(petrel, 1, kg).status() == 200 }
-    expect is_refused(ask_plan(petrel, [order], may_load: false), "no_compartment")
-  })
-}
-
-test "fuel that the books don't explain is more of the mix, unless the crew names its batch" {
-  with_server(() => {
-    Mixed { petrel, light, order } = set_up_mixed_cargo()
-    if each(true, false) {
-      expect measure(petrel, 1, 169_000).status() == 200
-      expect is_refused(ask_plan(petrel, [order], may_load: false), "no_compartment")
-    } else {
-      expect measure(petrel, 1, 169_000, light).status() == 200
-      expect ask_plan(petrel, [order], may_load: false).status() == 201
-    }
-  })
-}
-
-test "fuel that's found in a compartment that was pumped dry is the last mix that it had" {
-  with_server(() => {
-    Mixed { petrel, order, .. } = set_up_mixed_cargo(unpumpable_kg: 0)
-    expect transfer(admin(), petrel, 1, 2, each(69_000, 68_999)).status() == 200
-    expect admin().post("{petrel}/compartments/2/cleanings", "").status() == 200
-    expect measure(petrel, 1, 69_000).status() == 200
-    expect is_refused(ask_plan(petrel, [order], may_load: false), "no_compartment")
-  })
-}
-
-test "a surplus after a load is more of the mix, and its sulfur is still counted as the load's" {
-  with_server(() => {
-    petrel = add_barge(wide(1, unpumpable_kg: 0))
-    (blend, light) = (add_batch(:blend), add_batch(:light))
-    _ = measure(petrel, 1, 40_000, blend)
-    id = ask_plan(petrel, [add_order(light, 40_000, 5_000)]).int_at("id")
-    expect finish(id, 1).int_at("steps.0.sulfur_ppm") == 2_450
-
-    expect measure(petrel, 1, 180_000).int_at("compartments.0.sulfur_ppm") == 2_450
-    expect test_db.rows("select foreign_kg from compartment") == [[some("90000")]]
-    expect measure(petrel, 1, 80_000).int_at("compartments.0.sulfur_ppm") == 4_388
-    expect test_db.rows("select foreign_kg from compartment") == [[some("80000")]]
-  })
-}
-
 // ## Loads and transfers that came short
 
 // Plans an order on the only barge, reports its load into compartment 1, and cancels the plan.
@@ -595,36 +417,6 @@ test "a short transfer doesn't hide its leftover, and doesn't lower the sulfur e
       _ = (measure(petrel, 1, 100_000, grades.light), measure(petrel, 2, 100_000, grades.heavy))
       expect transfer(admin(), petrel, 2, 1, 50_000).status() == 200
       expect measured_ppm(110_000) == 10_600
-    }
-  })
-}
-
-// A build that kept no intakes booked 50 t of light fuel on 2 t of heavy, in each compartment. Then
-// it measured 2 as it was booked, and reported the last 20 t of 3's load.
-const loaded_before: Sql = """
-  insert into batch (name, sulfur_ppm) values ('light', 900), ('heavy', 30000);
-  with added as (insert into barge (name, balance_limit_kg, total_kg) values ('Petrel', 20000, 156000))
-  insert into compartment
-    select 1, number, 'center', 400000, 2000, 52000, 105000000, 1, array[1, 2], 2000, 50000
-    from generate_series(1, 3) number;
-  insert into logbook (barge_id, compartment, event, kg, sulfur_ppm, account_id)
-    values (1, 2, 'measured', 52000, 2020, 1);
-  insert into plan (barge_id, status) values (1, 'canceled');
-  insert into plan_step values (1, 1, 3, 1, null, 20000, true, 2020, 52000, 0, 20000);
-  update compartment set unmeasured = '\{"kg":52000,"sulfur_mg":105000000,"batch_id":1,
-    "foreign_kg":2000,"loaded_kg":50000,"traces":[1,2]}' where number = 2;
-  update compartment set reported = '\{"plan_id":1,"number":1,"snapshot":\{
-    "job":\{"load":\{"id":1,"sulfur_ppm":900}},
-    "fuel":\{"kg":32000,"sulfur_mg":87000000,"batch_id":1,"foreign_kg":2000,"loaded_kg":30000,"traces":[1,2]},
-    "levels_kg":[52000,52000,32000],"balance_limit_kg":20000,"marks":[]}}' where number = 3
-  """
-
-test "a load that an older build booked can still turn out short, or be corrected or amended" {
-  with_upgrade(:before_record_intakes, loaded_before, () => {
-    expect measure(only_barge, 2, 7_000, corrects: 1).status() == 200
-      and amend(1, 1, 1_000).status() == 200
-    for at in 0..3 {
-      expect measure(only_barge, at + 1, 7_000).int_at("compartments.{at}.sulfur_ppm") == 9_215
     }
   })
 }
@@ -814,24 +606,6 @@ test "of two corrections of one line at once, one is refused, and a rise at that
     shown = admin().get(petrel)
     expect shown.int_at("total_kg") == if statuses[1] == 200 { 100_000 } else { 200_000 }
     expect shown.int_at("compartments.0.sulfur_ppm") == 1_000
-  })
-}
-
-// 69 t was measured, of which 49 t is another batch, by a build that had no corrections.
-const measured_before: Sql = """
-  insert into batch (name, sulfur_ppm) values ('light', 900), ('blend', 4000);
-  with added as (insert into barge (name, balance_limit_kg, total_kg) values ('Petrel', 20000, 69000))
-  insert into compartment values (1, 1, 'center', 400000, 2000, 69000, 214000000, 1, array[1, 2], 49000);
-  insert into logbook (barge_id, compartment, event, kg, sulfur_ppm, account_id)
-    values (1, 1, 'measured', 69000, 3102, 1)
-  """
-
-test "an older build's measurement can't be corrected, and its mix is kept" {
-  with_upgrade(:before_record_foreign_share, measured_before, () => {
-    expect_refused("not_correctable", () => measure(only_barge, 1, 60_000, corrects: 1))
-    expect measure(only_barge, 1, 1).status() == 200
-    expect measure(only_barge, 1, 138_000, corrects: 2).status() == 200
-    expect test_db.rows("select foreign_kg from compartment") == [[some("98000")]]
   })
 }
 
@@ -1538,30 +1312,6 @@ test "an amendment may find a canceled order delivered, but never reopens it" {
   })
 }
 
-// A step that a build with no amendments did, which was its compartment's latest line.
-const reported_before: Sql = """
-  insert into batch (name, sulfur_ppm) values ('light', 900);
-  with added as (insert into barge (name, balance_limit_kg, total_kg) values ('Petrel', 20000, 5500))
-  insert into compartment values (1, 1, 'center', 100000, 500, 5500, 4950000, 1, array[1]);
-  insert into logbook (barge_id, compartment, event, kg, sulfur_ppm, account_id)
-    values (1, 1, 'delivered', 5500, 900, 1);
-  insert into plan (barge_id) values (1);
-  with added as (
-    insert into ship_order (ship, batch_id, kg, max_sulfur_ppm, delivered_kg, status)
-    values ('MV Tern', 1, 9000, 1000, 4000, 'planned'))
-  insert into plan_step values
-    (1, 1, 1, 1, 1, 4000, true, 900, 5500, 0, 4100), (1, 2, 1, 1, 1, 5000, false, null, null, null, null)
-  """
-
-test "a step that an older build booked can't be amended, but its plan's next step can" {
-  with_upgrade(:before_record_reported_step, reported_before, () => {
-    expect_refused("not_correctable", () => amend(1, 1, 4_100))
-    expect finish(1, 2).status() == 200
-    expect_done(amend(1, 2, 4_900), 1, 4_900, 5_000, [])
-    expect_order(1, "open", 8_900)
-  })
-}
-
 test "of two amendments and a rise in sulfur at once, the latest amount and the rise are booked" {
   with_server(() => {
     plan_the_trip()
@@ -1901,28 +1651,6 @@ test "the database refuses an order that's delivered while it's short by more th
     expect broken_rule(["update ship_order set kg = 9300, tolerance_kg = 300"]) is none
     slips: List<Sql> = ["update ship_order set kg = 9301", "update ship_order set status = 'open'"]
     for slip in slips { expect broken_rule([slip]) == "a value is invalid" }
-  })
-}
-
-// The first of a plan's two steps was done by a build that had none of these rules.
-const rows_from_before: Sql = """
-  insert into batch (name, sulfur_ppm) values ('light', 900);
-  insert into barge (name, balance_limit_kg) values ('Petrel', 20000);
-  insert into compartment values (1, 1, 'center', 100000, 500, 5500, 4950000, 1, array[1]);
-  insert into ship_order (ship, batch_id, kg, max_sulfur_ppm, delivered_kg, status)
-    values ('MV Tern', 1, 9000, 1000, 4000, 'planned');
-  insert into plan (barge_id) values (1);
-  insert into plan_step values
-    (1, 1, 1, 1, 1, 4000, true, 900, 5500, 0), (1, 2, 1, 1, 1, 5000, false, null, null, null)
-  """
-
-test "a plan that was begun before these rules can be finished under them" {
-  with_upgrade(:before_record_foreign_fuel, rows_from_before, () => {
-    finished = finish(1, 2)
-    expect finished.text_at("status") == "done"
-    expect_done(finished, 0, 4_000, 4_000, [])
-    expect admin().get("/orders/1").text_at("status") == "delivered"
-    expect admin().get("/barges/1").int_at("total_kg") == 500
   })
 }
 
