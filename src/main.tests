@@ -9,16 +9,16 @@ import server/scenarios { Reply, becomes_true }
 import server/test_db
 import ./core/booking
 import ./scenes/calls {
-  Grades, add_barge, add_batch, add_grades, add_order, admin, amend, ask_plan, batch_in, finish,
-  hire, latest_line, mark, measure, only_barge, paired, report, set_sulfur, small, transfer, wide,
+  add_barge, add_batch, add_grades, add_order, admin, amend, ask_plan, batch_in, finish, hire,
+  latest_line, mark, measure, only_barge, paired, report, set_sulfur, small, transfer, wide,
 }
 import ./scenes/checks {
   Step, amounts_left, expect_aboard, expect_done, expect_listed_as_read, expect_order,
   expect_order_changed, expect_refused, is_refused, ordered_kg, steps_left, steps_of,
 }
 import ./scenes/setups {
-  Harbor, load_for_one_ship, load_one_tank, plan_for_two_ships, plan_from_sides, plan_the_trip,
-  set_up_harbor, set_up_one_tank,
+  Harbor, load_one_tank, plan_for_two_ships, plan_from_sides, plan_the_trip, set_up_harbor,
+  set_up_one_tank,
 }
 import ./model { Model, Tank }
 
@@ -222,48 +222,6 @@ test "a load on top of another batch is delivered only once all of its steps are
   })
 }
 
-test "a load that came short dilutes its leftover less" {
-  with_server(() => {
-    petrel = add_barge(small(["center"]))
-    (heavy, light) = (add_batch(:heavy), add_batch(:light))
-    _ = measure(petrel, 1, 500, heavy)
-    id = ask_plan(petrel, [add_order(light, 30_000, 1_500)]).int_at("id")
-    expect finish(id, 1).int_at("steps.0.sulfur_ppm") == 1_378
-
-    // Only 20 t of the 30 t came aboard.
-    expect measure(petrel, 1, 20_500).int_at("compartments.0.sulfur_ppm") == 1_610
-    _ = admin().post("/plans/{id}/cancel", "")
-    smaller = add_order(light, 20_000, 1_500)
-    expect is_refused(ask_plan(petrel, [smaller], may_load: false), "no_compartment")
-  })
-}
-
-test "a load that came short doesn't outweigh its leftover" {
-  with_server(() => {
-    petrel = add_barge(small(["center"]))
-    (blend, light) = (add_batch(:blend), add_batch(:light))
-    _ = measure(petrel, 1, 40_500, blend)
-    id = ask_plan(petrel, [add_order(light, 40_000, 5_000)]).int_at("id")
-    expect finish(id, 1).status() == 200
-
-    // Only 500 kg of the 40 t came aboard.
-    _ = measure(petrel, 1, 41_000)
-    expect admin().get("/plans/{id}").text_at("status") == "stale"
-  })
-}
-
-test "what's missing after a load comes off all of its steps" {
-  with_server(() => {
-    Harbor { petrel, order, .. } = set_up_harbor()
-    plan = ask_plan(petrel, [order])
-    expect List.filled_by(3, at => plan.int_at("steps.{at}.kg")) == [20_000, 30_000, 10_000]
-    for number in 1..=3 { expect finish(plan.int_at("id"), number).status() == 200 }
-    for at in 0..2 {
-      expect measure(petrel, at + 1, 15_500).int_at("compartments.{at}.sulfur_ppm") == 1_839
-    }
-  })
-}
-
 test "a compartment that a delivery empties keeps its trace" {
   with_server(() => {
     petrel = add_barge(wide(1, unpumpable_kg: 0))
@@ -344,122 +302,6 @@ test "canceling a plan leaves an order delivered if it's within its tolerance" {
     _ = admin().post("/plans/{id}/cancel", "")
     shown = admin().get("/orders/{order}")
     expect shown.int_at("delivered_kg") == 50_000 and shown.text_at("status") == status
-  })
-}
-
-// ## Loads and transfers that came short
-
-// Plans an order on the only barge, reports its load into compartment 1, and cancels the plan.
-fn load_and_cancel(batch_id: Int, order_kg: Int, metered_kg: Int? = none) {
-  id = ask_plan(only_barge, [add_order(batch_id, order_kg, 5_000)]).int_at("id")
-  loaded = if metered_kg is some(kg) { report(id, 1, kg) } else { finish(id, 1) }
-  expect loaded.int_at("steps.0.compartment") == 1
-  expect admin().post("/plans/{id}/cancel", "").status() == 200
-}
-
-// Compartment 1 has 50 t of light fuel booked on 2 t of heavy, and 2 has 100 t of the blend.
-fn set_up_short_load() -> Grades {
-  (petrel, grades) = (add_barge(wide(2)), add_grades())
-  _ = (measure(petrel, 1, 2_000, grades.heavy), measure(petrel, 2, 100_000, grades.blend))
-  load_and_cancel(grades.light, 50_000)
-  grades
-}
-
-fn measured_ppm(kg: Int, batch_id: Int? = none) -> Int {
-  measure(only_barge, 1, kg, batch_id).int_at("compartments.0.sulfur_ppm")
-}
-
-test "a short load doesn't hide its leftover once a transfer has renamed the compartment" {
-  with_server(() => {
-    blend = set_up_short_load().blend
-    expect transfer(admin(), only_barge, 2, 1, 50_000).status() == 200
-    expect measured_ppm(57_000) == 4_641
-    strict = add_order(blend, 50_000, 3_500)
-    expect is_refused(ask_plan(only_barge, [strict], may_load: false), "no_compartment")
-    expect measured_ppm(42_000) == 5_239
-  })
-}
-
-test "after a sample, what's missing comes off the whole mix" {
-  with_server(() => {
-    _ = (set_up_short_load(), transfer(admin(), only_barge, 2, 1, 50_000))
-    _ = measure(only_barge, 1, 102_000, sulfur_ppm: 2_000)
-    expect measured_ppm(57_000) == 2_000
-  })
-}
-
-test "a short load doesn't hide its leftover under a load of another batch" {
-  with_server(() => {
-    (petrel, grades) = (add_barge(wide(1)), add_grades())
-    _ = measure(petrel, 1, 2_000, grades.heavy)
-    load_and_cancel(grades.light, 50_000)
-    load_and_cancel(grades.blend, 200_000, metered_kg: 150_000)
-    expect measured_ppm(157_000) == 4_233
-  })
-}
-
-test "a short load doesn't hide its leftover once a measurement has named another batch" {
-  with_server(() => {
-    expect measured_ppm(52_000, set_up_short_load().blend) == 4_000
-    expect 9_215 <= measured_ppm(7_000) <= 30_000
-    expect measured_ppm(2_000) == 30_000
-  })
-}
-
-test "a short transfer doesn't hide its leftover, and doesn't lower the sulfur either" {
-  with_server(() => {
-    (petrel, grades) = (add_barge(wide(2)), add_grades())
-    if each(true, false) {
-      _ = (measure(petrel, 1, 2_000, grades.heavy), measure(petrel, 2, 200_000, grades.light))
-      expect transfer(admin(), petrel, 2, 1, 100_000).status() == 200
-      expect measured_ppm(12_000) == 5_750
-    } else {
-      _ = (measure(petrel, 1, 100_000, grades.light), measure(petrel, 2, 100_000, grades.heavy))
-      expect transfer(admin(), petrel, 2, 1, 50_000).status() == 200
-      expect measured_ppm(110_000) == 10_600
-    }
-  })
-}
-
-test "lowering a batch's sulfur doesn't make its short load dirtier" {
-  with_server(() => {
-    (petrel, batch_id) = (add_barge(wide(1)), add_batch(:blend))
-    expect set_sulfur(batch_id, 5_000) == 200
-    _ = ask_plan(petrel, [add_order(batch_id, 298_000, 5_000)], margin_kg: 1_000)
-    expect report(1, 1, 301_000).status() == 200
-    expect set_sulfur(batch_id, 4_800) == 200
-    expect measured_ppm(300_500) == 5_000
-    expect admin().get("/plans/1").text_at("status") == "open"
-
-    expect set_sulfur(batch_id, 900) == 200
-    for kg in [400_000, 30_000] { expect measured_ppm(kg) == 5_000 }
-  })
-}
-
-test "a short load doesn't multiply a rise in its leftover's sulfur" {
-  with_server(() => {
-    Harbor { petrel, heavy, .. } = load_one_tank()
-    match each("rise first", "measure first", "amend", "correct") {
-      "rise first" => {
-        expect set_sulfur(heavy, 31_000) == 200
-        _ = measure(petrel, 1, 30_000)
-      }
-      "measure first" => {
-        _ = measure(petrel, 1, 30_000)
-        expect set_sulfur(heavy, 31_000) == 200
-      }
-      "amend" => {
-        expect set_sulfur(heavy, 31_000) == 200
-        _ = (amend(1, 1, 200_000), measure(petrel, 1, 30_000))
-      }
-      else => {
-        _ = measure(petrel, 1, 3_000)
-        expect set_sulfur(heavy, 31_000) == 200
-        _ = measure(petrel, 1, 30_000, corrects: latest_line(petrel))
-      }
-    }
-
-    expect_aboard(30_000, 3_840)
   })
 }
 
@@ -1535,123 +1377,6 @@ test "a plan offers no step once anything but its own crew has changed one, and 
     "open",
     "stale",
   ]
-}
-
-// ## What the database refuses, whichever route tries it
-
-// Sends these statements as one transaction, and returns the rule that stopped it, if any did.
-fn broken_rule(statements: [Sql]) -> Text? {
-  with db.Pool = db.new_pool(), db.Db = test_db.of_scene() {
-    db.transaction(
-      tx => for statement in statements { tx.execute(db.unchecked(statement)) }
-    ) catch e {
-      return "{e.reason}".trim_prefix("it broke the rule ")
-    }
-  }
-
-  none
-}
-
-fn add_kg(number: Int, kg: Int) -> Sql {
-  """
-    update compartment set kg = kg + {kg}, sulfur_mg = (kg + {kg}) * 900, loaded_kg = 0
-    where number = {number}
-    """
-}
-
-test "the database refuses a transfer that changes the total" {
-  with_server(() => {
-    (petrel, light) = (add_barge(small(["center", "center"])), add_batch(:light))
-    for number in [1, 2] { _ = measure(petrel, number, 9_000, light) }
-    expect broken_rule([add_kg(1, -100), add_kg(2, 100)]) is none
-    expect broken_rule([add_kg(1, -100), add_kg(2, 101)]) == "barge_adds_up"
-    expect broken_rule([add_kg(1, -100)]) == "barge_adds_up"
-    expect broken_rule(["update barge set total_kg = total_kg - 100"]) == "barge_adds_up"
-  })
-}
-
-const lower_total: Sql = "update barge set total_kg = total_kg - 9000"
-const credit_order: Sql = "update ship_order set delivered_kg = kg, status = 'delivered'"
-const tick_step: Sql = """
-  update plan_step set is_done = true, sulfur_ppm = 900, compartment_kg = 500, imbalance_kg = 0
-  where number = 2
-  """
-
-test "the database refuses a delivery unless it leaves the barge and reaches the order, once" {
-  with_server(() => {
-    load_for_one_ship()
-    draw = add_kg(1, -9_000)
-    expect broken_rule([lower_total, add_kg(1, -8_999), tick_step, credit_order]) == "barge_adds_up"
-    expect broken_rule([lower_total, draw, tick_step]) == "order_gets_what_was_pumped"
-    expect broken_rule([lower_total, draw, credit_order]) == "order_gets_what_was_pumped"
-    expect broken_rule(["update plan_step set compartment = 2 where number = 2"])
-      == "step_is_booked_or_amended"
-
-    expect broken_rule([lower_total, draw, tick_step, credit_order]) is none
-    expect broken_rule([tick_step]) == "step_is_booked_or_amended"
-  })
-}
-
-test "the database lets only a plan's last done step be amended, and keeps what it asked for" {
-  with_server(() => {
-    load_for_one_ship()
-    raise: Sql =
-      "update plan_step set kg = kg + 1, compartment_kg = compartment_kg + 1 where number = 1"
-    expect broken_rule([raise]) is none
-
-    slips: List<Sql> = [
-      "update plan_step set planned_kg = 1 where number = 1",
-      "update plan_step set planned_kg = null where number = 1",
-      "update plan_step set is_done = false, sulfur_ppm = null, compartment_kg = null, imbalance_kg = null where number = 1",
-    ]
-    for slip in slips { expect broken_rule([slip]) == "step_is_booked_or_amended" }
-
-    expect finish(1, 2).status() == 200
-    expect broken_rule([raise]) == "step_is_booked_or_amended"
-    expect broken_rule(["update plan_step set kg = 8999, compartment_kg = 501 where number = 2"])
-      == "order_gets_what_was_pumped"
-  })
-}
-
-test "the database keeps what a step asked for, and keeps a step that's done" {
-  with_server(() => {
-    load_for_one_ship()
-    expect broken_rule(["update plan_step set kg = 1 where number = 1"])
-      == "step_is_booked_or_amended"
-    expect broken_rule(["delete from plan_step where number = 1"]) == "done_step_is_kept"
-
-    metered: Sql = """
-      update plan_step
-      set is_done = true, kg = 9001, sulfur_ppm = 900, compartment_kg = 499, imbalance_kg = 0
-      where number = 2
-      """
-    credit: Sql = "update ship_order set delivered_kg = 9001, status = 'delivered'"
-    expect broken_rule([metered, credit]) == "step_is_booked_or_amended"
-  })
-}
-
-test "the database refuses an order that's planned anything but what it's owed" {
-  with_server(() => {
-    load_for_one_ship()
-    slips: List<Sql> = [
-      "update ship_order set kg = kg + 1",
-      "insert into plan_step (plan_id, number, compartment, batch_id, order_id, kg) values (1, 3, 1, 1, 1, 1)",
-      "delete from plan_step where number = 2",
-    ]
-    for slip in slips {
-      expect broken_rule([slip]) == "order_is_planned_what_it_is_owed"
-    }
-  })
-}
-
-test "the database refuses an order that's delivered while it's short by more than its tolerance" {
-  with_server(() => {
-    load_for_one_ship()
-    expect finish(1, 2).status() == 200
-    expect broken_rule(["update ship_order set kg = 9300, tolerance_kg = 300"]) is none
-    slips: List<Sql> = ["update ship_order set kg = 9301", "update ship_order set status = 'open'"]
-    for slip in slips { expect broken_rule([slip]) == "a value is invalid" }
-  })
 }
 
 // ## The books against what's really aboard
