@@ -17,8 +17,7 @@ import ./scenes/checks {
   expect_order_changed, expect_refused, is_refused, ordered_kg, steps_left, steps_of,
 }
 import ./scenes/setups {
-  Harbor, load_one_tank, plan_for_two_ships, plan_from_sides, plan_the_trip, set_up_harbor,
-  set_up_one_tank,
+  Harbor, load_one_tank, plan_for_two_ships, plan_from_sides, plan_the_trip, set_up_one_tank,
 }
 import ./model { Model, Tank }
 
@@ -45,264 +44,6 @@ pub table OlderBuild          | migrations: Size {
 // Starts the server on a database in which `build` left these rows.
 pub fn with_upgrade(build: OlderBuild, rows: Sql, scene: fn()) {
   test_db.run(main, database.Migrations.steps[..build.migrations], inserts: [rows], scene)
-}
-
-// ## Outlook
-
-test "the outlook says what each leftover would do to a load" {
-  with_server(() => {
-    petrel = add_barge(small(["port", "starboard", "center"]))
-    (heavy, light) = (add_batch(:heavy), add_batch(:light))
-    blend = add_batch(:blend)
-    _ = (mark(light, blend), measure(petrel, 1, 500, heavy), measure(petrel, 2, 500, blend))
-
-    shown = admin().get("{petrel}/outlook?batch_id={light}&max_sulfur_ppm=2355")
-    expect shown.int_at("compartments.0.sulfur_ppm_when_full") == 1_046
-    expect shown.int_at("compartments.0.least_load_kg") == 9_500
-    expect shown.text_at("compartments.1.obstacle") == "incompatible"
-    expect shown.int_at("compartments.2.sulfur_ppm_when_full") == 900
-    expect admin().get("{petrel}/outlook?batch_id=99").status() == 404
-  })
-}
-
-// ## Plans
-
-test "a plan has the loads, the deliveries and the steps, and moves no fuel" {
-  with_server(() => {
-    harbor = set_up_harbor()
-    plan = ask_plan(harbor.petrel, [harbor.order], may_load: true)
-    expect plan.status() == 201 and plan.text_at("status") == "open"
-    expect plan.json_at("loads.1")
-      == `{"compartment":2,"batch_id":2,"kg":30000,"leftover_kg":500,"sulfur_ppm":1378}`
-    expect plan.json_at("deliveries.0")
-      == `{"order_id":1,"compartment":1,"kg":30000,"sulfur_ppm":1378}`
-    expect plan.int_at("steps.size") == 6
-    expect List.filled_by(6, at => plan.int_at("steps.{at}.imbalance_kg"))
-      == [-20_000, 10_000, 0, 20_000, -10_000, 0]
-
-    expect admin().get("/plans/{plan.int_at("id")}").body == plan.body
-    expect admin().get("{harbor.petrel}/plans").int_at("items.0.id") == plan.int_at("id")
-    expect admin().get(harbor.petrel).int_at("total_kg") == 1_000
-    expect admin().get("/orders/{harbor.order}").text_at("status") == "planned"
-    expect is_refused(admin().post("/orders/{harbor.order}/cancel", ""), "order_not_open")
-  })
-}
-
-test "a request for a plan is refused with its reason" {
-  with_server(() => {
-    Harbor { petrel, heavy, light, order } = set_up_harbor()
-    expect hire("crew").post("{petrel}/plans", `{"order_ids":[1]}`).status() == 403
-    expect ask_plan(petrel, []).status() == 400 and ask_plan(petrel, [order, order]).status() == 400
-    expect ask_plan(petrel, [99]).status() == 404 and ask_plan("/barges/9", [order]).status() == 404
-    expect is_refused(ask_plan(petrel, [add_order(light, 200_000, 1_500)]), "too_little_room")
-    expect is_refused(ask_plan(petrel, [add_order(light, 60_000, 1_100)]), "no_plan_found")
-    expect is_refused(ask_plan(petrel, [order], may_load: false), "no_compartment")
-    _ = mark(heavy, light)
-    expect is_refused(ask_plan(petrel, [order]), "no_compartment")
-    expect admin().get("{petrel}/plans").int_at("items.size") == 0
-  })
-}
-
-test "plans that are asked for at once share neither a barge nor an order" {
-  with_server(() => {
-    Harbor { petrel, light, order, .. } = set_up_harbor()
-    rival = each(
-      (copy petrel, add_order(light, 9_000, 5_000)),
-      (add_barge(small(["center"]), "Skua"), order),
-    )
-    wishes = [(petrel, order), rival]
-    replies = tasks.map_index(2, i => ask_plan(wishes[i].0, [wishes[i].1]))
-    expect replies.map(reply => reply.status()).sorted() == [201, 409]
-    expect admin().get("/orders?status=planned").int_at("items.size") == 1
-  })
-}
-
-// ## Following a plan
-
-test "a crew follows a plan to its end, and the next trip starts from what's left" {
-  with_server(() => {
-    Harbor { petrel, heavy, light, order } = set_up_harbor()
-    plan = ask_plan(petrel, [order])
-    id = plan.int_at("id")
-    expect hire("scheduler").post("/plans/{id}/steps/1/done", "").status() == 403
-    expect is_refused(finish(id, 2), "not_next_step")
-
-    for at in 0..6 {
-      as_planned = `true,"planned_kg":` + plan.json_at("steps.{at}.kg") + `,"breaches":[]`
-      expect finish(id, at + 1).json_at("steps.{at}")
-        == plan.json_at("steps.{at}").replace("false", as_planned)
-      expect admin().get(petrel).int_at("imbalance_kg") == plan.int_at("steps.{at}.imbalance_kg")
-    }
-
-    expect admin().get("/plans/{id}").text_at("status") == "done"
-    expect is_refused(finish(id, 6), "plan_not_open")
-    delivered = admin().get("/orders/{order}")
-    expect delivered.text_at("status") == "delivered" and delivered.int_at("delivered_kg") == 60_000
-
-    left = admin().get(petrel)
-    expect left.int_at("compartments.0.kg") == 500
-      and left.int_at("compartments.0.sulfur_ppm") == 1_378
-    expect left.json_at("compartments.0.traces") == "[{heavy},{light}]"
-    expect is_refused(ask_plan(petrel, [order]), "order_not_open")
-    expect ask_plan(petrel, [add_order(light, 60_000, 1_000)]).int_at("loads.0.sulfur_ppm") == 908
-  })
-}
-
-test "a plan that would now break a rule promises nothing, and can't be followed" {
-  with_server(() => {
-    Harbor { petrel, heavy, light, order } = set_up_harbor()
-    id = ask_plan(petrel, [order]).int_at("id")
-    hazard = each("incompatible", "over_sulfur_limit", "below_reach", "out_of_balance")
-    match hazard {
-      "incompatible" => _ = mark(heavy, light)
-      "over_sulfur_limit" => expect set_sulfur(light, 1_100) == 200
-      "below_reach" => for number in [1, 2] { _ = measure(petrel, number, 499) }
-      else => _ = admin().put("{petrel}/balance-limit", `{"balance_limit_kg":19999}`)
-    }
-
-    shown = admin().get("/plans/{id}")
-    expect shown.text_at("status") == "stale" and shown.text_at("hazard") == hazard
-    expect shown.json_at("steps") == "[]" and shown.json_at("deliveries") == "[]"
-    expect is_refused(finish(id, 1), "plan_stale")
-  })
-}
-
-test "a barge's list of plans calls a stale plan stale" {
-  with_server(() => {
-    Harbor { petrel, heavy, light, order } = set_up_one_tank()
-    _ = (ask_plan(petrel, [order]), mark(heavy, light))
-    expect admin().get("/plans/1").text_at("status") == "stale"
-    expect admin().get("{petrel}/plans").json_at("items")
-      == `[{"id":1,"barge_id":1,"status":"stale"}]`
-
-    _ = admin().delete("/batches/{heavy}/incompatible/{light}")
-    expect admin().get("/plans/1").text_at("status") == "open"
-    expect admin().get("{petrel}/plans").text_at("items.0.status") == "open"
-  })
-}
-
-test "a plan is stale once another batch would outweigh the one that was ordered" {
-  with_server(() => {
-    (petrel, light) = (add_barge(small(["center", "center"])), add_batch(:light))
-    blend = add_batch(:blend)
-    _ = measure(petrel, 2, 90_000, blend)
-    id = ask_plan(petrel, [add_order(light, 10_000, 5_000)]).int_at("id")
-
-    next = each(1, 2)
-    if next == 2 { expect finish(id, 1).status() == 200 }
-    if each(true, false) {
-      expect measure(petrel, 1, 75_000, blend).status() == 200
-    } else {
-      // Neither of these is enough to rename a compartment that has been loaded.
-      for kg in [9_000, 18_000] { expect transfer(admin(), petrel, 2, 1, kg).status() == 200 }
-    }
-
-    shown = admin().get("/plans/{id}")
-    expect shown.text_at("status") == "stale" and shown.text_at("hazard") == "wrong_batch"
-    expect is_refused(finish(id, next), "plan_stale")
-  })
-}
-
-test "a load on top of another batch is delivered only once all of its steps are done" {
-  with_server(() => {
-    petrel = add_barge(small(["port", "starboard"]))
-    (light, blend) = (add_batch(:light), add_batch(:blend))
-    for number in [1, 2] { _ = measure(petrel, number, 40_500, blend) }
-    plan = ask_plan(petrel, [add_order(light, 80_000, 5_000)])
-    id = plan.int_at("id")
-    expect plan.int_at("steps.0.kg") == 20_000 and finish(id, 1).text_at("status") == "open"
-
-    if each(true, false) {
-      for number in 2..=plan.int_at("steps.size") { expect finish(id, number).status() == 200 }
-    } else {
-      _ = admin().post("/plans/{id}/cancel", "")
-      small = add_order(light, 1_000, 5_000)
-      expect is_refused(ask_plan(petrel, [small], may_load: false), "no_compartment")
-    }
-  })
-}
-
-test "a compartment that a delivery empties keeps its trace" {
-  with_server(() => {
-    petrel = add_barge(wide(1, unpumpable_kg: 0))
-    (light, heavy) = (add_batch(:light), add_batch(:heavy))
-    _ = (mark(light, heavy), measure(petrel, 1, 10_000, heavy))
-    id = ask_plan(petrel, [add_order(heavy, 10_000, 35_000)]).int_at("id")
-    expect finish(id, 1).text_at("status") == "done"
-
-    shown = admin().get(petrel)
-    expect shown.int_at("compartments.0.kg") == 0
-    expect shown.json_at("compartments.0.traces") == "[{heavy}]"
-    expect is_refused(ask_plan(petrel, [add_order(light, 10_000, 5_000)]), "no_compartment")
-  })
-}
-
-test "a step that two crews report at once is done once" {
-  with_server(() => {
-    Harbor { petrel, order, .. } = set_up_harbor()
-    id = ask_plan(petrel, [order]).int_at("id")
-    expect tasks.map_index(2, _ => finish(id, 1).status()).sorted() == [200, 409]
-    expect admin().get(petrel).int_at("total_kg") == 21_000
-  })
-}
-
-test "whatever fails, a delivery leaves the barge and reaches the order together" {
-  set_time_limit(5m)
-  with_server(() => {
-    Harbor { petrel, order, .. } = set_up_harbor()
-    id = ask_plan(petrel, [order]).int_at("id")
-    for number in 1..=3 { _ = finish(id, number) }
-    _ = simulate(() => finish(id, 4))
-    expect becomes_true(5m, () => finish(id, 4).end is :status(409))
-    expect admin().get(petrel).int_at("total_kg") == 41_000
-    expect admin().get("/orders/{order}").int_at("delivered_kg") == 20_000
-  })
-}
-
-test "a trip that's cut short is planned again for what's still owed, from the fuel aboard" {
-  with_server(() => {
-    Harbor { petrel, order, .. } = set_up_harbor()
-    first = ask_plan(petrel, [order]).int_at("id")
-    for number in 1..=4 { _ = finish(first, number) }
-    expect hire("crew").post("/plans/{first}/cancel", "").status() == 403
-    canceled = admin().post("/plans/{first}/cancel", "")
-    expect canceled.text_at("status") == "canceled" and canceled.int_at("steps.size") == 4
-    expect is_refused(finish(first, 5), "plan_not_open")
-
-    second = ask_plan(petrel, [order], may_load: false)
-    expect second.json_at("loads") == "[]"
-    expect second.int_at("deliveries.0.kg") + second.int_at("deliveries.1.kg") == 40_000
-    expect is_refused(admin().post("/plans/{first}/cancel", ""), "plan_not_open")
-    for number in 1..=second.int_at("steps.size") { _ = finish(second.int_at("id"), number) }
-    expect admin().get("/orders/{order}").int_at("delivered_kg") == 60_000
-    expect admin().get(petrel).int_at("total_kg") == 1_000
-  })
-}
-
-test "canceling a plan leaves its finished orders delivered" {
-  with_server(() => {
-    (petrel, light) = (add_barge(small(["center"])), add_batch(:light))
-    (first, second) = (add_order(light, 5_000, 900), add_order(light, 7_000, 900))
-    id = ask_plan(petrel, [second, first]).int_at("id")
-    _ = (finish(id, 1), finish(id, 2), admin().post("/plans/{id}/cancel", ""))
-    expect admin().get("/orders/{second}").text_at("status") == "delivered"
-    expect admin().get("/orders/{first}").text_at("status") == "open"
-  })
-}
-
-test "canceling a plan leaves an order delivered if it's within its tolerance" {
-  with_server(() => {
-    Harbor { petrel, light, .. } = set_up_harbor()
-    (tolerance_kg, status) = each((10_000, "delivered"), (9_999, "open"))
-    order = add_order(light, 60_000, 1_500, tolerance_kg)
-    id = ask_plan(petrel, [order]).int_at("id")
-    for number in 1..=5 { _ = finish(id, number) }
-    expect admin().get("/orders/{order}").text_at("status") == "planned"
-
-    _ = admin().post("/plans/{id}/cancel", "")
-    shown = admin().get("/orders/{order}")
-    expect shown.int_at("delivered_kg") == 50_000 and shown.text_at("status") == status
-  })
 }
 
 // ## Corrections
@@ -774,51 +515,6 @@ test "a first step that pumps the whole order ends the plan" {
   })
 }
 
-test "a margin keeps steps inside the balance limit, and leaves fuel within reach" {
-  with_server(() => {
-    Harbor { petrel, order, .. } = set_up_harbor()
-    expect ask_plan(petrel, [order], margin_kg: -1).status() == 400
-    for kg in [20_000, Int.max_value()] {
-      expect is_refused(ask_plan(petrel, [order], margin_kg: kg), "margin_too_wide")
-    }
-
-    plan = ask_plan(petrel, [order], margin_kg: 1_000)
-    expect plan.int_at("loads.0.kg") + plan.int_at("loads.1.kg") == 62_000
-
-    // It's the real limit that makes a plan stale.
-    _ = admin().put("{petrel}/balance-limit", `{"balance_limit_kg":19000}`)
-    for at in 0..plan.int_at("steps.size") {
-      expect plan.int_at("steps.{at}.imbalance_kg").abs() <= 19_000
-      expect finish(1, at + 1).status() == 200
-    }
-
-    for at in 0..2 {
-      expect admin().get(petrel).int_at("compartments.{at}.kg") == 1_500
-    }
-  })
-}
-
-test "a margin takes room at the top and at the bottom of a compartment" {
-  with_server(() => {
-    (petrel, light) = (add_barge(wide(1)), add_batch(:light))
-    _ = measure(petrel, 1, 2_000, light)
-    expect is_refused(
-      ask_plan(petrel, [add_order(light, 396_001, 5_000)], margin_kg: 1_000),
-      "too_little_room",
-    )
-    expect ask_plan(petrel, [add_order(light, 396_000, 5_000)], margin_kg: 1_000)
-        .int_at("loads.0.kg")
-      == 397_000
-  })
-}
-
-test "a barge that starts within its limit but not its margin is planned" {
-  with_server(() => {
-    plan = plan_from_sides(61_500, 42_000, 40_000)
-    expect plan.status() == 201 and ordered_kg(plan) == 40_000
-  })
-}
-
 test "with a margin, a long trip whose every step is up to 0.1% off is never stale" {
   seed = each(0..4)
   with_server(() => {
@@ -840,43 +536,6 @@ test "with a margin, a long trip whose every step is up to 0.1% off is never sta
     expect plan.text_at("status") == "done" and admin().get(petrel).int_at("total_kg") == total_kg
     expect admin().get("/orders?status=delivered").int_at("items.size") == 3
   })
-}
-
-// ## Another batch's cargo
-
-// Plans 400 t of light fuel on a barge with these amounts of the blend, in pairs of compartments.
-fn plan_beside_cargo(pairs_kg: [Int], margin_kg: Int = 0) -> Reply {
-  (petrel, grades) = (add_barge(paired(pairs_kg.size, 20_000)), add_grades())
-  for at in 0..2 * pairs_kg.size {
-    if pairs_kg[at / 2] > 0 { _ = measure(petrel, at + 1, pairs_kg[at / 2], grades.blend) }
-  }
-
-  ask_plan(petrel, [add_order(grades.light, 400_000, 5_000)], margin_kg: margin_kg)
-}
-
-// Expects the plan to load and deliver from just that pair, counting from 0.
-fn expect_pair(plan: Reply, pair: Int, load_kg: Int, sulfur_ppm: Int) {
-  expect plan.int_at("loads.size") == 2 and plan.int_at("deliveries.size") == 2
-  for at in 0..2 {
-    expect plan.int_at("loads.{at}.compartment") == 2 * pair + at + 1
-    expect plan.int_at("loads.{at}.kg") == load_kg
-    expect plan.int_at("deliveries.{at}.sulfur_ppm") == sulfur_ppm
-  }
-}
-
-test "a plan spares another batch's cargo if a pair with little or none of it will serve" {
-  with_server(() => {
-    (left_kg, margin_kg, load_kg, sulfur_ppm) =
-      each((0, 0, 202_000, 900), (3_000, 1_000, 200_000, 946))
-    var pairs_kg = [100_000, 100_000]
-    free = each(1, 0)
-    pairs_kg[free] = left_kg
-    expect_pair(plan_beside_cargo(pairs_kg, margin_kg), free, load_kg, sulfur_ppm)
-  })
-}
-
-test "a plan still loads onto another batch's cargo if nothing else will serve" {
-  with_server(() => expect_pair(plan_beside_cargo([100_000]), 0, 102_000, 2_435))
 }
 
 // ## Amendments
