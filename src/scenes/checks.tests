@@ -2,7 +2,7 @@
 import json { Json }
 import server/scenarios { Reply }
 import server/test_db
-import ./calls { admin, finish, only_barge }
+import ./calls { admin, only_barge }
 
 // ## Refusals
 
@@ -80,13 +80,6 @@ pub fn steps_left(plan_id: Int) -> List<Step> {
 // Each remaining step's number and kilograms.
 pub fn amounts_left(plan_id: Int) -> List<(Int, Int)> {
   steps_left(plan_id).map(step => (step.number, step.kg))
-}
-
-pub fn expect_order_changed(plan_id: Int, steps_done: Int) {
-  shown = admin().get("/plans/{plan_id}")
-  expect shown.text_at("status") == "stale" and shown.text_at("hazard") == "order_changed"
-  expect shown.int_at("steps.size") == steps_done
-  expect is_refused(finish(plan_id, steps_left(plan_id)[0].number), "plan_stale")
 }
 
 // Expects the barge's latest plans to be listed as they're read, over two pages.
