@@ -1,12 +1,10 @@
 // Holds one compartment's books against what's really in it, when the crew pumps other amounts than
 // were planned and then measures, or measures again after a wrong reading.
-import ./barge { Barge, Compartment }
-import ./fuel { Batch, Fuel, Kg, Ppm }
-import ./helpers { blend, heavy, light, tank }
-import ./measuring { Measurement }
+import ./barge { Barge }
+import ./fuel { Fuel, Ppm }
+import ./helpers { Which, batches, measure, tank }
 import ./trip { Load }
 
-type Which = Int where 0 <= it <= 2
 type Amount = Int where 0 <= it <= 40_000
 type Planned = Int where 1 <= it <= 40_000
 
@@ -19,8 +17,6 @@ type Event =
   | misread(kg: Amount)
 
 type Events = List<Event> where it.size <= 12
-
-const batches: List<Batch> = [heavy, light, blend]
 
 // What's really there. It calls nothing of the core's.
 data Real { kg: Int = 0, sulfur_mg: F64 = 0.0, parts_kg: [F64; 3] = [0.0; 3] }
@@ -39,26 +35,15 @@ fn Real.draw(edit self, kg: Int) {
   for edit part_kg in @parts_kg { part_kg *= share }
 }
 
-fn record(edit compartment: Compartment, found: Measurement) {
-  held =
-    batches.filter(batch => compartment.fuel.traces.has(batch.id) or batch.id == found.batch_id)
-  compartment.fuel =
-    measuring.after_measuring(compartment.fuel, found, held) else panic("it has a batch")
-}
-
 test "the books never have less sulfur, or more of a batch, than is there" (
   leftover: (Which, Amount, Ppm),
   events: Events,
 ) {
   (first, first_kg, sampled_ppm) = leftover
-  var barge = Barge { balance_limit_kg: 1, compartments: [tank(:center, capacity_kg: 2_000_000)] }
+  sampled = measure(Fuel {}, first_kg, batches[first].id, sampled_ppm)
+  var barge = Barge { balance_limit_kg: 1, compartments: [tank(:center, sampled, 2_000_000)] }
   var real = Real {}
   real.add(first, first_kg, sampled_ppm)
-  record(edit barge.compartments[0], Measurement {
-    kg: first_kg,
-    batch_id: batches[first].id,
-    sulfur_ppm: sampled_ppm,
-  })
 
   for event in events {
     var sulfur_ppm: Ppm? = none
@@ -75,17 +60,16 @@ test "the books never have less sulfur, or more of a batch, than is there" (
         _ = barge.compartments[0].draw(planned_kg, [])
         real.draw(pumped_kg)
       }
-      :misread(kg) =>
-        record(edit barge.compartments[0], Measurement { kg, batch_id: none, sulfur_ppm })
+      :misread(kg) => barge.compartments[0].fuel = measure(barge.compartments[0].fuel, kg)
       :sample => if real.kg > 0 {
         sulfur_ppm = (real.sulfur_mg / F64(real.kg)).ceil().to_int_clamped(0, fuel.max_ppm)
       }
     }
 
-    record(edit barge.compartments[0], Measurement { kg: real.kg, batch_id: none, sulfur_ppm })
+    books = measure(barge.compartments[0].fuel, real.kg, sulfur_ppm: sulfur_ppm)
+    barge.compartments[0].fuel = books
 
     // These allow for a float's error, and for a kilogram of rounding at each draw and measurement.
-    books = barge.compartments[0].fuel
     expect F64(books.sulfur_mg) >= real.sulfur_mg - 0.01
     for which, batch in batches {
       expect F64(books.kg_of(batch.id)) <= real.parts_kg[which] + F64(2 * events.size)

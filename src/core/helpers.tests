@@ -1,11 +1,16 @@
 // Batches, compartments and expectations for the tests in this folder.
 import ./barge { Compartment, Side }
-import ./fuel { Batch, Fuel, Kg, Mark, PositiveKg }
+import ./fuel { Batch, BatchId, Fuel, Kg, Mark, PositiveKg, Ppm }
+import ./measuring { Measurement }
 import ./trip { Sequence, Trip }
 
 pub const heavy = Batch { id: 1, sulfur_ppm: 30_000 }
 pub const light = Batch { id: 2, sulfur_ppm: 900 }
 pub const blend = Batch { id: 3, sulfur_ppm: 4_500 }
+
+// A generated input chooses one of these by its position.
+pub const batches: List<Batch> = [heavy, light, blend]
+pub type Which = Int where 0 <= it <= 2
 
 pub const heavy_and_blend: List<Mark> = [Mark { batch_id: heavy.id, other_id: blend.id }]
 
@@ -14,6 +19,19 @@ pub fn tank(side: Side, fuel: Fuel = Fuel {}, capacity_kg: PositiveKg = 100_000)
 }
 
 pub fn holding(side: Side, batch: Batch, kg: Kg) -> Compartment { tank(side, Fuel.of(batch, kg)) }
+
+// Measures as the route does. `entered` has every batch, at the sulfur that it has now.
+pub fn measure(
+  known: Fuel,
+  kg: Kg,
+  batch_id: BatchId? = none,
+  sulfur_ppm: Ppm? = none,
+  entered: [Batch] = batches,
+) -> Fuel {
+  held = entered.filter(batch => known.traces.has(batch.id) or batch.id == batch_id)
+  measuring.after_measuring(known, Measurement { kg, batch_id, sulfur_ppm }, held)
+    else panic("the fuel has a batch")
+}
 
 // Expects what README.md says of a new plan, and Trip.check leaves to the planner.
 pub fn expect_tidy(planned: Trip, sequence: Sequence, margin_kg: Kg = 0) {

@@ -1,15 +1,9 @@
 import ./fuel { PositiveKg }
-import ./helpers { blend, heavy, light }
+import ./helpers { blend, heavy, light, measure }
 
 // It's at 3,810 ppm, and goes by the light batch. It has been drawn from since it was mixed.
 fn mix() -> Fuel {
   Fuel.of(heavy, 2_000).mixed_with(Fuel.of(light, 18_000)).portion(10_000)
-}
-
-fn measure(known: Fuel, kg: Kg, batch_id: BatchId? = none, sulfur_ppm: Ppm? = none) -> Fuel {
-  batches =
-    [heavy, light, blend].filter(batch => known.traces.has(batch.id) or batch.id == batch_id)
-  after_measuring(known, Measurement { kg, batch_id, sulfur_ppm }, batches) else panic("no batch")
 }
 
 test "more or less of the same mix keeps its sulfur content" {

@@ -1,34 +1,19 @@
 // Any number of loads and transfers may come short before the crew measures their compartment.
 import ./barge { Barge }
-import ./fuel { Batch, Fuel, Ppm }
-import ./helpers { blend, heavy, light, tank }
-import ./measuring { Measurement }
+import ./fuel { BatchId, Fuel, Ppm }
+import ./helpers { Which, batches, heavy, measure, tank }
 import ./trip { Load }
 
-type Which = Int where 0 <= it <= 2
 type Amount = Int where 0 <= it <= 2_000
 type Booked = Int where 1 <= it <= 2_000
 type Percent = Int where 0 <= it <= 100
 
-const batches: List<Batch> = [heavy, light, blend]
-
 // A transfer comes from a cargo with a little of the heavy batch in it, so its ppm isn't whole.
 data Inflow { is_load: Bool, batch: Which, kg: Booked }
 
-fn leftover(batch: Which, kg: Amount) -> Fuel { measure(Fuel {}, kg, batch) }
+fn leftover(batch: Which, kg: Amount) -> Fuel { measure(Fuel {}, kg, batches[batch].id) }
 
-fn measure(
-  known: Fuel,
-  kg: Int,
-  named: Which? = none,
-  sulfur_ppm: Ppm? = none,
-  entered: [Batch] = batches,
-) -> Fuel {
-  batch_id = named.map(which => batches[which].id)
-  held = entered.filter(batch => known.traces.has(batch.id) or batch.id == batch_id)
-  measuring.after_measuring(known, Measurement { kg, batch_id, sulfur_ppm }, held)
-    else panic("it has a batch")
-}
+fn id_of(named: Which?) -> BatchId? { named.map(which => batches[which].id) }
 
 // Books the inflow, and returns its real ppm.
 fn take_in(edit books: Fuel, inflow: Inflow) -> F64 {
@@ -65,7 +50,7 @@ test "whichever came short, a measurement leaves the books with all of the sulfu
       }
       :measure(excess_kg, named) => {
         if excess_kg > 0 { books = measure(books, books.kg + excess_kg) }
-        books = measure(books, real_kg, named)
+        books = measure(books, real_kg, id_of(named))
         expect F64(books.sulfur_mg) >= real_mg - 0.01  // That allows for a float's error.
       }
     }
@@ -183,7 +168,7 @@ test "no run of short loads, names and lowered batches makes fuel dirtier than a
     match entry {
       :take_in(inflow) => worst_ppm = max(worst_ppm, take_in(edit books, inflow))
       :measure(left, named) => {
-        books = measure(books, books.kg * left / 100, named, entered: entered)
+        books = measure(books, books.kg * left / 100, id_of(named), entered: entered)
         if named is some(which) { worst_ppm = max(worst_ppm, F64(entered[which].sulfur_ppm)) }
       }
       :lower(which, percent) => {
