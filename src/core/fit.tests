@@ -7,8 +7,8 @@ test "a leftover with more sulfur sets the least load" {
 }
 
 test "a leftover with less sulfur sets the most of a batch that's over the limit" {
-  expect find(holding(:port, light, 500), blend, 4_400, []).most_load_kg == 17_500
-  expect find(tank(:port), blend, 4_400, []) fails :too_much_sulfur
+  expect find(holding(:port, light, 500), blend, 3_900, []).most_load_kg == 15_000
+  expect find(tank(:port), blend, 3_900, []) fails :too_much_sulfur
 }
 
 test "a load has to rise above the pump's reach, and outweigh another cargo" {

@@ -6,7 +6,7 @@ import ./trip { Sequence, Trip }
 
 pub const heavy = Batch { id: 1, sulfur_ppm: 30_000 }
 pub const light = Batch { id: 2, sulfur_ppm: 900 }
-pub const blend = Batch { id: 3, sulfur_ppm: 4_500 }
+pub const blend = Batch { id: 3, sulfur_ppm: 4_000 }
 
 // A generated input chooses one of these by its position.
 pub const batches: List<Batch> = [heavy, light, blend]

@@ -130,7 +130,7 @@ test "what's missing comes off what was taken in since a draw or a sample, clean
 fn transfer_of(batch: Which, kg: Booked) -> Event { :take_in(Inflow { is_load: false, batch, kg }) }
 
 test "that includes a shortfall that's rounded twice, and one after the sulfur was held up" {
-  expect_as_modeled((1, 507), [transfer_of(2, 8), :lose(2)])
+  expect_as_modeled((1, 507), [transfer_of(2, 3), :lose(2)])
   expect_as_modeled((1, 11), [transfer_of(1, 24), :lose(20), transfer_of(0, 1_672), :lose(1)])
 }
 
