@@ -10,7 +10,7 @@ import ./calls {
 import ./checks {
   expect_aboard, expect_done, expect_order, expect_refused, ordered_kg, steps_left, steps_of,
 }
-import ./setups { plan_for_two_ships, plan_from_sides, plan_the_trip }
+import ./setups { mistype_the_delivery, plan_for_two_ships, plan_from_sides, plan_the_trip }
 
 with scenarios
 with Keys, KeyChecks = server_keys()
@@ -179,8 +179,7 @@ test "a step can't be amended once a later plan has pumped its compartment" {
 
 test "an amendment may find a canceled order delivered, but never reopens it" {
   with_server(() => {
-    plan_the_trip()
-    _ = (report(1, 1, 298_600), report(1, 2, 29_770))
+    mistype_the_delivery()
     expect admin().post("/orders/1/cancel", "").status() == 200
     for (kg, status) in [(297_699, "canceled"), (297_700, "delivered"), (29_770, "canceled")] {
       expect amend(1, 2, kg).status() == 200
@@ -191,8 +190,7 @@ test "an amendment may find a canceled order delivered, but never reopens it" {
 
 test "of two amendments and a rise in sulfur at once, the latest amount and the rise are booked" {
   with_server(() => {
-    plan_the_trip()
-    _ = (report(1, 1, 298_600), report(1, 2, 29_770))
+    mistype_the_delivery()
     statuses = tasks.map_index(3, i => match i {
       0 => set_sulfur(1, 1_000)
       else => amend(1, 2, 100_000 * i).status()

@@ -128,9 +128,15 @@ pub fn batch_in(barge_path: Str, number: Int) -> Int? {
 
 // ## Orders and plans
 
-pub fn order_body(batch_id: Int, kg: Int, max_sulfur_ppm: Int, tolerance_kg: Int = 0) -> Text {
+pub fn order_body(
+  batch_id: Int,
+  kg: Int,
+  max_sulfur_ppm: Int,
+  tolerance_kg: Int = 0,
+  ship: Str = "MV Tern",
+) -> Text {
   json.object()
-    .put("ship", "MV Tern")
+    .put("ship", ship)
     .put("batch_id", batch_id)
     .put("kg", kg)
     .put("max_sulfur_ppm", max_sulfur_ppm)

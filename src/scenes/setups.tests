@@ -1,6 +1,8 @@
 // Where the scenes of more than one file start from. Each is for an empty database.
 import server/scenarios { Reply }
-import ./calls { add_barge, add_batch, add_order, ask_plan, finish, measure, paired, small, wide }
+import ./calls {
+  add_barge, add_batch, add_order, ask_plan, finish, measure, paired, report, small, wide,
+}
 import ./checks { steps_of }
 
 pub data Harbor { petrel: Text, heavy: Int, light: Int, order: Int }
@@ -33,6 +35,12 @@ pub fn load_one_tank() -> Harbor {
 pub fn plan_the_trip() {
   petrel = set_up_one_tank().petrel
   expect steps_of(ask_plan(petrel, [1], margin_kg: 1_000)) == [(1, 299_000), (2, 298_000)]
+}
+
+// The same, once its load has been reported as 298,600 kg and its delivery as 29,770.
+pub fn mistype_the_delivery() {
+  plan_the_trip()
+  _ = (report(1, 1, 298_600), report(1, 2, 29_770))
 }
 
 // A plan whose step 1 has loaded 9,500 kg of light fuel, and whose step 2 delivers 9,000 kg.

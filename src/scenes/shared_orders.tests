@@ -8,18 +8,17 @@ import ./calls {
   add_barge, add_batch, add_order, admin, amend, ask_plan, finish, mark, measure, report, wide,
 }
 import ./checks {
-  amounts_left, expect_aboard, expect_done, expect_listed_as_read, expect_order, is_refused,
-  steps_left, steps_of,
+  amounts_left, expect_aboard, expect_done, expect_listed_as_read, expect_order, expect_refused,
+  is_refused, steps_left, steps_of,
 }
-import ./setups { plan_the_trip }
+import ./setups { mistype_the_delivery }
 
 with scenarios
 with Keys, KeyChecks = server_keys()
 
 // Plan 1's delivery was reported as 29,770 kg, and plan 2 has the rest of order 1 on another barge.
 fn plan_the_rest_elsewhere() {
-  plan_the_trip()
-  _ = (report(1, 1, 298_600), report(1, 2, 29_770))
+  mistype_the_delivery()
   expect steps_of(ask_plan(add_barge(wide(1), "Skua"), [1])) == [(1, 270_230), (2, 268_230)]
 }
 
@@ -41,6 +40,35 @@ test "if the order has been planned again, its new plan takes up an amendment" {
     expect amend(1, 2, 298_000).status() == 200
     expect_order(1, "delivered", 298_000)
     expect admin().get("/plans/2").text_at("status") == "done"
+  })
+}
+
+test "a plan whose last step another's amendment drops is done, and takes no report" {
+  with_server(() => {
+    plan_the_rest_elsewhere()
+    expect report(2, 1, 270_230).status() == 200 and amend(1, 2, 298_000).status() == 200
+    expect admin().get("/plans/2").text_at("status") == "done"
+    expect_refused("plan_not_open", () => report(2, 2, 268_230))
+    expect_order(1, "delivered", 298_000)
+  })
+}
+
+test "a plan that loses one order to another's amendment goes on for its other order" {
+  with_server(() => {
+    mistype_the_delivery()
+    (skua, other) = (add_barge(wide(1), "Skua"), add_order(1, 50_000, 5_000))
+    expect steps_of(ask_plan(skua, [1, other])) == [(1, 320_230), (2, 268_230), (3, 50_000)]
+    expect report(2, 1, 320_230).status() == 200 and amend(1, 2, 298_000).status() == 200
+    expect_order_changed(2, 1)
+    expect_order(1, "delivered", 298_000)
+    expect_order(other, "planned", 0)
+
+    expect_refused("not_next_step", () => report(2, 2, 268_230))
+    reported = report(2, 3, 50_000)
+    expect_done(reported, 1, 50_000, 50_000, [])
+    expect reported.text_at("status") == "done"
+    expect_order(other, "delivered", 50_000)
+    expect admin().get(skua).int_at("total_kg") == 270_230
   })
 }
 

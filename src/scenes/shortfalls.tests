@@ -126,6 +126,44 @@ test "a short transfer doesn't hide its leftover, and doesn't lower the sulfur e
   })
 }
 
+test "a shortfall comes off the cleanest intake for its sulfur, and off the load for its shares" {
+  with_server(() => {
+    (petrel, grades) = (add_barge(wide(2)), add_grades())
+    _ = (measure(petrel, 1, 2_000, grades.heavy), measure(petrel, 2, 100_000, grades.light))
+    load_and_cancel(grades.blend, 100_000)
+    expect transfer(admin(), petrel, 2, 1, 50_000).status() == 200
+
+    expect measured_ppm(102_000) == 4_510
+    plan = ask_plan(petrel, [add_order(grades.blend, 1_000, 5_000)], may_load: false)
+    expect admin().post("/plans/{plan.int_at("id")}/cancel", "").status() == 200
+
+    expect measured_ppm(101_999) == 4_510
+    order = add_order(grades.blend, 1_000, 5_000)
+    expect is_refused(ask_plan(petrel, [order], may_load: false), "no_compartment")
+  })
+}
+
+test "transfers that came short leave the same sulfur if they were dirtier, and the same shares" {
+  with_server(() => {
+    (petrel, grades) = (add_barge(wide(2)), add_grades())
+    _ = (measure(petrel, 1, 20_000, grades.light), measure(petrel, 2, 100_000, grades.blend))
+    for kg in [17_000, 32_000] { expect transfer(admin(), petrel, 2, 1, kg).status() == 200 }
+    expect measured_ppm(20_000) == 3_102
+    outlook = admin().get("{petrel}/outlook?batch_id={grades.light}")
+    expect outlook.int_at("compartments.0.least_load_kg") == 6_404
+  })
+}
+
+test "a surplus that's measured away leaves more sulfur than one that's corrected" {
+  with_server(() => {
+    petrel = load_one_tank().petrel
+    expect measured_ppm(310_000) == 1_094
+    (corrects, sulfur_ppm) = each((none, 2_905), (some(latest_line(petrel)), 2_840))
+    expect measure(petrel, 1, 30_000, corrects: corrects).status() == 200
+    expect_aboard(30_000, sulfur_ppm)
+  })
+}
+
 test "lowering a batch's sulfur doesn't make its short load dirtier" {
   with_server(() => {
     (petrel, batch_id) = (add_barge(wide(1)), add_batch(:blend))

@@ -1,9 +1,11 @@
 // Crews move fuel between compartments.
 import keys { KeyChecks }
 import tasks
-import server/scenarios
+import server/scenarios { Reply }
 import ../main { server_keys, with_server }
-import ./calls { add_barge, add_batch, admin, hire, mark, measure, set_sulfur, small, transfer }
+import ./calls {
+  add_barge, add_batch, add_grades, admin, hire, mark, measure, set_sulfur, small, transfer, wide,
+}
 import ./checks { expect_refused }
 
 with scenarios
@@ -28,6 +30,33 @@ test "a transfer keeps the total, and one that's refused changes nothing" {
     after = transfer(crew, petrel, 1, 2, 20_000)
     expect after.int_at("total_kg") == 50_000 and after.int_at("compartments.1.kg") == 20_000
     expect after.int_at("compartments.1.sulfur_ppm") == 30_000
+  })
+}
+
+// Each line's event, compartment, kilograms and sulfur.
+fn lines_of(page: Reply) -> List<(Text, Int, Int, Int)> {
+  List.filled_by(
+    page.int_at("items.size"),
+    at => (
+      page.text_at("items.{at}.event"),
+      page.int_at("items.{at}.compartment"),
+      page.int_at("items.{at}.kg"),
+      page.int_at("items.{at}.sulfur_ppm"),
+    ),
+  )
+}
+
+test "the logbook has a line for each end of a transfer, and is read latest first" {
+  with_server(() => {
+    (petrel, grades) = (add_barge(wide(2)), add_grades())
+    _ = (measure(petrel, 1, 2_000, grades.heavy), measure(petrel, 2, 200_000, grades.light))
+    expect transfer(admin(), petrel, 2, 1, 98_000).status() == 200
+
+    first = admin().get("{petrel}/logbook?limit=2")
+    expect lines_of(first)
+      == [("transferred_in", 1, 100_000, 1_482), ("transferred_out", 2, 102_000, 900)]
+    second = admin().get("{petrel}/logbook?limit=2&after={first.text_at("next")}")
+    expect lines_of(second) == [("measured", 2, 200_000, 900), ("measured", 1, 2_000, 30_000)]
   })
 }
 
