@@ -99,14 +99,14 @@ pub Batches is row_ids.Table {
 
 pub fn batches() -> sql.Rows<Batches> { Batches.rows().read_only() }
 
-pub fn batches_to_write(_: Terminal) -> sql.Writable<Batches, sql.Everyone> { Batches.rows() }
+pub fn batches_for_terminal(_: Terminal) -> sql.Writable<Batches, sql.Everyone> { Batches.rows() }
 
 pub type Marks {}
 Marks is tables.Shared { name = "mark" }
 
 pub fn marks() -> sql.Rows<Marks> { Marks.rows().read_only() }
 
-pub fn marks_to_write(_: Terminal) -> sql.Writable<Marks, sql.Everyone> { Marks.rows() }
+pub fn marks_for_terminal(_: Terminal) -> sql.Writable<Marks, sql.Everyone> { Marks.rows() }
 
 pub type Barges {}
 Barges is tables.Shared { name = "barge" }

@@ -15,7 +15,7 @@ pub fn add_routes(edit router: http.Router<Text>) {
   router.change("POST /batches", add_batch)
   router.read("GET /batches", list_batches)
   router.query("GET /batches/:id", show_batch)
-  router.change("PUT /batches/:id/sulfur", correct_sulfur)
+  router.change("PUT /batches/:id/sulfur", set_sulfur)
   router.change("PUT /batches/:id/incompatible/:other", mark)
   router.change("DELETE /batches/:id/incompatible/:other", unmark)
 }
@@ -27,7 +27,7 @@ data BatchRow is Json, Row { id: Id<Batches>, name: Text, sulfur_ppm: Ppm }
 
 fn add_batch(terminal: Terminal, edit tx: Tx, new: NewBatch) -> Created<BatchRow> {
   added = tx.execute_one<BatchRow>("""
-    insert into {access.batches_to_write(terminal)} (name, sulfur_ppm)
+    insert into {access.batches_for_terminal(terminal)} (name, sulfur_ppm)
     values ({new.name}, {new.sulfur_ppm})
     on conflict (name) do nothing returning *
     """)
@@ -57,16 +57,11 @@ fn show_batch(_: SignedIn<Text>, edit tx: Tx, id: BatchId) -> BatchView {
 
 data NewSulfur is Json { sulfur_ppm: Ppm }
 
-fn correct_sulfur(terminal: Terminal, edit tx: Tx, id: BatchId, new: NewSulfur) -> BatchRow {
+fn set_sulfur(terminal: Terminal, edit tx: Tx, id: BatchId, new: NewSulfur) -> BatchRow {
   before = error.found(tx.find<BatchRow>(access.batches(), id))
   after = BatchRow { ..copy before, sulfur_ppm: new.sulfur_ppm }
-  tx.save(access.batches_to_write(terminal), before, after)
-  fleet.correct_sulfur(
-    edit tx,
-    terminal,
-    Batch { id, sulfur_ppm: before.sulfur_ppm },
-    new.sulfur_ppm,
-  )
+  tx.save(access.batches_for_terminal(terminal), before, after)
+  fleet.raise_sulfur(edit tx, terminal, Batch { id, sulfur_ppm: before.sulfur_ppm }, new.sulfur_ppm)
   after
 }
 
@@ -81,14 +76,14 @@ fn mark(terminal: Terminal, edit tx: Tx, id: BatchId, other: BatchId) {
   }
 
   tx.execute("""
-    insert into {access.marks_to_write(terminal)} (batch_id, other_id)
+    insert into {access.marks_for_terminal(terminal)} (batch_id, other_id)
     values ({min(id, other)}, {max(id, other)}) on conflict (batch_id, other_id) do nothing
     """)
 }
 
 fn unmark(terminal: Terminal, edit tx: Tx, id: BatchId, other: BatchId) {
   tx.must_change("""
-    delete from {access.marks_to_write(terminal)}
+    delete from {access.marks_for_terminal(terminal)}
     where batch_id = {min(id, other)} and other_id = {max(id, other)}
     """)
 }

@@ -112,7 +112,8 @@ pub fn save_fuel(
     """)
 }
 
-data Cargo is Row {
+// A compartment's fuel, and what's set aside to correct or amend its latest line.
+data CompartmentRow is Row {
   barge_id: Int,
   number: Int,
   fuel: Fuel,
@@ -123,49 +124,48 @@ data Cargo is Row {
 // Returns what the compartment at position `at` would hold without the logbook's line `line_id`, if
 // that's its latest and can be corrected.
 pub fn find_unmeasured(edit tx: Tx, barge_id: Int, at: Size, line_id: Int) -> Fuel? {
-  cargo = try tx.one<Cargo>("""
+  row = try tx.one<CompartmentRow>("""
     select * from {access.compartments()}
     where barge_id = {barge_id} and number = {at + 1} and {line_id} = (
       select max(logbook.id) from {access.logbook()}
       where logbook.barge_id = {barge_id} and logbook.compartment = {at + 1})
     """)
-  cargo.unmeasured.map(saved => saved.value)
+  row.unmeasured.map(saved => saved.value)
 }
 
 // Returns the step that made the latest line of the compartment at position `at`, if that can be
 // amended.
 pub fn find_reported(edit tx: Tx, barge_id: Int, at: Size) -> Reported? {
-  cargo = try tx.one<Cargo>(
+  row = try tx.one<CompartmentRow>(
     "select * from {access.compartments()} where barge_id = {barge_id} and number = {at + 1}"
   )
-  cargo.reported.map(saved => saved.value)
+  row.reported.map(saved => saved.value)
 }
 
-// Corrects every compartment that has a trace of `batch`, on every barge. It also corrects what
-// they have set aside, so that the rise outlasts a measurement's correction or a step's amendment.
-pub fn correct_sulfur(edit tx: Tx, terminal: Terminal, batch: Batch, sulfur_ppm: Ppm) {
-  cargoes = tx.all<Cargo>(
+// Passes any rise in a batch's sulfur on to every compartment that has a trace of it. It also
+// raises what they have set aside, so that the rise outlasts a measurement's correction or a step's
+// amendment.
+pub fn raise_sulfur(edit tx: Tx, terminal: Terminal, batch: Batch, sulfur_ppm: Ppm) {
+  rows = tx.all<CompartmentRow>(
     "select * from {access.compartments()} where {batch.id} = any(traces) order by barge_id, number"
   )
 
-  for cargo in cargoes {
-    corrected = cargo.fuel.after_correction(batch, sulfur_ppm)
+  for row in rows {
+    raised = row.fuel.after_new_sulfur(batch, sulfur_ppm)
     unmeasured =
-      cargo.unmeasured.map(saved => AsText(saved.value.after_correction(batch, sulfur_ppm)))
-    reported = cargo.reported.map(saved => AsText(Reported {
+      row.unmeasured.map(saved => AsText(saved.value.after_new_sulfur(batch, sulfur_ppm)))
+    reported = row.reported.map(saved => AsText(Reported {
       ..copy saved.value,
-      snapshot: saved.value.snapshot.after_correction(batch, sulfur_ppm),
+      snapshot: saved.value.snapshot.after_new_sulfur(batch, sulfur_ppm),
     }))
 
-    if corrected == cargo.fuel and unmeasured == cargo.unmeasured and reported == cargo.reported {
-      continue
-    }
+    if raised == row.fuel and unmeasured == row.unmeasured and reported == row.reported { continue }
 
     tx.must_change("""
       update {access.compartments_for_terminal(terminal)}
-      set sulfur_mg = {corrected.sulfur_mg}, emptied_ppm = {corrected.emptied_ppm},
-        intakes = {corrected.intakes}, unmeasured = {unmeasured}, reported = {reported}
-      where barge_id = {cargo.barge_id} and number = {cargo.number}
+      set sulfur_mg = {raised.sulfur_mg}, emptied_ppm = {raised.emptied_ppm},
+        intakes = {raised.intakes}, unmeasured = {unmeasured}, reported = {reported}
+      where barge_id = {row.barge_id} and number = {row.number}
       """)
   }
 }

@@ -73,7 +73,7 @@ claim before fleet.save_fuel(_, _, barge_id, _, _, _, _, _) inside db.change {
 
 claim never uses access.barges_for_crew except [fleet.change_total]
 claim never uses access.compartments_for_crew except [fleet.save_fuel]
-claim never uses access.compartments_for_terminal except [fleet.correct_sulfur]
+claim never uses access.compartments_for_terminal except [fleet.raise_sulfur]
 claim never uses access.steps_for_crew except [progress.finish_step, progress.amend_step]
 claim never uses access.steps_for_scheduler except [plan_rows.insert_steps]
 

@@ -32,7 +32,7 @@ pub fn Snapshot.of(barge: Barge, at: Size, job: Job, marks: [Mark]) -> Snapshot 
 }
 
 // Returns this once `batch`, of which the step left a trace, has turned out to have `sulfur_ppm`.
-pub fn Snapshot.after_correction(self, batch: Batch, sulfur_ppm: Ppm) -> Snapshot {
+pub fn Snapshot.after_new_sulfur(self, batch: Batch, sulfur_ppm: Ppm) -> Snapshot {
   claim identical(result, Snapshot { ..self, risen_ppm: result.risen_ppm })
 
   rise_ppm = max(sulfur_ppm - batch.sulfur_ppm, 0)
@@ -131,8 +131,8 @@ proof fn weighs_the_same(first: [Compartment], second: [Compartment], side: Side
 // However many rises there have been, amended fuel has what it would have got from each in turn.
 pub proof fn keeps_every_rise(snapshot: Snapshot, booked: Fuel, batch: Batch, sulfur_ppm: Ppm) {
   require booked.traces.has(batch.id)
-  claim booked.raised_by(snapshot.after_correction(batch, sulfur_ppm).risen_ppm)
-    == booked.raised_by(snapshot.risen_ppm).after_correction(batch, sulfur_ppm)
+  claim booked.raised_by(snapshot.after_new_sulfur(batch, sulfur_ppm).risen_ppm)
+    == booked.raised_by(snapshot.risen_ppm).after_new_sulfur(batch, sulfur_ppm)
 
   fuel.rises_add_up(booked, snapshot.risen_ppm, max(sulfur_ppm - batch.sulfur_ppm, 0))
 }

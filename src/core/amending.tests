@@ -34,12 +34,12 @@ test "an amended delivery is judged by what its order was owed" {
 
 test "rises in sulfur since the report reach the compartment, but not the step" {
   snapshot = Snapshot.of(as_reported(), 1, :load(light), [])
-    .after_correction(light, 1_000)
-    .after_correction(heavy, 0)
-    .after_correction(heavy, 30_020)
+    .after_new_sulfur(light, 1_000)
+    .after_new_sulfur(heavy, 0)
+    .after_new_sulfur(heavy, 30_020)
   amended = snapshot.amend(as_it_is_now(), 1, 18_000)
   expect amended.booked.sulfur_ppm == 3_810 and amended.fuel.sulfur_ppm() == 3_930
 
-  soaked = snapshot.after_correction(light, fuel.max_ppm).after_correction(heavy, fuel.max_ppm)
+  soaked = snapshot.after_new_sulfur(light, fuel.max_ppm).after_new_sulfur(heavy, fuel.max_ppm)
   expect soaked.amend(as_it_is_now(), 1, 18_000).fuel.sulfur_ppm() == fuel.max_ppm
 }

@@ -203,7 +203,7 @@ pub fn Fuel.sulfur_after_shortfall(self, missing_kg: Kg) -> Fuel {
 
 // Returns this fuel once `batch` has turned out to have `sulfur_ppm`. Its share of each batch isn't
 // kept. So if it has a trace of this one, it takes the whole of a rise, and none of a fall.
-pub fn Fuel.after_correction(self, batch: Batch, sulfur_ppm: Ppm) -> Fuel {
+pub fn Fuel.after_new_sulfur(self, batch: Batch, sulfur_ppm: Ppm) -> Fuel {
   claim identical(result, Fuel {
     ..self,
     sulfur_mg: result.sulfur_mg,

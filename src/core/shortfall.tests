@@ -147,8 +147,8 @@ test "a batch's new sulfur does the same just before a short measurement as just
 
   (batch, sulfur_ppm, kg) = (batches[retested.0], retested.1, books.kg * left / 100)
   entered[retested.0].sulfur_ppm = sulfur_ppm
-  before = measure(books.after_correction(batch, sulfur_ppm), kg, entered: entered)
-  after = measure(books, kg).after_correction(batch, sulfur_ppm)
+  before = measure(books.after_new_sulfur(batch, sulfur_ppm), kg, entered: entered)
+  after = measure(books, kg).after_new_sulfur(batch, sulfur_ppm)
   expect before.sulfur_mg >= after.sulfur_mg and before.last_ppm() >= after.last_ppm()
 
   // A rise that would make some of the fuel more than all sulfur stops there.
@@ -173,7 +173,7 @@ test "no run of short loads, names and lowered batches makes fuel dirtier than a
       }
       :lower(which, percent) => {
         sulfur_ppm = entered[which].sulfur_ppm * percent / 100
-        books = books.after_correction(entered[which], sulfur_ppm)
+        books = books.after_new_sulfur(entered[which], sulfur_ppm)
         entered[which].sulfur_ppm = sulfur_ppm
       }
     }
