@@ -10,6 +10,7 @@ import ./access { Barges }
 import ./core/barge { Compartment, Side }
 import ./core/fuel { BatchId, Kg, Mark, PositiveKg, Ppm }
 import ./fleet { BargeRow }
+import ./names { Name }
 
 pub fn add_routes(edit router: http.Router<Text>) {
   router.change("POST /barges", add_barge)
@@ -77,8 +78,6 @@ pub fn view(edit tx: Tx, id: Int) -> BargeView {
 }
 
 const max_compartments = 40
-
-type Name = Text where 1 <= it.char_count() <= 100
 
 data NewCompartment { side: Side, capacity_kg: PositiveKg, unpumpable_kg: Kg }
   where unpumpable_kg < capacity_kg, "needs an unpumpable_kg that's less than its capacity_kg"

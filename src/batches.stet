@@ -10,6 +10,7 @@ import server/verbs { Verbs }
 import ./access { Batches, Terminal }
 import ./core/fuel { Batch, BatchId, Ppm }
 import ./fleet
+import ./names { Name }
 
 pub fn add_routes(edit router: http.Router<Text>) {
   router.change("POST /batches", add_batch)
@@ -19,8 +20,6 @@ pub fn add_routes(edit router: http.Router<Text>) {
   router.change("PUT /batches/:id/incompatible/:other", mark)
   router.change("DELETE /batches/:id/incompatible/:other", unmark)
 }
-
-type Name = Text where 1 <= it.char_count() <= 100
 
 data NewBatch is Json { name: Name, sulfur_ppm: Ppm }
 data BatchRow is Json, Row { id: Id<Batches>, name: Text, sulfur_ppm: Ppm }

@@ -11,6 +11,7 @@ import server/verbs { Verbs }
 import ./access { Orders, Scheduler }
 import ./core/fuel { BatchId, Kg, PositiveKg, Ppm }
 import ./fleet
+import ./names { Name }
 
 pub fn add_routes(edit router: http.Router<Text>) {
   router.change("POST /orders", add_order)
@@ -33,8 +34,6 @@ data OrderRow is Json, Row {
   delivered_kg: Int,
   status: Status,
 }
-
-type Name = Text where 1 <= it.char_count() <= 100
 
 data NewOrder is Json {
   ship: Name,

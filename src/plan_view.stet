@@ -7,7 +7,7 @@ import ./access
 import ./core/barge { Barge, Hazard }
 import ./core/booking { Breach, PumpedKg }
 import ./core/fuel { BatchId, Kg, Ppm }
-import ./plan_rows { PlanRow, Remainder, StepRow }
+import ./plan_rows { PlanRow, Remainder, Status, StepRow }
 
 // A stale plan is an open one whose remaining steps would now break a rule, or have been changed by
 // another plan's amendment.
@@ -57,15 +57,18 @@ pub PlanView is Json
 pub data PlanSummary { id: Int, barge_id: Int, status: Standing }
 pub PlanSummary is Json
 
-// A barge has one open plan at most, so a list of its plans checks no more than that.
-pub fn summarize(edit tx: Tx, plan: PlanRow) -> PlanSummary {
-  status: Standing = match plan.status {
-    :open => view(edit tx, plan.id).status
+fn standing(status: Status, hazard: Hazard?) -> Standing {
+  match status {
+    :open => if hazard is none { :open } else { :stale }
     :done => :done
     :canceled => :canceled
   }
+}
 
-  PlanSummary { id: plan.id, barge_id: plan.barge_id, status }
+// A barge has one open plan at most, so a list of its plans checks no more than that.
+pub fn summarize(edit tx: Tx, plan: PlanRow) -> PlanSummary {
+  hazard = if plan.status == :open { view(edit tx, plan.id).hazard } else { none }
+  PlanSummary { id: plan.id, barge_id: plan.barge_id, status: standing(plan.status, hazard) }
 }
 
 // A plan that's stale or canceled promises nothing, so it only shows the steps that were done.
@@ -89,16 +92,10 @@ pub fn view(edit tx: Tx, id: Int) -> PlanView {
     }
   }
 
-  status: Standing = match plan.status {
-    :open => if hazard is none { :open } else { :stale }
-    :done => :done
-    :canceled => :canceled
-  }
-
   PlanView {
     id,
     barge_id: plan.barge_id,
-    status,
+    status: standing(plan.status, hazard),
     hazard,
     loads: sum_loads(steps),
     deliveries: sum_deliveries(steps),

@@ -150,7 +150,7 @@ pub fn is_clean_if_checked_out(start: Barge, delivery: Delivery, marks: [Mark]) 
   claim succeeds and result
 
   var checked = copy start, pumped = copy start
-  _ = trip.pump_out(edit checked, delivery, marks) catch _ { return true }
+  trip.pump_out(edit checked, delivery, marks) catch _ { return true }
   booked = book_delivery(edit pumped, delivery.at, delivery.order, delivery.kg, marks)
   booked.breaches.is_empty()
     and pumped.compartments[delivery.at] == checked.compartments[delivery.at]

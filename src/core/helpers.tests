@@ -65,7 +65,7 @@ pub fn expect_to_stay_open(take left: Trip, take sequence: Sequence) {
     }
 
     done = sequence.deliveries.remove(0)
-    _ = trip.pump_out(edit left.barge, done, left.marks)
+    trip.pump_out(edit left.barge, done, left.marks)
     if done.kg == done.order.kg {
       left.orders.remove(0)
     } else {

@@ -31,8 +31,7 @@ pub fn pump_in(edit barge: Barge, load: Load, marks: [Mark]) {
   if not barge.is_balanced() { fail Hazard.out_of_balance }
 }
 
-// Returns the fuel that the ship gets.
-pub fn pump_out(edit barge: Barge, delivery: Delivery, marks: [Mark]) -> Fuel {
+pub fn pump_out(edit barge: Barge, delivery: Delivery, marks: [Mark]) {
   require delivery.at < barge.compartments.size
   claim if succeeds { trip_proof.is_pumped_out(old barge, barge, delivery, marks) }
 
@@ -41,7 +40,6 @@ pub fn pump_out(edit barge: Barge, delivery: Delivery, marks: [Mark]) -> Fuel {
   if not is_the_batch { fail Hazard.wrong_batch }
   if not drawn.meets(delivery.order.max_sulfur_ppm) { fail Hazard.over_sulfur_limit }
   if not barge.is_balanced() { fail Hazard.out_of_balance }
-  drawn
 }
 
 // Only a sequence that has passed `check` can be saved as a plan.
@@ -102,7 +100,7 @@ fn Trip.deliver_all(self, edit barge: Barge, loads: [Load], deliveries: [Deliver
     invariant agrees(barge, @barge, loads, deliveries[..done])  // As in load_all.
 
     spec before = barge
-    _ = pump_out(edit barge, delivery, @marks)
+    pump_out(edit barge, delivery, @marks)
     proof trip_proof.after_delivery(self, before, barge, loads, deliveries[..done], delivery)
   }
 }
