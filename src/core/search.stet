@@ -26,6 +26,12 @@ const polishing_moves = 60_000
 const halving_period = 8
 const deals_per_halving = 20
 
+// Mending starts at a heat of the mean order divided by one of these, so that it suits orders of
+// any size. The cool one lets little more than a small part of an order go astray, which keeps the
+// draft's shape. The hot one now and then lets a large part, which can get it out of a dead end.
+const cool_divisor = 80.0
+const hot_divisor = 8.0
+
 // Every order needs a compartment that can serve it.
 pub fn find(take problem: Problem) -> Draft? {
   tested claim if result is some(found) { found.fault_kg() == 0 }
@@ -57,9 +63,9 @@ fn Search.attempt(edit self, take found: Draft, moves: Int, is_hot: Bool) -> Dra
   mean_kg = F64(@problem.trip.orders.sum(order => order.kg)) / F64(@choices.size)
 
   // It first keeps each batch to the compartments that it was dealt.
-  @anneal(edit found, :mend, moves, mean_kg / 80.0)
+  @anneal(edit found, :mend, moves, mean_kg / cool_divisor)
   @choices = @anywhere
-  @anneal(edit found, :mend, moves, mean_kg / if is_hot { 8.0 } else { 80.0 })
+  @anneal(edit found, :mend, moves, mean_kg / if is_hot { hot_divisor } else { cool_divisor })
   if found.fault_kg() > 0 { return none }
 
   @anneal(edit found, :polish, polishing_moves, mean_kg)
@@ -164,6 +170,22 @@ fn Move.shift(edit self, order: Size, kg: Int) {
   @to_amounts[order] += kg
 }
 
+type MoveKind =
+  | trade     // The compartments trade everything.
+  | empty     // One is emptied into the other.
+  | exchange  // Some of one order moves, and as much of another moves back, if there is another.
+  | shift     // Some of one order moves.
+
+// Most moves are of part of an order, since only those can close in on an exact fit. An exchange
+// can do that between compartments that are full. The other two change a compartment's batch in one
+// move, which is needed at times but usually undone. Other odds would give other plans.
+table move_kind(tenth: Int) -> MoveKind {
+  0     => :trade
+  1     => :empty
+  2..=4 => :exchange
+  else  => :shift
+}
+
 fn Search.propose(edit self, draft: Draft) -> Move? {
   order = @rng.below(@choices.size)
   from = @pick(draft.shares.size, at => draft.shares[at].kg_by_order[order] > 0)
@@ -178,23 +200,18 @@ fn Search.propose(edit self, draft: Draft) -> Move? {
     to_amounts: draft.shares[to].kg_by_order,
   }
 
-  kind = @rng.below(10)
-  if kind == 0 {
-    // The compartments trade everything.
-    swap(edit move.from_amounts, edit move.to_amounts)
-  } else if kind == 1 {
-    // One is emptied into the other.
-    for each_order in 0..@choices.size { move.shift(each_order, move.from_amounts[each_order]) }
-  } else {
-    // Some of one order moves, and at times as much of another moves back.
-    kg = @portion(move.from_amounts[order])
-    if kind < 5
-        and @pick(@choices.size, other => other != order and move.to_amounts[other] > 0)
-          is some(other) {
-      move.shift(other, -min(kg, move.to_amounts[other]))
+  match move_kind(@rng.below(10)) {
+    :trade => swap(edit move.from_amounts, edit move.to_amounts)
+    :empty => for each_order in 0..@choices.size {
+      move.shift(each_order, move.from_amounts[each_order])
     }
-
-    move.shift(order, kg)
+    :exchange => {
+      kg = @portion(move.from_amounts[order])
+      back = @pick(@choices.size, other => other != order and move.to_amounts[other] > 0)
+      if back is some(other) { move.shift(other, -min(kg, move.to_amounts[other])) }
+      move.shift(order, kg)
+    }
+    :shift => move.shift(order, @portion(move.from_amounts[order]))
   }
 
   move
