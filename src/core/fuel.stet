@@ -76,8 +76,15 @@ pub fn Fuel.foreign_ppb(self) -> Ppb {
   claim result * @kg >= @foreign_kg * max_ppb
   claim result == @unrounded_ppb or (result - 1) * @kg < @foreign_kg * max_ppb
 
-  if @kg == 0 { return @unrounded_ppb }
-  max(@unrounded_ppb, (@foreign_kg * max_ppb).ceil_div(@kg))
+  share_ppb(@foreign_kg, @kg, @unrounded_ppb)
+}
+
+// The share of `total_kg` that `part_kg` is, rounded up. It's never less than `unrounded_ppb`.
+pub fn share_ppb(part_kg: Kg, total_kg: Kg, unrounded_ppb: Ppb) -> Ppb {
+  require part_kg <= total_kg
+
+  if total_kg == 0 { return unrounded_ppb }
+  max(unrounded_ppb, (part_kg * max_ppb).ceil_div(total_kg))
 }
 
 // The same fuel, as part of a cargo that goes by `batch_id`.
@@ -163,18 +170,6 @@ pub fn share_mg(sulfur_mg: Milligrams, kg: Kg, total_kg: PositiveKg) -> Milligra
   // Whole ppm are scaled apart from the rest, since `sulfur_mg * kg` may not fit in an Int.
   (whole_ppm, rest_mg) = (sulfur_mg / total_kg, sulfur_mg % total_kg)
   whole_ppm * kg + (rest_mg * kg).ceil_div(total_kg)
-}
-
-// Counts the batches in this fuel, once as much of `missing_kg` as can has come off its loads.
-pub fn Fuel.shares_after_shortfall(self, missing_kg: Kg) -> Fuel {
-  claim result.kg == @kg - min(missing_kg, @loaded_kg)
-  claim result.foreign_kg == min(@foreign_kg, result.kg)
-  claim result.foreign_ppb() >= @foreign_ppb()
-
-  short_kg = min(missing_kg, @loaded_kg)
-  if short_kg == 0 { return copy self }
-  rest = @portion(@kg - short_kg)
-  Fuel { ..copy rest, foreign_kg: min(@foreign_kg, rest.kg), loaded_kg: @loaded_kg - short_kg }
 }
 
 // Counts the sulfur in this fuel, once as much of `missing_kg` as can has come off its intakes. If

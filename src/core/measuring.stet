@@ -1,7 +1,8 @@
 // What a crew's measurement says about the fuel in a compartment.
 import json { AsText, Json }
-import ./fuel { Batch, BatchId, Fuel, Kg, Milligrams, Ppb, Ppm, max_ppb }
+import ./fuel { Batch, BatchId, Fuel, Kg, Milligrams, Ppm, max_ppb }
 import ./intake { Intake }
+import ./shares
 
 pub data Measurement {
   kg: Kg,
@@ -10,6 +11,11 @@ pub data Measurement {
 }
 
 pub Measurement is Json
+
+// Whether it names another batch than the one that the fuel went by.
+pub fn Measurement.renames(self, known: Fuel) -> Bool {
+  @batch_id is not none and @batch_id != known.batch_id
+}
 
 // Returns none if there's fuel, and nothing says which batch it is. `batches` has the one that's
 // named, and every one that `known` has a trace of.
@@ -102,24 +108,16 @@ pub fn after_measuring(known: Fuel, found: Measurement, batches: [Batch]) -> Fue
   prove if found.sulfur_ppm is none { sulfur_mg * aboard.kg >= aboard.sulfur_mg * found.kg }
   prove if found.sulfur_ppm is none and aboard.kg == found.kg { sulfur_mg >= aboard.sulfur_mg }
 
-  // The batches' shares only go by the loads of the batch that the fuel goes by.
-  counted = known.shares_after_shortfall(missing_kg)
-  (foreign_kg, unrounded_ppb) = foreign_part(counted, found)
-
-  // A later measurement may still find the load short, surplus and all, unless this one has settled
-  // what the fuel is.
-  is_settled = counted.loaded_kg == 0 or batch_id != known.batch_id or found.sulfur_ppm is not none
-  loaded_kg = if is_settled { 0 } else { counted.loaded_kg + found.kg - counted.kg }
-
+  new_shares = shares.after_measuring(known, found)
   emptied_ppm = if found.kg == 0 { found.sulfur_ppm else aboard.last_ppm() } else { 0 }
   Fuel {
     kg: found.kg,
     sulfur_mg,
     emptied_ppm,
     batch_id,
-    foreign_kg,
-    unrounded_ppb,
-    loaded_kg,
+    foreign_kg: new_shares.foreign_kg,
+    unrounded_ppb: new_shares.unrounded_ppb,
+    loaded_kg: new_shares.loaded_kg,
     traces,
     intakes: AsText(intakes),
   }
@@ -145,20 +143,6 @@ fn sulfur_part(aboard: Fuel, found: Measurement, batches: [Batch]) -> (Milligram
   }
 
   (found.kg * ppm, intake.with_surplus(intakes, max(found.kg - aboard.kg, 0), ppm))
-}
-
-// How much of the fuel that was found is other batches, and their share before that was rounded.
-fn foreign_part(known: Fuel, found: Measurement) -> (Kg, Ppb) {
-  share_ppb = known.foreign_ppb()
-  if found.batch_id is none and found.kg != known.kg {
-    return (found.kg * share_ppb / max_ppb, share_ppb)
-  }
-
-  // A name is taken on trust. Another batch's covers all of the fuel, and the same batch's covers
-  // what the books don't explain.
-  if found.batch_id is not none and found.batch_id != known.batch_id { return (0, 0) }
-  if found.kg > known.kg { return (known.foreign_kg, 0) }
-  (known.portion(found.kg).foreign_kg, share_ppb)
 }
 
 // A mistaken measurement and the next one can't lower the sulfur content between them either.
