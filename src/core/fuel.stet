@@ -22,18 +22,26 @@ pub Batch is Row
 pub data Mark { batch_id: BatchId, other_id: BatchId }
 pub Mark is Row
 
-// The default is a clean, empty compartment.
+// The default is a clean, empty compartment. A measurement takes what's missing off both
+// `loaded_kg` and `intakes`, which may use them up, and adds a surplus to each that isn't used up.
+// A draw is a delivery, or a transfer out.
 pub data Fuel {
   kg: Kg = 0,
   sulfur_mg: Milligrams = 0,
-  emptied_ppm: Ppm = 0,          // If there's no fuel, the sulfur content of the last there was.
-  batch_id: BatchId? = none,     // The batch that this fuel is delivered as.
-  foreign_kg: Kg = 0,            // How much of it didn't come as that batch.
-  unrounded_ppb: Ppb = 0,        // The foreign share before foreign_kg was rounded, if it was.
-  loaded_kg: Kg = 0,             // How much was booked as loads of that batch since the last draw.
+  emptied_ppm: Ppm = 0,       // If there's no fuel, the sulfur content of the last there was.
+  batch_id: BatchId? = none,  // The batch that this fuel is delivered as.
+  foreign_kg: Kg = 0,         // How much of it didn't come as that batch.
+  unrounded_ppb: Ppb = 0,     // The foreign share before foreign_kg was rounded, if it was.
+
+  // For the batches' shares, the part that may have come short (shares.stet). It's only the loads
+  // of the batch that the fuel goes by, and no transfer. It ends at a draw, a sample or a cleaning,
+  // and also when a load, a transfer or a measurement makes the fuel go by another batch.
+  loaded_kg: Kg = 0,
+
   traces: Set<BatchId> = Set(),  // Every batch that's in it, however little is left.
 
-  // The part of it that may have come short.
+  // For the sulfur, the part that may have come short (sulfur.stet). It's every load and transfer,
+  // of any batch. They end at a draw, a sample or a cleaning, and outlast a change of batch.
   intakes: AsText<List<Intake>> = AsText([]),
 }
   where sulfur_mg <= kg * max_ppm
@@ -170,30 +178,6 @@ pub fn share_mg(sulfur_mg: Milligrams, kg: Kg, total_kg: PositiveKg) -> Milligra
   // Whole ppm are scaled apart from the rest, since `sulfur_mg * kg` may not fit in an Int.
   (whole_ppm, rest_mg) = (sulfur_mg / total_kg, sulfur_mg % total_kg)
   whole_ppm * kg + (rest_mg * kg).ceil_div(total_kg)
-}
-
-// Counts the sulfur in this fuel, once as much of `missing_kg` as can has come off its intakes. If
-// that would leave it cleaner, it keeps its sulfur content, which only a sample lowers.
-pub fn Fuel.sulfur_after_shortfall(self, missing_kg: Kg) -> Fuel {
-  claim result.kg == max(@kg - missing_kg, @leftover_kg()) and result.batch_id == @batch_id
-  claim result.leftover_kg() == @leftover_kg()
-  claim result.leftover_mg() >= min(@leftover_mg(), @leftover_kg() * max_ppm)
-  claim result.sulfur_mg * @kg >= @sulfur_mg * result.kg
-  claim result.last_ppm() >= @last_ppm()
-  claim every ppm: Ppm {
-    if intake.all_meet(@intakes.value, ppm) {
-      result.sulfur_mg >= min(@sulfur_mg - (@kg - result.kg) * ppm, result.kg * max_ppm)
-    }
-  }
-
-  short_kg = min(missing_kg, @intakes.value.sum(each => each.kg))
-  if short_kg == 0 { return copy self }
-  rest = @portion(@kg - short_kg)
-  prove rest.last_ppm() >= @last_ppm()
-  intakes = intake.without(@intakes.value, short_kg)
-  short_mg = @intakes.value.sum(each => each.sulfur_mg) - intakes.sum(each => each.sulfur_mg)
-  kept_mg = min(@sulfur_mg - short_mg, rest.kg * max_ppm)
-  Fuel { ..copy rest, sulfur_mg: max(rest.sulfur_mg, kept_mg), intakes: AsText(intakes) }
 }
 
 // Returns this fuel once `batch` has turned out to have `sulfur_ppm`. Its share of each batch isn't

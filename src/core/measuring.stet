@@ -1,8 +1,9 @@
 // What a crew's measurement says about the fuel in a compartment.
 import json { AsText, Json }
-import ./fuel { Batch, BatchId, Fuel, Kg, Milligrams, Ppm, max_ppb }
-import ./intake { Intake }
+import ./fuel { Batch, BatchId, Fuel, Kg, Ppm, max_ppb }
+import ./intake
 import ./shares
+import ./sulfur
 
 pub data Measurement {
   kg: Kg,
@@ -100,49 +101,19 @@ pub fn after_measuring(known: Fuel, found: Measurement, batches: [Batch]) -> Fue
   var traces = known.traces
   if found.batch_id is some(id) { traces.add(id) }
 
-  // Fuel that's missing after a load or a transfer never came aboard, so the leftover is a larger
-  // part of the rest.
-  missing_kg = max(known.kg - found.kg, 0)
-  aboard = known.sulfur_after_shortfall(missing_kg)
-  (sulfur_mg, intakes) = sulfur_part(aboard, found, batches)
-  prove if found.sulfur_ppm is none { sulfur_mg * aboard.kg >= aboard.sulfur_mg * found.kg }
-  prove if found.sulfur_ppm is none and aboard.kg == found.kg { sulfur_mg >= aboard.sulfur_mg }
-
+  new_sulfur = sulfur.after_measuring(known, found, batches)
   new_shares = shares.after_measuring(known, found)
-  emptied_ppm = if found.kg == 0 { found.sulfur_ppm else aboard.last_ppm() } else { 0 }
   Fuel {
     kg: found.kg,
-    sulfur_mg,
-    emptied_ppm,
     batch_id,
+    traces,
+    sulfur_mg: new_sulfur.mg,
+    emptied_ppm: new_sulfur.emptied_ppm,
+    intakes: AsText(new_sulfur.intakes),
     foreign_kg: new_shares.foreign_kg,
     unrounded_ppb: new_shares.unrounded_ppb,
     loaded_kg: new_shares.loaded_kg,
-    traces,
-    intakes: AsText(intakes),
   }
-}
-
-// The sulfur in the fuel that was found, and the part of that fuel that may still prove short.
-// `aboard` has already lost what was missing from its intakes.
-fn sulfur_part(aboard: Fuel, found: Measurement, batches: [Batch]) -> (Milligrams, List<Intake>) {
-  if found.sulfur_ppm is some(sampled) { return (found.kg * sampled, []) }
-
-  batch_id = found.batch_id else aboard.batch_id
-  is_renamed = batch_id != aboard.batch_id
-  var intakes = copy aboard.intakes.value
-  if found.kg <= aboard.kg and not is_renamed {
-    return (aboard.portion(found.kg).sulfur_mg, intakes)
-  }
-
-  // If the fuel is taken for a dirtier batch, that goes to its intakes first. Left to the leftover,
-  // it would be multiplied by a later shortfall.
-  ppm = worst_ppm(aboard, batch_id, batches)
-  if is_renamed or ppm > aboard.sulfur_ppm() {
-    intakes = intake.topped_up(intakes, aboard.kg * ppm - aboard.sulfur_mg, ppm)
-  }
-
-  (found.kg * ppm, intake.with_surplus(intakes, max(found.kg - aboard.kg, 0), ppm))
 }
 
 // A mistaken measurement and the next one can't lower the sulfur content between them either.
@@ -178,21 +149,4 @@ spec fn is_as_mixed(now: Fuel, start: Fuel) -> Bool {
   now.batch_id == start.batch_id
     and now.foreign_ppb() >= start.foreign_ppb()
     and (now.foreign_kg + 1) * start.kg > start.foreign_kg * now.kg
-}
-
-// The sulfur to assume of fuel that the books don't explain. It may be the mix that was there, or
-// the batch that it goes by. If the books had run empty, it may also be any batch that has been
-// there.
-fn worst_ppm(known: Fuel, batch_id: BatchId?, batches: [Batch]) -> Ppm {
-  claim result >= known.last_ppm()
-  claim every batch in batches {
-    if batch.id == batch_id or known.kg == 0 { result >= batch.sulfur_ppm }
-  }
-
-  var worst = known.last_ppm()
-  for batch in batches {
-    if batch.id == batch_id or known.kg == 0 { worst = max(worst, batch.sulfur_ppm) }
-  }
-
-  worst
 }
