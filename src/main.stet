@@ -25,7 +25,7 @@ import ./core/fuel { Fuel }
 import ./core/measuring
 import ./fleet { Reported }
 import ./plan_view
-import ./plan_rows
+import ./plan_rows { Remainder }
 
 // ## What every route has to do, including those that are added later
 
@@ -84,7 +84,7 @@ claim before plan_rows.insert_steps(_, _, _, checked) inside db.change {
 
 // The same goes for a step that's shown or followed. One with a meter reading needn't pass, but
 // it's judged by the same barge and marks.
-claim before plan_view.perform(_, remainder, _, metered_kg) inside db.change, plan_view.view {
+claim before Remainder.book(remainder, _, _, metered_kg) inside db.change, plan_view.view {
   is_current(remainder.trip)
     and (metered_kg is not none
       or any Trip.check(trip, sequence) returned _ {
@@ -93,14 +93,14 @@ claim before plan_view.perform(_, remainder, _, metered_kg) inside db.change, pl
 }
 
 // Nor is it shown or followed once another plan's amendment has changed its plan's steps.
-claim before plan_view.perform(_, remainder, _, metered_kg) inside db.change, plan_view.view {
+claim before Remainder.book(remainder, _, _, metered_kg) inside db.change, plan_view.view {
   metered_kg is not none or any plan_rows.find(_, _) returned plan {
     plan == remainder.plan and not plan.is_order_changed
   }
 }
 
 // A load's batch has its marks read, even if an amendment has left it with no order.
-claim before plan_view.perform(_, remainder, _, _) inside db.change, plan_view.view {
+claim before Remainder.book(remainder, _, _, _) inside db.change, plan_view.view {
   fleet.are_all_read(
     remainder.trip.marks,
     remainder.trip.barge,
@@ -118,12 +118,13 @@ spec fn is_transferred(barge_id: Int, at: Int, fuel: Fuel, event: fleet.Event) -
 }
 
 spec fn is_next_step(barge_id: Int, at: Int, fuel: Fuel, step: Reported) -> Bool {
-  any plan_view.perform(after, remainder, index, _) returned done {
+  any Remainder.book(remainder, after, index, _) returned _ {
     is_read(remainder.trip.barge, barge_id)
       and index == 0
-      and at == done.compartment - 1
+      and remainder.steps.first() is some(next)
+      and at == next.compartment - 1
       and holds(after, at, fuel)
-      and step.number == done.number
+      and step.number == next.number
       and any Snapshot.of(before, position, job, marks) returned snapshot {
         identical(before, remainder.trip.barge)
           and position == at

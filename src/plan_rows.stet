@@ -1,10 +1,11 @@
-// Saves a plan's steps, and reads back what's left of it as a trip on the barge as it is now.
+// Saves a plan's steps, and reads back what's left of it as a trip on the barge as it is now. It
+// also works out what each remaining step would book there.
 import error
 import sql { Row }
 import server/db { Tx }
 import ./access { Scheduler }
-import ./core/barge { Hazard }
-import ./core/booking { Job }
+import ./core/barge { Barge, Hazard }
+import ./core/booking { Breach, Job, PumpedKg }
 import ./core/fuel { Batch, BatchId, Kg, PositiveKg, Ppm }
 import ./core/trip { Checked, Delivery, Load, Order, Sequence, Trip }
 import ./fleet
@@ -22,7 +23,12 @@ pub data PlanRow {
 
 pub PlanRow is Row
 
-// A step with no order is a load.
+// `sign` says whether the step adds to the fuel aboard, or takes from it.
+pub table Action | sign: Int {
+  load           | 1
+  deliver        | -1
+}
+
 pub data StepRow {
   plan_id: Int,
   number: Int,
@@ -33,6 +39,21 @@ pub data StepRow {
 }
 
 pub StepRow is Row
+
+pub fn StepRow.action(self) -> Action {
+  if @order_id is none { :load } else { :deliver }
+}
+
+// What a step pumped, and what came of that.
+pub data Outcome {
+  kg: Kg,
+  sulfur_ppm: Ppm,     // Of the mix that a load makes, or that a ship gets.
+  compartment_kg: Kg,  // After the step.
+  imbalance_kg: Int,   // After the step.
+  breaches: List<Breach>,
+}
+
+pub Outcome is Row { kg as "pumped_kg" }
 
 pub fn find(edit tx: Tx, id: Int) -> PlanRow { error.found(tx.find<PlanRow>(access.plans(), id)) }
 
@@ -128,6 +149,28 @@ pub fn Remainder.job(self, index: Size) -> Job {
   :deliver(@sequence.deliveries[index - loads.size].order)
 }
 
+// Carries out the step at `index` on `barge`, which has had the ones before it. Without
+// `metered_kg`, it pumps what was planned.
+pub fn Remainder.book(self, edit barge: Barge, index: Size, metered_kg: PumpedKg?) -> Outcome {
+  claim if succeeds {
+    barge.compartments.size == (old barge).compartments.size
+      and every at in 0..barge.compartments.size {
+        barge.compartments[at].fuel.traces.has_all((old barge).compartments[at].fuel.traces)
+      }
+  }
+
+  step = @steps[index]
+  (at, kg) = (step.compartment - 1, metered_kg else step.kg)
+  booked = booking.book(edit barge, at, @job(index), kg, @trip.marks)
+  Outcome {
+    kg,
+    sulfur_ppm: booked.sulfur_ppm,
+    compartment_kg: barge.compartments[at].fuel.kg,
+    imbalance_kg: barge.imbalance_kg(),
+    breaches: booked.breaches,
+  }
+}
+
 pub fn find_remainder(edit tx: Tx, plan: PlanRow) -> Remainder {
   claim if succeeds {
     fleet.are_all_read(
@@ -142,7 +185,7 @@ pub fn find_remainder(edit tx: Tx, plan: PlanRow) -> Remainder {
   )
 
   // A load may outlast its orders, if an earlier plan's step is amended to all that they're owed.
-  loaded = Set.of(steps.filter(step => step.order_id is none).map(step => step.batch_id))
+  loaded = Set.of(steps.filter(step => step.action() == :load).map(step => step.batch_id))
   batches = if loaded.is_empty() { [] } else { fleet.find_batches(edit tx, loaded) }
   order_ids = Set.of(steps.filter_map(step => step.order_id)).keys()
   trip = find_trip(edit tx, plan.barge_id, order_ids, batches.map(batch => batch.id))

@@ -4,16 +4,14 @@ import json { Json }
 import sql { Row }
 import server/db { Tx }
 import ./access
-import ./core/barge { Barge, Hazard }
-import ./core/booking { Breach, PumpedKg }
+import ./core/barge { Hazard }
+import ./core/booking { Breach }
 import ./core/fuel { BatchId, Kg, Ppm }
-import ./plan_rows { PlanRow, Remainder, Status, StepRow }
+import ./plan_rows { Action, Outcome, PlanRow, Remainder, Status, StepRow }
 
 // A stale plan is an open one whose remaining steps would now break a rule, or have been changed by
 // another plan's amendment.
 pub type Standing = open | stale | done | canceled
-pub type Action = load | deliver
-pub Action is Row
 
 pub data StepView {
   number: Int,
@@ -22,15 +20,42 @@ pub data StepView {
   batch_id: BatchId,
   order_id: Int?,
   kg: Kg,
-  sulfur_ppm: Ppm,     // Of the mix that a load makes, or that a ship gets.
-  compartment_kg: Kg,  // After the step.
-  imbalance_kg: Int,   // After the step.
+  sulfur_ppm: Ppm,
+  compartment_kg: Kg,
+  imbalance_kg: Int,
   is_done: Bool,
   planned_kg: Kg?,          // If it's done.
   breaches: List<Breach>?,  // If it's done.
 }
 
-pub StepView is Row
+fn view_step(step: StepRow, outcome: Outcome) -> StepView {
+  StepView {
+    number: step.number,
+    action: step.action(),
+    compartment: step.compartment,
+    batch_id: step.batch_id,
+    order_id: step.order_id,
+    kg: outcome.kg,
+    sulfur_ppm: outcome.sulfur_ppm,
+    compartment_kg: outcome.compartment_kg,
+    imbalance_kg: outcome.imbalance_kg,
+    is_done: false,
+    planned_kg: none,
+    breaches: none,
+  }
+}
+
+// A step that an older build did has no planned_kg, since that was always its kg.
+data DoneRow is Row { step: StepRow, outcome: Outcome, planned_kg: Kg? }
+
+fn DoneRow.view(self) -> StepView {
+  StepView {
+    ..view_step(@step, @outcome),
+    is_done: true,
+    planned_kg: @planned_kg else @outcome.kg,
+    breaches: @outcome.breaches,
+  }
+}
 
 pub data LoadView {
   compartment: Int,
@@ -73,15 +98,14 @@ pub fn summarize(edit tx: Tx, plan: PlanRow) -> PlanSummary {
 
 // A plan that's stale or canceled promises nothing, so it only shows the steps that were done.
 pub fn view(edit tx: Tx, id: Int) -> PlanView {
-  claim before perform(_, _, _, metered_kg) { metered_kg is none }
+  claim before Remainder.book(metered_kg: metered_kg) { metered_kg is none }
 
   plan = plan_rows.find(edit tx, id)
-  var steps = tx.all<StepView>("""
-    select number, case when order_id is null then 'load' else 'deliver' end as action, compartment,
-      batch_id, order_id, kg, sulfur_ppm, compartment_kg, imbalance_kg, is_done,
-      coalesce(planned_kg, kg) as planned_kg, breaches
-    from {access.steps()} where plan_id = {id} and is_done order by number
+  done = tx.all<DoneRow>("""
+    select plan_step.*, kg as pumped_kg from {access.steps()}
+    where plan_id = {id} and is_done order by number
     """)
+  var steps = done.map(row => row.view())
 
   var hazard: Hazard? = none
   if plan.status == :open {
@@ -107,44 +131,9 @@ fn forecast(remainder: Remainder) -> List<StepView> {
   remainder.check()
   var barge = copy remainder.trip.barge
   List.filled_by(remainder.steps.size, index => {
-    done = perform(edit barge, remainder, index, none) catch _ { panic("it passed the check") }
-    StepView { ..done, is_done: false, planned_kg: none, breaches: none }
+    outcome = remainder.book(edit barge, index, none) catch _ { panic("it passed the check") }
+    view_step(remainder.steps[index], outcome)
   })
-}
-
-// Carries out the remaining step at `index` on `barge`, which has had the ones before it. Without
-// `metered_kg`, it pumps what was planned.
-pub fn perform(
-  edit barge: Barge,
-  remainder: Remainder,
-  index: Size,
-  metered_kg: PumpedKg?,
-) -> StepView {
-  claim if succeeds {
-    barge.compartments.size == (old barge).compartments.size
-      and every at in 0..barge.compartments.size {
-        barge.compartments[at].fuel.traces.has_all((old barge).compartments[at].fuel.traces)
-      }
-  }
-
-  step = remainder.steps[index]
-  (at, kg) = (step.compartment - 1, metered_kg else step.kg)
-  booked = booking.book(edit barge, at, remainder.job(index), kg, remainder.trip.marks)
-
-  StepView {
-    number: step.number,
-    action: if step.order_id is none { :load } else { :deliver },
-    compartment: step.compartment,
-    batch_id: step.batch_id,
-    order_id: step.order_id,
-    kg,
-    sulfur_ppm: booked.sulfur_ppm,
-    compartment_kg: barge.compartments[at].fuel.kg,
-    imbalance_kg: barge.imbalance_kg(),
-    is_done: true,
-    planned_kg: step.kg,
-    breaches: booked.breaches,
-  }
 }
 
 // The loading plan has a line for each compartment.

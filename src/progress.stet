@@ -12,8 +12,8 @@ import ./core/booking { PumpedKg, Refusal }
 import ./core/fuel { Kg, PositiveKg }
 import ./core/trip { Order }
 import ./fleet { Reported }
-import ./plan_rows { StepRow }
-import ./plan_view { PlanView, StepView }
+import ./plan_rows { Outcome, StepRow }
+import ./plan_view { PlanView }
 
 pub fn add_routes(edit router: http.Router<Text>) {
   router.with(http.Options { cpu: 20s }, group => {
@@ -48,8 +48,7 @@ fn finish_step(crew: Crew, edit tx: Tx, id: Int, number: Int, metered_kg: Pumped
       and done.kg == (metered_kg else step.kg)
       and any plan_rows.find_open(_, plan_id) returned plan {
         plan_id == id and any fleet.change_total(_, _, barge_id, change_kg) returned _ {
-          barge_id == plan.barge_id
-            and change_kg == if step.order_id is none { done.kg } else { -done.kg }
+          barge_id == plan.barge_id and change_kg == gain_kg(step, done.kg)
         }
       }
   }
@@ -78,16 +77,13 @@ fn finish_step(crew: Crew, edit tx: Tx, id: Int, number: Int, metered_kg: Pumped
   }
 
   var after = copy remainder.trip.barge
-  done = plan_view.perform(edit after, remainder, 0, metered_kg) catch refusal {
-    fail refuse(refusal)
-  }
+  done = remainder.book(edit after, 0, metered_kg) catch refusal { fail refuse(refusal) }
 
   at = next.compartment - 1
-  event: fleet.Event = if next.order_id is none { :loaded } else { :delivered }
-  change_kg = if next.order_id is none { done.kg } else { -done.kg }
+  event: fleet.Event = if next.action() == :load { :loaded } else { :delivered }
   snapshot = Snapshot.of(remainder.trip.barge, at, remainder.job(0), remainder.trip.marks)
   reported = Reported { plan_id: id, number, snapshot }
-  fleet.change_total(edit tx, crew, plan.barge_id, change_kg)
+  fleet.change_total(edit tx, crew, plan.barge_id, next.action().sign * done.kg)
   fleet.save_fuel(
     edit tx,
     crew,
@@ -115,13 +111,17 @@ fn finish_step(crew: Crew, edit tx: Tx, id: Int, number: Int, metered_kg: Pumped
   plan_view.view(edit tx, id)
 }
 
-fn mark_done(edit tx: Tx, crew: Crew, step: StepRow, done: StepView) {
-  breaches = done.breaches else panic("the step is done")
+// What the barge gains when a step pumps `kg`. It's for the claims, so it doesn't use Action.
+spec fn gain_kg(step: StepRow, kg: Int) -> Int {
+  if step.order_id is none { kg } else { -kg }
+}
+
+fn mark_done(edit tx: Tx, crew: Crew, step: StepRow, done: Outcome) {
   tx.must_change("""
     update {access.steps_for_crew(crew)}
-    set is_done = true, kg = {done.kg}, planned_kg = {step.kg}, breaches = {breaches}::text[],
-      sulfur_ppm = {done.sulfur_ppm}, compartment_kg = {done.compartment_kg},
-      imbalance_kg = {done.imbalance_kg}
+    set is_done = true, kg = {done.kg}, planned_kg = {step.kg},
+      breaches = {done.breaches}::text[], sulfur_ppm = {done.sulfur_ppm},
+      compartment_kg = {done.compartment_kg}, imbalance_kg = {done.imbalance_kg}
     where plan_id = {step.plan_id} and number = {step.number}
     """)
 }
@@ -146,8 +146,7 @@ fn amend_step(crew: Crew, edit tx: Tx, id: Int, number: Int, wanted: Amendment) 
       })
       and any plan_rows.find(_, plan_id) returned plan {
         plan_id == id and any fleet.change_total(_, _, barge_id, change_kg) returned _ {
-          barge_id == plan.barge_id
-            and change_kg == if step.order_id is none { kg - step.kg } else { step.kg - kg }
+          barge_id == plan.barge_id and change_kg == gain_kg(step, kg - step.kg)
         }
       }
   }
@@ -186,8 +185,7 @@ fn amend_step(crew: Crew, edit tx: Tx, id: Int, number: Int, wanted: Amendment) 
   }
 
   more_kg = wanted.kg - step.kg
-  change_kg = if step.order_id is none { more_kg } else { -more_kg }
-  fleet.change_total(edit tx, crew, plan.barge_id, change_kg)
+  fleet.change_total(edit tx, crew, plan.barge_id, step.action().sign * more_kg)
   fleet.save_fuel(edit tx, crew, plan.barge_id, at, amended.fuel, :amended, reported: reported)
   mark_amended(edit tx, crew, step, wanted.kg, amended)
   if step.order_id is some(order_id) { amend_order(edit tx, crew, id, order_id, more_kg) }
