@@ -24,6 +24,19 @@ type Status = open | planned | delivered | canceled
 Status is Json
 Status is Row
 
+pub type StatusRule {}
+
+// The status of an order that has no steps left on any plan, in a statement that credits it with
+// `more_kg`. One that was canceled is never open again.
+pub fn status_off_plan(more_kg: Int) -> sql.Fragment<StatusRule> {
+  """
+    case
+      when kg - delivered_kg - {more_kg} <= tolerance_kg then 'delivered'
+      when was_canceled then 'canceled'
+      else 'open' end
+    """
+}
+
 data OrderRow is Json, Row {
   id: Id<Orders>,
   ship: Text,

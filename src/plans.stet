@@ -137,8 +137,7 @@ fn cancel(scheduler: Scheduler, edit tx: Tx, id: Int) -> PlanView {
   ).filter_map(order_id => order_id)
 
   tx.execute("""
-    update {access.orders_for_scheduler(scheduler)}
-    set status = case when kg - delivered_kg > tolerance_kg then 'open' else 'delivered' end
+    update {access.orders_for_scheduler(scheduler)} set status = {orders.status_off_plan(0)}
     where id = any({order_ids})
     """)
   tx.must_change(

@@ -10,8 +10,8 @@ import ./core/amending { Amended, Snapshot }
 import ./core/barge { Hazard }
 import ./core/booking { PumpedKg, Refusal }
 import ./core/fuel { Kg, PositiveKg }
-import ./core/trip { Order }
 import ./fleet { Reported }
+import ./orders
 import ./plan_rows { Outcome, StepRow }
 import ./plan_view { PlanView }
 
@@ -21,6 +21,8 @@ pub fn add_routes(edit router: http.Router<Text>) {
     group.change("PUT /plans/:id/steps/:number/kg", amend_step)
   })
 }
+
+// ## Reporting a step
 
 data Report is Json { kg: PumpedKg? }
 
@@ -95,17 +97,13 @@ fn finish_step(crew: Crew, edit tx: Tx, id: Int, number: Int, metered_kg: Pumped
   )
   mark_done(edit tx, crew, next, done)
 
-  var steps_left = remainder.steps.size - 1
   if next.order_id is some(order_id) {
-    later = remainder.steps[1..].filter(step => step.order_id == order_id)
-    owed_kg = max(remainder.sequence.deliveries[0].order.kg - done.kg, 0)
-    kept = replan(edit tx, crew, later, owed_kg)
-    credit(edit tx, crew, order_id, done.kg, has_steps: kept > 0)
-    steps_left -= later.size - kept
-  }
-
-  if steps_left == 0 {
-    tx.must_change("update {access.plans_for_crew(crew)} set status = 'done' where id = {id}")
+    steps = remainder.steps[1..].filter(step => step.order_id == order_id)
+    owed_kg = remainder.sequence.deliveries[0].order.kg
+    settle(edit tx, crew, Outstanding { order_id, owed_kg, plan_id: id, steps }, done.kg)
+  } else if remainder.sequence.deliveries.is_empty() {
+    // An amendment has left the plan with only its loads.
+    close_if_finished(edit tx, crew, id)
   }
 
   plan_view.view(edit tx, id)
@@ -125,6 +123,8 @@ fn mark_done(edit tx: Tx, crew: Crew, step: StepRow, done: Outcome) {
     where plan_id = {step.plan_id} and number = {step.number}
     """)
 }
+
+// ## Amending its reading
 
 data Amendment is Json { kg: PumpedKg }
 
@@ -202,35 +202,42 @@ fn mark_amended(edit tx: Tx, crew: Crew, step: StepRow, kg: PumpedKg, amended: A
     """)
 }
 
-// The order's remaining steps are on the plan that has it now, which may be a later one. Those of a
-// canceled plan don't count.
+// The order may be on a later plan than the amended step's by now.
 fn amend_order(edit tx: Tx, crew: Crew, plan_id: Int, order_id: Int, more_kg: Int) {
+  order = find_outstanding(edit tx, order_id)
+  settle(edit tx, crew, order, more_kg)
+
+  // The steps added up to what was owed, so any difference has changed them. Another plan's crew
+  // may be pumping what they were shown.
+  if order.plan_id is some(other_id) and other_id != plan_id and more_kg != 0 {
+    tx.must_change(
+      "update {access.plans_for_crew(crew)} set is_order_changed = true where id = {other_id}"
+    )
+  }
+}
+
+// ## Settling an order, after a report or an amendment
+
+// What an order is owed, and its remaining steps on the open plan that has it, if one does.
+data Outstanding { order_id: Int, owed_kg: Int, plan_id: Int?, steps: List<StepRow> }
+
+fn find_outstanding(edit tx: Tx, order_id: Int) -> Outstanding {
   steps = tx.all<StepRow>("""
     select plan_step.* from {access.steps()} join {access.plans()} on plan.id = plan_id
     where order_id = {order_id} and not is_done and status = 'open' order by number
     """)
-  short_kg = row.required(
+  owed_kg = row.required(
     tx.one<Int>("select kg - delivered_kg from {access.orders()} where id = {order_id}")
   )
-  kept = replan(edit tx, crew, steps, max(short_kg - more_kg, 0))
-  credit(edit tx, crew, order_id, more_kg, has_steps: kept > 0)
+  Outstanding { order_id, owed_kg, plan_id: steps.first()?.plan_id, steps }
+}
 
-  // The steps added up to what was owed, so any difference has changed them. Another plan's crew
-  // may be pumping what they were shown.
-  step = steps.first() else return
-  if step.plan_id != plan_id and more_kg != 0 {
-    tx.must_change(
-      "update {access.plans_for_crew(crew)} set is_order_changed = true where id = {step.plan_id}"
-    )
-  }
-
-  if kept == 0 {
-    tx.execute("""
-      update {access.plans_for_crew(crew)} set status = 'done'
-      where id = {step.plan_id} and not exists (
-        select 1 from {access.steps()} where plan_step.plan_id = {step.plan_id} and not plan_step.is_done)
-      """)
-  }
+// Credits the order with `more_kg`, which is negative if an amendment lowers a reading. Its
+// remaining steps take up the difference, which may leave their plan with none.
+fn settle(edit tx: Tx, crew: Crew, order: Outstanding, more_kg: Int) {
+  kept = replan(edit tx, crew, order.steps, max(order.owed_kg - more_kg, 0))
+  credit(edit tx, crew, order.order_id, more_kg, has_steps: kept > 0)
+  if kept == 0 and order.plan_id is some(id) { close_if_finished(edit tx, crew, id) }
 }
 
 // Makes an order's remaining steps add up to `owed_kg`, and returns how many of them are kept.
@@ -253,19 +260,25 @@ fn replan(edit tx: Tx, crew: Crew, steps: [StepRow], owed_kg: Kg) -> Int {
   amounts.count(kg => kg > 0)
 }
 
-// An order that has no steps left leaves the plan, even if the plan goes on. An amendment's `kg`
-// may be negative.
+// An order that has no steps left leaves the plan, even if the plan goes on.
 fn credit(edit tx: Tx, crew: Crew, order_id: Int, kg: Int, has_steps: Bool) {
   tx.must_change("""
     update {access.orders_for_crew(crew)}
-    set delivered_kg = delivered_kg + {kg}, status = case
-      when {has_steps} then status
-      when kg - delivered_kg - {kg} <= tolerance_kg then 'delivered'
-      when was_canceled then 'canceled'
-      else 'open' end
+    set delivered_kg = delivered_kg + {kg},
+      status = case when {has_steps} then status else {orders.status_off_plan(kg)} end
     where id = {order_id}
     """)
 }
+
+fn close_if_finished(edit tx: Tx, crew: Crew, plan_id: Int) {
+  tx.execute("""
+    update {access.plans_for_crew(crew)} set status = 'done'
+    where id = {plan_id} and not exists (
+      select 1 from {access.steps()} where plan_step.plan_id = {plan_id} and not plan_step.is_done)
+    """)
+}
+
+// ## Refusals
 
 fn stale(hazard: Hazard) -> error.Error {
   error.conflict("this plan has to be replaced, as {hazard.explanation}", code: "plan_stale")
