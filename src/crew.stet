@@ -12,7 +12,7 @@ import ./barges { BargeView }
 import ./core/barge { Barge, Hazard }
 import ./core/fuel { Fuel, Kg, PositiveKg, Ppm }
 import ./core/measuring { Measurement }
-import ./fleet { Event }
+import ./fleet { Cause, Change, Event }
 
 pub fn add_routes(edit router: http.Router<Text>) {
   router.change("POST /barges/:id/compartments/:number/measurements", measure)
@@ -34,16 +34,17 @@ data Reading is Json { found: format.Flat<Measurement>, corrects: Int? }
 
 // A measurement reports a fact, so it's accepted even if it leaves the barge out of balance.
 fn measure(crew: Crew, edit tx: Tx, id: Int, number: Int, reading: Reading) -> BargeView {
-  claim before fleet.save_fuel(_, _, _, _, _, event, _, _) {
-    event == if reading.corrects is none { :measured } else { :corrected }
+  claim before fleet.save_fuel(change: change) {
+    change.cause.event() == if reading.corrects is none { :measured } else { :corrected }
   }
 
   // Fuel never comes to go by another batch unless the crew names one.
-  claim before fleet.save_fuel(_, _, _, at, saved, _, _, _) {
-    saved.kg == 0
+  claim before fleet.save_fuel(change: change) {
+    change.fuel.kg == 0
       or reading.found.value.batch_id is not none
       or any fleet.find(_, _) returned read_barge {
-        read_barge.compartments.get(at) is some(was) and was.fuel.batch_id == saved.batch_id
+        read_barge.compartments.get(change.at) is some(was)
+          and was.fuel.batch_id == change.fuel.batch_id
       }
   }
 
@@ -79,9 +80,9 @@ fn measure(crew: Crew, edit tx: Tx, id: Int, number: Int, reading: Reading) -> B
     )
   }
 
-  event: Event = if reading.corrects is none { :measured } else { :corrected }
+  cause: Cause = if reading.corrects is none { :measurement(known) } else { :correction(known) }
   fleet.change_total(edit tx, crew, id, found.kg - compartment.fuel.kg)
-  fleet.save_fuel(edit tx, crew, id, at, now, event, known)
+  fleet.save_fuel(edit tx, crew, Change { barge_id: id, at, fuel: now, cause })
   barges.view(edit tx, id)
 }
 
@@ -89,7 +90,13 @@ fn clean(crew: Crew, edit tx: Tx, id: Int, number: Int) -> BargeView {
   before = fleet.find(edit tx, id)
   at = position(before, number)
   fleet.change_total(edit tx, crew, id, -before.compartments[at].fuel.kg)
-  fleet.save_fuel(edit tx, crew, id, at, Fuel.cleaned(), :cleaned)
+  fleet.save_fuel(edit tx, crew, Change {
+    barge_id: id,
+    at,
+    fuel: Fuel.cleaned(),
+    cause: :cleaning,
+  })
+
   barges.view(edit tx, id)
 }
 
@@ -97,8 +104,8 @@ data Transfer is Json { from: Int, to: Int, kg: PositiveKg }
 
 fn transfer(crew: Crew, edit tx: Tx, id: Int, wanted: Transfer) -> BargeView {
   claim before fleet.change_total(_, _, _, change_kg) { change_kg == 0 }
-  claim before fleet.save_fuel(_, _, _, _, _, event, _, _) {
-    event is :transferred_out | :transferred_in
+  claim before fleet.save_fuel(change: change) {
+    change.cause.event() is :transferred_out | :transferred_in
   }
 
   before = fleet.find(edit tx, id)
@@ -112,9 +119,16 @@ fn transfer(crew: Crew, edit tx: Tx, id: Int, wanted: Transfer) -> BargeView {
     fail error.conflict("{hazard.explanation}", code: "{hazard}")
   }
 
+  (source, target) = (after.compartments[from].fuel, after.compartments[to].fuel)
   fleet.change_total(edit tx, crew, id, 0)
-  fleet.save_fuel(edit tx, crew, id, from, after.compartments[from].fuel, :transferred_out)
-  fleet.save_fuel(edit tx, crew, id, to, after.compartments[to].fuel, :transferred_in)
+  fleet.save_fuel(edit tx, crew, Change {
+    barge_id: id,
+    at: from,
+    fuel: source,
+    cause: :transfer_out,
+  })
+
+  fleet.save_fuel(edit tx, crew, Change { barge_id: id, at: to, fuel: target, cause: :transfer_in })
   barges.view(edit tx, id)
 }
 

@@ -82,33 +82,60 @@ pub Event is Row
 pub data Reported { plan_id: Int, number: Int, snapshot: Snapshot }
 pub Reported is Json
 
-// Saves what's now in the compartment at position `at`, with a line in the logbook. That line can
-// be corrected if it has `unmeasured`, which is the fuel that a measurement was worked out from.
-// It can be amended if it has `reported`.
-pub fn save_fuel(
-  edit tx: Tx,
-  crew: Crew,
-  barge_id: Int,
-  at: Size,
-  fuel: Fuel,
-  event: Event,
-  unmeasured: Fuel? = none,
-  reported: Reported? = none,
-) {
+// Why a compartment's fuel has changed, along with what it takes to do that over. `known` is the
+// fuel that a measurement was worked out from.
+pub type Cause =
+  | measurement(known: Fuel)
+  | correction(known: Fuel)
+  | cleaning
+  | transfer_out
+  | transfer_in
+  | report(Reported)
+  | amendment(Reported)
+
+// What the logbook calls it.
+pub fn Cause.event(self) -> Event {
+  match self {
+    :measurement(_) => :measured
+    :correction(_) => :corrected
+    :cleaning => :cleaned
+    :transfer_out => :transferred_out
+    :transfer_in => :transferred_in
+    :report(step) => if step.snapshot.job is :load(_) { :loaded } else { :delivered }
+    :amendment(_) => :amended
+  }
+}
+
+// What's set aside so that the line can be corrected, if it can be.
+pub fn Cause.unmeasured(self) -> Fuel? {
+  if self is :measurement(known) | :correction(known) { known } else { none }
+}
+
+// What's set aside so that the line can be amended, if it can be.
+pub fn Cause.reported(self) -> Reported? {
+  if self is :report(step) | :amendment(step) { step } else { none }
+}
+
+// `fuel` is what's now in the compartment at position `at`.
+pub data Change { barge_id: Int, at: Size, fuel: Fuel, cause: Cause }
+
+// Saves the compartment's fuel, with a line in the logbook.
+pub fn save_fuel(edit tx: Tx, crew: Crew, change: Change) {
+  Change { barge_id, at, fuel, cause } = change
   tx.must_change("""
     update {access.compartments_for_crew(crew)}
     set kg = {fuel.kg}, sulfur_mg = {fuel.sulfur_mg}, emptied_ppm = {fuel.emptied_ppm},
       batch_id = {fuel.batch_id}, foreign_kg = {fuel.foreign_kg}, loaded_kg = {fuel.loaded_kg},
       unrounded_ppb = {fuel.unrounded_ppb}, traces = {fuel.traces}::int8[],
       intakes = {fuel.intakes},
-      unmeasured = {unmeasured.map(known => AsText(known))},
-      reported = {reported.map(step => AsText(step))}
+      unmeasured = {cause.unmeasured().map(known => AsText(known))},
+      reported = {cause.reported().map(step => AsText(step))}
     where barge_id = {barge_id} and number = {at + 1}
     """)
   tx.execute("""
     insert into {access.logbook_for_crew(crew)}
       (barge_id, compartment, event, kg, sulfur_ppm, account_id)
-    values ({barge_id}, {at + 1}, {event}, {fuel.kg}, {fuel.sulfur_ppm()}, {crew.account_id})
+    values ({barge_id}, {at + 1}, {cause.event()}, {fuel.kg}, {fuel.sulfur_ppm()}, {crew.account_id})
     """)
 }
 

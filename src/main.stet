@@ -23,52 +23,52 @@ import ./core/barge { Barge }
 import ./core/trip { Trip }
 import ./core/fuel { Fuel }
 import ./core/measuring
-import ./fleet { Reported }
+import ./fleet { Change, Reported }
 import ./plan_view
 import ./plan_rows { Remainder }
 
 // ## What every route has to do, including those that are added later
 
 // What's saved in a compartment is what src/core made of that barge, in the same transaction.
-claim before fleet.save_fuel(
-  _, _, barge_id, at, fuel, event, unmeasured, reported,
-) inside db.change {
-  match event {
-    :transferred_out | :transferred_in => is_transferred(barge_id, at, fuel, event)
-    :loaded | :delivered => reported is some(step) and is_next_step(barge_id, at, fuel, step)
-    :amended => reported is some(step) and is_amended(barge_id, at, fuel, step)
+claim before fleet.save_fuel(change: change) inside db.change {
+  (unmeasured, reported) = (change.cause.unmeasured(), change.cause.reported())
+  match change.cause.event() {
+    :transferred_out | :transferred_in => is_transferred(change)
+    :loaded | :delivered => reported is some(step) and is_next_step(change, step)
+    :amended => reported is some(step) and is_amended(change, step)
     :measured =>
-      unmeasured is some(known) and is_measured(known, fuel) and is_aboard(barge_id, at, known)
+      unmeasured is some(known) and is_measured(change, known) and is_aboard(change, known)
     :corrected =>
-      unmeasured is some(known) and is_measured(known, fuel) and is_unmeasured(barge_id, at, known)
-    :cleaned => fuel.kg == 0
+      unmeasured is some(known) and is_measured(change, known) and is_unmeasured(change, known)
+    :cleaned => change.fuel.kg == 0
   }
 }
 
 // Only the route for cleanings ends a trace, unless a corrected measurement alone had added it.
-claim before fleet.save_fuel(_, _, barge_id, at, fuel, event, unmeasured, _) inside db.change {
-  match event {
+claim before fleet.save_fuel(change: change) inside db.change {
+  match change.cause.event() {
     :cleaned => Fuel.cleaned called
-    :corrected => unmeasured is some(known) and fuel.traces.has_all(known.traces)
-    else => keeps_traces(barge_id, at, fuel)
+    :corrected =>
+      change.cause.unmeasured() is some(known) and change.fuel.traces.has_all(known.traces)
+    else => keeps_traces(change)
   }
 }
 
 claim never uses Fuel.cleaned except [crew.clean]
 
 // Only a measurement or a correction can be corrected.
-claim before fleet.save_fuel(_, _, _, _, _, event, unmeasured, _) inside db.change {
-  unmeasured is none or event is :measured | :corrected
+claim before fleet.save_fuel(change: change) inside db.change {
+  change.cause.unmeasured() is none or change.cause.event() is :measured | :corrected
 }
 
 // Any other line than a step or its amendment ends the time for amending.
-claim before fleet.save_fuel(_, _, _, _, _, event, _, reported) inside db.change {
-  reported is none or event is :loaded | :delivered | :amended
+claim before fleet.save_fuel(change: change) inside db.change {
+  change.cause.reported() is none or change.cause.event() is :loaded | :delivered | :amended
 }
 
 // It's saved with the barge locked.
-claim before fleet.save_fuel(_, _, barge_id, _, _, _, _, _) inside db.change {
-  any fleet.change_total(_, _, id, _) returned _ { id == barge_id }
+claim before fleet.save_fuel(change: change) inside db.change {
+  any fleet.change_total(barge_id: id) returned _ { id == change.barge_id }
 }
 
 claim never uses access.barges_for_crew except [fleet.change_total]
@@ -108,26 +108,26 @@ claim before Remainder.book(remainder, _, _, _) inside db.change, plan_view.view
   )
 }
 
-spec fn is_transferred(barge_id: Int, at: Int, fuel: Fuel, event: fleet.Event) -> Bool {
+spec fn is_transferred(change: Change) -> Bool {
   any Barge.after_transfer(before, from, to, _, marks) returned after {
-    is_read(before, barge_id)
+    is_read(before, change.barge_id)
       and fleet.are_all_read(marks, before, [])
-      and at == (if event == :transferred_out { from } else { to })
-      and holds(after, at, fuel)
+      and change.at == (if change.cause.event() == :transferred_out { from } else { to })
+      and holds(after, change.at, change.fuel)
   }
 }
 
-spec fn is_next_step(barge_id: Int, at: Int, fuel: Fuel, step: Reported) -> Bool {
+spec fn is_next_step(change: Change, step: Reported) -> Bool {
   any Remainder.book(remainder, after, index, _) returned _ {
-    is_read(remainder.trip.barge, barge_id)
+    is_read(remainder.trip.barge, change.barge_id)
       and index == 0
       and remainder.steps.first() is some(next)
-      and at == next.compartment - 1
-      and holds(after, at, fuel)
+      and change.at == next.compartment - 1
+      and holds(after, change.at, change.fuel)
       and step.number == next.number
       and any Snapshot.of(before, position, job, marks) returned snapshot {
         identical(before, remainder.trip.barge)
-          and position == at
+          and position == change.at
           and job == remainder.job(0)
           and marks == remainder.trip.marks
           and identical(snapshot, step.snapshot)
@@ -135,22 +135,22 @@ spec fn is_next_step(barge_id: Int, at: Int, fuel: Fuel, step: Reported) -> Bool
   }
 }
 
-spec fn is_amended(barge_id: Int, at: Int, fuel: Fuel, step: Reported) -> Bool {
+spec fn is_amended(change: Change, step: Reported) -> Bool {
   any Snapshot.amend(snapshot, before, position, _) returned amended {
     identical(snapshot, step.snapshot)
-      and is_read(before, barge_id)
-      and position == at
-      and identical(amended.fuel, fuel)
+      and is_read(before, change.barge_id)
+      and position == change.at
+      and identical(amended.fuel, change.fuel)
       and any fleet.find_reported(_, id, found_at) returned found {
-        id == barge_id and found_at == at and identical(found, some(step))
+        id == change.barge_id and found_at == change.at and identical(found, some(step))
       }
   }
 }
 
-spec fn is_measured(known: Fuel, fuel: Fuel) -> Bool {
+spec fn is_measured(change: Change, known: Fuel) -> Bool {
   any measuring.after_measuring(before, found, given) returned now {
     identical(before, known)
-      and identical(now, some(fuel))
+      and identical(now, some(change.fuel))
       and (any fleet.find_batches(_, ids) returned read_batches {
         read_batches == given
           and ids.has_all(known.traces)
@@ -159,21 +159,21 @@ spec fn is_measured(known: Fuel, fuel: Fuel) -> Bool {
   }
 }
 
-spec fn is_aboard(barge_id: Int, at: Int, fuel: Fuel) -> Bool {
-  any fleet.find(_, id) returned found { id == barge_id and holds(found, at, fuel) }
+spec fn is_aboard(change: Change, known: Fuel) -> Bool {
+  any fleet.find(_, id) returned found { id == change.barge_id and holds(found, change.at, known) }
 }
 
-spec fn is_unmeasured(barge_id: Int, at: Int, fuel: Fuel) -> Bool {
+spec fn is_unmeasured(change: Change, known: Fuel) -> Bool {
   any fleet.find_unmeasured(_, id, position, _) returned found {
-    id == barge_id and position == at and identical(found, some(fuel))
+    id == change.barge_id and position == change.at and identical(found, some(known))
   }
 }
 
-spec fn keeps_traces(barge_id: Int, at: Int, fuel: Fuel) -> Bool {
+spec fn keeps_traces(change: Change) -> Bool {
   any fleet.find(_, id) returned found {
-    id == barge_id
-      and found.compartments.get(at) is some(compartment)
-      and fuel.traces.has_all(compartment.fuel.traces)
+    id == change.barge_id
+      and found.compartments.get(change.at) is some(compartment)
+      and change.fuel.traces.has_all(compartment.fuel.traces)
   }
 }
 

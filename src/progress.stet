@@ -10,7 +10,7 @@ import ./core/amending { Amended, Snapshot }
 import ./core/barge { Hazard }
 import ./core/booking { PumpedKg, Refusal }
 import ./core/fuel { Kg, PositiveKg }
-import ./fleet { Reported }
+import ./fleet { Change, Reported }
 import ./orders
 import ./plan_rows { Outcome, StepRow }
 import ./plan_view { PlanView }
@@ -82,19 +82,15 @@ fn finish_step(crew: Crew, edit tx: Tx, id: Int, number: Int, metered_kg: Pumped
   done = remainder.book(edit after, 0, metered_kg) catch refusal { fail refuse(refusal) }
 
   at = next.compartment - 1
-  event: fleet.Event = if next.action() == :load { :loaded } else { :delivered }
   snapshot = Snapshot.of(remainder.trip.barge, at, remainder.job(0), remainder.trip.marks)
-  reported = Reported { plan_id: id, number, snapshot }
   fleet.change_total(edit tx, crew, plan.barge_id, next.action().sign * done.kg)
-  fleet.save_fuel(
-    edit tx,
-    crew,
-    plan.barge_id,
+  fleet.save_fuel(edit tx, crew, Change {
+    barge_id: plan.barge_id,
     at,
-    after.compartments[at].fuel,
-    event,
-    reported: reported,
-  )
+    fuel: after.compartments[at].fuel,
+    cause: :report(Reported { plan_id: id, number, snapshot }),
+  })
+
   mark_done(edit tx, crew, next, done)
 
   if next.order_id is some(order_id) {
@@ -166,8 +162,11 @@ fn amend_step(crew: Crew, edit tx: Tx, id: Int, number: Int, wanted: Amendment) 
   }
 
   // What's booked again is what was set aside for this very step.
-  claim before fleet.save_fuel(_, _, _, _, _, event, _, saved) {
-    event == :amended and saved is some(step) and step.plan_id == id and step.number == number
+  claim before fleet.save_fuel(change: change) {
+    change.cause.event() == :amended
+      and change.cause.reported() is some(step)
+      and step.plan_id == id
+      and step.number == number
   }
 
   plan = plan_rows.find(edit tx, id)
@@ -186,7 +185,13 @@ fn amend_step(crew: Crew, edit tx: Tx, id: Int, number: Int, wanted: Amendment) 
 
   more_kg = wanted.kg - step.kg
   fleet.change_total(edit tx, crew, plan.barge_id, step.action().sign * more_kg)
-  fleet.save_fuel(edit tx, crew, plan.barge_id, at, amended.fuel, :amended, reported: reported)
+  fleet.save_fuel(edit tx, crew, Change {
+    barge_id: plan.barge_id,
+    at,
+    fuel: amended.fuel,
+    cause: :amendment(reported),
+  })
+
   mark_amended(edit tx, crew, step, wanted.kg, amended)
   if step.order_id is some(order_id) { amend_order(edit tx, crew, id, order_id, more_kg) }
   plan_view.view(edit tx, id)
