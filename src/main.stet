@@ -18,180 +18,11 @@ import ./outlook
 import ./orders
 import ./crew
 import ./barges
-import ./core/amending { Snapshot }
-import ./core/barge { Barge }
-import ./core/trip { Trip }
 import ./core/fuel { Fuel }
-import ./core/measuring
-import ./fleet { Change, Reported }
+import ./fleet
 import ./plan_view
 import ./plan_rows { Remainder }
-
-// ## What every route has to do, including those that are added later
-
-// What's saved in a compartment is what src/core made of that barge, in the same transaction.
-claim before fleet.save_fuel(change: change) inside db.change {
-  (unmeasured, reported) = (change.cause.unmeasured(), change.cause.reported())
-  match change.cause.event() {
-    :transferred_out | :transferred_in => is_transferred(change)
-    :loaded | :delivered => reported is some(step) and is_next_step(change, step)
-    :amended => reported is some(step) and is_amended(change, step)
-    :measured =>
-      unmeasured is some(known) and is_measured(change, known) and is_aboard(change, known)
-    :corrected =>
-      unmeasured is some(known) and is_measured(change, known) and is_unmeasured(change, known)
-    :cleaned => change.fuel.kg == 0
-  }
-}
-
-// Only the route for cleanings ends a trace, unless a corrected measurement alone had added it.
-claim before fleet.save_fuel(change: change) inside db.change {
-  match change.cause.event() {
-    :cleaned => Fuel.cleaned called
-    :corrected =>
-      change.cause.unmeasured() is some(known) and change.fuel.traces.has_all(known.traces)
-    else => keeps_traces(change)
-  }
-}
-
-claim never uses Fuel.cleaned except [crew.clean]
-
-// Only a measurement or a correction can be corrected.
-claim before fleet.save_fuel(change: change) inside db.change {
-  change.cause.unmeasured() is none or change.cause.event() is :measured | :corrected
-}
-
-// Any other line than a step or its amendment ends the time for amending.
-claim before fleet.save_fuel(change: change) inside db.change {
-  change.cause.reported() is none or change.cause.event() is :loaded | :delivered | :amended
-}
-
-// It's saved with the barge locked.
-claim before fleet.save_fuel(change: change) inside db.change {
-  any fleet.change_total(barge_id: id) returned _ { id == change.barge_id }
-}
-
-claim never uses access.barges_for_crew except [fleet.change_total]
-claim never uses access.compartments_for_crew except [fleet.save_fuel]
-claim never uses access.compartments_for_terminal except [fleet.raise_sulfur]
-claim never uses access.steps_for_crew except [progress.finish_step, progress.amend_step]
-claim never uses access.steps_for_scheduler except [plan_rows.insert_steps]
-
-// A sequence is saved only once it has passed the check in the same transaction.
-claim before plan_rows.insert_steps(_, _, _, checked) inside db.change {
-  any Trip.check(trip, sequence) returned _ { sequence == checked.sequence and is_current(trip) }
-}
-
-// The same goes for a step that's shown or followed. One with a meter reading needn't pass, but
-// it's judged by the same barge and marks.
-claim before Remainder.book(remainder, _, _, metered_kg) inside db.change, plan_view.view {
-  is_current(remainder.trip)
-    and (metered_kg is not none
-      or any Trip.check(trip, sequence) returned _ {
-        identical(trip, remainder.trip) and sequence == remainder.sequence
-      })
-}
-
-// Nor is it shown or followed once another plan's amendment has changed its plan's steps.
-claim before Remainder.book(remainder, _, _, metered_kg) inside db.change, plan_view.view {
-  metered_kg is not none or any plan_rows.find(_, _) returned plan {
-    plan == remainder.plan and not plan.is_order_changed
-  }
-}
-
-// A load's batch has its marks read, even if an amendment has left it with no order.
-claim before Remainder.book(remainder, _, _, _) inside db.change, plan_view.view {
-  fleet.are_all_read(
-    remainder.trip.marks,
-    remainder.trip.barge,
-    remainder.sequence.loads.map(load => load.batch.id),
-  )
-}
-
-spec fn is_transferred(change: Change) -> Bool {
-  any Barge.after_transfer(before, from, to, _, marks) returned after {
-    is_read(before, change.barge_id)
-      and fleet.are_all_read(marks, before, [])
-      and change.at == (if change.cause.event() == :transferred_out { from } else { to })
-      and holds(after, change.at, change.fuel)
-  }
-}
-
-spec fn is_next_step(change: Change, step: Reported) -> Bool {
-  any Remainder.book(remainder, after, index, _) returned _ {
-    is_read(remainder.trip.barge, change.barge_id)
-      and index == 0
-      and remainder.steps.first() is some(next)
-      and change.at == next.compartment - 1
-      and holds(after, change.at, change.fuel)
-      and step.number == next.number
-      and any Snapshot.of(before, position, job, marks) returned snapshot {
-        identical(before, remainder.trip.barge)
-          and position == change.at
-          and job == remainder.job(0)
-          and marks == remainder.trip.marks
-          and identical(snapshot, step.snapshot)
-      }
-  }
-}
-
-spec fn is_amended(change: Change, step: Reported) -> Bool {
-  any Snapshot.amend(snapshot, before, position, _) returned amended {
-    identical(snapshot, step.snapshot)
-      and is_read(before, change.barge_id)
-      and position == change.at
-      and identical(amended.fuel, change.fuel)
-      and any fleet.find_reported(_, id, found_at) returned found {
-        id == change.barge_id and found_at == change.at and identical(found, some(step))
-      }
-  }
-}
-
-spec fn is_measured(change: Change, known: Fuel) -> Bool {
-  any measuring.after_measuring(before, found, given) returned now {
-    identical(before, known)
-      and identical(now, some(change.fuel))
-      and (any fleet.find_batches(_, ids) returned read_batches {
-        read_batches == given
-          and ids.has_all(known.traces)
-          and (if found.batch_id is some(named) { ids.has(named) })
-      })
-  }
-}
-
-spec fn is_aboard(change: Change, known: Fuel) -> Bool {
-  any fleet.find(_, id) returned found { id == change.barge_id and holds(found, change.at, known) }
-}
-
-spec fn is_unmeasured(change: Change, known: Fuel) -> Bool {
-  any fleet.find_unmeasured(_, id, position, _) returned found {
-    id == change.barge_id and position == change.at and identical(found, some(known))
-  }
-}
-
-spec fn keeps_traces(change: Change) -> Bool {
-  any fleet.find(_, id) returned found {
-    id == change.barge_id
-      and found.compartments.get(change.at) is some(compartment)
-      and change.fuel.traces.has_all(compartment.fuel.traces)
-  }
-}
-
-spec fn holds(barge: Barge, at: Int, fuel: Fuel) -> Bool {
-  barge.compartments.get(at) is some(compartment) and identical(compartment.fuel, fuel)
-}
-
-spec fn is_read(barge: Barge, barge_id: Int) -> Bool {
-  any fleet.find(_, id) returned found { id == barge_id and identical(found, barge) }
-}
-
-// Its barge was read from the database, and so was every mark that could matter.
-spec fn is_current(trip: Trip) -> Bool {
-  (any fleet.find(_, _) returned found { identical(found, trip.barge) })
-    and fleet.are_all_read(trip.marks, trip.barge, trip.orders.map(order => order.batch.id))
-}
-
-// ## The server
+import ./route_rules
 
 fn add_routes(edit router: http.Router<Text>) {
   accounts.add_routes(edit router)
@@ -241,3 +72,44 @@ fn main() {
     }
   })
 }
+
+// ## What every route has to do, including those that are added later
+
+// A claim about the whole program has to be in this file. route_rules.stet spells out each rule.
+claim before fleet.save_fuel(change: change) inside db.change { route_rules.is_worked_out(change) }
+
+claim before fleet.save_fuel(change: change) inside db.change { route_rules.keeps_traces(change) }
+
+claim before fleet.save_fuel(change: change) inside db.change {
+  route_rules.is_correctable_only_if_measured(change)
+}
+
+claim before fleet.save_fuel(change: change) inside db.change {
+  route_rules.is_amendable_only_if_reported(change)
+}
+
+claim before fleet.save_fuel(change: change) inside db.change { route_rules.is_locked(change) }
+
+claim before plan_rows.insert_steps(checked: checked) inside db.change {
+  route_rules.has_passed(checked)
+}
+
+claim before Remainder.book(remainder, metered_kg: kg) inside db.change, plan_view.view {
+  route_rules.is_checked_or_metered(remainder, kg)
+}
+
+claim before Remainder.book(remainder, metered_kg: kg) inside db.change, plan_view.view {
+  route_rules.is_unchanged_or_metered(remainder, kg)
+}
+
+claim before Remainder.book(remainder) inside db.change, plan_view.view {
+  route_rules.knows_marks_of_loads(remainder)
+}
+
+// No route has a way around those.
+claim never uses Fuel.cleaned except [crew.clean]
+claim never uses access.barges_for_crew except [fleet.change_total]
+claim never uses access.compartments_for_crew except [fleet.save_fuel]
+claim never uses access.compartments_for_terminal except [fleet.raise_sulfur]
+claim never uses access.steps_for_crew except [progress.finish_step, progress.amend_step]
+claim never uses access.steps_for_scheduler except [plan_rows.insert_steps]
