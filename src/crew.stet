@@ -9,7 +9,7 @@ import server/owned
 import server/verbs { Verbs }
 import ./access { Crew }
 import ./barges { BargeView }
-import ./core/barge { Barge, Hazard }
+import ./core/barge { Barge }
 import ./core/fuel { Fuel, Kg, PositiveKg, Ppm }
 import ./core/measuring { Measurement }
 import ./fleet { Cause, Change, Event }

@@ -9,7 +9,7 @@ import ./access { Crew }
 import ./core/amending { Amended, Snapshot }
 import ./core/barge { Hazard }
 import ./core/booking { PumpedKg, Refusal }
-import ./core/fuel { Kg, PositiveKg }
+import ./core/fuel { Kg }
 import ./fleet { Change, Reported }
 import ./orders
 import ./plan_rows { Outcome, StepRow }
