@@ -170,21 +170,14 @@ fn Move.shift(edit self, order: Size, kg: Int) {
   @to_amounts[order] += kg
 }
 
-type MoveKind =
-  | trade     // The compartments trade everything.
-  | empty     // One is emptied into the other.
-  | exchange  // Some of one order moves, and as much of another moves back, if there is another.
-  | shift     // Some of one order moves.
-
-// Most moves are of part of an order, since only those can close in on an exact fit. An exchange
-// can do that between compartments that are full. The other two change a compartment's batch in one
-// move, which is needed at times but usually undone. Other odds would give other plans.
-table move_kind(tenth: Int) -> MoveKind {
-  0     => :trade
-  1     => :empty
-  2..=4 => :exchange
-  else  => :shift
-}
+// Of every ten moves, one is a trade, one empties a compartment, three are exchanges and the rest
+// are shifts. The last two kinds move part of an order, and are the commonest since only they can
+// close in on an exact fit. An exchange can do that between compartments that are full. The first
+// two change a compartment's batch in one move, which is needed at times but usually undone.
+const move_odds = 10
+const trade_odds = 1
+const emptying_odds = 1
+const exchange_odds = 3
 
 fn Search.propose(edit self, draft: Draft) -> Move? {
   order = @rng.below(@choices.size)
@@ -200,18 +193,23 @@ fn Search.propose(edit self, draft: Draft) -> Move? {
     to_amounts: draft.shares[to].kg_by_order,
   }
 
-  match move_kind(@rng.below(10)) {
-    :trade => swap(edit move.from_amounts, edit move.to_amounts)
-    :empty => for each_order in 0..@choices.size {
-      move.shift(each_order, move.from_amounts[each_order])
+  roll = @rng.below(move_odds)
+  if roll < trade_odds {
+    // The compartments trade everything.
+    swap(edit move.from_amounts, edit move.to_amounts)
+  } else if roll < trade_odds + emptying_odds {
+    // One is emptied into the other.
+    for each_order in 0..@choices.size { move.shift(each_order, move.from_amounts[each_order]) }
+  } else {
+    // Some of one order shifts, and in an exchange as much of another shifts back.
+    kg = @portion(move.from_amounts[order])
+    if roll < trade_odds + emptying_odds + exchange_odds
+        and @pick(@choices.size, other => other != order and move.to_amounts[other] > 0)
+          is some(other) {
+      move.shift(other, -min(kg, move.to_amounts[other]))
     }
-    :exchange => {
-      kg = @portion(move.from_amounts[order])
-      back = @pick(@choices.size, other => other != order and move.to_amounts[other] > 0)
-      if back is some(other) { move.shift(other, -min(kg, move.to_amounts[other])) }
-      move.shift(order, kg)
-    }
-    :shift => move.shift(order, @portion(move.from_amounts[order]))
+
+    move.shift(order, kg)
   }
 
   move
